@@ -1,0 +1,72 @@
+// What perception reports, and which of those reports can be used.
+
+import ./geometry { Vector, is_amount, is_number, is_vector }
+
+// An object as it was last seen, `age` ago.
+pub data Track {
+  id: u64,
+  center: Vector,
+  heading: F64,
+  length: F64,  // This is measured along the heading.
+  width: F64,
+  velocity: Vector,  // It needn't point along the heading.
+  speed_error: F64,  // How far the true velocity may be from `velocity`, in any direction.
+  age: Duration,
+  // Replaces speed_error across the heading, for an object such as a car that keeps to its lane.
+  sideways_error: F64? = none,
+}
+
+// The part of a track that's not a number, too large, or negative where it can't be.
+pub type Fault = center | heading | size | velocity | speed_error | age
+
+pub data InvalidTrack { id: u64, fault: Fault }
+
+pub fn Track.error_across(self) -> F64 { @sideways_error else @speed_error }
+
+pub fn Track.fault(self) -> Fault? {
+  claim (result is none) == is_valid(self)
+
+  if not is_vector(@center) { return :center }
+  if not is_number(@heading) { return :heading }
+  if not (is_amount(@length) and is_amount(@width)) { return :size }
+  if not is_vector(@velocity) { return :velocity }
+  if not (is_amount(@speed_error) and is_amount(@error_across())) { return :speed_error }
+  if @age < 0s { return :age }
+  none
+}
+
+// README.md's rule, which shares no helper or limit with the code that it judges.
+pub spec fn is_valid(track: Track) -> Bool {
+  -1e9 <= track.center.x <= 1e9
+    and -1e9 <= track.center.y <= 1e9
+    and -1e9 <= track.heading <= 1e9
+    and 0.0 <= track.length <= 1e9
+    and 0.0 <= track.width <= 1e9
+    and -1e9 <= track.velocity.x <= 1e9
+    and -1e9 <= track.velocity.y <= 1e9
+    and 0.0 <= track.speed_error <= 1e9
+    and 0.0 <= (track.sideways_error else 0.0) <= 1e9
+    and track.age >= 0s
+}
+
+pub spec fn invalid_ids(tracks: [Track]) -> [u64] {
+  tracks.filter(track => not is_valid(track)).map(track => track.id)
+}
+
+pub data Screened { valid: List<Track>, invalid: List<InvalidTrack> }
+
+// Puts each track in exactly one of two lists, and keeps their order.
+pub fn screen(tracks: [Track]) -> Screened {
+  claim identical(result.valid, tracks.filter(track => is_valid(track)))
+  claim result.invalid.map(track => track.id) == invalid_ids(tracks)
+
+  var valid = List<Track>(), invalid = List<InvalidTrack>()
+  for track in tracks {
+    match track.fault() {
+      some(fault) => invalid.push(InvalidTrack { id: track.id, fault })
+      none => valid.push(track)
+    }
+  }
+
+  Screened { valid, invalid }
+}
