@@ -1,11 +1,78 @@
 // Calculates when each tracked object would touch a shuttle along its candidate paths.
+//
+// Lengths are in meters, speeds in meters per second, and headings in radians counterclockwise from
+// the x axis. Everything is in one frame that's fixed to the ground, whose origin can be anywhere.
 
 pub module
 
 import ./core/geometry
-import ./core/tracks
+import ./core/margins
+import ./core/paths { lay_out }
+import ./core/scene { Scene }
+import ./core/tracks { invalid_ids, screen }
 
 pub type Vector = geometry.Vector
 pub type Track = tracks.Track
 pub type Fault = tracks.Fault
 pub type InvalidTrack = tracks.InvalidTrack
+pub type Shuttle = paths.Shuttle
+pub type Move = paths.Move
+pub type Path = paths.Path
+pub type Settings = margins.Settings
+pub type Contact = scene.Contact
+
+// A mistake in the caller's own input. A bad track isn't one of these, since the others still
+// matter. Paths and moves are counted from 0.
+pub type Problem = bad_shuttle | bad_settings | bad_move(Int, Int) | short_path(Int)
+
+Problem is Shown {
+  fn text(self) -> Text {
+    match self {
+      :bad_shuttle => "the shuttle has a negative size, or a number that's out of range"
+      :bad_settings => "the horizon or a margin is negative or out of range"
+      :bad_move(path, move) => "move {move} of path {path} has a number that's out of range"
+      :short_path(path) => "path {path} ends before the horizon: add a move that drives on or waits"
+    }
+  }
+}
+
+pub data PathReport {
+  // One for each object that touches the shuttle if it drives the path as planned. The earliest is
+  // first, and those that begin together are in the order of their tracks.
+  contacts: List<Contact>,
+}
+
+// The earliest contact on the path, if there's any.
+pub fn PathReport.threat(self) -> Contact? { @contacts.first() }
+
+pub data Report {
+  paths: List<PathReport>,      // One for each candidate, in their order.
+  invalid: List<InvalidTrack>,  // The tracks that couldn't be assessed, in their order.
+}
+
+// Tries every candidate path against every track.
+pub fn assess(shuttle: Shuttle, objects: [Track], candidates: [Path], settings: Settings) -> Report
+    fails Problem {
+  claim if succeeds {
+    result.invalid.map(track => track.id) == invalid_ids(objects)
+  }
+
+  if not shuttle.is_valid() { fail :bad_shuttle }
+  if not settings.is_valid() { fail :bad_settings }
+  for p, path in candidates {
+    if path.moves.find_where(move => not move.is_valid()) is some(m) { fail :bad_move(p, m) }
+
+    // To guess that the shuttle stops dead, or that it drives on, could hide a collision.
+    if path.duration() < settings.horizon { fail :short_path(p) }
+  }
+
+  screened = screen(objects)
+  around = Scene(shuttle, screened.valid, settings)
+  reports = candidates.map(path => {
+    var contacts = around.contacts(lay_out(path, shuttle.heading, settings.horizon))
+    contacts.sort_by(contact => contact.begins)
+    PathReport { contacts }
+  })
+
+  Report { paths: reports, invalid: screened.invalid }
+}

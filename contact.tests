@@ -1,0 +1,126 @@
+// Cases that were worked out by hand.
+
+import math { pi }
+import vectors { vec2 }
+
+// Its front is at x = 2, and its sides are at y = 1 and y = -1.
+const shuttle = Shuttle { center: vec2(0.0, 0.0), heading: 0.0, length: 4.0, width: 2.0 }
+const bare = Settings { horizon: 5s, margin: 0.0, margin_growth: 0.0 }
+
+// A box that stands still, and is 2 m on each side.
+fn crate(x: F64, y: F64, id: u64 = 1) -> Track {
+  Track {
+    id,
+    center: vec2(x, y),
+    heading: 0.0,
+    length: 2.0,
+    width: 2.0,
+    velocity: vec2(0.0, 0.0),
+    speed_error: 0.0,
+    age: 0s,
+  }
+}
+
+fn straight(speed: F64, heading: F64 = 0.0) -> Path {
+  Path { moves: List.filled(10, Move { heading, speed, duration: 500ms }) }
+}
+
+// When a track begins and ceases to touch, to the nearest millisecond.
+fn times(track: Track, path: Path, settings: Settings = bare) -> (Int, Int)? {
+  threat = try assess(shuttle, [track], [path], settings).paths[0].threat()
+  ((threat.begins + 500us).ms(), (threat.ends + 500us).ms())
+}
+
+test "the shuttle drives through a box ahead, and misses one beside or behind it" {
+  expect times(crate(13.0, 0.0), straight(5.0)) == (2000, 3200)
+  expect times(crate(13.0, 2.01), straight(5.0)) is none
+  expect times(crate(-13.0, 0.0), straight(5.0)) is none
+  expect times(crate(-13.0, 0.0), straight(-5.0)) == (2000, 3200)
+}
+
+test "a box's heading matters" {
+  pole = Track { ..crate(13.0, 3.0), length: 6.0, width: 0.0 }
+  expect times(pole, straight(5.0)) is none
+  expect times(Track { ..pole, heading: pi / 2.0 }, straight(5.0)) == (2200, 3000)
+  expect times(Track { ..pole, heading: pi / 4.0 }, straight(5.0)) == (1776, 2600)
+}
+
+test "a crossing object is a threat only if both are there at once" {
+  expect times(Track { ..crate(13.0, -7.0), velocity: vec2(0.0, 2.0) }, straight(5.0))
+    == (2500, 3200)
+  expect times(Track { ..crate(13.0, -7.0), velocity: vec2(0.0, 5.0) }, straight(5.0)) is none
+}
+
+test "a fast object can't pass through between the ends of a move" {
+  dart = Track { ..crate(0.0, -202.0), velocity: vec2(0.0, 1000.0) }
+  expect times(dart, straight(0.0)) == (200, 204)
+}
+
+test "an uncertain speed reaches farther as time passes" {
+  unsure = Track { ..crate(0.0, 6.0), speed_error: 2.0 }
+  expect times(unsure, straight(0.0)) == (2000, 5000)
+  expect times(Track { ..unsure, sideways_error: 1.0 }, straight(0.0)) == (4000, 5000)
+}
+
+test "an older track is met sooner" {
+  settings = Settings { horizon: 5s, margin: 0.5, margin_growth: 1.0 }
+  expect times(crate(13.0, 0.0), straight(5.0), settings) == (1900, 3300)
+  expect times(Track { ..crate(13.0, 0.0), age: 2s }, straight(5.0), settings) == (1500, 3700)
+}
+
+test "a bare touch counts, even at the horizon" {
+  expect times(crate(13.0, 2.0), straight(5.0)) == (2000, 3200)
+  expect times(crate(28.0, 0.0), straight(5.0)) == (5000, 5000)
+  expect times(crate(28.01, 0.0), straight(5.0)) is none
+}
+
+test "an object that's met twice has one contact, from the first touch to the last" {
+  there = Move { heading: 0.0, speed: 8.0, duration: 2500ms }
+  expect times(crate(7.0, 0.0), Path { moves: [there, Move { ..there, speed: -8.0 }] })
+    == (500, 4500)
+}
+
+test "an overlap now is at exactly zero, whatever happens next" {
+  track = Track { ..crate(each(2.9, 3.0), 0.0), velocity: vec2(each(-3.0, 0.0, 50.0), 0.0) }
+  path = straight(each(-5.0, 0.0, 5.0), each(0.0, pi / 2.0))
+  report = assess(shuttle, [track], [path], Settings { ..bare, horizon: each(0s, 5s) })
+  expect report.paths[0].threat()?.begins == 0s
+}
+
+test "an overlap that lasts ends exactly at the horizon" {
+  report = assess(shuttle, [crate(0.0, 0.0)], [straight(0.0)], Settings { ..bare, horizon: 4.1s })
+  expect report.paths[0].contacts == [Contact { id: 1, begins: 0s, ends: 4.1s }]
+}
+
+test "each path has its own threat, and a tie goes to the earlier track" {
+  crates = [crate(20.0, 0.0, 1), crate(9.0, 0.0, 3), crate(9.0, 0.0, 2), crate(0.0, 9.0, 4)]
+  report = assess(shuttle, crates, [straight(5.0), straight(5.0, pi / 2.0), straight(0.0)], bare)
+  expect report.paths.map(path => path.threat()?.id) == [some(3), some(4), none]
+  expect report.paths[0].contacts.map(contact => contact.id) == [3, 2, 1]
+}
+
+test "a threat is found in any lane, beside an invalid track" {
+  var crates = List.filled_by(35, i => crate(10.0, 50.0, u64(i)))
+  at = each(0..35)
+  crates[at].center.y = 0.0
+  crates.insert(3, crate(F64.nan(), 0.0, 99))
+  report = assess(shuttle, crates, [straight(5.0)], bare)
+  expect report.paths[0].contacts.map(contact => contact.id) == [u64(at)]
+  expect report.invalid == [InvalidTrack { id: 99, fault: :center }]
+}
+
+test "invalid tracks come back even with no path to try" {
+  expect assess(shuttle, [crate(0.0, F64.infinity())], [], bare).invalid.size == 1
+}
+
+test "the caller's own mistakes are refused" {
+  expect assess(Shuttle { ..shuttle, width: -1.0 }, [], [], bare) fails :bad_shuttle
+  expect assess(Shuttle { ..shuttle, heading: F64.nan() }, [], [], bare) fails :bad_shuttle
+  expect assess(shuttle, [], [], Settings { ..bare, horizon: -1s }) fails :bad_settings
+  expect assess(shuttle, [], [], Settings { ..bare, margin: F64.nan() }) fails :bad_settings
+  expect assess(shuttle, [], [], Settings { ..bare, margin_growth: -0.1 }) fails :bad_settings
+  expect assess(shuttle, [], [straight(1.0), straight(F64.nan())], bare) fails :bad_move(1, 0)
+  expect assess(shuttle, [], [straight(1.0, F64.infinity())], bare) fails :bad_move(0, 0)
+  expect assess(shuttle, [], [straight(1.0)], Settings { ..bare, horizon: 6s }) fails :short_path(0)
+  expect assess(shuttle, [], [Path { moves: [] }], bare) fails :short_path(0)
+}

@@ -1,0 +1,91 @@
+// Packs hazards and legs into the F32 form that the vector loops read.
+//
+// Rounding mustn't hide a contact, so each box is padded here by more than all the rounding that
+// its numbers will meet, both in being packed and in sweep.stet.
+
+import ./geometry { Vector }
+import ./margins { Hazard }
+import ./paths { Leg, Shuttle }
+
+pub const lanes = 16
+
+// A gap between two boxes goes through about 14 roundings, each of up to 2^-24 of the distances
+// that it's made from. This allows for 32.
+const padding_per_meter = 1.0 / 524_288.0
+const least_padding = 1e-6
+
+// No box can reach this far, so that's where a block keeps the lanes that it doesn't use.
+const nowhere: F32 = 1e30
+
+pub type Row = [F32; lanes]
+
+// Sixteen hazards, side by side.
+pub data Block {
+  x: Row = [nowhere; lanes],
+  y: Row = [0.0; lanes],
+  facing_x: Row = [1.0; lanes],
+  facing_y: Row = [0.0; lanes],
+  velocity_x: Row = [0.0; lanes],
+  velocity_y: Row = [0.0; lanes],
+  half_length: Row = [0.0; lanes],
+  half_width: Row = [0.0; lanes],
+  length_growth: Row = [0.0; lanes],
+  width_growth: Row = [0.0; lanes],
+}
+
+// The shuttle's box as it slides from one place to another, at a steady speed.
+pub data Slide {
+  from_x: F32,
+  from_y: F32,
+  to_x: F32,
+  to_y: F32,
+  facing_x: F32,
+  facing_y: F32,
+  half_length: F32,
+  half_width: F32,
+  starts: F32,
+  ends: F32,
+}
+
+fn extent(v: Vector) -> F64 { v.x.abs() + v.y.abs() }
+
+// Hazard number n goes in lane `n % lanes` of block `n / lanes`.
+pub fn pack(hazards: [Hazard]) -> List<Block> {
+  var blocks = List.filled(hazards.size.ceil_div(lanes), Block {})
+  for n, hazard in hazards {
+    padding = least_padding + padding_per_meter * (extent(hazard.center) + extent(hazard.half_size))
+    padding_growth = padding_per_meter * (extent(hazard.velocity) + extent(hazard.growth))
+
+    edit block = blocks[n / lanes]
+    k = n % lanes
+    block.x[k] = F32(hazard.center.x)
+    block.y[k] = F32(hazard.center.y)
+    block.facing_x[k] = F32(hazard.facing.x)
+    block.facing_y[k] = F32(hazard.facing.y)
+    block.velocity_x[k] = F32(hazard.velocity.x)
+    block.velocity_y[k] = F32(hazard.velocity.y)
+    block.half_length[k] = F32(hazard.half_size.x + padding)
+    block.half_width[k] = F32(hazard.half_size.y + padding)
+    block.length_growth[k] = F32(hazard.growth.x + padding_growth)
+    block.width_growth[k] = F32(hazard.growth.y + padding_growth)
+  }
+
+  blocks
+}
+
+pub fn slide_along(leg: Leg, shuttle: Shuttle) -> Slide {
+  to = leg.to()
+  padding = padding_per_meter * (max(extent(leg.from), extent(to)) + shuttle.length + shuttle.width)
+  Slide {
+    from_x: F32(leg.from.x),
+    from_y: F32(leg.from.y),
+    to_x: F32(to.x),
+    to_y: F32(to.y),
+    facing_x: F32(leg.facing.x),
+    facing_y: F32(leg.facing.y),
+    half_length: F32(shuttle.length / 2.0 + padding),
+    half_width: F32(shuttle.width / 2.0 + padding),
+    starts: F32(leg.starts),
+    ends: F32(leg.ends),
+  }
+}

@@ -1,0 +1,50 @@
+// The shuttle and all the valid tracks, ready to be tried against any number of paths.
+
+import masks
+import ./lanes { Block, lanes, pack, slide_along }
+import ./margins { Settings, enlarge }
+import ./paths { Leg, Shuttle }
+import ./sweep
+import ./tracks { Track }
+
+// When an object's enlarged box first and last touches the shuttle, counted from now. `ends` is
+// the horizon if they still touch then.
+pub data Contact { id: u64, begins: Duration, ends: Duration }
+
+pub type Scene { shuttle: Shuttle, ids: List<u64>, blocks: List<Block> }
+
+// The tracks have to be valid.
+pub fn Scene.new(shuttle: Shuttle, tracks: [Track], settings: Settings) -> Scene {
+  hazards = tracks.map(track => enlarge(track, settings, shuttle.center))
+  Scene { shuttle, ids: tracks.map(track => track.id), blocks: pack(hazards) }
+}
+
+// Returns a contact for each object that touches the shuttle, in the order of the tracks.
+pub fn Scene.contacts(self, legs: [Leg]) -> List<Contact> {
+  slides = legs.map(leg => slide_along(leg, @shuttle))
+  var contacts = List<Contact>()
+  for b, block in @blocks {
+    touches = sweep.touches(block, slides)
+    var left = u64(touches.lanes)
+    while left != 0 {
+      k = masks.first_set_bit(left)
+      left = masks.clear_first_set_bit(left)
+      (first, last) = (legs[touches.first_slide[k]], legs[touches.last_slide[k]])
+      begins = to_duration(first.starts + F64(touches.before[k]) * (first.ends - first.starts))
+      ends = to_duration(last.ends - F64(touches.after[k]) * (last.ends - last.starts))
+
+      // In a touch that lasts an instant, rounding can put the two in the wrong order.
+      contacts.push(Contact {
+        id: @ids[b * lanes + k],
+        begins: min(begins, ends),
+        ends: max(begins, ends),
+      })
+    }
+  }
+
+  contacts
+}
+
+fn to_duration(seconds: F64) -> Duration {
+  Duration.from_float_seconds(seconds) else panic("a contact is always within the horizon")
+}
