@@ -1,0 +1,93 @@
+import contact { Contact, Settings, Track, assess }
+import random
+import ./compare { contacts_match }
+import ./plain { Corners, contact_times, corners, direction }
+import ./scenes { Scene, any_scene, between }
+
+fn contacts_in(scene: Scene) -> List<Contact> {
+  assess(scene.shuttle, scene.tracks, [scene.path], scene.settings).paths[0].contacts
+}
+
+test "times match the plain version, and the earliest comes first" (seed: u64) {
+  var rng = random.new(seed)
+  scene = any_scene(edit rng, rng.below(70))
+  contacts = contacts_in(scene)
+  expect contacts_match(scene, contacts)
+  expect contacts.map(found => found.begins).is_sorted()
+}
+
+test "the comparison notices a contact that's lost, late or early" {
+  var rng = random.new(1)
+  scene = any_scene(edit rng, 200)
+  var contacts = contacts_in(scene)
+  expect contacts_match(scene, contacts)
+  expect not contacts_match(scene, contacts[1..])
+
+  contacts[contacts.size / 2].begins += each(-20ms, 1ms)
+  expect not contacts_match(scene, contacts)
+}
+
+// Random boxes seldom graze, so this searches for the least margin at which the plain version finds
+// a contact. There, F32 rounding alone would decide the answer if the boxes weren't padded.
+test "rounding never hides the faintest touch" (seed: u64) {
+  var rng = random.new(seed)
+  var scene = any_scene(edit rng, 1)
+  var misses = 0.0, touches = 1000.0
+  for _ in 0..40 {
+    margin = (misses + touches) / 2.0
+    settings = Settings { ..scene.settings, margin }
+    if contact_times(scene.shuttle, scene.path, scene.tracks[0], settings) is none {
+      misses = margin
+    } else {
+      touches = margin
+    }
+  }
+
+  scene.settings.margin = touches
+  expect contacts_in(scene).size == 1
+}
+
+// Whether any sides cross. This uses no shadows or gaps, so it shares no idea with either version.
+fn outlines_cross(a: Corners, b: Corners) -> Bool {
+  for i in 0..4 {
+    for j in 0..4 {
+      (p, q, r, s) = (a[i], a[(i + 1) % 4], b[j], b[(j + 1) % 4])
+      splits_b = (q - p).cross(r - p) * (q - p).cross(s - p) < -1e-6
+      splits_a = (s - r).cross(p - r) * (s - r).cross(q - r) < -1e-6
+      if splits_a and splits_b { return true }
+    }
+  }
+
+  false
+}
+
+test "a real object, at any speed within its error, never hits the shuttle unannounced" (
+  seed: u64,
+) {
+  var rng = random.new(seed)
+  scene = any_scene(edit rng, 40)
+  contacts = contacts_in(scene)
+  shuttle = scene.shuttle
+  for track in scene.tracks {
+    velocity = track.velocity + velocity_error(edit rng, track)
+    var center = shuttle.center, now = 0s
+    for move in scene.path.moves {
+      now += move.duration
+      if now >= scene.settings.horizon { break }
+
+      center = center + direction(move.heading).scale(move.speed * move.duration.float_seconds())
+      place = track.center + velocity.scale((track.age + now).float_seconds())
+      object = corners(place, track.heading, track.length, track.width)
+      if outlines_cross(object, corners(center, move.heading, shuttle.length, shuttle.width)) {
+        expect contacts.any(found => found.id == track.id and found.begins <= now <= found.ends)
+      }
+    }
+  }
+}
+
+// An error that's as large as the track allows.
+fn velocity_error(edit rng: random.Rng, track: Track) -> contact.Vector {
+  error = direction(between(edit rng, 0.0, 7.0))
+  across = track.sideways_error else track.speed_error
+  error.times(contact.Vector { x: track.speed_error, y: across }).rotate(direction(track.heading))
+}

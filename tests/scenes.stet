@@ -1,0 +1,73 @@
+// Makes awkward scenes from a seed: boxes at any angle, with some that are points, lines or exactly
+// aligned, and paths that turn sharply, wait and reverse.
+
+import contact { Move, Path, Settings, Shuttle, Track, Vector }
+import math { pi }
+import random { Rng }
+
+pub data Scene { shuttle: Shuttle, tracks: List<Track>, path: Path, settings: Settings }
+
+pub fn between(edit rng: Rng, low: F64, high: F64) -> F64 { low + (high - low) * rng.float() }
+
+// Zero is a special case almost everywhere, so it comes up often.
+pub fn up_to(edit rng: Rng, high: F64) -> F64 {
+  if rng.chance(0.2) { 0.0 } else { between(edit rng, 0.0, high) }
+}
+
+pub fn time_up_to(edit rng: Rng, high: Duration) -> Duration {
+  if rng.chance(0.2) { 0s } else { rng.below(high.micros()) * 1us }
+}
+
+fn any_heading(edit rng: Rng) -> F64 {
+  if rng.chance(0.3) { F64(rng.below(4)) * pi / 2.0 } else { between(edit rng, -7.0, 7.0) }
+}
+
+fn vector_within(edit rng: Rng, limit: F64) -> Vector {
+  Vector { x: between(edit rng, -limit, limit), y: between(edit rng, -limit, limit) }
+}
+
+fn any_track(edit rng: Rng, id: u64, near: Vector) -> Track {
+  Track {
+    id,
+    center: near + vector_within(edit rng, 30.0),
+    heading: any_heading(edit rng),
+    length: up_to(edit rng, 8.0),
+    width: up_to(edit rng, 3.0),
+    velocity: vector_within(edit rng, up_to(edit rng, 12.0)),
+    speed_error: up_to(edit rng, 1.0),
+    age: time_up_to(edit rng, 1s),
+    sideways_error: if rng.chance(0.5) { up_to(edit rng, 0.5) } else { none },
+  }
+}
+
+fn any_path(edit rng: Rng, first_heading: F64, horizon: Duration) -> Path {
+  longest = if rng.chance(0.5) { 400ms } else { 2s }
+  var moves = List<Move>(), heading = first_heading, total = 0s
+  while total <= horizon {
+    heading = if rng.chance(0.1) { any_heading(edit rng) } else { heading + up_to(edit rng, 0.2) }
+    speed = if rng.chance(0.1) { -up_to(edit rng, 5.0) } else { up_to(edit rng, 14.0) }
+    duration = time_up_to(edit rng, longest)
+    moves.push(Move { heading, speed, duration })
+    total += duration
+  }
+
+  Path { moves }
+}
+
+// A track's identifier is its position in the list.
+pub fn any_scene(edit rng: Rng, track_count: Size) -> Scene {
+  // Half of the scenes are in map coordinates, where an F32 is only good to half a meter.
+  center = vector_within(edit rng, if rng.chance(0.5) { 5e6 } else { 10.0 })
+  heading = any_heading(edit rng)
+  horizon = if rng.chance(0.05) { 0s } else { rng.between(1000, 5000) * 1ms }
+  Scene {
+    shuttle: Shuttle { center, heading, length: up_to(edit rng, 6.0), width: up_to(edit rng, 2.5) },
+    tracks: List.filled_by(track_count, id => any_track(edit rng, u64(id), center)),
+    path: any_path(edit rng, heading, horizon),
+    settings: Settings {
+      horizon,
+      margin: up_to(edit rng, 0.5),
+      margin_growth: up_to(edit rng, 1.0),
+    },
+  }
+}
