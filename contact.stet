@@ -5,6 +5,7 @@
 
 pub module
 
+import ./core/braking
 import ./core/geometry
 import ./core/margins
 import ./core/paths { lay_out }
@@ -19,6 +20,7 @@ pub type Shuttle = paths.Shuttle
 pub type Move = paths.Move
 pub type Path = paths.Path
 pub type Settings = margins.Settings
+pub type BrakingPlan = braking.BrakingPlan
 pub type Contact = scene.Contact
 
 // A mistake in the caller's own input. A bad track isn't one of these, since the others still

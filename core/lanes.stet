@@ -83,7 +83,7 @@ pub fn slide_along(leg: Leg, shuttle: Shuttle) -> Slide {
     to_y: F32(to.y),
     facing_x: F32(leg.facing.x),
     facing_y: F32(leg.facing.y),
-    half_length: F32(shuttle.length / 2.0 + padding),
+    half_length: F32(shuttle.length / 2.0 + leg.slack + padding),
     half_width: F32(shuttle.width / 2.0 + padding),
     starts: F32(leg.starts),
     ends: F32(leg.ends),

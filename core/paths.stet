@@ -13,7 +13,14 @@ pub data Path { moves: List<Move> }
 
 // A piece of a path that has been placed in space and time. Places are measured from where the
 // shuttle stands now, so that map coordinates cost no precision, and times are in seconds.
-pub data Leg { from: Vector, facing: Vector, speed: F64, starts: F64, ends: F64 }
+pub data Leg {
+  from: Vector,
+  facing: Vector,
+  speed: F64,
+  starts: F64,
+  ends: F64,
+  slack: F64 = 0.0,  // How far ahead or behind the shuttle may really be, when it's braking.
+}
 
 pub fn Shuttle.is_valid(self) -> Bool {
   is_vector(@center) and is_number(@heading) and is_amount(@length) and is_amount(@width)

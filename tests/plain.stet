@@ -1,7 +1,7 @@
 // The plain version, which the tests compare the package with. It works from the boxes' corners, in
 // F64, on one object and one move at a time, and calls nothing of the package's.
 
-import contact { Path, Settings, Shuttle, Track, Vector }
+import contact { BrakingPlan, Move, Path, Settings, Shuttle, Track, Vector }
 
 pub type Corners = [Vector; 4]
 
@@ -81,4 +81,48 @@ pub fn contact_times(shuttle: Shuttle, path: Path, track: Track, settings: Setti
   }
 
   found
+}
+
+pub data Snapshot { time: F64, shuttle: Shuttle }
+
+// Drives a path with the brakes on, in ticks of a millisecond, and returns the shuttle after each.
+// The plan's delay and the horizon have to be whole milliseconds, and the path has to be longer.
+pub fn drive(shuttle: Shuttle, path: Path, plan: BrakingPlan, horizon: Duration) -> List<Snapshot> {
+  var snapshots: List<Snapshot> = [Snapshot { time: 0.0, shuttle }], now = shuttle
+  var at = 0, done = 0.0  // The current move, and how many of its planned seconds are done.
+  at_onset = move_at(path, min(plan.delay, horizon))
+  first_cap = at_onset.speed.abs()
+  for tick in 0..horizon.ms() {
+    braked_for = (tick * 1ms + 500us - plan.delay).float_seconds()
+    cap = if braked_for < 0.0 { F64.infinity() } else { first_cap - plan.deceleration * braked_for }
+    var left = 0.001
+    while left > 0.0 and cap > 0.0 {
+      move = path.moves[at]
+      now.heading = move.heading
+      pace = min(1.0, cap / move.speed.abs())
+      progress = min(left * pace, move.duration.float_seconds() - done)
+      now.center = now.center + direction(move.heading).scale(move.speed * progress)
+      if progress == left * pace {
+        (done, left) = (done + progress, 0.0)
+      } else {
+        (at, done, left) = (at + 1, 0.0, left - progress / pace)
+      }
+    }
+
+    // Brakes that come on during a wait hold the shuttle there, facing as the wait has it.
+    if first_cap == 0.0 and braked_for > 0.0 { now.heading = at_onset.heading }
+    snapshots.push(Snapshot { time: F64(tick + 1) / 1000.0, shuttle: now })
+  }
+
+  snapshots
+}
+
+fn move_at(path: Path, time: Duration) -> Move {
+  var ends = 0s
+  for move in path.moves {
+    ends += move.duration
+    if ends > time { return move }
+  }
+
+  panic("the path goes past the horizon")
 }

@@ -1,7 +1,7 @@
 // Makes awkward scenes from a seed: boxes at any angle, with some that are points, lines or exactly
 // aligned, and paths that turn sharply, wait and reverse.
 
-import contact { Move, Path, Settings, Shuttle, Track, Vector }
+import contact { BrakingPlan, Move, Path, Settings, Shuttle, Track, Vector }
 import math { pi }
 import random { Rng }
 
@@ -69,5 +69,12 @@ pub fn any_scene(edit rng: Rng, track_count: Size) -> Scene {
       margin: up_to(edit rng, 0.5),
       margin_growth: up_to(edit rng, 1.0),
     },
+  }
+}
+
+pub fn any_plan(edit rng: Rng) -> BrakingPlan {
+  BrakingPlan {
+    deceleration: up_to(edit rng, 8.0),
+    delay: time_up_to(edit rng, 2s).round_down(1ms),
   }
 }
