@@ -6,6 +6,7 @@
 pub module
 
 import ./core/braking
+import ./core/choice { gentlest_clear, verdict }
 import ./core/geometry
 import ./core/margins
 import ./core/paths { lay_out }
@@ -22,10 +23,11 @@ pub type Path = paths.Path
 pub type Settings = margins.Settings
 pub type BrakingPlan = braking.BrakingPlan
 pub type Contact = scene.Contact
+pub type Braking = choice.Braking
 
 // A mistake in the caller's own input. A bad track isn't one of these, since the others still
-// matter. Paths and moves are counted from 0.
-pub type Problem = bad_shuttle | bad_settings | bad_move(Int, Int) | short_path(Int)
+// matter. Paths, moves and plans are counted from 0.
+pub type Problem = bad_shuttle | bad_settings | bad_move(Int, Int) | short_path(Int) | bad_plan(Int)
 
 Problem is Shown {
   fn text(self) -> Text {
@@ -34,6 +36,7 @@ Problem is Shown {
       :bad_settings => "the horizon or a margin is negative or out of range"
       :bad_move(path, move) => "move {move} of path {path} has a number that's out of range"
       :short_path(path) => "path {path} ends before the horizon: add a move that drives on or waits"
+      :bad_plan(plan) => "braking plan {plan} has a number that's negative or out of range"
     }
   }
 }
@@ -42,6 +45,8 @@ pub data PathReport {
   // One for each object that touches the shuttle if it drives the path as planned. The earliest is
   // first, and those that begin together are in the order of their tracks.
   contacts: List<Contact>,
+  // This is worked out even for a path with no threat, where braking could cause one from behind.
+  braking: Braking,
 }
 
 // The earliest contact on the path, if there's any.
@@ -52,15 +57,21 @@ pub data Report {
   invalid: List<InvalidTrack>,  // The tracks that couldn't be assessed, in their order.
 }
 
-// Tries every candidate path against every track.
-pub fn assess(shuttle: Shuttle, objects: [Track], candidates: [Path], settings: Settings) -> Report
-    fails Problem {
+// Tries every candidate path against every track, both as planned and with each braking plan.
+pub fn assess(
+  shuttle: Shuttle,
+  objects: [Track],
+  candidates: [Path],
+  plans: [BrakingPlan],
+  settings: Settings,
+) -> Report fails Problem {
   claim if succeeds {
     result.invalid.map(track => track.id) == invalid_ids(objects)
   }
 
   if not shuttle.is_valid() { fail :bad_shuttle }
   if not settings.is_valid() { fail :bad_settings }
+  if plans.find_where(plan => not plan.is_valid()) is some(at) { fail :bad_plan(at) }
   for p, path in candidates {
     if path.moves.find_where(move => not move.is_valid()) is some(m) { fail :bad_move(p, m) }
 
@@ -71,9 +82,11 @@ pub fn assess(shuttle: Shuttle, objects: [Track], candidates: [Path], settings: 
   screened = screen(objects)
   around = Scene(shuttle, screened.valid, settings)
   reports = candidates.map(path => {
-    var contacts = around.contacts(lay_out(path, shuttle.heading, settings.horizon))
+    legs = lay_out(path, shuttle.heading, settings.horizon)
+    var contacts = around.contacts(legs)
     contacts.sort_by(contact => contact.begins)
-    PathReport { contacts }
+    plan = gentlest_clear(around, legs, plans, settings.horizon)
+    PathReport { contacts, braking: verdict(plan, not screened.invalid.is_empty()) }
   })
 
   Report { paths: reports, invalid: screened.invalid }

@@ -27,7 +27,7 @@ fn straight(speed: F64, heading: F64 = 0.0) -> Path {
 
 // When a track begins and ceases to touch, to the nearest millisecond.
 fn times(track: Track, path: Path, settings: Settings = bare) -> (Int, Int)? {
-  threat = try assess(shuttle, [track], [path], settings).paths[0].threat()
+  threat = try assess(shuttle, [track], [path], [], settings).paths[0].threat()
   ((threat.begins + 500us).ms(), (threat.ends + 500us).ms())
 }
 
@@ -83,18 +83,20 @@ test "an object that's met twice has one contact, from the first touch to the la
 test "an overlap now is at exactly zero, whatever happens next" {
   track = Track { ..crate(each(2.9, 3.0), 0.0), velocity: vec2(each(-3.0, 0.0, 50.0), 0.0) }
   path = straight(each(-5.0, 0.0, 5.0), each(0.0, pi / 2.0))
-  report = assess(shuttle, [track], [path], Settings { ..bare, horizon: each(0s, 5s) })
+  report = assess(shuttle, [track], [path], [], Settings { ..bare, horizon: each(0s, 5s) })
   expect report.paths[0].threat()?.begins == 0s
 }
 
 test "an overlap that lasts ends exactly at the horizon" {
-  report = assess(shuttle, [crate(0.0, 0.0)], [straight(0.0)], Settings { ..bare, horizon: 4.1s })
+  report =
+    assess(shuttle, [crate(0.0, 0.0)], [straight(0.0)], [], Settings { ..bare, horizon: 4.1s })
   expect report.paths[0].contacts == [Contact { id: 1, begins: 0s, ends: 4.1s }]
 }
 
 test "each path has its own threat, and a tie goes to the earlier track" {
   crates = [crate(20.0, 0.0, 1), crate(9.0, 0.0, 3), crate(9.0, 0.0, 2), crate(0.0, 9.0, 4)]
-  report = assess(shuttle, crates, [straight(5.0), straight(5.0, pi / 2.0), straight(0.0)], bare)
+  report =
+    assess(shuttle, crates, [straight(5.0), straight(5.0, pi / 2.0), straight(0.0)], [], bare)
   expect report.paths.map(path => path.threat()?.id) == [some(3), some(4), none]
   expect report.paths[0].contacts.map(contact => contact.id) == [3, 2, 1]
 }
@@ -104,23 +106,80 @@ test "a threat is found in any lane, beside an invalid track" {
   at = each(0..35)
   crates[at].center.y = 0.0
   crates.insert(3, crate(F64.nan(), 0.0, 99))
-  report = assess(shuttle, crates, [straight(5.0)], bare)
+  report = assess(shuttle, crates, [straight(5.0)], [], bare)
   expect report.paths[0].contacts.map(contact => contact.id) == [u64(at)]
   expect report.invalid == [InvalidTrack { id: 99, fault: :center }]
 }
 
 test "invalid tracks come back even with no path to try" {
-  expect assess(shuttle, [crate(0.0, F64.infinity())], [], bare).invalid.size == 1
+  expect assess(shuttle, [crate(0.0, F64.infinity())], [], [], bare).invalid.size == 1
 }
 
 test "the caller's own mistakes are refused" {
-  expect assess(Shuttle { ..shuttle, width: -1.0 }, [], [], bare) fails :bad_shuttle
-  expect assess(Shuttle { ..shuttle, heading: F64.nan() }, [], [], bare) fails :bad_shuttle
-  expect assess(shuttle, [], [], Settings { ..bare, horizon: -1s }) fails :bad_settings
-  expect assess(shuttle, [], [], Settings { ..bare, margin: F64.nan() }) fails :bad_settings
-  expect assess(shuttle, [], [], Settings { ..bare, margin_growth: -0.1 }) fails :bad_settings
-  expect assess(shuttle, [], [straight(1.0), straight(F64.nan())], bare) fails :bad_move(1, 0)
-  expect assess(shuttle, [], [straight(1.0, F64.infinity())], bare) fails :bad_move(0, 0)
-  expect assess(shuttle, [], [straight(1.0)], Settings { ..bare, horizon: 6s }) fails :short_path(0)
-  expect assess(shuttle, [], [Path { moves: [] }], bare) fails :short_path(0)
+  expect assess(Shuttle { ..shuttle, width: -1.0 }, [], [], [], bare) fails :bad_shuttle
+  expect assess(Shuttle { ..shuttle, heading: F64.nan() }, [], [], [], bare) fails :bad_shuttle
+  expect assess(shuttle, [], [], [], Settings { ..bare, horizon: -1s }) fails :bad_settings
+  expect assess(shuttle, [], [], [], Settings { ..bare, margin: F64.nan() }) fails :bad_settings
+  expect assess(shuttle, [], [], [], Settings { ..bare, margin_growth: -0.1 }) fails :bad_settings
+  expect assess(shuttle, [], [straight(1.0), straight(F64.nan())], [], bare) fails :bad_move(1, 0)
+  expect assess(shuttle, [], [straight(1.0, F64.infinity())], [], bare) fails :bad_move(0, 0)
+  expect assess(shuttle, [], [straight(1.0)], [], Settings {
+    ..bare,
+    horizon: 6s,
+  }) fails :short_path(0)
+
+  expect assess(shuttle, [], [Path { moves: [] }], [], bare) fails :short_path(0)
+}
+
+fn brake(deceleration: F64, delay: Duration = 0s) -> BrakingPlan {
+  BrakingPlan { deceleration, delay }
+}
+
+// The plan for a shuttle that's going at 10 m/s, and so needs 50 / deceleration meters to stop.
+fn braking_for(objects: [Track], plans: [BrakingPlan]) -> Braking {
+  assess(shuttle, objects, [straight(10.0)], plans, bare).paths[0].braking
+}
+
+test "the gentlest plan that stops in time is chosen, wherever it's listed" {
+  plans = [brake(5.0), brake(2.0), brake(8.0), brake(4.0)]
+  expect braking_for([], plans) == :clear(1)
+  expect braking_for([crate(28.02, 0.0)], plans) == :clear(1)
+  expect braking_for([crate(28.0, 0.0)], plans) == :clear(3)
+  expect braking_for([crate(15.5, 0.0)], plans) == :clear(0)
+  expect braking_for([crate(9.0, 0.0)], plans) == :none_clear
+  expect braking_for([], []) == :none_clear
+}
+
+test "of plans that brake equally hard, the latest is gentlest, and then the first listed" {
+  plans = [brake(5.0), brake(5.0, 500ms), brake(5.0, 500ms), brake(5.0, 1s)]
+  expect braking_for([crate(20.0, 0.0)], plans) == :clear(1)
+}
+
+test "harder braking isn't always safer" {
+  // The first plan passes in front of the cyclist, the second meets it, and the third stops short.
+  cyclist = Track { ..crate(13.0, -12.0), velocity: vec2(0.0, 4.0) }
+  expect braking_for([cyclist], [brake(1.0)]) == :clear(0)
+  expect braking_for([cyclist], [brake(4.0)]) == :none_clear
+  expect braking_for([cyclist], [brake(4.0), brake(6.0)]) == :clear(1)
+}
+
+test "a shuttle that has stopped can still be hit" {
+  follower = Track { ..crate(-30.0, 0.0), velocity: vec2(9.0, 0.0) }
+  report = assess(shuttle, [follower], [straight(10.0)], [brake(5.0)], bare).paths[0]
+  expect report.threat() is none and report.braking == :none_clear
+}
+
+test "no plan is clear of an object that already overlaps" {
+  expect braking_for([crate(-3.0, 0.0)], [brake(0.0), brake(9.0, 9s)]) == :none_clear
+}
+
+test "no plan is called simply clear while a track is invalid" {
+  lost = crate(F64.nan(), 0.0)
+  expect braking_for([lost], [brake(2.0)]) == :clear_of_valid_tracks(0)
+  expect braking_for([lost, crate(9.0, 0.0)], [brake(2.0)]) == :none_clear
+}
+
+test "a plan that makes no sense is refused" {
+  bad = each(brake(-1.0), brake(F64.nan()), brake(F64.infinity()), brake(1.0, -1us))
+  expect braking_for([], [brake(1.0), bad]) fails :bad_plan(1)
 }

@@ -45,6 +45,12 @@ pub fn Scene.contacts(self, legs: [Leg]) -> List<Contact> {
   contacts
 }
 
+// Whether nothing touches the shuttle.
+pub fn Scene.is_clear(self, legs: [Leg]) -> Bool {
+  slides = legs.map(leg => slide_along(leg, @shuttle))
+  not @blocks.any(block => sweep.any_touches(block, slides))
+}
+
 fn to_duration(seconds: F64) -> Duration {
   Duration.from_float_seconds(seconds) else panic("a contact is always within the horizon")
 }

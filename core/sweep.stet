@@ -114,3 +114,11 @@ pub simd fn touches(block: Block, slides: [Slide]) -> Touches {
   touching = masks.bitmask_x16(k => first_slide[k] != no_slide)
   Touches { lanes: touching, first_slide, before, last_slide, after }
 }
+
+pub simd fn any_touches(block: Block, slides: [Slide]) -> Bool {
+  for slide in slides {
+    if masks.bitmask_x16(k => overlap(block, k, slide).exists()) != 0 { return true }
+  }
+
+  false
+}

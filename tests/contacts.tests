@@ -5,7 +5,7 @@ import ./plain { Corners, contact_times, corners, direction }
 import ./scenes { Scene, any_scene, between }
 
 fn contacts_in(scene: Scene) -> List<Contact> {
-  assess(scene.shuttle, scene.tracks, [scene.path], scene.settings).paths[0].contacts
+  assess(scene.shuttle, scene.tracks, [scene.path], [], scene.settings).paths[0].contacts
 }
 
 test "times match the plain version, and the earliest comes first" (seed: u64) {

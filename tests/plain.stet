@@ -42,6 +42,17 @@ fn body(shuttle: Shuttle) -> Corners {
   corners(shuttle.center, shuttle.heading, shuttle.length, shuttle.width)
 }
 
+// The widest gap between the shuttle and a track's enlarged box. It's not above zero if they touch.
+pub fn clearance(shuttle: Shuttle, track: Track, settings: Settings, time: F64) -> F64 {
+  (ours, theirs) = (body(shuttle), enlarged(track, settings, time))
+  var widest = -F64.infinity()
+  for normal in normals(shuttle.heading, track.heading) {
+    widest = max(widest, gap(ours, theirs, normal))
+  }
+
+  widest
+}
+
 // In seconds from now.
 pub data Times { begins: F64, ends: F64 }
 

@@ -1,0 +1,73 @@
+import contact { BrakingPlan, Braking, assess }
+import random
+import ./plain { clearance, drive }
+import ./scenes { Scene, any_plan, any_scene }
+
+fn braking_in(scene: Scene, plans: [BrakingPlan]) -> Braking {
+  assess(scene.shuttle, scene.tracks, [scene.path], plans, scene.settings).paths[0].braking
+}
+
+// The nearest that any enlarged box gets to the shuttle, at the plain simulation's ticks.
+fn least_clearance(scene: Scene, plan: BrakingPlan) -> F64 {
+  var least = F64.infinity()
+  for snapshot in drive(scene.shuttle, scene.path, plan, scene.settings.horizon) {
+    for track in scene.tracks {
+      least = min(least, clearance(snapshot.shuttle, track, scene.settings, snapshot.time))
+    }
+  }
+
+  least
+}
+
+test "a clear plan touches nothing in the plain simulation" (seed: u64) {
+  var rng = random.new(seed)
+  var scene = any_scene(edit rng, 2)
+  plan = any_plan(edit rng)
+
+  // The margin is made as wide as it can be with the plan still clear, so nothing is left to spare.
+  var clear = 0.0, blocked = 200.0
+  for _ in 0..30 {
+    scene.settings.margin = (clear + blocked) / 2.0
+    if braking_in(scene, [plan]) == :clear(0) {
+      clear = scene.settings.margin
+    } else {
+      blocked = scene.settings.margin
+    }
+  }
+
+  scene.settings.margin = clear
+  if braking_in(scene, [plan]) == :clear(0) { expect least_clearance(scene, plan) > 0.0 }
+}
+
+test "a plan is refused only if something comes close" (seed: u64) {
+  var rng = random.new(seed)
+  var scene = any_scene(edit rng, 2)
+  plan = any_plan(edit rng)
+
+  // The ticks would miss a heading that's held for no time, and the package rightly doesn't.
+  scene.path.moves.retain(move => move.duration > 0s)
+  for edit move in scene.path.moves { move.duration = move.duration.round_up(2ms) }
+
+  // Boxes here close at under 40 m/s, so 4 cm allows for a tick, and 1 cm is the package's own.
+  while least_clearance(scene, plan) > 0.05 and scene.settings.margin < 30.0 {
+    expect braking_in(scene, [plan]) == :clear(0)
+    scene.settings.margin += least_clearance(scene, plan) * 0.7
+  }
+}
+
+test "the chosen plan is the gentlest of those that are clear on their own" (seed: u64) {
+  var rng = random.new(seed)
+  scene = any_scene(edit rng, rng.below(40))
+  plans = List.filled_by(rng.below(8), _ => any_plan(edit rng))
+
+  var best: Int? = none
+  for at, plan in plans {
+    if braking_in(scene, [plan]) != :clear(0) { continue }
+
+    rival = plans[best else at]
+    is_later = plan.deceleration == rival.deceleration and plan.delay > rival.delay
+    if best is none or plan.deceleration < rival.deceleration or is_later { best = at }
+  }
+
+  expect braking_in(scene, plans) == if best is some(at) { :clear(at) } else { :none_clear }
+}
