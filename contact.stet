@@ -83,9 +83,10 @@ pub fn assess(
   around = Scene(shuttle, screened.valid, settings)
   reports = candidates.map(path => {
     legs = lay_out(path, shuttle.heading, settings.horizon)
-    var contacts = around.contacts(legs)
+    near = around.near(legs)
+    var contacts = near.contacts(legs)
     contacts.sort_by(contact => contact.begins)
-    plan = gentlest_clear(around, legs, plans, settings.horizon)
+    plan = gentlest_clear(near, legs, plans, settings.horizon)
     PathReport { contacts, braking: verdict(plan, not screened.invalid.is_empty()) }
   })
 

@@ -87,6 +87,11 @@ test "an overlap now is at exactly zero, whatever happens next" {
   expect report.paths[0].threat()?.begins == 0s
 }
 
+test "an overlap is found by a shuttle that barely moves" {
+  creep = straight(each(1e-160, 3e-162, 7e-163, 5e-324), 0.7)
+  expect times(crate(2.99, 1.99), creep)?.0 == 0
+}
+
 test "an overlap that lasts ends exactly at the horizon" {
   report =
     assess(shuttle, [crate(0.0, 0.0)], [straight(0.0)], [], Settings { ..bare, horizon: 4.1s })

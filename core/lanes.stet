@@ -5,7 +5,7 @@
 
 import ./geometry { Vector }
 import ./margins { Hazard }
-import ./paths { Leg, Shuttle }
+import ./paths { Leg }
 
 pub const lanes = 16
 
@@ -73,9 +73,24 @@ pub fn pack(hazards: [Hazard]) -> List<Block> {
   blocks
 }
 
-pub fn slide_along(leg: Leg, shuttle: Shuttle) -> Slide {
+pub inline fn Block.copy_lane(edit self, to: Size, other: Block, from: Size) {
+  require to < lanes, from < lanes
+
+  @x[to] = other.x[from]
+  @y[to] = other.y[from]
+  @facing_x[to] = other.facing_x[from]
+  @facing_y[to] = other.facing_y[from]
+  @velocity_x[to] = other.velocity_x[from]
+  @velocity_y[to] = other.velocity_y[from]
+  @half_length[to] = other.half_length[from]
+  @half_width[to] = other.half_width[from]
+  @length_growth[to] = other.length_growth[from]
+  @width_growth[to] = other.width_growth[from]
+}
+
+pub fn slide_along(leg: Leg, half_size: Vector) -> Slide {
   to = leg.to()
-  padding = padding_per_meter * (max(extent(leg.from), extent(to)) + shuttle.length + shuttle.width)
+  padding = padding_per_meter * (max(extent(leg.from), extent(to)) + extent(half_size))
   Slide {
     from_x: F32(leg.from.x),
     from_y: F32(leg.from.y),
@@ -83,8 +98,8 @@ pub fn slide_along(leg: Leg, shuttle: Shuttle) -> Slide {
     to_y: F32(to.y),
     facing_x: F32(leg.facing.x),
     facing_y: F32(leg.facing.y),
-    half_length: F32(shuttle.length / 2.0 + leg.slack + padding),
-    half_width: F32(shuttle.width / 2.0 + padding),
+    half_length: F32(half_size.x + leg.slack + padding),
+    half_width: F32(half_size.y + padding),
     starts: F32(leg.starts),
     ends: F32(leg.ends),
   }

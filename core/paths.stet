@@ -61,3 +61,32 @@ pub fn lay_out(path: Path, heading: F64, horizon: Duration) -> List<Leg> {
 
   legs
 }
+
+// A box that stands still, and the leg that it stands on for as long as the path lasts.
+pub data Envelope { leg: Leg, half_size: Vector }
+
+// Returns a box that holds the shuttle at every point of a path, and so also however it brakes.
+pub fn envelope(legs: [Leg], half_size: Vector) -> Envelope {
+  require legs.size > 0
+
+  // Any direction would do, but most paths fit tightly in a box that points from start to end.
+  // A tiny vector can't be normalized accurately.
+  last = legs[legs.size - 1]
+  distance = last.to().length()
+  along = if distance > 0.001 { last.to().scale(1.0 / distance) } else { last.facing }
+  back = Vector { x: along.x, y: -along.y }
+
+  var low = Vector.zero(), high = Vector.zero()
+  for leg in legs {
+    (from, to, turn) = (leg.from.rotate(back), leg.to().rotate(back), leg.facing.rotate(back).abs())
+    reach = Vector { x: half_size.dot(turn), y: half_size.x * turn.y + half_size.y * turn.x }
+    low = low.min(from.min(to) - reach)
+    high = high.max(from.max(to) + reach)
+  }
+
+  center = low.mix(high, 0.5).rotate(along)
+  Envelope {
+    leg: Leg { from: center, facing: along, speed: 0.0, starts: 0.0, ends: last.ends },
+    half_size: (high - low).scale(0.5),
+  }
+}

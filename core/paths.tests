@@ -28,3 +28,11 @@ test "many short moves add up exactly" {
   expect path.duration() == 5s
   expect lay_out(path, 0.0, 5s)[50].ends == 5.0
 }
+
+test "the envelope of a straight path is just what the shuttle sweeps" {
+  path = Path { moves: [Move { heading: 1.0, speed: 4.0, duration: 5s }] }
+  around = envelope(lay_out(path, 1.0, 5s), vec2(2.0, 1.0))
+  expect (around.half_size - vec2(12.0, 1.0)).length() < 1e-12
+  expect (around.leg.from - facing(1.0).scale(10.0)).length() < 1e-12
+  expect around.leg.ends == 5.0
+}

@@ -7,11 +7,7 @@
 import masks
 import ./lanes { Block, Row, Slide, lanes }
 
-// The built-in min and max also order NaNs and signed zeros, which takes extra instructions.
-inline fn lesser(a: F32, b: F32) -> F32 {
-  if a < b { a } else { b }
-}
-
+// The built-in max also orders NaNs and signed zeros, which takes extra instructions.
 inline fn greater(a: F32, b: F32) -> F32 {
   if a > b { a } else { b }
 }
@@ -121,4 +117,9 @@ pub simd fn any_touches(block: Block, slides: [Slide]) -> Bool {
   }
 
   false
+}
+
+// Returns a bit for each hazard that touches during one slide.
+pub simd fn touching_lanes(block: Block, slide: Slide) -> u16 {
+  masks.bitmask_x16(k => overlap(block, k, slide).exists())
 }
