@@ -46,11 +46,16 @@ inline fn axes_at(block: Block, k: masks.Lane16, slide: Slide, x: F32, y: F32, t
   }
 }
 
+// The offset at `last`, which is negative if the shadows have changed sides since `first`.
+inline fn offset_left(first: Shadows, last: Shadows) -> F32 {
+  if first.offset < 0.0 { -last.offset } else { last.offset }
+}
+
 // The fraction of the way from `first` to `last` at which two shadows start to overlap. It's over
 // 1 if they never do, and not above 0 if they already do.
 inline fn axis_closes(first: Shadows, last: Shadows) -> F32 {
   gap = first.offset.abs() - first.reach
-  gap_left = (if first.offset < 0.0 { -last.offset } else { last.offset }) - last.reach
+  gap_left = offset_left(first, last) - last.reach
   fraction = gap / (gap - gap_left)
   if gap <= 0.0 { 0.0 } else if gap_left > 0.0 { 2.0 } else { fraction }
 }
@@ -79,6 +84,23 @@ inline fn overlap(block: Block, k: masks.Lane16, slide: Slide) -> Overlap {
 
 inline fn Overlap.exists(self) -> Bool { @before + @after <= 1.0 }
 
+inline fn axis_stays_open(first: Shadows, last: Shadows) -> Bool {
+  (first.offset.abs() > first.reach) & (offset_left(first, last) > last.reach)
+}
+
+// Whether every hazard stays ahead of the shuttle, behind it or to one side, all through a slide.
+// That's the usual case, and it needs only two of the four axes, and no division.
+inline fn all_keep_away(block: Block, slide: Slide) -> Bool {
+  away = masks.bitmask_x16(k => {
+    first = axes_at(block, k, slide, slide.from_x, slide.from_y, slide.starts)
+    last = axes_at(block, k, slide, slide.to_x, slide.to_y, slide.ends)
+    axis_stays_open(first.along_shuttle, last.along_shuttle)
+      | axis_stays_open(first.across_shuttle, last.across_shuttle)
+  })
+
+  away == 0xffff
+}
+
 // Where each hazard in a block first and last touches the shuttle. A place is a slide's number and
 // a fraction of that slide, and not an F32 time, so that zero and the horizon come out exactly.
 pub data Touches {
@@ -97,6 +119,8 @@ pub simd fn touches(block: Block, slides: [Slide]) -> Touches {
   var first_slide = [no_slide; lanes], last_slide = [no_slide; lanes]
   var before = [F32(0); lanes], after = [F32(0); lanes]
   for n, slide in slides {
+    if all_keep_away(block, slide) { continue }
+
     for k in 0..lanes {
       found = overlap(block, k, slide)
       is_first = found.exists() & (first_slide[k] == no_slide)
@@ -113,6 +137,7 @@ pub simd fn touches(block: Block, slides: [Slide]) -> Touches {
 
 pub simd fn any_touches(block: Block, slides: [Slide]) -> Bool {
   for slide in slides {
+    if all_keep_away(block, slide) { continue }
     if masks.bitmask_x16(k => overlap(block, k, slide).exists()) != 0 { return true }
   }
 
