@@ -18,10 +18,28 @@ fn gentlest_first(plans: [BrakingPlan]) -> List<Int> {
   order
 }
 
+spec fn is_gentler(a: BrakingPlan, b: BrakingPlan) -> Bool {
+  a.deceleration < b.deceleration or (a.deceleration == b.deceleration and a.delay > b.delay)
+}
+
+fn stays_clear(scene: Scene, path: [Leg], plan: BrakingPlan, horizon: Duration) -> Bool {
+  scene.is_clear(simulate_braking(path, plan, horizon))
+}
+
 // Returns the position of the gentlest plan that stays clear along a path.
 pub fn gentlest_clear(scene: Scene, path: [Leg], plans: [BrakingPlan], horizon: Duration) -> Int? {
+  claim if result is some(at) {
+    0 <= at < plans.size and stays_clear(scene, path, plans[at], horizon)
+  }
+
+  claim every plan in plans {
+    if stays_clear(scene, path, plan, horizon) {
+      result is some(at) and not is_gentler(plan, plans[at])
+    }
+  }
+
   for at in gentlest_first(plans) {
-    if scene.is_clear(simulate_braking(path, plans[at], horizon)) { return at }
+    if stays_clear(scene, path, plans[at], horizon) { return at }
   }
 
   none
