@@ -11,7 +11,7 @@ import ./core/geometry
 import ./core/margins
 import ./core/paths { lay_out }
 import ./core/scene { Scene }
-import ./core/tracks { invalid_ids, screen }
+import ./core/tracks { invalid_ids, is_valid, screen }
 
 pub type Vector = geometry.Vector
 pub type Track = tracks.Track
@@ -65,8 +65,33 @@ pub fn assess(
   plans: [BrakingPlan],
   settings: Settings,
 ) -> Report fails Problem {
+  // The tracks have no say in this, so no bad track can cost the caller the others' answers.
+  claim succeeds
+    == (shuttle.is_valid()
+      and settings.is_valid()
+      and plans.all(plan => plan.is_valid())
+      and candidates.all(
+        path => path.moves.all(move => move.is_valid()) and path.duration() >= settings.horizon
+      ))
+
   claim if succeeds {
     result.invalid.map(track => track.id) == invalid_ids(objects)
+  }
+
+  claim if succeeds { result.paths.size == candidates.size }
+
+  // Nothing is called clear while some track couldn't be assessed.
+  claim if succeeds and result.paths.any(path => path.braking is :clear(_)) {
+    every track in objects { is_valid(track) }
+  }
+
+  // The threat is the earliest contact.
+  claim if succeeds {
+    every path in result.paths {
+      every contact in path.contacts {
+        path.threat() is some(first) and first.begins <= contact.begins
+      }
+    }
   }
 
   if not shuttle.is_valid() { fail :bad_shuttle }

@@ -46,6 +46,12 @@ pub fn gentlest_clear(scene: Scene, path: [Leg], plans: [BrakingPlan], horizon: 
 }
 
 pub fn verdict(plan: Int?, has_invalid_tracks: Bool) -> Braking {
+  claim match result {
+    :clear(at) => plan == at and not has_invalid_tracks
+    :clear_of_valid_tracks(at) => plan == at and has_invalid_tracks
+    :none_clear => plan is none
+  }
+
   at = plan else return :none_clear
   if has_invalid_tracks { :clear_of_valid_tracks(at) } else { :clear(at) }
 }
