@@ -56,6 +56,12 @@ test "a fast object can't pass through between the ends of a move" {
   expect times(dart, straight(0.0)) == (200, 204)
 }
 
+test "a brief contact early in a very long move keeps its times" {
+  dart = Track { ..crate(0.0, -202.0), velocity: vec2(0.0, 1000.0) }
+  wait = Path { moves: [Move { heading: 0.0, speed: 0.0, duration: 1000h }] }
+  expect times(dart, wait, Settings { ..bare, horizon: 1000h }) == (200, 204)
+}
+
 test "an uncertain speed reaches farther as time passes" {
   unsure = Track { ..crate(0.0, 6.0), speed_error: 2.0 }
   expect times(unsure, straight(0.0)) == (2000, 5000)

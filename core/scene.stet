@@ -52,15 +52,10 @@ pub fn Scene.contacts(self, legs: [Leg]) -> List<Contact> {
     while left != 0 {
       k = masks.first_set_bit(left)
       left = masks.clear_first_set_bit(left)
-      (first, last) = (legs[touches.first_slide[k]], legs[touches.last_slide[k]])
-      begins = to_duration(first.starts + F64(touches.before[k]) * (first.ends - first.starts))
-      ends = to_duration(last.ends - F64(touches.after[k]) * (last.ends - last.starts))
-
-      // In a touch that lasts an instant, rounding can put the two in the wrong order.
       contacts.push(Contact {
         id: @ids[b * lanes + k],
-        begins: min(begins, ends),
-        ends: max(begins, ends),
+        begins: time_in(legs[touches.first_slide[k]], touches.begins[k]),
+        ends: time_in(legs[touches.last_slide[k]], touches.ends[k]),
       })
     }
   }
@@ -74,6 +69,12 @@ pub fn Scene.is_clear(self, legs: [Leg]) -> Bool {
   not @blocks.any(block => sweep.any_touches(block, slides))
 }
 
-fn to_duration(seconds: F64) -> Duration {
+fn time_in(leg: Leg, fraction: F32) -> Duration {
+  seconds = if fraction == 1.0 {
+    leg.ends
+  } else {
+    leg.starts + F64(fraction) * (leg.ends - leg.starts)
+  }
+
   Duration.from_float_seconds(seconds) else panic("a contact is always within the horizon")
 }

@@ -7,9 +7,13 @@
 import masks
 import ./lanes { Block, Row, Slide, lanes }
 
-// The built-in max also orders NaNs and signed zeros, which takes extra instructions.
+// The built-in max and min also order NaNs and signed zeros, which takes extra instructions.
 inline fn greater(a: F32, b: F32) -> F32 {
   if a > b { a } else { b }
+}
+
+inline fn lesser(a: F32, b: F32) -> F32 {
+  if a < b { a } else { b }
 }
 
 // Two shadows on one axis. They overlap if `offset.abs() <= reach`.
@@ -46,46 +50,53 @@ inline fn axes_at(block: Block, k: masks.Lane16, slide: Slide, x: F32, y: F32, t
   }
 }
 
-// The offset at `last`, which is negative if the shadows have changed sides since `first`.
-inline fn offset_left(first: Shadows, last: Shadows) -> F32 {
-  if first.offset < 0.0 { -last.offset } else { last.offset }
+inline fn Shadows.gap(self) -> F32 { @offset.abs() - @reach }
+
+// The gap on the side where `other` has its own. It's negative if the shadows have changed sides.
+inline fn Shadows.gap_beside(self, other: Shadows) -> F32 {
+  (if other.offset < 0.0 { -@offset } else { @offset }) - @reach
 }
 
-// The fraction of the way from `first` to `last` at which two shadows start to overlap. It's over
-// 1 if they never do, and not above 0 if they already do.
-inline fn axis_closes(first: Shadows, last: Shadows) -> F32 {
-  gap = first.offset.abs() - first.reach
-  gap_left = offset_left(first, last) - last.reach
-  fraction = gap / (gap - gap_left)
-  if gap <= 0.0 { 0.0 } else if gap_left > 0.0 { 2.0 } else { fraction }
+// The fractions of a slide at which an overlap begins and ends. They cross if there's none.
+//
+// Both count from the slide's start, so that their rounding grows with time, as the padding does.
+data Overlap { begins: F32, ends: F32 }
+
+inline fn Overlap.exists(self) -> Bool { @begins <= @ends }
+
+inline fn Overlap.shared_with(self, other: Overlap) -> Overlap {
+  Overlap { begins: greater(@begins, other.begins), ends: lesser(@ends, other.ends) }
 }
 
-// The boxes can't overlap until the last of their four gaps has closed.
-inline fn all_close(first: Axes, last: Axes) -> F32 {
-  greater(
-    greater(
-      axis_closes(first.along_shuttle, last.along_shuttle),
-      axis_closes(first.across_shuttle, last.across_shuttle),
-    ),
-    greater(axis_closes(first.along, last.along), axis_closes(first.across, last.across)),
-  )
+// The fraction of the way from one gap to another at which it's zero.
+inline fn crossing(from: F32, to: F32) -> F32 { from / (from - to) }
+
+inline fn axis_stays_open(first: Shadows, last: Shadows) -> Bool {
+  (first.gap() > 0.0) & (last.gap_beside(first) > 0.0)
 }
 
-// The fractions of a slide that pass before an overlap, and that are left after it.
-data Overlap { before: F32, after: F32 }
+inline fn axis_overlap(first: Shadows, last: Shadows) -> Overlap {
+  closes = crossing(first.gap(), last.gap_beside(first))
+  opens = crossing(first.gap_beside(last), last.gap())
+  begins = if first.gap() > 0.0 { closes } else { 0.0 }
+  ends = if last.gap() > 0.0 { opens } else { 1.0 }
 
+  // A gap that stays open has no real crossing, and what was worked out for it may be anything.
+  if axis_stays_open(first, last) {
+    Overlap { begins: 1.0, ends: 0.0 }
+  } else {
+    Overlap { begins, ends }
+  }
+}
+
+// The boxes overlap only while their shadows do on all four axes.
 inline fn overlap(block: Block, k: masks.Lane16, slide: Slide) -> Overlap {
   first = axes_at(block, k, slide, slide.from_x, slide.from_y, slide.starts)
   last = axes_at(block, k, slide, slide.to_x, slide.to_y, slide.ends)
-
-  // An overlap ceases where it would begin if time ran backward.
-  Overlap { before: all_close(first, last), after: all_close(last, first) }
-}
-
-inline fn Overlap.exists(self) -> Bool { @before + @after <= 1.0 }
-
-inline fn axis_stays_open(first: Shadows, last: Shadows) -> Bool {
-  (first.offset.abs() > first.reach) & (offset_left(first, last) > last.reach)
+  axis_overlap(first.along_shuttle, last.along_shuttle)
+    .shared_with(axis_overlap(first.across_shuttle, last.across_shuttle))
+    .shared_with(axis_overlap(first.along, last.along))
+    .shared_with(axis_overlap(first.across, last.across))
 }
 
 // Whether every hazard stays ahead of the shuttle, behind it or to one side, all through a slide.
@@ -106,9 +117,9 @@ inline fn all_keep_away(block: Block, slide: Slide) -> Bool {
 pub data Touches {
   lanes: u16,  // This has a bit for each hazard that touches. The other lanes mean nothing.
   first_slide: [u32; lanes],
-  before: Row,
+  begins: Row,
   last_slide: [u32; lanes],
-  after: Row,
+  ends: Row,
 }
 
 const no_slide: u32 = 0xffff_ffff
@@ -117,7 +128,7 @@ pub simd fn touches(block: Block, slides: [Slide]) -> Touches {
   require slides.size < no_slide
 
   var first_slide = [no_slide; lanes], last_slide = [no_slide; lanes]
-  var before = [F32(0); lanes], after = [F32(0); lanes]
+  var begins = [F32(0); lanes], ends = [F32(0); lanes]
   for n, slide in slides {
     if all_keep_away(block, slide) { continue }
 
@@ -125,14 +136,14 @@ pub simd fn touches(block: Block, slides: [Slide]) -> Touches {
       found = overlap(block, k, slide)
       is_first = found.exists() & (first_slide[k] == no_slide)
       first_slide[k] = if is_first { u32(n) } else { first_slide[k] }
-      before[k] = if is_first { found.before } else { before[k] }
+      begins[k] = if is_first { found.begins } else { begins[k] }
       last_slide[k] = if found.exists() { u32(n) } else { last_slide[k] }
-      after[k] = if found.exists() { found.after } else { after[k] }
+      ends[k] = if found.exists() { found.ends } else { ends[k] }
     }
   }
 
   touching = masks.bitmask_x16(k => first_slide[k] != no_slide)
-  Touches { lanes: touching, first_slide, before, last_slide, after }
+  Touches { lanes: touching, first_slide, begins, last_slide, ends }
 }
 
 pub simd fn any_touches(block: Block, slides: [Slide]) -> Bool {
