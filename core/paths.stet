@@ -62,6 +62,16 @@ pub fn lay_out(path: Path, heading: F64, horizon: Duration) -> List<Leg> {
   legs
 }
 
+// How far the shuttle may be from where its legs put it, however it brakes. A leg's length comes
+// from two rounded times, and the errors add up. On a street, this is far below a nanometer.
+pub fn drift(legs: [Leg]) -> F64 {
+  require legs.size > 0
+
+  var speeds = 0.0
+  for leg in legs { speeds += leg.speed.abs() }
+  speeds * legs[legs.size - 1].ends * 4.0 * F64.epsilon()
+}
+
 // A box that stands still, and the leg that it stands on for as long as the path lasts.
 pub data Envelope { leg: Leg, half_size: Vector }
 

@@ -4,7 +4,7 @@ import masks
 import ./geometry { Vector }
 import ./lanes { Block, lanes, pack, slide_along }
 import ./margins { Settings, enlarge }
-import ./paths { Leg, Shuttle, envelope }
+import ./paths { Leg, Shuttle, drift, envelope }
 import ./sweep
 import ./tracks { Track }
 
@@ -23,9 +23,12 @@ pub fn Scene.new(shuttle: Shuttle, tracks: [Track], settings: Settings) -> Scene
 }
 
 // Keeps just the objects that could touch the shuttle somewhere on a path, whenever it got there.
-// They're packed together again, since a block costs the same however few lanes it uses.
+// They're packed together again, since a block costs the same however few lanes it uses. The
+// shuttle grows by the path's drift.
 pub fn Scene.near(self, legs: [Leg]) -> Scene {
-  around = envelope(legs, @half_size)
+  padding = drift(legs)
+  half_size = @half_size + Vector { x: padding, y: padding }
+  around = envelope(legs, half_size)
   slide = slide_along(around.leg, around.half_size)
   var ids = List<u64>(), blocks = List<Block>()
   for b, block in @blocks {
@@ -39,7 +42,7 @@ pub fn Scene.near(self, legs: [Leg]) -> Scene {
     }
   }
 
-  Scene { half_size: @half_size, ids, blocks }
+  Scene { half_size, ids, blocks }
 }
 
 // Returns a contact for each object that touches the shuttle, in the order of the tracks.

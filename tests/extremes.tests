@@ -1,0 +1,104 @@
+// Scenes whose numbers are at the edges of what's valid, where an overflow could hide a contact.
+
+import contact { BrakingPlan, Move, Path, Settings, Shuttle, Track, Vector, assess }
+import random { Rng }
+import ./plain { contact_times }
+import ./scenes { Scene }
+
+const amounts: [F64] = [0.0, 5e-324, 1e-40, 1e-9, 1.0, 7.0, 1e9]
+const longest = (1 << 60) * 1us
+const times: [Duration] = [0s, 1us, 3s, 1000h, longest]
+
+fn amount(edit rng: Rng) -> F64 { amounts[rng.below(amounts.size)] }
+
+fn number(edit rng: Rng) -> F64 {
+  if rng.chance(0.5) { amount(edit rng) } else { -amount(edit rng) }
+}
+
+fn vector(edit rng: Rng) -> Vector { Vector { x: number(edit rng), y: number(edit rng) } }
+
+fn time(edit rng: Rng) -> Duration { times[rng.below(times.size)] }
+
+fn extreme_scene(edit rng: Rng) -> Scene {
+  tracks = List.filled_by(5, id => Track {
+    id: u64(id),
+    center: vector(edit rng),
+    heading: number(edit rng),
+    length: amount(edit rng),
+    width: amount(edit rng),
+    velocity: vector(edit rng),
+    speed_error: amount(edit rng),
+    age: time(edit rng),
+    sideways_error: amount(edit rng),
+  })
+
+  moves = List.filled_by(4, n => Move {
+    heading: number(edit rng),
+    speed: number(edit rng),
+    duration: if n == 3 { longest } else { time(edit rng) },
+  })
+
+  Scene {
+    shuttle: Shuttle {
+      center: vector(edit rng),
+      heading: number(edit rng),
+      length: amount(edit rng),
+      width: amount(edit rng),
+    },
+    tracks,
+    path: Path { moves },
+    settings: Settings {
+      horizon: time(edit rng),
+      margin: amount(edit rng),
+      margin_growth: amount(edit rng),
+    },
+  }
+}
+
+fn finds_every_contact(seed: u64) -> Bool {
+  var rng = random.new(seed)
+  scene = extreme_scene(edit rng)
+  report = assess(scene.shuttle, scene.tracks, [scene.path], [], scene.settings)
+  report.invalid.is_empty() and scene.tracks.all(track => {
+    exact = contact_times(scene.shuttle, scene.path, track, scene.settings) else return true
+    report.paths[0].contacts.any(found => {
+      found.id == track.id
+        and found.begins.float_seconds() <= exact.begins * (1.0 + 1e-6) + 1e-6
+        and found.ends.float_seconds() >= exact.ends * (1.0 - 1e-6) - 1e-6
+        and found.begins <= found.ends <= scene.settings.horizon
+    })
+  })
+}
+
+test "no contact is lost at the edges of the valid range" (seed: u64) {
+  expect finds_every_contact(seed)
+}
+
+test "a touch of 3 microseconds is found in a move of 1000 hours" {
+  expect finds_every_contact(6094847782088498661)
+}
+
+test "a fast move of a microsecond, 1000 hours from now, doesn't shorten a contact" {
+  expect finds_every_contact(342806891344167884)
+}
+
+test "no plan is clear of a box that keeps the shuttle inside it" (seed: u64) {
+  var rng = random.new(seed)
+  var scene = extreme_scene(edit rng)
+  plan = BrakingPlan { deceleration: amount(edit rng), delay: time(edit rng) }
+
+  // It starts a kilometer away, and then grows faster than the shuttle can flee.
+  scene.shuttle.center = Vector.zero()
+  scene.settings.horizon = max(scene.settings.horizon, 3s)
+  for edit move in scene.path.moves { move.speed /= 2.0 }
+  track = Track {
+    ..scene.tracks[0],
+    center: Vector { x: 1000.0, y: 0.0 },
+    velocity: Vector.zero(),
+    speed_error: 1e9,
+    sideways_error: none,
+  }
+
+  report = assess(scene.shuttle, [track], [scene.path], [plan], scene.settings)
+  expect report.paths[0].braking == :none_clear
+}
