@@ -1,0 +1,26 @@
+import contact { assess }
+import random
+import ./compare { contacts_match }
+import ./scenes { Scene }
+
+test "a frame in town matches the plain version on every path" {
+  var rng = random.new(1)
+  now = frame(edit rng, each(0, 110, 330), path_count: 6)
+  report = assess(now.shuttle, now.tracks, now.paths, plans, settings)
+  expect report.invalid.is_empty()
+  for p, path in now.paths {
+    scene = Scene { shuttle: now.shuttle, tracks: now.tracks, path, settings }
+    expect contacts_match(scene, report.paths[p].contacts)
+  }
+}
+
+test "the town has free paths, paths that need a firm plan, and paths with no clear plan" {
+  var rng = random.new(1)
+  reports = List
+    .filled_by(12, n => frame(edit rng, 40 * n, path_count: 10))
+    .flat_map(now => assess(now.shuttle, now.tracks, now.paths, plans, settings).paths)
+
+  expect reports.any(path => path.threat() is none)
+  expect reports.any(path => path.braking is :clear(at) and plans[at].deceleration > 3.0)
+  expect reports.any(path => path.braking is :none_clear)
+}
