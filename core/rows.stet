@@ -1,0 +1,99 @@
+// Rows of sixteen numbers, which a `simd fn` keeps in vectors, and the work that they have in
+// common.
+
+import masks
+
+pub const lanes = 16
+
+pub type Lane = masks.Lane16
+pub type Row = [F32; lanes]
+pub type WideRow = [F64; lanes]
+
+// Works out a value for each lane.
+pub inline fn row<T: Plain>(value: fn(Lane) -> T) -> [T; lanes] {
+  var values = [value(0); lanes]
+  for k in 0..lanes { values[k] = value(k) }
+  values
+}
+
+// The built-in max and min also order NaNs and signed zeros, which takes extra instructions. These
+// two return `b` if `a` is a NaN.
+pub inline fn greater<T: Plain + Ordered>(a: T, b: T) -> T {
+  if a > b { a } else { b }
+}
+
+pub inline fn lesser<T: Plain + Ordered>(a: T, b: T) -> T {
+  if a < b { a } else { b }
+}
+
+// Moves each value up by some lanes, and puts `first` in the lanes that are left empty.
+pub inline fn shifted<T: Plain>(values: [T; lanes], first: T, by: Lane = 1) -> [T; lanes] {
+  rotated = row(k => values[(k + lanes - by) % lanes])
+  row(k => if k >= by { rotated[k] } else { first })
+}
+
+// Each lane gets the total of itself and all the lanes before it.
+pub inline fn running_totals<T: Plain>(
+  values: [T; lanes],
+  zero: T,
+  add: fn(T, T) -> T,
+) -> [T; lanes] {
+  var totals = values
+  for step in 0..4 {
+    earlier = shifted(totals, zero, 1 << step)
+    for k in 0..lanes { totals[k] = add(totals[k], earlier[k]) }
+  }
+
+  totals
+}
+
+pub inline fn greatest(values: Row) -> F32 {
+  var best = values
+  for step in 0..4 {
+    others = row(k => best[k ^ (1 << step)])
+    for k in 0..lanes { best[k] = greater(best[k], others[k]) }
+  }
+
+  best[0]
+}
+
+// Sixteen unit vectors.
+pub data Facings { x: Row, y: Row }
+
+// A quarter turn is the sum of these, to twice the precision of an F64.
+const quarter_turn = 1.5707963267948966
+const quarter_turn_remainder = 6.123233995736766e-17
+
+// The unit vectors that point along some valid headings. Each part is within 2^-23 of the truth.
+pub inline fn facings(headings: WideRow) -> Facings {
+  // A heading is some quarter turns, and an angle that's small enough for a short polynomial.
+  turns = row(k => (headings[k] * (1.0 / quarter_turn)).round_half_even())
+  angle = row(k => {
+    F32(turns[k].mul_add(-quarter_turn_remainder, turns[k].mul_add(-quarter_turn, headings[k])))
+  })
+
+  // This is -2, -1, 0, 1 or 2, so its cosine and sine are exact.
+  quarters = row(k => F32((turns[k] * 0.25).round_half_even().mul_add(-4.0, turns[k])))
+  turn_cos = row(k => 1.0 - quarters[k].abs())
+  turn_sin = row(k => quarters[k].mul_add(turn_cos[k], quarters[k]))
+
+  (cos, sin) = (row(k => small_cos(angle[k])), row(k => small_sin(angle[k])))
+  Facings {
+    x: row(k => cos[k].mul_add(turn_cos[k], -sin[k] * turn_sin[k])),
+    y: row(k => sin[k].mul_add(turn_cos[k], cos[k] * turn_sin[k])),
+  }
+}
+
+// These two are for angles of up to an eighth of a turn, and have the Cephes library's
+// coefficients.
+inline fn small_sin(angle: F32) -> F32 {
+  square = angle * angle
+  series = square.mul_add(-1.9515296e-4, 8.332161e-3).mul_add(square, -1.6666655e-1)
+  series.mul_add(square * angle, angle)
+}
+
+inline fn small_cos(angle: F32) -> F32 {
+  square = angle * angle
+  series = square.mul_add(2.4433157e-5, -1.3887316e-3).mul_add(square, 4.1666646e-2)
+  series.mul_add(square, -0.5).mul_add(square, 1.0)
+}
