@@ -7,8 +7,11 @@ pub module
 
 import ./core/braking
 import ./core/choice { gentlest_clear, verdict }
+import ./core/contacts { Finder }
+import ./core/course { HalfSize, Stretch }
 import ./core/geometry
 import ./core/margins
+import ./core/nearby { Surroundings }
 import ./core/paths { lay_out }
 import ./core/scene { Scene }
 import ./core/tracks { invalid_ids, is_valid, screen }
@@ -22,7 +25,7 @@ pub type Move = paths.Move
 pub type Path = paths.Path
 pub type Settings = margins.Settings
 pub type BrakingPlan = braking.BrakingPlan
-pub type Contact = scene.Contact
+pub type Contact = contacts.Contact
 pub type Braking = choice.Braking
 
 // A mistake in the caller's own input. A bad track isn't one of these, since the others still
@@ -86,7 +89,7 @@ pub fn assess(
   }
 
   // The threat is the earliest contact.
-  claim if succeeds {
+  tested claim if succeeds {
     every path in result.paths {
       every contact in path.contacts {
         path.threat() is some(first) and first.begins <= contact.begins
@@ -106,13 +109,20 @@ pub fn assess(
 
   screened = screen(objects)
   around = Scene(shuttle, screened.valid, settings)
+  size = HalfSize { length: F32(shuttle.length / 2.0), width: F32(shuttle.width / 2.0) }
+  var surroundings = Surroundings(around.blocks, shuttle.heading, settings.horizon)
+  var finder = Finder(edit surroundings, screened.valid.size, size, shuttle.heading)
+  var stretches = List<Stretch>()
   reports = candidates.map(path => {
+    course.lay_out(edit stretches, path.moves, size, settings.horizon)
+    finder.search(edit surroundings, stretches, size)
     legs = lay_out(path, shuttle.heading, settings.horizon)
     near = around.near(legs)
-    var contacts = near.contacts(legs)
-    contacts.sort_by(contact => contact.begins)
     plan = gentlest_clear(near, legs, plans, settings.horizon)
-    PathReport { contacts, braking: verdict(plan, not screened.invalid.is_empty()) }
+    PathReport {
+      contacts: finder.contacts(screened.valid),
+      braking: verdict(plan, not screened.invalid.is_empty()),
+    }
   })
 
   Report { paths: reports, invalid: screened.invalid }

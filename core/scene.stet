@@ -2,18 +2,15 @@
 
 import masks
 import ./geometry { Vector }
-import ./lanes { Block, lanes, pack, slide_along }
+import ./blocks { Block, pack, slide_along }
+import ./rows { lanes }
 import ./margins { Settings, enlarge }
 import ./paths { Leg, Shuttle, drift, envelope }
-import ./sweep
+import ./block_sweep as sweep
 import ./tracks { Track }
 
-// When an object's enlarged box first and last touches the shuttle, counted from now. `ends` is
-// the horizon if they still touch then.
-pub data Contact { id: u64, begins: Duration, ends: Duration }
-
 // `half_size` is the shuttle's, and `ids` has the identifier of each lane that's in use.
-pub type Scene { half_size: Vector, ids: List<u64>, blocks: List<Block> }
+pub type Scene { half_size: Vector, ids: List<u64>, pub readonly blocks: List<Block> }
 
 // The tracks have to be valid.
 pub fn Scene.new(shuttle: Shuttle, tracks: [Track], settings: Settings) -> Scene {
@@ -45,39 +42,8 @@ pub fn Scene.near(self, legs: [Leg]) -> Scene {
   Scene { half_size, ids, blocks }
 }
 
-// Returns a contact for each object that touches the shuttle, in the order of the tracks.
-pub fn Scene.contacts(self, legs: [Leg]) -> List<Contact> {
-  slides = legs.map(leg => slide_along(leg, @half_size))
-  var contacts = List<Contact>()
-  for b, block in @blocks {
-    touches = sweep.touches(block, slides)
-    var left = u64(touches.lanes)
-    while left != 0 {
-      k = masks.first_set_bit(left)
-      left = masks.clear_first_set_bit(left)
-      contacts.push(Contact {
-        id: @ids[b * lanes + k],
-        begins: time_in(legs[touches.first_slide[k]], touches.begins[k]),
-        ends: time_in(legs[touches.last_slide[k]], touches.ends[k]),
-      })
-    }
-  }
-
-  contacts
-}
-
 // Whether nothing touches the shuttle.
 pub fn Scene.is_clear(self, legs: [Leg]) -> Bool {
   slides = legs.map(leg => slide_along(leg, @half_size))
   not @blocks.any(block => sweep.any_touches(block, slides))
-}
-
-fn time_in(leg: Leg, fraction: F32) -> Duration {
-  seconds = if fraction == 1.0 {
-    leg.ends
-  } else {
-    leg.starts + F64(fraction) * (leg.ends - leg.starts)
-  }
-
-  Duration.from_float_seconds(seconds) else panic("a contact is always within the horizon")
 }

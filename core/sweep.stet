@@ -1,161 +1,175 @@
-// The vector loops, which find when the shuttle overlaps each of sixteen hazards at once.
+// The vector loops, which find when one box overlaps the shuttle on each of sixteen slides at once.
 //
 // Two rectangles are apart exactly when their shadows are apart on one of four axes: along and
 // across each of them. During a slide nothing turns, so the gap between two shadows changes at a
-// steady rate, and its values at the two ends say when it closes and when it opens again.
+// steady rate, and a division says when it closes or opens.
 
 import masks
-import ./lanes { Block, Row, Slide, lanes }
+import ./course { Area }
+import ./rows { Lane, Row, greater, lanes, lesser }
 
-// The built-in max and min also order NaNs and signed zeros, which takes extra instructions.
-inline fn greater(a: F32, b: F32) -> F32 {
-  if a > b { a } else { b }
+// An enlarged box as it is now. Its sides move outward at the two rates of growth.
+pub data MovingBox {
+  x: F32,
+  y: F32,
+  facing_x: F32,
+  facing_y: F32,
+  velocity_x: F32,
+  velocity_y: F32,
+  half_length: F32,
+  half_width: F32,
+  length_growth: F32,
+  width_growth: F32,
 }
 
-inline fn lesser(a: F32, b: F32) -> F32 {
-  if a < b { a } else { b }
+// In each lane, the shuttle starts at (x, y), and slides by `length` at a steady speed.
+pub data Slides {
+  x: Row,
+  y: Row,
+  facing_x: Row,
+  facing_y: Row,
+  length: Row,
+  starts: Row,
+  duration: Row,
+  half_length: Row,
+  half_width: Row,
 }
 
-// Two shadows on one axis. They overlap if `offset.abs() <= reach`.
-data Shadows { offset: F32, reach: F32 }
+// A direction, or an offset, as it's seen along and across some facing.
+data Local { along: F32, across: F32 }
 
-data Axes { along_shuttle: Shadows, across_shuttle: Shadows, along: Shadows, across: Shadows }
+inline fn local(x: F32, y: F32, facing_x: F32, facing_y: F32) -> Local {
+  Local { along: x.mul_add(facing_x, y * facing_y), across: y.mul_add(facing_x, -x * facing_y) }
+}
 
-// The shadows of hazard k at some time, and of the shuttle when it's at (x, y).
-inline fn axes_at(block: Block, k: masks.Lane16, slide: Slide, x: F32, y: F32, time: F32) -> Axes {
-  (ux, uy) = (block.facing_x[k], block.facing_y[k])
-  cos = (ux * slide.facing_x + uy * slide.facing_y).abs()
-  sin = (ux * slide.facing_y - uy * slide.facing_x).abs()
-  dx = block.x[k] + block.velocity_x[k] * time - x
-  dy = block.y[k] + block.velocity_y[k] * time - y
-  half_length = block.half_length[k] + block.length_growth[k] * time
-  half_width = block.half_width[k] + block.width_growth[k] * time
-  Axes {
-    along_shuttle: Shadows {
-      offset: dx * slide.facing_x + dy * slide.facing_y,
-      reach: slide.half_length + half_length * cos + half_width * sin,
-    },
-    across_shuttle: Shadows {
-      offset: dy * slide.facing_x - dx * slide.facing_y,
-      reach: slide.half_width + half_length * sin + half_width * cos,
-    },
-    along: Shadows {
-      offset: dx * ux + dy * uy,
-      reach: half_length + slide.half_length * cos + slide.half_width * sin,
-    },
-    across: Shadows {
-      offset: dy * ux - dx * uy,
-      reach: half_width + slide.half_length * sin + slide.half_width * cos,
-    },
+// How far a box that's turned by `turn` reaches along and across another, on top of `base`.
+inline fn reach(base: Local, half_size: Local, turn: Local) -> Local {
+  (cos, sin) = (turn.along.abs(), turn.across.abs())
+  Local {
+    along: half_size.along.mul_add(cos, half_size.across.mul_add(sin, base.along)),
+    across: half_size.along.mul_add(sin, half_size.across.mul_add(cos, base.across)),
   }
 }
 
-inline fn Shadows.gap(self) -> F32 { @offset.abs() - @reach }
-
-// The gap on the side where `other` has its own. It's negative if the shadows have changed sides.
-inline fn Shadows.gap_beside(self, other: Shadows) -> F32 {
-  (if other.offset < 0.0 { -@offset } else { @offset }) - @reach
+inline fn MovingBox.half_size_at(self, time: F32) -> Local {
+  Local {
+    along: @length_growth.mul_add(time, @half_length),
+    across: @width_growth.mul_add(time, @half_width),
+  }
 }
 
 // The fractions of a slide at which an overlap begins and ends. They cross if there's none.
 //
 // Both count from the slide's start, so that their rounding grows with time, as the padding does.
-data Overlap { begins: F32, ends: F32 }
+data Span { begins: F32, ends: F32 }
 
-inline fn Overlap.exists(self) -> Bool { @begins <= @ends }
-
-inline fn Overlap.shared_with(self, other: Overlap) -> Overlap {
-  Overlap { begins: greater(@begins, other.begins), ends: lesser(@ends, other.ends) }
-}
-
-// The fraction of the way from one gap to another at which it's zero.
-inline fn crossing(from: F32, to: F32) -> F32 { from / (from - to) }
-
-inline fn axis_stays_open(first: Shadows, last: Shadows) -> Bool {
-  (first.gap() > 0.0) & (last.gap_beside(first) > 0.0)
-}
-
-inline fn axis_overlap(first: Shadows, last: Shadows) -> Overlap {
-  closes = crossing(first.gap(), last.gap_beside(first))
-  opens = crossing(first.gap_beside(last), last.gap())
-  begins = if first.gap() > 0.0 { closes } else { 0.0 }
-  ends = if last.gap() > 0.0 { opens } else { 1.0 }
-
-  // A gap that stays open has no real crossing, and what was worked out for it may be anything.
-  if axis_stays_open(first, last) {
-    Overlap { begins: 1.0, ends: 0.0 }
-  } else {
-    Overlap { begins, ends }
+// Keeps the part of a span in which a gap is closed. `closing` is how much it shrinks in the slide.
+// If that's zero it has to be +0, so that the crossing is infinite on the right side, or else a NaN
+// that's ignored.
+inline fn Span.while_closed(self, gap: F32, closing: F32) -> Span {
+  crossing = gap / closing
+  Span {
+    begins: if closing < 0.0 { @begins } else { greater(crossing, @begins) },
+    ends: if closing < 0.0 { lesser(crossing, @ends) } else { @ends },
   }
 }
 
-// The boxes overlap only while their shadows do on all four axes.
-inline fn overlap(block: Block, k: masks.Lane16, slide: Slide) -> Overlap {
-  first = axes_at(block, k, slide, slide.from_x, slide.from_y, slide.starts)
-  last = axes_at(block, k, slide, slide.to_x, slide.to_y, slide.ends)
-  axis_overlap(first.along_shuttle, last.along_shuttle)
-    .shared_with(axis_overlap(first.across_shuttle, last.across_shuttle))
-    .shared_with(axis_overlap(first.along, last.along))
-    .shared_with(axis_overlap(first.across, last.across))
+// Two shadows overlap while `offset.abs() <= reach`. In a slide, those change by `shift` and
+// `growth`, which is never negative or -0.
+inline fn Span.on_axis(self, offset: F32, shift: F32, reach: F32, growth: F32) -> Span {
+  @while_closed(offset - reach, growth - shift).while_closed(-reach - offset, growth + shift)
 }
 
-// Whether every hazard stays ahead of the shuttle, behind it or to one side, all through a slide.
-// That's the usual case, and it needs only two of the four axes, and no division.
-inline fn all_keep_away(block: Block, slide: Slide) -> Bool {
-  away = masks.bitmask_x16(k => {
-    first = axes_at(block, k, slide, slide.from_x, slide.from_y, slide.starts)
-    last = axes_at(block, k, slide, slide.to_x, slide.to_y, slide.ends)
-    axis_stays_open(first.along_shuttle, last.along_shuttle)
-      | axis_stays_open(first.across_shuttle, last.across_shuttle)
-  })
+inline fn overlap(box: MovingBox, slides: Slides, k: Lane) -> Span {
+  (facing_x, facing_y) = (slides.facing_x[k], slides.facing_y[k])
+  (starts, duration) = (slides.starts[k], slides.duration[k])
+  turn = local(box.facing_x, box.facing_y, facing_x, facing_y)
+  dx = box.velocity_x.mul_add(starts, box.x - slides.x[k])
+  dy = box.velocity_y.mul_add(starts, box.y - slides.y[k])
+  shuttle_size = Local { along: slides.half_length[k], across: slides.half_width[k] }
+  box_size = box.half_size_at(starts)
+  box_growth = Local { along: box.length_growth * duration, across: box.width_growth * duration }
 
-  away == 0xffff
+  // First as the shuttle sees it.
+  offset = local(dx, dy, facing_x, facing_y)
+  velocity = local(box.velocity_x, box.velocity_y, facing_x, facing_y)
+  shift = Local {
+    along: velocity.along.mul_add(duration, -slides.length[k]),
+    across: velocity.across * duration,
+  }
+
+  shuttle_reach = reach(shuttle_size, box_size, turn)
+  growth = reach(Local { along: 0.0, across: 0.0 }, box_growth, turn)
+
+  // Then as the box does.
+  box_offset = local(dx, dy, box.facing_x, box.facing_y)
+  box_shift = local(shift.along, shift.across, turn.along, turn.across)
+  box_reach = reach(box_size, shuttle_size, turn)
+
+  Span { begins: 0.0, ends: 1.0 }
+    .on_axis(offset.along, shift.along, shuttle_reach.along, growth.along)
+    .on_axis(offset.across, shift.across, shuttle_reach.across, growth.across)
+    .on_axis(box_offset.along, box_shift.along, box_reach.along, box_growth.along)
+    .on_axis(box_offset.across, box_shift.across, box_reach.across, box_growth.across)
 }
 
-// Where each hazard in a block first and last touches the shuttle. A place is a slide's number and
-// a fraction of that slide, and not an F32 time, so that zero and the horizon come out exactly.
-pub data Touches {
-  lanes: u16,  // This has a bit for each hazard that touches. The other lanes mean nothing.
-  first_slide: [u32; lanes],
-  begins: Row,
-  last_slide: [u32; lanes],
-  ends: Row,
-}
+// `touching` has a bit for each slide on which the box touches. The other lanes mean nothing.
+pub data Overlaps { touching: u16, begins: Row, ends: Row }
 
-const no_slide: u32 = 0xffff_ffff
-
-pub simd fn touches(block: Block, slides: [Slide]) -> Touches {
-  require slides.size < no_slide
-
-  var first_slide = [no_slide; lanes], last_slide = [no_slide; lanes]
+pub inline fn overlaps(box: MovingBox, slides: Slides) -> Overlaps {
   var begins = [F32(0); lanes], ends = [F32(0); lanes]
-  for n, slide in slides {
-    if all_keep_away(block, slide) { continue }
-
-    for k in 0..lanes {
-      found = overlap(block, k, slide)
-      is_first = found.exists() & (first_slide[k] == no_slide)
-      first_slide[k] = if is_first { u32(n) } else { first_slide[k] }
-      begins[k] = if is_first { found.begins } else { begins[k] }
-      last_slide[k] = if found.exists() { u32(n) } else { last_slide[k] }
-      ends[k] = if found.exists() { found.ends } else { ends[k] }
-    }
+  for k in 0..lanes {
+    span = overlap(box, slides, k)
+    (begins[k], ends[k]) = (span.begins, span.ends)
   }
 
-  touching = masks.bitmask_x16(k => first_slide[k] != no_slide)
-  Touches { lanes: touching, first_slide, begins, last_slide, ends }
+  Overlaps { touching: masks.bitmask_x16(k => begins[k] <= ends[k]), begins, ends }
 }
 
-pub simd fn any_touches(block: Block, slides: [Slide]) -> Bool {
-  for slide in slides {
-    if all_keep_away(block, slide) { continue }
-    if masks.bitmask_x16(k => overlap(block, k, slide).exists()) != 0 { return true }
+// This is false only if the box stays out of the area from `starts` to `ends`. It's much cheaper
+// than an exact answer, since it tries just the area's two axes, and doesn't divide.
+pub inline fn may_enter(box: MovingBox, area: Area, starts: F32, ends: F32) -> Bool {
+  (middle, half_time) = ((starts + ends) * 0.5, (ends - starts) * 0.5)
+  dx = box.velocity_x.mul_add(middle, box.x - area.x)
+  dy = box.velocity_y.mul_add(middle, box.y - area.y)
+  offset = local(dx, dy, area.facing_x, area.facing_y)
+  velocity = local(box.velocity_x, box.velocity_y, area.facing_x, area.facing_y)
+  swept = Local {
+    along: velocity.along.abs().mul_add(half_time, area.half_length),
+    across: velocity.across.abs().mul_add(half_time, area.half_width),
   }
 
-  false
+  turn = local(box.facing_x, box.facing_y, area.facing_x, area.facing_y)
+  limit = reach(swept, box.half_size_at(ends), turn)
+  (offset.along.abs() <= limit.along) & (offset.across.abs() <= limit.across)
 }
 
-// Returns a bit for each hazard that touches during one slide.
-pub simd fn touching_lanes(block: Block, slide: Slide) -> u16 {
-  masks.bitmask_x16(k => overlap(block, k, slide).exists())
+// How far something reaches in each of four directions, which are those of some facing.
+pub data Bounds { front: F32, back: F32, left: F32, right: F32 }
+
+// Everywhere that a box gets to, from now until `ends`.
+pub inline fn MovingBox.bounds(self, facing_x: F32, facing_y: F32, ends: F32) -> Bounds {
+  turn = local(@facing_x, @facing_y, facing_x, facing_y)
+  half_size = reach(Local { along: 0.0, across: 0.0 }, @half_size_at(ends), turn)
+  first = local(@x, @y, facing_x, facing_y)
+  last = local(@velocity_x.mul_add(ends, @x), @velocity_y.mul_add(ends, @y), facing_x, facing_y)
+  Bounds {
+    front: half_size.along + greater(first.along, last.along),
+    back: half_size.along - lesser(first.along, last.along),
+    left: half_size.across + greater(first.across, last.across),
+    right: half_size.across - lesser(first.across, last.across),
+  }
+}
+
+pub inline fn bounds_of(area: Area, facing_x: F32, facing_y: F32) -> Bounds {
+  turn = local(area.facing_x, area.facing_y, facing_x, facing_y)
+  size = Local { along: area.half_length, across: area.half_width }
+  half_size = reach(Local { along: 0.0, across: 0.0 }, size, turn)
+  center = local(area.x, area.y, facing_x, facing_y)
+  Bounds {
+    front: half_size.along + center.along,
+    back: half_size.along - center.along,
+    left: half_size.across + center.across,
+    right: half_size.across - center.across,
+  }
 }

@@ -6,8 +6,8 @@
 import ./geometry { Vector }
 import ./margins { Hazard }
 import ./paths { Leg }
-
-pub const lanes = 16
+import ./rows { Lane, Row, lanes }
+import ./sweep { MovingBox }
 
 // A gap between two boxes goes through about 14 roundings, each of up to 2^-24 of the distances
 // that it's made from. This allows for 32.
@@ -16,8 +16,6 @@ const least_padding = 1e-6
 
 // No box can reach this far, so that's where a block keeps the lanes that it doesn't use.
 const nowhere: F32 = 1e30
-
-pub type Row = [F32; lanes]
 
 // Sixteen hazards, side by side.
 pub data Block {
@@ -71,6 +69,21 @@ pub fn pack(hazards: [Hazard]) -> List<Block> {
   }
 
   blocks
+}
+
+pub inline fn Block.box(self, k: Lane) -> MovingBox {
+  MovingBox {
+    x: @x[k],
+    y: @y[k],
+    facing_x: @facing_x[k],
+    facing_y: @facing_y[k],
+    velocity_x: @velocity_x[k],
+    velocity_y: @velocity_y[k],
+    half_length: @half_length[k],
+    half_width: @half_width[k],
+    length_growth: @length_growth[k],
+    width_growth: @width_growth[k],
+  }
 }
 
 pub inline fn Block.copy_lane(edit self, to: Size, other: Block, from: Size) {
