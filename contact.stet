@@ -5,15 +5,15 @@
 
 pub module
 
+import ./core/blocks
 import ./core/braking
-import ./core/choice { gentlest_clear, verdict }
+import ./core/choice { gentlest_clear, gentlest_first, verdict }
 import ./core/contacts { Finder }
 import ./core/course { HalfSize, Stretch }
 import ./core/geometry
 import ./core/margins
 import ./core/nearby { Surroundings }
-import ./core/paths { lay_out }
-import ./core/scene { Scene }
+import ./core/paths
 import ./core/tracks { invalid_ids, is_valid, screen }
 
 pub type Vector = geometry.Vector
@@ -108,21 +108,33 @@ pub fn assess(
   }
 
   screened = screen(objects)
-  around = Scene(shuttle, screened.valid, settings)
+  hazards = screened.valid.map(track => margins.enlarge(track, settings, shuttle.center))
+  order = gentlest_first(plans)
+  var timings = List<braking.Timing>()
   size = HalfSize { length: F32(shuttle.length / 2.0), width: F32(shuttle.width / 2.0) }
-  var surroundings = Surroundings(around.blocks, shuttle.heading, settings.horizon)
+  var surroundings = Surroundings(blocks.pack(hazards), shuttle.heading, settings.horizon)
   var finder = Finder(edit surroundings, screened.valid.size, size, shuttle.heading)
   var stretches = List<Stretch>()
   reports = candidates.map(path => {
     course.lay_out(edit stretches, path.moves, size, settings.horizon)
     finder.search(edit surroundings, stretches, size)
-    legs = lay_out(path, shuttle.heading, settings.horizon)
-    near = around.near(legs)
-    plan = gentlest_clear(near, legs, plans, settings.horizon)
-    PathReport {
-      contacts: finder.contacts(screened.valid),
-      braking: verdict(plan, not screened.invalid.is_empty()),
+    found = finder.contacts(screened.valid)
+    plan = if finder.overlaps_now() {
+      none
+    } else {
+      gentlest_clear(
+        surroundings,
+        stretches,
+        size,
+        finder.threat(),
+        plans,
+        order,
+        settings.horizon,
+        edit timings,
+      )
     }
+
+    PathReport { contacts: found, braking: verdict(plan, not screened.invalid.is_empty()) }
   })
 
   Report { paths: reports, invalid: screened.invalid }

@@ -5,7 +5,6 @@
 
 import ./geometry { Vector }
 import ./margins { Hazard }
-import ./paths { Leg }
 import ./rows { Lane, Row, lanes }
 import ./sweep { MovingBox }
 
@@ -29,20 +28,6 @@ pub data Block {
   half_width: Row = [0.0; lanes],
   length_growth: Row = [0.0; lanes],
   width_growth: Row = [0.0; lanes],
-}
-
-// The shuttle's box as it slides from one place to another, at a steady speed.
-pub data Slide {
-  from_x: F32,
-  from_y: F32,
-  to_x: F32,
-  to_y: F32,
-  facing_x: F32,
-  facing_y: F32,
-  half_length: F32,
-  half_width: F32,
-  starts: F32,
-  ends: F32,
 }
 
 fn extent(v: Vector) -> F64 { v.x.abs() + v.y.abs() }
@@ -99,21 +84,4 @@ pub inline fn Block.copy_lane(edit self, to: Size, other: Block, from: Size) {
   @half_width[to] = other.half_width[from]
   @length_growth[to] = other.length_growth[from]
   @width_growth[to] = other.width_growth[from]
-}
-
-pub fn slide_along(leg: Leg, half_size: Vector) -> Slide {
-  to = leg.to()
-  padding = padding_per_meter * (max(extent(leg.from), extent(to)) + extent(half_size))
-  Slide {
-    from_x: F32(leg.from.x),
-    from_y: F32(leg.from.y),
-    to_x: F32(to.x),
-    to_y: F32(to.y),
-    facing_x: F32(leg.facing.x),
-    facing_y: F32(leg.facing.y),
-    half_length: F32(half_size.x + leg.slack + padding),
-    half_width: F32(half_size.y + padding),
-    starts: F32(leg.starts),
-    ends: F32(leg.ends),
-  }
 }

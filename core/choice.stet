@@ -1,8 +1,10 @@
 // Chooses the gentlest braking plan that stays clear.
 
-import ./braking { BrakingPlan, simulate_braking }
-import ./paths { Leg }
-import ./scene { Scene }
+import ./braking { BrakingPlan, Timing }
+import ./contacts { Touch }
+import ./course { HalfSize, Stretch }
+import ./nearby { Surroundings }
+import ./trial { find_blocker }
 
 // The number is a position in the caller's list of plans.
 pub type Braking =
@@ -12,7 +14,7 @@ pub type Braking =
 
 // Returns the plans' positions, gentlest first: by the least deceleration, then by the longest
 // delay, and then as they were listed.
-fn gentlest_first(plans: [BrakingPlan]) -> List<Int> {
+pub fn gentlest_first(plans: [BrakingPlan]) -> List<Int> {
   var order = List.filled_by(plans.size, at => at)
   order.sort_by(at => (plans[at].deceleration, -plans[at].delay))
   order
@@ -22,24 +24,28 @@ spec fn is_gentler(a: BrakingPlan, b: BrakingPlan) -> Bool {
   a.deceleration < b.deceleration or (a.deceleration == b.deceleration and a.delay > b.delay)
 }
 
-fn stays_clear(scene: Scene, path: [Leg], plan: BrakingPlan, horizon: Duration) -> Bool {
-  scene.is_clear(simulate_braking(path, plan, horizon))
-}
-
 // Returns the position of the gentlest plan that stays clear along a path.
-pub fn gentlest_clear(scene: Scene, path: [Leg], plans: [BrakingPlan], horizon: Duration) -> Int? {
-  claim if result is some(at) {
-    0 <= at < plans.size and stays_clear(scene, path, plans[at], horizon)
-  }
-
-  claim every plan in plans {
-    if stays_clear(scene, path, plan, horizon) {
-      result is some(at) and not is_gentler(plan, plans[at])
+pub fn gentlest_clear(
+  around: Surroundings,
+  course: [Stretch],
+  size: HalfSize,
+  threat: Touch?,
+  plans: [BrakingPlan],
+  order: [Int],
+  horizon: Duration,
+  edit timings: List<Timing>,
+) -> Int? {
+  var suspect = threat?.track
+  for at in order {
+    delay = plans[at].delay
+    if threat is some(first) and first.begins < delay.micros() { continue }
+    if delay >= horizon {
+      if threat is none { return at }
+      continue
     }
-  }
 
-  for at in gentlest_first(plans) {
-    if stays_clear(scene, path, plans[at], horizon) { return at }
+    suspect = find_blocker(around, course, size, plans[at], horizon, suspect, edit timings)
+    if suspect is none { return at }
   }
 
   none

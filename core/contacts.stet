@@ -13,7 +13,7 @@ import ./tracks { Track }
 pub data Contact { id: u64, begins: Duration, ends: Duration }
 
 // The same, with the track's position in the caller's list, and times in microseconds.
-data Touch { track: Size, begins: Int, ends: Int }
+pub data Touch { track: Size, begins: Int, ends: Int }
 
 // This keeps its lists from one path to the next.
 pub type Finder {
@@ -91,6 +91,10 @@ pub fn Finder.contacts(edit self, tracks: [Track]) -> List<Contact> {
     ends: touch.ends * 1us,
   })
 }
+
+pub fn Finder.threat(self) -> Touch? { @touches.first() }
+
+pub fn Finder.overlaps_now(self) -> Bool { not @overlapping.is_empty() }
 
 inline fn as_planned(stretch: Stretch, size: HalfSize) -> Slides {
   padding = row(k => shuttle_padding(size, stretch.travel[k] + stretch.length[k].abs()))

@@ -13,3 +13,6 @@ pub const least_padding: F32 = 1e-6
 pub inline fn shuttle_padding(size: HalfSize, travel: F32) -> F32 {
   travel.mul_add(2.0 * padding_per_meter, (size.length + size.width) * padding_per_meter)
 }
+
+// A time in the braking simulation goes through about 7 roundings. This allows for 16.
+pub const time_rounding: F32 = 1.0 / 1_048_576.0

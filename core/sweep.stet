@@ -42,6 +42,10 @@ inline fn local(x: F32, y: F32, facing_x: F32, facing_y: F32) -> Local {
   Local { along: x.mul_add(facing_x, y * facing_y), across: y.mul_add(facing_x, -x * facing_y) }
 }
 
+inline fn Local.is_within(self, limit: Local) -> Bool {
+  (@along.abs() <= limit.along) & (@across.abs() <= limit.across)
+}
+
 // How far a box that's turned by `turn` reaches along and across another, on top of `base`.
 inline fn reach(base: Local, half_size: Local, turn: Local) -> Local {
   (cos, sin) = (turn.along.abs(), turn.across.abs())
@@ -126,6 +130,17 @@ pub inline fn overlaps(box: MovingBox, slides: Slides) -> Overlaps {
   Overlaps { touching: masks.bitmask_x16(k => begins[k] <= ends[k]), begins, ends }
 }
 
+// Whether the box touches an area at one time.
+pub inline fn touches_at(box: MovingBox, area: Area, time: F32) -> Bool {
+  turn = local(box.facing_x, box.facing_y, area.facing_x, area.facing_y)
+  dx = box.velocity_x.mul_add(time, box.x - area.x)
+  dy = box.velocity_y.mul_add(time, box.y - area.y)
+  area_size = Local { along: area.half_length, across: area.half_width }
+  box_size = box.half_size_at(time)
+  local(dx, dy, area.facing_x, area.facing_y).is_within(reach(area_size, box_size, turn))
+    & local(dx, dy, box.facing_x, box.facing_y).is_within(reach(box_size, area_size, turn))
+}
+
 // This is false only if the box stays out of the area from `starts` to `ends`. It's much cheaper
 // than an exact answer, since it tries just the area's two axes, and doesn't divide.
 pub inline fn may_enter(box: MovingBox, area: Area, starts: F32, ends: F32) -> Bool {
@@ -140,8 +155,7 @@ pub inline fn may_enter(box: MovingBox, area: Area, starts: F32, ends: F32) -> B
   }
 
   turn = local(box.facing_x, box.facing_y, area.facing_x, area.facing_y)
-  limit = reach(swept, box.half_size_at(ends), turn)
-  (offset.along.abs() <= limit.along) & (offset.across.abs() <= limit.across)
+  offset.is_within(reach(swept, box.half_size_at(ends), turn))
 }
 
 // How far something reaches in each of four directions, which are those of some facing.

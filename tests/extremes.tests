@@ -2,6 +2,7 @@
 
 import contact { BrakingPlan, Move, Path, Settings, Shuttle, Track, Vector, assess }
 import random { Rng }
+import ./compare { plain_touches }
 import ./plain { contact_times }
 import ./scenes { Scene }
 
@@ -101,4 +102,17 @@ test "no plan is clear of a box that keeps the shuttle inside it" (seed: u64) {
 
   report = assess(scene.shuttle, [track], [scene.path], [plan], scene.settings)
   expect report.paths[0].braking == :none_clear
+}
+
+test "no plan is clear of what the plain simulation touches, at the edges of the valid range" (
+  seed: u64,
+) {
+  var rng = random.new(seed)
+  var scene = extreme_scene(edit rng)
+  plan = BrakingPlan { deceleration: amount(edit rng), delay: time(edit rng) }
+  for track in scene.tracks.take() {
+    scene.tracks = [track]
+    report = assess(scene.shuttle, scene.tracks, [scene.path], [plan], scene.settings)
+    expect report.paths[0].braking == :none_clear or not plain_touches(scene, plan, -1.0)
+  }
 }

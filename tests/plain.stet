@@ -57,7 +57,13 @@ pub fn clearance(shuttle: Shuttle, track: Track, settings: Settings, time: F64) 
 pub data Times { begins: F64, ends: F64 }
 
 // The part of `span` in which the track overlaps a shuttle that goes straight from `from` to `to`.
-fn overlap(from: Shuttle, to: Shuttle, span: Times, track: Track, settings: Settings) -> Times? {
+pub fn overlap(
+  from: Shuttle,
+  to: Shuttle,
+  span: Times,
+  track: Track,
+  settings: Settings,
+) -> Times? {
   (shuttle_first, shuttle_last) = (body(from), body(to))
   (first, last) = (enlarged(track, settings, span.begins), enlarged(track, settings, span.ends))
   var begins = span.begins, ends = span.ends

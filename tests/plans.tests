@@ -1,5 +1,6 @@
 import contact { BrakingPlan, Braking, assess }
 import random
+import ./compare { plan_matches }
 import ./plain { clearance, drive }
 import ./scenes { Scene, any_plan, any_scene }
 
@@ -70,4 +71,39 @@ test "the chosen plan is the gentlest of those that are clear on their own" (see
   }
 
   expect braking_in(scene, plans) == if best is some(at) { :clear(at) } else { :none_clear }
+}
+
+// The least margin that blocks a plan is where the two versions would disagree first.
+fn turns_where_the_plain_version_does(take scene: Scene, plan: BrakingPlan) -> Bool {
+  var clear = 0.0, blocked = 200.0
+  for _ in 0..24 {
+    scene.settings.margin = (clear + blocked) / 2.0
+    if braking_in(scene, [plan]) == :clear(0) {
+      clear = scene.settings.margin
+    } else {
+      blocked = scene.settings.margin
+    }
+  }
+
+  [clear, blocked].all(margin => {
+    edge = Scene { ..scene, settings: contact.Settings { ..scene.settings, margin } }
+    plan_matches(edge, plan, braking_in(edge, [plan]) == :clear(0))
+  })
+}
+
+test "a plan stops being clear where the plain version says so" (seed: u64) {
+  var rng = random.new(seed)
+  expect turns_where_the_plain_version_does(any_scene(edit rng, 2), any_plan(edit rng))
+}
+
+test "it does so too on a path that keeps crossing the cap" (seed: u64) {
+  var rng = random.new(seed)
+  var scene = any_scene(edit rng, 2)
+  plan = any_plan(edit rng)
+  scene.path.moves = List.filled_by(100, n => {
+    speed = max(0.0, 9.0 - plan.deceleration * F64(n) / 20.0 + scenes.between(edit rng, -1.0, 1.0))
+    contact.Move { heading: scenes.between(edit rng, -0.5, 0.5), speed, duration: 50ms }
+  })
+
+  expect turns_where_the_plain_version_does(scene, plan)
 }

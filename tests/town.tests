@@ -1,6 +1,6 @@
 import contact { assess }
 import random
-import ./compare { contacts_match }
+import ./compare { contacts_match, plan_matches }
 import ./scenes { Scene }
 
 test "a frame in town matches the plain version on every path" {
@@ -23,4 +23,27 @@ test "the town has free paths, paths that need a firm plan, and paths with no cl
   expect reports.any(path => path.threat() is none)
   expect reports.any(path => path.braking is :clear(at) and plans[at].deceleration > 3.0)
   expect reports.any(path => path.braking is :none_clear)
+}
+
+test "in town, the chosen plan is clear in the plain version, and the gentler ones aren't" {
+  var rng = random.new(2)
+  now = frame(edit rng, each(0, 60, 110, 330), path_count: 5)
+  report = assess(now.shuttle, now.tracks, now.paths, plans, settings)
+  for p, path in now.paths {
+    scene = Scene { shuttle: now.shuttle, tracks: now.tracks, path, settings }
+    for at, plan in plans {
+      is_chosen = report.paths[p].braking == :clear(at)
+      expect plan_matches(scene, plan, is_chosen)
+      if is_chosen { break }
+    }
+  }
+}
+
+test "a path's answer doesn't depend on the other paths" {
+  var rng = random.new(3)
+  now = frame(edit rng, each(0, 110), path_count: 40)
+  report = assess(now.shuttle, now.tracks, now.paths, plans, settings)
+  for p, path in now.paths {
+    expect assess(now.shuttle, now.tracks, [path], plans, settings).paths == [report.paths[p]]
+  }
 }

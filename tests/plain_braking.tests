@@ -1,7 +1,7 @@
+import contact { Move }
 import random
-import ../tests/plain
-import ../tests/scenes { any_plan, any_scene }
-import ./paths { Move, Path, lay_out }
+import ./plain
+import ./scenes { any_plan, any_scene }
 
 // Brakes along moves that are each a speed and a duration, and returns how far the shuttle gets in
 // five seconds, to the nearest millimeter.

@@ -1,0 +1,143 @@
+// The plain version of the braking simulation, which goes one leg at a time, in F64.
+
+import contact { BrakingPlan, Path, Vector }
+import ./plain { direction }
+
+// A piece of a path that has been placed in space and time. Places are measured from where the
+// shuttle stands now, so that map coordinates cost no precision, and times are in seconds.
+pub data Leg {
+  from: Vector,
+  facing: Vector,
+  speed: F64,
+  starts: F64,
+  ends: F64,
+  slack: F64 = 0.0,  // How far ahead or behind the shuttle may really be, when it's braking.
+}
+
+pub fn Leg.place_at(self, time: F64) -> Vector { @from + @facing.scale(@speed * (time - @starts)) }
+
+pub fn Leg.to(self) -> Vector { @place_at(@ends) }
+
+// Lays a path out as far as the horizon. The first leg takes no time, and has the shuttle's own
+// heading, so that an overlap now is found even if the first move turns away from it.
+pub fn lay_out(path: Path, heading: F64, horizon: Duration) -> List<Leg> {
+  var leg = Leg {
+    from: Vector.zero(),
+    facing: direction(heading),
+    speed: 0.0,
+    starts: 0.0,
+    ends: 0.0,
+  }
+
+  var legs: List<Leg> = [leg], elapsed = 0s
+  for move in path.moves {
+    if elapsed >= horizon { break }
+    elapsed = min(elapsed + move.duration, horizon)
+    leg = Leg {
+      from: leg.to(),
+      facing: direction(move.heading),
+      speed: move.speed,
+      starts: leg.ends,
+      ends: elapsed.float_seconds(),
+    }
+
+    legs.push(leg)
+  }
+
+  legs
+}
+
+// Each step of the simulation has a steady speed, so the real shuttle gets a little ahead of it
+// midway. Steps are short enough to keep that under this many meters.
+const wanted_slack = 0.005
+
+// Only a move that brakes for kilometers needs this many. It then gets more slack, and stays safe.
+const most_steps = 1000
+
+// Returns where the shuttle is at each time up to the horizon, if it follows `planned` and brakes.
+pub fn simulate_braking(planned: [Leg], plan: BrakingPlan, horizon: Duration) -> List<Leg> {
+  (onset, until) = (plan.delay.float_seconds(), horizon.float_seconds())
+  current = planned.find_where(leg => leg.ends > onset) else return copy planned
+  cap = Cap { onset, speed: planned[current].speed.abs(), deceleration: plan.deceleration }
+
+  var legs = copy planned[..current], now = planned[current].starts
+  for leg in planned[current..] {
+    // The shuttle may be late by now, and drives the leg as planned until the cap holds it back.
+    due = now + (leg.ends - leg.starts)
+    capped_at = max(now, cap.falls_to(leg.speed.abs()))
+    free = Leg { ..leg, starts: now, ends: min(min(due, capped_at), until) }
+    if free.ends > now or due == now { legs.push(free) }
+    if free.ends == until { break }
+    if due <= capped_at {
+      now = due
+      continue
+    }
+
+    speed = min(leg.speed.abs(), cap.at(capped_at))
+    slowing = Leg { ..leg, from: free.to(), speed: speed.copysign(leg.speed), starts: capped_at }
+    to_go = leg.speed.abs() * (due - capped_at)
+    exit_squared = speed * speed - 2.0 * plan.deceleration * to_go
+    if exit_squared > 0.0 {
+      now = min(capped_at + 2.0 * to_go / (speed + exit_squared.sqrt()), until)
+      add_steps(edit legs, Leg { ..slowing, ends: now }, plan.deceleration)
+      if now == until { break }
+    } else {
+      stops = if speed == 0.0 {
+        capped_at
+      } else {
+        min(capped_at + speed / plan.deceleration, until)
+      }
+
+      add_steps(edit legs, Leg { ..slowing, ends: stops }, plan.deceleration)
+
+      // Something can still run into a shuttle that has stopped.
+      legs.push(Leg {
+        ..leg,
+        from: legs[legs.size - 1].to(),
+        speed: 0.0,
+        starts: stops,
+        ends: until,
+      })
+
+      break
+    }
+  }
+
+  legs
+}
+
+// The limit on the shuttle's speed, which is `speed` at `onset`.
+data Cap { onset: F64, speed: F64, deceleration: F64 }
+
+fn Cap.at(self, time: F64) -> F64 { max(0.0, @speed - @deceleration * (time - @onset)) }
+
+// This is infinite if the cap never gets that low.
+fn Cap.falls_to(self, speed: F64) -> F64 {
+  if speed >= @speed { @onset } else { @onset + (@speed - speed) / @deceleration }
+}
+
+// Adds at least one step, for a leg that starts at its `speed` and slows down all the way.
+fn add_steps(edit legs: List<Leg>, leg: Leg, deceleration: F64) {
+  duration = leg.ends - leg.starts
+  needed = duration * (deceleration / (8.0 * wanted_slack)).sqrt()
+  count = needed.ceil().to_int_clamped(1, most_steps)
+  step = duration / F64(count)
+  slack = deceleration * step * step / 8.0
+  change = -deceleration.copysign(leg.speed)
+
+  var starts = leg.starts
+  for n in 0..count {
+    elapsed = F64(n) * step
+    ends = if n + 1 == count { leg.ends } else { leg.starts + elapsed + step }
+    legs.push(Leg {
+      from: leg.from + leg.facing.scale((leg.speed + change * elapsed / 2.0) * elapsed),
+      facing: leg.facing,
+      speed: leg.speed + change * (elapsed + step / 2.0),
+      starts,
+      ends,
+      slack,
+    })
+
+    starts = ends
+  }
+}
