@@ -9,7 +9,7 @@ import ./core/blocks
 import ./core/braking
 import ./core/choice { gentlest_clear, gentlest_first, verdict }
 import ./core/contacts { Finder }
-import ./core/course { HalfSize, Stretch }
+import ./core/course { Batch, HalfSize }
 import ./core/geometry
 import ./core/margins
 import ./core/nearby { Surroundings }
@@ -113,29 +113,36 @@ pub fn assess(
   var timings = List<braking.Timing>()
   size = HalfSize { length: F32(shuttle.length / 2.0), width: F32(shuttle.width / 2.0) }
   var surroundings = Surroundings(blocks.pack(hazards), shuttle.heading, settings.horizon)
-  var finder = Finder(edit surroundings, screened.valid.size, size, shuttle.heading)
-  var stretches = List<Stretch>()
-  reports = candidates.map(path => {
-    course.lay_out(edit stretches, path.moves, size, settings.horizon)
-    finder.search(edit surroundings, stretches, size)
-    found = finder.contacts(screened.valid)
-    plan = if finder.overlaps_now() {
-      none
-    } else {
-      gentlest_clear(
-        surroundings,
-        stretches,
-        size,
-        finder.threat(),
-        plans,
-        order,
-        settings.horizon,
-        edit timings,
-      )
-    }
+  var finder = Finder(screened.valid.size, surroundings.overlapping(size))
+  var batch = Batch(size, settings.horizon), reports = List<PathReport>()
+  reports.reserve_exact(candidates.size)
+  while reports.size < candidates.size {
+    batch.lay_out(candidates[reports.size..])
+    finder.search(edit surroundings, batch)
+    overlaps_now = finder.overlaps_now()
+    for path in 0..batch.path_count() {
+      touches = finder.next_path(batch, path)
+      plan = if overlaps_now {
+        none
+      } else {
+        gentlest_clear(
+          surroundings,
+          batch.course(path),
+          size,
+          touches.first(),
+          plans,
+          order,
+          settings.horizon,
+          edit timings,
+        )
+      }
 
-    PathReport { contacts: found, braking: verdict(plan, not screened.invalid.is_empty()) }
-  })
+      reports.push(PathReport {
+        contacts: touches.map(touch => touch.contact(screened.valid)),
+        braking: verdict(plan, not screened.invalid.is_empty()),
+      })
+    }
+  }
 
   Report { paths: reports, invalid: screened.invalid }
 }

@@ -29,7 +29,7 @@ pub inline fn cap_on(course: [Stretch], plan: BrakingPlan) -> Cap? {
     if later != 0 {
       return Cap {
         onset,
-        speed: stretch.speed[later.trailing_zeros()],
+        speed: stretch.speed[later.trailing_zeros()].abs(),
         deceleration: plan.deceleration,
       }
     }
@@ -80,7 +80,8 @@ inline fn lanes_from(first: Int) -> u16 { u16.wrap(0xffff << first) }
 // Drives through the next stretch.
 pub inline fn Drive.through(edit self, stretch: Stretch) -> Timing {
   var ends = [F32(0); lanes], at = 0
-  var lengths = row(k => stretch.speed[k] * seconds(stretch.ends[k] - stretch.starts[k]))
+  planned = shifted(stretch.ends, stretch.begins)
+  var lengths = row(k => stretch.speed[k].abs() * seconds(stretch.ends[k] - planned[k]))
   loop {
     var may_be_free = stretch.used
     if not @is_held_back {
@@ -91,15 +92,15 @@ pub inline fn Drive.through(edit self, stretch: Stretch) -> Timing {
 
       too_fast = masks.bitmask_x16(k => {
         (stretch.ends[k] > @cap.onset)
-          & ((stretch.speed[k] >= @cap.speed) | (stretch.speed[k] > @cap.at(due[k])))
+          & ((stretch.speed[k].abs() >= @cap.speed) | (stretch.speed[k].abs() > @cap.at(due[k])))
       })
 
       held = too_fast & stretch.used & lanes_from(at)
       if held == 0 { break }
 
       at = held.trailing_zeros()
-      speed = stretch.speed[at]
-      @since = greater(seconds(stretch.starts[at]) + @lateness, @cap.falls_to(speed))
+      speed = stretch.speed[at].abs()
+      @since = greater(seconds(stretch.starts(at)) + @lateness, @cap.falls_to(speed))
       @first_speed = lesser(speed, @cap.at(@since))
       @distance = 0.0
       @is_held_back = true
@@ -141,7 +142,7 @@ pub inline fn Drive.through(edit self, stretch: Stretch) -> Timing {
     // It's free again on the first leg that's slower than the cap.
     left_before = shifted(left, @distance.mul_add(-loss_per_meter, 1.0))
     freed = may_be_free & masks.bitmask_x16(k => {
-      (stretch.speed[k] * per_speed) * (stretch.speed[k] * per_speed) < left_before[k]
+      (stretch.speed[k].abs() * per_speed) * (stretch.speed[k].abs() * per_speed) < left_before[k]
     })
 
     if freed == 0 {
@@ -152,7 +153,7 @@ pub inline fn Drive.through(edit self, stretch: Stretch) -> Timing {
     at = freed.trailing_zeros()
     driven = if at == 0 { @distance } else { distance[at - 1] }
     enters = @since + 2.0 * driven * per_speed / (1.0 + left_before[at].sqrt())
-    @lateness = enters - seconds(stretch.starts[at])
+    @lateness = enters - seconds(stretch.starts(at))
     @is_held_back = false
   }
 
@@ -223,7 +224,7 @@ pub type Steps {
 
 pub inline fn Steps.new(stretch: Stretch, timing: Timing, leg: Lane, cap: Cap) -> Steps {
   (starts, ends) = (F64(timing.starts[leg]), F64(greater(timing.ends[leg], timing.starts[leg])))
-  planned_speed = lesser(stretch.speed[leg], cap.speed)
+  planned_speed = lesser(stretch.speed[leg].abs(), cap.speed)
   held_at = lesser(greater(starts, cap.falls_to(planned_speed)), ends)
   speed = lesser(planned_speed, greater(cap.at(held_at), 0.0))
   duration = lesser(speed / cap.deceleration, if speed == 0.0 { 0.0 } else { ends - held_at })

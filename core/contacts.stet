@@ -1,10 +1,9 @@
 // Finds when each object first and last touches the shuttle, if it drives a path as planned.
 
-import ./course { HalfSize, Stretch, lay_out, seconds }
-import ./nearby { Surroundings, quarter_of }
+import ./course { Batch, HalfSize, Micros, Stretch }
+import ./nearby { Pair, Surroundings, quarter_of }
 import ./padding { shuttle_padding }
-import ./paths { Move }
-import ./rows { lanes, row }
+import ./rows { Lane, lanes, row }
 import ./sweep { Slides, overlaps }
 import ./tracks { Track }
 
@@ -12,87 +11,120 @@ import ./tracks { Track }
 // the horizon if they still touch then.
 pub data Contact { id: u64, begins: Duration, ends: Duration }
 
-// The same, with the track's position in the caller's list, and times in microseconds.
-pub data Touch { track: Size, begins: Int, ends: Int }
+// The same, with the track's position in the caller's list.
+pub data Touch { track: Size = 0, begins: Micros = 0, ends: Micros = 0 }
 
-// This keeps its lists from one path to the next.
+// A touch within one stretch, from a fraction of the way along one leg to a fraction of another.
+data Hit { stretch: Size = 0, track: Size = 0, legs: u16 = 0, begins: F32 = 0.0, ends: F32 = 0.0 }
+
+// This keeps its lists from one batch to the next, and only the first part of each is in use.
 pub type Finder {
   overlapping: List<Touch>,  // What touches the shuttle as it stands now.
-  touches: List<Touch>,      // What touches it on the latest path.
+  pairs: List<Pair> = [],
+  hits: List<Hit> = [],
+  hit_count: Size = 0,
+  next_hit: Size = 0,
+  touches: List<Touch> = [],
   // Where each track's touch is, if it has one. The other entries are left over from earlier paths.
   places: List<Size>,
 }
 
-pub fn Finder.new(
-  edit around: Surroundings,
-  track_count: Size,
-  size: HalfSize,
-  heading: F64,
-) -> Finder {
-  var finder = Finder { overlapping: [], touches: [], places: List.filled(track_count, 0) }
-
-  // An overlap now has to be found even if a path's first move turns away from it.
-  var standing = List<Stretch>()
-  lay_out(edit standing, [Move { heading, speed: 0.0, duration: 1us }], size, 1us)
-  standing[0].starts.fill(0)
-  standing[0].ends.fill(0)
-  finder.search(edit around, standing, size)
-  finder.overlapping = finder.touches.take()
-  finder
+pub fn Finder.new(track_count: Size, overlapping: [Size]) -> Finder {
+  Finder {
+    overlapping: overlapping.map(track => Touch { track }),
+    places: List.filled(track_count, 0),
+  }
 }
 
-// Finds the touches on a path, and covers each of its stretches in `around`.
-pub simd fn Finder.search(edit self, edit around: Surroundings, course: [Stretch], size: HalfSize) {
-  @touches.clear()
+// Searches each path in a batch, and covers each of its stretches in `around`.
+pub simd fn Finder.search(edit self, edit around: Surroundings, batch: Batch) {
+  stretches = batch.all()
+  for stretch in stretches { around.cover(quarter_of(stretch.number), stretch.area) }
+
+  var pair_count = 0
+  for n, stretch in stretches {
+    (starts, ends) =
+      (stretch.start_time[0], stretch.start_time[lanes - 1] + stretch.duration[lanes - 1])
+    pair_count = around.add_pairs(
+      n,
+      quarter_of(stretch.number),
+      stretch.area,
+      starts,
+      ends,
+      edit @pairs,
+      pair_count,
+    )
+  }
+
+  // Whether a pair touches can't be predicted, so each is written, and only the count depends on
+  // it.
+  @hits.grow_to(pair_count, Hit {})
+  edit hits = @hits[..]
+  var count = 0
+  for pair in @pairs[..pair_count] {
+    (stretch, track) = (stretches[pair.stretch], around.track_of(pair))
+    found = overlaps(around.box(track), as_planned(stretch, batch.size))
+    legs = found.touching & stretch.used
+    hits[count] = Hit {
+      stretch: pair.stretch,
+      track,
+      legs,
+      begins: found.begins[first_leg(legs)],
+      ends: found.ends[last_leg(legs)],
+    }
+
+    count += Int(legs != 0)
+  }
+
+  (@hit_count, @next_hit) = (count, 0)
+}
+
+inline fn first_leg(legs: u16) -> Lane { (legs | 0x8000).trailing_zeros() }
+
+inline fn last_leg(legs: u16) -> Lane { (legs | 1).bit_width() - 1 }
+
+// Returns the touches on each path in turn. The earliest is first, and a tie goes to the earlier
+// track.
+pub inline fn Finder.next_path(edit self, batch: Batch, path: Size) -> edit [Touch] {
+  (stretches, end) = (batch.all(), batch.first_of(path + 1))
+  @touches.grow_to(@overlapping.size + @hit_count + 1, Touch {})
+  edit touches = @touches[..]
+  edit places = @places[..]
+  var count = 0, at = @next_hit
   for touch in @overlapping {
-    @places[touch.track] = @touches.size
-    @touches.push(touch)
+    (places[touch.track], touches[count]) = (count, touch)
+    count += 1
   }
 
-  for n, stretch in course {
-    quarter = quarter_of(n, course.size)
-    around.cover(quarter, stretch.area)
-    slides = as_planned(stretch, size)
-    (starts, ends) = (F32(seconds(stretch.starts[0])), F32(seconds(stretch.ends[lanes - 1])))
-    _ = around.find_near(quarter, stretch.area, starts, ends, track => {
-      found = overlaps(around.box(track), slides)
-      touching = found.touching & stretch.used
-      if touching != 0 {
-        (first, last) = (touching.trailing_zeros(), touching.bit_width() - 1)
-        @add(Touch {
-          track,
-          begins: time_in(stretch, first, found.begins[first]),
-          ends: time_in(stretch, last, found.ends[last]),
-        })
-      }
+  hits = @hits[..@hit_count]
+  while at < hits.size and hits[at].stretch < end {
+    hit = hits[at]
+    stretch = stretches[hit.stretch]
 
-      false
-    })
+    // A track's hits are in order of time, so the first has its beginning and the last has its end.
+    touches[count] = Touch {
+      track: hit.track,
+      begins: time_in(stretch, first_leg(hit.legs), hit.begins),
+    }
+
+    earlier = min(places[hit.track], count)
+    place = if touches[earlier].track == hit.track { earlier } else { count }
+    places[hit.track] = place
+    touches[place].ends = time_in(stretch, last_leg(hit.legs), hit.ends)
+    count += Int(place == count)
+    at += 1
   }
+
+  @next_hit = at
+  touches[..count].sort_with(
+    (a, b) => (a.begins < b.begins) | ((a.begins == b.begins) & (a.track < b.track))
+  )
+  @touches[..count]
 }
 
-// A track's touches have to be added in order of time.
-inline fn Finder.add(edit self, touch: Touch) {
-  place = @places[touch.track]
-  if place < @touches.size and @touches[place].track == touch.track {
-    @touches[place].ends = touch.ends
-  } else {
-    @places[touch.track] = @touches.size
-    @touches.push(touch)
-  }
+pub inline fn Touch.contact(self, tracks: [Track]) -> Contact {
+  Contact { id: tracks[@track].id, begins: @begins * 1us, ends: @ends * 1us }
 }
-
-// The latest path's contacts. The earliest is first, and a tie goes to the earlier track.
-pub fn Finder.contacts(edit self, tracks: [Track]) -> List<Contact> {
-  @touches.sort_by(touch => (touch.begins, touch.track))
-  @touches.map(touch => Contact {
-    id: tracks[touch.track].id,
-    begins: touch.begins * 1us,
-    ends: touch.ends * 1us,
-  })
-}
-
-pub fn Finder.threat(self) -> Touch? { @touches.first() }
 
 pub fn Finder.overlaps_now(self) -> Bool { not @overlapping.is_empty() }
 
@@ -104,8 +136,8 @@ inline fn as_planned(stretch: Stretch, size: HalfSize) -> Slides {
     facing_x: stretch.facing_x,
     facing_y: stretch.facing_y,
     length: stretch.length,
-    starts: row(k => F32(stretch.starts[k]) * 1e-6),
-    duration: row(k => F32(stretch.ends[k] - stretch.starts[k]) * 1e-6),
+    starts: stretch.start_time,
+    duration: stretch.duration,
     half_length: row(k => size.length + padding[k]),
     half_width: row(k => size.width + padding[k]),
   }
@@ -113,8 +145,8 @@ inline fn as_planned(stretch: Stretch, size: HalfSize) -> Slides {
 
 // A time is made from a leg and a fraction of it, and not from an F32 time, so that zero and the
 // horizon come out exactly.
-inline fn time_in(stretch: Stretch, leg: Int, fraction: F32) -> Int {
-  duration = stretch.ends[leg] - stretch.starts[leg]
-  part = (F64(fraction) * F64(duration) + 0.5).to_int() else panic("a fraction is from 0 to 1")
-  stretch.starts[leg] + if fraction == 1.0 { duration } else { part }
+inline fn time_in(stretch: Stretch, leg: Lane, fraction: F32) -> Micros {
+  duration = stretch.ends[leg] - stretch.starts(leg)
+  part = F64(fraction).mul_add(F64(duration), 0.5).to_int() else panic("a fraction is from 0 to 1")
+  stretch.starts(leg) + if fraction == 1.0 { duration } else { part }
 }

@@ -3,12 +3,10 @@
 //
 // Places are measured from where the shuttle stands now, so that map coordinates cost no precision.
 
-import masks
-import ./geometry { Vector }
 import ./padding { shuttle_padding }
-import ./paths { Move }
+import ./paths { Move, Path }
 import ./rows {
-  Lane, Row, WideRow, facings, greater, greatest, lanes, row, running_totals, shifted,
+  Lane, Row, WideRow, facings, greater, greatest_of_each, lanes, row, running_totals, shifted,
 }
 
 // A rectangle that stands still.
@@ -21,8 +19,17 @@ pub data Area {
   half_width: F32 = 0.0,
 }
 
-// Up to sixteen legs in a row, one in each lane.
+// A time from now, which is in microseconds so that times add up exactly.
+pub type Micros = Int where 0 <= it <= 1 << 60
+
+pub inline fn seconds(micros: Int) -> F64 { F64(micros) * 1e-6 }
+
+// Up to sixteen legs in a row, one in each lane. The other lanes take no time.
 pub data Stretch {
+  // What the moves say.
+  heading: WideRow = [0.0; lanes],
+  speed: WideRow = [0.0; lanes],
+  ends: [Micros; lanes] = [0; lanes],
   // Where each leg starts, and the way that the shuttle faces on it.
   x: Row = [0.0; lanes],
   y: Row = [0.0; lanes],
@@ -30,82 +37,136 @@ pub data Stretch {
   facing_y: Row = [0.0; lanes],
   length: Row = [0.0; lanes],  // This is negative in reverse.
   travel: Row = [0.0; lanes],  // How far the shuttle has driven before the leg.
-  // The planned times are in microseconds, so that they add up exactly.
-  starts: [Int; lanes] = [0; lanes],
-  ends: [Int; lanes] = [0; lanes],
-  speed: WideRow = [0.0; lanes],  // This is never negative.
-  used: u16 = 0,                  // A bit for each lane that has a leg. The others take no time.
-  area: Area = Area {},           // It holds the shuttle on all of these legs, however it brakes.
+  // When each leg starts and how long it takes, in seconds, if it's driven as planned.
+  start_time: Row = [0.0; lanes],
+  duration: Row = [0.0; lanes],
+  begins: Micros = 0,
+  area: Area = Area {},  // It holds the shuttle on all of these legs, however it brakes.
+  used: u16 = 0,         // A bit for each lane that has a leg.
+  number: Size = 0,      // Its position in its path.
+  path: Size = 0,        // That path's position in its batch.
+}
+
+pub inline fn Stretch.starts(self, leg: Lane) -> Micros {
+  earlier = @ends[(leg + lanes - 1) % lanes]
+  if leg == 0 { @begins } else { earlier }
 }
 
 // Half of the shuttle's length and width.
 pub data HalfSize { length: F32, width: F32 }
 
-pub inline fn seconds(micros: Int) -> F64 { F64(micros) * 1e-6 }
+// A few paths, whose stretches are in one list.
+//
+// One stretch's work is a long chain of steps that each wait for the last. So the work is cut into
+// short passes over a whole batch, in which the processor can overlap one stretch with the next.
+pub type Batch {
+  pub readonly size: HalfSize,
+  pub readonly horizon: Micros,
+  stretches: List<Stretch> = [],  // Those after the last path's are spare.
+  ends: List<Size> = [],          // Where each path's stretches end.
+}
 
-// Replaces `course` with the stretches of some valid moves, which have to last until the horizon.
-pub simd fn lay_out(edit course: List<Stretch>, moves: [Move], size: HalfSize, horizon: Duration) {
-  var count = 0, at = 0, elapsed = 0, from = Vector.zero(), travel = 0.0
-  until = horizon.micros()
-  while elapsed < until {
-    if count == course.size { course.push(Stretch {}) }
-    edit stretch = course[count]
-    next = if at + lanes <= moves.size {
-      full = moves[at..at + lanes]
-      read_moves(k => full[k])
-    } else {
-      read_moves(k => moves[min(at + k, moves.size - 1)])
+pub fn Batch.new(size: HalfSize, horizon: Duration) -> Batch {
+  Batch { size, horizon: horizon.micros() }
+}
+
+pub inline fn Batch.path_count(self) -> Size { @ends.size }
+
+pub inline fn Batch.all(self) -> [Stretch] { @stretches[..@ends.last() else 0] }
+
+pub inline fn Batch.first_of(self, path: Size) -> Size {
+  if path == 0 { 0 } else { @ends[path - 1] }
+}
+
+pub inline fn Batch.course(self, path: Size) -> [Stretch] {
+  @stretches[@first_of(path)..@ends[path]]
+}
+
+// This many stretches fit in the fastest cache, with what's needed to search them.
+const batch_stretches = 32
+
+// Replaces the batch with the first few of some valid paths, which have to last until the horizon.
+pub fn Batch.lay_out(edit self, paths: [Path]) {
+  @ends.clear()
+  var count = 0
+  for p, path in paths.first_items(batch_stretches) {
+    if count >= batch_stretches { break }
+
+    var at = 0, elapsed: Micros = 0
+    while elapsed < @horizon {
+      decreases path.moves.size - at
+
+      if count == @stretches.size { @stretches.push(Stretch {}) }
+      edit stretch = @stretches[count]
+      (stretch.number, stretch.path) = (at / lanes, p)
+      stretch.read(path.moves[at..].first_items(lanes), elapsed, @horizon)
+      (count, at, elapsed) = (count + 1, at + lanes, stretch.ends[lanes - 1])
     }
 
-    totals = running_totals(next.duration, 0, (a, b) => min(a + b, until))
-    ends = row(k => min(elapsed + totals[k], until))
-    starts = shifted(ends, elapsed)
-    facing = facings(next.heading)
-    length = row(k => F32(next.speed[k] * seconds(ends[k] - starts[k])))
-    xs = running_totals(row(k => length[k] * facing.x[k]), 0.0, (a, b) => a + b)
-    ys = running_totals(row(k => length[k] * facing.y[k]), 0.0, (a, b) => a + b)
-    driven = running_totals(row(k => length[k].abs()), 0.0, (a, b) => a + b)
-
-    stretch.x = counted_from(from.x, xs)
-    stretch.y = counted_from(from.y, ys)
-    stretch.facing_x = facing.x
-    stretch.facing_y = facing.y
-    stretch.length = length
-    stretch.travel = counted_from(travel, driven)
-    stretch.starts = starts
-    stretch.ends = ends
-    stretch.speed = row(k => next.speed[k].abs())
-    stretch.used = masks.bitmask_x16(k => starts[k] < until)
-
-    // These are F64s, so that rounding doesn't build up from one stretch to the next.
-    from = from + Vector { x: F64(xs[lanes - 1]), y: F64(ys[lanes - 1]) }
-    travel += F64(driven[lanes - 1])
-    stretch.area = stretch.enclose(size, F32(travel), until)
-    (count, at, elapsed) = (count + 1, at + lanes, ends[lanes - 1])
+    @ends.push(count)
   }
 
-  course.truncate(count)
+  place_legs(edit @stretches[..count], @size)
 }
 
-data Moves { heading: WideRow, speed: WideRow, duration: [Int; lanes] }
+simd fn place_legs(edit stretches: [Stretch], size: HalfSize) {
+  for edit stretch in stretches { stretch.measure() }
 
-inline fn read_moves(move: fn(Lane) -> Move) -> Moves {
-  Moves {
-    heading: row(k => move(k).heading),
-    speed: row(k => move(k).speed),
-    duration: row(k => move(k).duration.micros()),
+  // These are F64s, so that rounding doesn't build up from one stretch to the next.
+  var so_far = Progress {}
+  for edit stretch in stretches {
+    if stretch.number == 0 { so_far = Progress {} }
+    stretch.place(edit so_far)
   }
+
+  for edit stretch in stretches { stretch.area = stretch.enclose(size) }
 }
 
-// Turns the totals after each leg into those before it.
-inline fn counted_from(start: F64, totals: Row) -> Row {
-  before = shifted(totals, 0.0)
-  row(k => F32(start) + before[k])
+inline fn Stretch.read(edit self, moves: [Move], begins: Micros, horizon: Micros) {
+  require moves.size <= lanes
+
+  (@begins, @ends) = (begins, [horizon; lanes])
+  var elapsed = begins, count = 0
+  for k, move in moves {
+    (@heading[k], @speed[k], count) = (move.heading, move.speed, k + 1)
+    ends = elapsed + move.duration.micros()
+    if ends >= horizon { break }
+    (@ends[k], elapsed) = (ends, ends)
+  }
+
+  @used = u16((1 << count) - 1)
+}
+
+inline fn Stretch.measure(edit self) {
+  facing = facings(@heading)
+  (@facing_x, @facing_y) = (facing.x, facing.y)
+  starts = shifted(@ends, @begins)
+  duration = row(k => seconds(@ends[k] - starts[k]))
+  @length = row(k => F32(@speed[k] * duration[k]))
+  @duration = row(k => F32(duration[k]))
+  @start_time = row(k => F32(seconds(starts[k])))
+}
+
+data Progress { x: F64 = 0.0, y: F64 = 0.0, travel: F64 = 0.0 }
+
+inline fn Stretch.place(edit self, edit so_far: Progress) {
+  @x = add_up(row(k => @length[k] * @facing_x[k]), edit so_far.x)
+  @y = add_up(row(k => @length[k] * @facing_y[k]), edit so_far.y)
+  @travel = add_up(row(k => @length[k].abs()), edit so_far.travel)
+}
+
+// Adds each leg's amount to `total`, and returns what that was before each.
+inline fn add_up(amounts: Row, edit total: F64) -> Row {
+  (start, after) = (F32(total), running_totals(amounts, 0.0, (a, b) => a + b))
+  before = shifted(after, 0.0)
+  total += F64(after[lanes - 1])
+  row(k => start + before[k])
 }
 
 // Any direction would do for the area, but most stretches fit tightly along their middle leg.
-inline fn Stretch.enclose(self, size: HalfSize, travel: F32, until: Int) -> Area {
-  middle = Int(@used.count_ones() / 2) % lanes
+inline fn Stretch.enclose(self, size: HalfSize) -> Area {
+  count = @used.count_ones()
+  middle = count / 2
   (ux, uy) = (@facing_x[middle], @facing_y[middle])
   var ahead = [F32(0); lanes]
   var behind = [F32(0); lanes]
@@ -120,17 +181,16 @@ inline fn Stretch.enclose(self, size: HalfSize, travel: F32, until: Int) -> Area
 
     // A lane with no leg is left out by a reach that's hugely negative.
     swept = size.length + half.abs()
-    unused: F32 = if @starts[k] < until { 0.0 } else { F32.min_value() }
+    unused: F32 = if u32(k) < u32(count) { 0.0 } else { F32.min_value() }
     reach_along = swept.mul_add(cos.abs(), size.width.mul_add(sin.abs(), unused))
     reach_across = swept.mul_add(sin.abs(), size.width.mul_add(cos.abs(), unused))
     (ahead[k], behind[k]) = (reach_along + along, reach_along - along)
     (left[k], right[k]) = (reach_across + across, reach_across - across)
   }
 
-  (front, back) = (greatest(ahead), greatest(behind))
-  (port, starboard) = (greatest(left), greatest(right))
+  [front, back, port, starboard] = greatest_of_each(ahead, behind, left, right)
   (center_along, center_across) = ((front - back) * 0.5, (port - starboard) * 0.5)
-  padding = 2.0 * shuttle_padding(size, travel)
+  padding = 2.0 * shuttle_padding(size, @travel[lanes - 1] + @length[lanes - 1].abs())
   Area {
     x: center_along * ux - center_across * uy,
     y: center_along * uy + center_across * ux,

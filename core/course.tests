@@ -1,3 +1,4 @@
+import contact { Vector }
 import math { pi }
 import random
 import ../tests/plain { corners, direction }
@@ -6,9 +7,15 @@ import ../tests/scenes { any_scene }
 const car = HalfSize { length: 2.0, width: 1.0 }
 
 fn course_of(moves: [Move], horizon: Duration, size: HalfSize = car) -> List<Stretch> {
-  var course = List.filled(3, Stretch {})
-  lay_out(edit course, moves, size, horizon)
-  course
+  // The batch has been used before, and has another path in front.
+  other = Path {
+    moves: List.filled(40, Move { heading: 2.0, speed: 3.0, duration: horizon / 40 + 1us }),
+  }
+
+  var batch = Batch(size, horizon)
+  batch.lay_out([other, other, other])
+  batch.lay_out([other, Path { moves }])
+  batch.course(1)
 }
 
 const dogleg: [Move] = [
@@ -21,7 +28,7 @@ const dogleg: [Move] = [
 test "each leg starts where the last one ended, and the horizon cuts the path short" {
   course = course_of(dogleg, 3s)
   expect course.size == 1 and course[0].used == 0b111
-  expect course[0].starts[..3] == [0, 1_000_000, 1_500_000]
+  expect [0, 1, 2].map(leg => course[0].starts(leg)) == [0, 1_000_000, 1_500_000]
   expect course[0].ends[..3] == [1_000_000, 1_500_000, 3_000_000]
   expect (course[0].x[2], course[0].y[2], course[0].length[2]) == (4.0, 0.0, -3.0)
   expect course[0].facing_x[2].is_near(0.0, 1e-12) and course[0].facing_y[2] == 1.0

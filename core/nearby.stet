@@ -5,20 +5,17 @@
 // around it. All the paths share it, and it grows when one of them leaves that region.
 
 import masks
-import ./course { Area }
+import ./course { Area, HalfSize }
+import ./padding { shuttle_padding }
 import ./blocks { Block }
 import ./rows { Row, greater, lanes, row }
-import ./sweep { Bounds, MovingBox, bounds_of, may_enter }
+import ./sweep { Bounds, MovingBox, bounds_of, may_enter, touches_at }
 
 const quarters = 4
 
 pub type Quarter = Int where 0 <= it < quarters
 
-pub inline fn quarter_of(stretch: Size, stretches: Size) -> Quarter {
-  require stretch < stretches
-
-  if stretches <= quarters { stretch } else { stretch * quarters / stretches }
-}
+pub inline fn quarter_of(stretch: Size) -> Quarter { min(stretch, quarters - 1) }
 
 data BoundsRows { front: Row, back: Row, left: Row, right: Row }
 
@@ -64,6 +61,28 @@ pub simd fn Surroundings.new(
 
   neighborhoods = [Neighborhood {}, Neighborhood {}, Neighborhood {}, Neighborhood {}]
   Surroundings { facing_x, facing_y, blocks, bounds, neighborhoods }
+}
+
+// The tracks that touch the shuttle as it stands now, which a path's first move may turn away from.
+pub simd fn Surroundings.overlapping(self, size: HalfSize) -> List<Size> {
+  padding = shuttle_padding(size, 0.0)
+  shuttle = Area {
+    facing_x: @facing_x,
+    facing_y: @facing_y,
+    half_length: size.length + padding,
+    half_width: size.width + padding,
+  }
+
+  var tracks = List<Size>()
+  for b, block in @blocks {
+    var left = u64(masks.bitmask_x16(k => touches_at(block.box(k), shuttle, 0.0)))
+    while left != 0 {
+      tracks.push(b * lanes + masks.first_set_bit(left))
+      left = masks.clear_first_set_bit(left)
+    }
+  }
+
+  tracks
 }
 
 // Grows a quarter's neighborhood, if it has to, so that it has every box that could enter the area.
@@ -114,6 +133,56 @@ simd fn Neighborhood.grow(edit self, wanted: Bounds, blocks: [Block], bounds: [B
 
 pub inline fn Surroundings.box(self, track: Size) -> MovingBox {
   @blocks[track / lanes].box(track % lanes)
+}
+
+// A box that may touch the shuttle on a stretch. `place` is where it is in its neighborhood.
+pub data Pair { stretch: Size = 0, place: Size = 0, quarter: Quarter = 0 }
+
+// Writes a pair for each box that may enter an area between two times, from `pairs[count]` on, and
+// returns the new count. The area has to be covered.
+pub inline fn Surroundings.add_pairs(
+  self,
+  stretch: Size,
+  quarter: Quarter,
+  area: Area,
+  starts: F32,
+  ends: F32,
+  edit pairs: List<Pair>,
+  first_count: Size,
+) -> Size {
+  blocks = @neighborhoods[quarter].blocks[..]
+  var count = first_count, first = 0
+  while first < blocks.size {
+    var left: u64 = 0
+    for b, block in blocks[first..].first_items(4) {
+      entering = masks.bitmask_x16(k => may_enter(block.box(k), area, starts, ends))
+      left |= u64(entering) <<% (b * lanes)
+    }
+
+    if pairs.size < count + 64 { pairs.grow_to(count + 64, Pair {}) }
+    var at = count
+    count += left.count_ones()
+
+    // Writing a few spare ones is quicker than a branch that can't be predicted.
+    loop {
+      edit next = pairs[at..at + 4]
+      for k in 0..4 {
+        next[k] = Pair { stretch, place: first * lanes + masks.first_set_bit(left), quarter }
+        left = masks.clear_first_set_bit(left)
+      }
+
+      at += 4
+      if left == 0 { break }
+    }
+
+    first += 4
+  }
+
+  count
+}
+
+pub inline fn Surroundings.track_of(self, pair: Pair) -> Size {
+  @neighborhoods[pair.quarter].tracks[pair.place]
 }
 
 // Tries each box that may enter an area between two times, until `test` is true of one, and returns

@@ -47,14 +47,25 @@ pub inline fn running_totals<T: Plain>(
   totals
 }
 
-pub inline fn greatest(values: Row) -> F32 {
-  var best = values
-  for step in 0..4 {
+// The greatest value in each of four rows. They're folded into one row, which saves most of the
+// steps.
+pub inline fn greatest_of_each(a: Row, b: Row, c: Row, d: Row) -> [F32; 4] {
+  var best = fold_together(fold_together(a, c, 8), fold_together(b, d, 8), 4)
+  for step in 0..2 {
     others = row(k => best[k ^ (1 << step)])
     for k in 0..lanes { best[k] = greater(best[k], others[k]) }
   }
 
-  best[0]
+  [best[0], best[4], best[8], best[12]]
+}
+
+// Takes the greater of each two lanes that are `apart`. The lower lane gets `a`'s, and the higher
+// gets `b`'s.
+inline fn fold_together(a: Row, b: Row, apart: Lane) -> Row {
+  kept = row(k => if k & apart == 0 { a[k] } else { b[k] })
+  swapped = row(k => if k & apart == 0 { b[k] } else { a[k] })
+  others = row(k => swapped[k ^ apart])
+  row(k => greater(kept[k], others[k]))
 }
 
 // Sixteen unit vectors.

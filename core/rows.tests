@@ -27,7 +27,9 @@ test "running totals are those of a plain loop" (values: [i16; lanes]) {
   for k in 0..lanes { expect totals[k] == values[..k + 1].sum(value => Int(value)) }
 }
 
-test "the greatest value is found in any lane" {
+test "the greatest value of each row is found in any lane" {
   at = each(0..lanes)
-  expect greatest(row(k => if k == at { F32(-1) } else { F32(-2 - k) })) == -1.0
+  [a, b, c, d] = [1, 2, 3, 4].map(n => row(k => F32(if k == at * n % lanes { -n } else { -5 - k })))
+    else panic("there are four")
+  expect greatest_of_each(a, b, c, d) == [-1.0, -2.0, -3.0, -4.0]
 }

@@ -39,7 +39,7 @@ pub data Slides {
 data Local { along: F32, across: F32 }
 
 inline fn local(x: F32, y: F32, facing_x: F32, facing_y: F32) -> Local {
-  Local { along: x.mul_add(facing_x, y * facing_y), across: y.mul_add(facing_x, -x * facing_y) }
+  Local { along: x.mul_add(facing_x, y * facing_y), across: y.mul_add(facing_x, -(x * facing_y)) }
 }
 
 inline fn Local.is_within(self, limit: Local) -> Bool {
@@ -67,21 +67,26 @@ inline fn MovingBox.half_size_at(self, time: F32) -> Local {
 // Both count from the slide's start, so that their rounding grows with time, as the padding does.
 data Span { begins: F32, ends: F32 }
 
-// Keeps the part of a span in which a gap is closed. `closing` is how much it shrinks in the slide.
-// If that's zero it has to be +0, so that the crossing is infinite on the right side, or else a NaN
-// that's ignored.
-inline fn Span.while_closed(self, gap: F32, closing: F32) -> Span {
-  crossing = gap / closing
-  Span {
-    begins: if closing < 0.0 { @begins } else { greater(crossing, @begins) },
-    ends: if closing < 0.0 { lesser(crossing, @ends) } else { @ends },
-  }
+inline fn Span.shared_with(self, other: Span) -> Span {
+  Span { begins: greater(@begins, other.begins), ends: lesser(@ends, other.ends) }
 }
 
-// Two shadows overlap while `offset.abs() <= reach`. In a slide, those change by `shift` and
+// Two shadows overlap while `offset.abs() <= reach`. In a slide, those change by `shift`, and by
 // `growth`, which is never negative or -0.
-inline fn Span.on_axis(self, offset: F32, shift: F32, reach: F32, growth: F32) -> Span {
-  @while_closed(offset - reach, growth - shift).while_closed(-reach - offset, growth + shift)
+inline fn span_on_axis(offset: F32, shift: F32, reach: F32, growth: F32) -> Span {
+  onward = if shift < 0.0 { -offset } else { offset }
+
+  // A gap that doesn't change is divided by +0. That gives an infinity on the right side, or else a
+  // NaN that's ignored.
+  arrives = greater((-reach - onward) / (growth + shift.abs()), 0.0)
+  gains = growth - shift.abs()
+  passes = (onward - reach) / gains
+
+  // A shadow that grows faster than it moves never leaves, and its trailing edge can arrive too.
+  Span {
+    begins: if gains < 0.0 { arrives } else { greater(passes, arrives) },
+    ends: if gains < 0.0 { passes } else { 1.0 },
+  }
 }
 
 inline fn overlap(box: MovingBox, slides: Slides, k: Lane) -> Span {
@@ -110,11 +115,14 @@ inline fn overlap(box: MovingBox, slides: Slides, k: Lane) -> Span {
   box_shift = local(shift.along, shift.across, turn.along, turn.across)
   box_reach = reach(box_size, shuttle_size, turn)
 
-  Span { begins: 0.0, ends: 1.0 }
-    .on_axis(offset.along, shift.along, shuttle_reach.along, growth.along)
-    .on_axis(offset.across, shift.across, shuttle_reach.across, growth.across)
-    .on_axis(box_offset.along, box_shift.along, box_reach.along, box_growth.along)
-    .on_axis(box_offset.across, box_shift.across, box_reach.across, box_growth.across)
+  on_shuttle = span_on_axis(offset.along, shift.along, shuttle_reach.along, growth.along)
+    .shared_with(span_on_axis(offset.across, shift.across, shuttle_reach.across, growth.across))
+  on_box = span_on_axis(box_offset.along, box_shift.along, box_reach.along, box_growth.along)
+    .shared_with(
+      span_on_axis(box_offset.across, box_shift.across, box_reach.across, box_growth.across)
+    )
+  both = on_shuttle.shared_with(on_box)
+  Span { begins: both.begins, ends: lesser(both.ends, 1.0) }
 }
 
 // `touching` has a bit for each slide on which the box touches. The other lanes mean nothing.

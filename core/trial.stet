@@ -39,7 +39,7 @@ pub simd fn find_blocker(
     stretch = course[n]
     rough = rough_slides(stretch, timing, cap, size, horizon)
     (starts, ends) = (timing.starts[0], timing.ends[lanes - 1])
-    blocker = around.find_near(quarter_of(n, course.size), stretch.area, starts, ends, track => {
+    blocker = around.find_near(quarter_of(n), stretch.area, starts, ends, track => {
       var touching = overlaps(around.box(track), rough.slides).touching & timing.reached
       if touching & rough.exact != 0 { return true }
 
