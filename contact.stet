@@ -7,7 +7,7 @@ pub module
 
 import ./core/blocks
 import ./core/braking
-import ./core/choice { gentlest_clear, gentlest_first, verdict }
+import ./core/choice { Chooser, verdict }
 import ./core/contacts { Finder }
 import ./core/course { Batch, HalfSize }
 import ./core/geometry
@@ -109,8 +109,7 @@ pub fn assess(
 
   screened = screen(objects)
   hazards = screened.valid.map(track => margins.enlarge(track, settings, shuttle.center))
-  order = gentlest_first(plans)
-  var timings = List<braking.Timing>()
+  var chooser = Chooser(plans, settings.horizon), threats = List<contacts.Touch?>()
   size = HalfSize { length: F32(shuttle.length / 2.0), width: F32(shuttle.width / 2.0) }
   var surroundings = Surroundings(blocks.pack(hazards), shuttle.heading, settings.horizon)
   var finder = Finder(screened.valid.size, surroundings.overlapping(size))
@@ -119,28 +118,19 @@ pub fn assess(
   while reports.size < candidates.size {
     batch.lay_out(candidates[reports.size..])
     finder.search(edit surroundings, batch)
-    overlaps_now = finder.overlaps_now()
+    threats.clear()
     for path in 0..batch.path_count() {
       touches = finder.next_path(batch, path)
-      plan = if overlaps_now {
-        none
-      } else {
-        gentlest_clear(
-          surroundings,
-          batch.course(path),
-          size,
-          touches.first(),
-          plans,
-          order,
-          settings.horizon,
-          edit timings,
-        )
-      }
-
+      threats.push(touches.first())
       reports.push(PathReport {
         contacts: touches.map(touch => touch.contact(screened.valid)),
-        braking: verdict(plan, not screened.invalid.is_empty()),
+        braking: :none_clear,
       })
+    }
+
+    chooser.choose(surroundings, batch, threats)
+    for path, edit report in reports.last_items(batch.path_count()) {
+      report.braking = verdict(chooser.chosen[path], not screened.invalid.is_empty())
     }
   }
 

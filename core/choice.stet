@@ -1,10 +1,11 @@
 // Chooses the gentlest braking plan that stays clear.
 
-import ./braking { BrakingPlan, Timing }
+import masks
+import ./braking { BrakingPlan, Group, Simulation, plan_lanes }
 import ./contacts { Touch }
-import ./course { HalfSize, Stretch }
+import ./course { Batch }
 import ./nearby { Surroundings }
-import ./trial { find_blocker }
+import ./trial { Trial, surely_blocked }
 
 // The number is a position in the caller's list of plans.
 pub type Braking =
@@ -24,31 +25,64 @@ spec fn is_gentler(a: BrakingPlan, b: BrakingPlan) -> Bool {
   a.deceleration < b.deceleration or (a.deceleration == b.deceleration and a.delay > b.delay)
 }
 
-// Returns the position of the gentlest plan that stays clear along a path.
-pub fn gentlest_clear(
-  around: Surroundings,
-  course: [Stretch],
-  size: HalfSize,
-  threat: Touch?,
-  plans: [BrakingPlan],
-  order: [Int],
-  horizon: Duration,
-  edit timings: List<Timing>,
-) -> Int? {
-  var suspect = threat?.track
-  for at in order {
-    delay = plans[at].delay
-    if threat is some(first) and first.begins < delay.micros() { continue }
-    if delay >= horizon {
-      if threat is none { return at }
-      continue
+// This keeps its lists from one batch to the next.
+pub type Chooser {
+  order: List<Int>,
+  groups: List<Group>,
+  simulation: Simulation,
+  trial: Trial = Trial {},
+  undecided: List<Size> = [],
+  ruled_out: List<u8> = [],
+  pub readonly chosen: List<Int?> = [],
+}
+
+pub fn Chooser.new(plans: [BrakingPlan], horizon: Duration) -> Chooser {
+  order = gentlest_first(plans)
+  groups = order.chunks(plan_lanes).map(positions => Group(plans, positions))
+  Chooser { order, groups, simulation: Simulation(horizon) }
+}
+
+// Finds the position of the gentlest plan that stays clear along each path in a batch.
+pub simd fn Chooser.choose(edit self, around: Surroundings, batch: Batch, threats: [Touch?]) {
+  @chosen.clear()
+  @chosen.grow_to(batch.path_count(), none)
+  @ruled_out.grow_to(batch.path_count(), 0)
+  for g, group in @groups {
+    count = min(plan_lanes, @order.size - g * plan_lanes)
+    @undecided.clear()
+    for path, threat in threats {
+      begins = threat?.begins else Int.max_value()
+      too_late = masks.bitmask_x16(p => begins <= group.onset[p % plan_lanes])
+      @ruled_out[path] = u8.wrap(too_late | (0xff << count))
+      if @chosen[path] is none and @ruled_out[path] != 0xff { @undecided.push(path) }
     }
 
-    suspect = find_blocker(around, course, size, plans[at], horizon, suspect, edit timings)
-    if suspect is none { return at }
-  }
+    @simulation.run(batch, @undecided, group)
+    for path in @undecided {
+      threat = threats[path] else continue
+      @ruled_out[path] |= surely_blocked(
+        around.box(threat.track),
+        batch.all()[threat.stretch],
+        @simulation.timetable(threat.stretch),
+        batch.size,
+        @simulation.horizon,
+      )
+    }
 
-  none
+    for path in @undecided {
+      var ruled_out = @ruled_out[path]
+      while ruled_out != 0xff {
+        plan = (~ruled_out).trailing_zeros()
+        blocked = @trial.blocked(around, batch, @simulation, path, group, plan)
+        if blocked == 0 {
+          @chosen[path] = @order[g * plan_lanes + plan]
+          break
+        }
+
+        ruled_out |= blocked
+      }
+    }
+  }
 }
 
 pub fn verdict(plan: Int?, has_invalid_tracks: Bool) -> Braking {

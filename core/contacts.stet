@@ -12,7 +12,7 @@ import ./tracks { Track }
 pub data Contact { id: u64, begins: Duration, ends: Duration }
 
 // The same, with the track's position in the caller's list.
-pub data Touch { track: Size = 0, begins: Micros = 0, ends: Micros = 0 }
+pub data Touch { track: Size = 0, begins: Micros = 0, ends: Micros = 0, stretch: Size = 0 }
 
 // A touch within one stretch, from a fraction of the way along one leg to a fraction of another.
 data Hit { stretch: Size = 0, track: Size = 0, legs: u16 = 0, begins: F32 = 0.0, ends: F32 = 0.0 }
@@ -104,6 +104,7 @@ pub inline fn Finder.next_path(edit self, batch: Batch, path: Size) -> edit [Tou
     // A track's hits are in order of time, so the first has its beginning and the last has its end.
     touches[count] = Touch {
       track: hit.track,
+      stretch: hit.stretch,
       begins: time_in(stretch, first_leg(hit.legs), hit.begins),
     }
 
@@ -125,8 +126,6 @@ pub inline fn Finder.next_path(edit self, batch: Batch, path: Size) -> edit [Tou
 pub inline fn Touch.contact(self, tracks: [Track]) -> Contact {
   Contact { id: tracks[@track].id, begins: @begins * 1us, ends: @ends * 1us }
 }
-
-pub fn Finder.overlaps_now(self) -> Bool { not @overlapping.is_empty() }
 
 inline fn as_planned(stretch: Stretch, size: HalfSize) -> Slides {
   padding = row(k => shuttle_padding(size, stretch.travel[k] + stretch.length[k].abs()))

@@ -9,7 +9,7 @@ import ./course { Area, HalfSize }
 import ./padding { shuttle_padding }
 import ./blocks { Block }
 import ./rows { Row, greater, lanes, row }
-import ./sweep { Bounds, MovingBox, bounds_of, may_enter, touches_at }
+import ./sweep { Bounds, MovingBox, bounds_of, may_enter, may_touch }
 
 const quarters = 4
 
@@ -75,7 +75,7 @@ pub simd fn Surroundings.overlapping(self, size: HalfSize) -> List<Size> {
 
   var tracks = List<Size>()
   for b, block in @blocks {
-    var left = u64(masks.bitmask_x16(k => touches_at(block.box(k), shuttle, 0.0)))
+    var left = u64(masks.bitmask_x16(k => may_touch(block.box(k), shuttle, 0.0, 0.0)))
     while left != 0 {
       tracks.push(b * lanes + masks.first_set_bit(left))
       left = masks.clear_first_set_bit(left)
@@ -183,32 +183,4 @@ pub inline fn Surroundings.add_pairs(
 
 pub inline fn Surroundings.track_of(self, pair: Pair) -> Size {
   @neighborhoods[pair.quarter].tracks[pair.place]
-}
-
-// Tries each box that may enter an area between two times, until `test` is true of one, and returns
-// that one's track. The area has to be covered.
-pub inline fn Surroundings.find_near(
-  self,
-  quarter: Quarter,
-  area: Area,
-  starts: F32,
-  ends: F32,
-  test: fn(Size) -> Bool,
-) -> Size? {
-  near = @neighborhoods[quarter]
-  for first in 0..near.blocks.size by 4 {
-    var left: u64 = 0
-    for b, block in near.blocks[first..min(first + 4, near.blocks.size)] {
-      entering = masks.bitmask_x16(k => may_enter(block.box(k), area, starts, ends))
-      left |= u64(entering) << (b * lanes)
-    }
-
-    while left != 0 {
-      track = near.tracks[first * lanes + masks.first_set_bit(left)]
-      left = masks.clear_first_set_bit(left)
-      if test(track) { return track }
-    }
-  }
-
-  none
 }

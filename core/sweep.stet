@@ -138,32 +138,53 @@ pub inline fn overlaps(box: MovingBox, slides: Slides) -> Overlaps {
   Overlaps { touching: masks.bitmask_x16(k => begins[k] <= ends[k]), begins, ends }
 }
 
-// Whether the box touches an area at one time.
-pub inline fn touches_at(box: MovingBox, area: Area, time: F32) -> Bool {
-  turn = local(box.facing_x, box.facing_y, area.facing_x, area.facing_y)
-  dx = box.velocity_x.mul_add(time, box.x - area.x)
-  dy = box.velocity_y.mul_add(time, box.y - area.y)
-  area_size = Local { along: area.half_length, across: area.half_width }
-  box_size = box.half_size_at(time)
-  local(dx, dy, area.facing_x, area.facing_y).is_within(reach(area_size, box_size, turn))
-    & local(dx, dy, box.facing_x, box.facing_y).is_within(reach(box_size, area_size, turn))
+// How a box and an area lie, all through a span of time.
+data Passing { x: F32, y: F32, half_time: F32, box_size: Local, turn: Local }
+
+inline fn Passing.new(box: MovingBox, area: Area, starts: F32, ends: F32) -> Passing {
+  middle = (starts + ends) * 0.5
+  Passing {
+    x: box.velocity_x.mul_add(middle, box.x - area.x),
+    y: box.velocity_y.mul_add(middle, box.y - area.y),
+    half_time: (ends - starts).abs() * 0.5,
+    box_size: box.half_size_at(ends),
+    turn: local(box.facing_x, box.facing_y, area.facing_x, area.facing_y),
+  }
 }
 
-// This is false only if the box stays out of the area from `starts` to `ends`. It's much cheaper
-// than an exact answer, since it tries just the area's two axes, and doesn't divide.
-pub inline fn may_enter(box: MovingBox, area: Area, starts: F32, ends: F32) -> Bool {
-  (middle, half_time) = ((starts + ends) * 0.5, (ends - starts) * 0.5)
-  dx = box.velocity_x.mul_add(middle, box.x - area.x)
-  dy = box.velocity_y.mul_add(middle, box.y - area.y)
-  offset = local(dx, dy, area.facing_x, area.facing_y)
-  velocity = local(box.velocity_x, box.velocity_y, area.facing_x, area.facing_y)
+// Whether the shadows meet at some time on each of the two axes of a rectangle, which is `own`.
+inline fn Passing.meets(
+  self,
+  box: MovingBox,
+  facing_x: F32,
+  facing_y: F32,
+  own: Local,
+  other: Local,
+) -> Bool {
+  velocity = local(box.velocity_x, box.velocity_y, facing_x, facing_y)
   swept = Local {
-    along: velocity.along.abs().mul_add(half_time, area.half_length),
-    across: velocity.across.abs().mul_add(half_time, area.half_width),
+    along: velocity.along.abs().mul_add(@half_time, own.along),
+    across: velocity.across.abs().mul_add(@half_time, own.across),
   }
 
-  turn = local(box.facing_x, box.facing_y, area.facing_x, area.facing_y)
-  offset.is_within(reach(swept, box.half_size_at(ends), turn))
+  local(@x, @y, facing_x, facing_y).is_within(reach(swept, other, @turn))
+}
+
+inline fn size_of(area: Area) -> Local {
+  Local { along: area.half_length, across: area.half_width }
+}
+
+// These two are false only if the box stays out of the area from `starts` to `ends`. They're much
+// cheaper than an exact answer, since they don't divide. The first tries just the area's two axes.
+pub inline fn may_enter(box: MovingBox, area: Area, starts: F32, ends: F32) -> Bool {
+  passing = Passing(box, area, starts, ends)
+  passing.meets(box, area.facing_x, area.facing_y, size_of(area), passing.box_size)
+}
+
+pub inline fn may_touch(box: MovingBox, area: Area, starts: F32, ends: F32) -> Bool {
+  passing = Passing(box, area, starts, ends)
+  passing.meets(box, area.facing_x, area.facing_y, size_of(area), passing.box_size)
+    & passing.meets(box, box.facing_x, box.facing_y, passing.box_size, size_of(area))
 }
 
 // How far something reaches in each of four directions, which are those of some facing.

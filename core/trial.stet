@@ -1,102 +1,161 @@
-// Tries a braking plan on a path, to see what it touches.
+// Tries the plans in a group on a path, to see which of them touch something.
 
 import hint
 import masks
-import ./braking { Cap, Drive, Steps, Timing, rough_slides }
-import ./course { Area, HalfSize, Stretch }
-import ./nearby { Surroundings, quarter_of }
-import ./padding { time_rounding }
-import ./rows { Lane, lanes }
-import ./sweep { MovingBox, overlaps, touches_at }
+import ./braking { Group, PlanLane, Simulation, Timetable, plan_lanes }
+import ./course { Area, Batch, HalfSize, Stretch }
+import ./nearby { Pair, Surroundings, quarter_of }
+import ./padding { shuttle_padding }
+import ./rows { Lane, Row, lanes, row }
+import ./steps { Cap, Steps }
+import ./sweep { MovingBox, Slides, may_touch, overlaps }
 
-// Returns a track that touches the shuttle as it brakes, if any does. `suspect` is tried first,
-// since what's in the way of one plan is usually in the way of the next. `timings` is scratch
-// space.
-pub simd fn find_blocker(
-  around: Surroundings,
-  course: [Stretch],
-  size: HalfSize,
-  plan: braking.BrakingPlan,
-  until: Duration,
-  suspect: Size?,
-  edit timings: List<Timing>,
-) -> Size? {
-  cap = braking.cap_on(course, plan) else panic("the brakes come on before the horizon")
-  horizon = F32(until.micros()) * (1e-6 + 1e-6 * time_rounding)
-  var drive = Drive(cap, horizon)
-  timings.clear()
-  for stretch in course {
-    timing = drive.through(stretch)
-    if suspect is some(track) and touches_on_entry(around.box(track), stretch, timing, size) {
-      return track
-    }
-
-    timings.push(timing)
-    if drive.is_over() { break }
-  }
-
-  for n, timing in reverse timings {
-    stretch = course[n]
-    rough = rough_slides(stretch, timing, cap, size, horizon)
-    (starts, ends) = (timing.starts[0], timing.ends[lanes - 1])
-    blocker = around.find_near(quarter_of(n), stretch.area, starts, ends, track => {
-      var touching = overlaps(around.box(track), rough.slides).touching & timing.reached
-      if touching & rough.exact != 0 { return true }
-
-      while touching != 0 {
-        if touches_in_steps(around, track, stretch, timing, touching.trailing_zeros(), cap, size) {
-          return true
-        }
-
-        touching &= touching - 1
-      }
-
-      false
-    })
-
-    if blocker is not none { return blocker }
-  }
-
-  none
-}
-
-// Whether the box touches the shuttle just as it gets to some leg, where it needs no slack.
-inline fn touches_on_entry(
+// Returns a bit for each plan that's sure to touch the box on a stretch. It misses a shallow touch.
+//
+// Wherever the shuttle is on a leg, it covers a core that's shorter than itself by the leg's
+// length. The times at which the box touches that core are the same for every plan.
+pub inline fn surely_blocked(
   box: MovingBox,
   stretch: Stretch,
-  timing: Timing,
+  timetable: Timetable,
   size: HalfSize,
-) -> Bool {
-  touching = masks.bitmask_x16(k => {
-    shuttle = Area {
-      x: stretch.x[k],
-      y: stretch.y[k],
-      facing_x: stretch.facing_x[k],
-      facing_y: stretch.facing_y[k],
-      half_length: size.length,
-      half_width: size.width,
-    }
+  horizon: F32,
+) -> u8 {
+  half = row(k => stretch.length[k] * 0.5)
+  cores = Slides {
+    x: row(k => half[k].mul_add(stretch.facing_x[k], stretch.x[k])),
+    y: row(k => half[k].mul_add(stretch.facing_y[k], stretch.y[k])),
+    facing_x: stretch.facing_x,
+    facing_y: stretch.facing_y,
+    length: [0.0; lanes],
+    starts: [0.0; lanes],
+    duration: [horizon; lanes],
+    half_length: row(k => size.length - half[k].abs()),
+    half_width: [size.width; lanes],
+  }
 
-    touches_at(box, shuttle, timing.starts[k])
+  found = overlaps(box, cores)
+  count = u32(stretch.used.count_ones())
+  begins = row(k => {
+    exists = (found.begins[k] <= found.ends[k]) & (cores.half_length[k] >= 0.0) & (u32(k) < count)
+    if exists { found.begins[k] * horizon } else { F32.infinity() }
   })
 
-  touching & timing.reached != 0
+  // A plan that's still short of a leg at the horizon never gets to it.
+  ends = row(k => found.ends[k] * horizon)
+
+  // Each row here has every plan on two legs.
+  var blocked: u16 = 0
+  for pair in 0..lanes / 2 {
+    blocked |= masks.bitmask_x16(k => {
+      (leg, plan) = (2 * pair + k / plan_lanes, k % plan_lanes)
+      (timetable.times[leg][plan] < ends[leg]) & (begins[leg] <= timetable.times[leg + 1][plan])
+    })
+  }
+
+  u8.wrap(blocked | (blocked >> 8))
 }
 
-simd fn touches_in_steps(
+// When one plan is on each leg of a stretch.
+pub data Timing { enters: Row = [0.0; lanes], leaves: Row = [0.0; lanes] }
+
+pub data Trial { pairs: List<Pair> = [], timings: List<Timing> = [] }
+
+// Returns a bit for this plan if it touches anything, and with it those of any others that are sure
+// to touch the same thing.
+pub simd fn Trial.blocked(
+  edit self,
+  around: Surroundings,
+  batch: Batch,
+  simulation: Simulation,
+  path: Size,
+  group: Group,
+  plan: PlanLane,
+) -> u8 {
+  (course, first, size, horizon) =
+    (batch.course(path), batch.first_of(path), batch.size, simulation.horizon)
+  @timings.grow_to(course.size, Timing {})
+  var pair_count = 0
+  for n, stretch in course {
+    times = simulation.timetable(first + n).times
+    starts = times[0][plan]
+    if starts >= horizon { break }
+
+    @timings[n] = Timing { enters: row(k => times[k][plan]), leaves: row(k => times[k + 1][plan]) }
+    ends = times[stretch.used.count_ones()][plan]
+    pair_count =
+      around.add_pairs(n, quarter_of(n), stretch.area, starts, ends, edit @pairs, pair_count)
+  }
+
+  for pair in reverse @pairs[..pair_count] {
+    (stretch, timing, track) = (course[pair.stretch], @timings[pair.stretch], around.track_of(pair))
+    box = around.box(track)
+    close = stretch.used & masks.bitmask_x16(k => {
+      (timing.enters[k] < horizon)
+        & may_touch(box, swept_area(stretch, k, size), timing.enters[k], timing.leaves[k])
+    })
+
+    if close != 0 {
+      blocked = look_closer(
+        around,
+        track,
+        stretch,
+        simulation.timetable(first + pair.stretch),
+        close,
+        plan,
+        simulation.cap(path, group, plan),
+        size,
+        horizon,
+      )
+      if blocked != 0 { return blocked }
+    }
+  }
+
+  0
+}
+
+// All that the shuttle covers on one leg.
+inline fn swept_area(stretch: Stretch, k: Lane, size: HalfSize) -> Area {
+  half = stretch.length[k] * 0.5
+  padding = shuttle_padding(size, stretch.travel[k] + stretch.length[k].abs())
+  Area {
+    x: half.mul_add(stretch.facing_x[k], stretch.x[k]),
+    y: half.mul_add(stretch.facing_y[k], stretch.y[k]),
+    facing_x: stretch.facing_x[k],
+    facing_y: stretch.facing_y[k],
+    half_length: size.length + half.abs() + padding,
+    half_width: size.width + padding,
+  }
+}
+
+simd fn look_closer(
   around: Surroundings,
   track: Size,
   stretch: Stretch,
-  timing: Timing,
-  leg: Lane,
+  timetable: Timetable,
+  close: u16,
+  plan: PlanLane,
   cap: Cap,
   size: HalfSize,
-) -> Bool {
+  horizon: F32,
+) -> u8 {
   hint.no_inline()
-  steps = Steps(stretch, timing, leg, cap)
-  for first in 0..steps.count() by lanes {
-    if overlaps(around.box(track), steps.slides(stretch, first, size)).touching != 0 { return true }
+  box = around.box(track)
+  sure = surely_blocked(box, stretch, timetable, size, horizon)
+  if sure & (1 << plan) != 0 { return sure }
+
+  // Until the brakes come on, the shuttle drives as planned, and that's known to be clear.
+  var legs = close & masks.bitmask_x16(k => stretch.ends[k] > cap.onset)
+  while legs != 0 {
+    leg = legs.bit_width() - 1
+    legs ^= 1 << leg
+    steps = Steps(stretch, leg, timetable.times[leg][plan], timetable.times[leg + 1][plan], cap)
+    for first in 0..steps.count() by lanes {
+      if overlaps(box, steps.slides(stretch, first, size)).touching != 0 {
+        return sure | (1 << plan)
+      }
+    }
   }
 
-  false
+  0
 }
