@@ -3,7 +3,6 @@
 // Braking doesn't change the legs, but only when the shuttle gets to each, so the result is a
 // timetable. It's worked out in F64, since where the shuttle stops decides the way that it faces.
 
-import masks
 import ./course { Batch, Micros, Stretch }
 import ./geometry { is_amount }
 import ./padding { time_rounding }
@@ -39,9 +38,17 @@ pub fn Group.new(plans: [BrakingPlan], positions: [Int]) -> Group {
   group
 }
 
+const entries = (lanes + 1) * plan_lanes
+
 // When each plan gets to each leg of a stretch, and then leaves the last. A time is in seconds, and
-// is the simulation's horizon if it doesn't happen before then.
-pub data Timetable { times: [[F32; plan_lanes]; lanes + 1] = [[0.0; plan_lanes]; lanes + 1] }
+// is kept between the plan's onset and the simulation's horizon.
+pub data Timetable { times: [F32; entries] = [0.0; entries] }
+
+pub inline fn Timetable.at(self, leg: Int, plan: PlanLane) -> F32 {
+  require 0 <= leg <= lanes
+
+  @times[leg * plan_lanes + plan]
+}
 
 // A shuttle that's slower than this is standing, and dividing by its speed could overflow.
 const standing_speed = 1e-150
@@ -50,16 +57,19 @@ const standing_speed = 1e-150
 // microseconds.
 data Drive {
   first_speed: [F64; plan_lanes] = [0.0; plan_lanes],  // The speed when the brakes come on.
-  per_speed: [F64; plan_lanes] = [0.0; plan_lanes],
+  twice_per_speed: [F64; plan_lanes] = [0.0; plan_lanes],
   // How much of its pace the cap loses in a microsecond.
   loss: [F64; plan_lanes] = [0.0; plan_lanes],
   per_loss: [F64; plan_lanes] = [0.0; plan_lanes],
   // The cap's pace as the shuttle leaves the latest leg, or a NaN if it has stopped on the way.
   cap: [F64; plan_lanes] = [0.0; plan_lanes],
   // The area under the cap so far. The cap falls steadily, so this gives the time.
-  area: [F64; plan_lanes] = [0.0; plan_lanes],
+  twice_area: [F64; plan_lanes] = [0.0; plan_lanes],
   // The later of the onset and that leg's planned end.
   planned: [Micros; plan_lanes] = [0; plan_lanes],
+  // The same two after each leg of the latest stretch.
+  caps: [F32; lanes * plan_lanes] = [0.0; lanes * plan_lanes],
+  twice_areas: [F32; lanes * plan_lanes] = [0.0; lanes * plan_lanes],
 }
 
 inline fn Drive.start(edit self, course: [Stretch], group: Group, last_onset: Micros) {
@@ -79,7 +89,7 @@ inline fn Drive.start(edit self, course: [Stretch], group: Group, last_onset: Mi
   }
 
   for p in 0..plan_lanes {
-    first_speed = speed[p].abs()
+    first_speed = speed[p]
     per_speed = 1.0 / greater(first_speed, standing_speed)
     loss = if first_speed > standing_speed {
       group.deceleration[p] * 1e-6 * per_speed
@@ -87,45 +97,45 @@ inline fn Drive.start(edit self, course: [Stretch], group: Group, last_onset: Mi
       1e280
     }
 
-    (@first_speed[p], @per_speed[p], @loss[p]) = (first_speed, per_speed, loss)
+    (@first_speed[p], @twice_per_speed[p], @loss[p]) = (first_speed, 2.0 * per_speed, loss)
     @per_loss[p] = lesser(1.0 / loss, 1e300)
   }
 
-  (@cap, @area, @planned) = ([1.0; plan_lanes], [0.0; plan_lanes], group.onset)
+  (@cap, @twice_area, @planned) = ([1.0; plan_lanes], [0.0; plan_lanes], group.onset)
 }
 
-// Drives one leg, and returns when each plan leaves it.
-inline fn Drive.through(
-  edit self,
-  stretch: Stretch,
-  k: Lane,
-  onset: [F32; plan_lanes],
-  horizon: F32,
-) -> [F32; plan_lanes] {
-  (speed, ends, end_time) =
-    (stretch.speed[k].abs(), stretch.ends[k], stretch.start_time[k] + stretch.duration[k])
-  var leaves = [F32(0); plan_lanes]
+// Drives one leg, and writes down the cap and the area after it.
+inline fn Drive.through(edit self, stretch: Stretch, k: Lane) {
+  (speed, ends) = (stretch.speed[k], stretch.ends[k])
   for p in 0..plan_lanes {
     planned = max(ends, @planned[p])
-    (duration, pace) = (F64(planned - @planned[p]), speed * @per_speed[p])
+    (duration, twice_pace) = (F64(planned - @planned[p]), speed * @twice_per_speed[p])
 
     // It drives as planned until the cap has fallen to the leg's pace.
-    room = greater(@cap[p] - pace, 0.0)
+    room = greater(twice_pace.mul_add(-0.5, @cap[p]), 0.0)
     full_fall = @loss[p] * duration
     (free_fall, free_time) = (lesser(room, full_fall), lesser(room * @per_loss[p], duration))
 
     // From then on, the square of the cap falls in step with the distance. The tiny amount makes a
     // stop at the very end count as one on this leg.
     held_at = @cap[p] - free_fall
-    fall_of_square = (full_fall - free_fall).mul_add(pace + pace, 1e-300)
+    fall_of_square = (full_fall - free_fall).mul_add(twice_pace, 1e-300)
     cap = held_at.mul_add(held_at, -fall_of_square).sqrt()
-    area = free_time.mul_add(free_fall.mul_add(-0.5, room), pace.mul_add(duration, @area[p]))
-    (@cap[p], @area[p], @planned[p]) = (cap, area, planned)
-    leaves[p] =
-      lesser((F32(area) / (1.0 + F32(cap))).mul_add(2e-6, lesser(end_time, onset[p])), horizon)
+    area =
+      free_time.mul_add(room.mul_add(2.0, -free_fall), twice_pace.mul_add(duration, @twice_area[p]))
+    (@cap[p], @twice_area[p], @planned[p]) = (cap, area, planned)
+    (@caps[k * plan_lanes + p], @twice_areas[k * plan_lanes + p]) = (F32(cap), F32(area))
   }
+}
 
-  leaves
+// Fills in when each plan leaves each leg of the latest stretch. A NaN becomes the horizon.
+inline fn Drive.write_times(self, onsets: Row, horizon: F32, edit timetable: Timetable) {
+  for first in 0..lanes * plan_lanes by lanes {
+    for k in 0..lanes {
+      braked_for = @twice_areas[first + k] / (1.0 + @caps[first + k])
+      timetable.times[plan_lanes + first + k] = lesser(braked_for.mul_add(1e-6, onsets[k]), horizon)
+    }
+  }
 }
 
 // This keeps its lists from one batch to the next.
@@ -154,29 +164,28 @@ pub simd fn Simulation.run(edit self, batch: Batch, paths: [Size], group: Group)
   edit drives = @drives[..]
   edit timetables = @timetables[..stretches.size]
   horizon = @horizon
-  var onset = [F32(0); plan_lanes], last_onset: Micros = 0
-  for p in 0..plan_lanes {
-    onset[p] = F32(course.seconds(group.onset[p]))
-    last_onset = max(last_onset, group.onset[p])
-  }
+  onsets = row(k => lesser(F32(course.seconds(group.onset[k % plan_lanes])), horizon))
+  last_onset = group.onset.max() else 0
 
   @moving.clear()
   for path in paths {
     if batch.course(path).is_empty() { continue }
 
     drives[path].start(batch.course(path), group, last_onset)
-    timetables[batch.first_of(path)].times[0] = [0.0; plan_lanes]
+    for p in 0..plan_lanes { timetables[batch.first_of(path)].times[p] = onsets[p] }
     @moving.push(Moving { path, stretch: batch.first_of(path) })
   }
 
   while not @moving.is_empty() {
     var used: u16 = 0
     for turn in @moving { used |= stretches[turn.stretch].used }
-    for k in 0..used.bit_width() {
-      for turn in @moving {
-        timetables[turn.stretch].times[k + 1] =
-          drives[turn.path].through(stretches[turn.stretch], k, onset, horizon)
-      }
+    legs = used.bit_width()
+    for k in 0..legs {
+      for turn in @moving { drives[turn.path].through(stretches[turn.stretch], k) }
+    }
+
+    for turn in @moving {
+      drives[turn.path].write_times(onsets, horizon, edit timetables[turn.stretch])
     }
 
     var kept = 0
@@ -184,16 +193,11 @@ pub simd fn Simulation.run(edit self, batch: Batch, paths: [Size], group: Group)
       turn = @moving[at]
       if turn.stretch + 1 == batch.first_of(turn.path + 1) { continue }
 
-      leaves = timetables[turn.stretch].times[lanes]
-      timetables[turn.stretch + 1].times[0] = leaves
+      var leaves = [F32(0); plan_lanes]
+      for p in 0..plan_lanes { leaves[p] = timetables[turn.stretch].at(legs, p) }
+      for p in 0..plan_lanes { timetables[turn.stretch + 1].times[p] = leaves[p] }
       @moving[kept] = Moving { path: turn.path, stretch: turn.stretch + 1 }
-      if masks.bitmask_x16(p => leaves[p % plan_lanes] < horizon) != 0 {
-        kept += 1
-      } else {
-        for edit rest in timetables[turn.stretch + 1..batch.first_of(turn.path + 1)] {
-          rest.times = [[horizon; plan_lanes]; lanes + 1]
-        }
-      }
+      kept += 1
     }
 
     @moving.truncate(kept)

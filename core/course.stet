@@ -143,6 +143,7 @@ inline fn Stretch.measure(edit self) {
   starts = shifted(@ends, @begins)
   duration = row(k => seconds(@ends[k] - starts[k]))
   @length = row(k => F32(@speed[k] * duration[k]))
+  @speed = row(k => @speed[k].abs())
   @duration = row(k => F32(duration[k]))
   @start_time = row(k => F32(seconds(starts[k])))
 }
@@ -150,9 +151,10 @@ inline fn Stretch.measure(edit self) {
 data Progress { x: F64 = 0.0, y: F64 = 0.0, travel: F64 = 0.0 }
 
 inline fn Stretch.place(edit self, edit so_far: Progress) {
-  @x = add_up(row(k => @length[k] * @facing_x[k]), edit so_far.x)
-  @y = add_up(row(k => @length[k] * @facing_y[k]), edit so_far.y)
-  @travel = add_up(row(k => @length[k].abs()), edit so_far.travel)
+  x = add_up(row(k => @length[k] * @facing_x[k]), edit so_far.x)
+  y = add_up(row(k => @length[k] * @facing_y[k]), edit so_far.y)
+  travel = add_up(row(k => @length[k].abs()), edit so_far.travel)
+  (@x, @y, @travel) = (x, y, travel)
 }
 
 // Adds each leg's amount to `total`, and returns what that was before each.

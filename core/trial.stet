@@ -47,9 +47,12 @@ pub inline fn surely_blocked(
   // Each row here has every plan on two legs.
   var blocked: u16 = 0
   for pair in 0..lanes / 2 {
+    (from, until) =
+      (row(k => begins[2 * pair + k / plan_lanes]), row(k => ends[2 * pair + k / plan_lanes]))
     blocked |= masks.bitmask_x16(k => {
-      (leg, plan) = (2 * pair + k / plan_lanes, k % plan_lanes)
-      (timetable.times[leg][plan] < ends[leg]) & (begins[leg] <= timetable.times[leg + 1][plan])
+      (enters, leaves) =
+        (timetable.times[pair * lanes + k], timetable.times[pair * lanes + plan_lanes + k])
+      (enters < leaves) & (enters < until[k]) & (from[k] <= leaves)
     })
   }
 
@@ -77,12 +80,16 @@ pub simd fn Trial.blocked(
   @timings.grow_to(course.size, Timing {})
   var pair_count = 0
   for n, stretch in course {
-    times = simulation.timetable(first + n).times
-    starts = times[0][plan]
+    times = simulation.timetable(first + n)
+    starts = times.at(0, plan)
     if starts >= horizon { break }
 
-    @timings[n] = Timing { enters: row(k => times[k][plan]), leaves: row(k => times[k + 1][plan]) }
-    ends = times[stretch.used.count_ones()][plan]
+    @timings[n] = Timing {
+      enters: row(k => times.at(k, plan)),
+      leaves: row(k => times.at(k + 1, plan)),
+    }
+
+    ends = times.at(stretch.used.count_ones(), plan)
     pair_count =
       around.add_pairs(n, quarter_of(n), stretch.area, starts, ends, edit @pairs, pair_count)
   }
@@ -149,7 +156,7 @@ simd fn look_closer(
   while legs != 0 {
     leg = legs.bit_width() - 1
     legs ^= 1 << leg
-    steps = Steps(stretch, leg, timetable.times[leg][plan], timetable.times[leg + 1][plan], cap)
+    steps = Steps(stretch, leg, timetable.at(leg, plan), timetable.at(leg + 1, plan), cap)
     for first in 0..steps.count() by lanes {
       if overlaps(box, steps.slides(stretch, first, size)).touching != 0 {
         return sure | (1 << plan)
