@@ -5,14 +5,14 @@
 
 pub module
 
-import ./core/blocks
+import ./core/scene { Scene }
 import ./core/braking
 import ./core/choice { Chooser, verdict }
 import ./core/contacts { Finder }
-import ./core/course { Batch, HalfSize }
+import ./core/course { Batch }
 import ./core/geometry
 import ./core/margins
-import ./core/nearby { Surroundings }
+import ./core/nearby { Nearby }
 import ./core/paths
 import ./core/tracks { invalid_ids, is_valid, screen }
 
@@ -108,31 +108,42 @@ pub fn assess(
   }
 
   screened = screen(objects)
-  hazards = screened.valid.map(track => margins.enlarge(track, settings, shuttle.center))
-  var chooser = Chooser(plans, settings.horizon), threats = List<contacts.Touch?>()
-  size = HalfSize { length: F32(shuttle.length / 2.0), width: F32(shuttle.width / 2.0) }
-  var surroundings = Surroundings(blocks.pack(hazards), shuttle.heading, settings.horizon)
-  var finder = Finder(screened.valid.size, surroundings.overlapping(size))
-  var batch = Batch(size, settings.horizon), reports = List<PathReport>()
+  around = Scene(shuttle, objects, screened.valid, settings)
+  reports =
+    assess_paths(around, candidates, plans, settings.horizon, not screened.invalid.is_empty())
+  Report { paths: reports, invalid: screened.invalid }
+}
+
+fn assess_paths(
+  around: Scene,
+  candidates: [Path],
+  plans: [BrakingPlan],
+  horizon: Duration,
+  has_invalid_tracks: Bool,
+) -> List<PathReport> {
+  var batch = Batch(around.size, horizon), nearby = Nearby(), finder = Finder(around)
+  var chooser = Chooser(plans, horizon), threats = List<contacts.Touch?>()
+  var reports = List<PathReport>()
   reports.reserve_exact(candidates.size)
   while reports.size < candidates.size {
     batch.lay_out(candidates[reports.size..])
-    finder.search(edit surroundings, batch)
+    nearby.cover(around, batch.all())
+    finder.search(nearby, batch)
     threats.clear()
     for path in 0..batch.path_count() {
-      touches = finder.next_path(batch, path)
+      touches = finder.next_path(around, batch, path)
       threats.push(touches.first())
       reports.push(PathReport {
-        contacts: touches.map(touch => touch.contact(screened.valid)),
+        contacts: touches.map(touch => touch.contact(around)),
         braking: :none_clear,
       })
     }
 
-    chooser.choose(surroundings, batch, threats)
+    chooser.choose(around, nearby, batch, threats)
     for path, edit report in reports.last_items(batch.path_count()) {
-      report.braking = verdict(chooser.chosen[path], not screened.invalid.is_empty())
+      report.braking = verdict(chooser.chosen[path], has_invalid_tracks)
     }
   }
 
-  Report { paths: reports, invalid: screened.invalid }
+  reports
 }

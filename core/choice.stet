@@ -4,7 +4,8 @@ import masks
 import ./braking { BrakingPlan, Group, Simulation, plan_lanes }
 import ./contacts { Touch }
 import ./course { Batch }
-import ./nearby { Surroundings }
+import ./nearby { Nearby }
+import ./scene { Scene }
 import ./trial { Trial, surely_blocked }
 
 // The number is a position in the caller's list of plans.
@@ -43,7 +44,13 @@ pub fn Chooser.new(plans: [BrakingPlan], horizon: Duration) -> Chooser {
 }
 
 // Finds the position of the gentlest plan that stays clear along each path in a batch.
-pub simd fn Chooser.choose(edit self, around: Surroundings, batch: Batch, threats: [Touch?]) {
+pub simd fn Chooser.choose(
+  edit self,
+  scene: Scene,
+  nearby: Nearby,
+  batch: Batch,
+  threats: [Touch?],
+) {
   @chosen.clear()
   @chosen.grow_to(batch.path_count(), none)
   @ruled_out.grow_to(batch.path_count(), 0)
@@ -61,7 +68,7 @@ pub simd fn Chooser.choose(edit self, around: Surroundings, batch: Batch, threat
     for path in @undecided {
       threat = threats[path] else continue
       @ruled_out[path] |= surely_blocked(
-        around.box(threat.track),
+        scene.box(threat.track),
         batch.all()[threat.stretch],
         @simulation.timetable(threat.stretch),
         batch.size,
@@ -73,7 +80,7 @@ pub simd fn Chooser.choose(edit self, around: Surroundings, batch: Batch, threat
       var ruled_out = @ruled_out[path]
       while ruled_out != 0xff {
         plan = (~ruled_out).trailing_zeros()
-        blocked = @trial.blocked(around, batch, @simulation, path, group, plan)
+        blocked = @trial.blocked(scene, nearby, batch, @simulation, path, group, plan)
         if blocked == 0 {
           @chosen[path] = @order[g * plan_lanes + plan]
           break

@@ -1,11 +1,11 @@
 // Finds when each object first and last touches the shuttle, if it drives a path as planned.
 
 import ./course { Batch, HalfSize, Micros, Stretch }
-import ./nearby { Pair, Surroundings, quarter_of }
+import ./nearby { Nearby, Pairs }
 import ./padding { shuttle_padding }
 import ./rows { Lane, lanes, row }
 import ./sweep { Slides, overlaps }
-import ./tracks { Track }
+import ./scene { Scene }
 
 // When an object's enlarged box first and last touches the shuttle, counted from now. `ends` is
 // the horizon if they still touch then.
@@ -19,8 +19,7 @@ data Hit { stretch: Size = 0, track: Size = 0, legs: u16 = 0, begins: F32 = 0.0,
 
 // This keeps its lists from one batch to the next, and only the first part of each is in use.
 pub type Finder {
-  overlapping: List<Touch>,  // What touches the shuttle as it stands now.
-  pairs: List<Pair> = [],
+  pairs: Pairs = Pairs(),
   hits: List<Hit> = [],
   hit_count: Size = 0,
   next_hit: Size = 0,
@@ -29,52 +28,37 @@ pub type Finder {
   places: List<Size>,
 }
 
-pub fn Finder.new(track_count: Size, overlapping: [Size]) -> Finder {
-  Finder {
-    overlapping: overlapping.map(track => Touch { track }),
-    places: List.filled(track_count, 0),
-  }
-}
+pub fn Finder.new(scene: Scene) -> Finder { Finder { places: List.filled(scene.ids.size, 0) } }
 
-// Searches each path in a batch, and covers each of its stretches in `around`.
-pub simd fn Finder.search(edit self, edit around: Surroundings, batch: Batch) {
+// Searches each path in a batch, whose stretches have to be covered.
+pub simd fn Finder.search(edit self, nearby: Nearby, batch: Batch) {
   stretches = batch.all()
-  for stretch in stretches { around.cover(quarter_of(stretch.number), stretch.area) }
-
-  var pair_count = 0
   for n, stretch in stretches {
-    (starts, ends) =
-      (stretch.start_time[0], stretch.start_time[lanes - 1] + stretch.duration[lanes - 1])
-    pair_count = around.add_pairs(
-      n,
-      quarter_of(stretch.number),
-      stretch.area,
-      starts,
-      ends,
-      edit @pairs,
-      pair_count,
-    )
+    ends = stretch.start_time[lanes - 1] + stretch.duration[lanes - 1]
+    @pairs.add(nearby, stretch, n, stretch.start_time[0], ends)
   }
 
   // Whether a pair touches can't be predicted, so each is written, and only the count depends on
   // it.
-  @hits.grow_to(pair_count, Hit {})
+  @hits.grow_to(@pairs.size(), Hit {})
   edit hits = @hits[..]
   var count = 0
-  for pair in @pairs[..pair_count] {
-    (stretch, track) = (stretches[pair.stretch], around.track_of(pair))
-    found = overlaps(around.box(track), as_planned(stretch, batch.size))
+  size = batch.size
+  @pairs.drain(nearby, (pair, box) => {
+    stretch = stretches[pair.stretch]
+    found = overlaps(box, as_planned(stretch, size))
     legs = found.touching & stretch.used
     hits[count] = Hit {
       stretch: pair.stretch,
-      track,
+      track: pair.track,
       legs,
       begins: found.begins[first_leg(legs)],
       ends: found.ends[last_leg(legs)],
     }
 
     count += Int(legs != 0)
-  }
+    true
+  })
 
   (@hit_count, @next_hit) = (count, 0)
 }
@@ -85,14 +69,14 @@ inline fn last_leg(legs: u16) -> Lane { (legs | 1).bit_width() - 1 }
 
 // Returns the touches on each path in turn. The earliest is first, and a tie goes to the earlier
 // track.
-pub inline fn Finder.next_path(edit self, batch: Batch, path: Size) -> edit [Touch] {
+pub inline fn Finder.next_path(edit self, scene: Scene, batch: Batch, path: Size) -> edit [Touch] {
   (stretches, end) = (batch.all(), batch.first_of(path + 1))
-  @touches.grow_to(@overlapping.size + @hit_count + 1, Touch {})
+  @touches.grow_to(scene.overlapping.size + @hit_count + 1, Touch {})
   edit touches = @touches[..]
   edit places = @places[..]
   var count = 0, at = @next_hit
-  for touch in @overlapping {
-    (places[touch.track], touches[count]) = (count, touch)
+  for track in scene.overlapping {
+    (places[track], touches[count]) = (count, Touch { track })
     count += 1
   }
 
@@ -123,8 +107,8 @@ pub inline fn Finder.next_path(edit self, batch: Batch, path: Size) -> edit [Tou
   @touches[..count]
 }
 
-pub inline fn Touch.contact(self, tracks: [Track]) -> Contact {
-  Contact { id: tracks[@track].id, begins: @begins * 1us, ends: @ends * 1us }
+pub inline fn Touch.contact(self, scene: Scene) -> Contact {
+  Contact { id: scene.ids[@track], begins: @begins * 1us, ends: @ends * 1us }
 }
 
 inline fn as_planned(stretch: Stretch, size: HalfSize) -> Slides {

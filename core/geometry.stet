@@ -1,4 +1,4 @@
-// Points and directions on the ground, and the range of the numbers that the package accepts.
+// Points on the ground, and the range of the numbers that the package accepts.
 
 import vectors { Vec2 }
 
@@ -13,6 +13,3 @@ pub fn is_number(x: F64) -> Bool { x.abs() <= largest_number }
 pub fn is_amount(x: F64) -> Bool { 0.0 <= x <= largest_number }
 
 pub fn is_vector(v: Vector) -> Bool { is_number(v.x) and is_number(v.y) }
-
-// The unit vector that points along a heading.
-pub fn facing(heading: F64) -> Vector { Vector { x: heading.cos(), y: heading.sin() } }

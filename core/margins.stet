@@ -1,6 +1,6 @@
 // Turns a track into the enlarged box that the shuttle has to stay out of.
 
-import ./geometry { Vector, facing, is_amount }
+import ./geometry { Vector, is_amount }
 import ./tracks { Track }
 
 pub data Settings {
@@ -14,24 +14,24 @@ pub fn Settings.is_valid(self) -> Bool {
 }
 
 // An enlarged box as it is now. It moves at `velocity`, and each side moves outward at `growth`.
-// In `half_size` and `growth`, x is along `facing`, and y is across it.
+// In `half_size` and `growth`, x is along its heading, and y is across it.
 pub data Hazard {
   center: Vector,
-  facing: Vector,
+  heading: F64,
   velocity: Vector,
   half_size: Vector,
   growth: Vector,
 }
 
 // The hazard's center is measured from `origin`.
-pub fn enlarge(track: Track, settings: Settings, origin: Vector) -> Hazard {
+pub inline fn enlarge(track: Track, settings: Settings, origin: Vector) -> Hazard {
   age = track.age.float_seconds()
   margin = settings.margin + settings.margin_growth * age
   growth = Vector { x: track.speed_error, y: track.error_across() }
   body = Vector { x: track.length / 2.0 + margin, y: track.width / 2.0 + margin }
   Hazard {
     center: track.center - origin + track.velocity.scale(age),
-    facing: facing(track.heading),
+    heading: track.heading,
     velocity: track.velocity,
     half_size: body + growth.scale(age),
     growth,

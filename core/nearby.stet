@@ -1,186 +1,164 @@
 // Narrows all the boxes down to the few that may touch the shuttle on one stretch of a path.
 //
 // Most boxes are far from every path, and the first part of a path passes fewer than the last. So
-// each quarter of a path has a neighborhood, which holds the boxes that ever come into a region
-// around it. All the paths share it, and it grows when one of them leaves that region.
+// each of the first few stretches has a neighborhood, which holds the boxes that ever come into a
+// region around it. The paths share those, and one grows when a path leaves its region.
 
 import masks
-import ./course { Area, HalfSize }
-import ./padding { shuttle_padding }
-import ./blocks { Block }
-import ./rows { Row, greater, lanes, row }
-import ./sweep { Bounds, MovingBox, bounds_of, may_enter, may_touch }
+import ./course { Area, Stretch }
+import ./rows { Lane, greater, lanes }
+import ./scene { Block, Scene }
+import ./sweep { Bounds, MovingBox, bounds_of, may_enter }
 
-const quarters = 4
+// The last one serves all the later stretches too.
+const neighborhoods = 4
 
-pub type Quarter = Int where 0 <= it < quarters
+inline fn neighborhood_of(stretch: Stretch) -> Int { min(stretch.number, neighborhoods - 1) }
 
-pub inline fn quarter_of(stretch: Size) -> Quarter { min(stretch, quarters - 1) }
+// Sixteen of a neighborhood's boxes, and their tracks' numbers.
+data NearBlock { boxes: Block = Block {}, tracks: [Size; lanes] = [0; lanes] }
 
-data BoundsRows { front: Row, back: Row, left: Row, right: Row }
-
-const nowhere = Bounds { front: -1e30, back: -1e30, left: -1e30, right: -1e30 }
+const empty_region = Bounds { front: -1e30, back: -1e30, left: -1e30, right: -1e30 }
 
 data Neighborhood {
-  region: Bounds = nowhere,
-  blocks: List<Block> = [],
-  tracks: List<Size> = [],  // The position of the track in each lane that's in use.
-  taken: List<u16> = [],    // For each of the frame's blocks, the lanes that are here already.
+  region: Bounds = empty_region,
+  count: Size = 0,
+  blocks: List<Size> = [],  // Its blocks' positions in the pool.
+  taken: List<u16> = [],    // For each of the scene's blocks, the lanes that are here already.
 }
 
-pub type Surroundings {
-  // Bounds are taken along and across the shuttle, since a street mostly runs that way.
-  facing_x: F32,
-  facing_y: F32,
-  blocks: List<Block>,
-  bounds: List<BoundsRows>,
-  neighborhoods: [Neighborhood; quarters],
+pub type Nearby { neighborhoods: [Neighborhood; neighborhoods], pool: List<NearBlock> = [] }
+
+pub fn Nearby.new() -> Nearby {
+  Nearby { neighborhoods: [Neighborhood {}, Neighborhood {}, Neighborhood {}, Neighborhood {}] }
 }
 
-pub simd fn Surroundings.new(
-  take blocks: List<Block>,
-  heading: F64,
-  horizon: Duration,
-) -> Surroundings {
-  (facing_x, facing_y, ends) =
-    (F32(heading.cos()), F32(heading.sin()), F32(horizon.float_seconds()))
-  var bounds = List<BoundsRows>()
-  bounds.reserve_exact(blocks.size)
-  for block in blocks {
-    var front = [F32(0); lanes]
-    var back = [F32(0); lanes]
-    var left = [F32(0); lanes]
-    var right = [F32(0); lanes]
-    for k in 0..lanes {
-      found = block.box(k).bounds(facing_x, facing_y, ends)
-      (front[k], back[k], left[k], right[k]) = (found.front, found.back, found.left, found.right)
-    }
-
-    bounds.push(BoundsRows { front, back, left, right })
+// Grows the neighborhoods, if they have to, so that they have every box that could touch the
+// shuttle on these stretches.
+pub simd fn Nearby.cover(edit self, scene: Scene, stretches: [Stretch]) {
+  var wanted = [empty_region; neighborhoods]
+  for stretch in stretches {
+    n = neighborhood_of(stretch)
+    wanted[n] = union(wanted[n], bounds_of(stretch.area, scene.facing_x, scene.facing_y))
   }
 
-  neighborhoods = [Neighborhood {}, Neighborhood {}, Neighborhood {}, Neighborhood {}]
-  Surroundings { facing_x, facing_y, blocks, bounds, neighborhoods }
+  for n, edit neighborhood in @neighborhoods {
+    region = union(neighborhood.region, wanted[n])
+    if region != neighborhood.region { neighborhood.grow(region, scene, edit @pool) }
+  }
 }
 
-// The tracks that touch the shuttle as it stands now, which a path's first move may turn away from.
-pub simd fn Surroundings.overlapping(self, size: HalfSize) -> List<Size> {
-  padding = shuttle_padding(size, 0.0)
-  shuttle = Area {
-    facing_x: @facing_x,
-    facing_y: @facing_y,
-    half_length: size.length + padding,
-    half_width: size.width + padding,
+inline fn union(a: Bounds, b: Bounds) -> Bounds {
+  Bounds {
+    front: greater(a.front, b.front),
+    back: greater(a.back, b.back),
+    left: greater(a.left, b.left),
+    right: greater(a.right, b.right),
   }
-
-  var tracks = List<Size>()
-  for b, block in @blocks {
-    var left = u64(masks.bitmask_x16(k => may_touch(block.box(k), shuttle, 0.0, 0.0)))
-    while left != 0 {
-      tracks.push(b * lanes + masks.first_set_bit(left))
-      left = masks.clear_first_set_bit(left)
-    }
-  }
-
-  tracks
 }
 
-// Grows a quarter's neighborhood, if it has to, so that it has every box that could enter the area.
-pub inline fn Surroundings.cover(edit self, quarter: Quarter, area: Area) {
-  (wanted, region) = (bounds_of(area, @facing_x, @facing_y), @neighborhoods[quarter].region)
-  is_covered = (wanted.front <= region.front)
-    & (wanted.back <= region.back)
-    & (wanted.left <= region.left)
-    & (wanted.right <= region.right)
-  if not is_covered { @neighborhoods[quarter].grow(wanted, @blocks, @bounds) }
-}
-
-simd fn Neighborhood.grow(edit self, wanted: Bounds, blocks: [Block], bounds: [BoundsRows]) {
-  region = Bounds {
-    front: greater(wanted.front, @region.front),
-    back: greater(wanted.back, @region.back),
-    left: greater(wanted.left, @region.left),
-    right: greater(wanted.right, @region.right),
-  }
-
+inline fn Neighborhood.grow(edit self, region: Bounds, scene: Scene, edit pool: List<NearBlock>) {
   @region = region
 
   // A box that's left out has to be too far off for any padding or slack to reach. Otherwise a
   // path's answer could depend on the paths before it.
   room =
     0.02 + (region.front.abs() + region.back.abs() + region.left.abs() + region.right.abs()) * 1e-4
-  @taken.grow_to(blocks.size, 0)
-  for b, reach in bounds {
-    inside = masks.bitmask_x16(k => {
-      (reach.back[k] >= -region.front - room)
-        & (reach.front[k] >= -region.back - room)
-        & (reach.right[k] >= -region.left - room)
-        & (reach.left[k] >= -region.right - room)
-    })
+  @taken.grow_to(scene.reaches.size, 0)
+  for first in 0..scene.reaches.size by 4 {
+    var new: u64 = 0
+    for b, reach in scene.reaches[first..].first_items(4) {
+      inside = masks.bitmask_x16(k => {
+        (reach.back[k] >= -region.front - room)
+          & (reach.front[k] >= -region.back - room)
+          & (reach.right[k] >= -region.left - room)
+          & (reach.left[k] >= -region.right - room)
+      })
 
-    var left = u64(inside & ~@taken[b])
-    @taken[b] |= inside
-    while left != 0 {
-      k = masks.first_set_bit(left)
-      left = masks.clear_first_set_bit(left)
-      at = @tracks.size
-      if at % lanes == 0 { @blocks.push(Block {}) }
-      @blocks[at / lanes].copy_lane(at % lanes, blocks[b], k)
-      @tracks.push(b * lanes + k)
+      new |= u64(inside & ~@taken[first + b]) << (b * lanes)
+      @taken[first + b] |= inside
+    }
+
+    while new != 0 {
+      @add(scene, first * lanes + masks.first_set_bit(new), edit pool)
+      new = masks.clear_first_set_bit(new)
     }
   }
 }
 
-pub inline fn Surroundings.box(self, track: Size) -> MovingBox {
-  @blocks[track / lanes].box(track % lanes)
+inline fn Neighborhood.add(edit self, scene: Scene, track: Size, edit pool: List<NearBlock>) {
+  if @count % lanes == 0 {
+    @blocks.push(pool.size)
+    pool.push(NearBlock {})
+  }
+
+  edit block = pool[@blocks[@count / lanes]]
+  block.boxes.put(@count % lanes, scene.box(track))
+  block.tracks[@count % lanes] = track
+  @count += 1
 }
 
-// A box that may touch the shuttle on a stretch. `place` is where it is in its neighborhood.
-pub data Pair { stretch: Size = 0, place: Size = 0, quarter: Quarter = 0 }
+// The boxes in one block that may touch the shuttle on a stretch.
+data Suspects { stretch: Size = 0, block: Size = 0, lanes: u16 = 0 }
 
-// Writes a pair for each box that may enter an area between two times, from `pairs[count]` on, and
-// returns the new count. The area has to be covered.
-pub inline fn Surroundings.add_pairs(
-  self,
-  stretch: Size,
-  quarter: Quarter,
-  area: Area,
+// A queue of boxes to try on stretches.
+//
+// Which boxes pass can't be predicted, so nothing here branches on it. Each block is written, and
+// only the count depends on what passed.
+pub type Pairs {
+  queue: List<Suspects> = [],  // Those after the first `count` are spare.
+  count: Size = 0,
+}
+
+pub fn Pairs.new() -> Pairs { Pairs {} }
+
+// Adds each box that may touch the shuttle on a stretch between two times. The stretch has to be
+// covered, and `position` is what it'll be known by.
+pub inline fn Pairs.add(
+  edit self,
+  nearby: Nearby,
+  stretch: Stretch,
+  position: Size,
   starts: F32,
   ends: F32,
-  edit pairs: List<Pair>,
-  first_count: Size,
-) -> Size {
-  blocks = @neighborhoods[quarter].blocks[..]
-  var count = first_count, first = 0
-  while first < blocks.size {
-    var left: u64 = 0
-    for b, block in blocks[first..].first_items(4) {
-      entering = masks.bitmask_x16(k => may_enter(block.box(k), area, starts, ends))
-      left |= u64(entering) <<% (b * lanes)
-    }
-
-    if pairs.size < count + 64 { pairs.grow_to(count + 64, Pair {}) }
-    var at = count
-    count += left.count_ones()
-
-    // Writing a few spare ones is quicker than a branch that can't be predicted.
-    loop {
-      edit next = pairs[at..at + 4]
-      for k in 0..4 {
-        next[k] = Pair { stretch, place: first * lanes + masks.first_set_bit(left), quarter }
-        left = masks.clear_first_set_bit(left)
-      }
-
-      at += 4
-      if left == 0 { break }
-    }
-
-    first += 4
+) {
+  (blocks, pool, area) =
+    (nearby.neighborhoods[neighborhood_of(stretch)].blocks[..], nearby.pool[..], stretch.area)
+  if @queue.size < @count + blocks.size { @queue.grow_to(2 * (@count + blocks.size), Suspects {}) }
+  edit queue = @queue[..]
+  var count = @count
+  for block in blocks {
+    entering = masks.bitmask_x16(k => may_enter(pool[block].boxes.box(k), area, starts, ends))
+    queue[count] = Suspects { stretch: position, block, lanes: entering }
+    count += Int(entering != 0)
   }
 
-  count
+  @count = count
 }
 
-pub inline fn Surroundings.track_of(self, pair: Pair) -> Size {
-  @neighborhoods[pair.quarter].tracks[pair.place]
+// There are no more pairs than this.
+pub inline fn Pairs.size(self) -> Size {
+  @queue[..@count].sum(suspects => suspects.lanes.count_ones())
 }
+
+pub data Pair { stretch: Size, track: Size }
+
+// Empties the queue. It visits the pairs in order, until `visit` returns false.
+pub inline fn Pairs.drain(edit self, nearby: Nearby, visit: fn(Pair, MovingBox) -> Bool) {
+  count = replace(edit @count, 0)
+  edit queue = @queue[..count]
+  pool = nearby.pool[..]
+  var at = 0
+  while at < queue.size {
+    suspects = queue[at]
+    (block, k) = (pool[suspects.block], first_lane(suspects.lanes))
+    left = suspects.lanes & (suspects.lanes - 1)
+    queue[at].lanes = left
+    at += Int(left == 0)
+    if not visit(Pair { stretch: suspects.stretch, track: block.tracks[k] }, block.boxes.box(k)) {
+      return
+    }
+  }
+}
+
+inline fn first_lane(mask: u16) -> Lane { mask.trailing_zeros() }

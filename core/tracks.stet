@@ -53,18 +53,21 @@ pub spec fn invalid_ids(tracks: [Track]) -> [u64] {
   tracks.filter(track => not is_valid(track)).map(track => track.id)
 }
 
-pub data Screened { valid: List<Track>, invalid: List<InvalidTrack> }
+// `valid` has positions in the caller's list.
+pub data Screened { valid: List<Size>, invalid: List<InvalidTrack> }
 
 // Puts each track in exactly one of two lists, and keeps their order.
 pub fn screen(tracks: [Track]) -> Screened {
-  claim identical(result.valid, tracks.filter(track => is_valid(track)))
+  claim every at in result.valid { at < tracks.size }
+  claim identical(result.valid.map(at => tracks[at]), tracks.filter(track => is_valid(track)))
   claim result.invalid.map(track => track.id) == invalid_ids(tracks)
 
-  var valid = List<Track>(), invalid = List<InvalidTrack>()
-  for track in tracks {
+  var valid = List<Size>(), invalid = List<InvalidTrack>()
+  valid.reserve_exact(tracks.size)
+  for at, track in tracks {
     match track.fault() {
       some(fault) => invalid.push(InvalidTrack { id: track.id, fault })
-      none => valid.push(track)
+      none => valid.push(at)
     }
   }
 

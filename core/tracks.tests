@@ -35,6 +35,6 @@ test "sizes, errors and ages may be zero, but not negative" {
 test "tracks that share an identifier are each kept or returned" {
   broken = Track { ..walker, heading: F64.nan(), age: -1s }
   screened = screen([walker, broken, walker, broken])
-  expect screened.valid == [walker, walker]
+  expect screened.valid == [0, 2]
   expect screened.invalid == List.filled(2, InvalidTrack { id: 7, fault: :heading })
 }

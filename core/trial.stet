@@ -4,7 +4,8 @@ import hint
 import masks
 import ./braking { Group, PlanLane, Simulation, Timetable, plan_lanes }
 import ./course { Area, Batch, HalfSize, Stretch }
-import ./nearby { Pair, Surroundings, quarter_of }
+import ./nearby { Nearby, Pairs }
+import ./scene { Scene }
 import ./padding { shuttle_padding }
 import ./rows { Lane, Row, lanes, row }
 import ./steps { Cap, Steps }
@@ -62,13 +63,14 @@ pub inline fn surely_blocked(
 // When one plan is on each leg of a stretch.
 pub data Timing { enters: Row = [0.0; lanes], leaves: Row = [0.0; lanes] }
 
-pub data Trial { pairs: List<Pair> = [], timings: List<Timing> = [] }
+pub data Trial { pairs: Pairs = Pairs(), timings: List<Timing> = [] }
 
 // Returns a bit for this plan if it touches anything, and with it those of any others that are sure
 // to touch the same thing.
 pub simd fn Trial.blocked(
   edit self,
-  around: Surroundings,
+  scene: Scene,
+  nearby: Nearby,
   batch: Batch,
   simulation: Simulation,
   path: Size,
@@ -78,11 +80,10 @@ pub simd fn Trial.blocked(
   (course, first, size, horizon) =
     (batch.course(path), batch.first_of(path), batch.size, simulation.horizon)
   @timings.grow_to(course.size, Timing {})
-  var pair_count = 0
-  for n, stretch in course {
+  for n, stretch in reverse course {
     times = simulation.timetable(first + n)
     starts = times.at(0, plan)
-    if starts >= horizon { break }
+    if starts >= horizon { continue }
 
     @timings[n] = Timing {
       enters: row(k => times.at(k, plan)),
@@ -90,35 +91,35 @@ pub simd fn Trial.blocked(
     }
 
     ends = times.at(stretch.used.count_ones(), plan)
-    pair_count =
-      around.add_pairs(n, quarter_of(n), stretch.area, starts, ends, edit @pairs, pair_count)
+    @pairs.add(nearby, stretch, n, starts, ends)
   }
 
-  for pair in reverse @pairs[..pair_count] {
-    (stretch, timing, track) = (course[pair.stretch], @timings[pair.stretch], around.track_of(pair))
-    box = around.box(track)
+  var blocked: u8 = 0
+  timings = @timings[..]
+  @pairs.drain(nearby, (pair, box) => {
+    (stretch, timing) = (course[pair.stretch], timings[pair.stretch])
     close = stretch.used & masks.bitmask_x16(k => {
       (timing.enters[k] < horizon)
         & may_touch(box, swept_area(stretch, k, size), timing.enters[k], timing.leaves[k])
     })
 
-    if close != 0 {
-      blocked = look_closer(
-        around,
-        track,
-        stretch,
-        simulation.timetable(first + pair.stretch),
-        close,
-        plan,
-        simulation.cap(path, group, plan),
-        size,
-        horizon,
-      )
-      if blocked != 0 { return blocked }
-    }
-  }
+    if close == 0 { return true }
 
-  0
+    blocked = look_closer(
+      scene,
+      pair.track,
+      stretch,
+      simulation.timetable(first + pair.stretch),
+      close,
+      plan,
+      simulation.cap(path, group, plan),
+      size,
+      horizon,
+    )
+    blocked == 0
+  })
+
+  blocked
 }
 
 // All that the shuttle covers on one leg.
@@ -136,7 +137,7 @@ inline fn swept_area(stretch: Stretch, k: Lane, size: HalfSize) -> Area {
 }
 
 simd fn look_closer(
-  around: Surroundings,
+  scene: Scene,
   track: Size,
   stretch: Stretch,
   timetable: Timetable,
@@ -147,7 +148,7 @@ simd fn look_closer(
   horizon: F32,
 ) -> u8 {
   hint.no_inline()
-  box = around.box(track)
+  box = scene.box(track)
   sure = surely_blocked(box, stretch, timetable, size, horizon)
   if sure & (1 << plan) != 0 { return sure }
 
