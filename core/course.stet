@@ -92,15 +92,17 @@ pub fn Batch.lay_out(edit self, paths: [Path]) {
   for p, path in paths.first_items(batch_stretches) {
     if count >= batch_stretches { break }
 
-    var at = 0, elapsed: Micros = 0
+    // Stretches of even length have smaller areas than full ones and a remainder would.
+    legs = path.moves.size.ceil_div(max(path.moves.size.ceil_div(lanes), 1))
+    var at = 0, number = 0, elapsed: Micros = 0
     while elapsed < @horizon {
       decreases path.moves.size - at
 
       if count == @stretches.size { @stretches.push(Stretch {}) }
       edit stretch = @stretches[count]
-      (stretch.number, stretch.path) = (at / lanes, p)
-      stretch.read(path.moves[at..].first_items(lanes), elapsed, @horizon)
-      (count, at, elapsed) = (count + 1, at + lanes, stretch.ends[lanes - 1])
+      (stretch.number, stretch.path) = (number, p)
+      stretch.read(path.moves[at..].first_items(legs), elapsed, @horizon)
+      (count, number, at, elapsed) = (count + 1, number + 1, at + legs, stretch.ends[lanes - 1])
     }
 
     @ends.push(count)
@@ -125,14 +127,20 @@ simd fn place_legs(edit stretches: [Stretch], size: HalfSize) {
 inline fn Stretch.read(edit self, moves: [Move], begins: Micros, horizon: Micros) {
   require moves.size <= lanes
 
-  (@begins, @ends) = (begins, [horizon; lanes])
-  var elapsed = begins, count = 0
+  @begins = begins
+  var elapsed: Int = begins, count = 0
   for k, move in moves {
     (@heading[k], @speed[k], count) = (move.heading, move.speed, k + 1)
-    ends = elapsed + move.duration.micros()
-    if ends >= horizon { break }
-    (@ends[k], elapsed) = (ends, ends)
+    elapsed += move.duration.micros()
+    if elapsed >= horizon {
+      (@ends[k], elapsed) = (horizon, horizon)
+      break
+    }
+
+    @ends[k] = elapsed
   }
+
+  for k in count..lanes { @ends[k] = elapsed }
 
   @used = u16((1 << count) - 1)
 }

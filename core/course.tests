@@ -40,8 +40,8 @@ test "with no time to move, there are no legs" {
 
 test "many short moves add up exactly" {
   course = course_of(List.filled(50, Move { heading: 0.0, speed: 1.0, duration: 100ms }), 5s)
-  expect course.map(stretch => stretch.used) == [0xffff, 0xffff, 0xffff, 0b11]
-  expect course[3].ends[1] == 5_000_000
+  expect course.map(stretch => stretch.used) == [0x1fff, 0x1fff, 0x1fff, 0x7ff]
+  expect course[3].ends[10] == 5_000_000
 }
 
 test "the area of a straight stretch is just what the shuttle sweeps" {
@@ -64,13 +64,14 @@ test "each stretch's area holds the shuttle at both ends of each leg" (seed: u64
   size = HalfSize { length: F32(length / 2.0), width: F32(width / 2.0) }
   course = course_of(scene.path.moves, horizon, size)
 
+  areas = course.flat_map(stretch => List.filled(stretch.used.count_ones(), stretch.area))
   var from = Vector.zero(), now = 0s
   for n, move in scene.path.moves {
     if now >= horizon { break }
 
     duration = min(move.duration, horizon - now)
     to = from + direction(move.heading).scale(move.speed * duration.float_seconds())
-    area = course[n / lanes].area
+    area = areas[n]
     back = Vector { x: area.facing_x, y: -area.facing_y }
     for center in [from, to] {
       for corner in corners(center, move.heading, length, width) {
