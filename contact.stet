@@ -69,7 +69,7 @@ pub fn assess(
   settings: Settings,
 ) -> Report fails Problem {
   // The tracks have no say in this, so no bad track can cost the caller the others' answers.
-  claim succeeds
+  tested claim succeeds
     == (shuttle.is_valid()
       and settings.is_valid()
       and plans.all(plan => plan.is_valid())
@@ -100,18 +100,26 @@ pub fn assess(
   if not shuttle.is_valid() { fail :bad_shuttle }
   if not settings.is_valid() { fail :bad_settings }
   if plans.find_where(plan => not plan.is_valid()) is some(at) { fail :bad_plan(at) }
-  for p, path in candidates {
-    if path.moves.find_where(move => not move.is_valid()) is some(m) { fail :bad_move(p, m) }
-
-    // To guess that the shuttle stops dead, or that it drives on, could hide a collision.
-    if path.duration() < settings.horizon { fail :short_path(p) }
-  }
 
   screened = screen(objects)
   around = Scene(shuttle, objects, screened.valid, settings)
-  reports =
-    assess_paths(around, candidates, plans, settings.horizon, not screened.invalid.is_empty())
+  has_invalid_tracks = not screened.invalid.is_empty()
+  reports = assess_paths(around, candidates, plans, settings.horizon, has_invalid_tracks) catch _ {
+    fail first_problem(candidates, settings.horizon)
+  }
+
   Report { paths: reports, invalid: screened.invalid }
+}
+
+fn first_problem(candidates: [Path], horizon: Duration) -> Problem {
+  for p, path in candidates {
+    if path.moves.find_where(move => not move.is_valid()) is some(m) { return :bad_move(p, m) }
+
+    // To guess that the shuttle stops dead, or that it drives on, could hide a collision.
+    if path.duration() < horizon { return :short_path(p) }
+  }
+
+  panic("a path is refused only if it has a problem")
 }
 
 fn assess_paths(

@@ -142,6 +142,28 @@ test "the caller's own mistakes are refused" {
   expect assess(shuttle, [], [Path { moves: [] }], [], bare) fails :short_path(0)
 }
 
+fn problem_with(candidates: [Path]) -> Problem? {
+  _ = assess(shuttle, [], candidates, [], bare) catch problem { return problem }
+  none
+}
+
+test "the first bad move is the one that's refused, wherever it is, even after the horizon" {
+  good = Move { heading: 0.0, speed: 1.0, duration: 125ms }
+  var fan = List.filled(70, Path { moves: List.filled(45, good) })
+  (p, m) = (each(0, 11, 68), each(0, 14, 15, 39, 40, 44))
+  fan[p].moves[m] = each(
+    Move { ..good, heading: F64.nan() },
+    Move { ..good, speed: -2e9 },
+    Move { ..good, duration: -1us },
+  )
+  expect problem_with(fan) == :bad_move(p, m)
+
+  fan[69].moves.clear()
+  expect problem_with(fan) == :bad_move(p, m)
+  fan[p].moves[m] = good
+  expect problem_with(fan) == :short_path(69)
+}
+
 fn brake(deceleration: F64, delay: Duration = 0s) -> BrakingPlan {
   BrakingPlan { deceleration, delay }
 }

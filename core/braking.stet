@@ -159,6 +159,8 @@ pub fn Simulation.new(horizon: Duration) -> Simulation {
 // Each leg has to wait for the square root from the one before, so the paths take turns.
 pub simd fn Simulation.run(edit self, batch: Batch, paths: [Size], group: Group) {
   stretches = batch.all()
+  @drives.reserve_exact(max(batch.path_count() - @drives.size, 0))
+  @timetables.reserve_exact(max(stretches.size - @timetables.size, 0))
   @drives.grow_to(batch.path_count(), Drive {})
   @timetables.grow_to(stretches.size, Timetable {})
   edit drives = @drives[..]
@@ -177,9 +179,8 @@ pub simd fn Simulation.run(edit self, batch: Batch, paths: [Size], group: Group)
   }
 
   while not @moving.is_empty() {
-    var used: u16 = 0
-    for turn in @moving { used |= stretches[turn.stretch].used }
-    legs = used.bit_width()
+    var legs: course.LegCount = 1
+    for turn in @moving { legs = max(legs, stretches[turn.stretch].count) }
     for k in 0..legs {
       for turn in @moving { drives[turn.path].through(stretches[turn.stretch], k) }
     }

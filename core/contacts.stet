@@ -47,7 +47,7 @@ pub simd fn Finder.search(edit self, nearby: Nearby, batch: Batch) {
   @pairs.drain(nearby, (pair, box) => {
     stretch = stretches[pair.stretch]
     found = overlaps(box, as_planned(stretch, size))
-    legs = found.touching & stretch.used
+    legs = found.touching & stretch.used()
     hits[count] = Hit {
       stretch: pair.stretch,
       track: pair.track,

@@ -3,6 +3,9 @@
 //
 // Places are measured from where the shuttle stands now, so that map coordinates cost no precision.
 
+import hint
+import masks
+import ./geometry { is_number }
 import ./padding { shuttle_padding }
 import ./paths { Move, Path }
 import ./rows {
@@ -24,6 +27,8 @@ pub type Micros = Int where 0 <= it <= 1 << 60
 
 pub inline fn seconds(micros: Int) -> F64 { F64(micros) * 1e-6 }
 
+pub type LegCount = Int where 1 <= it <= lanes
+
 // Up to sixteen legs in a row, one in each lane. The other lanes take no time.
 pub data Stretch {
   // What the moves say.
@@ -42,10 +47,12 @@ pub data Stretch {
   duration: Row = [0.0; lanes],
   begins: Micros = 0,
   area: Area = Area {},  // It holds the shuttle on all of these legs, however it brakes.
-  used: u16 = 0,         // A bit for each lane that has a leg.
-  number: Size = 0,      // Its position in its path.
-  path: Size = 0,        // That path's position in its batch.
+  count: LegCount = 1,
+  number: Size = 0,  // Its position in its path.
 }
+
+// A bit for each lane that has a leg.
+pub inline fn Stretch.used(self) -> u16 { u16((1 << @count) - 1) }
 
 pub inline fn Stretch.starts(self, leg: Lane) -> Micros {
   earlier = @ends[(leg + lanes - 1) % lanes]
@@ -85,34 +92,56 @@ pub inline fn Batch.course(self, path: Size) -> [Stretch] {
 // This many stretches fit in the fastest cache, with what's needed to search them.
 const batch_stretches = 32
 
-// Replaces the batch with the first few of some valid paths, which have to last until the horizon.
-pub fn Batch.lay_out(edit self, paths: [Path]) {
+// Some path has a move that isn't valid, or ends before the horizon.
+pub data BadPath {}
+
+// Replaces the batch with the first few of some paths. It checks them on the way, which costs far
+// less than a pass of its own would.
+pub fn Batch.lay_out(edit self, paths: [Path]) fails BadPath {
   @ends.clear()
   var count = 0
   for p, path in paths.first_items(batch_stretches) {
     if count >= batch_stretches { break }
+    if paths.get(p + 2) is some(later) { prefetch(later.moves) }
 
     // Stretches of even length have smaller areas than full ones and a remainder would.
-    legs = path.moves.size.ceil_div(max(path.moves.size.ceil_div(lanes), 1))
+    moves = path.moves[..]
+    legs = moves.size.ceil_div(max(moves.size.ceil_div(lanes), 1))
     var at = 0, number = 0, elapsed: Micros = 0
     while elapsed < @horizon {
-      decreases path.moves.size - at
+      decreases moves.size - at
 
-      if count == @stretches.size { @stretches.push(Stretch {}) }
+      if at >= moves.size { fail BadPath {} }
+      if count == @stretches.size { @add_spare() }
       edit stretch = @stretches[count]
-      (stretch.number, stretch.path) = (number, p)
-      stretch.read(path.moves[at..].first_items(legs), elapsed, @horizon)
-      (count, number, at, elapsed) = (count + 1, number + 1, at + legs, stretch.ends[lanes - 1])
+      stretch.number = number
+      elapsed = stretch.read(moves[at..].first_items(legs), elapsed, @horizon)
+      (count, number, at) = (count + 1, number + 1, at + stretch.count)
     }
 
+    if not moves[at..].all(move => move.is_valid()) { fail BadPath {} }
     @ends.push(count)
   }
 
   place_legs(edit @stretches[..count], @size)
 }
 
-simd fn place_legs(edit stretches: [Stretch], size: HalfSize) {
-  for edit stretch in stretches { stretch.measure() }
+inline fn prefetch(moves: [Move]) {
+  for at in 0..min(moves.size, 64) by 2 { moves.prefetch(at) }
+}
+
+fn Batch.add_spare(edit self) {
+  hint.no_inline()
+  if @stretches.is_empty() { @stretches.reserve_exact(batch_stretches) }
+  @stretches.push(Stretch {})
+}
+
+simd fn place_legs(edit stretches: [Stretch], size: HalfSize) fails BadPath {
+  for edit stretch in stretches {
+    in_range = masks.bitmask_x16(k => is_number(stretch.heading[k]) & is_number(stretch.speed[k]))
+    if stretch.used() & ~in_range != 0 { fail BadPath {} }
+    stretch.measure()
+  }
 
   // These are F64s, so that rounding doesn't build up from one stretch to the next.
   var so_far = Progress {}
@@ -124,32 +153,36 @@ simd fn place_legs(edit stretches: [Stretch], size: HalfSize) {
   for edit stretch in stretches { stretch.area = stretch.enclose(size) }
 }
 
-inline fn Stretch.read(edit self, moves: [Move], begins: Micros, horizon: Micros) {
-  require moves.size <= lanes
+// Takes moves until the horizon, and returns when the last one ends.
+inline fn Stretch.read(edit self, moves: [Move], begins: Micros, horizon: Micros) -> Micros
+    fails BadPath {
+  require 1 <= moves.size <= lanes
 
-  @begins = begins
-  var elapsed: Int = begins, count = 0
+  (@begins, @count) = (begins, moves.size)
+  var elapsed = begins
   for k, move in moves {
-    (@heading[k], @speed[k], count) = (move.heading, move.speed, k + 1)
-    elapsed += move.duration.micros()
-    if elapsed >= horizon {
-      (@ends[k], elapsed) = (horizon, horizon)
-      break
+    (@heading[k], @speed[k]) = (move.heading, move.speed)
+    if move.duration < 0s { fail BadPath {} }
+    ends = elapsed + move.duration.micros()
+    if ends >= horizon {
+      (@ends[k], @count) = (horizon, k + 1)
+      return horizon
     }
 
-    @ends[k] = elapsed
+    (@ends[k], elapsed) = (ends, ends)
   }
 
-  for k in count..lanes { @ends[k] = elapsed }
-
-  @used = u16((1 << count) - 1)
+  elapsed
 }
 
 inline fn Stretch.measure(edit self) {
+  last = @ends[@count - 1]
+  ends = row(k => if k < @count { @ends[k] } else { last })
+  starts = shifted(ends, @begins)
+  @ends = ends
   facing = facings(@heading)
   (@facing_x, @facing_y) = (facing.x, facing.y)
-  starts = shifted(@ends, @begins)
-  duration = row(k => seconds(@ends[k] - starts[k]))
+  duration = row(k => seconds(ends[k] - starts[k]))
   @length = row(k => F32(@speed[k] * duration[k]))
   @speed = row(k => @speed[k].abs())
   @duration = row(k => F32(duration[k]))
@@ -175,8 +208,7 @@ inline fn add_up(amounts: Row, edit total: F64) -> Row {
 
 // Any direction would do for the area, but most stretches fit tightly along their middle leg.
 inline fn Stretch.enclose(self, size: HalfSize) -> Area {
-  count = @used.count_ones()
-  middle = count / 2
+  middle = @count / 2
   (ux, uy) = (@facing_x[middle], @facing_y[middle])
   var ahead = [F32(0); lanes]
   var behind = [F32(0); lanes]
@@ -191,7 +223,7 @@ inline fn Stretch.enclose(self, size: HalfSize) -> Area {
 
     // A lane with no leg is left out by a reach that's hugely negative.
     swept = size.length + half.abs()
-    unused: F32 = if u32(k) < u32(count) { 0.0 } else { F32.min_value() }
+    unused: F32 = if u32(k) < u32(@count) { 0.0 } else { F32.min_value() }
     reach_along = swept.mul_add(cos.abs(), size.width.mul_add(sin.abs(), unused))
     reach_across = swept.mul_add(sin.abs(), size.width.mul_add(cos.abs(), unused))
     (ahead[k], behind[k]) = (reach_along + along, reach_along - along)

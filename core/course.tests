@@ -27,7 +27,7 @@ const dogleg: [Move] = [
 
 test "each leg starts where the last one ended, and the horizon cuts the path short" {
   course = course_of(dogleg, 3s)
-  expect course.size == 1 and course[0].used == 0b111
+  expect course.size == 1 and course[0].used() == 0b111
   expect [0, 1, 2].map(leg => course[0].starts(leg)) == [0, 1_000_000, 1_500_000]
   expect course[0].ends[..3] == [1_000_000, 1_500_000, 3_000_000]
   expect (course[0].x[2], course[0].y[2], course[0].length[2]) == (4.0, 0.0, -3.0)
@@ -40,7 +40,7 @@ test "with no time to move, there are no legs" {
 
 test "many short moves add up exactly" {
   course = course_of(List.filled(50, Move { heading: 0.0, speed: 1.0, duration: 100ms }), 5s)
-  expect course.map(stretch => stretch.used) == [0x1fff, 0x1fff, 0x1fff, 0x7ff]
+  expect course.map(stretch => stretch.used()) == [0x1fff, 0x1fff, 0x1fff, 0x7ff]
   expect course[3].ends[10] == 5_000_000
 }
 
@@ -64,7 +64,7 @@ test "each stretch's area holds the shuttle at both ends of each leg" (seed: u64
   size = HalfSize { length: F32(length / 2.0), width: F32(width / 2.0) }
   course = course_of(scene.path.moves, horizon, size)
 
-  areas = course.flat_map(stretch => List.filled(stretch.used.count_ones(), stretch.area))
+  areas = course.flat_map(stretch => List.filled(stretch.count, stretch.area))
   var from = Vector.zero(), now = 0s
   for n, move in scene.path.moves {
     if now >= horizon { break }

@@ -36,7 +36,7 @@ pub inline fn surely_blocked(
   }
 
   found = overlaps(box, cores)
-  count = u32(stretch.used.count_ones())
+  count = u32(stretch.count)
   begins = row(k => {
     exists = (found.begins[k] <= found.ends[k]) & (cores.half_length[k] >= 0.0) & (u32(k) < count)
     if exists { found.begins[k] * horizon } else { F32.infinity() }
@@ -90,7 +90,7 @@ pub simd fn Trial.blocked(
       leaves: row(k => times.at(k + 1, plan)),
     }
 
-    ends = times.at(stretch.used.count_ones(), plan)
+    ends = times.at(stretch.count, plan)
     @pairs.add(nearby, stretch, n, starts, ends)
   }
 
@@ -98,7 +98,7 @@ pub simd fn Trial.blocked(
   timings = @timings[..]
   @pairs.drain(nearby, (pair, box) => {
     (stretch, timing) = (course[pair.stretch], timings[pair.stretch])
-    close = stretch.used & masks.bitmask_x16(k => {
+    close = stretch.used() & masks.bitmask_x16(k => {
       (timing.enters[k] < horizon)
         & may_touch(box, swept_area(stretch, k, size), timing.enters[k], timing.leaves[k])
     })
