@@ -5,15 +5,16 @@
 
 pub module
 
+import parallel
 import ./core/scene { Scene }
+import ./core/rows { even_share }
 import ./core/braking
-import ./core/choice { Chooser, verdict }
-import ./core/contacts { Finder }
-import ./core/course { Batch }
+import ./core/choice { verdict }
+import ./core/contacts
 import ./core/geometry
 import ./core/margins
-import ./core/nearby { Nearby }
 import ./core/paths
+import ./core/survey { survey }
 import ./core/tracks { invalid_ids, is_valid, screen }
 
 pub type Vector = geometry.Vector
@@ -60,6 +61,10 @@ pub data Report {
   invalid: List<InvalidTrack>,  // The tracks that couldn't be assessed, in their order.
 }
 
+// The paths are shared among the cores in parts. Each part has to find its own way around the
+// scene, so a much smaller one wouldn't be worth waking a thread for.
+const most_paths_in_part = 64
+
 // Tries every candidate path against every track, both as planned and with each braking plan.
 pub fn assess(
   shuttle: Shuttle,
@@ -104,8 +109,22 @@ pub fn assess(
   screened = screen(objects)
   around = Scene(shuttle, objects, screened.valid, settings)
   has_invalid_tracks = not screened.invalid.is_empty()
-  reports = assess_paths(around, candidates, plans, settings.horizon, has_invalid_tracks) catch _ {
+  part_size = even_share(candidates.size, most_paths_in_part)
+  parts = parallel.map(candidates.chunks(part_size).list(), part => {
+    survey(around, part, plans, settings.horizon)
+  }) catch _ {
     fail first_problem(candidates, settings.horizon)
+  }
+
+  var reports = List<PathReport>()
+  reports.reserve_exact(candidates.size)
+  for part in take parts {
+    for finding in part.paths {
+      reports.push(PathReport {
+        contacts: part.contacts_of(finding),
+        braking: verdict(finding.plan, has_invalid_tracks),
+      })
+    }
   }
 
   Report { paths: reports, invalid: screened.invalid }
@@ -120,38 +139,4 @@ fn first_problem(candidates: [Path], horizon: Duration) -> Problem {
   }
 
   panic("a path is refused only if it has a problem")
-}
-
-fn assess_paths(
-  around: Scene,
-  candidates: [Path],
-  plans: [BrakingPlan],
-  horizon: Duration,
-  has_invalid_tracks: Bool,
-) -> List<PathReport> {
-  var batch = Batch(around.size, horizon), nearby = Nearby(), finder = Finder(around)
-  var chooser = Chooser(plans, horizon), threats = List<contacts.Touch?>()
-  var reports = List<PathReport>()
-  reports.reserve_exact(candidates.size)
-  while reports.size < candidates.size {
-    batch.lay_out(candidates[reports.size..])
-    nearby.cover(around, batch.all())
-    finder.search(nearby, batch)
-    threats.clear()
-    for path in 0..batch.path_count() {
-      touches = finder.next_path(around, batch, path)
-      threats.push(touches.first())
-      reports.push(PathReport {
-        contacts: touches.map(touch => touch.contact(around)),
-        braking: :none_clear,
-      })
-    }
-
-    chooser.choose(around, nearby, batch, threats)
-    for path, edit report in reports.last_items(batch.path_count()) {
-      report.braking = verdict(chooser.chosen[path], has_invalid_tracks)
-    }
-  }
-
-  reports
 }

@@ -9,7 +9,8 @@ import ./geometry { is_number }
 import ./padding { shuttle_padding }
 import ./paths { Move, Path }
 import ./rows {
-  Lane, Row, WideRow, facings, greater, greatest_of_each, lanes, row, running_totals, shifted,
+  Lane, Row, WideRow, even_share, facings, greater, greatest_of_each, lanes, row, running_totals,
+  shifted,
 }
 
 // A rectangle that stands still.
@@ -106,7 +107,7 @@ pub fn Batch.lay_out(edit self, paths: [Path]) fails BadPath {
 
     // Stretches of even length have smaller areas than full ones and a remainder would.
     moves = path.moves[..]
-    legs = moves.size.ceil_div(max(moves.size.ceil_div(lanes), 1))
+    legs = even_share(moves.size, lanes)
     var at = 0, number = 0, elapsed: Micros = 0
     while elapsed < @horizon {
       decreases moves.size - at

@@ -47,3 +47,11 @@ test "a path's answer doesn't depend on the other paths" {
     expect assess(now.shuttle, now.tracks, [path], plans, settings).paths == [report.paths[p]]
   }
 }
+
+test "paths that are shared among threads come back in order" {
+  var rng = random.new(4)
+  now = frame(edit rng, 0, track_count: 60, path_count: each(64, 65, 131))
+  report = assess(now.shuttle, now.tracks, now.paths, plans, settings)
+  expect report.paths
+    == now.paths.flat_map(path => assess(now.shuttle, now.tracks, [path], plans, settings).paths)
+}
