@@ -7,7 +7,7 @@ pub module
 
 import parallel
 import ./core/scene { Scene }
-import ./core/rows { even_share }
+import ./core/sizes { even_share }
 import ./core/braking
 import ./core/choice { verdict }
 import ./core/contacts

@@ -4,6 +4,7 @@ import ./course { Batch, HalfSize, Micros, Stretch }
 import ./nearby { Nearby, Pairs }
 import ./padding { shuttle_padding }
 import ./rows { Lane, lanes, row }
+import ./sizes { make_room }
 import ./sweep { Slides, overlaps }
 import ./scene { Scene }
 
@@ -40,7 +41,7 @@ pub simd fn Finder.search(edit self, nearby: Nearby, batch: Batch) {
 
   // Whether a pair touches can't be predicted, so each is written, and only the count depends on
   // it.
-  @hits.grow_to(@pairs.size(), Hit {})
+  make_room(edit @hits, @pairs.size(), Hit {})
   edit hits = @hits[..]
   var count = 0
   size = batch.size
@@ -71,7 +72,7 @@ inline fn last_leg(legs: u16) -> Lane { (legs | 1).bit_width() - 1 }
 // track.
 pub inline fn Finder.next_path(edit self, scene: Scene, batch: Batch, path: Size) -> edit [Touch] {
   (stretches, end) = (batch.all(), batch.first_of(path + 1))
-  @touches.grow_to(scene.overlapping.size + @hit_count + 1, Touch {})
+  make_room(edit @touches, scene.overlapping.size + @hit_count + 1, Touch {})
   edit touches = @touches[..]
   edit places = @places[..]
   var count = 0, at = @next_hit

@@ -6,11 +6,11 @@
 import hint
 import masks
 import ./geometry { is_number }
+import ./sizes { even_share }
 import ./padding { shuttle_padding }
 import ./paths { Move, Path }
 import ./rows {
-  Lane, Row, WideRow, even_share, facings, greater, greatest_of_each, lanes, row, running_totals,
-  shifted,
+  Lane, Row, WideRow, facings, greater, greatest_of_each, lanes, row, running_totals, shifted,
 }
 
 // A rectangle that stands still.

@@ -8,6 +8,7 @@ import masks
 import ./course { Area, Stretch }
 import ./rows { Lane, greater, lanes }
 import ./scene { Block, Scene }
+import ./sizes { make_room }
 import ./sweep { Bounds, MovingBox, bounds_of, may_enter }
 
 // The last one serves all the later stretches too.
@@ -29,8 +30,16 @@ data Neighborhood {
 
 pub type Nearby { neighborhoods: [Neighborhood; neighborhoods], pool: List<NearBlock> = [] }
 
-pub fn Nearby.new() -> Nearby {
-  Nearby { neighborhoods: [Neighborhood {}, Neighborhood {}, Neighborhood {}, Neighborhood {}] }
+// The neighborhoods in a busy street fit in this many blocks.
+const usual_blocks = 32
+
+pub fn Nearby.new(scene: Scene) -> Nearby {
+  var nearby = Nearby {
+    neighborhoods: [Neighborhood {}, Neighborhood {}, Neighborhood {}, Neighborhood {}],
+  }
+
+  nearby.pool.reserve_exact(min(neighborhoods * scene.blocks.size, usual_blocks))
+  nearby
 }
 
 // Grows the neighborhoods, if they have to, so that they have every box that could touch the
@@ -124,7 +133,7 @@ pub inline fn Pairs.add(
 ) {
   (blocks, pool, area) =
     (nearby.neighborhoods[neighborhood_of(stretch)].blocks[..], nearby.pool[..], stretch.area)
-  if @queue.size < @count + blocks.size { @queue.grow_to(2 * (@count + blocks.size), Suspects {}) }
+  make_room(edit @queue, @count + blocks.size, Suspects {})
   edit queue = @queue[..]
   var count = @count
   for block in blocks {

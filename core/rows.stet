@@ -16,14 +16,6 @@ pub inline fn row<T: Plain>(value: fn(Lane) -> T) -> [T; lanes] {
   values
 }
 
-// The size of each part, if some items are shared evenly among as few parts as will hold them.
-pub inline fn even_share(count: Size, most: Size) -> Size {
-  require most > 0
-  claim 1 <= result <= most
-
-  if count <= most { most } else { count.ceil_div(count.ceil_div(most)) }
-}
-
 // The built-in max and min also order NaNs and signed zeros, which takes extra instructions. These
 // two return `b` if `a` is a NaN.
 pub inline fn greater<T: Plain + Ordered>(a: T, b: T) -> T {

@@ -21,9 +21,10 @@ pub inline fn Survey.contacts_of(self, finding: Finding) -> List<Contact> {
 
 pub fn survey(scene: Scene, paths: [Path], plans: [BrakingPlan], horizon: Duration) -> Survey
     fails BadPath {
-  var batch = Batch(scene.size, horizon), nearby = Nearby(), finder = Finder(scene)
+  var batch = Batch(scene.size, horizon), nearby = Nearby(scene), finder = Finder(scene)
   var chooser = Chooser(plans, horizon), threats = List<Touch?>(), found = Survey {}
   found.paths.reserve_exact(paths.size)
+  found.contacts.reserve_exact(8 * paths.size)
   while found.paths.size < paths.size {
     first = found.paths.size
     batch.lay_out(paths[first..])
