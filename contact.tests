@@ -202,6 +202,34 @@ test "a shuttle that has stopped can still be hit" {
   expect report.threat() is none and report.braking == :none_clear
 }
 
+// The plan for some moves, which are followed by a turn to face a crate that's beside (x, 0).
+fn braking_before_turn(moves: [Move], x: F64, plan: BrakingPlan) -> Braking {
+  path = Path { moves: moves + [Move { heading: pi / 2.0, speed: 10.0, duration: 5s }] }
+  assess(shuttle, [crate(x, 2.5)], [path], [plan], bare).paths[0].braking
+}
+
+test "a shuttle that stops at the very end of a move doesn't turn for the next" {
+  count = each(1, 2, 5, 25, 125)
+  moves = List.filled(count, Move { heading: 0.0, speed: 10.0, duration: 1250ms / count })
+  expect braking_before_turn(moves, 12.5, brake(4.0)) == :clear(0)
+  expect braking_before_turn(moves, 12.5, brake(3.999999)) == :none_clear
+}
+
+test "a wait runs to its end unless the cap gets to zero before then" {
+  // The shuttle is held back until 500 ms, and the cap gets to zero at 2 s.
+  drive = Move { heading: 0.0, speed: 4.0, duration: 437_500us }
+  count = each(1, 3, 15)
+  waits = List.filled(count, Move { heading: 0.0, speed: 0.0, duration: 1500ms / count })
+  expect braking_before_turn([drive] + waits, 1.75, brake(2.0)) == :none_clear
+  expect braking_before_turn([drive] + waits, 1.75, brake(2.00001)) == :clear(0)
+}
+
+test "a plan is found however many gentler ones are listed" {
+  gentle = List.filled_by(each(7, 8, 9, 16, 30), n => brake(F64(n) / 20.0))
+  expect braking_for([crate(28.02, 0.0)], [brake(3.0), brake(2.0)] + gentle) == :clear(1)
+  expect braking_for([crate(28.02, 0.0)], gentle) == :none_clear
+}
+
 test "no plan is clear of an object that already overlaps" {
   expect braking_for([crate(-3.0, 0.0)], [brake(0.0), brake(9.0, 9s)]) == :none_clear
 }

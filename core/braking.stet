@@ -104,23 +104,28 @@ inline fn Drive.start(edit self, course: [Stretch], group: Group, last_onset: Mi
   (@cap, @twice_area, @planned) = ([1.0; plan_lanes], [0.0; plan_lanes], group.onset)
 }
 
+// Round numbers often stop the shuttle at the very end of a leg, and rounding mustn't decide the
+// way that it then faces. So each leg is taken to be a hair faster, which keeps the stop on that
+// leg, and the cap a hair higher, which lets a wait run to its end.
+const pace_nudge = 1e-13
+const cap_nudge = 1e-11
+
 // Drives one leg, and writes down the cap and the area after it.
 inline fn Drive.through(edit self, stretch: Stretch, k: Lane) {
   (speed, ends) = (stretch.speed[k], stretch.ends[k])
   for p in 0..plan_lanes {
     planned = max(ends, @planned[p])
-    (duration, twice_pace) = (F64(planned - @planned[p]), speed * @twice_per_speed[p])
+    duration = F64(planned - @planned[p])
+    twice_pace = speed.mul_add(@twice_per_speed[p], pace_nudge)
 
     // It drives as planned until the cap has fallen to the leg's pace.
-    room = greater(twice_pace.mul_add(-0.5, @cap[p]), 0.0)
+    room = greater(@cap[p] - twice_pace.mul_add(0.5, -cap_nudge), 0.0)
     full_fall = @loss[p] * duration
     (free_fall, free_time) = (lesser(room, full_fall), lesser(room * @per_loss[p], duration))
 
-    // From then on, the square of the cap falls in step with the distance. The tiny amount makes a
-    // stop at the very end count as one on this leg.
+    // From then on, the square of the cap falls in step with the distance.
     held_at = @cap[p] - free_fall
-    fall_of_square = (full_fall - free_fall).mul_add(twice_pace, 1e-300)
-    cap = held_at.mul_add(held_at, -fall_of_square).sqrt()
+    cap = held_at.mul_add(held_at, (free_fall - full_fall) * twice_pace).sqrt()
     area =
       free_time.mul_add(room.mul_add(2.0, -free_fall), twice_pace.mul_add(duration, @twice_area[p]))
     (@cap[p], @twice_area[p], @planned[p]) = (cap, area, planned)

@@ -59,7 +59,7 @@ test "a plan is refused only if something comes close" (seed: u64) {
 test "the chosen plan is the gentlest of those that are clear on their own" (seed: u64) {
   var rng = random.new(seed)
   scene = any_scene(edit rng, rng.below(40))
-  plans = List.filled_by(rng.below(8), _ => any_plan(edit rng))
+  plans = List.filled_by(rng.below(20), _ => any_plan(edit rng))
 
   var best: Int? = none
   for at, plan in plans {
