@@ -6,14 +6,14 @@
 pub module
 
 import parallel
-import ./core/scene { Scene }
-import ./core/sizes { even_share }
 import ./core/braking
 import ./core/choice { verdict }
 import ./core/contacts
 import ./core/geometry
 import ./core/margins
 import ./core/paths
+import ./core/scene { Scene }
+import ./core/sizes { even_share }
 import ./core/survey { survey }
 import ./core/tracks { invalid_ids, is_valid, screen }
 

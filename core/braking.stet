@@ -3,11 +3,12 @@
 // Braking doesn't change the legs, but only when the shuttle gets to each, so the result is a
 // timetable. It's worked out in F64, since where the shuttle stops decides the way that it faces.
 
-import ./course { Batch, Micros, Stretch }
+import masks
+import ./course { Batch, LegCount, Micros, Stretch, seconds }
 import ./geometry { is_amount }
 import ./padding { time_rounding }
-import ./steps { Cap }
 import ./rows { Lane, Row, greater, lanes, lesser, row }
+import ./steps { Cap }
 
 // After `delay`, the shuttle's speed is capped at what it was then, and the cap falls by
 // `deceleration` each second until the shuttle stands still. It keeps to its path, and goes slower
@@ -24,18 +25,24 @@ pub type PlanLane = Int where 0 <= it < plan_lanes
 pub data Group {
   onset: [Micros; plan_lanes] = [0; plan_lanes],
   deceleration: [F64; plan_lanes] = [0.0; plan_lanes],
+  spare: u8 = 0,  // A bit for each of those lanes.
 }
 
 pub fn Group.new(plans: [BrakingPlan], positions: [Int]) -> Group {
   require 1 <= positions.size <= plan_lanes
 
-  var group = Group {}
+  var group = Group { spare: u8.wrap(0xff << positions.size) }
   for p in 0..plan_lanes {
     plan = plans[positions[min(p, positions.size - 1)]]
     (group.onset[p], group.deceleration[p]) = (plan.delay.micros(), plan.deceleration)
   }
 
   group
+}
+
+// Returns a bit for each lane that's spare, or whose plan doesn't brake before a touch begins.
+pub inline fn Group.hopeless(self, touch_begins: Int) -> u8 {
+  @spare | u8.wrap(masks.bitmask_x16(p => touch_begins <= @onset[p % plan_lanes]))
 }
 
 const entries = (lanes + 1) * plan_lanes
@@ -53,6 +60,9 @@ pub inline fn Timetable.at(self, leg: Int, plan: PlanLane) -> F32 {
 // A shuttle that's slower than this is standing, and dividing by its speed could overflow.
 const standing_speed = 1e-150
 
+// Unlike infinity, this gives zero when it's multiplied by zero.
+const all_but_infinite = 1e280
+
 // One path's simulation. A pace is a speed as a share of `first_speed`, and times are in
 // microseconds.
 data Drive {
@@ -65,14 +75,19 @@ data Drive {
   cap: [F64; plan_lanes] = [0.0; plan_lanes],
   // The area under the cap so far. The cap falls steadily, so this gives the time.
   twice_area: [F64; plan_lanes] = [0.0; plan_lanes],
-  // The later of the onset and that leg's planned end.
-  planned: [Micros; plan_lanes] = [0; plan_lanes],
   // The same two after each leg of the latest stretch.
   caps: [F32; lanes * plan_lanes] = [0.0; lanes * plan_lanes],
   twice_areas: [F32; lanes * plan_lanes] = [0.0; lanes * plan_lanes],
+  // The later of the onset and the latest leg's planned end.
+  planned: [Micros; plan_lanes] = [0; plan_lanes],
 }
 
-inline fn Drive.start(edit self, course: [Stretch], group: Group, last_onset: Micros) {
+// Each plan's speed is that of the last leg that starts by its onset.
+inline fn speeds_at_onset(
+  course: [Stretch],
+  group: Group,
+  last_onset: Micros,
+) -> [F64; plan_lanes] {
   var speed = [0.0; plan_lanes]
   for stretch in course {
     var starts = stretch.begins
@@ -88,17 +103,17 @@ inline fn Drive.start(edit self, course: [Stretch], group: Group, last_onset: Mi
     if starts > last_onset { break }
   }
 
+  speed
+}
+
+inline fn Drive.start(edit self, speed: [F64; plan_lanes], group: Group) {
   for p in 0..plan_lanes {
     first_speed = speed[p]
     per_speed = 1.0 / greater(first_speed, standing_speed)
-    loss = if first_speed > standing_speed {
-      group.deceleration[p] * 1e-6 * per_speed
-    } else {
-      1e280
-    }
-
+    braking = group.deceleration[p] * 1e-6 * per_speed
+    loss = if first_speed > standing_speed { braking } else { all_but_infinite }
     (@first_speed[p], @twice_per_speed[p], @loss[p]) = (first_speed, 2.0 * per_speed, loss)
-    @per_loss[p] = lesser(1.0 / loss, 1e300)
+    @per_loss[p] = lesser(1.0 / loss, all_but_infinite)
   }
 
   (@cap, @twice_area, @planned) = ([1.0; plan_lanes], [0.0; plan_lanes], group.onset)
@@ -147,12 +162,13 @@ inline fn Drive.write_times(self, onsets: Row, horizon: F32, edit timetable: Tim
 pub type Simulation {
   // This is a little after the real one, to allow for the rounding of the timetables.
   pub readonly horizon: F32,
-  drives: List<Drive> = [],
+  group: Group = Group {},
+  drives: List<Drive> = [],          // One for each path in the batch.
   timetables: List<Timetable> = [],  // One for each stretch in the batch.
   moving: List<Moving> = [],
 }
 
-// A path that some plan hasn't finished with, and the stretch that it's on.
+// A path that has stretches left, and the one that it's on.
 data Moving { path: Size, stretch: Size }
 
 pub fn Simulation.new(horizon: Duration) -> Simulation {
@@ -164,6 +180,7 @@ pub fn Simulation.new(horizon: Duration) -> Simulation {
 // Each leg has to wait for the square root from the one before, so the paths take turns.
 pub simd fn Simulation.run(edit self, batch: Batch, paths: [Size], group: Group) {
   stretches = batch.all()
+  @group = group
   @drives.reserve_exact(max(batch.path_count() - @drives.size, 0))
   @timetables.reserve_exact(max(stretches.size - @timetables.size, 0))
   @drives.grow_to(batch.path_count(), Drive {})
@@ -171,20 +188,22 @@ pub simd fn Simulation.run(edit self, batch: Batch, paths: [Size], group: Group)
   edit drives = @drives[..]
   edit timetables = @timetables[..stretches.size]
   horizon = @horizon
-  onsets = row(k => lesser(F32(course.seconds(group.onset[k % plan_lanes])), horizon))
+  onsets = row(k => lesser(F32(seconds(group.onset[k % plan_lanes])), horizon))
   last_onset = group.onset.max() else 0
 
+  var longest = 0
   @moving.clear()
   for path in paths {
     if batch.course(path).is_empty() { continue }
 
-    drives[path].start(batch.course(path), group, last_onset)
+    drives[path].start(speeds_at_onset(batch.course(path), group, last_onset), group)
     for p in 0..plan_lanes { timetables[batch.first_of(path)].times[p] = onsets[p] }
     @moving.push(Moving { path, stretch: batch.first_of(path) })
+    longest = max(longest, batch.course(path).size)
   }
 
-  while not @moving.is_empty() {
-    var legs: course.LegCount = 1
+  for _ in 0..longest {
+    var legs: LegCount = 1
     for turn in @moving { legs = max(legs, stretches[turn.stretch].count) }
     for k in 0..legs {
       for turn in @moving { drives[turn.path].through(stretches[turn.stretch], k) }
@@ -212,10 +231,10 @@ pub simd fn Simulation.run(edit self, batch: Batch, paths: [Size], group: Group)
 
 pub inline fn Simulation.timetable(self, stretch: Size) -> read Timetable { @timetables[stretch] }
 
-pub inline fn Simulation.cap(self, path: Size, group: Group, plan: PlanLane) -> Cap {
+pub inline fn Simulation.cap(self, path: Size, plan: PlanLane) -> Cap {
   Cap {
-    onset: group.onset[plan],
+    onset: @group.onset[plan],
     speed: @drives[path].first_speed[plan],
-    deceleration: group.deceleration[plan],
+    deceleration: @group.deceleration[plan],
   }
 }

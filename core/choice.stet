@@ -1,7 +1,6 @@
 // Chooses the gentlest braking plan that stays clear.
 
-import masks
-import ./braking { BrakingPlan, Group, Simulation, plan_lanes }
+import ./braking { BrakingPlan, Group, PlanLane, Simulation, plan_lanes }
 import ./contacts { Touch }
 import ./course { Batch }
 import ./nearby { Nearby }
@@ -14,26 +13,34 @@ pub type Braking =
   | clear_of_valid_tracks(Int)  // The same, but there are invalid tracks, which may be anywhere.
   | none_clear                  // Every listed plan touches something, or none was listed.
 
+spec fn is_gentler(a: BrakingPlan, b: BrakingPlan) -> Bool {
+  a.deceleration < b.deceleration or (a.deceleration == b.deceleration and a.delay > b.delay)
+}
+
 // Returns the plans' positions, gentlest first: by the least deceleration, then by the longest
 // delay, and then as they were listed.
-pub fn gentlest_first(plans: [BrakingPlan]) -> List<Int> {
+fn gentlest_first(plans: [BrakingPlan]) -> List<Int> {
+  claim result.size == plans.size
+  claim every at in result { 0 <= at < plans.size }
+  claim every at in 0..plans.size { result.has(at) }
+  claim every later in 0..result.size {
+    every earlier in 0..later { not is_gentler(plans[result[later]], plans[result[earlier]]) }
+  }
+
   var order = List.filled_by(plans.size, at => at)
   order.sort_by(at => (plans[at].deceleration, -plans[at].delay))
   order
 }
 
-spec fn is_gentler(a: BrakingPlan, b: BrakingPlan) -> Bool {
-  a.deceleration < b.deceleration or (a.deceleration == b.deceleration and a.delay > b.delay)
-}
-
 // This keeps its lists from one batch to the next.
 pub type Chooser {
   order: List<Int>,
-  groups: List<Group>,
+  groups: List<Group>,  // The plans in that order, eight at a time.
   simulation: Simulation,
-  trial: Trial = Trial {},
-  undecided: List<Size> = [],
-  ruled_out: List<u8> = [],
+  trial: Trial = Trial(),
+  undecided: List<Size> = [],  // The paths on which a plan in the current group may be chosen.
+  ruled_out: List<u8> = [],    // For each path, a bit for each of those plans that can't be.
+  // For each path in the latest batch, the position of the gentlest plan that stays clear.
   pub readonly chosen: List<Int?> = [],
 }
 
@@ -43,7 +50,9 @@ pub fn Chooser.new(plans: [BrakingPlan], horizon: Duration) -> Chooser {
   Chooser { order, groups, simulation: Simulation(horizon) }
 }
 
-// Finds the position of the gentlest plan that stays clear along each path in a batch.
+const all_plans: u8 = 0xff
+
+// `threats` has the earliest touch on each of the batch's paths, as they're planned.
 pub simd fn Chooser.choose(
   edit self,
   scene: Scene,
@@ -55,41 +64,51 @@ pub simd fn Chooser.choose(
   @chosen.grow_to(batch.path_count(), none)
   @ruled_out.grow_to(batch.path_count(), 0)
   for g, group in @groups {
-    count = min(plan_lanes, @order.size - g * plan_lanes)
     @undecided.clear()
     for path, threat in threats {
-      begins = threat?.begins else Int.max_value()
-      too_late = masks.bitmask_x16(p => begins <= group.onset[p % plan_lanes])
-      @ruled_out[path] = u8.wrap(too_late | (0xff << count))
-      if @chosen[path] is none and @ruled_out[path] != 0xff { @undecided.push(path) }
+      @ruled_out[path] = group.hopeless(threat?.begins else Int.max_value())
+      if @chosen[path] is none and @ruled_out[path] != all_plans { @undecided.push(path) }
     }
 
     @simulation.run(batch, @undecided, group)
+
+    // Most plans that fail run into the threat, and that's found for all of them at once.
     for path in @undecided {
       threat = threats[path] else continue
+      (stretch, timetable) = (batch.all()[threat.stretch], @simulation.timetable(threat.stretch))
       @ruled_out[path] |= surely_blocked(
         scene.box(threat.track),
-        batch.all()[threat.stretch],
-        @simulation.timetable(threat.stretch),
-        batch.size,
+        stretch,
+        timetable,
+        scene.size,
         @simulation.horizon,
       )
     }
 
     for path in @undecided {
-      var ruled_out = @ruled_out[path]
-      while ruled_out != 0xff {
-        plan = (~ruled_out).trailing_zeros()
-        blocked = @trial.blocked(scene, nearby, batch, @simulation, path, group, plan)
-        if blocked == 0 {
-          @chosen[path] = @order[g * plan_lanes + plan]
-          break
-        }
-
-        ruled_out |= blocked
-      }
+      plan = first_clear(
+        @ruled_out[path],
+        plan => @trial.blocked(scene, nearby, batch, @simulation, path, plan),
+      )
+      @chosen[path] = plan.map(lane => @order[g * plan_lanes + lane])
     }
   }
+}
+
+// `blocked` tries a plan. It returns 0 if that's clear, and otherwise a bit for it and for any
+// others that it has found aren't.
+inline fn first_clear(already_ruled_out: u8, blocked: fn(PlanLane) -> u8) -> PlanLane? {
+  var ruled_out = already_ruled_out
+  for _ in 0..plan_lanes {
+    if ruled_out == all_plans { break }
+
+    plan = (~ruled_out).trailing_zeros()
+    more = blocked(plan)
+    if more == 0 { return plan }
+    ruled_out |= more
+  }
+
+  none
 }
 
 pub fn verdict(plan: Int?, has_invalid_tracks: Bool) -> Braking {

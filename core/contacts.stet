@@ -4,15 +4,15 @@ import ./course { Batch, HalfSize, Micros, Stretch }
 import ./nearby { Nearby, Pairs }
 import ./padding { shuttle_padding }
 import ./rows { Lane, lanes, row }
+import ./scene { Scene }
 import ./sizes { make_room }
 import ./sweep { Slides, overlaps }
-import ./scene { Scene }
 
 // When an object's enlarged box first and last touches the shuttle, counted from now. `ends` is
 // the horizon if they still touch then.
 pub data Contact { id: u64, begins: Duration, ends: Duration }
 
-// The same, with the track's position in the caller's list.
+// The same, with the track's number in the scene, and the stretch of the batch where it begins.
 pub data Touch { track: Size = 0, begins: Micros = 0, ends: Micros = 0, stretch: Size = 0 }
 
 // A touch within one stretch, from a fraction of the way along one leg to a fraction of another.
@@ -39,9 +39,8 @@ pub simd fn Finder.search(edit self, nearby: Nearby, batch: Batch) {
     @pairs.add(nearby, stretch, n, stretch.start_time[0], ends)
   }
 
-  // Whether a pair touches can't be predicted, so each is written, and only the count depends on
-  // it.
-  make_room(edit @hits, @pairs.size(), Hit {})
+  // Whether a pair touches can't be predicted, so each is written, and only a hit is counted.
+  make_room(edit @hits, @pairs.size, Hit {})
   edit hits = @hits[..]
   var count = 0
   size = batch.size
@@ -64,6 +63,7 @@ pub simd fn Finder.search(edit self, nearby: Nearby, batch: Batch) {
   (@hit_count, @next_hit) = (count, 0)
 }
 
+// These give some lane even if there's no leg, so that a miss can be written like a hit.
 inline fn first_leg(legs: u16) -> Lane { (legs | 0x8000).trailing_zeros() }
 
 inline fn last_leg(legs: u16) -> Lane { (legs | 1).bit_width() - 1 }
@@ -87,6 +87,7 @@ pub inline fn Finder.next_path(edit self, scene: Scene, batch: Batch, path: Size
     stretch = stretches[hit.stretch]
 
     // A track's hits are in order of time, so the first has its beginning and the last has its end.
+    // Each is written as a new touch, which is only counted if the track has none yet.
     touches[count] = Touch {
       track: hit.track,
       stretch: hit.stretch,

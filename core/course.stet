@@ -6,12 +6,12 @@
 import hint
 import masks
 import ./geometry { is_number }
-import ./sizes { even_share }
 import ./padding { shuttle_padding }
 import ./paths { Move, Path }
 import ./rows {
   Lane, Row, WideRow, facings, greater, greatest_of_each, lanes, row, running_totals, shifted,
 }
+import ./sizes { even_share }
 
 // A rectangle that stands still.
 pub data Area {
@@ -32,7 +32,7 @@ pub type LegCount = Int where 1 <= it <= lanes
 
 // Up to sixteen legs in a row, one in each lane. The other lanes take no time.
 pub data Stretch {
-  // What the moves say.
+  // What the moves say, though a speed loses its sign once the legs are measured.
   heading: WideRow = [0.0; lanes],
   speed: WideRow = [0.0; lanes],
   ends: [Micros; lanes] = [0; lanes],
@@ -99,6 +99,8 @@ pub data BadPath {}
 // Replaces the batch with the first few of some paths. It checks them on the way, which costs far
 // less than a pass of its own would.
 pub fn Batch.lay_out(edit self, paths: [Path]) fails BadPath {
+  claim if succeeds { min(paths.size, 1) <= @path_count() <= paths.size }
+
   @ends.clear()
   var count = 0
   for p, path in paths.first_items(batch_stretches) {

@@ -117,6 +117,7 @@ data Suspects { stretch: Size = 0, block: Size = 0, lanes: u16 = 0 }
 pub type Pairs {
   queue: List<Suspects> = [],  // Those after the first `count` are spare.
   count: Size = 0,
+  pub readonly size: Size = 0,  // The number of pairs.
 }
 
 pub fn Pairs.new() -> Pairs { Pairs {} }
@@ -135,30 +136,26 @@ pub inline fn Pairs.add(
     (nearby.neighborhoods[neighborhood_of(stretch)].blocks[..], nearby.pool[..], stretch.area)
   make_room(edit @queue, @count + blocks.size, Suspects {})
   edit queue = @queue[..]
-  var count = @count
+  var count = @count, size = @size
   for block in blocks {
     entering = masks.bitmask_x16(k => may_enter(pool[block].boxes.box(k), area, starts, ends))
     queue[count] = Suspects { stretch: position, block, lanes: entering }
     count += Int(entering != 0)
+    size += entering.count_ones()
   }
 
-  @count = count
-}
-
-// There are no more pairs than this.
-pub inline fn Pairs.size(self) -> Size {
-  @queue[..@count].sum(suspects => suspects.lanes.count_ones())
+  (@count, @size) = (count, size)
 }
 
 pub data Pair { stretch: Size, track: Size }
 
 // Empties the queue. It visits the pairs in order, until `visit` returns false.
 pub inline fn Pairs.drain(edit self, nearby: Nearby, visit: fn(Pair, MovingBox) -> Bool) {
-  count = replace(edit @count, 0)
+  (count, size) = (replace(edit @count, 0), replace(edit @size, 0))
   edit queue = @queue[..count]
   pool = nearby.pool[..]
   var at = 0
-  while at < queue.size {
+  for _ in 0..size {
     suspects = queue[at]
     (block, k) = (pool[suspects.block], first_lane(suspects.lanes))
     left = suspects.lanes & (suspects.lanes - 1)

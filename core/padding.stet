@@ -3,7 +3,7 @@
 
 import ./course { HalfSize }
 
-// A gap between two boxes goes through about 20 roundings, each of up to 2^-24 of the distances
+// A gap between two boxes goes through about 25 roundings, each of up to 2^-24 of the distances
 // that it's made from. This allows for 32.
 pub const padding_per_meter: F32 = 1.0 / 524_288.0
 pub const least_padding: F32 = 1e-6

@@ -19,13 +19,20 @@ pub inline fn Survey.contacts_of(self, finding: Finding) -> List<Contact> {
   @contacts[finding.from..finding.to]
 }
 
+// Room is made for this many on each path at first.
+const usual_contacts = 8
+
 pub fn survey(scene: Scene, paths: [Path], plans: [BrakingPlan], horizon: Duration) -> Survey
     fails BadPath {
+  claim if succeeds { result.paths.size == paths.size }
+
   var batch = Batch(scene.size, horizon), nearby = Nearby(scene), finder = Finder(scene)
   var chooser = Chooser(plans, horizon), threats = List<Touch?>(), found = Survey {}
   found.paths.reserve_exact(paths.size)
-  found.contacts.reserve_exact(8 * paths.size)
+  found.contacts.reserve_exact(usual_contacts * paths.size)
   while found.paths.size < paths.size {
+    decreases paths.size - found.paths.size
+
     first = found.paths.size
     batch.lay_out(paths[first..])
     nearby.cover(scene, batch.all())

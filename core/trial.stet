@@ -2,12 +2,12 @@
 
 import hint
 import masks
-import ./braking { Group, PlanLane, Simulation, Timetable, plan_lanes }
+import ./braking { PlanLane, Simulation, Timetable, plan_lanes }
 import ./course { Area, Batch, HalfSize, Stretch }
-import ./nearby { Nearby, Pairs }
-import ./scene { Scene }
+import ./nearby { Nearby, Pair, Pairs }
 import ./padding { shuttle_padding }
 import ./rows { Lane, Row, lanes, row }
+import ./scene { Scene }
 import ./steps { Cap, Steps }
 import ./sweep { MovingBox, Slides, may_touch, overlaps }
 
@@ -42,10 +42,10 @@ pub inline fn surely_blocked(
     if exists { found.begins[k] * horizon } else { F32.infinity() }
   })
 
-  // A plan that's still short of a leg at the horizon never gets to it.
   ends = row(k => found.ends[k] * horizon)
 
-  // Each row here has every plan on two legs.
+  // Each row here has every plan on two legs. A leg that's over by the onset, or isn't reached by
+  // the horizon, takes no time in a timetable, and doesn't count.
   var blocked: u16 = 0
   for pair in 0..lanes / 2 {
     (from, until) =
@@ -61,12 +61,15 @@ pub inline fn surely_blocked(
 }
 
 // When one plan is on each leg of a stretch.
-pub data Timing { enters: Row = [0.0; lanes], leaves: Row = [0.0; lanes] }
+data Timing { enters: Row = [0.0; lanes], leaves: Row = [0.0; lanes] }
 
-pub data Trial { pairs: Pairs = Pairs(), timings: List<Timing> = [] }
+// This keeps its lists from one trial to the next.
+pub type Trial { pairs: Pairs = Pairs(), timings: List<Timing> = [] }
+
+pub fn Trial.new() -> Trial { Trial {} }
 
 // Returns a bit for this plan if it touches anything, and with it those of any others that are sure
-// to touch the same thing.
+// to touch the same thing. The path has to be clear until the plan's onset.
 pub simd fn Trial.blocked(
   edit self,
   scene: Scene,
@@ -74,12 +77,13 @@ pub simd fn Trial.blocked(
   batch: Batch,
   simulation: Simulation,
   path: Size,
-  group: Group,
   plan: PlanLane,
 ) -> u8 {
   (course, first, size, horizon) =
     (batch.course(path), batch.first_of(path), batch.size, simulation.horizon)
   @timings.grow_to(course.size, Timing {})
+
+  // The later stretches go first, since that's where a plan is usually blocked.
   for n, stretch in reverse course {
     times = simulation.timetable(first + n)
     starts = times.at(0, plan)
@@ -91,13 +95,13 @@ pub simd fn Trial.blocked(
     }
 
     ends = times.at(stretch.count, plan)
-    @pairs.add(nearby, stretch, n, starts, ends)
+    @pairs.add(nearby, stretch, first + n, starts, ends)
   }
 
   var blocked: u8 = 0
   timings = @timings[..]
   @pairs.drain(nearby, (pair, box) => {
-    (stretch, timing) = (course[pair.stretch], timings[pair.stretch])
+    (stretch, timing) = (course[pair.stretch - first], timings[pair.stretch - first])
     close = stretch.used() & masks.bitmask_x16(k => {
       (timing.enters[k] < horizon)
         & may_touch(box, swept_area(stretch, k, size), timing.enters[k], timing.leaves[k])
@@ -105,17 +109,7 @@ pub simd fn Trial.blocked(
 
     if close == 0 { return true }
 
-    blocked = look_closer(
-      scene,
-      pair.track,
-      stretch,
-      simulation.timetable(first + pair.stretch),
-      close,
-      plan,
-      simulation.cap(path, group, plan),
-      size,
-      horizon,
-    )
+    blocked = look_closer(scene, batch, simulation, path, plan, pair, close)
     blocked == 0
   })
 
@@ -136,30 +130,30 @@ inline fn swept_area(stretch: Stretch, k: Lane, size: HalfSize) -> Area {
   }
 }
 
+// Does the same as `Trial.blocked`, for one box that comes close on some legs of one stretch.
 simd fn look_closer(
   scene: Scene,
-  track: Size,
-  stretch: Stretch,
-  timetable: Timetable,
-  close: u16,
+  batch: Batch,
+  simulation: Simulation,
+  path: Size,
   plan: PlanLane,
-  cap: Cap,
-  size: HalfSize,
-  horizon: F32,
+  pair: Pair,
+  close: u16,
 ) -> u8 {
   hint.no_inline()
-  box = scene.box(track)
-  sure = surely_blocked(box, stretch, timetable, size, horizon)
+  (box, stretch) = (scene.box(pair.track), batch.all()[pair.stretch])
+  (timetable, cap) = (simulation.timetable(pair.stretch), simulation.cap(path, plan))
+  sure = surely_blocked(box, stretch, timetable, scene.size, simulation.horizon)
   if sure & (1 << plan) != 0 { return sure }
 
   // Until the brakes come on, the shuttle drives as planned, and that's known to be clear.
   var legs = close & masks.bitmask_x16(k => stretch.ends[k] > cap.onset)
-  while legs != 0 {
+  for _ in 0..legs.count_ones() {
     leg = legs.bit_width() - 1
     legs ^= 1 << leg
     steps = Steps(stretch, leg, timetable.at(leg, plan), timetable.at(leg + 1, plan), cap)
     for first in 0..steps.count() by lanes {
-      if overlaps(box, steps.slides(stretch, first, size)).touching != 0 {
+      if overlaps(box, steps.slides(stretch, first, scene.size)).touching != 0 {
         return sure | (1 << plan)
       }
     }
