@@ -5,7 +5,6 @@
 
 pub module
 
-import parallel
 import ./core/braking
 import ./core/choice { verdict }
 import ./core/contacts
@@ -13,8 +12,7 @@ import ./core/geometry
 import ./core/margins
 import ./core/paths
 import ./core/scene { Scene }
-import ./core/sizes { even_share }
-import ./core/survey { survey }
+import ./core/survey { Survey, is_earliest_first, survey_in_parts }
 import ./core/tracks { invalid_ids, is_valid, screen }
 
 pub type Vector = geometry.Vector
@@ -61,10 +59,6 @@ pub data Report {
   invalid: List<InvalidTrack>,  // The tracks that couldn't be assessed, in their order.
 }
 
-// The paths are shared among the cores in parts. Each part has to find its own way around the
-// scene, so a much smaller one wouldn't be worth waking a thread for.
-const most_paths_in_part = 64
-
 // Tries every candidate path against every track, both as planned and with each braking plan.
 pub fn assess(
   shuttle: Shuttle,
@@ -73,14 +67,14 @@ pub fn assess(
   plans: [BrakingPlan],
   settings: Settings,
 ) -> Report fails Problem {
+  spec is_well_formed = shuttle.is_valid()
+    and settings.is_valid()
+    and plans.all(plan => plan.is_valid())
+    and candidates.all(path => is_usable(path, settings.horizon))
+
   // The tracks have no say in this, so no bad track can cost the caller the others' answers.
-  tested claim succeeds
-    == (shuttle.is_valid()
-      and settings.is_valid()
-      and plans.all(plan => plan.is_valid())
-      and candidates.all(
-        path => path.moves.all(move => move.is_valid()) and path.duration() >= settings.horizon
-      ))
+  claim if is_well_formed { succeeds }
+  tested claim if succeeds { is_well_formed }
 
   claim if succeeds {
     result.invalid.map(track => track.id) == invalid_ids(objects)
@@ -94,7 +88,7 @@ pub fn assess(
   }
 
   // The threat is the earliest contact.
-  tested claim if succeeds {
+  claim if succeeds {
     every path in result.paths {
       every contact in path.contacts {
         path.threat() is some(first) and first.begins <= contact.begins
@@ -109,28 +103,47 @@ pub fn assess(
   screened = screen(objects)
   around = Scene(shuttle, objects, screened.valid, settings)
   has_invalid_tracks = not screened.invalid.is_empty()
-  part_size = even_share(candidates.size, most_paths_in_part)
-  parts = parallel.map(candidates.chunks(part_size).list(), part => {
-    survey(around, part, plans, settings.horizon)
-  }) catch _ {
+  parts = survey_in_parts(around, candidates, plans, settings.horizon) catch _ {
     fail first_problem(candidates, settings.horizon)
   }
 
+  reports = path_reports(parts, candidates.size, has_invalid_tracks)
+  Report { paths: reports, invalid: screened.invalid }
+}
+
+// Each part is freed as soon as it's copied.
+fn path_reports(
+  take parts: List<Survey>,
+  path_count: Size,
+  has_invalid_tracks: Bool,
+) -> List<PathReport> {
+  claim result.size == (old parts).sum(part => part.paths.size)
+  claim every path in result { is_earliest_first(path.contacts) }
+  claim if has_invalid_tracks {
+    every path in result { path.braking is not :clear(_) }
+  }
+
   var reports = List<PathReport>()
-  reports.reserve_exact(candidates.size)
+  reports.reserve_exact(path_count)
   for part in take parts {
-    for finding in part.paths {
+    for path, finding in part.paths {
       reports.push(PathReport {
-        contacts: part.contacts_of(finding),
+        contacts: part.contacts_of(path),
         braking: verdict(finding.plan, has_invalid_tracks),
       })
     }
   }
 
-  Report { paths: reports, invalid: screened.invalid }
+  reports
+}
+
+spec fn is_usable(path: Path, horizon: Duration) -> Bool {
+  path.moves.all(move => move.is_valid()) and path.duration() >= horizon
 }
 
 fn first_problem(candidates: [Path], horizon: Duration) -> Problem {
+  claim not candidates.all(path => is_usable(path, horizon))
+
   for p, path in candidates {
     if path.moves.find_where(move => not move.is_valid()) is some(m) { return :bad_move(p, m) }
 

@@ -68,8 +68,7 @@ inline fn first_leg(legs: u16) -> Lane { (legs | 0x8000).trailing_zeros() }
 
 inline fn last_leg(legs: u16) -> Lane { (legs | 1).bit_width() - 1 }
 
-// Returns the touches on each path in turn. The earliest is first, and a tie goes to the earlier
-// track.
+// Returns the touches on each path in turn, in no order.
 pub inline fn Finder.next_path(edit self, scene: Scene, batch: Batch, path: Size) -> edit [Touch] {
   (stretches, end) = (batch.all(), batch.first_of(path + 1))
   make_room(edit @touches, scene.overlapping.size + @hit_count + 1, Touch {})
@@ -103,9 +102,6 @@ pub inline fn Finder.next_path(edit self, scene: Scene, batch: Batch, path: Size
   }
 
   @next_hit = at
-  touches[..count].sort_with(
-    (a, b) => (a.begins < b.begins) | ((a.begins == b.begins) & (a.track < b.track))
-  )
   @touches[..count]
 }
 

@@ -104,6 +104,8 @@ pub fn Batch.lay_out(edit self, paths: [Path]) fails BadPath {
   @ends.clear()
   var count = 0
   for p, path in paths.first_items(batch_stretches) {
+    invariant @ends.size == p and (p > 0 or count == 0)
+
     if count >= batch_stretches { break }
     if paths.get(p + 2) is some(later) { prefetch(later.moves) }
 

@@ -1,5 +1,6 @@
-// Takes some paths through every stage, a batch at a time, on one thread.
+// Takes the paths through every stage: laying them out, finding their contacts and choosing a plan.
 
+import parallel
 import ./braking { BrakingPlan }
 import ./choice { Chooser }
 import ./contacts { Contact, Finder, Touch }
@@ -7,22 +8,72 @@ import ./course { BadPath, Batch }
 import ./nearby { Nearby }
 import ./paths { Path }
 import ./scene { Scene }
+import ./sizes { even_share }
 
 // Where one path's contacts are, and the position of its gentlest clear plan.
 pub data Finding { from: Size, to: Size, plan: Int? = none }
 
+pub spec fn is_earliest_first(contacts: [Contact]) -> Bool {
+  every at in 0..contacts.size { contacts[0].begins <= contacts[at].begins }
+}
+
 // The contacts are all in one list, for the caller's thread to copy. Small lists that one thread
 // makes and another frees would leave megabytes in the allocator's caches.
-pub data Survey { paths: List<Finding> = [], contacts: List<Contact> = [] }
+pub type Survey { pub readonly paths: List<Finding> = [], contacts: List<Contact> = [] }
+  claim every finding in @paths {
+    finding.from <= finding.to <= @contacts.size and every at in finding.from..finding.to {
+      @contacts[finding.from].begins <= @contacts[at].begins
+    }
+  }
 
-pub inline fn Survey.contacts_of(self, finding: Finding) -> List<Contact> {
-  @contacts[finding.from..finding.to]
+pub fn Survey.contacts_of(self, path: Size) -> List<Contact> {
+  require path < @paths.size
+  claim is_earliest_first(result)
+
+  @contacts[@paths[path].from..@paths[path].to]
+}
+
+// Sorts the touches too. The earliest is first, and a tie goes to the earlier track.
+fn Survey.add_path(edit self, scene: Scene, edit touches: [Touch]) {
+  claim @paths.size == old @paths.size + 1
+
+  touches.sort_by(touch => (touch.begins, touch.track))
+  from = @contacts.size
+  for touch in touches { @contacts.push(touch.contact(scene)) }
+  @paths.push(Finding { from, to: @contacts.size })
+}
+
+fn Survey.set_plan(edit self, path: Size, plan: Int?) {
+  claim @paths.size == old @paths.size
+
+  @paths[path].plan = plan
+}
+
+// The paths are shared among the cores in parts. Each part has to find its own way around the
+// scene, so a much smaller one wouldn't be worth waking a thread for.
+const most_paths_in_part = 64
+
+pub fn survey_in_parts(
+  scene: Scene,
+  paths: [Path],
+  plans: [BrakingPlan],
+  horizon: Duration,
+) -> List<Survey> fails BadPath {
+  claim if succeeds { result.sum(part => part.paths.size) == paths.size }
+
+  parts = paths.chunks(even_share(paths.size, most_paths_in_part)).list()
+  prove parts.sum(part => part.size) == paths.size
+  surveys = parallel.map(parts, part => survey(scene, part, plans, horizon))
+  prove every n in 0..parts.size { surveys[n].paths.size == parts[n].size }
+  prove identical(surveys.map(part => part.paths.size), parts.map(part => part.size))
+  surveys
 }
 
 // Room is made for this many on each path at first.
 const usual_contacts = 8
 
-pub fn survey(scene: Scene, paths: [Path], plans: [BrakingPlan], horizon: Duration) -> Survey
+// This runs on one thread, a batch at a time.
+fn survey(scene: Scene, paths: [Path], plans: [BrakingPlan], horizon: Duration) -> Survey
     fails BadPath {
   claim if succeeds { result.paths.size == paths.size }
 
@@ -39,18 +90,13 @@ pub fn survey(scene: Scene, paths: [Path], plans: [BrakingPlan], horizon: Durati
     finder.search(nearby, batch)
     threats.clear()
     for path in 0..batch.path_count() {
-      touches = finder.next_path(scene, batch, path)
+      edit touches = finder.next_path(scene, batch, path)
+      found.add_path(scene, edit touches)
       threats.push(touches.first())
-      found.paths.push(Finding {
-        from: found.contacts.size,
-        to: found.contacts.size + touches.size,
-      })
-
-      for touch in touches { found.contacts.push(touch.contact(scene)) }
     }
 
     chooser.choose(scene, nearby, batch, threats)
-    for path, plan in chooser.chosen { found.paths[first + path].plan = plan }
+    for path, plan in chooser.chosen { found.set_plan(first + path, plan) }
   }
 
   found
