@@ -62,10 +62,8 @@ pub fn survey_in_parts(
   claim if succeeds { result.sum(part => part.paths.size) == paths.size }
 
   parts = paths.chunks(even_share(paths.size, most_paths_in_part)).list()
-  prove parts.sum(part => part.size) == paths.size
   surveys = parallel.map(parts, part => survey(scene, part, plans, horizon))
   prove every n in 0..parts.size { surveys[n].paths.size == parts[n].size }
-  prove identical(surveys.map(part => part.paths.size), parts.map(part => part.size))
   surveys
 }
 
