@@ -8,6 +8,7 @@ import ../tests/town { frame, plans, settings }
 // What the answers were, so that two builds can be compared.
 data Tally {
   contacts: Int = 0,
+  contact_time: Duration = 0s,
   free_paths: Int = 0,
   invalid_tracks: Int = 0,
   chosen: List<Int>,  // How often each plan was chosen.
@@ -18,6 +19,7 @@ fn Tally.add(edit self, report: Report) {
   @invalid_tracks += report.invalid.size
   for path in report.paths {
     @contacts += path.contacts.size
+    for found in path.contacts { @contact_time += found.ends - found.begins }
     @free_paths += Int(path.threat() is none)
     match path.braking {
       :clear(at) | :clear_of_valid_tracks(at) => @chosen[at] += 1
