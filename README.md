@@ -56,27 +56,38 @@ The demo weighs three paths at a crossing, and then again with an old track and 
 - **Braking** is `:clear(i)` for the gentlest plan that touches nothing: the one with the least deceleration, then the longest delay, then the first listed. It's `:clear_of_valid_tracks(i)` instead while any track is invalid, and otherwise `:none_clear`. A shuttle that has stopped can still be hit.
 - **Invalid tracks** come back in `report.invalid`, each with its identifier and its fault. A track is valid if all its lengths, speeds and angles are numbers within ±10⁹, and its sizes, errors and age aren't negative.
 - **Your own mistakes** make the call fail with a `Problem`: a shuttle, move, plan or setting that's out of range in the same way, or a path that ends before the horizon.
-- **Tolerance.** The vector loops use F32, and pad each box so that rounding errs toward contact. To within 1 µs, each contact covers the plain F64 version's, and is covered by the one that it gives with 2 mm more margin. That's for scenes of about 100 m and 5 s. The padding grows by a few micrometers for each meter of distance or travel. The braking simulation keeps up to 1 cm more room, or more on a move that brakes for kilometers.
+- **Tolerance.** The vector loops use F32, and pad each box so that rounding errs toward contact. To within 1 µs, each contact covers the plain F64 version's, and is covered by the one that it gives with 2 mm more margin. That's for scenes of about 100 m and 5 s. The padding grows by a few micrometers for each meter of distance or travel. The braking simulation keeps up to 1 cm more room, or more on a move that brakes for kilometers or comes many minutes from now.
 
 [NOTES.md](NOTES.md) has the open questions and the finer rules.
 
 ## Speed
-These are the times for one call, on one core of a Xeon with AVX-512, with 50 moves in each path. With AVX2 they're up to 1.7 times as long.
+These are the mean times for one call, on an AMD EPYC with AVX-512, with 50 moves in each path. With AVX2 they're about 1.5 times as long.
 
-| Tracks | Paths | Plain version's contacts | Contacts | With 6 braking plans |
-|-|-|-|-|-|
-| 32 | 16 | 3.5 ms | 0.02 ms | 0.05 ms |
-| 256 | 64 | 110 ms | 0.13 ms | 0.32 ms |
-| 2,048 | 64 | | 0.60 ms | 0.94 ms |
+| Scene | Tracks | Paths | Plans | One core | Four cores |
+|-|-|-|-|-|-|
+| A street | 32 | 16 | 6 | 0.013 ms | the same |
+| A street | 256 | 64 | 6 | 0.07 ms | the same |
+| A street | 2,048 | 64 | 6 | 0.26 ms | the same |
+| A busy town center | 300 | 200 | 8 | 0.28 ms | 0.17 ms |
 
-To time your own machine: `stet build bench/main.stet -o tmp/bench && tmp/bench`.
+To time your own machine, build bench/main.stet for the streets, or bench/drive.stet for the town, as in `stet build bench/drive.stet -o tmp/drive && tmp/drive`.
+
+**Threads.** A call with more than 64 paths shares them among the cores, and the answers are the same on any number. That pays when calls come close together, as they do above. With 5 ms between the town's frames, the threads are slow to wake, so a call takes about a fifth longer than on one core, and the slowest calls take twice as long. Set `STET_CORES=1` to keep a program on one thread. The town's benchmark then peaks at 2.2 MB instead of 4.5 MB.
+
+**How it works.** The vector loops have a leg of a path in each of 16 lanes, or a braking plan in each of 8. core/survey.stet takes a batch of paths through these stages:
+1. core/course.stet lays them out, in stretches of up to 16 legs.
+2. core/nearby.stet picks the few boxes that come near each stretch.
+3. core/contacts.stet finds when those touch, by the loops in core/sweep.stet.
+4. core/braking.stet works out when each plan gets to each leg.
+5. core/choice.stet rules out the plans that surely hit the threat, and core/trial.stet tries the rest, gentlest first.
 
 ## What's proved, and what's only tested
 Proved, for every call that returns:
 - The identifiers in `report.invalid` are exactly those of the invalid tracks, in order.
-- No track can make the call fail with a `Problem`. Each path gets a report.
+- No track can make the call fail with a `Problem`: it fails only for a mistake in your own input. For paths, that's checked on every call that fails, which would panic if it found no mistake.
+- There are as many reports as paths.
 - No plan is called `:clear` while a track is invalid.
 - A path's threat is the earliest of the contacts that were found.
-- If the simulation finds any plan clear, the search picks one that it finds clear, and no such plan brakes less hard, or as hard and later.
+- The list of plans that the search works from has every plan, and none comes after one that brakes harder, or as hard and sooner.
 
-Only tested: **finding the contacts, the simulation itself, and that both are given the right path, plans and tracks.** So it's tested, and not proved, that a clear plan touches no enlarged box, that an overlap now is at exactly zero, that times are within tolerance, and that an older track's box is never smaller. The tests use cases worked out by hand, and compare random scenes, the faintest touches and the edges of the valid range with an independent plain version, tests/plain.stet. Which fault is reported, which of your own mistakes are refused, and that the call doesn't panic are only tested too.
+Only tested: **finding the contacts, the braking simulation, the search for the first clear plan in that list, and that each report goes with the right path and tracks.** So it's tested, and not proved, that a clear plan touches no enlarged box, that it's the gentlest clear one, that an overlap now is at exactly zero, that times are within tolerance, and that an older track's box is never smaller. The tests use cases worked out by hand, and compare random scenes, the town, the faintest touches and the edges of the valid range with independent plain versions, tests/plain.stet and tests/plain_braking.stet. Which fault is reported, that each of your own mistakes is refused, and that the call doesn't panic are only tested too.
