@@ -3,7 +3,6 @@
 //
 // Places are measured from where the shuttle stands now, so that map coordinates cost no precision.
 
-import hint
 import masks
 import ./geometry { is_number }
 import ./padding { shuttle_padding }
@@ -136,7 +135,6 @@ inline fn prefetch(moves: [Move]) {
 }
 
 fn Batch.add_spare(edit self) {
-  hint.no_inline()
   if @stretches.is_empty() { @stretches.reserve_exact(batch_stretches) }
   @stretches.push(Stretch {})
 }

@@ -1,6 +1,5 @@
 // Tries the plans in a group on a path, to see which of them touch something.
 
-import hint
 import masks
 import ./braking { PlanLane, Simulation, Timetable, plan_lanes }
 import ./course { Area, Batch, HalfSize, Stretch }
@@ -140,7 +139,6 @@ simd fn look_closer(
   pair: Pair,
   close: u16,
 ) -> u8 {
-  hint.no_inline()
   (box, stretch) = (scene.box(pair.track), batch.all()[pair.stretch])
   (timetable, cap) = (simulation.timetable(pair.stretch), simulation.cap(path, plan))
   sure = surely_blocked(box, stretch, timetable, scene.size, simulation.horizon)
