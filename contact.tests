@@ -196,6 +196,16 @@ test "harder braking isn't always safer" {
   expect braking_for([cyclist], [brake(4.0), brake(6.0)]) == :clear(1)
 }
 
+test "a deceleration of minus zero doesn't brake, and ties with zero" {
+  van = Shuttle { ..shuttle, length: 4.8, width: 2.1 }
+  post = Track { ..crate(25.0, 0.0), length: 0.6, width: 0.6 }
+  path = Path { moves: [Move { heading: 0.0, speed: 8.0, duration: 5s }] }
+  report = assess(van, [post], [path], [brake(-0.0)], Settings { ..bare, margin: 0.2 })
+  expect report.paths[0].braking == :none_clear
+  expect braking_for([], [brake(0.0), brake(-0.0)]) == :clear(0)
+  expect braking_for([], [brake(-0.0), brake(0.0)]) == :clear(0)
+}
+
 test "a shuttle that has stopped can still be hit" {
   follower = Track { ..crate(-30.0, 0.0), velocity: vec2(9.0, 0.0) }
   report = assess(shuttle, [follower], [straight(10.0)], [brake(5.0)], bare).paths[0]

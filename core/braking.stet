@@ -34,7 +34,9 @@ pub fn Group.new(plans: [BrakingPlan], positions: [Int]) -> Group {
   var group = Group { spare: u8.wrap(0xff << positions.size) }
   for p in 0..plan_lanes {
     plan = plans[positions[min(p, positions.size - 1)]]
-    (group.onset[p], group.deceleration[p]) = (plan.delay.micros(), plan.deceleration)
+
+    // A deceleration of -0 is valid, but dividing by it would put the stop in the endless past.
+    (group.onset[p], group.deceleration[p]) = (plan.delay.micros(), plan.deceleration.abs())
   }
 
   group

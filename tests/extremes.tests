@@ -4,9 +4,9 @@ import contact { BrakingPlan, Move, Path, Settings, Shuttle, Track, Vector, asse
 import random { Rng }
 import ./compare { plain_touches }
 import ./plain { contact_times }
-import ./scenes { Scene }
+import ./scenes { Scene, any_plan, any_scene }
 
-const amounts: [F64] = [0.0, 5e-324, 1e-40, 1e-9, 1.0, 7.0, 1e9]
+const amounts: [F64] = [0.0, -0.0, 5e-324, 1e-40, 1e-9, 1.0, 7.0, 1e9]
 const longest = (1 << 60) * 1us
 const times: [Duration] = [0s, 1us, 3s, 1000h, longest]
 
@@ -115,4 +115,41 @@ test "no plan is clear of what the plain simulation touches, at the edges of the
     report = assess(scene.shuttle, scene.tracks, [scene.path], [plan], scene.settings)
     expect report.paths[0].braking == :none_clear or not plain_touches(scene, plan, -1.0)
   }
+}
+
+fn flip_zero(edit x: F64) {
+  if x == 0.0 { x = -x }
+}
+
+fn flip_zeros(edit scene: Scene) {
+  flip_zero(edit scene.shuttle.heading)
+  flip_zero(edit scene.shuttle.length)
+  flip_zero(edit scene.shuttle.width)
+  flip_zero(edit scene.settings.margin)
+  flip_zero(edit scene.settings.margin_growth)
+  for edit move in scene.path.moves {
+    flip_zero(edit move.heading)
+    flip_zero(edit move.speed)
+  }
+
+  for edit track in scene.tracks {
+    flip_zero(edit track.heading)
+    flip_zero(edit track.length)
+    flip_zero(edit track.width)
+    flip_zero(edit track.velocity.x)
+    flip_zero(edit track.velocity.y)
+    flip_zero(edit track.speed_error)
+    if edit track.sideways_error is some(error) { flip_zero(edit error) }
+  }
+}
+
+test "the sign of a zero never changes an answer" (seed: u64, is_extreme: Bool) {
+  var rng = random.new(seed)
+  var scene = if is_extreme { extreme_scene(edit rng) } else { any_scene(edit rng, 8) }
+  var plans = List.filled_by(4, _ => any_plan(edit rng))
+  before = assess(scene.shuttle, scene.tracks, [scene.path], plans, scene.settings)
+
+  flip_zeros(edit scene)
+  for edit plan in plans { flip_zero(edit plan.deceleration) }
+  expect assess(scene.shuttle, scene.tracks, [scene.path], plans, scene.settings) == before
 }

@@ -58,7 +58,8 @@ const most_steps = 1000
 pub fn simulate_braking(planned: [Leg], plan: BrakingPlan, horizon: Duration) -> List<Leg> {
   (onset, until) = (plan.delay.float_seconds(), horizon.float_seconds())
   current = planned.find_where(leg => leg.ends > onset) else return copy planned
-  cap = Cap { onset, speed: planned[current].speed.abs(), deceleration: plan.deceleration }
+  deceleration = plan.deceleration.abs()  // It may be -0, and is divided by.
+  cap = Cap { onset, speed: planned[current].speed.abs(), deceleration }
 
   var legs = copy planned[..current], now = planned[current].starts
   for leg in planned[current..] {
@@ -76,19 +77,15 @@ pub fn simulate_braking(planned: [Leg], plan: BrakingPlan, horizon: Duration) ->
     speed = min(leg.speed.abs(), cap.at(capped_at))
     slowing = Leg { ..leg, from: free.to(), speed: speed.copysign(leg.speed), starts: capped_at }
     to_go = leg.speed.abs() * (due - capped_at)
-    exit_squared = speed * speed - 2.0 * plan.deceleration * to_go
+    exit_squared = speed * speed - 2.0 * deceleration * to_go
     if exit_squared > 0.0 {
       now = min(capped_at + 2.0 * to_go / (speed + exit_squared.sqrt()), until)
-      add_steps(edit legs, Leg { ..slowing, ends: now }, plan.deceleration)
+      add_steps(edit legs, Leg { ..slowing, ends: now }, deceleration)
       if now == until { break }
     } else {
-      stops = if speed == 0.0 {
-        capped_at
-      } else {
-        min(capped_at + speed / plan.deceleration, until)
-      }
+      stops = if speed == 0.0 { capped_at } else { min(capped_at + speed / deceleration, until) }
 
-      add_steps(edit legs, Leg { ..slowing, ends: stops }, plan.deceleration)
+      add_steps(edit legs, Leg { ..slowing, ends: stops }, deceleration)
 
       // Something can still run into a shuttle that has stopped.
       legs.push(Leg {

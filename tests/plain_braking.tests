@@ -35,6 +35,7 @@ test "the shuttle goes at the lower of its planned speed and the cap" {
 test "extreme plans end in a limited number of steps" {
   expect distance([(10.0, 5s)], 1e9) == 0.0
   expect distance([(10.0, 5s)], 5e-324) == 50.0
+  expect distance([(10.0, 1s), (4.0, 1s), (20.0, 3s)], each(0.0, -0.0)) == 44.0
   expect distance([(1e9, 5s)], 1e9) == 5e8
 }
 
