@@ -84,6 +84,8 @@ pub inline fn Finder.next_path(edit self, scene: Scene, batch: Batch, path: Size
   while at < hits.size and hits[at].stretch < end {
     hit = hits[at]
     stretch = stretches[hit.stretch]
+    at += 1
+    if not scene.is_near(hit.track, stretch) { continue }
 
     // A track's hits are in order of time, so the first has its beginning and the last has its end.
     // Each is written as a new touch, which is only counted if the track has none yet.
@@ -98,7 +100,6 @@ pub inline fn Finder.next_path(edit self, scene: Scene, batch: Batch, path: Size
     places[hit.track] = place
     touches[place].ends = time_in(stretch, last_leg(hit.legs), hit.ends)
     count += Int(place == count)
-    at += 1
   }
 
   @next_hit = at

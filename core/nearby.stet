@@ -2,14 +2,15 @@
 //
 // Most boxes are far from every path, and the first part of a path passes fewer than the last. So
 // each of the first few stretches has a neighborhood, which holds the boxes that ever come into a
-// region around it. The paths share those, and one grows when a path leaves its region.
+// region around it. The paths share those, and one grows when a path leaves its region. That only
+// saves time: a box counts for a stretch only if it comes into the stretch's own bounds.
 
 import masks
 import ./course { Area, Stretch }
 import ./rows { Lane, greater, lanes }
 import ./scene { Block, Scene }
 import ./sizes { make_room }
-import ./sweep { Bounds, MovingBox, bounds_of, may_enter }
+import ./sweep { Bounds, MovingBox, may_enter }
 
 // The last one serves all the later stretches too.
 const neighborhoods = 4
@@ -48,7 +49,7 @@ pub simd fn Nearby.cover(edit self, scene: Scene, stretches: [Stretch]) {
   var wanted = [empty_region; neighborhoods]
   for stretch in stretches {
     n = neighborhood_of(stretch)
-    wanted[n] = union(wanted[n], bounds_of(stretch.area, scene.facing_x, scene.facing_y))
+    wanted[n] = union(wanted[n], scene.bounds(stretch))
   }
 
   for n, edit neighborhood in @neighborhoods {
@@ -68,22 +69,11 @@ inline fn union(a: Bounds, b: Bounds) -> Bounds {
 
 inline fn Neighborhood.grow(edit self, region: Bounds, scene: Scene, edit pool: List<NearBlock>) {
   @region = region
-
-  // A box that's left out has to be too far off for any padding or slack to reach. Otherwise a
-  // path's answer could depend on the paths before it.
-  room =
-    0.02 + (region.front.abs() + region.back.abs() + region.left.abs() + region.right.abs()) * 1e-4
   @taken.grow_to(scene.reaches.size, 0)
   for first in 0..scene.reaches.size by 4 {
     var new: u64 = 0
     for b, reach in scene.reaches[first..].first_items(4) {
-      inside = masks.bitmask_x16(k => {
-        (reach.back[k] >= -region.front - room)
-          & (reach.front[k] >= -region.back - room)
-          & (reach.right[k] >= -region.left - room)
-          & (reach.left[k] >= -region.right - room)
-      })
-
+      inside = masks.bitmask_x16(k => reach.bounds(k).meets(region))
       new |= u64(inside & ~@taken[first + b]) << (b * lanes)
       @taken[first + b] |= inside
     }

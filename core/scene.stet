@@ -2,12 +2,12 @@
 // read. It's made once for each frame.
 
 import masks
-import ./course { Area, HalfSize }
+import ./course { Area, HalfSize, Stretch }
 import ./margins { Settings, enlarge }
 import ./padding { least_padding, padding_per_meter, shuttle_padding }
 import ./paths { Shuttle }
 import ./rows { Lane, Row, facings, lanes, row }
-import ./sweep { MovingBox, may_touch }
+import ./sweep { Bounds, MovingBox, bounds_of, may_touch }
 import ./tracks { Track }
 
 // No box can reach this far, so that's where a block keeps the lanes that it doesn't use.
@@ -53,6 +53,10 @@ pub inline fn Block.put(edit self, k: Lane, box: MovingBox) {
 // The bounds of everywhere that each box in a block gets to within the horizon.
 pub data Reaches { front: Row, back: Row, left: Row, right: Row }
 
+pub inline fn Reaches.bounds(self, k: Lane) -> Bounds {
+  Bounds { front: @front[k], back: @back[k], left: @left[k], right: @right[k] }
+}
+
 // The valid tracks are numbered in order, and number n is in lane `n % lanes` of block `n / lanes`.
 pub data Scene {
   size: HalfSize,
@@ -69,6 +73,15 @@ pub data Scene {
 
 pub inline fn Scene.box(self, track: Size) -> MovingBox {
   @blocks[track / lanes].box(track % lanes)
+}
+
+pub inline fn Scene.bounds(self, stretch: Stretch) -> Bounds {
+  bounds_of(stretch.area, @facing_x, @facing_y)
+}
+
+// Whether a box comes into a stretch's bounds at any time within the horizon.
+pub inline fn Scene.is_near(self, track: Size, stretch: Stretch) -> Bool {
+  @reaches[track / lanes].bounds(track % lanes).meets(@bounds(stretch))
 }
 
 // `valid` has the positions of the valid tracks.

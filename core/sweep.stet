@@ -190,6 +190,13 @@ pub inline fn may_touch(box: MovingBox, area: Area, starts: F32, ends: F32) -> B
 // How far something reaches in each of four directions, which are those of some facing.
 pub data Bounds { front: F32, back: F32, left: F32, right: F32 }
 
+pub inline fn Bounds.meets(self, other: Bounds) -> Bool {
+  (@back >= -other.front)
+    & (@front >= -other.back)
+    & (@right >= -other.left)
+    & (@left >= -other.right)
+}
+
 // Everywhere that a box gets to, from now until `ends`.
 pub inline fn MovingBox.bounds(self, facing_x: F32, facing_y: F32, ends: F32) -> Bounds {
   turn = local(@facing_x, @facing_y, facing_x, facing_y)

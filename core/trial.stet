@@ -140,6 +140,8 @@ simd fn look_closer(
   close: u16,
 ) -> u8 {
   (box, stretch) = (scene.box(pair.track), batch.all()[pair.stretch])
+  if not scene.is_near(pair.track, stretch) { return 0 }
+
   (timetable, cap) = (simulation.timetable(pair.stretch), simulation.cap(path, plan))
   sure = surely_blocked(box, stretch, timetable, scene.size, simulation.horizon)
   if sure & (1 << plan) != 0 { return sure }

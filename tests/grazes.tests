@@ -1,0 +1,132 @@
+// Plans that only just touch something, where the allowances for steps and rounding decide the
+// answer. Random boxes seldom get that close, so each of these is placed by a formula.
+
+import contact { BrakingPlan, Braking, Move, Path, Settings, Shuttle, Track, Vector, assess }
+import math { pi }
+import random
+import ./plain { direction }
+import ./plain_braking { lay_out, simulate_braking }
+import ./scenes { any_plan, any_scene, between }
+
+// Its front is at x = 2, and its sides are at y = 1 and y = -1.
+const shuttle = Shuttle { center: Vector.zero(), heading: 0.0, length: 4.0, width: 2.0 }
+
+// An object with no size, which is at `place` at some time.
+fn point(place: Vector, velocity: Vector = Vector.zero(), time: F64 = 0.0) -> Track {
+  Track {
+    id: 1,
+    center: place - velocity.scale(time),
+    heading: 0.0,
+    length: 0.0,
+    width: 0.0,
+    velocity,
+    speed_error: 0.0,
+    age: 0s,
+  }
+}
+
+fn on_x(x: F64) -> Vector { Vector { x, y: 0.0 } }
+
+fn bare(horizon: Duration) -> Settings { Settings { horizon, margin: 0.0, margin_growth: 0.0 } }
+
+fn braking_for(track: Track, moves: [Move], plan: BrakingPlan, horizon: Duration) -> Braking {
+  assess(shuttle, [track], [Path { moves }], [plan], bare(horizon)).paths[0].braking
+}
+
+test "a slower car that the shuttle just catches up with blocks it, and 1 cm more is clear" (
+  seed: u64,
+) {
+  var rng = random.new(seed)
+  (speed, deceleration) = (between(edit rng, 5.0, 14.0), between(edit rng, 3.0, 8.0))
+  (slower, way) = (between(edit rng, 0.0, speed), each(1.0, -1.0))
+  count = each(1, 50)
+  moves = List.filled(count, Move { heading: 0.0, speed: way * speed, duration: 5s / count })
+  plan = BrakingPlan { deceleration, delay: rng.below(300) * 1ms }
+
+  // The gap closes until their speeds are equal, which is usually in the middle of a step.
+  closing = speed - slower
+  gap = closing * plan.delay.float_seconds() + closing * closing / (2.0 * deceleration)
+  (touched, missed) = (on_x(way * (2.0 + gap)), on_x(way * (2.01 + gap)))
+  expect braking_for(point(touched, on_x(way * slower)), moves, plan, 5s) == :none_clear
+  expect braking_for(point(missed, on_x(way * slower)), moves, plan, 5s) == :clear(0)
+}
+
+test "on any path, an object that keeps pace with a corner for an instant blocks it" (seed: u64) {
+  var rng = random.new(seed)
+  scene = any_scene(edit rng, 0)
+  (plan, horizon) = (any_plan(edit rng), scene.settings.horizon)
+  for leg in simulate_braking(lay_out(scene.path, 0.0, horizon), plan, horizon) {
+    // Midway through a step, the real shuttle has the step's speed, and is ahead by its slack.
+    time = (leg.starts + leg.ends) / 2.0
+    front = leg.facing.scale((2.0 + leg.slack).copysign(leg.speed))
+    corner = leg.place_at(time) + front + leg.facing.perpendicular()
+    track = point(corner, leg.facing.scale(leg.speed), time)
+    expect braking_for(track, scene.path.moves, plan, horizon) == :none_clear
+  }
+}
+
+// After an hour, an F32 time is only good to a quarter of a millisecond, which is millimeters.
+test "a post that's just reached after a long wait blocks the plan" (seed: u64) {
+  var rng = random.new(seed)
+  wait = Move { heading: 0.0, speed: 0.0, duration: 1h + rng.below(1_000_000) * 1us }
+  out = Move { heading: 0.0, speed: 10.0, duration: 100ms + rng.below(900_000) * 1us }
+  turn = Move { heading: pi / 2.0, speed: 1.0, duration: 9s }
+  moves = [Move { ..out, duration: 100ms }, wait, out, turn]
+  (coast, horizon) = (BrakingPlan { deceleration: 0.0, delay: 0s }, 1h + 5s)
+  reach = 3.0 + 10.0 * out.duration.float_seconds()
+  expect braking_for(point(on_x(reach)), moves, coast, horizon) == :none_clear
+  expect braking_for(point(on_x(reach + 0.05)), moves, coast, horizon) == :clear(0)
+}
+
+test "a move that a braking shuttle gets to at the horizon counts, and a later one doesn't" {
+  // From 10 m/s, the brakes take it `distance` by the horizon. There it turns to face a post.
+  (horizon, deceleration) = (each(1..=16) * 200ms, each(0.5, 1.0, 2.5))
+  time = horizon.float_seconds()
+  distance = 10.0 * time - deceleration * time * time / 2.0
+  first = Move {
+    heading: 0.0,
+    speed: 10.0,
+    duration: 1us * (distance * 1e5).round().to_int_clamped(0, 1 << 30),
+  }
+
+  turn = Move { heading: pi / 2.0, speed: 10.0, duration: 5s }
+  (post, plan) = (point(Vector { x: distance, y: 1.5 }), BrakingPlan { deceleration, delay: 0s })
+  expect braking_for(post, [first, turn], plan, horizon) == :none_clear
+  expect braking_for(post, [first, turn], plan, horizon - 10us) == :clear(0)
+}
+
+// The plan for a path on its own, and then beside one that makes every box a neighbor.
+fn alone_and_in_company(
+  track: Track,
+  path: Path,
+  plan: BrakingPlan,
+  horizon: Duration,
+) -> List<Braking> {
+  far = Path { moves: [Move { heading: 0.0, speed: 1000.0, duration: horizon }] }
+  calls: [[Path]] = [[path], [path, far], [far, path]]
+  calls.map(paths => {
+    assess(shuttle, [track], paths, [plan], bare(horizon)).paths[paths.find(path) else 0].braking
+  })
+}
+
+test "a near miss gets the same answer whatever other paths there are" {
+  // The shuttle turns half left, and its front right corner gets to `corner` at `time`. Something
+  // crosses just beyond that, where only the simulation's slack can reach it.
+  (wait, deceleration) = each((0s, 4.0), (1h, 0.0), (10h, 0.0))
+  ahead = direction(pi / 4.0)
+  moves = [
+    Move { heading: pi / 4.0, speed: 10.0, duration: 100ms },
+    Move { heading: pi / 4.0, speed: 0.0, duration: wait },
+    Move { heading: pi / 4.0, speed: 10.0, duration: 700ms },
+    Move { heading: pi / 4.0, speed: -1.0, duration: 9s },
+  ]
+
+  corner = ahead.scale(10.0) - ahead.perpendicular()
+  time = wait.float_seconds() + if deceleration == 0.0 { 0.8 } else { 1.0 }
+  beyond = corner + ahead.scale(0.0005 * 1.5.powi(each(0..18)))
+  velocity = Vector { x: 0.0, y: each(-0.5, 0.5, 5.0) }
+  track = Track { ..point(beyond, velocity, time), heading: pi / 4.0 }
+  plan = BrakingPlan { deceleration, delay: 0s }
+  answers = alone_and_in_company(track, Path { moves }, plan, wait + 3s)
+  expect answers.all(answer => answer == answers[0])
+}
