@@ -5,14 +5,14 @@
 
 pub module
 
-import ./core/braking
-import ./core/choice { verdict }
+import ./core/braking { is_valid_plan }
+import ./core/choice
 import ./core/contacts
 import ./core/geometry
-import ./core/margins
-import ./core/paths
+import ./core/margins { are_valid_settings }
+import ./core/paths { is_usable, is_valid_move, is_valid_shuttle, time_of }
 import ./core/scene { Scene }
-import ./core/survey { Survey, is_earliest_first, survey_in_parts }
+import ./core/survey { path_reports }
 import ./core/tracks { invalid_ids, is_valid, screen }
 
 pub type Vector = geometry.Vector
@@ -26,6 +26,7 @@ pub type Settings = margins.Settings
 pub type BrakingPlan = braking.BrakingPlan
 pub type Contact = contacts.Contact
 pub type Braking = choice.Braking
+pub type PathReport = survey.PathReport
 
 // A mistake in the caller's own input. A bad track isn't one of these, since the others still
 // matter. Paths, moves and plans are counted from 0.
@@ -43,17 +44,6 @@ Problem is Shown {
   }
 }
 
-pub data PathReport {
-  // One for each object that touches the shuttle if it drives the path as planned. The earliest is
-  // first, and those that begin together are in the order of their tracks.
-  contacts: List<Contact>,
-  // This is worked out even for a path with no threat, where braking could cause one from behind.
-  braking: Braking,
-}
-
-// The earliest contact on the path, if there's any.
-pub fn PathReport.threat(self) -> Contact? { @contacts.first() }
-
 pub data Report {
   paths: List<PathReport>,      // One for each candidate, in their order.
   invalid: List<InvalidTrack>,  // The tracks that couldn't be assessed, in their order.
@@ -67,14 +57,19 @@ pub fn assess(
   plans: [BrakingPlan],
   settings: Settings,
 ) -> Report fails Problem {
-  spec is_well_formed = shuttle.is_valid()
-    and settings.is_valid()
-    and plans.all(plan => plan.is_valid())
-    and candidates.all(path => is_usable(path, settings.horizon))
-
   // The tracks have no say in this, so no bad track can cost the caller the others' answers.
-  claim if is_well_formed { succeeds }
-  tested claim if succeeds { is_well_formed }
+  claim succeeds
+    == (is_valid_shuttle(shuttle)
+      and are_valid_settings(settings)
+      and plans.all(plan => is_valid_plan(plan))
+      and candidates.all(path => is_usable(path, settings.horizon.micros())))
+
+  // A refusal names something that really is wrong.
+  claim if fails :bad_shuttle { not is_valid_shuttle(shuttle) }
+  claim if fails :bad_settings { not are_valid_settings(settings) }
+  claim if fails :bad_plan(at) { plans.get(at) is some(plan) and not is_valid_plan(plan) }
+  claim if fails :bad_move(p, m) { has_bad_move(candidates, p, m) }
+  claim if fails :short_path(p) { has_short_path(candidates, p, settings.horizon) }
 
   claim if succeeds {
     result.invalid.map(track => track.id) == invalid_ids(objects)
@@ -103,46 +98,29 @@ pub fn assess(
   screened = screen(objects)
   around = Scene(shuttle, objects, screened.valid, settings)
   has_invalid_tracks = not screened.invalid.is_empty()
-  parts = survey_in_parts(around, candidates, plans, settings.horizon) catch _ {
+  reports = path_reports(around, candidates, plans, settings.horizon, has_invalid_tracks) catch _ {
     fail first_problem(candidates, settings.horizon)
   }
 
-  reports = path_reports(parts, candidates.size, has_invalid_tracks)
   Report { paths: reports, invalid: screened.invalid }
 }
 
-// Each part is freed as soon as it's copied.
-fn path_reports(
-  take parts: List<Survey>,
-  path_count: Size,
-  has_invalid_tracks: Bool,
-) -> List<PathReport> {
-  claim result.size == (old parts).sum(part => part.paths.size)
-  claim every path in result { is_earliest_first(path.contacts) }
-  claim if has_invalid_tracks {
-    every path in result { path.braking is not :clear(_) }
-  }
-
-  var reports = List<PathReport>()
-  reports.reserve_exact(path_count)
-  for part in take parts {
-    for path, finding in part.paths {
-      reports.push(PathReport {
-        contacts: part.contacts_of(path),
-        braking: verdict(finding.plan, has_invalid_tracks),
-      })
-    }
-  }
-
-  reports
+spec fn has_bad_move(candidates: [Path], p: Int, m: Int) -> Bool {
+  candidates.get(p) is some(path) and path.moves.get(m) is some(move) and not is_valid_move(move)
 }
 
-spec fn is_usable(path: Path, horizon: Duration) -> Bool {
-  path.moves.all(move => move.is_valid()) and path.duration() >= horizon
+spec fn has_short_path(candidates: [Path], p: Int, horizon: Duration) -> Bool {
+  candidates.get(p) is some(path) and time_of(path.moves, path.moves.size) < horizon.micros()
 }
 
 fn first_problem(candidates: [Path], horizon: Duration) -> Problem {
-  claim not candidates.all(path => is_usable(path, horizon))
+  proved require any path in candidates { not is_usable(path, horizon.micros()) }
+  claim never panics
+  claim match result {
+    :bad_move(p, m) => has_bad_move(candidates, p, m)
+    :short_path(p) => has_short_path(candidates, p, horizon)
+    else => false
+  }
 
   for p, path in candidates {
     if path.moves.find_where(move => not move.is_valid()) is some(m) { return :bad_move(p, m) }

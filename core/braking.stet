@@ -17,6 +17,10 @@ pub data BrakingPlan { deceleration: F64, delay: Duration }
 
 pub fn BrakingPlan.is_valid(self) -> Bool { is_amount(@deceleration) and @delay >= 0s }
 
+pub spec fn is_valid_plan(plan: BrakingPlan) -> Bool {
+  0.0 <= plan.deceleration <= 1e9 and plan.delay >= 0s
+}
+
 pub const plan_lanes = 8
 
 pub type PlanLane = Int where 0 <= it < plan_lanes

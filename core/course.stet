@@ -6,7 +6,7 @@
 import masks
 import ./geometry { is_number }
 import ./padding { shuttle_padding }
-import ./paths { Move, Path }
+import ./paths { Move, Path, is_usable, is_valid_move, time_of, time_only_passes }
 import ./rows {
   Lane, Row, WideRow, facings, greater, greatest_of_each, lanes, row, running_totals, shifted,
 }
@@ -99,47 +99,83 @@ pub data BadPath {}
 // less than a pass of its own would.
 pub fn Batch.lay_out(edit self, paths: [Path]) fails BadPath {
   claim if succeeds { min(paths.size, 1) <= @path_count() <= paths.size }
+  claim if succeeds {
+    every p in 0..@path_count() { is_usable(paths[p], @horizon) }
+  }
+
+  claim if fails {
+    any path in paths { not is_usable(path, @horizon) }
+  }
 
   @ends.clear()
   var count = 0
   for p, path in paths.first_items(batch_stretches) {
-    invariant @ends.size == p and (p > 0 or count == 0)
+    invariant @ends.size == p and (p > 0 or count == 0) and 0 <= count <= @stretches.size
+    invariant (every n in 0..count { @stretches[n].is_in_range() })
+      == every q in 0..p { is_usable(paths[q], @horizon) }
 
     if count >= batch_stretches { break }
     if paths.get(p + 2) is some(later) { prefetch(later.moves) }
-
-    // Stretches of even length have smaller areas than full ones and a remainder would.
-    moves = path.moves[..]
-    legs = even_share(moves.size, lanes)
-    var at = 0, number = 0, elapsed: Micros = 0
-    while elapsed < @horizon {
-      decreases moves.size - at
-
-      if at >= moves.size { fail BadPath {} }
-      if count == @stretches.size { @add_spare() }
-      edit stretch = @stretches[count]
-      stretch.number = number
-      elapsed = stretch.read(moves[at..].first_items(legs), elapsed, @horizon)
-      (count, number, at) = (count + 1, number + 1, at + stretch.count)
-    }
-
-    if not moves[at..].all(move => move.is_valid()) { fail BadPath {} }
+    count = read_path(edit @stretches, count, path, @horizon)
     @ends.push(count)
   }
 
   place_legs(edit @stretches[..count], @size)
 }
 
+// Adds a path's stretches after the first few of a list, and returns where they end. Their headings
+// and speeds are left for a vector loop to check.
+inline fn read_path(edit stretches: List<Stretch>, first: Size, path: Path, horizon: Micros) -> Size
+    fails BadPath {
+  require first <= stretches.size
+  claim if fails { not is_usable(path, horizon) }
+  claim if succeeds {
+    first <= result <= stretches.size
+      and (every n in 0..first { identical(stretches[n], (old stretches)[n]) })
+      and is_usable(path, horizon) == every n in first..result { stretches[n].is_in_range() }
+  }
+
+  // Stretches of even length have smaller areas than full ones and a remainder would.
+  moves = path.moves[..]
+  legs = even_share(moves.size, lanes)
+  var at = 0, count = first, elapsed: Micros = 0
+  while elapsed < horizon {
+    decreases moves.size - at
+    invariant 0 <= at <= moves.size and first <= count <= stretches.size
+    invariant elapsed == min(time_of(moves, at), horizon)
+    invariant every n in 0..first { identical(stretches[n], (old stretches)[n]) }
+    invariant (every m in 0..at { is_valid_move(moves[m]) })
+      == every n in first..count { stretches[n].is_in_range() }
+
+    if at >= moves.size { fail BadPath {} }
+    if count == stretches.size { add_spare(edit stretches) }
+    edit stretch = stretches[count]
+    stretch.number = count - first
+    elapsed = stretch.read(moves, at, min(legs, moves.size - at), elapsed, horizon)
+    (count, at) = (count + 1, at + stretch.count)
+  }
+
+  if not moves[at..].all(move => move.is_valid()) { fail BadPath {} }
+  proof if every move in moves { is_valid_move(move) } { time_only_passes(moves, at) }
+  count
+}
+
 inline fn prefetch(moves: [Move]) {
   for at in 0..min(moves.size, 64) by 2 { moves.prefetch(at) }
 }
 
-fn Batch.add_spare(edit self) {
-  if @stretches.is_empty() { @stretches.reserve_exact(batch_stretches) }
-  @stretches.push(Stretch {})
+fn add_spare(edit stretches: List<Stretch>) {
+  if stretches.is_empty() { stretches.reserve_exact(batch_stretches) }
+  stretches.push(Stretch {})
+}
+
+spec fn Stretch.is_in_range(self) -> Bool {
+  every k in 0..@count { -1e9 <= @heading[k] <= 1e9 and -1e9 <= @speed[k] <= 1e9 }
 }
 
 simd fn place_legs(edit stretches: [Stretch], size: HalfSize) fails BadPath {
+  claim succeeds == every stretch in old stretches { stretch.is_in_range() }
+
   for edit stretch in stretches {
     in_range = masks.bitmask_x16(k => is_number(stretch.heading[k]) & is_number(stretch.speed[k]))
     if stretch.used() & ~in_range != 0 { fail BadPath {} }
@@ -156,14 +192,37 @@ simd fn place_legs(edit stretches: [Stretch], size: HalfSize) fails BadPath {
   for edit stretch in stretches { stretch.area = stretch.enclose(size) }
 }
 
-// Takes moves until the horizon, and returns when the last one ends.
-inline fn Stretch.read(edit self, moves: [Move], begins: Micros, horizon: Micros) -> Micros
-    fails BadPath {
-  require 1 <= moves.size <= lanes
+// Takes up to `most` moves from `first` on, until the horizon, and returns when the last one ends.
+inline fn Stretch.read(
+  edit self,
+  moves: [Move],
+  first: Size,
+  most: LegCount,
+  begins: Micros,
+  horizon: Micros,
+) -> Micros fails BadPath {
+  require first + most <= moves.size
+  proved require begins == time_of(moves, first), begins < horizon
+  claim if fails {
+    any move in moves { move.duration < 0s }
+  }
 
-  (@begins, @count) = (begins, moves.size)
+  claim if succeeds {
+    @count <= most
+      and result == min(time_of(moves, first + @count), horizon)
+      and @is_in_range() == every m in first..first + @count { is_valid_move(moves[m]) }
+  }
+
+  (@begins, @count) = (begins, most)
   var elapsed = begins
-  for k, move in moves {
+  for k, move in moves[first..first + most] {
+    invariant elapsed == time_of(moves, first + k) and elapsed < horizon and @count == most
+    invariant every j in 0..k {
+      identical(@heading[j], moves[first + j].heading)
+        and identical(@speed[j], moves[first + j].speed)
+        and moves[first + j].duration >= 0s
+    }
+
     (@heading[k], @speed[k]) = (move.heading, move.speed)
     if move.duration < 0s { fail BadPath {} }
     ends = elapsed + move.duration.micros()

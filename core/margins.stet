@@ -13,6 +13,10 @@ pub fn Settings.is_valid(self) -> Bool {
   @horizon >= 0s and is_amount(@margin) and is_amount(@margin_growth)
 }
 
+pub spec fn are_valid_settings(settings: Settings) -> Bool {
+  settings.horizon >= 0s and 0.0 <= settings.margin <= 1e9 and 0.0 <= settings.margin_growth <= 1e9
+}
+
 // An enlarged box as it is now. It moves at `velocity`, and each side moves outward at `growth`.
 // In `half_size` and `growth`, x is along its heading, and y is across it.
 pub data Hazard {

@@ -8,6 +8,22 @@ pub inline fn even_share(count: Size, most: Size) -> Size {
   if count <= most { most } else { count.ceil_div(count.ceil_div(most)) }
 }
 
+// Where each of those parts starts, and then where the last one ends.
+pub fn even_cuts(count: Size, most: Size) -> List<Size> {
+  require most > 0
+  claim result.size > 0 and result[0] == 0 and result[result.size - 1] == count
+  claim every n in 1..result.size { result[n - 1] < result[n] <= count }
+
+  share = even_share(count, most)
+  var cuts: List<Size> = [0], at: Size = 0
+  while at < count {
+    at = min(at + share, count)
+    cuts.push(at)
+  }
+
+  cuts
+}
+
 // Grows a scratch list to at least some size. It goes in large steps, since each new size of block
 // costs a copy, and leaves more memory in the allocator's caches.
 pub inline fn make_room<T: Plain>(edit scratch: List<T>, size: Size, spare: T) {
