@@ -100,7 +100,7 @@ inline fn speeds_at_onset(
     for k in 0..lanes {
       if starts > last_onset { break }
       for p in 0..plan_lanes {
-        speed[p] = if starts <= group.onset[p] { stretch.speed[k] } else { speed[p] }
+        speed[p] = if starts <= group.onset[p] { stretch.speed[k].abs() } else { speed[p] }
       }
 
       starts = stretch.ends[k]
@@ -133,7 +133,7 @@ const cap_nudge = 1e-11
 
 // Drives one leg, and writes down the cap and the area after it.
 inline fn Drive.through(edit self, stretch: Stretch, k: Lane) {
-  (speed, ends) = (stretch.speed[k], stretch.ends[k])
+  (speed, ends) = (stretch.speed[k].abs(), stretch.ends[k])
   for p in 0..plan_lanes {
     planned = max(ends, @planned[p])
     duration = F64(planned - @planned[p])

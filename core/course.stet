@@ -3,6 +3,8 @@
 //
 // Places are measured from where the shuttle stands now, so that map coordinates cost no precision.
 
+part proofs/course
+
 import masks
 import ./geometry { is_number }
 import ./padding { shuttle_padding }
@@ -29,9 +31,12 @@ pub inline fn seconds(micros: Int) -> F64 { F64(micros) * 1e-6 }
 
 pub type LegCount = Int where 1 <= it <= lanes
 
+// Where the shuttle has got to, and how far it has driven.
+pub data Progress { x: F64 = 0.0, y: F64 = 0.0, travel: F64 = 0.0 }
+
 // Up to sixteen legs in a row, one in each lane. The other lanes take no time.
 pub data Stretch {
-  // What the moves say, though a speed loses its sign once the legs are measured.
+  // What the moves say.
   heading: WideRow = [0.0; lanes],
   speed: WideRow = [0.0; lanes],
   ends: [Micros; lanes] = [0; lanes],
@@ -49,6 +54,16 @@ pub data Stretch {
   area: Area = Area {},  // It holds the shuttle on all of these legs, however it brakes.
   count: LegCount = 1,
   number: Size = 0,  // Its position in its path.
+  // The position of its first move, and where the shuttle is by then.
+  first_move: ProofOnly<Size> = proof_only(0),
+  before: ProofOnly<Progress> = proof_only(Progress {}),
+}
+
+// Whether some stretches are a path's moves, in order, from now until the horizon. It takes the
+// arithmetic of `measure`, `place` and `enclose` as it is, and that's only tested.
+pub spec fn is_course_of(course: [Stretch], path: Path, size: HalfSize, horizon: Int) -> Bool {
+  opaque
+  reads(course, 0, course.size, path.moves, horizon) and are_placed(course, size)
 }
 
 // A bit for each lane that has a leg.
@@ -72,6 +87,9 @@ pub type Batch {
   stretches: List<Stretch> = [],  // Those after the last path's are spare.
   ends: List<Size> = [],          // Where each path's stretches end.
 }
+  claim every p in 0..@ends.size {
+    @ends[p] <= @stretches.size and every q in 0..p { @ends[q] <= @ends[p] }
+  }
 
 pub fn Batch.new(size: HalfSize, horizon: Duration) -> Batch {
   Batch { size, horizon: horizon.micros() }
@@ -100,7 +118,9 @@ pub data BadPath {}
 pub fn Batch.lay_out(edit self, paths: [Path]) fails BadPath {
   claim if succeeds { min(paths.size, 1) <= @path_count() <= paths.size }
   claim if succeeds {
-    every p in 0..@path_count() { is_usable(paths[p], @horizon) }
+    every p in 0..@path_count() {
+      is_usable(paths[p], @horizon) and is_course_of(@course(p), paths[p], @size, @horizon)
+    }
   }
 
   claim if fails {
@@ -114,13 +134,36 @@ pub fn Batch.lay_out(edit self, paths: [Path]) fails BadPath {
     invariant (every n in 0..count { @stretches[n].is_in_range() })
       == every q in 0..p { is_usable(paths[q], @horizon) }
 
+    invariant count == (@ends.last() else 0)
+    invariant every q in 0..p {
+      @ends[q] <= count and every r in 0..q { @ends[r] <= @ends[q] }
+    }
+
+    invariant every q in 0..p {
+      reads(@stretches, start_of(@ends, q), @ends[q], paths[q].moves, @horizon)
+    }
+
     if count >= batch_stretches { break }
     if paths.get(p + 2) is some(later) { prefetch(later.moves) }
+    spec earlier = @stretches
     count = read_path(edit @stretches, count, path, @horizon)
+    prove every q in 0..p {
+      reads(@stretches, start_of(@ends, q), @ends[q], paths[q].moves, @horizon)
+    } by {
+      reads_the_same(earlier, @stretches, start_of(@ends, q), @ends[q], paths[q].moves, @horizon)
+    }
+
     @ends.push(count)
   }
 
+  spec unplaced = @stretches
   place_legs(edit @stretches[..count], @size)
+  prove every p in 0..@ends.size {
+    is_course_of(@stretches[start_of(@ends, p)..@ends[p]], paths[p], @size, @horizon)
+  } by {
+    reads_the_same(unplaced, @stretches, start_of(@ends, p), @ends[p], paths[p].moves, @horizon)
+    cut_course(@stretches, count, start_of(@ends, p), @ends[p], paths[p], @size, @horizon)
+  }
 }
 
 // Adds a path's stretches after the first few of a list, and returns where they end. Their headings
@@ -129,6 +172,8 @@ inline fn read_path(edit stretches: List<Stretch>, first: Size, path: Path, hori
     fails BadPath {
   require first <= stretches.size
   claim if fails { not is_usable(path, horizon) }
+  claim stretches.size >= old stretches.size
+  claim if succeeds { reads(stretches, first, result, path.moves, horizon) }
   claim if succeeds {
     first <= result <= stretches.size
       and (every n in 0..first { identical(stretches[n], (old stretches)[n]) })
@@ -143,6 +188,13 @@ inline fn read_path(edit stretches: List<Stretch>, first: Size, path: Path, hori
     decreases moves.size - at
     invariant 0 <= at <= moves.size and first <= count <= stretches.size
     invariant elapsed == min(time_of(moves, at), horizon)
+      and at == moves_before(stretches, first, count)
+    invariant every n in first..count {
+      stretches[n].number == n - first
+        and stretches[n].first_move == moves_before(stretches, first, n)
+        and stretches[n].has_moves(moves, horizon)
+    }
+
     invariant every n in 0..first { identical(stretches[n], (old stretches)[n]) }
     invariant (every m in 0..at { is_valid_move(moves[m]) })
       == every n in first..count { stretches[n].is_in_range() }
@@ -169,27 +221,57 @@ fn add_spare(edit stretches: List<Stretch>) {
   stretches.push(Stretch {})
 }
 
-spec fn Stretch.is_in_range(self) -> Bool {
-  every k in 0..@count { -1e9 <= @heading[k] <= 1e9 and -1e9 <= @speed[k] <= 1e9 }
-}
-
 simd fn place_legs(edit stretches: [Stretch], size: HalfSize) fails BadPath {
   claim succeeds == every stretch in old stretches { stretch.is_in_range() }
+  claim if succeeds { are_placed(stretches, size) }
+  claim if succeeds {
+    every n, stretch in stretches { stretch.has_same_legs((old stretches)[n]) }
+  }
 
-  for edit stretch in stretches {
+  for n, edit stretch in stretches {
+    invariant every m in 0..n {
+      (old stretches)[m].is_in_range()
+        and stretches[m].has_same_legs((old stretches)[m])
+        and stretches[m].is_trimmed()
+        and stretches[m].is_measured()
+    }
+
+    stretch.trim()
     in_range = masks.bitmask_x16(k => is_number(stretch.heading[k]) & is_number(stretch.speed[k]))
-    if stretch.used() & ~in_range != 0 { fail BadPath {} }
+    if in_range != 0xffff { fail BadPath {} }
     stretch.measure()
   }
 
   // These are F64s, so that rounding doesn't build up from one stretch to the next.
   var so_far = Progress {}
-  for edit stretch in stretches {
+  for n, edit stretch in stretches {
+    invariant every m in 0..stretches.size {
+      stretches[m].has_same_legs((old stretches)[m])
+        and stretches[m].is_trimmed()
+        and stretches[m].is_measured()
+    }
+
+    invariant identical(so_far, if n == 0 { Progress {} } else { stretches[n - 1].after() })
+    invariant every m in 0..n {
+      stretches[m].is_in_place()
+        and identical(
+          stretches[m].before,
+          if m == 0 or stretches[m].number == 0 { Progress {} } else { stretches[m - 1].after() },
+        )
+    }
+
     if stretch.number == 0 { so_far = Progress {} }
     stretch.place(edit so_far)
   }
 
-  for edit stretch in stretches { stretch.area = stretch.enclose(size) }
+  spec placed = stretches
+  for n, edit stretch in stretches {
+    invariant every m in 0..n {
+      identical(stretches[m], Stretch { ..placed[m], area: placed[m].enclose(size) })
+    }
+
+    stretch.area = stretch.enclose(size)
+  }
 }
 
 // Takes up to `most` moves from `first` on, until the horizon, and returns when the last one ends.
@@ -207,13 +289,15 @@ inline fn Stretch.read(
     any move in moves { move.duration < 0s }
   }
 
+  claim if succeeds { @first_move == first and @has_moves(moves, horizon) }
+
   claim if succeeds {
     @count <= most
       and result == min(time_of(moves, first + @count), horizon)
       and @is_in_range() == every m in first..first + @count { is_valid_move(moves[m]) }
   }
 
-  (@begins, @count) = (begins, most)
+  (@first_move, @begins, @count) = (proof_only(first), begins, most)
   var elapsed = begins
   for k, move in moves[first..first + most] {
     invariant elapsed == time_of(moves, first + k) and elapsed < horizon and @count == most
@@ -221,6 +305,8 @@ inline fn Stretch.read(
       identical(@heading[j], moves[first + j].heading)
         and identical(@speed[j], moves[first + j].speed)
         and moves[first + j].duration >= 0s
+        and time_of(moves, first + j) <= @ends[j] < horizon
+        and @ends[j] == time_of(moves, first + j + 1)
     }
 
     (@heading[k], @speed[k]) = (move.heading, move.speed)
@@ -237,23 +323,28 @@ inline fn Stretch.read(
   elapsed
 }
 
+// Clears what an earlier path left in the spare lanes.
+inline fn Stretch.trim(edit self) {
+  claim @is_trimmed() and @has_same_legs(old self)
+
+  (count, last) = (@count, @ends[@count - 1])
+  @heading = row(k => if k < count { @heading[k] } else { 0.0 })
+  @speed = row(k => if k < count { @speed[k] } else { 0.0 })
+  @ends = row(k => if k < count { @ends[k] } else { last })
+}
+
 inline fn Stretch.measure(edit self) {
-  last = @ends[@count - 1]
-  ends = row(k => if k < @count { @ends[k] } else { last })
-  starts = shifted(ends, @begins)
-  @ends = ends
+  (starts, ends) = (shifted(@ends, @begins), @ends)
   facing = facings(@heading)
   (@facing_x, @facing_y) = (facing.x, facing.y)
   duration = row(k => seconds(ends[k] - starts[k]))
   @length = row(k => F32(@speed[k] * duration[k]))
-  @speed = row(k => @speed[k].abs())
   @duration = row(k => F32(duration[k]))
   @start_time = row(k => F32(seconds(starts[k])))
 }
 
-data Progress { x: F64 = 0.0, y: F64 = 0.0, travel: F64 = 0.0 }
-
 inline fn Stretch.place(edit self, edit so_far: Progress) {
+  @before = proof_only(so_far)
   x = add_up(row(k => @length[k] * @facing_x[k]), edit so_far.x)
   y = add_up(row(k => @length[k] * @facing_y[k]), edit so_far.y)
   travel = add_up(row(k => @length[k].abs()), edit so_far.travel)

@@ -11,6 +11,8 @@ pub type WideRow = [F64; lanes]
 
 // Works out a value for each lane.
 pub inline fn row<T: Plain>(value: fn(Lane) -> T) -> [T; lanes] {
+  claim every k in 0..lanes { identical(result[k], value(k)) }
+
   var values = [value(0); lanes]
   for k in 0..lanes { values[k] = value(k) }
   values

@@ -44,7 +44,7 @@ pub inline fn Steps.new(stretch: Stretch, leg: Lane, enters: F32, leaves: F32, c
   // A timetable has no time before the onset, so the leg that it's in starts as planned.
   starts = if stretch.starts(leg) < cap.onset { seconds(stretch.starts(leg)) } else { F64(enters) }
   ends = greater(F64(leaves), starts)
-  planned_speed = lesser(stretch.speed[leg], cap.speed)
+  planned_speed = lesser(stretch.speed[leg].abs(), cap.speed)
   held_at = lesser(greater(starts, cap.falls_to(planned_speed)), ends)
   speed = lesser(planned_speed, greater(cap.at(held_at), 0.0))
   duration = lesser(speed / cap.deceleration, if speed == 0.0 { 0.0 } else { ends - held_at })
