@@ -18,6 +18,8 @@ pub inline fn row<T: Plain>(value: fn(Lane) -> T) -> [T; lanes] {
   values
 }
 
+pub inline fn has_lane(mask: u16, k: Lane) -> Bool { (u64(mask) >> k) & 1 == 1 }
+
 // The built-in max and min also order NaNs and signed zeros, which takes extra instructions. These
 // two return `b` if `a` is a NaN.
 pub inline fn greater<T: Plain + Ordered>(a: T, b: T) -> T {
@@ -79,6 +81,11 @@ const quarter_turn_remainder = 6.123233995736766e-17
 
 // The unit vectors that point along some valid headings. Each part is within 2^-23 of the truth.
 pub inline fn facings(headings: WideRow) -> Facings {
+  claim every k in 0..lanes {
+    identical(result.x[k], facing_of(headings[k]).0)
+      and identical(result.y[k], facing_of(headings[k]).1)
+  }
+
   // A heading is some quarter turns, and an angle that's small enough for a short polynomial.
   turns = row(k => (headings[k] * (1.0 / quarter_turn)).round_half_even())
   angle = row(k => {
@@ -95,6 +102,18 @@ pub inline fn facings(headings: WideRow) -> Facings {
     x: row(k => cos[k].mul_add(turn_cos[k], -sin[k] * turn_sin[k])),
     y: row(k => sin[k].mul_add(turn_cos[k], cos[k] * turn_sin[k])),
   }
+}
+
+// The same for one heading, whatever is in the other lanes.
+pub spec fn facing_of(heading: F64) -> (F32, F32) {
+  opaque
+  turns = (heading * (1.0 / quarter_turn)).round_half_even()
+  angle = F32(turns.mul_add(-quarter_turn_remainder, turns.mul_add(-quarter_turn, heading)))
+  quarters = F32((turns * 0.25).round_half_even().mul_add(-4.0, turns))
+  turn_cos = 1.0 - quarters.abs()
+  turn_sin = quarters.mul_add(turn_cos, quarters)
+  (cos, sin) = (small_cos(angle), small_sin(angle))
+  (cos.mul_add(turn_cos, -sin * turn_sin), sin.mul_add(turn_cos, cos * turn_sin))
 }
 
 // These two are for angles of up to an eighth of a turn, and have the Cephes library's
