@@ -60,6 +60,8 @@ pub simd fn Chooser.choose(
   batch: Batch,
   threats: [Touch?],
 ) {
+  proved require nearby.is_ready(scene, batch.all())
+
   @chosen.clear()
   @chosen.grow_to(batch.path_count(), none)
   @ruled_out.grow_to(batch.path_count(), 0)

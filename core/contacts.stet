@@ -3,7 +3,7 @@
 import ./course { Batch, HalfSize, Micros, Stretch }
 import ./nearby { Nearby, Pairs }
 import ./padding { shuttle_padding }
-import ./rows { Lane, lanes, row }
+import ./rows { Lane, first_lane, lanes, last_lane, row }
 import ./scene { Scene }
 import ./sizes { make_room }
 import ./sweep { Slides, overlaps }
@@ -32,11 +32,16 @@ pub type Finder {
 pub fn Finder.new(scene: Scene) -> Finder { Finder { places: List.filled(scene.ids.size, 0) } }
 
 // Searches each path in a batch, whose stretches have to be covered.
-pub simd fn Finder.search(edit self, nearby: Nearby, batch: Batch) {
+pub simd fn Finder.search(edit self, scene: Scene, nearby: Nearby, batch: Batch) {
+  proved require nearby.is_ready(scene, batch.all())
+
   stretches = batch.all()
+  @pairs.clear()
   for n, stretch in stretches {
+    invariant @pairs.is_from(nearby)
+
     ends = stretch.start_time[lanes - 1] + stretch.duration[lanes - 1]
-    @pairs.add(nearby, stretch, n, stretch.start_time[0], ends)
+    @pairs.add(scene, nearby, stretch, n, stretch.start_time[0], ends)
   }
 
   // Whether a pair touches can't be predicted, so each is written, and only a hit is counted.
@@ -44,29 +49,27 @@ pub simd fn Finder.search(edit self, nearby: Nearby, batch: Batch) {
   edit hits = @hits[..]
   var count = 0
   size = batch.size
-  @pairs.drain(nearby, (pair, box) => {
+  while @pairs.size > 0 {
+    decreases @pairs.size
+    invariant @pairs.is_from(nearby)
+
+    pair = @pairs.next(scene, nearby)
     stretch = stretches[pair.stretch]
-    found = overlaps(box, as_planned(stretch, size))
+    found = overlaps(pair.box, as_planned(stretch, size))
     legs = found.touching & stretch.used()
     hits[count] = Hit {
       stretch: pair.stretch,
       track: pair.track,
       legs,
-      begins: found.begins[first_leg(legs)],
-      ends: found.ends[last_leg(legs)],
+      begins: found.begins[first_lane(legs)],
+      ends: found.ends[last_lane(legs)],
     }
 
     count += Int(legs != 0)
-    true
-  })
+  }
 
   (@hit_count, @next_hit) = (count, 0)
 }
-
-// These give some lane even if there's no leg, so that a miss can be written like a hit.
-inline fn first_leg(legs: u16) -> Lane { (legs | 0x8000).trailing_zeros() }
-
-inline fn last_leg(legs: u16) -> Lane { (legs | 1).bit_width() - 1 }
 
 // Returns the touches on each path in turn, in no order.
 pub inline fn Finder.next_path(edit self, scene: Scene, batch: Batch, path: Size) -> edit [Touch] {
@@ -92,13 +95,13 @@ pub inline fn Finder.next_path(edit self, scene: Scene, batch: Batch, path: Size
     touches[count] = Touch {
       track: hit.track,
       stretch: hit.stretch,
-      begins: time_in(stretch, first_leg(hit.legs), hit.begins),
+      begins: time_in(stretch, first_lane(hit.legs), hit.begins),
     }
 
     earlier = min(places[hit.track], count)
     place = if touches[earlier].track == hit.track { earlier } else { count }
     places[hit.track] = place
-    touches[place].ends = time_in(stretch, last_leg(hit.legs), hit.ends)
+    touches[place].ends = time_in(stretch, last_lane(hit.legs), hit.ends)
     count += Int(place == count)
   }
 

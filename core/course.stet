@@ -10,7 +10,8 @@ import ./geometry { is_number }
 import ./padding { shuttle_padding }
 import ./paths { Move, Path, is_usable, is_valid_move, time_of, time_only_passes }
 import ./rows {
-  Lane, Row, WideRow, facings, greater, greatest_of_each, lanes, row, running_totals, shifted,
+  Lane, Row, WideRow, facings, first_lanes, greater, greatest_of_each, lanes, row, running_totals,
+  shifted,
 }
 import ./sizes { even_share }
 
@@ -67,7 +68,7 @@ pub spec fn is_course_of(course: [Stretch], path: Path, size: HalfSize, horizon:
 }
 
 // A bit for each lane that has a leg.
-pub inline fn Stretch.used(self) -> u16 { u16((1 << @count) - 1) }
+pub inline fn Stretch.used(self) -> u16 { first_lanes(@count) }
 
 pub inline fn Stretch.starts(self, leg: Lane) -> Micros {
   earlier = @ends[(leg + lanes - 1) % lanes]

@@ -20,6 +20,38 @@ pub inline fn row<T: Plain>(value: fn(Lane) -> T) -> [T; lanes] {
 
 pub inline fn has_lane(mask: u16, k: Lane) -> Bool { (u64(mask) >> k) & 1 == 1 }
 
+pub inline fn first_lanes(count: Int) -> u16 {
+  require 0 <= count <= lanes
+  claim every k in 0..lanes { has_lane(result, k) == (k < count) }
+
+  u16((1 << count) - 1)
+}
+
+// This gives some lane even if there's none, so that a miss can be written like a hit.
+pub inline fn first_lane(mask: u16) -> Lane {
+  claim (mask == 0 or has_lane(mask, result)) and every k in 0..result { not has_lane(mask, k) }
+
+  (mask | 0x8000).trailing_zeros()
+}
+
+// So does this.
+pub inline fn last_lane(mask: u16) -> Lane {
+  claim (mask == 0 or has_lane(mask, result))
+    and every k in result + 1..lanes { not has_lane(mask, k) }
+
+  (mask | 1).bit_width() - 1
+}
+
+pub inline fn without_first_lane(mask: u16) -> u16 {
+  require mask != 0
+  claim result.count_ones() == mask.count_ones() - 1
+  claim every k in 0..lanes {
+    has_lane(result, k) == (has_lane(mask, k) and k != first_lane(mask))
+  }
+
+  mask & (mask - 1)
+}
+
 // The built-in max and min also order NaNs and signed zeros, which takes extra instructions. These
 // two return `b` if `a` is a NaN.
 pub inline fn greater<T: Plain + Ordered>(a: T, b: T) -> T {

@@ -27,6 +27,9 @@ pub fn even_cuts(count: Size, most: Size) -> List<Size> {
 // Grows a scratch list to at least some size. It goes in large steps, since each new size of block
 // costs a copy, and leaves more memory in the allocator's caches.
 pub inline fn make_room<T: Plain>(edit scratch: List<T>, size: Size, spare: T) {
+  claim scratch.size >= max(size, old scratch.size)
+  claim every at in 0..old scratch.size { identical(scratch[at], (old scratch)[at]) }
+
   if scratch.size < size {
     scratch.grow_to(1 << (max(size, 128) - 1).bit_width(), spare)
   }

@@ -122,13 +122,14 @@ fn survey(scene: Scene, paths: [Path], plans: [BrakingPlan], horizon: Duration) 
   found.contacts.reserve_exact(usual_contacts * paths.size)
   while found.paths.size < paths.size {
     decreases paths.size - found.paths.size
+    invariant nearby.is_for(scene)
     invariant found.paths.size <= paths.size and batch.horizon == horizon.micros()
     invariant every p in 0..found.paths.size { is_usable(paths[p], horizon.micros()) }
 
     first = found.paths.size
     batch.lay_out(paths[first..]) catch _ { return none }
     nearby.cover(scene, batch.all())
-    finder.search(nearby, batch)
+    finder.search(scene, nearby, batch)
     threats.clear()
     for path in 0..batch.path_count() {
       edit touches = finder.next_path(scene, batch, path)

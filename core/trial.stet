@@ -78,12 +78,17 @@ pub simd fn Trial.blocked(
   path: Size,
   plan: PlanLane,
 ) -> u8 {
+  proved require nearby.is_ready(scene, batch.all())
+
   (course, first, size, horizon) =
     (batch.course(path), batch.first_of(path), batch.size, simulation.horizon)
   @timings.grow_to(course.size, Timing {})
+  @pairs.clear()
 
   // The later stretches go first, since that's where a plan is usually blocked.
   for n, stretch in reverse course {
+    invariant @pairs.is_from(nearby)
+
     times = simulation.timetable(first + n)
     starts = times.at(0, plan)
     if starts >= horizon { continue }
@@ -94,25 +99,28 @@ pub simd fn Trial.blocked(
     }
 
     ends = times.at(stretch.count, plan)
-    @pairs.add(nearby, stretch, first + n, starts, ends)
+    @pairs.add(scene, nearby, stretch, first + n, starts, ends)
   }
 
-  var blocked: u8 = 0
   timings = @timings[..]
-  @pairs.drain(nearby, (pair, box) => {
+  while @pairs.size > 0 {
+    decreases @pairs.size
+    invariant @pairs.is_from(nearby)
+
+    pair = @pairs.next(scene, nearby)
     (stretch, timing) = (course[pair.stretch - first], timings[pair.stretch - first])
     close = stretch.used() & masks.bitmask_x16(k => {
       (timing.enters[k] < horizon)
-        & may_touch(box, swept_area(stretch, k, size), timing.enters[k], timing.leaves[k])
+        & may_touch(pair.box, swept_area(stretch, k, size), timing.enters[k], timing.leaves[k])
     })
 
-    if close == 0 { return true }
+    if close == 0 { continue }
 
     blocked = look_closer(scene, batch, simulation, path, plan, pair, close)
-    blocked == 0
-  })
+    if blocked != 0 { return blocked }
+  }
 
-  blocked
+  0
 }
 
 // All that the shuttle covers on one leg.
