@@ -11,8 +11,8 @@ import ./core/contacts
 import ./core/geometry
 import ./core/margins { are_valid_settings }
 import ./core/paths { is_usable, is_valid_move, is_valid_shuttle, time_of }
-import ./core/scene { Scene }
-import ./core/survey { path_reports }
+import ./core/scene { Scene, is_scene_of }
+import ./core/survey { earliest_is_first, is_answer, path_reports }
 import ./core/tracks { invalid_ids, is_valid, screen }
 
 pub type Vector = geometry.Vector
@@ -82,6 +82,16 @@ pub fn assess(
     every track in objects { is_valid(track) }
   }
 
+  // Each report is the answer for its own path, among just the valid tracks.
+  claim if succeeds {
+    any seen: Scene {
+      is_scene_of(seen, shuttle, objects.filter(track => is_valid(track)), settings)
+        and every p, path in result.paths {
+          is_answer(path.contacts, seen, candidates[p], settings.horizon)
+        }
+    }
+  }
+
   // The threat is the earliest contact.
   claim if succeeds {
     every path in result.paths {
@@ -100,6 +110,12 @@ pub fn assess(
   has_invalid_tracks = not screened.invalid.is_empty()
   reports = path_reports(around, candidates, plans, settings.horizon, has_invalid_tracks) catch _ {
     fail first_problem(candidates, settings.horizon)
+  }
+
+  prove every p, path in reports {
+    every contact in path.contacts { path.contacts[0].begins <= contact.begins }
+  } by {
+    earliest_is_first(path.contacts, around, candidates[p], settings.horizon)
   }
 
   Report { paths: reports, invalid: screened.invalid }

@@ -3,8 +3,8 @@
 import parallel
 import ./braking { BrakingPlan }
 import ./choice { Braking, Chooser, verdict }
-import ./contacts { Contact, Finder, Touch }
-import ./course { BadPath, Batch }
+import ./contacts { Contact, Finder, Touch, are_contacts_on }
+import ./course { BadPath, Batch, Stretch, is_course_of }
 import ./nearby { Nearby }
 import ./paths { Path, is_usable }
 import ./scene { Scene }
@@ -24,40 +24,25 @@ pub fn PathReport.threat(self) -> Contact? { @contacts.first() }
 // Where one path's contacts are, and the position of its gentlest clear plan.
 data Finding { from: Size, to: Size, plan: Int? = none }
 
-pub spec fn is_earliest_first(contacts: [Contact]) -> Bool {
-  every at in 0..contacts.size { contacts[0].begins <= contacts[at].begins }
+// Whether these are the contacts on a path.
+pub spec fn is_answer(contacts: [Contact], scene: Scene, path: Path, horizon: Duration) -> Bool {
+  opaque
+  any course: List<Stretch> {
+    is_course_of(course, path, scene.size, horizon.micros())
+      and are_contacts_on(contacts, scene, course)
+  }
 }
 
 // The contacts are all in one list, for the caller's thread to copy. Small lists that one thread
 // makes and another frees would leave megabytes in the allocator's caches.
-type Survey { paths: List<Finding> = [], contacts: List<Contact> = [] }
-  claim every finding in @paths {
-    finding.from <= finding.to <= @contacts.size and every at in finding.from..finding.to {
-      @contacts[finding.from].begins <= @contacts[at].begins
-    }
+data Survey { paths: List<Finding> = [], contacts: List<Contact> = [] }
+
+// Whether its first few findings are the answers for as many paths.
+spec fn Survey.answers(self, count: Int, scene: Scene, paths: [Path], horizon: Duration) -> Bool {
+  count <= min(@paths.size, paths.size) and every p in 0..count {
+    @paths[p].from <= @paths[p].to <= @contacts.size
+      and is_answer(@contacts[@paths[p].from..@paths[p].to], scene, paths[p], horizon)
   }
-
-fn Survey.contacts_of(self, path: Size) -> List<Contact> {
-  require path < @paths.size
-  claim is_earliest_first(result)
-
-  @contacts[@paths[path].from..@paths[path].to]
-}
-
-// Sorts the touches too. The earliest is first, and a tie goes to the earlier track.
-fn Survey.add_path(edit self, scene: Scene, edit touches: [Touch]) {
-  claim @paths.size == old @paths.size + 1
-
-  touches.sort_by(touch => (touch.begins, touch.track))
-  from = @contacts.size
-  for touch in touches { @contacts.push(touch.contact(scene)) }
-  @paths.push(Finding { from, to: @contacts.size })
-}
-
-fn Survey.set_plan(edit self, path: Size, plan: Int?) {
-  claim @paths.size == old @paths.size
-
-  @paths[path].plan = plan
 }
 
 // The paths are shared among the cores in parts. Each part has to find its own way around the
@@ -74,7 +59,7 @@ pub fn path_reports(
   claim succeeds == every path in paths { is_usable(path, horizon.micros()) }
   claim if succeeds { result.size == paths.size }
   claim if succeeds {
-    every path in result { is_earliest_first(path.contacts) }
+    every p, report in result { is_answer(report.contacts, scene, paths[p], horizon) }
   }
 
   claim if succeeds and has_invalid_tracks {
@@ -93,13 +78,17 @@ pub fn path_reports(
   for n, found in take surveys {
     invariant reports.size == cuts[n]
     invariant every p in 0..reports.size { is_usable(paths[p], horizon.micros()) }
+    invariant every p, report in reports { is_answer(report.contacts, scene, paths[p], horizon) }
 
     spec own = paths[cuts[n]..cuts[n + 1]]
     prove every p in cuts[n]..cuts[n + 1] { identical(paths[p], own[p - cuts[n]]) }
     part = found else fail BadPath {}
     for p, finding in part.paths {
+      invariant reports.size == cuts[n] + p
+      invariant every q, report in reports { is_answer(report.contacts, scene, paths[q], horizon) }
+
       reports.push(PathReport {
-        contacts: part.contacts_of(p),
+        contacts: part.contacts[finding.from..finding.to],
         braking: verdict(finding.plan, has_invalid_tracks),
       })
     }
@@ -114,7 +103,9 @@ const usual_contacts = 8
 // This runs on one thread, a batch at a time. It returns none if some path is bad.
 fn survey(scene: Scene, paths: [Path], plans: [BrakingPlan], horizon: Duration) -> Survey? {
   claim (result is not none) == every path in paths { is_usable(path, horizon.micros()) }
-  claim if result is some(found) { found.paths.size == paths.size }
+  claim if result is some(found) {
+    found.paths.size == paths.size and found.answers(paths.size, scene, paths, horizon)
+  }
 
   var batch = Batch(scene.size, horizon), nearby = Nearby(scene), finder = Finder(scene)
   var chooser = Chooser(plans, horizon), threats = List<Touch?>(), found = Survey {}
@@ -123,6 +114,8 @@ fn survey(scene: Scene, paths: [Path], plans: [BrakingPlan], horizon: Duration) 
   while found.paths.size < paths.size {
     decreases paths.size - found.paths.size
     invariant nearby.is_for(scene)
+    invariant identical(batch.size, scene.size)
+      and found.answers(found.paths.size, scene, paths, horizon)
     invariant found.paths.size <= paths.size and batch.horizon == horizon.micros()
     invariant every p in 0..found.paths.size { is_usable(paths[p], horizon.micros()) }
 
@@ -130,16 +123,79 @@ fn survey(scene: Scene, paths: [Path], plans: [BrakingPlan], horizon: Duration) 
     batch.lay_out(paths[first..]) catch _ { return none }
     nearby.cover(scene, batch.all())
     finder.search(scene, nearby, batch)
-    threats.clear()
-    for path in 0..batch.path_count() {
-      edit touches = finder.next_path(scene, batch, path)
-      found.add_path(scene, edit touches)
-      threats.push(touches.first())
+    spec earlier = found
+    found.add_contacts(edit finder, scene, batch, edit threats)
+    chooser.choose(scene, nearby, batch, threats)
+    found.set_plans(first, chooser.chosen)
+    prove every p in 0..first {
+      found.contacts[found.paths[p].from..found.paths[p].to]
+        == earlier.contacts[earlier.paths[p].from..earlier.paths[p].to]
     }
 
-    chooser.choose(scene, nearby, batch, threats)
-    for path, plan in chooser.chosen { found.set_plan(first + path, plan) }
+    prove every p in first..found.paths.size {
+      is_answer(found.contacts[found.paths[p].from..found.paths[p].to], scene, paths[p], horizon)
+    } by {
+      prove is_course_of(batch.course(p - first), paths[p], scene.size, horizon.micros())
+    }
   }
 
   found
+}
+
+// Adds a finding for each path in a batch that has been searched, and lists their threats.
+inline fn Survey.add_contacts(
+  edit self,
+  edit finder: Finder,
+  scene: Scene,
+  batch: Batch,
+  edit threats: List<Touch?>,
+) {
+  proved require finder.is_at(scene, batch.all(), 0)
+
+  spec first = old @paths.size
+  claim @paths.size == first + batch.path_count() and threats.size == batch.path_count()
+  claim (old @paths).is_prefix_of(@paths) and (old @contacts).is_prefix_of(@contacts)
+  claim every p in 0..batch.path_count() { @has_contacts(first + p, scene, batch.course(p)) }
+
+  threats.clear()
+  for path in 0..batch.path_count() {
+    invariant finder.is_at(scene, batch.all(), batch.first_of(path))
+    invariant @paths.size == first + path and threats.size == path
+    invariant (old @paths).is_prefix_of(@paths) and (old @contacts).is_prefix_of(@contacts)
+    invariant every p in 0..path { @has_contacts(first + p, scene, batch.course(p)) }
+
+    spec earlier = self
+    from = @contacts.size
+    threats.push(finder.next_path(scene, batch, path, edit @contacts))
+    @paths.push(Finding { from, to: @contacts.size })
+    prove every p in first..first + path {
+      @contacts[@paths[p].from..@paths[p].to]
+        == earlier.contacts[earlier.paths[p].from..earlier.paths[p].to]
+    }
+  }
+}
+
+spec fn Survey.has_contacts(self, p: Int, scene: Scene, course: [Stretch]) -> Bool {
+  0 <= p < @paths.size
+    and @paths[p].from <= @paths[p].to <= @contacts.size
+    and are_contacts_on(@contacts[@paths[p].from..@paths[p].to], scene, course)
+}
+
+inline fn Survey.set_plans(edit self, first: Size, chosen: [Int?]) {
+  claim @paths.size == old @paths.size
+  claim every p, finding in @paths {
+    finding
+      == if first <= p < first + chosen.size {
+        Finding { ..(old @paths)[p], plan: chosen[p - first] }
+      } else {
+        (old @paths)[p]
+      }
+  }
+
+  for path, plan in chosen { @paths[first + path].plan = plan }
+}
+
+pub proof fn earliest_is_first(contacts: [Contact], scene: Scene, path: Path, horizon: Duration) {
+  require is_answer(contacts, scene, path, horizon)
+  claim every contact in contacts { contacts[0].begins <= contact.begins }
 }

@@ -1,0 +1,147 @@
+// What the finder knows as it goes, and the lemmas that turn its hits into contacts.
+
+part of contacts
+
+spec fn may_be_hit(scene: Scene, track: Size, stretch: Stretch) -> Bool {
+  track < scene.ids.size
+    and may_enter(scene.box(track), stretch.area, stretch.start_time[0], end_time(stretch))
+}
+
+spec fn is_hit(scene: Scene, track: Size, stretch: Stretch) -> Bool {
+  may_be_hit(scene, track, stretch)
+    and Hit(0, track, scene.box(track), stretch, scene.size).legs != 0
+}
+
+spec fn are_waiting(pairs: Pairs, scene: Scene, nearby: Nearby, stretches: [Stretch]) -> Bool {
+  pairs.is_from(nearby) and pairs.is_in_order(stretches.size) and every n: Size {
+    every track in 0..scene.ids.size {
+      if pairs.has(nearby, n, track) {
+        n < stretches.size and may_be_hit(scene, track, stretches[n])
+      }
+    }
+  }
+}
+
+spec fn Hit.is_on(self, scene: Scene, stretches: [Stretch]) -> Bool {
+  opaque
+  @stretch < stretches.size
+    and @track < scene.ids.size
+    and is_hit(scene, @track, stretches[@stretch])
+    and identical(self, Hit(@stretch, @track, scene.box(@track), stretches[@stretch], scene.size))
+}
+
+// Whether they're all real, and in order, and there's one for each meeting.
+spec fn are_hits_on(hits: [Hit], scene: Scene, stretches: [Stretch]) -> Bool {
+  (every at, hit in hits {
+    hit.is_on(scene, stretches) and every before in 0..at { hits[before].stretch <= hit.stretch }
+  })
+    and every n in 0..stretches.size {
+      every track in 0..scene.ids.size {
+        if meets(scene, track, stretches[n]) {
+          any hit in hits { hit.stretch == n and hit.track == track }
+        }
+      }
+    }
+}
+
+spec fn has_touch(touches: [Touch], places: [Size], count: Int, track: Size) -> Bool {
+  track < places.size
+    and places[track] < count <= touches.size
+    and touches[places[track]].track == track
+}
+
+spec fn is_to_come(
+  hits: [Hit],
+  from: Int,
+  end: Int,
+  track: Size,
+  scene: Scene,
+  stretches: [Stretch],
+) -> Bool {
+  any at in max(from, 0)..hits.size {
+    hits[at].track == track
+      and hits[at].stretch < min(end, stretches.size)
+      and meets(scene, track, stretches[hits[at].stretch])
+  }
+}
+
+// A track's first hit on a path has its contact's beginning, and its last has the end.
+proof fn hit_is_meeting(
+  hits: [Hit],
+  at: Int,
+  scene: Scene,
+  stretches: [Stretch],
+  first: Int,
+  end: Int,
+) {
+  require are_hits_on(hits, scene, stretches), 0 <= at < hits.size
+  require 0 <= first <= hits[at].stretch < end <= stretches.size
+
+  spec (hit, course) = (hits[at], stretches[first..end])
+  spec stretch = stretches[hit.stretch]
+  claim hit.track < scene.ids.size
+    and meets(scene, hit.track, stretch) == scene.is_near(hit.track, stretch)
+  claim if meets(scene, hit.track, stretch) { has_contact(scene, hit.track, course) }
+  claim if meets(scene, hit.track, stretch) {
+    contact_begins(scene, hit.track, course) == time_at(stretch, first_lane(hit.legs), hit.begins)
+      or scene.overlapping.has(hit.track)
+      or any done in 0..at {
+        hits[done].track == hit.track
+          and first <= hits[done].stretch < end
+          and meets(scene, hit.track, stretches[hits[done].stretch])
+      }
+  }
+
+  claim if meets(scene, hit.track, stretch) {
+    contact_ends(scene, hit.track, course) == time_at(stretch, last_lane(hit.legs), hit.ends)
+      or is_to_come(hits, at + 1, end, hit.track, scene, stretches)
+  }
+
+  prove hit.is_on(scene, stretches)
+  prove identical(course[hit.stretch - first], stretch)
+}
+
+// Whether there's one touch for each track that has a contact, and no other.
+spec fn are_touches_on(touches: [Touch], scene: Scene, course: [Stretch], first: Int) -> Bool {
+  (every n, touch in touches {
+    touch.is_on(scene, course, first)
+      and touch.ends == contact_ends(scene, touch.track, course)
+      and every m in 0..n { touches[m].track != touch.track }
+  })
+    and every track in 0..scene.ids.size {
+      if has_contact(scene, track, course) {
+        any touch in touches { touch.track == track }
+      }
+    }
+}
+
+proof fn touches_make_contacts(
+  contacts: [Contact],
+  touches: [Touch],
+  scene: Scene,
+  course: [Stretch],
+  first: Int,
+) {
+  require are_touches_on(touches, scene, course, first), contacts.size == touches.size
+  require every n, touch in touches {
+    contacts[n].id == scene.ids[touch.track]
+      and contacts[n].begins.micros() == touch.begins
+      and contacts[n].ends.micros() == touch.ends
+      and every m in 0..n {
+        (touches[m].begins, touches[m].track) <= (touch.begins, touch.track)
+      }
+  }
+
+  claim are_contacts_on(contacts, scene, course)
+
+  spec tracks = touches.map(touch => touch.track)
+  prove every n, touch in touches { tracks[n] == touch.track and tracks.has(touch.track) }
+  prove are_contacts_of(contacts, tracks, scene, course)
+}
+
+spec fn time_at(stretch: Stretch, leg: Lane, fraction: F32) -> Int {
+  opaque
+  duration = stretch.ends[leg] - stretch.starts(leg)
+  part = F64(fraction).mul_add(F64(duration), 0.5).to_int() else 0
+  stretch.starts(leg) + if fraction == 1.0 { duration } else { part }
+}
