@@ -3,8 +3,10 @@
 // Braking doesn't change the legs, but only when the shuttle gets to each, so the result is a
 // timetable. It's worked out in F64, since where the shuttle stops decides the way that it faces.
 
+part proofs/braking
+
 import masks
-import ./course { Batch, LegCount, Micros, Stretch, seconds }
+import ./course { Batch, LegCount, Micros, Stretch, runs_forward, seconds }
 import ./geometry { is_amount }
 import ./padding { time_rounding }
 import ./rows { Lane, Row, greater, lanes, lesser, row }
@@ -32,8 +34,19 @@ pub data Group {
   spare: u8 = 0,  // A bit for each of those lanes.
 }
 
+pub inline fn has_plan(mask: u8, plan: PlanLane) -> Bool { (mask >> plan) & 1 == 1 }
+
+pub spec fn Group.has(self, lane: PlanLane, plan: BrakingPlan) -> Bool {
+  @onset[lane] == plan.delay.micros() and identical(@deceleration[lane], plan.deceleration.abs())
+}
+
 pub fn Group.new(plans: [BrakingPlan], positions: [Int]) -> Group {
   require 1 <= positions.size <= plan_lanes
+  proved require every at in positions { 0 <= at < plans.size }
+  claim every p in 0..plan_lanes {
+    has_plan(result.spare, p) == (p >= positions.size)
+      and (p >= positions.size or result.has(p, plans[positions[p]]))
+  }
 
   var group = Group { spare: u8.wrap(0xff << positions.size) }
   for p in 0..plan_lanes {
@@ -48,6 +61,10 @@ pub fn Group.new(plans: [BrakingPlan], positions: [Int]) -> Group {
 
 // Returns a bit for each lane that's spare, or whose plan doesn't brake before a touch begins.
 pub inline fn Group.hopeless(self, touch_begins: Int) -> u8 {
+  claim every p in 0..plan_lanes {
+    has_plan(result, p) == (has_plan(@spare, p) or touch_begins <= @onset[p])
+  }
+
   @spare | u8.wrap(masks.bitmask_x16(p => touch_begins <= @onset[p % plan_lanes]))
 }
 
@@ -69,60 +86,33 @@ const standing_speed = 1e-150
 // Unlike infinity, this gives zero when it's multiplied by zero.
 const all_but_infinite = 1e280
 
-// One path's simulation. A pace is a speed as a share of `first_speed`, and times are in
+// One plan's simulation. A pace is a speed as a share of `first_speed`, and times are in
 // microseconds.
-data Drive {
-  first_speed: [F64; plan_lanes] = [0.0; plan_lanes],  // The speed when the brakes come on.
-  twice_per_speed: [F64; plan_lanes] = [0.0; plan_lanes],
-  // How much of its pace the cap loses in a microsecond.
-  loss: [F64; plan_lanes] = [0.0; plan_lanes],
-  per_loss: [F64; plan_lanes] = [0.0; plan_lanes],
+data Motion {
+  first_speed: F64,  // The speed when the brakes come on.
+  twice_per_speed: F64,
+  loss: F64,  // How much of its pace the cap loses in a microsecond.
+  per_loss: F64,
   // The cap's pace as the shuttle leaves the latest leg, or a NaN if it has stopped on the way.
-  cap: [F64; plan_lanes] = [0.0; plan_lanes],
+  cap: F64,
   // The area under the cap so far. The cap falls steadily, so this gives the time.
-  twice_area: [F64; plan_lanes] = [0.0; plan_lanes],
-  // The same two after each leg of the latest stretch.
-  caps: [F32; lanes * plan_lanes] = [0.0; lanes * plan_lanes],
-  twice_areas: [F32; lanes * plan_lanes] = [0.0; lanes * plan_lanes],
-  // The later of the onset and the latest leg's planned end.
-  planned: [Micros; plan_lanes] = [0; plan_lanes],
+  twice_area: F64,
+  planned: Micros,  // The later of the onset and the latest leg's planned end.
 }
 
-// Each plan's speed is that of the last leg that starts by its onset.
-inline fn speeds_at_onset(
-  course: [Stretch],
-  group: Group,
-  last_onset: Micros,
-) -> [F64; plan_lanes] {
-  var speed = [0.0; plan_lanes]
-  for stretch in course {
-    var starts = stretch.begins
-    for k in 0..lanes {
-      if starts > last_onset { break }
-      for p in 0..plan_lanes {
-        speed[p] = if starts <= group.onset[p] { stretch.speed[k].abs() } else { speed[p] }
-      }
-
-      starts = stretch.ends[k]
-    }
-
-    if starts > last_onset { break }
+inline fn Motion.new(cap: Cap) -> Motion {
+  per_speed = 1.0 / greater(cap.speed, standing_speed)
+  braking = cap.deceleration * 1e-6 * per_speed
+  loss = if cap.speed > standing_speed { braking } else { all_but_infinite }
+  Motion {
+    first_speed: cap.speed,
+    twice_per_speed: 2.0 * per_speed,
+    loss,
+    per_loss: lesser(1.0 / loss, all_but_infinite),
+    cap: 1.0,
+    twice_area: 0.0,
+    planned: cap.onset,
   }
-
-  speed
-}
-
-inline fn Drive.start(edit self, speed: [F64; plan_lanes], group: Group) {
-  for p in 0..plan_lanes {
-    first_speed = speed[p]
-    per_speed = 1.0 / greater(first_speed, standing_speed)
-    braking = group.deceleration[p] * 1e-6 * per_speed
-    loss = if first_speed > standing_speed { braking } else { all_but_infinite }
-    (@first_speed[p], @twice_per_speed[p], @loss[p]) = (first_speed, 2.0 * per_speed, loss)
-    @per_loss[p] = lesser(1.0 / loss, all_but_infinite)
-  }
-
-  (@cap, @twice_area, @planned) = ([1.0; plan_lanes], [0.0; plan_lanes], group.onset)
 }
 
 // Round numbers often stop the shuttle at the very end of a leg, and rounding mustn't decide the
@@ -131,42 +121,206 @@ inline fn Drive.start(edit self, speed: [F64; plan_lanes], group: Group) {
 const pace_nudge = 1e-13
 const cap_nudge = 1e-11
 
-// Drives one leg, and writes down the cap and the area after it.
-inline fn Drive.through(edit self, stretch: Stretch, k: Lane) {
-  (speed, ends) = (stretch.speed[k].abs(), stretch.ends[k])
-  for p in 0..plan_lanes {
-    planned = max(ends, @planned[p])
-    duration = F64(planned - @planned[p])
-    twice_pace = speed.mul_add(@twice_per_speed[p], pace_nudge)
+// Drives a leg, which is planned to end at `ends`.
+inline fn Motion.through(self, speed: F64, ends: Micros) -> Motion {
+  planned = max(ends, @planned)
+  duration = F64(planned - @planned)
+  twice_pace = speed.abs().mul_add(@twice_per_speed, pace_nudge)
 
-    // It drives as planned until the cap has fallen to the leg's pace.
-    room = greater(@cap[p] - twice_pace.mul_add(0.5, -cap_nudge), 0.0)
-    full_fall = @loss[p] * duration
-    (free_fall, free_time) = (lesser(room, full_fall), lesser(room * @per_loss[p], duration))
+  // It drives as planned until the cap has fallen to the leg's pace.
+  room = greater(@cap - twice_pace.mul_add(0.5, -cap_nudge), 0.0)
+  full_fall = @loss * duration
+  (free_fall, free_time) = (lesser(room, full_fall), lesser(room * @per_loss, duration))
 
-    // From then on, the square of the cap falls in step with the distance.
-    held_at = @cap[p] - free_fall
-    cap = held_at.mul_add(held_at, (free_fall - full_fall) * twice_pace).sqrt()
-    area =
-      free_time.mul_add(room.mul_add(2.0, -free_fall), twice_pace.mul_add(duration, @twice_area[p]))
-    (@cap[p], @twice_area[p], @planned[p]) = (cap, area, planned)
-    (@caps[k * plan_lanes + p], @twice_areas[k * plan_lanes + p]) = (F32(cap), F32(area))
+  // From then on, the square of the cap falls in step with the distance.
+  held_at = @cap - free_fall
+  cap = held_at.mul_add(held_at, (free_fall - full_fall) * twice_pace).sqrt()
+  twice_area =
+    free_time.mul_add(room.mul_add(2.0, -free_fall), twice_pace.mul_add(duration, @twice_area))
+  Motion { ..self, cap, twice_area, planned }
+}
+
+inline fn onset_time(onset: Micros, horizon: F32) -> F32 { lesser(F32(seconds(onset)), horizon) }
+
+// When the cap has fallen to some pace. A NaN becomes the horizon.
+inline fn time_at(cap: F32, twice_area: F32, onset: F32, horizon: F32) -> F32 {
+  lesser((twice_area / (1.0 + cap)).mul_add(1e-6, onset), horizon)
+}
+
+// A plan's cap starts at the speed of the last leg that starts by its onset.
+pub spec fn cap_on(course: [Stretch], onset: Micros, deceleration: F64) -> Cap {
+  Cap { onset, speed: speed_by(course, onset, course.size, 0), deceleration }
+}
+
+// When the shuttle gets to a leg of a course's nth stretch, if it's held under a cap. This takes
+// the arithmetic above as it is, and that's only tested.
+pub spec fn arrival(course: [Stretch], cap: Cap, horizon: F32, n: Int, leg: Int) -> F32 {
+  opaque
+
+  require 0 <= n < course.size, 0 <= leg <= course[n].count
+
+  (onset, motion) = (onset_time(cap.onset, horizon), motion_before(course, cap, n, leg))
+  if n == 0 and leg == 0 {
+    onset
+  } else {
+    time_at(F32(motion.cap), F32(motion.twice_area), onset, horizon)
   }
 }
 
-// Fills in when each plan leaves each leg of the latest stretch. A NaN becomes the horizon.
-inline fn Drive.write_times(self, onsets: Row, horizon: F32, edit timetable: Timetable) {
-  for first in 0..lanes * plan_lanes by lanes {
+// One path's motions, side by side.
+data Drive {
+  first_speed: [F64; plan_lanes] = [0.0; plan_lanes],
+  twice_per_speed: [F64; plan_lanes] = [0.0; plan_lanes],
+  loss: [F64; plan_lanes] = [0.0; plan_lanes],
+  per_loss: [F64; plan_lanes] = [0.0; plan_lanes],
+  cap: [F64; plan_lanes] = [0.0; plan_lanes],
+  twice_area: [F64; plan_lanes] = [0.0; plan_lanes],
+  planned: [Micros; plan_lanes] = [0; plan_lanes],
+  // The cap and the area after each leg of the latest stretch.
+  caps: [F32; lanes * plan_lanes] = [0.0; lanes * plan_lanes],
+  twice_areas: [F32; lanes * plan_lanes] = [0.0; lanes * plan_lanes],
+  entered: [F32; plan_lanes] = [0.0; plan_lanes],  // When each plan got to that stretch.
+}
+
+inline fn Drive.motion(self, p: PlanLane) -> Motion {
+  Motion {
+    first_speed: @first_speed[p],
+    twice_per_speed: @twice_per_speed[p],
+    loss: @loss[p],
+    per_loss: @per_loss[p],
+    cap: @cap[p],
+    twice_area: @twice_area[p],
+    planned: @planned[p],
+  }
+}
+
+inline fn speeds_at_onset(
+  course: [Stretch],
+  group: Group,
+  last_onset: Micros,
+) -> [F64; plan_lanes] {
+  proved require runs_forward(course), every onset in group.onset { onset <= last_onset }
+  claim every p in 0..plan_lanes {
+    identical(result[p], speed_by(course, group.onset[p], course.size, 0))
+  }
+
+  var speed = [0.0; plan_lanes]
+  for n, stretch in course {
+    invariant every p in 0..plan_lanes {
+      identical(speed[p], speed_by(course, group.onset[p], n, 0))
+    }
+
+    var starts = stretch.begins
     for k in 0..lanes {
-      braked_for = @twice_areas[first + k] / (1.0 + @caps[first + k])
-      timetable.times[plan_lanes + first + k] = lesser(braked_for.mul_add(1e-6, onsets[k]), horizon)
+      invariant starts == if k == 0 { stretch.begins } else { stretch.ends[k - 1] }
+      invariant every p in 0..plan_lanes {
+        identical(speed[p], speed_by(course, group.onset[p], n, k))
+      }
+
+      if starts > last_onset {
+        prove every p in 0..plan_lanes {
+          identical(speed[p], speed_by(course, group.onset[p], course.size, 0))
+        } by {
+          later_legs_dont_count(course, group.onset[p], n, k, course.size, 0)
+        }
+
+        return speed
+      }
+
+      for p in 0..plan_lanes {
+        speed[p] = if starts <= group.onset[p] { stretch.speed[k].abs() } else { speed[p] }
+      }
+
+      starts = stretch.ends[k]
     }
   }
+
+  speed
+}
+
+inline fn Drive.start(
+  edit self,
+  course: [Stretch],
+  group: Group,
+  last_onset: Micros,
+  onsets: Row,
+  _horizon: F32,
+) {
+  proved require course.size > 0,
+    runs_forward(course),
+    every onset in group.onset { onset <= last_onset }
+  proved require are_onsets(onsets, group, _horizon)
+  claim @is_at(course, group, _horizon, 0, 0)
+
+  speed = speeds_at_onset(course, group, last_onset)
+  for p in 0..plan_lanes {
+    invariant every q in 0..p {
+      identical(@motion(q), Motion(lane_cap(course, group, q)))
+        and identical(@entered[q], onsets[q])
+    }
+
+    motion =
+      Motion(Cap { onset: group.onset[p], speed: speed[p], deceleration: group.deceleration[p] })
+    (@first_speed[p], @twice_per_speed[p]) = (motion.first_speed, motion.twice_per_speed)
+    (@loss[p], @per_loss[p], @entered[p]) = (motion.loss, motion.per_loss, onsets[p])
+    (@cap[p], @twice_area[p], @planned[p]) = (motion.cap, motion.twice_area, motion.planned)
+  }
+}
+
+// Drives one leg, and writes down the cap and the area after it.
+inline fn Drive.through(edit self, stretch: Stretch, k: Lane) {
+  claim @is_after(old self, stretch, k, plan_lanes)
+
+  (speed, ends) = (stretch.speed[k], stretch.ends[k])
+  for p in 0..plan_lanes {
+    invariant @is_after(old self, stretch, k, p)
+
+    motion = @motion(p).through(speed, ends)
+    (@cap[p], @twice_area[p], @planned[p]) = (motion.cap, motion.twice_area, motion.planned)
+    @caps[k * plan_lanes + p] = F32(motion.cap)
+    @twice_areas[k * plan_lanes + p] = F32(motion.twice_area)
+  }
+}
+
+// Fills in the latest stretch's timetable, and moves on to the next.
+inline fn Drive.write_times(
+  edit self,
+  count: LegCount,
+  onsets: Row,
+  horizon: F32,
+  edit timetable: Timetable,
+) {
+  claim @has_written(old self, count, onsets, horizon, timetable)
+
+  for p in 0..plan_lanes { timetable.times[p] = @entered[p] }
+  for pair in 0..lanes / 2 {
+    invariant every p in 0..plan_lanes { identical(timetable.times[p], @entered[p]) }
+    invariant every at in 0..pair * lanes {
+      identical(
+        timetable.times[plan_lanes + at],
+        time_at(@caps[at], @twice_areas[at], onsets[at % lanes], horizon),
+      )
+    }
+
+    for k in 0..lanes {
+      invariant every p in 0..plan_lanes { identical(timetable.times[p], @entered[p]) }
+      invariant every at in 0..pair * lanes + k {
+        identical(
+          timetable.times[plan_lanes + at],
+          time_at(@caps[at], @twice_areas[at], onsets[at % lanes], horizon),
+        )
+      }
+
+      at = pair * lanes + k
+      timetable.times[plan_lanes + at] = time_at(@caps[at], @twice_areas[at], onsets[k], horizon)
+    }
+  }
+
+  for p in 0..plan_lanes { @entered[p] = timetable.at(count, p) }
 }
 
 // This keeps its lists from one batch to the next.
 pub type Simulation {
-  // This is a little after the real one, to allow for the rounding of the timetables.
   pub readonly horizon: F32,
   group: Group = Group {},
   drives: List<Drive> = [],          // One for each path in the batch.
@@ -174,17 +328,58 @@ pub type Simulation {
   moving: List<Moving> = [],
 }
 
-// A path that has stretches left, and the one that it's on.
-data Moving { path: Size, stretch: Size }
+// A path that has stretches left, and where its first one is.
+data Moving { path: Size, first: Size }
+
+// This is a little after the real one, to allow for the rounding of the timetables.
+pub fn simulated_horizon(horizon: Duration) -> F32 {
+  F32(horizon.float_seconds() * (1.0 + F64(time_rounding)))
+}
 
 pub fn Simulation.new(horizon: Duration) -> Simulation {
-  Simulation { horizon: F32(horizon.float_seconds() * (1.0 + F64(time_rounding))) }
+  claim identical(result.horizon, simulated_horizon(horizon))
+
+  Simulation { horizon: simulated_horizon(horizon) }
+}
+
+// Whether it has a group's caps and timetables for one of a batch's paths.
+pub spec fn Simulation.has_timed(self, batch: Batch, path: Size, group: Group) -> Bool {
+  path < batch.path_count()
+    and path < @drives.size
+    and batch.all().size <= @timetables.size
+    and every n in 0..batch.course(path).size {
+      @timetable(batch.first_of(path) + n).is_for(batch.course(path), group, @horizon, n)
+        and every p in 0..plan_lanes {
+          identical(@cap(path, p), lane_cap(batch.course(path), group, p))
+        }
+    }
+}
+
+pub spec fn lane_cap(course: [Stretch], group: Group, p: PlanLane) -> Cap {
+  cap_on(course, group.onset[p], group.deceleration[p])
+}
+
+pub spec fn Timetable.is_for(self, course: [Stretch], group: Group, horizon: F32, n: Int) -> Bool {
+  opaque
+  0 <= n < course.size and every leg in 0..course[n].count + 1 {
+    every p in 0..plan_lanes {
+      identical(@at(leg, p), arrival(course, lane_cap(course, group, p), horizon, n, leg))
+    }
+  }
 }
 
 // Works out the timetables of some of a batch's paths.
 //
 // Each leg has to wait for the square root from the one before, so the paths take turns.
 pub simd fn Simulation.run(edit self, batch: Batch, paths: [Size], group: Group) {
+  proved require every at, path in paths {
+    path < batch.path_count()
+      and runs_forward(batch.course(path))
+      and every before in 0..at { paths[before] < path }
+  }
+
+  claim every path in paths { @has_timed(batch, path, group) }
+
   stretches = batch.all()
   @group = group
   @drives.reserve_exact(max(batch.path_count() - @drives.size, 0))
@@ -192,46 +387,206 @@ pub simd fn Simulation.run(edit self, batch: Batch, paths: [Size], group: Group)
   @drives.grow_to(batch.path_count(), Drive {})
   @timetables.grow_to(stretches.size, Timetable {})
   edit drives = @drives[..]
-  edit timetables = @timetables[..stretches.size]
+  edit timetables = @timetables[..]
   horizon = @horizon
-  onsets = row(k => lesser(F32(seconds(group.onset[k % plan_lanes])), horizon))
+  onsets = row(k => onset_time(group.onset[k % plan_lanes], horizon))
   last_onset = group.onset.max() else 0
 
   var longest = 0
   @moving.clear()
-  for path in paths {
+  for done, path in paths {
+    invariant are_moving(@moving, batch, 0)
+      and every turn in @moving { done > 0 and turn.path <= paths[done - 1] }
+    invariant every turn in @moving {
+      drives[turn.path].is_at(batch.course(turn.path), group, horizon, 0, 0)
+    }
+
+    invariant every at in 0..done {
+      batch.course(paths[at]).size <= longest
+        and (batch.course(paths[at]).size == 0 or any turn in @moving { turn.path == paths[at] })
+    }
+
     if batch.course(path).is_empty() { continue }
 
-    drives[path].start(speeds_at_onset(batch.course(path), group, last_onset), group)
-    for p in 0..plan_lanes { timetables[batch.first_of(path)].times[p] = onsets[p] }
-    @moving.push(Moving { path, stretch: batch.first_of(path) })
+    drives[path].start(batch.course(path), group, last_onset, onsets, horizon)
+    @moving.push(Moving { path, first: batch.first_of(path) })
     longest = max(longest, batch.course(path).size)
   }
 
-  for _ in 0..longest {
-    var legs: LegCount = 1
-    for turn in @moving { legs = max(legs, stretches[turn.stretch].count) }
-    for k in 0..legs {
-      for turn in @moving { drives[turn.path].through(stretches[turn.stretch], k) }
+  for n in 0..longest {
+    invariant are_moving(@moving, batch, n)
+    invariant every turn in @moving {
+      drives[turn.path].is_at(batch.course(turn.path), group, horizon, n, 0)
     }
 
-    for turn in @moving {
-      drives[turn.path].write_times(onsets, horizon, edit timetables[turn.stretch])
+    invariant every path in paths {
+      batch.course(path).size <= n or any turn in @moving { turn.path == path }
     }
 
-    var kept = 0
-    for at in 0..@moving.size {
-      turn = @moving[at]
-      if turn.stretch + 1 == batch.first_of(turn.path + 1) { continue }
-
-      var leaves = [F32(0); plan_lanes]
-      for p in 0..plan_lanes { leaves[p] = timetables[turn.stretch].at(legs, p) }
-      for p in 0..plan_lanes { timetables[turn.stretch + 1].times[p] = leaves[p] }
-      @moving[kept] = Moving { path: turn.path, stretch: turn.stretch + 1 }
-      kept += 1
+    invariant every path in paths {
+      has_times(drives, timetables, batch, path, group, horizon, n)
     }
 
-    @moving.truncate(kept)
+    drive_stretch(edit drives, batch, @moving, n, group, horizon)
+    write_stretch(edit drives, edit timetables, batch, @moving, n, onsets, group, horizon)
+    @moving.retain(turn => turn.first + n + 1 < batch.first_of(turn.path + 1))
+  }
+}
+
+// Drives each path through its nth stretch.
+inline fn drive_stretch(
+  edit drives: [Drive],
+  batch: Batch,
+  moving: [Moving],
+  n: Size,
+  _group: Group,
+  _horizon: F32,
+) {
+  proved require are_moving(moving, batch, n), batch.path_count() <= drives.size
+  proved require every turn in moving {
+    drives[turn.path].is_at(batch.course(turn.path), _group, _horizon, n, 0)
+  }
+
+  claim every path, drive in drives { identical(drive.first_speed, (old drives)[path].first_speed) }
+  claim every turn in moving {
+    drives[turn.path].is_at(
+      batch.course(turn.path),
+      _group,
+      _horizon,
+      n,
+      batch.course(turn.path)[n].count,
+    )
+  }
+
+  stretches = batch.all()
+  var legs: LegCount = 1
+  for turn in moving { legs = max(legs, stretches[turn.first + n].count) }
+  prove every turn in moving {
+    identical(stretches[turn.first + n], batch.course(turn.path)[n])
+      and stretches[turn.first + n].count <= legs
+  }
+
+  for k in 0..legs {
+    invariant every path, drive in drives {
+      identical(drive.first_speed, (old drives)[path].first_speed)
+    }
+
+    invariant every turn in moving {
+      drives[turn.path].is_at(
+        batch.course(turn.path),
+        _group,
+        _horizon,
+        n,
+        min(k, stretches[turn.first + n].count),
+      )
+    }
+
+    for done, turn in moving {
+      invariant every path, drive in drives {
+        identical(drive.first_speed, (old drives)[path].first_speed)
+      }
+
+      invariant every at, other in moving {
+        drives[other.path].is_at(
+          batch.course(other.path),
+          _group,
+          _horizon,
+          n,
+          min(if at < done { k + 1 } else { k }, stretches[other.first + n].count),
+        )
+      }
+
+      stretch = stretches[turn.first + n]
+      if k >= stretch.count { continue }
+
+      spec before = drives[turn.path]
+      drives[turn.path].through(stretch, k)
+      proof one_leg_on(before, drives[turn.path], batch.course(turn.path), _group, _horizon, n, k)
+    }
+  }
+}
+
+// Fills in the timetable of each path's nth stretch.
+inline fn write_stretch(
+  edit drives: [Drive],
+  edit timetables: [Timetable],
+  batch: Batch,
+  moving: [Moving],
+  n: Size,
+  onsets: Row,
+  _group: Group,
+  horizon: F32,
+) {
+  proved require are_moving(moving, batch, n),
+    batch.path_count() <= drives.size,
+    batch.all().size <= timetables.size,
+    are_onsets(onsets, _group, horizon)
+  proved require every turn in moving {
+    drives[turn.path].is_at(
+      batch.course(turn.path),
+      _group,
+      horizon,
+      n,
+      batch.course(turn.path)[n].count,
+    )
+  }
+
+  claim every path, drive in drives { identical(drive.first_speed, (old drives)[path].first_speed) }
+  claim every at, timetable in timetables {
+    identical(timetable, (old timetables)[at]) or any turn in moving { at == turn.first + n }
+  }
+
+  claim every turn in moving {
+    drives[turn.path].has_finished(
+      timetables[turn.first + n],
+      batch.course(turn.path),
+      _group,
+      horizon,
+      n,
+    )
+  }
+
+  stretches = batch.all()
+  for done, turn in moving {
+    invariant every path, drive in drives {
+      identical(drive.first_speed, (old drives)[path].first_speed)
+    }
+
+    invariant every at, timetable in timetables {
+      identical(timetable, (old timetables)[at]) or any other in moving { at == other.first + n }
+    }
+
+    invariant every at, other in moving {
+      if at < done {
+        drives[other.path].has_finished(
+          timetables[other.first + n],
+          batch.course(other.path),
+          _group,
+          horizon,
+          n,
+        )
+      } else {
+        identical(drives[other.path], (old drives)[other.path])
+      }
+    }
+
+    spec before = drives[turn.path]
+    drives[turn.path].write_times(
+      stretches[turn.first + n].count,
+      onsets,
+      horizon,
+      edit timetables[turn.first + n],
+    )
+    proof one_stretch_on(
+      before,
+      drives[turn.path],
+      timetables[turn.first + n],
+      batch.course(turn.path),
+      _group,
+      onsets,
+      horizon,
+      n,
+    )
   }
 }
 

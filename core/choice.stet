@@ -2,7 +2,7 @@
 
 import ./braking { BrakingPlan, Group, PlanLane, Simulation, plan_lanes }
 import ./contacts { Touch }
-import ./course { Batch }
+import ./course { Batch, runs_forward }
 import ./nearby { Nearby }
 import ./scene { Scene }
 import ./trial { Trial, surely_blocked }
@@ -61,6 +61,8 @@ pub simd fn Chooser.choose(
   threats: [Touch?],
 ) {
   proved require nearby.is_ready(scene, batch.all())
+  proved require threats.size == batch.path_count()
+  proved require every path in 0..batch.path_count() { runs_forward(batch.course(path)) }
 
   @chosen.clear()
   @chosen.grow_to(batch.path_count(), none)

@@ -67,6 +67,20 @@ pub spec fn is_course_of(course: [Stretch], path: Path, size: HalfSize, horizon:
   reads(course, 0, course.size, path.moves, horizon) and are_placed(course, size)
 }
 
+// Whether time never goes back, from one lane or stretch to the next.
+pub spec fn runs_forward(course: [Stretch]) -> Bool {
+  opaque
+  every n, stretch in course {
+    (every k in 0..lanes {
+      stretch.begins <= stretch.starts(k) <= stretch.ends[k] <= stretch.ends[lanes - 1]
+    })
+      and (every k in 0..lanes {
+        every j in 0..k { stretch.ends[j] <= stretch.starts(k) }
+      })
+      and every m in 0..n { course[m].ends[lanes - 1] <= stretch.begins }
+  }
+}
+
 // A bit for each lane that has a leg.
 pub inline fn Stretch.used(self) -> u16 { first_lanes(@count) }
 

@@ -4,7 +4,7 @@ import parallel
 import ./braking { BrakingPlan }
 import ./choice { Braking, Chooser, verdict }
 import ./contacts { Contact, Finder, Touch, are_contacts_on }
-import ./course { BadPath, Batch, Stretch, is_course_of }
+import ./course { BadPath, Batch, Stretch, a_course_runs_forward, is_course_of, runs_forward }
 import ./nearby { Nearby }
 import ./paths { Path, is_usable }
 import ./scene { Scene }
@@ -125,6 +125,10 @@ fn survey(scene: Scene, paths: [Path], plans: [BrakingPlan], horizon: Duration) 
     finder.search(scene, nearby, batch)
     spec earlier = found
     found.add_contacts(edit finder, scene, batch, edit threats)
+    prove every p in 0..batch.path_count() { runs_forward(batch.course(p)) } by {
+      a_course_runs_forward(batch.course(p), paths[first + p], scene.size, horizon.micros())
+    }
+
     chooser.choose(scene, nearby, batch, threats)
     found.set_plans(first, chooser.chosen)
     prove every p in 0..first {

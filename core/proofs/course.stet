@@ -128,3 +128,46 @@ proof fn cut_course(
   prove reads(stretches[from..to], 0, to - from, path.moves, horizon)
   prove are_placed(stretches[from..to], size)
 }
+
+pub proof fn a_course_runs_forward(course: [Stretch], path: Path, size: HalfSize, horizon: Int) {
+  require is_course_of(course, path, size, horizon), is_usable(path, horizon)
+  claim runs_forward(course)
+
+  spec moves = path.moves
+  prove reads(course, 0, course.size, moves, horizon) and are_placed(course, size)
+  prove every stretch in course { stretch.has_moves(moves, horizon) and stretch.is_trimmed() }
+  prove every stretch in course {
+    stretch.ends[lanes - 1] <= time_of(moves, stretch.first_move + stretch.count)
+      and (every k in 0..lanes {
+        stretch.begins <= stretch.starts(k) <= stretch.ends[k] <= stretch.ends[lanes - 1]
+      })
+      and (every k in 0..lanes {
+        every j in 0..k { stretch.ends[j] <= stretch.starts(k) }
+      })
+  } by {
+    a_stretch_runs_forward(stretch, moves, horizon)
+  }
+
+  prove every n in 0..course.size {
+    every m in 0..n { course[m].ends[lanes - 1] <= course[n].begins }
+  }
+}
+
+proof fn a_stretch_runs_forward(stretch: Stretch, moves: [Move], horizon: Int) {
+  require stretch.has_moves(moves, horizon),
+    stretch.is_trimmed(),
+    every move in moves { is_valid_move(move) }
+  claim stretch.ends[lanes - 1] <= time_of(moves, stretch.first_move + stretch.count)
+  claim every k in 0..lanes {
+    stretch.begins <= stretch.starts(k) <= stretch.ends[k] <= stretch.ends[lanes - 1]
+  }
+
+  claim every k in 0..lanes {
+    every j in 0..k { stretch.ends[j] <= stretch.starts(k) }
+  }
+
+  prove every k in 0..lanes { stretch.starts(k) <= stretch.ends[k] }
+  prove every k in 0..lanes {
+    every j in 0..k { stretch.ends[j] <= stretch.starts(k) }
+  }
+}
