@@ -12,7 +12,7 @@ import ./core/geometry
 import ./core/margins { are_valid_settings }
 import ./core/paths { is_usable, is_valid_move, is_valid_shuttle, time_of }
 import ./core/scene { Scene, is_scene_of }
-import ./core/survey { earliest_is_first, is_answer, path_reports }
+import ./core/survey { earliest_is_first, is_report_on, path_reports }
 import ./core/tracks { invalid_ids, is_valid, screen }
 
 pub type Vector = geometry.Vector
@@ -87,7 +87,7 @@ pub fn assess(
     any seen: Scene {
       is_scene_of(seen, shuttle, objects.filter(track => is_valid(track)), settings)
         and every p, path in result.paths {
-          is_answer(path.contacts, seen, candidates[p], settings.horizon)
+          is_report_on(path, result.invalid.size > 0, seen, candidates[p], plans, settings.horizon)
         }
     }
   }
@@ -115,7 +115,7 @@ pub fn assess(
   prove every p, path in reports {
     every contact in path.contacts { path.contacts[0].begins <= contact.begins }
   } by {
-    earliest_is_first(path.contacts, around, candidates[p], settings.horizon)
+    earliest_is_first(path, has_invalid_tracks, around, candidates[p], plans, settings.horizon)
   }
 
   Report { paths: reports, invalid: screened.invalid }

@@ -36,6 +36,14 @@ pub data Group {
 
 pub inline fn has_plan(mask: u8, plan: PlanLane) -> Bool { (mask >> plan) & 1 == 1 }
 
+pub inline fn with_plans(mask: u8, more: u8) -> u8 {
+  claim every p in 0..plan_lanes {
+    has_plan(result, p) == (has_plan(mask, p) or has_plan(more, p))
+  }
+
+  mask | more
+}
+
 pub spec fn Group.has(self, lane: PlanLane, plan: BrakingPlan) -> Bool {
   @onset[lane] == plan.delay.micros() and identical(@deceleration[lane], plan.deceleration.abs())
 }
@@ -322,7 +330,7 @@ inline fn Drive.write_times(
 // This keeps its lists from one batch to the next.
 pub type Simulation {
   pub readonly horizon: F32,
-  group: Group = Group {},
+  pub readonly group: Group = Group {},
   drives: List<Drive> = [],          // One for each path in the batch.
   timetables: List<Timetable> = [],  // One for each stretch in the batch.
   moving: List<Moving> = [],
@@ -342,8 +350,9 @@ pub fn Simulation.new(horizon: Duration) -> Simulation {
   Simulation { horizon: simulated_horizon(horizon) }
 }
 
-// Whether it has a group's caps and timetables for one of a batch's paths.
-pub spec fn Simulation.has_timed(self, batch: Batch, path: Size, group: Group) -> Bool {
+// Whether it has its group's caps and timetables for one of a batch's paths.
+pub spec fn Simulation.has_timed(self, batch: Batch, path: Size) -> Bool {
+  group = @group
   path < batch.path_count()
     and path < @drives.size
     and batch.all().size <= @timetables.size
@@ -378,7 +387,7 @@ pub simd fn Simulation.run(edit self, batch: Batch, paths: [Size], group: Group)
       and every before in 0..at { paths[before] < path }
   }
 
-  claim every path in paths { @has_timed(batch, path, group) }
+  claim identical(@group, group) and every path in paths { @has_timed(batch, path) }
 
   stretches = batch.all()
   @group = group

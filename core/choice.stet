@@ -1,11 +1,17 @@
 // Chooses the gentlest braking plan that stays clear.
 
-import ./braking { BrakingPlan, Group, PlanLane, Simulation, plan_lanes }
-import ./contacts { Touch }
-import ./course { Batch, runs_forward }
+part proofs/choice
+
+import ./braking {
+  BrakingPlan, Group, PlanLane, Simulation, cap_on, has_plan, is_valid_plan, lane_cap, plan_lanes,
+  simulated_horizon, with_plans,
+}
+import ./contacts { Touch, contact_begins, has_contact, is_threat_on }
+import ./course { Batch, Stretch, runs_forward }
 import ./nearby { Nearby }
 import ./scene { Scene }
-import ./trial { Trial, surely_blocked }
+import ./steps { Cap }
+import ./trial { Trial, surely_blocked, touches_nothing, touches_something }
 
 // The number is a position in the caller's list of plans.
 pub type Braking =
@@ -17,6 +23,63 @@ spec fn is_gentler(a: BrakingPlan, b: BrakingPlan) -> Bool {
   a.deceleration < b.deceleration or (a.deceleration == b.deceleration and a.delay > b.delay)
 }
 
+// Of two plans that are equally gentle, the first listed is preferred.
+pub spec fn is_preferred(plans: [BrakingPlan], a: Int, b: Int) -> Bool {
+  require 0 <= a < plans.size, 0 <= b < plans.size
+
+  is_gentler(plans[a], plans[b]) or (not is_gentler(plans[b], plans[a]) and a < b)
+}
+
+// Whether the path, as it's planned, has a contact by the time that the brakes come on.
+pub spec fn is_too_late(plan: BrakingPlan, scene: Scene, course: [Stretch]) -> Bool {
+  opaque
+  any track in 0..scene.ids.size {
+    has_contact(scene, track, course)
+      and contact_begins(scene, track, course) <= plan.delay.micros()
+  }
+}
+
+spec fn cap_of(plan: BrakingPlan, course: [Stretch]) -> Cap {
+  cap_on(course, max(plan.delay.micros(), 0), plan.deceleration.abs())
+}
+
+pub spec fn is_clear(
+  plan: BrakingPlan,
+  scene: Scene,
+  course: [Stretch],
+  horizon: Duration,
+) -> Bool {
+  not is_too_late(plan, scene, course)
+    and touches_nothing(scene, course, cap_of(plan, course), simulated_horizon(horizon))
+}
+
+pub spec fn is_blocked(
+  plan: BrakingPlan,
+  scene: Scene,
+  course: [Stretch],
+  horizon: Duration,
+) -> Bool {
+  is_too_late(plan, scene, course)
+    or touches_something(scene, course, cap_of(plan, course), simulated_horizon(horizon))
+}
+
+// Whether the chosen plan is clear, and each that would be preferred to it is blocked.
+pub spec fn is_choice(
+  chosen: Int?,
+  plans: [BrakingPlan],
+  scene: Scene,
+  course: [Stretch],
+  horizon: Duration,
+) -> Bool {
+  opaque
+  best = chosen else return every plan in plans { is_blocked(plan, scene, course, horizon) }
+  0 <= best < plans.size
+    and is_clear(plans[best], scene, course, horizon)
+    and every at, plan in plans {
+      if is_preferred(plans, at, best) { is_blocked(plan, scene, course, horizon) }
+    }
+}
+
 // Returns the plans' positions, gentlest first: by the least deceleration, then by the longest
 // delay, and then as they were listed.
 fn gentlest_first(plans: [BrakingPlan]) -> List<Int> {
@@ -26,6 +89,8 @@ fn gentlest_first(plans: [BrakingPlan]) -> List<Int> {
   claim every later in 0..result.size {
     every earlier in 0..later { not is_gentler(plans[result[later]], plans[result[earlier]]) }
   }
+
+  claim if every plan in plans { is_valid_plan(plan) } { is_order_of(result, plans) }
 
   var order = List.filled_by(plans.size, at => at)
   order.sort_by(at => (plans[at].deceleration, -plans[at].delay))
@@ -44,9 +109,25 @@ pub type Chooser {
   pub readonly chosen: List<Int?> = [],
 }
 
+pub spec fn Chooser.is_for(self, plans: [BrakingPlan], horizon: Duration) -> Bool {
+  is_order_of(@order, plans)
+    and identical(@simulation.horizon, simulated_horizon(horizon))
+    and @groups.size == (plans.size + plan_lanes - 1) / plan_lanes
+    and every g, group in @groups { is_group_of(group, g, @order, plans) }
+}
+
 pub fn Chooser.new(plans: [BrakingPlan], horizon: Duration) -> Chooser {
+  proved require every plan in plans { is_valid_plan(plan) }
+  claim result.is_for(plans, horizon)
+
   order = gentlest_first(plans)
-  groups = order.chunks(plan_lanes).map(positions => Group(plans, positions))
+  var groups = List<Group>()
+  for g in 0..order.size.ceil_div(plan_lanes) {
+    invariant groups.size == g and every h, group in groups { is_group_of(group, h, order, plans) }
+
+    groups.push(Group(plans, order[g * plan_lanes..].first_items(plan_lanes)))
+  }
+
   Chooser { order, groups, simulation: Simulation(horizon) }
 }
 
@@ -59,18 +140,39 @@ pub simd fn Chooser.choose(
   nearby: Nearby,
   batch: Batch,
   threats: [Touch?],
+  _plans: [BrakingPlan],
+  _horizon: Duration,
 ) {
-  proved require nearby.is_ready(scene, batch.all())
-  proved require threats.size == batch.path_count()
-  proved require every path in 0..batch.path_count() { runs_forward(batch.course(path)) }
+  proved require @is_for(_plans, _horizon), nearby.is_ready(scene, batch.all())
+  proved require are_threats(threats, scene, batch)
+  claim @is_for(_plans, _horizon) and @chosen.size == batch.path_count()
+  claim every path, plan in @chosen { is_choice(plan, _plans, scene, batch.course(path), _horizon) }
 
   @chosen.clear()
   @chosen.grow_to(batch.path_count(), none)
   @ruled_out.grow_to(batch.path_count(), 0)
   for g, group in @groups {
+    invariant identical(@simulation.horizon, simulated_horizon(_horizon))
+    invariant @chosen.size == batch.path_count() <= @ruled_out.size
+    invariant every path, plan in @chosen {
+      is_choice_so_far(plan, g * plan_lanes, @order, _plans, scene, batch.course(path), _horizon)
+    }
+
     @undecided.clear()
     for path, threat in threats {
-      @ruled_out[path] = group.hopeless(threat?.begins else Int.max_value())
+      invariant @ruled_out.size >= batch.path_count()
+      invariant every at, open in @undecided {
+        open < path
+          and @chosen[open] is none
+          and every before in 0..at { @undecided[before] < open }
+      }
+
+      invariant every done in 0..path {
+        are_ruled_out(@ruled_out[done], group, scene, batch.course(done), @simulation.horizon)
+          and (@chosen[done] is not none or @ruled_out[done] == all_plans or @undecided.has(done))
+      }
+
+      @ruled_out[path] = hopeless_on(group, threat, scene, batch, path, @simulation.horizon)
       if @chosen[path] is none and @ruled_out[path] != all_plans { @undecided.push(path) }
     }
 
@@ -78,41 +180,133 @@ pub simd fn Chooser.choose(
 
     // Most plans that fail run into the threat, and that's found for all of them at once.
     for path in @undecided {
+      invariant @ruled_out.size >= batch.path_count()
+      invariant every other in 0..batch.path_count() {
+        are_ruled_out(@ruled_out[other], group, scene, batch.course(other), @simulation.horizon)
+          and (@chosen[other] is not none
+            or @ruled_out[other] == all_plans
+            or @undecided.has(other))
+      }
+
       threat = threats[path] else continue
-      (stretch, timetable) = (batch.all()[threat.stretch], @simulation.timetable(threat.stretch))
-      @ruled_out[path] |= surely_blocked(
-        scene.box(threat.track),
-        stretch,
-        timetable,
-        scene.size,
-        @simulation.horizon,
-      )
+      if threat.begins == 0 { continue }
+
+      sure = surely_blocked(scene, batch, @simulation, path, threat.track, threat.stretch)
+      @ruled_out[path] = with_plans(@ruled_out[path], sure)
     }
 
-    for path in @undecided {
-      plan = first_clear(
-        @ruled_out[path],
-        plan => @trial.blocked(scene, nearby, batch, @simulation, path, plan),
+    spec before = @chosen
+    for done, path in @undecided {
+      invariant @chosen.size == batch.path_count()
+      invariant every other, plan in @chosen {
+        if any at in 0..done { @undecided[at] == other } {
+          is_choice_so_far(
+            plan,
+            (g + 1) * plan_lanes,
+            @order,
+            _plans,
+            scene,
+            batch.course(other),
+            _horizon,
+          )
+        } else {
+          plan == before[other]
+        }
+      }
+
+      lane = first_clear(edit @trial, @ruled_out[path], scene, nearby, batch, @simulation, path)
+      proof one_group_on(lane, group, g, @order, _plans, scene, batch.course(path), _horizon)
+      @chosen[path] = if lane is some(p) { @order[g * plan_lanes + p] } else { none }
+    }
+
+    prove every path, plan in @chosen {
+      is_choice_so_far(
+        plan,
+        (g + 1) * plan_lanes,
+        @order,
+        _plans,
+        scene,
+        batch.course(path),
+        _horizon,
       )
-      @chosen[path] = plan.map(lane => @order[g * plan_lanes + lane])
+    } by {
+      if before[path] is none and not @undecided.has(path) {
+        prove is_first_clear(none, group, scene, batch.course(path), @simulation.horizon)
+        one_group_on(none, group, g, @order, _plans, scene, batch.course(path), _horizon)
+      }
     }
   }
 }
 
-// `blocked` tries a plan. It returns 0 if that's clear, and otherwise a bit for it and for any
-// others that it has found aren't.
-inline fn first_clear(already_ruled_out: u8, blocked: fn(PlanLane) -> u8) -> PlanLane? {
+pub spec fn are_threats(threats: [Touch?], scene: Scene, batch: Batch) -> Bool {
+  threats.size == batch.path_count() and every path, threat in threats {
+    runs_forward(batch.course(path))
+      and is_threat_on(threat, scene, batch.course(path), batch.first_of(path))
+  }
+}
+
+inline fn hopeless_on(
+  group: Group,
+  threat: Touch?,
+  _scene: Scene,
+  _batch: Batch,
+  _path: Size,
+  _horizon: F32,
+) -> u8 {
+  proved require _path < _batch.path_count(),
+    is_threat_on(threat, _scene, _batch.course(_path), _batch.first_of(_path))
+  claim are_ruled_out(result, group, _scene, _batch.course(_path), _horizon)
+
+  group.hopeless(threat?.begins else Int.max_value())
+}
+
+// Tries the plans that aren't ruled out, in order. Each trial may rule out some more.
+inline fn first_clear(
+  edit trial: Trial,
+  already_ruled_out: u8,
+  scene: Scene,
+  nearby: Nearby,
+  batch: Batch,
+  simulation: Simulation,
+  path: Size,
+) -> PlanLane? {
+  proved require nearby.is_ready(scene, batch.all()), simulation.has_timed(batch, path)
+  proved require are_ruled_out(
+    already_ruled_out,
+    simulation.group,
+    scene,
+    batch.course(path),
+    simulation.horizon,
+  )
+  claim is_first_clear(result, simulation.group, scene, batch.course(path), simulation.horizon)
+
   var ruled_out = already_ruled_out
-  for _ in 0..plan_lanes {
+  for tried in 0..plan_lanes {
+    invariant every p in 0..tried { has_plan(ruled_out, p) }
+    invariant are_ruled_out(
+      ruled_out,
+      simulation.group,
+      scene,
+      batch.course(path),
+      simulation.horizon,
+    )
+
     if ruled_out == all_plans { break }
 
-    plan = (~ruled_out).trailing_zeros()
-    more = blocked(plan)
+    plan = first_left(ruled_out)
+    more = trial.blocked(scene, nearby, batch, simulation, path, plan)
     if more == 0 { return plan }
-    ruled_out |= more
+    ruled_out = with_plans(ruled_out, more)
   }
 
   none
+}
+
+inline fn first_left(ruled_out: u8) -> PlanLane {
+  require ruled_out != all_plans
+  claim not has_plan(ruled_out, result) and every p in 0..result { has_plan(ruled_out, p) }
+
+  (~ruled_out).trailing_zeros()
 }
 
 pub fn verdict(plan: Int?, has_invalid_tracks: Bool) -> Braking {

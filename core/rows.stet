@@ -52,6 +52,22 @@ pub inline fn without_first_lane(mask: u16) -> u16 {
   mask & (mask - 1)
 }
 
+pub inline fn without_last_lane(mask: u16) -> u16 {
+  require mask != 0
+  claim result.count_ones() == mask.count_ones() - 1
+  claim every k in 0..lanes {
+    has_lane(result, k) == (has_lane(mask, k) and k != last_lane(mask))
+  }
+
+  mask & ((1 << last_lane(mask)) - 1)
+}
+
+pub inline fn both(a: u16, b: u16) -> u16 {
+  claim every k in 0..lanes { has_lane(result, k) == (has_lane(a, k) and has_lane(b, k)) }
+
+  a & b
+}
+
 // The built-in max and min also order NaNs and signed zeros, which takes extra instructions. These
 // two return `b` if `a` is a NaN.
 pub inline fn greater<T: Plain + Ordered>(a: T, b: T) -> T {

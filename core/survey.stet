@@ -1,9 +1,9 @@
 // Takes the paths through every stage: laying them out, finding their contacts and choosing a plan.
 
 import parallel
-import ./braking { BrakingPlan }
-import ./choice { Braking, Chooser, verdict }
-import ./contacts { Contact, Finder, Touch, are_contacts_on }
+import ./braking { BrakingPlan, is_valid_plan }
+import ./choice { Braking, Chooser, is_choice, verdict }
+import ./contacts { Contact, Finder, Touch, are_contacts_on, is_threat_on }
 import ./course { BadPath, Batch, Stretch, a_course_runs_forward, is_course_of, runs_forward }
 import ./nearby { Nearby }
 import ./paths { Path, is_usable }
@@ -24,12 +24,37 @@ pub fn PathReport.threat(self) -> Contact? { @contacts.first() }
 // Where one path's contacts are, and the position of its gentlest clear plan.
 data Finding { from: Size, to: Size, plan: Int? = none }
 
-// Whether these are the contacts on a path.
-pub spec fn is_answer(contacts: [Contact], scene: Scene, path: Path, horizon: Duration) -> Bool {
+// Whether a report has a path's contacts and its gentlest clear plan.
+pub spec fn is_report_on(
+  report: PathReport,
+  has_invalid_tracks: Bool,
+  scene: Scene,
+  path: Path,
+  plans: [BrakingPlan],
+  horizon: Duration,
+) -> Bool {
+  match report.braking {
+    :clear(at) =>
+      not has_invalid_tracks and is_answer(report.contacts, at, scene, path, plans, horizon)
+    :clear_of_valid_tracks(at) =>
+      has_invalid_tracks and is_answer(report.contacts, at, scene, path, plans, horizon)
+    :none_clear => is_answer(report.contacts, none, scene, path, plans, horizon)
+  }
+}
+
+pub spec fn is_answer(
+  contacts: [Contact],
+  plan: Int?,
+  scene: Scene,
+  path: Path,
+  plans: [BrakingPlan],
+  horizon: Duration,
+) -> Bool {
   opaque
   any course: List<Stretch> {
     is_course_of(course, path, scene.size, horizon.micros())
       and are_contacts_on(contacts, scene, course)
+      and is_choice(plan, plans, scene, course, horizon)
   }
 }
 
@@ -38,10 +63,24 @@ pub spec fn is_answer(contacts: [Contact], scene: Scene, path: Path, horizon: Du
 data Survey { paths: List<Finding> = [], contacts: List<Contact> = [] }
 
 // Whether its first few findings are the answers for as many paths.
-spec fn Survey.answers(self, count: Int, scene: Scene, paths: [Path], horizon: Duration) -> Bool {
+spec fn Survey.answers(
+  self,
+  count: Int,
+  scene: Scene,
+  paths: [Path],
+  plans: [BrakingPlan],
+  horizon: Duration,
+) -> Bool {
   count <= min(@paths.size, paths.size) and every p in 0..count {
     @paths[p].from <= @paths[p].to <= @contacts.size
-      and is_answer(@contacts[@paths[p].from..@paths[p].to], scene, paths[p], horizon)
+      and is_answer(
+        @contacts[@paths[p].from..@paths[p].to],
+        @paths[p].plan,
+        scene,
+        paths[p],
+        plans,
+        horizon,
+      )
   }
 }
 
@@ -56,10 +95,13 @@ pub fn path_reports(
   horizon: Duration,
   has_invalid_tracks: Bool,
 ) -> List<PathReport> fails BadPath {
+  proved require every plan in plans { is_valid_plan(plan) }
   claim succeeds == every path in paths { is_usable(path, horizon.micros()) }
   claim if succeeds { result.size == paths.size }
   claim if succeeds {
-    every p, report in result { is_answer(report.contacts, scene, paths[p], horizon) }
+    every p, report in result {
+      is_report_on(report, has_invalid_tracks, scene, paths[p], plans, horizon)
+    }
   }
 
   claim if succeeds and has_invalid_tracks {
@@ -78,14 +120,18 @@ pub fn path_reports(
   for n, found in take surveys {
     invariant reports.size == cuts[n]
     invariant every p in 0..reports.size { is_usable(paths[p], horizon.micros()) }
-    invariant every p, report in reports { is_answer(report.contacts, scene, paths[p], horizon) }
+    invariant every p, report in reports {
+      is_report_on(report, has_invalid_tracks, scene, paths[p], plans, horizon)
+    }
 
     spec own = paths[cuts[n]..cuts[n + 1]]
     prove every p in cuts[n]..cuts[n + 1] { identical(paths[p], own[p - cuts[n]]) }
     part = found else fail BadPath {}
     for p, finding in part.paths {
       invariant reports.size == cuts[n] + p
-      invariant every q, report in reports { is_answer(report.contacts, scene, paths[q], horizon) }
+      invariant every q, report in reports {
+        is_report_on(report, has_invalid_tracks, scene, paths[q], plans, horizon)
+      }
 
       reports.push(PathReport {
         contacts: part.contacts[finding.from..finding.to],
@@ -102,9 +148,10 @@ const usual_contacts = 8
 
 // This runs on one thread, a batch at a time. It returns none if some path is bad.
 fn survey(scene: Scene, paths: [Path], plans: [BrakingPlan], horizon: Duration) -> Survey? {
+  proved require every plan in plans { is_valid_plan(plan) }
   claim (result is not none) == every path in paths { is_usable(path, horizon.micros()) }
   claim if result is some(found) {
-    found.paths.size == paths.size and found.answers(paths.size, scene, paths, horizon)
+    found.paths.size == paths.size and found.answers(paths.size, scene, paths, plans, horizon)
   }
 
   var batch = Batch(scene.size, horizon), nearby = Nearby(scene), finder = Finder(scene)
@@ -113,9 +160,9 @@ fn survey(scene: Scene, paths: [Path], plans: [BrakingPlan], horizon: Duration) 
   found.contacts.reserve_exact(usual_contacts * paths.size)
   while found.paths.size < paths.size {
     decreases paths.size - found.paths.size
-    invariant nearby.is_for(scene)
+    invariant nearby.is_for(scene) and chooser.is_for(plans, horizon)
     invariant identical(batch.size, scene.size)
-      and found.answers(found.paths.size, scene, paths, horizon)
+      and found.answers(found.paths.size, scene, paths, plans, horizon)
     invariant found.paths.size <= paths.size and batch.horizon == horizon.micros()
     invariant every p in 0..found.paths.size { is_usable(paths[p], horizon.micros()) }
 
@@ -129,7 +176,7 @@ fn survey(scene: Scene, paths: [Path], plans: [BrakingPlan], horizon: Duration) 
       a_course_runs_forward(batch.course(p), paths[first + p], scene.size, horizon.micros())
     }
 
-    chooser.choose(scene, nearby, batch, threats)
+    chooser.choose(scene, nearby, batch, threats, plans, horizon)
     found.set_plans(first, chooser.chosen)
     prove every p in 0..first {
       found.contacts[found.paths[p].from..found.paths[p].to]
@@ -137,7 +184,14 @@ fn survey(scene: Scene, paths: [Path], plans: [BrakingPlan], horizon: Duration) 
     }
 
     prove every p in first..found.paths.size {
-      is_answer(found.contacts[found.paths[p].from..found.paths[p].to], scene, paths[p], horizon)
+      is_answer(
+        found.contacts[found.paths[p].from..found.paths[p].to],
+        found.paths[p].plan,
+        scene,
+        paths[p],
+        plans,
+        horizon,
+      )
     } by {
       prove is_course_of(batch.course(p - first), paths[p], scene.size, horizon.micros())
     }
@@ -161,10 +215,18 @@ inline fn Survey.add_contacts(
   claim (old @paths).is_prefix_of(@paths) and (old @contacts).is_prefix_of(@contacts)
   claim every p in 0..batch.path_count() { @has_contacts(first + p, scene, batch.course(p)) }
 
+  claim every p, threat in threats {
+    is_threat_on(threat, scene, batch.course(p), batch.first_of(p))
+  }
+
   threats.clear()
   for path in 0..batch.path_count() {
     invariant finder.is_at(scene, batch.all(), batch.first_of(path))
     invariant @paths.size == first + path and threats.size == path
+    invariant every p, threat in threats {
+      is_threat_on(threat, scene, batch.course(p), batch.first_of(p))
+    }
+
     invariant (old @paths).is_prefix_of(@paths) and (old @contacts).is_prefix_of(@contacts)
     invariant every p in 0..path { @has_contacts(first + p, scene, batch.course(p)) }
 
@@ -199,7 +261,14 @@ inline fn Survey.set_plans(edit self, first: Size, chosen: [Int?]) {
   for path, plan in chosen { @paths[first + path].plan = plan }
 }
 
-pub proof fn earliest_is_first(contacts: [Contact], scene: Scene, path: Path, horizon: Duration) {
-  require is_answer(contacts, scene, path, horizon)
-  claim every contact in contacts { contacts[0].begins <= contact.begins }
+pub proof fn earliest_is_first(
+  report: PathReport,
+  has_invalid_tracks: Bool,
+  scene: Scene,
+  path: Path,
+  plans: [BrakingPlan],
+  horizon: Duration,
+) {
+  require is_report_on(report, has_invalid_tracks, scene, path, plans, horizon)
+  claim every contact in report.contacts { report.contacts[0].begins <= contact.begins }
 }

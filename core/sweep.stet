@@ -6,7 +6,7 @@
 
 import masks
 import ./course { Area }
-import ./rows { Lane, Row, greater, lanes, lesser }
+import ./rows { Lane, Row, greater, has_lane, lanes, lesser }
 
 // An enlarged box as it is now. Its sides move outward at the two rates of growth.
 pub data MovingBox {
@@ -129,6 +129,12 @@ inline fn overlap(box: MovingBox, slides: Slides, k: Lane) -> Span {
 pub data Overlaps { touching: u16, begins: Row, ends: Row }
 
 pub inline fn overlaps(box: MovingBox, slides: Slides) -> Overlaps {
+  claim every k in 0..lanes {
+    identical(result.begins[k], overlap(box, slides, k).begins)
+      and identical(result.ends[k], overlap(box, slides, k).ends)
+      and has_lane(result.touching, k) == (result.begins[k] <= result.ends[k])
+  }
+
   var begins = [F32(0); lanes], ends = [F32(0); lanes]
   for k in 0..lanes {
     span = overlap(box, slides, k)

@@ -1,26 +1,106 @@
 // Tries the plans in a group on a path, to see which of them touch something.
 
+part proofs/trial
+
 import masks
-import ./braking { PlanLane, Simulation, Timetable, plan_lanes }
+import ./braking {
+  Group, PlanLane, Simulation, Timetable, arrival, has_plan, lane_cap, plan_lanes, with_plans,
+}
 import ./course { Area, Batch, HalfSize, Stretch }
-import ./nearby { Nearby, Pair, Pairs }
+import ./nearby { Nearby, Pairs }
 import ./padding { shuttle_padding }
-import ./rows { Lane, Row, lanes, row }
+import ./rows { Lane, Row, both, has_lane, lanes, last_lane, row, without_last_lane }
 import ./scene { Scene }
 import ./steps { Cap, Steps }
-import ./sweep { MovingBox, Slides, may_touch, overlaps }
+import ./sweep { MovingBox, Slides, may_enter, may_touch, overlaps }
 
-// Returns a bit for each plan that's sure to touch the box on a stretch. It misses a shallow touch.
-//
-// Wherever the shuttle is on a leg, it covers a core that's shorter than itself by the leg's
-// length. The times at which the box touches that core are the same for every plan.
-pub inline fn surely_blocked(
-  box: MovingBox,
-  stretch: Stretch,
-  timetable: Timetable,
-  size: HalfSize,
+// Whether the simulation finds that a box touches the shuttle on a leg of the nth stretch, as it
+// brakes under a cap. Each of these tests is a finer one than the last.
+pub spec fn is_touched(
+  scene: Scene,
+  track: Size,
+  course: [Stretch],
+  cap: Cap,
   horizon: F32,
-) -> u8 {
+  n: Int,
+  leg: Lane,
+) -> Bool {
+  opaque
+  if not (track < scene.ids.size and 0 <= n < course.size and leg < course[n].count) {
+    return false
+  }
+
+  (box, stretch) = (scene.box(track), course[n])
+  (enters, leaves) =
+    (arrival(course, cap, horizon, n, leg), arrival(course, cap, horizon, n, leg + 1))
+  scene.is_near(track, stretch)
+    and may_be_touched(scene, track, course, cap, horizon, n)
+    and comes_close(box, stretch, leg, enters, leaves, scene.size, horizon)
+    and stretch.ends[leg] > cap.onset
+    and touches_on_leg(box, stretch, leg, enters, leaves, cap, scene.size)
+}
+
+// Whether a box touches the core of a leg while the shuttle is on it.
+pub spec fn is_run_into(
+  scene: Scene,
+  track: Size,
+  course: [Stretch],
+  cap: Cap,
+  horizon: F32,
+  n: Int,
+  leg: Lane,
+) -> Bool {
+  opaque
+  track < scene.ids.size
+    and 0 <= n < course.size
+    and leg < course[n].count
+    and core_times(scene.box(track), course[n], scene.size, horizon)
+      .meet(leg, arrival(course, cap, horizon, n, leg), arrival(course, cap, horizon, n, leg + 1))
+}
+
+pub spec fn touches_nothing(scene: Scene, course: [Stretch], cap: Cap, horizon: F32) -> Bool {
+  opaque
+  every n in 0..course.size {
+    every track in 0..scene.ids.size {
+      every leg in 0..lanes { not is_touched(scene, track, course, cap, horizon, n, leg) }
+    }
+  }
+}
+
+pub spec fn touches_something(scene: Scene, course: [Stretch], cap: Cap, horizon: F32) -> Bool {
+  opaque
+  any n in 0..course.size {
+    any track in 0..scene.ids.size {
+      any leg in 0..lanes {
+        is_touched(scene, track, course, cap, horizon, n, leg)
+          or is_run_into(scene, track, course, cap, horizon, n, leg)
+      }
+    }
+  }
+}
+
+// Whether each plan that has a bit touches something.
+pub spec fn all_touch(
+  plans: u8,
+  scene: Scene,
+  course: [Stretch],
+  group: Group,
+  horizon: F32,
+) -> Bool {
+  every p in 0..plan_lanes {
+    if has_plan(plans, p) {
+      touches_something(scene, course, lane_cap(course, group, p), horizon)
+    }
+  }
+}
+
+// When a box touches each leg's core. Wherever the shuttle is on a leg, it covers that core, which
+// is shorter than itself by the leg's length.
+data CoreTimes { begins: Row, ends: Row }
+
+inline fn core_times(box: MovingBox, stretch: Stretch, size: HalfSize, horizon: F32) -> CoreTimes {
+  claim every k in stretch.count..lanes { result.ends[k] == -F32.infinity() }
+
   half = row(k => stretch.length[k] * 0.5)
   cores = Slides {
     x: row(k => half[k].mul_add(stretch.facing_x[k], stretch.x[k])),
@@ -36,27 +116,97 @@ pub inline fn surely_blocked(
 
   found = overlaps(box, cores)
   count = u32(stretch.count)
-  begins = row(k => {
+  ends = row(k => {
     exists = (found.begins[k] <= found.ends[k]) & (cores.half_length[k] >= 0.0) & (u32(k) < count)
-    if exists { found.begins[k] * horizon } else { F32.infinity() }
+    if exists { found.ends[k] * horizon } else { -F32.infinity() }
   })
 
-  ends = row(k => found.ends[k] * horizon)
+  CoreTimes { begins: row(k => found.begins[k] * horizon), ends }
+}
 
-  // Each row here has every plan on two legs. A leg that's over by the onset, or isn't reached by
-  // the horizon, takes no time in a timetable, and doesn't count.
-  var blocked: u16 = 0
-  for pair in 0..lanes / 2 {
-    (from, until) =
-      (row(k => begins[2 * pair + k / plan_lanes]), row(k => ends[2 * pair + k / plan_lanes]))
-    blocked |= masks.bitmask_x16(k => {
-      (enters, leaves) =
-        (timetable.times[pair * lanes + k], timetable.times[pair * lanes + plan_lanes + k])
-      (enters < leaves) & (enters < until[k]) & (from[k] <= leaves)
-    })
+// A leg that's over by the onset, or isn't reached by the horizon, takes no time in a timetable,
+// and doesn't count.
+inline fn share_time(begins: F32, ends: F32, enters: F32, leaves: F32) -> Bool {
+  (enters < leaves) & (enters < ends) & (begins <= leaves)
+}
+
+// Returns a bit for each plan that's sure to touch a box on one of a path's stretches. It misses a
+// shallow touch.
+pub inline fn surely_blocked(
+  scene: Scene,
+  batch: Batch,
+  simulation: Simulation,
+  path: Size,
+  track: Size,
+  position: Size,
+) -> u8 {
+  proved require simulation.has_timed(batch, path), track < scene.ids.size
+  proved require batch.first_of(path) <= position < batch.first_of(path + 1)
+  claim all_touch(result, scene, batch.course(path), simulation.group, simulation.horizon)
+
+  cores = core_times(scene.box(track), batch.all()[position], scene.size, simulation.horizon)
+  blocked = cores.met_in(simulation.timetable(position))
+  spec (course, n) = (batch.course(path), position - batch.first_of(path))
+  prove identical(course[n], batch.all()[position])
+  proof meeting_a_core_is_a_touch(
+    blocked,
+    scene,
+    track,
+    course,
+    n,
+    simulation.timetable(position),
+    simulation.group,
+    simulation.horizon,
+  )
+  blocked
+}
+
+// The cores' times are the same for every plan, so each row here has every plan on two legs.
+inline fn CoreTimes.met_in(self, timetable: Timetable) -> u8 {
+  claim every p in 0..plan_lanes {
+    if has_plan(result, p) {
+      any leg in 0..lanes { @meet(leg, timetable.at(leg, p), timetable.at(leg + 1, p)) }
+    }
   }
 
-  u8.wrap(blocked | (blocked >> 8))
+  var blocked: u16 = 0
+  for pair in 0..lanes / 2 {
+    invariant every k in 0..lanes {
+      if has_lane(blocked, k) {
+        any leg in 0..lanes {
+          @meet(leg, timetable.at(leg, k % plan_lanes), timetable.at(leg + 1, k % plan_lanes))
+        }
+      }
+    }
+
+    (from, until) =
+      (row(k => @begins[2 * pair + k / plan_lanes]), row(k => @ends[2 * pair + k / plan_lanes]))
+    more = masks.bitmask_x16(k => {
+      at = pair * lanes + k
+      share_time(from[k], until[k], timetable.times[at], timetable.times[at + plan_lanes])
+    })
+
+    prove every k in 0..lanes {
+      has_lane(blocked | more, k) == (has_lane(blocked, k) or has_lane(more, k))
+        and has_lane(more, k) == @meet(
+          2 * pair + k / plan_lanes,
+          timetable.at(2 * pair + k / plan_lanes, k % plan_lanes),
+          timetable.at(2 * pair + k / plan_lanes + 1, k % plan_lanes),
+        )
+    }
+
+    blocked |= more
+  }
+
+  either_half(blocked)
+}
+
+inline fn either_half(mask: u16) -> u8 {
+  claim every p in 0..plan_lanes {
+    has_plan(result, p) == (has_lane(mask, p) or has_lane(mask, p + plan_lanes))
+  }
+
+  u8.wrap(mask | (mask >> 8))
 }
 
 // When one plan is on each leg of a stretch.
@@ -78,18 +228,89 @@ pub simd fn Trial.blocked(
   path: Size,
   plan: PlanLane,
 ) -> u8 {
-  proved require nearby.is_ready(scene, batch.all())
+  proved require nearby.is_ready(scene, batch.all()), simulation.has_timed(batch, path)
 
-  (course, first, size, horizon) =
-    (batch.course(path), batch.first_of(path), batch.size, simulation.horizon)
+  spec cap = lane_cap(batch.course(path), simulation.group, plan)
+  claim if result == 0 {
+    touches_nothing(scene, batch.course(path), cap, simulation.horizon)
+  } else {
+    has_plan(result, plan)
+  }
+
+  claim all_touch(result, scene, batch.course(path), simulation.group, simulation.horizon)
+
+  @queue_pairs(scene, nearby, batch, simulation, path, plan)
+  (course, size, horizon) = (batch.course(path), scene.size, simulation.horizon)
+  timings = @timings[..]
+  while @pairs.size > 0 {
+    decreases @pairs.size
+    invariant are_waiting(@pairs, timings, scene, nearby, course, cap, horizon)
+
+    pair = @pairs.next(scene, nearby)
+    close = close_legs(pair.box, course[pair.stretch], timings[pair.stretch], size, horizon)
+    if close != 0 {
+      blocked = look_closer(scene, batch, simulation, path, plan, pair.track, pair.stretch, close)
+      if blocked != 0 { return blocked }
+    }
+
+    prove every leg in 0..lanes {
+      not is_touched(scene, pair.track, course, cap, horizon, pair.stretch, leg)
+    }
+  }
+
+  proof @pairs.has_none(nearby)
+  0
+}
+
+// A stretch is known here by its position in the path.
+inline fn Trial.queue_pairs(
+  edit self,
+  scene: Scene,
+  nearby: Nearby,
+  batch: Batch,
+  simulation: Simulation,
+  path: Size,
+  plan: PlanLane,
+) {
+  proved require nearby.is_ready(scene, batch.all()), simulation.has_timed(batch, path)
+
+  spec cap = lane_cap(batch.course(path), simulation.group, plan)
+  claim are_waiting(@pairs, @timings, scene, nearby, batch.course(path), cap, simulation.horizon)
+
+  (course, first, horizon) = (batch.course(path), batch.first_of(path), simulation.horizon)
   @timings.grow_to(course.size, Timing {})
   @pairs.clear()
+  proof @pairs.has_none(nearby)
 
   // The later stretches go first, since that's where a plan is usually blocked.
   for n, stretch in reverse course {
-    invariant @pairs.is_from(nearby)
+    invariant @pairs.is_from(nearby) and @timings.size >= course.size
+    invariant every m: Size {
+      every track in 0..scene.ids.size {
+        if @pairs.has(nearby, m, track) {
+          n <= m < course.size
+            and may_be_touched(scene, track, course, cap, horizon, m)
+            and @timings[m].is_for(course, cap, horizon, m)
+        }
+      }
+    }
+
+    invariant every m in n..course.size {
+      every track in 0..scene.ids.size {
+        if scene.is_near(track, course[m])
+            and may_be_touched(scene, track, course, cap, horizon, m) {
+          @pairs.has(nearby, m, track)
+        }
+      }
+    }
 
     times = simulation.timetable(first + n)
+    prove identical(stretch, batch.all()[first + n]) and nearby.covers(scene, stretch)
+    prove times.is_for(course, simulation.group, horizon, n)
+    prove every leg in 0..stretch.count + 1 {
+      identical(times.at(leg, plan), arrival(course, cap, horizon, n, leg))
+    }
+
     starts = times.at(0, plan)
     if starts >= horizon { continue }
 
@@ -98,29 +319,39 @@ pub simd fn Trial.blocked(
       leaves: row(k => times.at(k + 1, plan)),
     }
 
-    ends = times.at(stretch.count, plan)
-    @pairs.add(scene, nearby, stretch, first + n, starts, ends)
+    prove @timings[n].is_for(course, cap, horizon, n)
+    @pairs.add(scene, nearby, stretch, n, starts, times.at(stretch.count, plan))
+  }
+}
+
+inline fn close_legs(
+  box: MovingBox,
+  stretch: Stretch,
+  timing: Timing,
+  size: HalfSize,
+  horizon: F32,
+) -> u16 {
+  claim every k in 0..lanes {
+    has_lane(result, k)
+      == (k < stretch.count
+        and comes_close(box, stretch, k, timing.enters[k], timing.leaves[k], size, horizon))
   }
 
-  timings = @timings[..]
-  while @pairs.size > 0 {
-    decreases @pairs.size
-    invariant @pairs.is_from(nearby)
+  stretch.used() & masks.bitmask_x16(
+    k => comes_close(box, stretch, k, timing.enters[k], timing.leaves[k], size, horizon)
+  )
+}
 
-    pair = @pairs.next(scene, nearby)
-    (stretch, timing) = (course[pair.stretch - first], timings[pair.stretch - first])
-    close = stretch.used() & masks.bitmask_x16(k => {
-      (timing.enters[k] < horizon)
-        & may_touch(pair.box, swept_area(stretch, k, size), timing.enters[k], timing.leaves[k])
-    })
-
-    if close == 0 { continue }
-
-    blocked = look_closer(scene, batch, simulation, path, plan, pair, close)
-    if blocked != 0 { return blocked }
-  }
-
-  0
+inline fn comes_close(
+  box: MovingBox,
+  stretch: Stretch,
+  leg: Lane,
+  enters: F32,
+  leaves: F32,
+  size: HalfSize,
+  horizon: F32,
+) -> Bool {
+  (enters < horizon) & may_touch(box, swept_area(stretch, leg, size), enters, leaves)
 }
 
 // All that the shuttle covers on one leg.
@@ -137,35 +368,93 @@ inline fn swept_area(stretch: Stretch, k: Lane, size: HalfSize) -> Area {
   }
 }
 
-// Does the same as `Trial.blocked`, for one box that comes close on some legs of one stretch.
+// Does the same as `Trial.blocked`, for one box that comes close on some legs of the nth stretch.
 simd fn look_closer(
   scene: Scene,
   batch: Batch,
   simulation: Simulation,
   path: Size,
   plan: PlanLane,
-  pair: Pair,
+  track: Size,
+  n: Size,
   close: u16,
 ) -> u8 {
-  (box, stretch) = (scene.box(pair.track), batch.all()[pair.stretch])
-  if not scene.is_near(pair.track, stretch) { return 0 }
+  proved require simulation.has_timed(batch, path)
 
-  (timetable, cap) = (simulation.timetable(pair.stretch), simulation.cap(path, plan))
-  sure = surely_blocked(box, stretch, timetable, scene.size, simulation.horizon)
-  if sure & (1 << plan) != 0 { return sure }
+  spec course = batch.course(path)
+  spec horizon = simulation.horizon
+  spec own_cap = lane_cap(course, simulation.group, plan)
+  proved require may_be_touched(scene, track, course, own_cap, horizon, n)
+  proved require are_close(close, scene, track, course, own_cap, horizon, n)
+  claim if result == 0 {
+    every leg in 0..lanes {
+      not is_touched(scene, track, course, own_cap, horizon, n, leg)
+    }
+  } else {
+    has_plan(result, plan)
+  }
+
+  claim all_touch(result, scene, course, simulation.group, horizon)
+
+  position = batch.first_of(path) + n
+  stretch = batch.all()[position]
+  prove identical(stretch, course[n])
+  if not scene.is_near(track, stretch) { return 0 }
+
+  sure = surely_blocked(scene, batch, simulation, path, track, position)
+  if has_plan(sure, plan) { return sure }
+
+  (box, timetable, cap) =
+    (scene.box(track), simulation.timetable(position), simulation.cap(path, plan))
+  prove identical(cap, own_cap) and timetable.is_for(course, simulation.group, horizon, n)
+  prove every leg in 0..stretch.count + 1 {
+    identical(timetable.at(leg, plan), arrival(course, cap, horizon, n, leg))
+  }
 
   // Until the brakes come on, the shuttle drives as planned, and that's known to be clear.
-  var legs = close & masks.bitmask_x16(k => stretch.ends[k] > cap.onset)
-  for _ in 0..legs.count_ones() {
-    leg = legs.bit_width() - 1
-    legs ^= 1 << leg
-    steps = Steps(stretch, leg, timetable.at(leg, plan), timetable.at(leg + 1, plan), cap)
-    for first in 0..steps.count() by lanes {
-      if overlaps(box, steps.slides(stretch, first, scene.size)).touching != 0 {
-        return sure | (1 << plan)
+  var legs = both(close, masks.bitmask_x16(k => stretch.ends[k] > cap.onset))
+  for left in reverse 0..legs.count_ones() {
+    invariant legs.count_ones() == left
+    invariant every k in 0..lanes {
+      if has_lane(legs, k) {
+        has_lane(close, k) and stretch.ends[k] > cap.onset
+      } else {
+        not is_touched(scene, track, course, cap, horizon, n, k)
       }
+    }
+
+    leg = last_lane(legs)
+    legs = without_last_lane(legs)
+    if touches_on_leg(
+      box,
+      stretch,
+      leg,
+      timetable.at(leg, plan),
+      timetable.at(leg + 1, plan),
+      cap,
+      scene.size,
+    ) {
+      prove is_touched(scene, track, course, cap, horizon, n, leg)
+      return with_plans(sure, 1 << plan)
     }
   }
 
   0
+}
+
+inline fn touches_on_leg(
+  box: MovingBox,
+  stretch: Stretch,
+  leg: Lane,
+  enters: F32,
+  leaves: F32,
+  cap: Cap,
+  size: HalfSize,
+) -> Bool {
+  steps = Steps(stretch, leg, enters, leaves, cap)
+  for first in 0..steps.count() by lanes {
+    if overlaps(box, steps.slides(stretch, first, size)).touching != 0 { return true }
+  }
+
+  false
 }

@@ -1,0 +1,115 @@
+// What a trial knows as it goes.
+
+part of trial
+
+spec fn may_be_touched(
+  scene: Scene,
+  track: Size,
+  course: [Stretch],
+  cap: Cap,
+  horizon: F32,
+  n: Int,
+) -> Bool {
+  track < scene.ids.size
+    and 0 <= n < course.size
+    and not arrival(course, cap, horizon, n, 0) >= horizon
+    and may_enter(
+      scene.box(track),
+      course[n].area,
+      arrival(course, cap, horizon, n, 0),
+      arrival(course, cap, horizon, n, course[n].count),
+    )
+}
+
+spec fn CoreTimes.meet(self, leg: Lane, enters: F32, leaves: F32) -> Bool {
+  share_time(@begins[leg], @ends[leg], enters, leaves)
+}
+
+proof fn meeting_a_core_is_a_touch(
+  plans: u8,
+  scene: Scene,
+  track: Size,
+  course: [Stretch],
+  n: Int,
+  timetable: Timetable,
+  group: Group,
+  horizon: F32,
+) {
+  require track < scene.ids.size, 0 <= n < course.size, timetable.is_for(course, group, horizon, n)
+
+  spec cores = core_times(scene.box(track), course[n], scene.size, horizon)
+
+  require every p in 0..plan_lanes {
+    if has_plan(plans, p) {
+      any leg in 0..lanes {
+        cores.meet(leg, timetable.at(leg, p), timetable.at(leg + 1, p))
+      }
+    }
+  }
+
+  claim all_touch(plans, scene, course, group, horizon)
+
+  prove every p in 0..plan_lanes {
+    every leg in 0..lanes {
+      if cores.meet(leg, timetable.at(leg, p), timetable.at(leg + 1, p)) {
+        touches_something(scene, course, lane_cap(course, group, p), horizon)
+      }
+    }
+  } by {
+    prove leg < course[n].count
+    prove is_run_into(scene, track, course, lane_cap(course, group, p), horizon, n, leg)
+  }
+}
+
+spec fn Timing.is_for(self, course: [Stretch], cap: Cap, horizon: F32, n: Int) -> Bool {
+  0 <= n < course.size and every k in 0..course[n].count {
+    identical(@enters[k], arrival(course, cap, horizon, n, k))
+      and identical(@leaves[k], arrival(course, cap, horizon, n, k + 1))
+  }
+}
+
+spec fn are_close(
+  legs: u16,
+  scene: Scene,
+  track: Size,
+  course: [Stretch],
+  cap: Cap,
+  horizon: F32,
+  n: Int,
+) -> Bool {
+  track < scene.ids.size and 0 <= n < course.size and every k in 0..lanes {
+    has_lane(legs, k)
+      == (k < course[n].count
+        and comes_close(
+          scene.box(track),
+          course[n],
+          k,
+          arrival(course, cap, horizon, n, k),
+          arrival(course, cap, horizon, n, k + 1),
+          scene.size,
+          horizon,
+        ))
+  }
+}
+
+// Whether every touch is still in the queue, and each pair there has its stretch's timing.
+spec fn are_waiting(
+  pairs: Pairs,
+  timings: [Timing],
+  scene: Scene,
+  nearby: Nearby,
+  course: [Stretch],
+  cap: Cap,
+  horizon: F32,
+) -> Bool {
+  pairs.is_from(nearby) and course.size <= timings.size and every n: Size {
+    every track in 0..scene.ids.size {
+      if pairs.has(nearby, n, track) {
+        may_be_touched(scene, track, course, cap, horizon, n)
+          and timings[n].is_for(course, cap, horizon, n)
+      } else {
+        every leg in 0..lanes { not is_touched(scene, track, course, cap, horizon, n, leg) }
+      }
+    }
+  }
+}
