@@ -11,8 +11,8 @@ import ./core/contacts
 import ./core/geometry
 import ./core/margins { are_valid_settings }
 import ./core/paths { is_usable, is_valid_move, is_valid_shuttle, time_of }
-import ./core/scene { Scene, is_scene_of }
-import ./core/survey { earliest_is_first, is_report_on, path_reports }
+import ./core/scene { Scene, an_overlap_is_listed, is_scene_of, really_overlaps }
+import ./core/survey { an_overlap_is_reported, earliest_is_first, is_report_on, path_reports }
 import ./core/tracks { invalid_ids, is_valid, screen }
 
 pub type Vector = geometry.Vector
@@ -92,6 +92,15 @@ pub fn assess(
     }
   }
 
+  // An object that already overlaps is at exactly zero on every path, and no plan is clear of it.
+  claim if succeeds {
+    every track in objects.filter(track => is_valid(track)) {
+      if really_overlaps(track, shuttle, settings) {
+        every path in result.paths { path.has_overlap(track.id) }
+      }
+    }
+  }
+
   // The threat is the earliest contact.
   claim if succeeds {
     every path in result.paths {
@@ -116,6 +125,24 @@ pub fn assess(
     every contact in path.contacts { path.contacts[0].begins <= contact.begins }
   } by {
     earliest_is_first(path, has_invalid_tracks, around, candidates[p], plans, settings.horizon)
+  }
+
+  spec valid = objects.filter(track => is_valid(track))
+  prove every n, track in valid {
+    every p, path in reports {
+      if really_overlaps(track, shuttle, settings) { path.has_overlap(track.id) }
+    }
+  } by {
+    an_overlap_is_listed(around, shuttle, valid, settings, n)
+    an_overlap_is_reported(
+      path,
+      has_invalid_tracks,
+      around,
+      candidates[p],
+      plans,
+      settings.horizon,
+      n,
+    )
   }
 
   Report { paths: reports, invalid: screened.invalid }

@@ -5,10 +5,13 @@ part proofs/contacts
 import ./course { Batch, HalfSize, Micros, Stretch }
 import ./nearby { Nearby, Pairs }
 import ./padding { shuttle_padding }
-import ./rows { Lane, first_lane, lanes, last_lane, row }
-import ./scene { Scene }
+import ./rows { Lane, both, first_lane, has_lane, lanes, last_lane, row }
+import ./scene { Scene, the_shuttle_is_padded }
 import ./sizes { make_room }
-import ./sweep { MovingBox, Slides, may_enter, overlaps }
+import ./sweep {
+  ExactBox, ExactSlide, MovingBox, Slides, is_facing, is_place, may_enter, overlaps,
+  overlaps_finds_every_touch, really_touch,
+}
 
 // When an object's enlarged box first and last touches the shuttle, counted from now. `ends` is
 // the horizon if they still touch then.
@@ -225,7 +228,7 @@ inline fn Hit.new(
   size: HalfSize,
 ) -> Hit {
   found = overlaps(box, as_planned(stretch, size))
-  legs = found.touching & stretch.used()
+  legs = both(found.touching, stretch.used())
   Hit {
     stretch: position,
     track,

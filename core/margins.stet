@@ -1,7 +1,7 @@
 // Turns a track into the enlarged box that the shuttle has to stay out of.
 
 import ./geometry { Vector, is_amount }
-import ./tracks { Track }
+import ./tracks { Track, is_valid }
 
 pub data Settings {
   horizon: Duration,   // How far ahead to look.
@@ -40,4 +40,67 @@ pub inline fn enlarge(track: Track, settings: Settings, origin: Vector) -> Hazar
     half_size: body + growth.scale(age),
     growth,
   }
+}
+
+// A track that's older or less certain never gets a smaller box, or one that grows more slowly.
+pub proof fn worse_tracks_get_larger_boxes(
+  track: Track,
+  worse: Track,
+  settings: Settings,
+  origin: Vector,
+) {
+  require is_valid(track), is_valid(worse), are_valid_settings(settings)
+  require worse.length >= track.length, worse.width >= track.width, worse.age >= track.age
+  require worse.speed_error >= track.speed_error
+  require (worse.sideways_error else worse.speed_error)
+    >= (track.sideways_error else track.speed_error)
+
+  spec small = enlarge(track, settings, origin)
+  spec large = enlarge(worse, settings, origin)
+  claim large.half_size.x >= small.half_size.x and large.half_size.y >= small.half_size.y
+  claim large.growth.x >= small.growth.x and large.growth.y >= small.growth.y
+
+  // Nor is any box smaller than the track with the fixed margin, or slower to grow than its error.
+  claim small.half_size.x >= track.length / 2.0 + settings.margin
+  claim small.half_size.y >= track.width / 2.0 + settings.margin
+  claim small.growth.x >= track.speed_error
+    and small.growth.y >= (track.sideways_error else track.speed_error)
+
+  spec (age, older) = (track.age.float_seconds(), worse.age.float_seconds())
+  prove 0.0 <= age <= older <= 2e12
+  sides_keep_order(
+    track.length, worse.length, track.speed_error, worse.speed_error, age, older, settings,
+  )
+  sides_keep_order(
+    track.width,
+    worse.width,
+    track.error_across(),
+    worse.error_across(),
+    age,
+    older,
+    settings,
+  )
+}
+
+proof fn sides_keep_order(
+  size: F64,
+  larger: F64,
+  error: F64,
+  worse: F64,
+  age: F64,
+  older: F64,
+  settings: Settings,
+) {
+  require 0.0 <= size <= larger <= 1e9, 0.0 <= error <= worse <= 1e9, 0.0 <= age <= older <= 2e12
+  require are_valid_settings(settings)
+
+  spec small = size / 2.0 + (settings.margin + settings.margin_growth * age) + error * age
+  claim size / 2.0 + settings.margin <= small
+  claim small <= larger / 2.0 + (settings.margin + settings.margin_growth * older) + worse * older
+
+  prove 0.0 <= settings.margin_growth * age <= settings.margin_growth * older
+  prove 0.0 <= error * age <= worse * older
+  prove settings.margin <= settings.margin + settings.margin_growth * age
+  prove size / 2.0 + settings.margin
+    <= size / 2.0 + (settings.margin + settings.margin_growth * age)
 }

@@ -1,6 +1,8 @@
 // The shuttle and the enlarged boxes of all the valid tracks, in the F32 form that the vector loops
 // read. It's made once for each frame.
 
+part proofs/scene
+
 import masks
 import ./course { Area, HalfSize, Stretch }
 import ./geometry { Vector }
@@ -8,7 +10,10 @@ import ./margins { Hazard, Settings, enlarge }
 import ./padding { least_padding, padding_per_meter, shuttle_padding }
 import ./paths { Shuttle }
 import ./rows { Lane, Row, WideRow, facing_of, facings, has_lane, lanes, row }
-import ./sweep { Bounds, MovingBox, bounds_of, may_touch }
+import ./sweep {
+  Bounds, ExactBox, MovingBox, bounds_of, is_facing, may_touch, may_touch_finds_every_overlap,
+  pads_shuttle, really_touch, standing_still, taxi, ulp,
+}
 import ./tracks { Track }
 
 // No box can reach this far, so that's where a block keeps the lanes that it doesn't use.
@@ -101,7 +106,7 @@ pub spec fn is_scene_of(
     }
 }
 
-spec fn box_of(hazard: Hazard) -> MovingBox {
+pub spec fn box_of(hazard: Hazard) -> MovingBox {
   opaque
   (facing_x, facing_y) = facing_of(hazard.heading)
   padded(MovingBox { ..rounded(hazard), facing_x, facing_y })
@@ -150,7 +155,7 @@ pub simd fn Scene.new(
   }
 }
 
-inline fn half_size_of(shuttle: Shuttle) -> HalfSize {
+pub inline fn half_size_of(shuttle: Shuttle) -> HalfSize {
   HalfSize { length: F32(shuttle.length / 2.0), width: F32(shuttle.width / 2.0) }
 }
 
@@ -199,19 +204,6 @@ inline fn rounded(hazard: Hazard) -> MovingBox {
     half_width: F32(hazard.half_size.y),
     length_growth: F32(hazard.growth.x),
     width_growth: F32(hazard.growth.y),
-  }
-}
-
-spec fn Block.is_finished(self, before: Block, headings: WideRow) -> Bool {
-  every k in 0..lanes {
-    identical(
-      @box(k),
-      padded(MovingBox {
-        ..before.box(k),
-        facing_x: facing_of(headings[k]).0,
-        facing_y: facing_of(headings[k]).1,
-      }),
-    )
   }
 }
 

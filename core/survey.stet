@@ -2,8 +2,10 @@
 
 import parallel
 import ./braking { BrakingPlan, is_valid_plan }
-import ./choice { Braking, Chooser, is_choice, verdict }
-import ./contacts { Contact, Finder, Touch, are_contacts_on, is_threat_on }
+import ./choice { Braking, Chooser, is_choice, is_too_late, verdict }
+import ./contacts {
+  Contact, Finder, Touch, are_contacts_on, contact_begins, has_contact, is_threat_on,
+}
 import ./course { BadPath, Batch, Stretch, a_course_runs_forward, is_course_of, runs_forward }
 import ./nearby { Nearby }
 import ./paths { Path, is_usable }
@@ -271,4 +273,31 @@ pub proof fn earliest_is_first(
 ) {
   require is_report_on(report, has_invalid_tracks, scene, path, plans, horizon)
   claim every contact in report.contacts { report.contacts[0].begins <= contact.begins }
+}
+
+// Whether a report has a contact at exactly zero with some identifier, and so no clear plan.
+pub spec fn PathReport.has_overlap(self, id: u64) -> Bool {
+  @braking == :none_clear and any contact in @contacts { contact.id == id and contact.begins == 0s }
+}
+
+pub proof fn an_overlap_is_reported(
+  report: PathReport,
+  has_invalid_tracks: Bool,
+  scene: Scene,
+  path: Path,
+  plans: [BrakingPlan],
+  horizon: Duration,
+  track: Size,
+) {
+  require is_report_on(report, has_invalid_tracks, scene, path, plans, horizon)
+  require scene.overlapping.has(track), every plan in plans { is_valid_plan(plan) }
+  claim report.has_overlap(scene.ids[track])
+
+  prove every course: List<Stretch> {
+    has_contact(scene, track, course) and contact_begins(scene, track, course) == 0
+  }
+
+  prove every course: List<Stretch> {
+    every plan in plans { is_too_late(plan, scene, course) }
+  }
 }

@@ -4,8 +4,11 @@
 // across each of them. During a slide nothing turns, so the gap between two shadows changes at a
 // steady rate, and a division says when it closes or opens.
 
+part proofs/exact, proofs/rounding
+
 import masks
 import ./course { Area }
+import ./geometry { Vector }
 import ./rows { Lane, Row, greater, has_lane, lanes, lesser }
 
 // An enlarged box as it is now. Its sides move outward at the two rates of growth.
@@ -62,6 +65,16 @@ inline fn MovingBox.half_size_at(self, time: F32) -> Local {
   }
 }
 
+// A growth of -0 would turn a division's sign around, so every growth starts from this.
+const least_growth = Local { along: 1e-30, across: 1e-30 }
+
+inline fn MovingBox.growth_in(self, time: F32) -> Local {
+  Local {
+    along: @length_growth.mul_add(time, least_growth.along),
+    across: @width_growth.mul_add(time, least_growth.across),
+  }
+}
+
 // The fractions of a slide at which an overlap begins and ends. They cross if there's none.
 //
 // Both count from the slide's start, so that their rounding grows with time, as the padding does.
@@ -72,12 +85,12 @@ inline fn Span.shared_with(self, other: Span) -> Span {
 }
 
 // Two shadows overlap while `offset.abs() <= reach`. In a slide, those change by `shift`, and by
-// `growth`, which is never negative or -0.
+// `growth`, which is above zero.
 inline fn span_on_axis(offset: F32, shift: F32, reach: F32, growth: F32) -> Span {
   onward = if shift < 0.0 { -offset } else { offset }
 
-  // A gap that doesn't change is divided by +0. That gives an infinity on the right side, or else a
-  // NaN that's ignored.
+  // A gap that doesn't change is divided by +0 or a tiny number. That puts the answer far out on
+  // the right side, or else gives a NaN that's ignored.
   arrives = greater((-reach - onward) / (growth + shift.abs()), 0.0)
   gains = growth - shift.abs()
   passes = (onward - reach) / gains
@@ -97,7 +110,7 @@ inline fn overlap(box: MovingBox, slides: Slides, k: Lane) -> Span {
   dy = box.velocity_y.mul_add(starts, box.y - slides.y[k])
   shuttle_size = Local { along: slides.half_length[k], across: slides.half_width[k] }
   box_size = box.half_size_at(starts)
-  box_growth = Local { along: box.length_growth * duration, across: box.width_growth * duration }
+  box_growth = box.growth_in(duration)
 
   // First as the shuttle sees it.
   offset = local(dx, dy, facing_x, facing_y)
@@ -108,7 +121,7 @@ inline fn overlap(box: MovingBox, slides: Slides, k: Lane) -> Span {
   }
 
   shuttle_reach = reach(shuttle_size, box_size, turn)
-  growth = reach(Local { along: 0.0, across: 0.0 }, box_growth, turn)
+  growth = reach(least_growth, box_growth, turn)
 
   // Then as the box does.
   box_offset = local(dx, dy, box.facing_x, box.facing_y)

@@ -145,3 +145,52 @@ spec fn time_at(stretch: Stretch, leg: Lane, fraction: F32) -> Int {
   part = F64(fraction).mul_add(F64(duration), 0.5).to_int() else 0
   stretch.starts(leg) + if fraction == 1.0 { duration } else { part }
 }
+
+// Whether a leg is the true one, as closely as the padding needs. tests/premises.tests checks that.
+pub spec fn is_leg(stretch: Stretch, k: Lane, size: HalfSize, slide: ExactSlide) -> Bool {
+  k < stretch.count
+    and slide.is_ordinary()
+    and is_facing(stretch.facing_x[k], stretch.facing_y[k], slide.facing)
+    and is_place(stretch.x[k], stretch.y[k], slide.from, F64(stretch.travel[k]))
+    and identical(stretch.length[k], F32(slide.length))
+    and identical(stretch.start_time[k], F32(slide.starts))
+    and identical(stretch.duration[k], F32(slide.duration))
+    and identical(size.length, F32(slide.half_size.x))
+    and identical(size.width, F32(slide.half_size.y))
+}
+
+// A box that really touches the shuttle on a leg is a hit there, whose times take in that moment.
+pub proof fn a_touch_is_a_hit(
+  found: MovingBox,
+  box: ExactBox,
+  stretch: Stretch,
+  k: Lane,
+  size: HalfSize,
+  slide: ExactSlide,
+  fraction: F64,
+) {
+  require found.pads(box), is_leg(stretch, k, size, slide), really_touch(box, slide, fraction)
+
+  spec hit = Hit(0, 0, found, stretch, size)
+  claim hit.legs != 0
+  claim first_lane(hit.legs) < k or (first_lane(hit.legs) == k and F64(hit.begins) <= fraction)
+  claim k < last_lane(hit.legs) or (last_lane(hit.legs) == k and fraction <= F64(hit.ends))
+
+  spec travel = F64(stretch.travel[k])
+  travel_adds_up(stretch.travel[k], slide.length)
+  the_shuttle_is_padded(
+    size,
+    slide.half_size,
+    stretch.travel[k] + stretch.length[k].abs(),
+    travel + slide.length.abs(),
+  )
+  overlaps_finds_every_touch(found, box, as_planned(stretch, size), k, slide, travel, fraction)
+  prove has_lane(hit.legs, k)
+}
+
+proof fn travel_adds_up(travel: F32, length: F64) {
+  require 0.0 <= F64(travel) <= 1e5, length.abs() <= 1e5
+  claim F64(travel + F32(length).abs()) >= 0.999 * (F64(travel) + length.abs()) - 1e-20
+
+  cases length >= 0.0
+}
