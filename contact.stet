@@ -57,6 +57,10 @@ pub fn assess(
   plans: [BrakingPlan],
   settings: Settings,
 ) -> Report fails Problem {
+  // Whatever it's given, a call ends with a report or a Problem.
+  claim never panics
+  claim terminates
+
   // The tracks have no say in this, so no bad track can cost the caller the others' answers.
   claim succeeds
     == (is_valid_shuttle(shuttle)

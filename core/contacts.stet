@@ -2,7 +2,7 @@
 
 part proofs/contacts
 
-import ./course { Batch, HalfSize, Micros, Stretch }
+import ./course { Batch, HalfSize, Micros, Stretch, runs_forward }
 import ./nearby { Nearby, Pairs }
 import ./padding { shuttle_padding }
 import ./rows { Lane, both, first_lane, has_lane, lanes, last_lane, row }
@@ -133,6 +133,8 @@ pub type Finder {
 
 pub fn Finder.new(scene: Scene) -> Finder { Finder { places: List.filled(scene.ids.size, 0) } }
 
+pub spec fn Finder.is_for(self, scene: Scene) -> Bool { @places.size == scene.ids.size }
+
 // Whether it has all the hits in a batch, and has used up just those before some stretch.
 pub spec fn Finder.is_at(self, scene: Scene, stretches: [Stretch], position: Int) -> Bool {
   opaque
@@ -227,6 +229,8 @@ inline fn Hit.new(
   stretch: Stretch,
   size: HalfSize,
 ) -> Hit {
+  claim result.legs == 0 or (0.0 <= result.begins <= 1.0 and 0.0 <= result.ends <= 1.0)
+
   found = overlaps(box, as_planned(stretch, size))
   legs = both(found.touching, stretch.used())
   Hit {
@@ -247,7 +251,10 @@ pub inline fn Finder.next_path(
   edit contacts: List<Contact>,
 ) -> Touch? {
   require path < batch.path_count()
-  proved require @is_at(scene, batch.all(), batch.first_of(path))
+  proved require @is_for(scene),
+    @is_at(scene, batch.all(), batch.first_of(path)),
+    runs_forward(batch.course(path))
+  claim @is_for(scene)
   claim @is_at(scene, batch.all(), batch.first_of(path + 1))
   claim (old contacts).is_prefix_of(contacts)
   claim are_contacts_on(contacts[old contacts.size..], scene, batch.course(path))
@@ -312,6 +319,7 @@ inline fn gather(
     first_hit <= hits.size,
     are_hits_on(hits, scene, stretches)
   proved require scene.overlapping.size + hits.size < touches.size
+  proved require places.size == scene.ids.size, runs_forward(stretches[first..end])
   proved require every at in 0..hits.size { (at < first_hit) == (hits[at].stretch < first) }
   claim result.1 <= hits.size
     and every at in 0..hits.size { (at < result.1) == (hits[at].stretch < end) }
@@ -398,8 +406,10 @@ inline fn as_planned(stretch: Stretch, size: HalfSize) -> Slides {
 // A time is made from a leg and a fraction of it, and not from an F32 time, so that zero and the
 // horizon come out exactly.
 inline fn time_in(stretch: Stretch, leg: Lane, fraction: F32) -> Micros {
+  proved require 0.0 <= fraction <= 1.0, stretch.starts(leg) <= stretch.ends[leg]
   claim result == time_at(stretch, leg, fraction)
 
+  proof a_part_is_within(fraction, stretch.ends[leg] - stretch.starts(leg))
   duration = stretch.ends[leg] - stretch.starts(leg)
   part = F64(fraction).mul_add(F64(duration), 0.5).to_int() else panic("a fraction is from 0 to 1")
   stretch.starts(leg) + if fraction == 1.0 { duration } else { part }

@@ -97,7 +97,7 @@ pub fn path_reports(
   horizon: Duration,
   has_invalid_tracks: Bool,
 ) -> List<PathReport> fails BadPath {
-  proved require every plan in plans { is_valid_plan(plan) }
+  proved require horizon >= 0s, every plan in plans { is_valid_plan(plan) }
   claim succeeds == every path in paths { is_usable(path, horizon.micros()) }
   claim if succeeds { result.size == paths.size }
   claim if succeeds {
@@ -129,6 +129,7 @@ pub fn path_reports(
     spec own = paths[cuts[n]..cuts[n + 1]]
     prove every p in cuts[n]..cuts[n + 1] { identical(paths[p], own[p - cuts[n]]) }
     part = found else fail BadPath {}
+    prove part.answers(part.paths.size, scene, own, plans, horizon)
     for p, finding in part.paths {
       invariant reports.size == cuts[n] + p
       invariant every q, report in reports {
@@ -150,7 +151,7 @@ const usual_contacts = 8
 
 // This runs on one thread, a batch at a time. It returns none if some path is bad.
 fn survey(scene: Scene, paths: [Path], plans: [BrakingPlan], horizon: Duration) -> Survey? {
-  proved require every plan in plans { is_valid_plan(plan) }
+  proved require horizon >= 0s, every plan in plans { is_valid_plan(plan) }
   claim (result is not none) == every path in paths { is_usable(path, horizon.micros()) }
   claim if result is some(found) {
     found.paths.size == paths.size and found.answers(paths.size, scene, paths, plans, horizon)
@@ -162,7 +163,7 @@ fn survey(scene: Scene, paths: [Path], plans: [BrakingPlan], horizon: Duration) 
   found.contacts.reserve_exact(usual_contacts * paths.size)
   while found.paths.size < paths.size {
     decreases paths.size - found.paths.size
-    invariant nearby.is_for(scene) and chooser.is_for(plans, horizon)
+    invariant finder.is_for(scene) and nearby.is_for(scene) and chooser.is_for(plans, horizon)
     invariant identical(batch.size, scene.size)
       and found.answers(found.paths.size, scene, paths, plans, horizon)
     invariant found.paths.size <= paths.size and batch.horizon == horizon.micros()
@@ -171,13 +172,13 @@ fn survey(scene: Scene, paths: [Path], plans: [BrakingPlan], horizon: Duration) 
     first = found.paths.size
     batch.lay_out(paths[first..]) catch _ { return none }
     nearby.cover(scene, batch.all())
-    finder.search(scene, nearby, batch)
-    spec earlier = found
-    found.add_contacts(edit finder, scene, batch, edit threats)
     prove every p in 0..batch.path_count() { runs_forward(batch.course(p)) } by {
       a_course_runs_forward(batch.course(p), paths[first + p], scene.size, horizon.micros())
     }
 
+    finder.search(scene, nearby, batch)
+    spec earlier = found
+    found.add_contacts(edit finder, scene, batch, edit threats)
     chooser.choose(scene, nearby, batch, threats, plans, horizon)
     found.set_plans(first, chooser.chosen)
     prove every p in 0..first {
@@ -210,7 +211,9 @@ inline fn Survey.add_contacts(
   batch: Batch,
   edit threats: List<Touch?>,
 ) {
-  proved require finder.is_at(scene, batch.all(), 0)
+  proved require finder.is_for(scene), finder.is_at(scene, batch.all(), 0)
+  proved require every p in 0..batch.path_count() { runs_forward(batch.course(p)) }
+  claim finder.is_for(scene)
 
   spec first = old @paths.size
   claim @paths.size == first + batch.path_count() and threats.size == batch.path_count()
@@ -223,7 +226,7 @@ inline fn Survey.add_contacts(
 
   threats.clear()
   for path in 0..batch.path_count() {
-    invariant finder.is_at(scene, batch.all(), batch.first_of(path))
+    invariant finder.is_for(scene) and finder.is_at(scene, batch.all(), batch.first_of(path))
     invariant @paths.size == first + path and threats.size == path
     invariant every p, threat in threats {
       is_threat_on(threat, scene, batch.course(p), batch.first_of(p))
@@ -250,6 +253,7 @@ spec fn Survey.has_contacts(self, p: Int, scene: Scene, course: [Stretch]) -> Bo
 }
 
 inline fn Survey.set_plans(edit self, first: Size, chosen: [Int?]) {
+  proved require first + chosen.size <= @paths.size
   claim @paths.size == old @paths.size
   claim every p, finding in @paths {
     finding

@@ -146,6 +146,8 @@ pub inline fn overlaps(box: MovingBox, slides: Slides) -> Overlaps {
     identical(result.begins[k], overlap(box, slides, k).begins)
       and identical(result.ends[k], overlap(box, slides, k).ends)
       and has_lane(result.touching, k) == (result.begins[k] <= result.ends[k])
+      and result.begins[k] >= 0.0
+      and result.ends[k] <= 1.0
   }
 
   var begins = [F32(0); lanes], ends = [F32(0); lanes]

@@ -146,6 +146,53 @@ spec fn time_at(stretch: Stretch, leg: Lane, fraction: F32) -> Int {
   stretch.starts(leg) + if fraction == 1.0 { duration } else { part }
 }
 
+proof fn a_part_is_within(fraction: F32, duration: Micros) {
+  require 0.0 <= fraction <= 1.0
+  claim F64(fraction).mul_add(F64(duration), 0.5).to_int() is some(part)
+    and 0 <= part
+    and (fraction == 1.0 or part <= duration)
+
+  if fraction < 1.0 {
+    prove fraction <= 0.99999995
+    prove 0.0 <= F64(fraction).mul_add(F64(duration), 0.5) <= F64(duration) * 0.99999999 + 0.51
+  }
+}
+
+proof fn a_meeting_is_on_its_stretch(scene: Scene, track: Size, course: [Stretch], n: Int) {
+  require track < scene.ids.size,
+    0 <= n < course.size,
+    runs_forward(course),
+    meets(scene, track, course[n])
+  claim course[n].begins <= first_meeting(scene, track, course[n]) <= course[n].ends[lanes - 1]
+  claim course[n].begins <= last_meeting(scene, track, course[n]) <= course[n].ends[lanes - 1]
+
+  spec stretch = course[n]
+  spec hit = Hit(0, track, scene.box(track), stretch, scene.size)
+  spec (first, last) = (first_lane(hit.legs), last_lane(hit.legs))
+  a_part_is_within(hit.begins, stretch.ends[first] - stretch.starts(first))
+  a_part_is_within(hit.ends, stretch.ends[last] - stretch.starts(last))
+}
+
+// A contact takes in every meeting on its path, so none is earlier than the threat.
+pub proof fn a_contact_spans_its_meetings(scene: Scene, track: Size, course: [Stretch], n: Int) {
+  require track < scene.ids.size,
+    0 <= n < course.size,
+    runs_forward(course),
+    meets(scene, track, course[n])
+  claim has_contact(scene, track, course)
+  claim contact_begins(scene, track, course) <= first_meeting(scene, track, course[n])
+  claim contact_ends(scene, track, course) >= last_meeting(scene, track, course[n])
+
+  prove every m in 0..course.size {
+    if meets(scene, track, course[m]) {
+      course[m].begins <= first_meeting(scene, track, course[m]) <= course[m].ends[lanes - 1]
+        and course[m].begins <= last_meeting(scene, track, course[m]) <= course[m].ends[lanes - 1]
+    }
+  } by {
+    a_meeting_is_on_its_stretch(scene, track, course, m)
+  }
+}
+
 // Whether a leg is the true one, as closely as the padding needs. tests/premises.tests checks that.
 pub spec fn is_leg(stretch: Stretch, k: Lane, size: HalfSize, slide: ExactSlide) -> Bool {
   k < stretch.count
