@@ -13,7 +13,7 @@ import ./core/margins { are_valid_settings }
 import ./core/paths { is_usable, is_valid_move, is_valid_shuttle, time_of }
 import ./core/scene { Scene, an_overlap_is_listed, is_scene_of, really_overlaps }
 import ./core/survey { an_overlap_is_reported, earliest_is_first, is_report_on, path_reports }
-import ./core/tracks { invalid_ids, is_valid, screen }
+import ./core/tracks { faults, invalid_ids, is_valid, screen }
 
 pub type Vector = geometry.Vector
 pub type Track = tracks.Track
@@ -77,6 +77,7 @@ pub fn assess(
 
   claim if succeeds {
     result.invalid.map(track => track.id) == invalid_ids(objects)
+      and result.invalid.map(track => track.fault) == faults(objects)
   }
 
   claim if succeeds { result.paths.size == candidates.size }

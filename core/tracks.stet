@@ -25,6 +25,7 @@ pub fn Track.error_across(self) -> F64 { @sideways_error else @speed_error }
 
 pub fn Track.fault(self) -> Fault? {
   claim (result is none) == is_valid(self)
+  claim if result is some(fault) { fault == first_fault(self) }
 
   if not is_vector(@center) { return :center }
   if not is_number(@heading) { return :heading }
@@ -49,6 +50,21 @@ pub spec fn is_valid(track: Track) -> Bool {
     and track.age >= 0s
 }
 
+// The fault of an invalid track's earliest field.
+spec fn first_fault(track: Track) -> Fault {
+  if not (-1e9 <= track.center.x <= 1e9 and -1e9 <= track.center.y <= 1e9) { return :center }
+  if not -1e9 <= track.heading <= 1e9 { return :heading }
+  if not (0.0 <= track.length <= 1e9 and 0.0 <= track.width <= 1e9) { return :size }
+  if not (-1e9 <= track.velocity.x <= 1e9 and -1e9 <= track.velocity.y <= 1e9) { return :velocity }
+  if not 0.0 <= track.speed_error <= 1e9 { return :speed_error }
+  if not 0.0 <= (track.sideways_error else 0.0) <= 1e9 { return :speed_error }
+  :age
+}
+
+pub spec fn faults(tracks: [Track]) -> [Fault] {
+  tracks.filter(track => not is_valid(track)).map(track => first_fault(track))
+}
+
 pub spec fn invalid_ids(tracks: [Track]) -> [u64] {
   tracks.filter(track => not is_valid(track)).map(track => track.id)
 }
@@ -61,6 +77,7 @@ pub fn screen(tracks: [Track]) -> Screened {
   claim every at in result.valid { at < tracks.size }
   claim identical(result.valid.map(at => tracks[at]), tracks.filter(track => is_valid(track)))
   claim result.invalid.map(track => track.id) == invalid_ids(tracks)
+  claim result.invalid.map(track => track.fault) == faults(tracks)
 
   var valid = List<Size>(), invalid = List<InvalidTrack>()
   valid.reserve_exact(tracks.size)

@@ -4,7 +4,7 @@
 import contact { BrakingPlan, Braking, Move, Path, Settings, Shuttle, Track, Vector, assess }
 import math { pi }
 import random
-import ./plain { direction }
+import ./plain { corners, direction }
 import ./plain_braking { lay_out, simulate_braking }
 import ./scenes { any_plan, any_scene, between }
 
@@ -63,6 +63,32 @@ test "on any path, an object that keeps pace with a corner for an instant blocks
     track = point(corner, leg.facing.scale(leg.speed), time)
     expect braking_for(track, scene.path.moves, plan, horizon) == :none_clear
   }
+}
+
+// A box near the start gets almost no padding of its own, so this is up to the shuttle's.
+test "a post that a corner just reaches after a long way round blocks the plan" (seed: u64) {
+  var rng = random.new(seed)
+  (out, back) = (between(edit rng, -7.0, 7.0), between(edit rng, -7.0, 7.0))
+  there = Move { heading: out, speed: 50.0, duration: 20s }
+  moves = [
+    there,
+    Move { heading: out + pi / 2.0, speed: 10.0, duration: 1s },
+    Move { ..there, speed: -49.0 },
+    Move { heading: back, speed: 0.01, duration: 1s },
+    Move { heading: back + pi / 2.0, speed: 0.0, duration: 9s },
+  ]
+
+  last = lay_out(Path { moves }, 0.0, 45s)[4]
+  post = point(corners(last.to(), back, shuttle.length, shuttle.width)[each(0..4)])
+  expect braking_for(post, moves, BrakingPlan { deceleration: 0.0, delay: 0s }, 45s) == :none_clear
+}
+
+test "a shuttle that only creeps still gets there" {
+  (speed, plan) = (each(1e-2, 1e-4, 1e-6), BrakingPlan { deceleration: 0.0, delay: 0s })
+  time = Duration.from_float_seconds(1.0 / speed) else panic("it's under 12 days")
+  moves = List.filled(2, Move { heading: 0.0, speed, duration: time })
+  expect braking_for(point(on_x(4.0)), moves, plan, time * 2) == :none_clear
+  expect braking_for(point(on_x(4.01)), moves, plan, time * 2) == :clear(0)
 }
 
 // After an hour, an F32 time is only good to a quarter of a millisecond, which is millimeters.
