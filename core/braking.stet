@@ -214,10 +214,6 @@ inline fn speeds_at_onset(
 
   var speed = [0.0; plan_lanes]
   for n, stretch in course {
-    invariant every p in 0..plan_lanes {
-      identical(speed[p], speed_by(course, group.onset[p], n, 0))
-    }
-
     var starts = stretch.begins
     for k in 0..lanes {
       invariant starts == if k == 0 { stretch.begins } else { stretch.ends[k - 1] }
@@ -262,11 +258,6 @@ inline fn Drive.start(
 
   speed = speeds_at_onset(course, group, last_onset)
   for p in 0..plan_lanes {
-    invariant every q in 0..p {
-      identical(@motion(q), Motion(lane_cap(course, group, q)))
-        and identical(@entered[q], onsets[q])
-    }
-
     motion =
       Motion(Cap { onset: group.onset[p], speed: speed[p], deceleration: group.deceleration[p] })
     (@first_speed[p], @twice_per_speed[p]) = (motion.first_speed, motion.twice_per_speed)
@@ -302,23 +293,7 @@ inline fn Drive.write_times(
 
   for p in 0..plan_lanes { timetable.times[p] = @entered[p] }
   for pair in 0..lanes / 2 {
-    invariant every p in 0..plan_lanes { identical(timetable.times[p], @entered[p]) }
-    invariant every at in 0..pair * lanes {
-      identical(
-        timetable.times[plan_lanes + at],
-        time_at(@caps[at], @twice_areas[at], onsets[at % lanes], horizon),
-      )
-    }
-
     for k in 0..lanes {
-      invariant every p in 0..plan_lanes { identical(timetable.times[p], @entered[p]) }
-      invariant every at in 0..pair * lanes + k {
-        identical(
-          timetable.times[plan_lanes + at],
-          time_at(@caps[at], @twice_areas[at], onsets[at % lanes], horizon),
-        )
-      }
-
       at = pair * lanes + k
       timetable.times[plan_lanes + at] = time_at(@caps[at], @twice_areas[at], onsets[k], horizon)
     }
@@ -476,25 +451,7 @@ inline fn drive_stretch(
   }
 
   for k in 0..legs {
-    invariant every path, drive in drives {
-      identical(drive.first_speed, (old drives)[path].first_speed)
-    }
-
-    invariant every turn in moving {
-      drives[turn.path].is_at(
-        batch.course(turn.path),
-        _group,
-        _horizon,
-        n,
-        min(k, stretches[turn.first + n].count),
-      )
-    }
-
     for done, turn in moving {
-      invariant every path, drive in drives {
-        identical(drive.first_speed, (old drives)[path].first_speed)
-      }
-
       invariant every at, other in moving {
         drives[other.path].is_at(
           batch.course(other.path),
@@ -557,14 +514,6 @@ inline fn write_stretch(
 
   stretches = batch.all()
   for done, turn in moving {
-    invariant every path, drive in drives {
-      identical(drive.first_speed, (old drives)[path].first_speed)
-    }
-
-    invariant every at, timetable in timetables {
-      identical(timetable, (old timetables)[at]) or any other in moving { at == other.first + n }
-    }
-
     invariant every at, other in moving {
       if at < done {
         drives[other.path].has_finished(

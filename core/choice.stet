@@ -153,14 +153,12 @@ pub simd fn Chooser.choose(
   @ruled_out.grow_to(batch.path_count(), 0)
   for g, group in @groups {
     invariant identical(@simulation.horizon, simulated_horizon(_horizon))
-    invariant @chosen.size == batch.path_count() <= @ruled_out.size
     invariant every path, plan in @chosen {
       is_choice_so_far(plan, g * plan_lanes, @order, _plans, scene, batch.course(path), _horizon)
     }
 
     @undecided.clear()
     for path, threat in threats {
-      invariant @ruled_out.size >= batch.path_count()
       invariant every at, open in @undecided {
         open < path
           and @chosen[open] is none
@@ -180,7 +178,6 @@ pub simd fn Chooser.choose(
 
     // Most plans that fail run into the threat, and that's found for all of them at once.
     for path in @undecided {
-      invariant @ruled_out.size >= batch.path_count()
       invariant every other in 0..batch.path_count() {
         are_ruled_out(@ruled_out[other], group, scene, batch.course(other), @simulation.horizon)
           and (@chosen[other] is not none
@@ -197,7 +194,6 @@ pub simd fn Chooser.choose(
 
     spec before = @chosen
     for done, path in @undecided {
-      invariant @chosen.size == batch.path_count()
       invariant every other, plan in @chosen {
         if any at in 0..done { @undecided[at] == other } {
           is_choice_so_far(
@@ -231,7 +227,6 @@ pub simd fn Chooser.choose(
       )
     } by {
       if before[path] is none and not @undecided.has(path) {
-        prove is_first_clear(none, group, scene, batch.course(path), @simulation.horizon)
         one_group_on(none, group, g, @order, _plans, scene, batch.course(path), _horizon)
       }
     }

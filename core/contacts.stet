@@ -158,7 +158,6 @@ pub simd fn Finder.search(edit self, scene: Scene, nearby: Nearby, batch: Batch)
   size = scene.size
   while @pairs.size > 0 {
     decreases @pairs.size
-    invariant 0 <= count and count + @pairs.size <= hits.size
     invariant are_waiting(@pairs, scene, nearby, stretches)
     invariant every at in 0..count {
       hits[at].is_on(scene, stretches)
@@ -198,14 +197,8 @@ inline fn queue_pairs(edit pairs: Pairs, scene: Scene, nearby: Nearby, stretches
   }
 
   pairs.clear()
-  proof pairs.has_none(nearby)
   for done, stretch in stretches {
     invariant pairs.is_from(nearby) and pairs.is_in_order(done)
-    invariant every n: Size {
-      every track in 0..scene.ids.size {
-        if pairs.has(nearby, n, track) { n < done and may_be_hit(scene, track, stretches[n]) }
-      }
-    }
 
     invariant every n in 0..done {
       every track in 0..scene.ids.size {
@@ -273,7 +266,6 @@ pub inline fn Finder.next_path(
     end,
   )
   @next_hit = at
-  prove identical(batch.all()[first..end], batch.course(path))
   add_in_order(edit contacts, edit @touches[..count], scene, batch.course(path), first)
 }
 
@@ -291,10 +283,8 @@ inline fn add_in_order(
   claim is_threat_on(result, scene, _course, _first)
 
   touches.sort_by(touch => (touch.begins, touch.track))
-  prove are_touches_on(touches, scene, _course, _first)
   for n, touch in touches {
     invariant contacts.size == old contacts.size + n and (old contacts).is_prefix_of(contacts)
-    invariant every m in 0..n { contacts[old contacts.size + m] == touches[m].contact(scene) }
 
     contacts.push(touch.contact(scene))
   }

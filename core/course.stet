@@ -154,19 +154,9 @@ pub fn Batch.lay_out(edit self, paths: [Path]) fails BadPath {
       @ends[q] <= count and every r in 0..q { @ends[r] <= @ends[q] }
     }
 
-    invariant every q in 0..p {
-      reads(@stretches, start_of(@ends, q), @ends[q], paths[q].moves, @horizon)
-    }
-
     if count >= batch_stretches { break }
     if paths.get(p + 2) is some(later) { prefetch(later.moves) }
-    spec earlier = @stretches
     count = read_path(edit @stretches, count, path, @horizon)
-    prove every q in 0..p {
-      reads(@stretches, start_of(@ends, q), @ends[q], paths[q].moves, @horizon)
-    } by {
-      reads_the_same(earlier, @stretches, start_of(@ends, q), @ends[q], paths[q].moves, @horizon)
-    }
 
     @ends.push(count)
   }
@@ -201,16 +191,9 @@ inline fn read_path(edit stretches: List<Stretch>, first: Size, path: Path, hori
   var at = 0, count = first, elapsed: Micros = 0
   while elapsed < horizon {
     decreases moves.size - at
-    invariant 0 <= at <= moves.size and first <= count <= stretches.size
     invariant elapsed == min(time_of(moves, at), horizon)
       and at == moves_before(stretches, first, count)
-    invariant every n in first..count {
-      stretches[n].number == n - first
-        and stretches[n].first_move == moves_before(stretches, first, n)
-        and stretches[n].has_moves(moves, horizon)
-    }
 
-    invariant every n in 0..first { identical(stretches[n], (old stretches)[n]) }
     invariant (every m in 0..at { is_valid_move(moves[m]) })
       == every n in first..count { stretches[n].is_in_range() }
 
@@ -223,7 +206,6 @@ inline fn read_path(edit stretches: List<Stretch>, first: Size, path: Path, hori
   }
 
   if not moves[at..].all(move => move.is_valid()) { fail BadPath {} }
-  proof if every move in moves { is_valid_move(move) } { time_only_passes(moves, at) }
   count
 }
 

@@ -67,7 +67,6 @@ pub proof fn worse_tracks_get_larger_boxes(
     and small.growth.y >= (track.sideways_error else track.speed_error)
 
   spec (age, older) = (track.age.float_seconds(), worse.age.float_seconds())
-  prove 0.0 <= age <= older <= 2e12
   sides_keep_order(
     track.length, worse.length, track.speed_error, worse.speed_error, age, older, settings,
   )

@@ -127,10 +127,6 @@ inline fn Neighborhood.grow(edit self, region: Bounds, scene: Scene, edit pool: 
   @region = region
   @taken.grow_to(scene.reaches.size, 0)
   for four in 0..(scene.reaches.size + 3) / 4 {
-    invariant are_copies(pool, scene)
-      and extends(pool, old pool)
-      and @taken.size == scene.reaches.size
-    invariant are_in(@blocks, pool)
     invariant every track in 0..scene.ids.size {
       if is_taken(@taken, track) { has_track(@blocks, pool, track) }
     }
@@ -142,7 +138,6 @@ inline fn Neighborhood.grow(edit self, region: Bounds, scene: Scene, edit pool: 
     var new = take_inside(edit @taken, scene, four, region)
     while new != 0 {
       decreases new
-      invariant are_copies(pool, scene) and extends(pool, old pool) and are_in(@blocks, pool)
       invariant every track in 0..scene.ids.size {
         if is_taken(@taken, track) { has_track(@blocks, pool, track) or is_new(new, four, track) }
       }
@@ -174,7 +169,6 @@ inline fn take_inside(edit taken: [u16], scene: Scene, four: Size, region: Bound
     reach = scene.reaches[b]
     inside = masks.bitmask_x16(k => reach.bounds(k).meets(region))
     new = with_quarter(new, b - 4 * four, inside & ~taken[b])
-    proof lanes_of_both(inside, taken[b])
     taken[b] |= inside
   }
 

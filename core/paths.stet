@@ -29,13 +29,7 @@ pub fn Path.duration(self) -> Duration {
   }
 
   var total = 0s
-  for m, move in @moves {
-    invariant if every other in @moves { is_valid_move(other) } {
-      0 <= total.micros() == min(time_of(@moves, m), 1 << 60)
-    }
-
-    total += move.duration
-  }
+  for move in @moves { total += move.duration }
 
   total
 }

@@ -181,12 +181,7 @@ inline fn pack(tracks: [Track], valid: [Size], settings: Settings, origin: Vecto
     blocks[n / lanes].put(n % lanes, rounded(hazard))
   }
 
-  spec unturned = blocks
-  for b, edit block in blocks {
-    invariant every a in 0..b { blocks[a].is_finished(unturned[a], headings[a]) }
-
-    block.finish(headings[b])
-  }
+  for b, edit block in blocks { block.finish(headings[b]) }
 
   blocks
 }
@@ -213,14 +208,7 @@ inline fn Block.finish(edit self, headings: WideRow) {
 
   facing = facings(headings)
   (@facing_x, @facing_y) = (facing.x, facing.y)
-  spec turned = self
-  for k in 0..lanes {
-    invariant every j in 0..lanes {
-      identical(@box(j), if j < k { padded(turned.box(j)) } else { turned.box(j) })
-    }
-
-    @put(k, padded(@box(k)))
-  }
+  for k in 0..lanes { @put(k, padded(@box(k))) }
 }
 
 inline fn padded(box: MovingBox) -> MovingBox {
@@ -290,10 +278,6 @@ inline fn find_overlapping(blocks: [Block], count: Size, shuttle: Area) -> List<
   for b, block in blocks {
     invariant every n, track in tracks {
       track < min(b * lanes, count) and every m in 0..n { tracks[m] < track }
-    }
-
-    invariant every n in 0..min(b * lanes, count) {
-      tracks.has(n) == may_touch(blocks[n / lanes].box(n % lanes), shuttle, 0.0, 0.0)
     }
 
     touching = masks.bitmask_x16(k => may_touch(block.box(k), shuttle, 0.0, 0.0))

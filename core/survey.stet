@@ -121,20 +121,15 @@ pub fn path_reports(
   reports.reserve_exact(paths.size)
   for n, found in take surveys {
     invariant reports.size == cuts[n]
-    invariant every p in 0..reports.size { is_usable(paths[p], horizon.micros()) }
     invariant every p, report in reports {
       is_report_on(report, has_invalid_tracks, scene, paths[p], plans, horizon)
     }
 
     spec own = paths[cuts[n]..cuts[n + 1]]
-    prove every p in cuts[n]..cuts[n + 1] { identical(paths[p], own[p - cuts[n]]) }
     part = found else fail BadPath {}
     prove part.answers(part.paths.size, scene, own, plans, horizon)
     for p, finding in part.paths {
       invariant reports.size == cuts[n] + p
-      invariant every q, report in reports {
-        is_report_on(report, has_invalid_tracks, scene, paths[q], plans, horizon)
-      }
 
       reports.push(PathReport {
         contacts: part.contacts[finding.from..finding.to],
@@ -164,10 +159,6 @@ fn survey(scene: Scene, paths: [Path], plans: [BrakingPlan], horizon: Duration) 
   while found.paths.size < paths.size {
     decreases paths.size - found.paths.size
     invariant finder.is_for(scene) and nearby.is_for(scene) and chooser.is_for(plans, horizon)
-    invariant identical(batch.size, scene.size)
-      and found.answers(found.paths.size, scene, paths, plans, horizon)
-    invariant found.paths.size <= paths.size and batch.horizon == horizon.micros()
-    invariant every p in 0..found.paths.size { is_usable(paths[p], horizon.micros()) }
 
     first = found.paths.size
     batch.lay_out(paths[first..]) catch _ { return none }
@@ -177,27 +168,9 @@ fn survey(scene: Scene, paths: [Path], plans: [BrakingPlan], horizon: Duration) 
     }
 
     finder.search(scene, nearby, batch)
-    spec earlier = found
     found.add_contacts(edit finder, scene, batch, edit threats)
     chooser.choose(scene, nearby, batch, threats, plans, horizon)
     found.set_plans(first, chooser.chosen)
-    prove every p in 0..first {
-      found.contacts[found.paths[p].from..found.paths[p].to]
-        == earlier.contacts[earlier.paths[p].from..earlier.paths[p].to]
-    }
-
-    prove every p in first..found.paths.size {
-      is_answer(
-        found.contacts[found.paths[p].from..found.paths[p].to],
-        found.paths[p].plan,
-        scene,
-        paths[p],
-        plans,
-        horizon,
-      )
-    } by {
-      prove is_course_of(batch.course(p - first), paths[p], scene.size, horizon.micros())
-    }
   }
 
   found
@@ -226,23 +199,11 @@ inline fn Survey.add_contacts(
 
   threats.clear()
   for path in 0..batch.path_count() {
-    invariant finder.is_for(scene) and finder.is_at(scene, batch.all(), batch.first_of(path))
     invariant @paths.size == first + path and threats.size == path
-    invariant every p, threat in threats {
-      is_threat_on(threat, scene, batch.course(p), batch.first_of(p))
-    }
 
-    invariant (old @paths).is_prefix_of(@paths) and (old @contacts).is_prefix_of(@contacts)
-    invariant every p in 0..path { @has_contacts(first + p, scene, batch.course(p)) }
-
-    spec earlier = self
     from = @contacts.size
     threats.push(finder.next_path(scene, batch, path, edit @contacts))
     @paths.push(Finding { from, to: @contacts.size })
-    prove every p in first..first + path {
-      @contacts[@paths[p].from..@paths[p].to]
-        == earlier.contacts[earlier.paths[p].from..earlier.paths[p].to]
-    }
   }
 }
 
@@ -299,9 +260,5 @@ pub proof fn an_overlap_is_reported(
 
   prove every course: List<Stretch> {
     has_contact(scene, track, course) and contact_begins(scene, track, course) == 0
-  }
-
-  prove every course: List<Stretch> {
-    every plan in plans { is_too_late(plan, scene, course) }
   }
 }

@@ -152,6 +152,14 @@ pub inline fn overlaps(box: MovingBox, slides: Slides) -> Overlaps {
 
   var begins = [F32(0); lanes], ends = [F32(0); lanes]
   for k in 0..lanes {
+    // The prover finds this by itself, but only after a long search.
+    invariant every j in 0..k {
+      identical(begins[j], overlap(box, slides, j).begins)
+        and identical(ends[j], overlap(box, slides, j).ends)
+        and begins[j] >= 0.0
+        and ends[j] <= 1.0
+    }
+
     span = overlap(box, slides, k)
     (begins[k], ends[k]) = (span.begins, span.ends)
   }

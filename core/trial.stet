@@ -147,7 +147,6 @@ pub inline fn surely_blocked(
   cores = core_times(scene.box(track), batch.all()[position], scene.size, simulation.horizon)
   blocked = cores.met_in(simulation.timetable(position))
   spec (course, n) = (batch.course(path), position - batch.first_of(path))
-  prove identical(course[n], batch.all()[position])
   proof meeting_a_core_is_a_touch(
     blocked,
     scene,
@@ -171,29 +170,12 @@ inline fn CoreTimes.met_in(self, timetable: Timetable) -> u8 {
 
   var blocked: u16 = 0
   for pair in 0..lanes / 2 {
-    invariant every k in 0..lanes {
-      if has_lane(blocked, k) {
-        any leg in 0..lanes {
-          @meet(leg, timetable.at(leg, k % plan_lanes), timetable.at(leg + 1, k % plan_lanes))
-        }
-      }
-    }
-
     (from, until) =
       (row(k => @begins[2 * pair + k / plan_lanes]), row(k => @ends[2 * pair + k / plan_lanes]))
     more = masks.bitmask_x16(k => {
       at = pair * lanes + k
       share_time(from[k], until[k], timetable.times[at], timetable.times[at + plan_lanes])
     })
-
-    prove every k in 0..lanes {
-      has_lane(blocked | more, k) == (has_lane(blocked, k) or has_lane(more, k))
-        and has_lane(more, k) == @meet(
-          2 * pair + k / plan_lanes,
-          timetable.at(2 * pair + k / plan_lanes, k % plan_lanes),
-          timetable.at(2 * pair + k / plan_lanes + 1, k % plan_lanes),
-        )
-    }
 
     blocked |= more
   }
@@ -280,7 +262,6 @@ inline fn Trial.queue_pairs(
   (course, first, horizon) = (batch.course(path), batch.first_of(path), simulation.horizon)
   @timings.grow_to(course.size, Timing {})
   @pairs.clear()
-  proof @pairs.has_none(nearby)
 
   // The later stretches go first, since that's where a plan is usually blocked.
   for n, stretch in reverse course {
@@ -305,8 +286,6 @@ inline fn Trial.queue_pairs(
     }
 
     times = simulation.timetable(first + n)
-    prove identical(stretch, batch.all()[first + n]) and nearby.covers(scene, stretch)
-    prove times.is_for(course, simulation.group, horizon, n)
     prove every leg in 0..stretch.count + 1 {
       identical(times.at(leg, plan), arrival(course, cap, horizon, n, leg))
     }
@@ -319,7 +298,6 @@ inline fn Trial.queue_pairs(
       leaves: row(k => times.at(k + 1, plan)),
     }
 
-    prove @timings[n].is_for(course, cap, horizon, n)
     @pairs.add(scene, nearby, stretch, n, starts, times.at(stretch.count, plan))
   }
 }

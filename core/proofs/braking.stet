@@ -38,7 +38,6 @@ proof fn later_legs_dont_count(
     if later == 0 {
       later_legs_dont_count(course, onset, n, lane, m - 1, lanes)
     } else {
-      prove course[m].starts(later - 1) > onset
       later_legs_dont_count(course, onset, n, lane, m, later - 1)
     }
   }
@@ -113,12 +112,6 @@ proof fn one_leg_on(
   require before.is_at(course, group, horizon, n, k), 0 <= n < course.size, k < course[n].count
   require after.is_after(before, course[n], k, plan_lanes)
   claim after.is_at(course, group, horizon, n, k + 1)
-
-  prove every p in 0..plan_lanes {
-    identical(after.motion(p), motion_before(course, lane_cap(course, group, p), n, k + 1))
-  } by {
-    unfold motion_before(course, lane_cap(course, group, p), n, k + 1)
-  }
 }
 
 spec fn Drive.has_written(
@@ -182,12 +175,7 @@ proof fn one_stretch_on(
         arrival(course, lane_cap(course, group, p), horizon, n, k + 1),
       )
     }
-  } by {
-    prove before.has_noted(k, p, motion_before(course, lane_cap(course, group, p), n, k + 1))
-    prove identical(onsets[(k * plan_lanes + p) % lanes], onset_time(group.onset[p], horizon))
   }
-
-  prove timetable.is_for(course, group, horizon, n)
 
   if n + 1 < course.size {
     prove every p in 0..plan_lanes {
@@ -196,12 +184,6 @@ proof fn one_stretch_on(
           after.entered[p],
           arrival(course, lane_cap(course, group, p), horizon, n + 1, 0),
         )
-    } by {
-      unfold motion_before(course, lane_cap(course, group, p), n + 1, 0)
-      prove identical(
-        after.entered[p],
-        arrival(course, lane_cap(course, group, p), horizon, n, course[n].count),
-      )
     }
   }
 }

@@ -108,15 +108,9 @@ proof fn one_group_on(
     identical(lane_cap(course, group, n - first), cap_of(plans[order[n]], course))
       and is_hopeless(group, n - first, scene, course)
         == is_too_late(plans[order[n]], scene, course)
-  } by {
-    prove group.has(n - first, plans[order[n]]) and not has_plan(group.spare, n - first)
   }
 
   prove every n in 0..min(first + (lane else plan_lanes), order.size) {
     is_blocked(plans[order[n]], scene, course, horizon)
-  } by {
-    if n >= first {
-      prove is_out(group, n - first, scene, course, simulated_horizon(horizon))
-    }
   }
 }

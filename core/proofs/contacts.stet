@@ -151,11 +151,6 @@ proof fn a_part_is_within(fraction: F32, duration: Micros) {
   claim F64(fraction).mul_add(F64(duration), 0.5).to_int() is some(part)
     and 0 <= part
     and (fraction == 1.0 or part <= duration)
-
-  if fraction < 1.0 {
-    prove fraction <= 0.99999995
-    prove 0.0 <= F64(fraction).mul_add(F64(duration), 0.5) <= F64(duration) * 0.99999999 + 0.51
-  }
 }
 
 proof fn a_meeting_is_on_its_stretch(scene: Scene, track: Size, course: [Stretch], n: Int) {

@@ -106,10 +106,6 @@ proof fn reads_the_same(
   require reads(before, from, to, moves, horizon), 0 <= from <= to <= before.size, to <= after.size
   require every n in from..to { after[n].has_same_legs(before[n]) }
   claim reads(after, from, to, moves, horizon)
-
-  prove every n in from..to { after[n].has_moves(moves, horizon) } by {
-    prove before[n].has_moves(moves, horizon)
-  }
 }
 
 proof fn cut_course(
@@ -124,9 +120,6 @@ proof fn cut_course(
   require 0 <= from <= to <= count <= stretches.size
   require reads(stretches, from, to, path.moves, horizon), are_placed(stretches[..count], size)
   claim is_course_of(stretches[from..to], path, size, horizon)
-
-  prove reads(stretches[from..to], 0, to - from, path.moves, horizon)
-  prove are_placed(stretches[from..to], size)
 }
 
 pub proof fn a_course_runs_forward(course: [Stretch], path: Path, size: HalfSize, horizon: Int) {
@@ -167,7 +160,4 @@ proof fn a_stretch_runs_forward(stretch: Stretch, moves: [Move], horizon: Int) {
   }
 
   prove every k in 0..lanes { stretch.starts(k) <= stretch.ends[k] }
-  prove every k in 0..lanes {
-    every j in 0..k { stretch.ends[j] <= stretch.starts(k) }
-  }
 }

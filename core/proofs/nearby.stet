@@ -81,17 +81,6 @@ proof fn covers_what_it_holds(nearby: Nearby, scene: Scene, stretch: Stretch, re
   require nearby.is_for(scene), is_region(region), holds(region, scene.bounds(stretch))
   require nearby.neighborhoods[neighborhood_of(stretch)].has_all(scene, region)
   claim nearby.covers(scene, stretch)
-
-  prove every track in 0..scene.ids.size {
-    if scene.is_near(track, stretch) { scene.reach(track).meets(region) }
-  }
-}
-
-proof fn lanes_of_both(a: u16, b: u16) {
-  claim every k in 0..lanes {
-    has_lane(b | a, k) == (has_lane(a, k) or has_lane(b, k))
-      and has_lane(a & ~b, k) == (has_lane(a, k) and not has_lane(b, k))
-  }
 }
 
 spec fn Suspects.is_from(self, pool: [NearBlock]) -> Bool {

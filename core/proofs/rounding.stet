@@ -31,7 +31,6 @@ proof fn parts_of_a_unit(x: F64, y: F64) {
   claim 0.9999 <= x + y <= 1.415 and x <= 1.00001 and y <= 1.00001
 
   prove (x - 0.7071) * (x - 0.7071) >= 0.0 and (y - 0.7071) * (y - 0.7071) >= 0.0
-  prove x * x >= 1.4142 * x - 0.5 and y * y >= 1.4142 * y - 0.5
 }
 
 proof fn product_error(x: F64, f: F64, exact: F64, part: F64, error: F64, part_error: F64) {
@@ -45,9 +44,7 @@ proof fn product_error(x: F64, f: F64, exact: F64, part: F64, error: F64, part_e
   claim (x * f - exact * part).abs()
     <= error * (part.abs() + 2e-6) + part_error * exact.abs() + 3e-9
 
-  prove (x * f - exact * f).abs() <= error * f.abs() + 1e-9
   prove error * f.abs() <= error * (part.abs() + 2e-6) + 1e-12
-  prove (exact * f - exact * part).abs() <= part_error * exact.abs() + 1e-9
 }
 
 // Two products whose errors are known, and their rounded sum.
@@ -196,23 +193,10 @@ proof fn reach_error(
     and size.y * s <= 1.001 * size.y + 1e-9
 }
 
-proof fn products_keep_order(a: F64, b: F64, d: F64) {
-  require 0.0 <= d <= 1e7, 0.0 <= a <= b <= 1.0
-  claim a * d <= b * d
-}
-
 proof fn quotient_is_below(n: F32, d: F32, fraction: F64) {
   require n.abs() <= 1e7, 0.0 <= d <= 1e7, not identical(d, -0.0), 0.0 <= fraction <= 1.0
   require F64(n) + 1e-9 <= fraction * F64(d) * (1.0 - 1.01 * ulp)
   claim not F64(n / d) > fraction
-
-  if n > 0.0 {
-    prove n <= d
-    prove 0.0 <= n / d <= 1.0 and F64(n / d) * F64(d) <= F64(n) * (1.0 + 1.001 * ulp) + 1e-18
-    if F64(n / d) > fraction { products_keep_order(fraction, F64(n / d), F64(d)) }
-  } else {
-    prove not n / d > 0.0
-  }
 }
 
 proof fn quotient_is_above(n: F32, d: F32, fraction: F64) {
@@ -222,12 +206,7 @@ proof fn quotient_is_above(n: F32, d: F32, fraction: F64) {
 
   prove n < 0.0
 
-  if n > d {
-    prove 0.0 <= n / d <= 1.0 and F64(n / d) * -F64(d) >= -F64(n) * (1.0 - 1.001 * ulp) - 1e-18
-    if F64(n / d) < fraction { products_keep_order(F64(n / d), fraction, -F64(d)) }
-  } else {
-    prove n / d >= 1.0
-  }
+  if n <= d { prove n / d >= 1.0 }
 }
 
 spec fn Span.has(self, fraction: F64) -> Bool { F64(@begins) <= fraction <= F64(@ends) }
@@ -378,11 +357,6 @@ proof fn size_error(
   claim 0.0 < growth.mul_add(F32(time), least_growth.along) <= 1.2e5
   claim F64(growth.mul_add(F32(time), least_growth.along))
     >= exact_growth * time * (1.0 - 2.01 * ulp) + 0.9999 * rate * time - 1e-9
-
-  prove F64(growth) * time >= (exact_growth + rate) * time
-  prove F64(size) >= (F64(half) + F64(growth) * time) * (1.0 - 2.001 * ulp) - 1e-10
-  prove F64(growth.mul_add(F32(time), least_growth.along))
-    >= F64(growth) * time * (1.0 - 2.001 * ulp) - 1e-10
 }
 
 spec fn rounded_shift(velocity: Vector, x: F32, y: F32, duration: F64, length: F64) -> Local {
@@ -429,10 +403,6 @@ proof fn turned_size(v: Vector, unit: Vector) {
     unit.y.abs() <= 1.0,
     taxi(unit) <= 1.415
   claim taxi(seen(v, unit)) <= 1.4151 * taxi(v) + 1e-11
-
-  prove along(v, unit).abs() <= v.x.abs() * unit.x.abs() + v.y.abs() * unit.y.abs() + 1e-12
-  prove across(v, unit).abs() <= v.y.abs() * unit.x.abs() + v.x.abs() * unit.y.abs() + 1e-12
-  prove taxi(v) * taxi(unit) <= taxi(v) * 1.415
 }
 
 proof fn scaled_error(speed: F32, exact: F64, most: F64, time: F64, length: F64) {
@@ -730,12 +700,6 @@ proof fn shift_size(box: ExactBox, slide: ExactSlide) {
     slide.facing.y.abs() <= 1.0,
     taxi(slide.facing) <= 1.415
   claim taxi(shift_of(box, slide)) <= 1.4155 * moved(box, slide) + 2e-9
-
-  prove shift_of(box, slide).x.abs()
-    <= box.velocity.x.abs() * slide.duration + slide.facing.x.abs() * slide.length.abs() + 3e-10
-  prove shift_of(box, slide).y.abs()
-    <= box.velocity.y.abs() * slide.duration + slide.facing.y.abs() * slide.length.abs() + 3e-10
-  prove taxi(slide.facing) * slide.length.abs() <= 1.415 * slide.length.abs()
 }
 
 proof fn seen_size(v: Vector, unit: Vector) {
@@ -1030,8 +994,6 @@ proof fn shift_fits(box: ExactBox, slide: ExactSlide, x: F32, y: F32) {
 proof fn a_span_is_not_empty(span: Span, fraction: F64) {
   require span.has(fraction), 0.0 <= fraction <= 1.0, span.begins >= 0.0, span.ends <= 1.0
   claim span.begins <= span.ends
-
-  prove span.begins <= 1.0 and span.ends >= 0.0
 }
 
 proof fn two_axes_meet(

@@ -30,7 +30,6 @@ pub proof fn a_box_is_padded(hazard: Hazard, facing: Vector) {
   require is_facing(facing_of(hazard.heading).0, facing_of(hazard.heading).1, facing)
   claim box_of(hazard).pads(exact_box(hazard, facing))
 
-  unfold box_of(hazard)
   sizes_are_padded(hazard.center, hazard.half_size)
   growths_are_padded(hazard.velocity, hazard.growth)
 }
@@ -47,7 +46,6 @@ proof fn sizes_are_padded(center: Vector, size: Vector) {
   claim 0.0 <= F32(size.x) + padding <= 1.1e5 and 0.0 <= F32(size.y) + padding <= 1.1e5
 
   sum_is_close(center, size)
-  prove F64(padding) >= 31.99 * ulp * (taxi(center) + size.x + size.y) + 9.9e-7
 }
 
 proof fn growths_are_padded(velocity: Vector, growth: Vector) {
@@ -64,7 +62,6 @@ proof fn growths_are_padded(velocity: Vector, growth: Vector) {
   claim 0.0 <= F32(growth.x) + padding <= 1.1e3 and 0.0 <= F32(growth.y) + padding <= 1.1e3
 
   sum_is_close(velocity, growth)
-  prove F64(padding) >= 31.99 * ulp * (taxi(velocity) + growth.x + growth.y) - 1e-30
 }
 
 pub proof fn the_shuttle_is_padded(size: HalfSize, exact: Vector, travel: F32, exact_travel: F64) {
@@ -78,8 +75,6 @@ pub proof fn the_shuttle_is_padded(size: HalfSize, exact: Vector, travel: F32, e
 
   spec padding = shuttle_padding(size, travel)
   claim pads_shuttle(size.length + padding, size.width + padding, exact, exact_travel)
-
-  prove F64(padding) >= 31.99 * ulp * (exact.x + exact.y) + 63.9 * ulp * exact_travel - 1e-15
 }
 
 proof fn sum_is_close(a: Vector, b: Vector) {
@@ -87,8 +82,8 @@ proof fn sum_is_close(a: Vector, b: Vector) {
   claim F64(F32(a.x).abs() + F32(a.y).abs() + F32(b.x) + F32(b.y))
     >= 0.99999 * (taxi(a) + b.x + b.y) - 1e-35
 
-  prove F64(F32(a.x).abs()) >= 0.9999999 * a.x.abs() - 1e-40 by { cases a.x >= 0.0 }
-  prove F64(F32(a.y).abs()) >= 0.9999999 * a.y.abs() - 1e-40 by { cases a.y >= 0.0 }
+  prove F64(F32(a.x).abs()) >= 0.9999999 * a.x.abs() - 1e-40
+  prove F64(F32(a.y).abs()) >= 0.9999999 * a.y.abs() - 1e-40
 }
 
 pub spec fn direction(heading: F64) -> Vector { Vector { x: heading.cos(), y: heading.sin() } }
@@ -124,8 +119,6 @@ pub proof fn an_overlap_is_listed(
 
   spec half_size = Vector { x: shuttle.length / 2.0, y: shuttle.width / 2.0 }
   spec hazard = enlarge(tracks[n], settings, shuttle.center)
-  unfold really_overlaps(tracks[n], shuttle, settings)
-  unfold is_scene_of(scene, shuttle, tracks, settings)
   a_box_is_padded(hazard, direction(tracks[n].heading))
   the_shuttle_is_padded(scene.size, half_size, 0.0, 0.0)
   may_touch_finds_every_overlap(

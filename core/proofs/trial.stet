@@ -56,7 +56,6 @@ proof fn meeting_a_core_is_a_touch(
       }
     }
   } by {
-    prove leg < course[n].count
     prove is_run_into(scene, track, course, lane_cap(course, group, p), horizon, n, leg)
   }
 }
