@@ -17,8 +17,9 @@
 ## Other rules
 - Boxes that only touch count as overlapping, and so does a touch exactly at the horizon.
 - A track's box is first moved on by its velocity for its age. "Already overlapping" is judged there, after it's enlarged.
+- A number that's -0 means the same as 0.
 - Tracks that share an identifier are each assessed, and each reported.
 - If a track has several faults, the one that's reported is that of its earliest field.
 - A braking shuttle that stops at the very end of a move keeps that move's heading. If the cap gets to zero just as a wait ends, it takes the next move's.
-- A move that a braking shuttle gets to at the horizon, or up to a millionth of it later, still counts, so that rounding errs toward contact.
+- A move that a braking shuttle gets to at the horizon, or up to about a millionth of it later, still counts, so that rounding errs toward contact. One that's planned to start at the horizon or later never does.
 - A path's answer doesn't depend on the other paths in the call, or on the number of cores.

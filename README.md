@@ -82,12 +82,28 @@ To time your own machine, build bench/main.stet for the streets, or bench/drive.
 5. core/choice.stet rules out the plans that surely hit the threat, and core/trial.stet tries the rest, gentlest first.
 
 ## What's proved, and what's only tested
-Proved, for every call that returns:
-- The identifiers in `report.invalid` are exactly those of the invalid tracks, in order.
-- No track can make the call fail with a `Problem`: it fails only for a mistake in your own input. For paths, that's checked on every call that fails, which would panic if it found no mistake.
-- There are as many reports as paths.
-- No plan is called `:clear` while a track is invalid.
-- A path's threat is the earliest of the contacts that were found.
-- The list of plans that the search works from has every plan, and none comes after one that brakes harder, or as hard and sooner.
+The claims are at the top of `assess`, and the lemmas are in core/proofs/. No rule relies on a check at run time.
 
-Only tested: **finding the contacts, the braking simulation, the search for the first clear plan in that list, and that each report goes with the right path and tracks.** So it's tested, and not proved, that a clear plan touches no enlarged box, that it's the gentlest clear one, that an overlap now is at exactly zero, that times are within tolerance, and that an older track's box is never smaller. The tests use cases worked out by hand, and compare random scenes, the town, the faintest touches and the edges of the valid range with independent plain versions, tests/plain.stet and tests/plain_braking.stet. Which fault is reported, that each of your own mistakes is refused, and that the call doesn't panic are only tested too.
+**Proved, for every input:**
+- A call never panics or runs forever, unless memory runs out.
+- It fails exactly when your own input is wrong, and the `Problem` names something that really is. No track can make it fail.
+- `report.invalid` has exactly the invalid tracks, in order, each with its identifier and the fault of its earliest field. No plan is called `:clear` while there's one.
+- There's one report for each path, worked out from that path's own moves and all the valid tracks.
+- Its contacts are exactly the tracks that the vector loops find to touch, each once, with its own identifier, from the first touch found to the last. None is lost on the way. The threat is the earliest, and a tie goes to the earlier track.
+- The chosen plan is one that the simulation finds clear. The simulation finds each gentler plan blocked, and each equal one that's listed earlier. For `:none_clear`, it finds them all blocked.
+- An older or less certain track never gets a smaller enlarged box, before the padding for rounding is added.
+
+**Proved about rounding,** for lengths of up to 100 km, speeds of up to 1 km/s and times of up to 100 s:
+- A track whose enlarged box overlaps the shuttle now, in F64, has a contact at exactly zero on every path, and no plan is clear.
+- The loop that times a box on a leg finds every moment at which they touch in F64.
+
+Both take it as given that a heading's F32 cosine and sine are within 2⁻²³. The second also takes it that a leg's length and times are rounded just once, and its place by no more than 24 roundings of the distance driven. Those are only tested, in tests/premises.tests.
+
+**Only tested.** The other proofs take the arithmetic as it is, and don't say that it describes the real world. So these are only tested:
+- the formula for an enlarged box, and where each leg is placed
+- that the quick tests which pick the boxes to time never drop one that touches. Their padding is counted by hand.
+- the braking simulation's times and steps, and their padding, which is also counted by hand
+- that no time is earlier or later than the tolerance allows, and all rounding outside the ranges above
+- that a path's answer doesn't depend on the other paths, or on the number of cores
+
+So **it's tested, and not proved, that a clear plan really touches no enlarged box, and that no contact after time zero is missed.** The tests use cases worked out by hand, and plans that only just graze something. They compare random scenes, the town, the faintest touches and the edges of the valid range with independent plain versions, tests/plain.stet and tests/plain_braking.stet.

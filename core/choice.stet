@@ -133,7 +133,8 @@ pub fn Chooser.new(plans: [BrakingPlan], horizon: Duration) -> Chooser {
 
 const all_plans: u8 = 0xff
 
-// `threats` has the earliest touch on each of the batch's paths, as they're planned.
+// `threats` has the earliest touch on each of the batch's paths, as they're planned. The plans and
+// the horizon are those that it was made with, and are just for the proof.
 pub simd fn Chooser.choose(
   edit self,
   scene: Scene,
@@ -186,7 +187,7 @@ pub simd fn Chooser.choose(
       }
 
       threat = threats[path] else continue
-      if threat.begins == 0 { continue }
+      if threat.begins == 0 { continue }  // An overlap now isn't on any stretch.
 
       sure = surely_blocked(scene, batch, @simulation, path, threat.track, threat.stretch)
       @ruled_out[path] = with_plans(@ruled_out[path], sure)

@@ -23,7 +23,7 @@ pub data Touch { track: Size = 0, begins: Micros = 0, ends: Micros = 0, stretch:
 // A touch within one stretch, from a fraction of the way along one leg to a fraction of another.
 data Hit { stretch: Size = 0, track: Size = 0, legs: u16 = 0, begins: F32 = 0.0, ends: F32 = 0.0 }
 
-// What the vector loops find for one box on one stretch. They're the only part that's not proved.
+// Whether the vector loops find a touch between one box and the shuttle on one stretch.
 pub spec fn meets(scene: Scene, track: Size, stretch: Stretch) -> Bool {
   opaque
   track < scene.ids.size and scene.is_near(track, stretch) and is_hit(scene, track, stretch)

@@ -4,7 +4,7 @@
 // across each of them. During a slide nothing turns, so the gap between two shadows changes at a
 // steady rate, and a division says when it closes or opens.
 
-part proofs/exact, proofs/rounding
+part proofs/budget, proofs/exact, proofs/rounding
 
 import masks
 import ./course { Area }
