@@ -27,6 +27,8 @@ fn point(place: Vector, velocity: Vector = Vector.zero(), time: F64 = 0.0) -> Tr
 
 fn on_x(x: F64) -> Vector { Vector { x, y: 0.0 } }
 
+fn on_y(y: F64) -> Vector { Vector { x: 0.0, y } }
+
 fn bare(horizon: Duration) -> Settings { Settings { horizon, margin: 0.0, margin_growth: 0.0 } }
 
 fn braking_for(track: Track, moves: [Move], plan: BrakingPlan, horizon: Duration) -> Braking {
@@ -155,4 +157,42 @@ test "a near miss gets the same answer whatever other paths there are" {
   plan = BrakingPlan { deceleration, delay: 0s }
   answers = alone_and_in_company(track, Path { moves }, plan, wait + 3s)
   expect answers.all(answer => answer == answers[0])
+}
+
+// The shuttle edges forward, turns left for a moment, and drives at a post. The gentle plan stops
+// in the turn, where a car and a walker each run into it. The firm one stops before the turn, and
+// the car is `gap` from its center line at the horizon.
+data Turn { path: Path, post: Track, car: Track, walker: Track }
+
+const gentle = BrakingPlan { deceleration: 4.0, delay: 0s }
+const firm = BrakingPlan { deceleration: 8.0, delay: 0s }
+
+fn turn_before(car_speed: F64, gap: F64) -> Turn {
+  edge = Move { heading: 0.0, speed: 1.0, duration: 100ms }
+  moves: List<Move> = [
+    edge,
+    Move { ..edge, heading: pi / 2.0 },
+    Move { heading: 0.0, speed: 10.0, duration: 5s },
+  ]
+  Turn {
+    path: Path { moves },
+    post: point(on_x(20.0)),
+    car: point(on_y(gap), on_y(-car_speed), 5.0),
+    walker: point(on_y(-1.8), on_y(1.0), 5.0),
+  }
+}
+
+fn last_braking(tracks: [Track], paths: [Path], plans: [BrakingPlan]) -> Braking {
+  assess(shuttle, tracks, paths, plans, bare(5s)).paths[paths.size - 1].braking
+}
+
+test "a plan that's only just clear is chosen, whatever else is in the call" {
+  Turn { path, post, car, walker } = turn_before(25.21, 1.000603)
+  expect last_braking([post, walker, car], [path], [firm]) == :clear(0)
+  expect last_braking([post, walker, car], [path], [gentle, firm]) == :clear(1)
+
+  // These paths fill a batch, and only the car comes near them, so it's the first to be tried.
+  waits = List.filled(32, Path { moves: [Move { heading: 0.1, speed: 0.0, duration: 5s }] })
+  expect last_braking([post, walker, car], waits + [path], [gentle, firm]) == :clear(1)
+  expect last_braking([post, car, walker], [path], [gentle, firm]) == :clear(1)
 }
