@@ -6,12 +6,13 @@ import ./braking {
   BrakingPlan, Group, PlanLane, Simulation, cap_on, has_plan, is_valid_plan, lane_cap, plan_lanes,
   simulated_horizon, with_plans,
 }
-import ./contacts { Touch, contact_begins, has_contact, is_threat_on }
+import ./contacts { Touch, contact_begins, first_meets_on, has_contact, is_earliest, is_threat_on }
 import ./course { Batch, Stretch, runs_forward }
 import ./nearby { Nearby }
+import ./rows { lanes }
 import ./scene { Scene }
 import ./steps { Cap }
-import ./trial { Trial, surely_blocked, touches_nothing, touches_something }
+import ./trial { Trial, is_run_into, surely_blocked, touches_nothing, touches_something }
 
 // The number is a position in the caller's list of plans.
 pub type Braking =
@@ -43,16 +44,19 @@ spec fn cap_of(plan: BrakingPlan, course: [Stretch]) -> Cap {
   cap_on(course, max(plan.delay.micros(), 0), plan.deceleration.abs())
 }
 
-pub spec fn is_clear(
-  plan: BrakingPlan,
-  scene: Scene,
-  course: [Stretch],
-  horizon: Duration,
-) -> Bool {
-  not is_too_late(plan, scene, course)
-    and touches_nothing(scene, course, cap_of(plan, course), simulated_horizon(horizon))
+// Whether the shuttle still runs into the threat, on the stretch where the planned path first does.
+spec fn runs_into_threat(scene: Scene, course: [Stretch], cap: Cap, horizon: F32) -> Bool {
+  opaque
+  any track in 0..scene.ids.size {
+    any n in 0..course.size {
+      is_earliest(scene, track, course)
+        and first_meets_on(scene, track, course, n)
+        and any leg in 0..lanes { is_run_into(scene, track, course, cap, horizon, n, leg) }
+    }
+  }
 }
 
+// A plan is either blocked or clear, and neither the other plans nor the other paths have a say.
 pub spec fn is_blocked(
   plan: BrakingPlan,
   scene: Scene,
@@ -60,7 +64,8 @@ pub spec fn is_blocked(
   horizon: Duration,
 ) -> Bool {
   is_too_late(plan, scene, course)
-    or touches_something(scene, course, cap_of(plan, course), simulated_horizon(horizon))
+    or runs_into_threat(scene, course, cap_of(plan, course), simulated_horizon(horizon))
+    or not touches_nothing(scene, course, cap_of(plan, course), simulated_horizon(horizon))
 }
 
 // Whether the chosen plan is clear, and each that would be preferred to it is blocked.
@@ -74,7 +79,7 @@ pub spec fn is_choice(
   opaque
   best = chosen else return every plan in plans { is_blocked(plan, scene, course, horizon) }
   0 <= best < plans.size
-    and is_clear(plans[best], scene, course, horizon)
+    and not is_blocked(plans[best], scene, course, horizon)
     and every at, plan in plans {
       if is_preferred(plans, at, best) { is_blocked(plan, scene, course, horizon) }
     }

@@ -103,6 +103,24 @@ pub spec fn are_contacts_of(
     }
 }
 
+// Whether a track has the earliest contact. A tie goes to the earlier track.
+pub spec fn is_earliest(scene: Scene, track: Size, course: [Stretch]) -> Bool {
+  track < scene.ids.size
+    and has_contact(scene, track, course)
+    and every other in 0..scene.ids.size {
+      if has_contact(scene, other, course) {
+        (contact_begins(scene, track, course), track)
+          <= (contact_begins(scene, other, course), other)
+      }
+    }
+}
+
+// Whether the nth stretch is the first on which a track meets the shuttle.
+pub spec fn first_meets_on(scene: Scene, track: Size, course: [Stretch], n: Int) -> Bool {
+  opaque
+  course.find_where(stretch => meets(scene, track, stretch)) is some(first) and first == n
+}
+
 // Whether it's the earliest touch on a course, whose position in its batch is `first`.
 pub spec fn is_threat_on(threat: Touch?, scene: Scene, course: [Stretch], first: Int) -> Bool {
   (if threat is some(touch) { touch.is_on(scene, course, first) } else { true })

@@ -196,3 +196,19 @@ test "a plan that's only just clear is chosen, whatever else is in the call" {
   expect last_braking([post, walker, car], waits + [path], [gentle, firm]) == :clear(1)
   expect last_braking([post, car, walker], [path], [gentle, firm]) == :clear(1)
 }
+
+test "a plan turns from clear to blocked at the same place among others as alone" (seed: u64) {
+  var rng = random.new(seed)
+  var clear = 1.5, blocked = 0.5
+  speed = between(edit rng, 5.0, 60.0)
+  for _ in 0..30 {
+    gap = (clear + blocked) / 2.0
+    Turn { path, post, car, walker } = turn_before(speed, gap)
+    is_clear = last_braking([post, walker, car], [path], [firm]) == :clear(0)
+    if is_clear { clear = gap } else { blocked = gap }
+
+    expected: Braking = if is_clear { :clear(1) } else { :none_clear }
+    expect last_braking([post, walker, car], [path], [gentle, firm]) == expected
+    expect last_braking([car, walker, post], [path], [gentle, firm]) == expected
+  }
+}

@@ -36,14 +36,14 @@ spec fn is_out(group: Group, p: PlanLane, scene: Scene, course: [Stretch], horiz
 
 // Whether each hopeless lane has a bit, and each lane that has one is out.
 spec fn are_ruled_out(
-  lanes: u8,
+  ruled_out: u8,
   group: Group,
   scene: Scene,
   course: [Stretch],
   horizon: F32,
 ) -> Bool {
   every p in 0..plan_lanes {
-    if has_plan(lanes, p) {
+    if has_plan(ruled_out, p) {
       is_out(group, p, scene, course, horizon)
     } else {
       not is_hopeless(group, p, scene, course)
