@@ -9,10 +9,9 @@ import ./braking {
 import ./contacts { Touch, contact_begins, first_meets_on, has_contact, is_earliest, is_threat_on }
 import ./course { Batch, Stretch, runs_forward }
 import ./nearby { Nearby }
-import ./rows { lanes }
 import ./scene { Scene }
 import ./steps { Cap }
-import ./trial { Trial, is_run_into, surely_blocked, touches_nothing, touches_something }
+import ./trial { Trial, is_run_into, surely_blocked, touches_nothing }
 
 // The number is a position in the caller's list of plans.
 pub type Braking =
@@ -51,7 +50,7 @@ spec fn runs_into_threat(scene: Scene, course: [Stretch], cap: Cap, horizon: F32
     any n in 0..course.size {
       is_earliest(scene, track, course)
         and first_meets_on(scene, track, course, n)
-        and any leg in 0..lanes { is_run_into(scene, track, course, cap, horizon, n, leg) }
+        and is_run_into(scene, track, course, cap, horizon, n)
     }
   }
 }
@@ -183,7 +182,17 @@ pub simd fn Chooser.choose(
     @simulation.run(batch, @undecided, group)
 
     // Most plans that fail run into the threat, and that's found for all of them at once.
-    for path in @undecided {
+    for done, path in @undecided {
+      invariant every at in 0..done {
+        has_threats_plans(
+          @ruled_out[@undecided[at]],
+          group,
+          scene,
+          batch.course(@undecided[at]),
+          @simulation.horizon,
+        )
+      }
+
       invariant every other in 0..batch.path_count() {
         are_ruled_out(@ruled_out[other], group, scene, batch.course(other), @simulation.horizon)
           and (@chosen[other] is not none
@@ -191,10 +200,7 @@ pub simd fn Chooser.choose(
             or @undecided.has(other))
       }
 
-      threat = threats[path] else continue
-      if threat.begins == 0 { continue }  // An overlap now isn't on any stretch.
-
-      sure = surely_blocked(scene, batch, @simulation, path, threat.track, threat.stretch)
+      sure = blocked_by(threats[path], scene, batch, @simulation, path)
       @ruled_out[path] = with_plans(@ruled_out[path], sure)
     }
 
@@ -261,10 +267,35 @@ inline fn hopeless_on(
   group.hopeless(threat?.begins else Int.max_value())
 }
 
-// Tries the plans that aren't ruled out, in order. Each trial may rule out some more.
+// Returns a bit for each plan that runs into a path's threat.
+inline fn blocked_by(
+  threat: Touch?,
+  scene: Scene,
+  batch: Batch,
+  simulation: Simulation,
+  path: Size,
+) -> u8 {
+  proved require simulation.has_timed(batch, path),
+    is_threat_on(threat, scene, batch.course(path), batch.first_of(path))
+
+  spec course = batch.course(path)
+  spec group = simulation.group
+  claim every p in 0..plan_lanes {
+    is_hopeless(group, p, scene, course)
+      or has_plan(result, p)
+        == runs_into_threat(scene, course, lane_cap(course, group, p), simulation.horizon)
+  }
+
+  touch = threat else return 0
+  if touch.begins == 0 { return 0 }  // An overlap now isn't on any stretch.
+
+  surely_blocked(scene, batch, simulation, path, touch.track, touch.stretch)
+}
+
+// Tries the plans that aren't ruled out, in order.
 inline fn first_clear(
   edit trial: Trial,
-  already_ruled_out: u8,
+  ruled_out: u8,
   scene: Scene,
   nearby: Nearby,
   batch: Batch,
@@ -273,7 +304,14 @@ inline fn first_clear(
 ) -> PlanLane? {
   proved require nearby.is_ready(scene, batch.all()), simulation.has_timed(batch, path)
   proved require are_ruled_out(
-    already_ruled_out,
+    ruled_out,
+    simulation.group,
+    scene,
+    batch.course(path),
+    simulation.horizon,
+  )
+  proved require has_threats_plans(
+    ruled_out,
     simulation.group,
     scene,
     batch.course(path),
@@ -281,33 +319,16 @@ inline fn first_clear(
   )
   claim is_first_clear(result, simulation.group, scene, batch.course(path), simulation.horizon)
 
-  var ruled_out = already_ruled_out
-  for tried in 0..plan_lanes {
-    invariant every p in 0..tried { has_plan(ruled_out, p) }
-    invariant are_ruled_out(
-      ruled_out,
-      simulation.group,
-      scene,
-      batch.course(path),
-      simulation.horizon,
-    )
+  for plan in 0..plan_lanes {
+    invariant every p in 0..plan {
+      is_out(simulation.group, p, scene, batch.course(path), simulation.horizon)
+    }
 
-    if ruled_out == all_plans { break }
-
-    plan = first_left(ruled_out)
-    more = trial.blocked(scene, nearby, batch, simulation, path, plan)
-    if more == 0 { return plan }
-    ruled_out = with_plans(ruled_out, more)
+    if has_plan(ruled_out, plan) { continue }
+    if trial.is_clear(scene, nearby, batch, simulation, path, plan) { return plan }
   }
 
   none
-}
-
-inline fn first_left(ruled_out: u8) -> PlanLane {
-  require ruled_out != all_plans
-  claim not has_plan(ruled_out, result) and every p in 0..result { has_plan(ruled_out, p) }
-
-  (~ruled_out).trailing_zeros()
 }
 
 pub fn verdict(plan: Int?, has_invalid_tracks: Bool) -> Braking {

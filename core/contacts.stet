@@ -123,19 +123,18 @@ pub spec fn first_meets_on(scene: Scene, track: Size, course: [Stretch], n: Int)
 
 // Whether it's the earliest touch on a course, whose position in its batch is `first`.
 pub spec fn is_threat_on(threat: Touch?, scene: Scene, course: [Stretch], first: Int) -> Bool {
-  (if threat is some(touch) { touch.is_on(scene, course, first) } else { true })
-    and every track in 0..scene.ids.size {
-      if has_contact(scene, track, course) {
-        threat is some(touch) and touch.begins <= contact_begins(scene, track, course)
-      }
-    }
+  touch = threat
+    else return every track in 0..scene.ids.size { not has_contact(scene, track, course) }
+  touch.is_on(scene, course, first) and is_earliest(scene, touch.track, course)
 }
 
 pub spec fn Touch.is_on(self, scene: Scene, course: [Stretch], first: Int) -> Bool {
   @track < scene.ids.size
     and has_contact(scene, @track, course)
     and @begins == contact_begins(scene, @track, course)
-    and (@begins == 0 or first <= @stretch < first + course.size)
+    and (@begins == 0
+      or (first <= @stretch < first + course.size
+        and first_meets_on(scene, @track, course, @stretch - first)))
 }
 
 // This keeps its lists from one batch to the next, and only the first part of each is in use.

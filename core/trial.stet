@@ -3,9 +3,7 @@
 part proofs/trial
 
 import masks
-import ./braking {
-  Group, PlanLane, Simulation, Timetable, arrival, has_plan, lane_cap, plan_lanes, with_plans,
-}
+import ./braking { Group, PlanLane, Simulation, Timetable, arrival, has_plan, lane_cap, plan_lanes }
 import ./course { Area, Batch, HalfSize, Stretch }
 import ./nearby { Nearby, Pairs }
 import ./padding { shuttle_padding }
@@ -40,7 +38,7 @@ pub spec fn is_touched(
     and touches_on_leg(box, stretch, leg, enters, leaves, cap, scene.size)
 }
 
-// Whether a box touches the core of a leg while the shuttle is on it.
+// Whether a box touches the core of some leg of the nth stretch while the shuttle is on it.
 pub spec fn is_run_into(
   scene: Scene,
   track: Size,
@@ -48,14 +46,12 @@ pub spec fn is_run_into(
   cap: Cap,
   horizon: F32,
   n: Int,
-  leg: Lane,
 ) -> Bool {
   opaque
-  track < scene.ids.size
-    and 0 <= n < course.size
-    and leg < course[n].count
-    and core_times(scene.box(track), course[n], scene.size, horizon)
+  track < scene.ids.size and 0 <= n < course.size and any leg in 0..course[n].count {
+    core_times(scene.box(track), course[n], scene.size, horizon)
       .meet(leg, arrival(course, cap, horizon, n, leg), arrival(course, cap, horizon, n, leg + 1))
+  }
 }
 
 pub spec fn touches_nothing(scene: Scene, course: [Stretch], cap: Cap, horizon: F32) -> Bool {
@@ -63,33 +59,6 @@ pub spec fn touches_nothing(scene: Scene, course: [Stretch], cap: Cap, horizon: 
   every n in 0..course.size {
     every track in 0..scene.ids.size {
       every leg in 0..lanes { not is_touched(scene, track, course, cap, horizon, n, leg) }
-    }
-  }
-}
-
-pub spec fn touches_something(scene: Scene, course: [Stretch], cap: Cap, horizon: F32) -> Bool {
-  opaque
-  any n in 0..course.size {
-    any track in 0..scene.ids.size {
-      any leg in 0..lanes {
-        is_touched(scene, track, course, cap, horizon, n, leg)
-          or is_run_into(scene, track, course, cap, horizon, n, leg)
-      }
-    }
-  }
-}
-
-// Whether each plan that has a bit touches something.
-pub spec fn all_touch(
-  plans: u8,
-  scene: Scene,
-  course: [Stretch],
-  group: Group,
-  horizon: F32,
-) -> Bool {
-  every p in 0..plan_lanes {
-    if has_plan(plans, p) {
-      touches_something(scene, course, lane_cap(course, group, p), horizon)
     }
   }
 }
@@ -142,11 +111,22 @@ pub inline fn surely_blocked(
 ) -> u8 {
   proved require simulation.has_timed(batch, path), track < scene.ids.size
   proved require batch.first_of(path) <= position < batch.first_of(path + 1)
-  claim all_touch(result, scene, batch.course(path), simulation.group, simulation.horizon)
+
+  spec course = batch.course(path)
+  spec n = position - batch.first_of(path)
+  claim every p in 0..plan_lanes {
+    has_plan(result, p) == is_run_into(
+      scene,
+      track,
+      course,
+      lane_cap(course, simulation.group, p),
+      simulation.horizon,
+      n,
+    )
+  }
 
   cores = core_times(scene.box(track), batch.all()[position], scene.size, simulation.horizon)
   blocked = cores.met_in(simulation.timetable(position))
-  spec (course, n) = (batch.course(path), position - batch.first_of(path))
   proof meeting_a_core_is_a_touch(
     blocked,
     scene,
@@ -163,13 +143,17 @@ pub inline fn surely_blocked(
 // The cores' times are the same for every plan, so each row here has every plan on two legs.
 inline fn CoreTimes.met_in(self, timetable: Timetable) -> u8 {
   claim every p in 0..plan_lanes {
-    if has_plan(result, p) {
-      any leg in 0..lanes { @meet(leg, timetable.at(leg, p), timetable.at(leg + 1, p)) }
-    }
+    has_plan(result, p)
+      == any leg in 0..lanes { @meet(leg, timetable.at(leg, p), timetable.at(leg + 1, p)) }
   }
 
   var blocked: u16 = 0
   for pair in 0..lanes / 2 {
+    invariant every p in 0..plan_lanes {
+      (has_lane(blocked, p) or has_lane(blocked, p + plan_lanes))
+        == any leg in 0..2 * pair { @meet(leg, timetable.at(leg, p), timetable.at(leg + 1, p)) }
+    }
+
     (from, until) =
       (row(k => @begins[2 * pair + k / plan_lanes]), row(k => @ends[2 * pair + k / plan_lanes]))
     more = masks.bitmask_x16(k => {
@@ -199,9 +183,8 @@ pub type Trial { pairs: Pairs = Pairs(), timings: List<Timing> = [] }
 
 pub fn Trial.new() -> Trial { Trial {} }
 
-// Returns a bit for this plan if it touches anything, and with it those of any others that are sure
-// to touch the same thing. The path has to be clear until the plan's onset.
-pub simd fn Trial.blocked(
+// Whether a plan touches nothing. The path has to be clear until the plan's onset.
+pub simd fn Trial.is_clear(
   edit self,
   scene: Scene,
   nearby: Nearby,
@@ -209,17 +192,11 @@ pub simd fn Trial.blocked(
   simulation: Simulation,
   path: Size,
   plan: PlanLane,
-) -> u8 {
+) -> Bool {
   proved require nearby.is_ready(scene, batch.all()), simulation.has_timed(batch, path)
 
   spec cap = lane_cap(batch.course(path), simulation.group, plan)
-  claim if result == 0 {
-    touches_nothing(scene, batch.course(path), cap, simulation.horizon)
-  } else {
-    has_plan(result, plan)
-  }
-
-  claim all_touch(result, scene, batch.course(path), simulation.group, simulation.horizon)
+  claim result == touches_nothing(scene, batch.course(path), cap, simulation.horizon)
 
   @queue_pairs(scene, nearby, batch, simulation, path, plan)
   (course, size, horizon) = (batch.course(path), scene.size, simulation.horizon)
@@ -230,9 +207,9 @@ pub simd fn Trial.blocked(
 
     pair = @pairs.next(scene, nearby)
     close = close_legs(pair.box, course[pair.stretch], timings[pair.stretch], size, horizon)
-    if close != 0 {
-      blocked = look_closer(scene, batch, simulation, path, plan, pair.track, pair.stretch, close)
-      if blocked != 0 { return blocked }
+    if close != 0
+        and look_closer(scene, batch, simulation, path, plan, pair.track, pair.stretch, close) {
+      return false
     }
 
     prove every leg in 0..lanes {
@@ -241,7 +218,7 @@ pub simd fn Trial.blocked(
   }
 
   proof @pairs.has_none(nearby)
-  0
+  true
 }
 
 // A stretch is known here by its position in the path.
@@ -346,7 +323,7 @@ inline fn swept_area(stretch: Stretch, k: Lane, size: HalfSize) -> Area {
   }
 }
 
-// Does the same as `Trial.blocked`, for one box that comes close on some legs of the nth stretch.
+// Whether a plan touches one box, which comes close on some legs of the nth stretch.
 simd fn look_closer(
   scene: Scene,
   batch: Batch,
@@ -356,7 +333,7 @@ simd fn look_closer(
   track: Size,
   n: Size,
   close: u16,
-) -> u8 {
+) -> Bool {
   proved require simulation.has_timed(batch, path)
 
   spec course = batch.course(path)
@@ -364,23 +341,12 @@ simd fn look_closer(
   spec own_cap = lane_cap(course, simulation.group, plan)
   proved require may_be_touched(scene, track, course, own_cap, horizon, n)
   proved require are_close(close, scene, track, course, own_cap, horizon, n)
-  claim if result == 0 {
-    every leg in 0..lanes {
-      not is_touched(scene, track, course, own_cap, horizon, n, leg)
-    }
-  } else {
-    has_plan(result, plan)
-  }
-
-  claim all_touch(result, scene, course, simulation.group, horizon)
+  claim result == any leg in 0..lanes { is_touched(scene, track, course, own_cap, horizon, n, leg) }
 
   position = batch.first_of(path) + n
   stretch = batch.all()[position]
   prove identical(stretch, course[n])
-  if not scene.is_near(track, stretch) { return 0 }
-
-  sure = surely_blocked(scene, batch, simulation, path, track, position)
-  if has_plan(sure, plan) { return sure }
+  if not scene.is_near(track, stretch) { return false }
 
   (box, timetable, cap) =
     (scene.box(track), simulation.timetable(position), simulation.cap(path, plan))
@@ -413,11 +379,11 @@ simd fn look_closer(
       scene.size,
     ) {
       prove is_touched(scene, track, course, cap, horizon, n, leg)
-      return with_plans(sure, 1 << plan)
+      return true
     }
   }
 
-  0
+  false
 }
 
 inline fn touches_on_leg(

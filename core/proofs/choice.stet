@@ -31,7 +31,8 @@ spec fn is_hopeless(group: Group, p: PlanLane, scene: Scene, course: [Stretch]) 
 
 spec fn is_out(group: Group, p: PlanLane, scene: Scene, course: [Stretch], horizon: F32) -> Bool {
   is_hopeless(group, p, scene, course)
-    or touches_something(scene, course, lane_cap(course, group, p), horizon)
+    or runs_into_threat(scene, course, lane_cap(course, group, p), horizon)
+    or not touches_nothing(scene, course, lane_cap(course, group, p), horizon)
 }
 
 // Whether each hopeless lane has a bit, and each lane that has one is out.
@@ -51,6 +52,20 @@ spec fn are_ruled_out(
   }
 }
 
+// Whether each lane that runs into the threat has a bit.
+spec fn has_threats_plans(
+  ruled_out: u8,
+  group: Group,
+  scene: Scene,
+  course: [Stretch],
+  horizon: F32,
+) -> Bool {
+  every p in 0..plan_lanes {
+    has_plan(ruled_out, p)
+      or not runs_into_threat(scene, course, lane_cap(course, group, p), horizon)
+  }
+}
+
 spec fn is_first_clear(
   lane: PlanLane?,
   group: Group,
@@ -59,12 +74,7 @@ spec fn is_first_clear(
   horizon: F32,
 ) -> Bool {
   (every p in 0..(lane else plan_lanes) { is_out(group, p, scene, course, horizon) })
-    and if lane is some(p) {
-      not is_hopeless(group, p, scene, course)
-        and touches_nothing(scene, course, lane_cap(course, group, p), horizon)
-    } else {
-      true
-    }
+    and if lane is some(p) { not is_out(group, p, scene, course, horizon) } else { true }
 }
 
 // Whether a plan is chosen, or else the first few in the order are all blocked.

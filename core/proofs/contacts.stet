@@ -83,7 +83,8 @@ proof fn hit_is_meeting(
     and meets(scene, hit.track, stretch) == scene.is_near(hit.track, stretch)
   claim if meets(scene, hit.track, stretch) { has_contact(scene, hit.track, course) }
   claim if meets(scene, hit.track, stretch) {
-    contact_begins(scene, hit.track, course) == time_at(stretch, first_lane(hit.legs), hit.begins)
+    (contact_begins(scene, hit.track, course) == time_at(stretch, first_lane(hit.legs), hit.begins)
+        and first_meets_on(scene, hit.track, course, hit.stretch - first))
       or scene.overlapping.has(hit.track)
       or any done in 0..at {
         hits[done].track == hit.track

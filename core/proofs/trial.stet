@@ -40,23 +40,13 @@ proof fn meeting_a_core_is_a_touch(
   spec cores = core_times(scene.box(track), course[n], scene.size, horizon)
 
   require every p in 0..plan_lanes {
-    if has_plan(plans, p) {
-      any leg in 0..lanes {
-        cores.meet(leg, timetable.at(leg, p), timetable.at(leg + 1, p))
-      }
+    has_plan(plans, p) == any leg in 0..lanes {
+      cores.meet(leg, timetable.at(leg, p), timetable.at(leg + 1, p))
     }
   }
 
-  claim all_touch(plans, scene, course, group, horizon)
-
-  prove every p in 0..plan_lanes {
-    every leg in 0..lanes {
-      if cores.meet(leg, timetable.at(leg, p), timetable.at(leg + 1, p)) {
-        touches_something(scene, course, lane_cap(course, group, p), horizon)
-      }
-    }
-  } by {
-    prove is_run_into(scene, track, course, lane_cap(course, group, p), horizon, n, leg)
+  claim every p in 0..plan_lanes {
+    has_plan(plans, p) == is_run_into(scene, track, course, lane_cap(course, group, p), horizon, n)
   }
 }
 
