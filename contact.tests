@@ -234,6 +234,12 @@ test "a wait runs to its end unless the cap gets to zero before then" {
   expect braking_before_turn([drive] + waits, 1.75, brake(2.00001)) == :clear(0)
 }
 
+test "a shuttle that barely moves, and doesn't brake, still turns for the next move" {
+  speed = each(1e-7, 1e-149, 1e-151, 5e-324)
+  creep = Move { heading: 0.0, speed, duration: 1s }
+  expect braking_before_turn([creep], 0.0, brake(0.0)) == :none_clear
+}
+
 test "a plan is found however many gentler ones are listed" {
   gentle = List.filled_by(each(7, 8, 9, 16, 30), n => brake(F64(n) / 20.0))
   expect braking_for([crate(28.02, 0.0)], [brake(3.0), brake(2.0)] + gentle) == :clear(1)
