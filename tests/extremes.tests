@@ -1,10 +1,10 @@
 // Scenes whose numbers are at the edges of what's valid, where an overflow could hide a contact.
 
-import contact { BrakingPlan, Move, Path, Settings, Shuttle, Track, Vector, assess }
+import contact { BrakingPlan, Braking, Move, Path, Settings, Shuttle, Track, Vector, assess }
 import random { Rng }
 import ./compare { plain_touches }
-import ./plain { contact_times }
-import ./scenes { Scene, any_plan, any_scene }
+import ./plain { contact_times, direction }
+import ./scenes { Scene, any_plan, any_scene, between }
 
 const amounts: [F64] = [0.0, -0.0, 5e-324, 1e-40, 1e-9, 1.0, 7.0, 1e9]
 const longest = (1 << 60) * 1us
@@ -114,6 +114,28 @@ test "no plan is clear of what the plain simulation touches, at the edges of the
     scene.tracks = [track]
     report = assess(scene.shuttle, scene.tracks, [scene.path], [plan], scene.settings)
     expect report.paths[0].braking == :none_clear or not plain_touches(scene, plan, -1.0)
+  }
+}
+
+// Rounds each speed and the deceleration to a whole number of some unit, which is then exact.
+fn braking_in_units(scene: Scene, plan: BrakingPlan, unit: F64) -> Braking {
+  moves = scene.path.moves.map(move => Move { ..move, speed: move.speed.round() * unit })
+  scaled = BrakingPlan { ..plan, deceleration: plan.deceleration.round() * unit }
+  assess(scene.shuttle, scene.tracks, [Path { moves }], [scaled], scene.settings).paths[0].braking
+}
+
+// At these speeds it gets nowhere, but their ratios still say when it turns.
+test "a braking shuttle turns at the same times however small its speeds are" (seed: u64) {
+  var rng = random.new(seed)
+  var scene = any_scene(edit rng, 8)
+  plan = any_plan(edit rng)
+  for track in scene.tracks.take() {
+    // It passes close by at some time, so that the shuttle's heading then decides the answer.
+    place = direction(between(edit rng, 0.0, 7.0)).scale(scene.shuttle.length / 2.0)
+    center = scene.shuttle.center + place - track.velocity.scale(between(edit rng, 0.0, 3.0))
+    scene.tracks = [Track { ..track, center, length: 0.0, width: 0.0, speed_error: 0.0, age: 0s }]
+    unit = 5e-324 * 2.0.powi(if rng.chance(0.2) { 0 } else { rng.below(1024) })
+    expect braking_in_units(scene, plan, unit) == braking_in_units(scene, plan, 2.0.powi(-40))
   }
 }
 
