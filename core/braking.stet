@@ -88,17 +88,16 @@ pub inline fn Timetable.at(self, leg: Int, plan: PlanLane) -> F32 {
   @times[leg * plan_lanes + plan]
 }
 
-// A shuttle that's slower than this is standing, and dividing by its speed could overflow.
-const standing_speed = 1e-150
-
-// Unlike infinity, this gives zero when it's multiplied by zero.
+// Unlike infinity, this gives zero when it's multiplied by zero. A leg with such a pace never ends,
+// and a cap with such a loss is gone at once.
 const all_but_infinite = 1e280
 
 // One plan's simulation. A pace is a speed as a share of `first_speed`, and times are in
 // microseconds.
 data Motion {
   first_speed: F64,  // The speed when the brakes come on.
-  twice_per_speed: F64,
+  // The square root of 2 / first_speed, which would itself overflow for the smallest speeds.
+  per_root: F64,
   loss: F64,  // How much of its pace the cap loses in a microsecond.
   per_loss: F64,
   // The cap's pace as the shuttle leaves the latest leg, or a NaN if it has stopped on the way.
@@ -109,12 +108,13 @@ data Motion {
 }
 
 inline fn Motion.new(cap: Cap) -> Motion {
-  per_speed = 1.0 / greater(cap.speed, standing_speed)
-  braking = cap.deceleration * 1e-6 * per_speed
-  loss = if cap.speed > standing_speed { braking } else { all_but_infinite }
+  per_root = 2.0.sqrt() / cap.speed.sqrt()
+
+  // A cap that starts at zero gives an infinity or a NaN, both here and for each pace.
+  loss = lesser(cap.deceleration * per_root * per_root * 0.5e-6, all_but_infinite)
   Motion {
     first_speed: cap.speed,
-    twice_per_speed: 2.0 * per_speed,
+    per_root,
     loss,
     per_loss: lesser(1.0 / loss, all_but_infinite),
     cap: 1.0,
@@ -133,7 +133,7 @@ const cap_nudge = 1e-11
 inline fn Motion.through(self, speed: F64, ends: Micros) -> Motion {
   planned = max(ends, @planned)
   duration = F64(planned - @planned)
-  twice_pace = speed.abs().mul_add(@twice_per_speed, pace_nudge)
+  twice_pace = lesser((speed.abs() * @per_root).mul_add(@per_root, pace_nudge), all_but_infinite)
 
   // It drives as planned until the cap has fallen to the leg's pace.
   room = greater(@cap - twice_pace.mul_add(0.5, -cap_nudge), 0.0)
@@ -178,7 +178,7 @@ pub spec fn arrival(course: [Stretch], cap: Cap, horizon: F32, n: Int, leg: Int)
 // One path's motions, side by side.
 data Drive {
   first_speed: [F64; plan_lanes] = [0.0; plan_lanes],
-  twice_per_speed: [F64; plan_lanes] = [0.0; plan_lanes],
+  per_root: [F64; plan_lanes] = [0.0; plan_lanes],
   loss: [F64; plan_lanes] = [0.0; plan_lanes],
   per_loss: [F64; plan_lanes] = [0.0; plan_lanes],
   cap: [F64; plan_lanes] = [0.0; plan_lanes],
@@ -193,7 +193,7 @@ data Drive {
 inline fn Drive.motion(self, p: PlanLane) -> Motion {
   Motion {
     first_speed: @first_speed[p],
-    twice_per_speed: @twice_per_speed[p],
+    per_root: @per_root[p],
     loss: @loss[p],
     per_loss: @per_loss[p],
     cap: @cap[p],
@@ -260,7 +260,7 @@ inline fn Drive.start(
   for p in 0..plan_lanes {
     motion =
       Motion(Cap { onset: group.onset[p], speed: speed[p], deceleration: group.deceleration[p] })
-    (@first_speed[p], @twice_per_speed[p]) = (motion.first_speed, motion.twice_per_speed)
+    (@first_speed[p], @per_root[p]) = (motion.first_speed, motion.per_root)
     (@loss[p], @per_loss[p], @entered[p]) = (motion.loss, motion.per_loss, onsets[p])
     (@cap[p], @twice_area[p], @planned[p]) = (motion.cap, motion.twice_area, motion.planned)
   }

@@ -76,10 +76,12 @@ pub fn simulate_braking(planned: [Leg], plan: BrakingPlan, horizon: Duration) ->
 
     speed = min(leg.speed.abs(), cap.at(capped_at))
     slowing = Leg { ..leg, from: free.to(), speed: speed.copysign(leg.speed), starts: capped_at }
-    to_go = leg.speed.abs() * (due - capped_at)
-    exit_squared = speed * speed - 2.0 * deceleration * to_go
-    if exit_squared > 0.0 {
-      now = min(capped_at + 2.0 * to_go / (speed + exit_squared.sqrt()), until)
+
+    // These are ratios of speeds, since the square of a tiny one would underflow.
+    at_steady_speed = leg.speed.abs() / speed * (due - capped_at)
+    exit_share_squared = 1.0 - 2.0 * (deceleration / speed) * at_steady_speed
+    if exit_share_squared > 0.0 {
+      now = min(capped_at + 2.0 * at_steady_speed / (1.0 + exit_share_squared.sqrt()), until)
       add_steps(edit legs, Leg { ..slowing, ends: now }, deceleration)
       if now == until { break }
     } else {
