@@ -67,6 +67,25 @@ test "on any path, an object that keeps pace with a corner for an instant blocks
   }
 }
 
+// A move can be so long that its own rounding is far more than the padding of a box near its start.
+test "early in a move of any length, an object that touches a corner blocks the plan" (seed: u64) {
+  var rng = random.new(seed)
+  (heading, speed) = (between(edit rng, -7.0, 7.0), 10.0.pow(between(edit rng, 0.0, 4.0)))
+  horizon = 1s * 10.pow(rng.below(5))
+  moves = [Move { heading, speed, duration: horizon }]
+  stop_time = horizon.float_seconds() * 10.0.pow(between(edit rng, -6.0, 0.0))
+  plan = BrakingPlan { deceleration: min(speed / stop_time, 1e9), delay: 0s }
+  legs = simulate_braking(lay_out(Path { moves }, 0.0, horizon), plan, horizon)
+  for leg in legs.filter(leg => leg.ends > leg.starts).first_items(4) {
+    time = (leg.starts + leg.ends) / 2.0
+    side = leg.facing.perpendicular().scale(if rng.chance(0.5) { 1.0 } else { -1.0 })
+    corner = leg.place_at(time) + leg.facing.scale(2.0 + leg.slack) + side
+    for velocity in [leg.facing.scale(leg.speed), Vector.zero()] {
+      expect braking_for(point(corner, velocity, time), moves, plan, horizon) == :none_clear
+    }
+  }
+}
+
 // A box near the start gets almost no padding of its own, so this is up to the shuttle's.
 test "a post that a corner just reaches after a long way round blocks the plan" (seed: u64) {
   var rng = random.new(seed)
