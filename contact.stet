@@ -106,10 +106,10 @@ pub fn assess(
     }
   }
 
-  // The threat is the earliest contact.
+  // The threat is the earliest contact. It's the first listed, so a tie goes to the earlier track.
   claim if succeeds {
     every path in result.paths {
-      every contact in path.contacts {
+      path.threat() == path.contacts.get(0) and every contact in path.contacts {
         path.threat() is some(first) and first.begins <= contact.begins
       }
     }

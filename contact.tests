@@ -112,6 +112,11 @@ test "each path has its own threat, and a tie goes to the earlier track" {
   expect report.paths[0].contacts.map(contact => contact.id) == [3, 2, 1]
 }
 
+test "a tie goes to the earlier track even if the later one leaves first" {
+  crates = [crate(2.0, 0.0, 1), crate(-2.0, 0.0, 2)]
+  expect assess(shuttle, crates, [straight(5.0)], [], bare).paths[0].threat()?.id == 1
+}
+
 test "a threat is found in any lane, beside an invalid track" {
   var crates = List.filled_by(35, i => crate(10.0, 50.0, u64(i)))
   at = each(0..35)
