@@ -184,7 +184,7 @@ pub simd fn Chooser.choose(
     // Most plans that fail run into the threat, and that's found for all of them at once.
     for done, path in @undecided {
       invariant every at in 0..done {
-        has_threats_plans(
+        rules_out_threat(
           @ruled_out[@undecided[at]],
           group,
           scene,
@@ -310,7 +310,7 @@ inline fn first_clear(
     batch.course(path),
     simulation.horizon,
   )
-  proved require has_threats_plans(
+  proved require rules_out_threat(
     ruled_out,
     simulation.group,
     scene,
@@ -320,10 +320,6 @@ inline fn first_clear(
   claim is_first_clear(result, simulation.group, scene, batch.course(path), simulation.horizon)
 
   for plan in 0..plan_lanes {
-    invariant every p in 0..plan {
-      is_out(simulation.group, p, scene, batch.course(path), simulation.horizon)
-    }
-
     if has_plan(ruled_out, plan) { continue }
     if trial.is_clear(scene, nearby, batch, simulation, path, plan) { return plan }
   }

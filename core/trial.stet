@@ -127,7 +127,7 @@ pub inline fn surely_blocked(
 
   cores = core_times(scene.box(track), batch.all()[position], scene.size, simulation.horizon)
   blocked = cores.met_in(simulation.timetable(position))
-  proof meeting_a_core_is_a_touch(
+  proof meeting_a_core_is_running_into(
     blocked,
     scene,
     track,

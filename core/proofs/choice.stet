@@ -53,7 +53,7 @@ spec fn are_ruled_out(
 }
 
 // Whether each lane that runs into the threat has a bit.
-spec fn has_threats_plans(
+spec fn rules_out_threat(
   ruled_out: u8,
   group: Group,
   scene: Scene,

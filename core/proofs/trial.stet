@@ -25,7 +25,7 @@ spec fn CoreTimes.meet(self, leg: Lane, enters: F32, leaves: F32) -> Bool {
   share_time(@begins[leg], @ends[leg], enters, leaves)
 }
 
-proof fn meeting_a_core_is_a_touch(
+proof fn meeting_a_core_is_running_into(
   plans: u8,
   scene: Scene,
   track: Size,
