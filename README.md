@@ -61,7 +61,7 @@ The demo weighs three paths at a crossing, and then again with an old track and 
 [NOTES.md](NOTES.md) has the open questions and the finer rules.
 
 ## Speed
-These are the mean times for one call, on an AMD EPYC with AVX-512, with 50 moves in each path. With AVX2 they're about 1.5 times as long.
+These are the mean times for one call, on an AMD EPYC with AVX-512, with 50 moves in each path. With AVX2 they're about 1.5 times as long. Allow about 6% more in town, where the code has changed since it was timed on that machine.
 
 | Scene | Tracks | Paths | Plans | One core | Four cores |
 |-|-|-|-|-|-|
@@ -73,6 +73,8 @@ These are the mean times for one call, on an AMD EPYC with AVX-512, with 50 move
 To time your own machine, build bench/main.stet for the streets, or bench/drive.stet for the town, as in `stet build bench/drive.stet -o tmp/drive && tmp/drive`.
 
 **Threads.** A call with more than 64 paths shares them among the cores, and the answers are the same on any number. That pays when calls come close together, as they do above. With 5 ms between the town's frames, the threads are slow to wake, so a call takes about a fifth longer than on one core, and the slowest calls take twice as long. Set `STET_CORES=1` to keep a program on one thread. The town's benchmark then peaks at 2.2 MB instead of 4.5 MB.
+
+**Memory.** Time and scratch memory grow with a path's moves times the tracks that touch it. With 2,048 tracks that all touch it the whole way, a call on one path of 5,000 moves peaks at 24 MB, and one of 50,000 at 205 MB.
 
 **How it works.** The vector loops have a leg of a path in each of 16 lanes, or a braking plan in each of 8. core/survey.stet takes a batch of paths through these stages:
 1. core/course.stet lays them out, in stretches of up to 16 legs.
@@ -90,7 +92,7 @@ The claims are at the top of `assess`, and the lemmas are in core/proofs/. No ru
 - `report.invalid` has exactly the invalid tracks, in order, each with its identifier and the fault of its earliest field. No plan is called `:clear` while there's one.
 - There's one report for each path, worked out from that path's own moves and all the valid tracks.
 - Its contacts are exactly the tracks that the vector loops find to touch, each once, with its own identifier, from the first touch found to the last. None is lost on the way. The threat is the earliest, and a tie goes to the earlier track.
-- The chosen plan is one that the simulation finds clear. The simulation finds each gentler plan blocked, and each equal one that's listed earlier. For `:none_clear`, it finds them all blocked.
+- The simulation finds each plan either clear or blocked, and never both, whatever the other plans are. The chosen plan is one that it finds clear. It finds each gentler plan blocked, and each equal one that's listed earlier. For `:none_clear`, it finds them all blocked.
 - An older or less certain track never gets a smaller enlarged box, before the padding for rounding is added.
 
 **Proved about rounding,** for lengths of up to 100 km, speeds of up to 1 km/s and times of up to 100 s:
@@ -103,7 +105,8 @@ Both take it as given that a heading's F32 cosine and sine are within 2⁻²³. 
 - the formula for an enlarged box, and where each leg is placed
 - that the quick tests which pick the boxes to time never drop one that touches. Their padding is counted by hand.
 - the braking simulation's times and steps, and their padding, which is also counted by hand
+- that the quick test which rules a plan out by the threat never rules out one that stays well clear
 - that no time is earlier or later than the tolerance allows, and all rounding outside the ranges above
-- that a path's answer doesn't depend on the other paths, or on the number of cores
+- that a path's answer doesn't depend on the other paths, or on the number of cores. The claims allow just one answer once a path is cut into stretches, but don't say where it's cut.
 
 So **it's tested, and not proved, that a clear plan really touches no enlarged box, and that no contact after time zero is missed.** The tests use cases worked out by hand, and plans that only just graze something. They compare random scenes, the town, the faintest touches and the edges of the valid range with independent plain versions, tests/plain.stet and tests/plain_braking.stet.
