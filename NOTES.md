@@ -1,10 +1,7 @@
 # Notes
 
 ## Open questions about the spec
-- **Can a plan be clear while some track is invalid?** An invalid track has no box to test, but it may be a real person. So the best answer is then `:clear_of_valid_tracks`, and never `:clear`.
-- **Where is the shuttle after a path's last move?** Assuming that it stops dead, or that it drives on, could each hide a collision. So a path that ends before the horizon is refused.
-- **Does the shuttle sweep an area as it turns between two moves?** The spec has only straight moves, so the heading changes at once. The sliver that a corner would cross (up to 2 cm for each degree, on a 4 m by 2 m shuttle) isn't tested, and the margin has to cover it. In a right-angle turn, that shuttle's corner would pass 58 cm outside both of its positions, and a post there gets no contact. The alternative is to test the swept area too, or to refuse sharp turns.
-- **What does a braking plan do on a path whose speed varies?** It caps the speed, and the cap falls steadily to zero. The shuttle keeps to the path, and goes at the lower of the cap and the planned speed.
+None.
 
 ## Rules that must always hold
 1. A plan is called clear only if no enlarged box touches the shuttle within the horizon.
@@ -13,6 +10,9 @@
 4. Times match the plain version within tolerance, and rounding never hides a contact.
 5. The threat on a path is its earliest contact, and the plan is the gentlest listed one that's clear.
 6. A track that's older or less certain never gets a smaller box.
+7. Whenever a plan is listed, one is advised, and no listed plan has a lower strike speed.
+8. A plan with a hit is never advised as clear, and no touch is left out of a plan's hits.
+9. An object that already overlaps is a hit at exactly zero under every plan.
 
 ## Other rules
 - Boxes that only touch count as overlapping, and so does a touch exactly at the horizon.
@@ -20,7 +20,14 @@
 - A number that's -0 means the same as 0.
 - Tracks that share an identifier are each assessed, and each reported.
 - If a track has several faults, the one that's reported is that of its earliest field.
+- A braking plan caps the speed, and the cap falls steadily to zero. The shuttle keeps to the path, and goes at the lower of the cap and the planned speed.
+- A shuttle that has braked to a stop doesn't pivot, whatever headings its later moves have.
 - A braking shuttle that stops at the very end of a move keeps that move's heading, though after tens of thousands of moves, rounding can decide that. If the cap gets to zero just as a wait ends, it takes the next move's.
 - Brakes that come on during a wait hold the shuttle there, even if their deceleration is zero. Any speed but zero counts as moving, however small it is.
 - A move that a braking shuttle gets to at the horizon, or up to about a millionth of it later, still counts, so that rounding errs toward contact. One that's planned to start at the horizon or later never does.
 - A path's answer doesn't depend on the other paths in the call, or on the number of cores. Whether a plan is clear doesn't depend on the other plans.
+- A plan has no hits exactly when the braking simulation finds it clear. So a box that only comes within the simulation's room can be a hit.
+- A hit's direction and strike speed are those of its reported time, and use the enlarged box with no padding. A box that reaches just to the shuttle's center isn't wholly behind it.
+- A moment between two moves belongs to the later one, and time zero to the first. So a move that takes no time can cause a hit, but gives it no heading or speed.
+- With a horizon of zero no move counts, so a hit is judged for a shuttle that stands still with its own heading.
+- A cap that's down to 2 × 10⁻¹¹ of its first speed counts as zero, so that rounding never gives a stopped shuttle a strike speed.

@@ -58,7 +58,9 @@ The demo weighs three paths at a crossing, and then again with an old track and 
 - **Your own mistakes** make the call fail with a `Problem`: a shuttle, move, plan or setting that's out of range in the same way, or a path that ends before the horizon.
 - **Tolerance.** The vector loops use F32, and pad each box so that rounding errs toward contact. To within 1 µs, each contact covers the plain F64 version's, and is covered by the one that it gives with 2 mm more margin. That's for scenes of about 100 m and 5 s. The padding grows by a few micrometers for each meter of distance or travel. The braking simulation keeps up to 1 cm more room, or more on a move that brakes for kilometers or comes many minutes from now.
 
-[NOTES.md](NOTES.md) has the open questions and the finer rules.
+**A turn sweeps no area.** The heading changes at once between two moves, and the sliver that a corner would cross isn't tested, so your margin has to cover it. On a 4 m by 2 m shuttle, that's up to 2 cm for each degree. In a right-angle turn, its corner would pass 58 cm outside both of its positions. A post there gets no contact, and a plan can be called clear of it.
+
+[NOTES.md](NOTES.md) has the finer rules.
 
 ## Speed
 These are the mean times for one call, on an AMD EPYC with AVX-512, with 50 moves in each path. With AVX2 they're about 1.5 times as long. Allow about 6% more in town, where the code has changed since it was timed on that machine.
