@@ -54,6 +54,11 @@ const wanted_slack = 0.005
 // Only a move that brakes for kilometers needs this many. It then gets more slack, and stays safe.
 const most_steps = 1000
 
+// Rounding mustn't decide an exact tie, so numbers that differ by just this share count as equal.
+const tie = 1e-13
+
+fn is_by(time: F64, limit: F64) -> Bool { time <= limit * (1.0 + tie) }
+
 // Returns where the shuttle is at each time up to the horizon, if it follows `planned` and brakes.
 pub fn simulate_braking(planned: [Leg], plan: BrakingPlan, horizon: Duration) -> List<Leg> {
   (onset, until) = (plan.delay.float_seconds(), horizon.float_seconds())
@@ -66,26 +71,34 @@ pub fn simulate_braking(planned: [Leg], plan: BrakingPlan, horizon: Duration) ->
     // The shuttle may be late by now, and drives the leg as planned until the cap holds it back.
     due = now + (leg.ends - leg.starts)
     capped_at = max(now, cap.falls_to(leg.speed.abs()))
-    free = Leg { ..leg, starts: now, ends: min(min(due, capped_at), until) }
-    if free.ends > now or due == now { legs.push(free) }
-    if free.ends == until { break }
-    if due <= capped_at {
+
+    // A wait runs to its end even if the cap gets to zero just then.
+    is_free = if leg.speed == 0.0 { is_by(due, capped_at) } else { due <= capped_at }
+    free_until = if is_free { due } else { capped_at }
+
+    // This may take no time, since a move counts even if it's only reached at the horizon.
+    free = Leg { ..leg, starts: min(now, until), ends: min(free_until, until) }
+    legs.push(free)
+    if not is_by(free_until, until) { break }
+    if is_free {
       now = due
       continue
     }
 
     speed = min(leg.speed.abs(), cap.at(capped_at))
-    slowing = Leg { ..leg, from: free.to(), speed: speed.copysign(leg.speed), starts: capped_at }
+    slowing = Leg { ..leg, from: free.to(), speed: speed.copysign(leg.speed), starts: free.ends }
 
     // These are ratios of speeds, since the square of a tiny one would underflow.
     at_steady_speed = leg.speed.abs() / speed * (due - capped_at)
     exit_share_squared = 1.0 - 2.0 * (deceleration / speed) * at_steady_speed
-    if exit_share_squared > 0.0 {
-      now = min(capped_at + 2.0 * at_steady_speed / (1.0 + exit_share_squared.sqrt()), until)
-      add_steps(edit legs, Leg { ..slowing, ends: now }, deceleration)
-      if now == until { break }
+
+    // A stop at the very end of a leg is on that leg.
+    if exit_share_squared * (speed / cap.speed).powi(2) > tie {
+      now = capped_at + 2.0 * at_steady_speed / (1.0 + exit_share_squared.sqrt())
+      add_steps(edit legs, Leg { ..slowing, ends: min(now, until) }, deceleration)
+      if not is_by(now, until) { break }
     } else {
-      stops = if speed == 0.0 { capped_at } else { min(capped_at + speed / deceleration, until) }
+      stops = if speed == 0.0 { free.ends } else { min(capped_at + speed / deceleration, until) }
 
       add_steps(edit legs, Leg { ..slowing, ends: stops }, deceleration)
 

@@ -59,3 +59,44 @@ test "the simulation has no gaps, and follows a plain one that ticks each millis
     expect (legs[n].place_at(snapshot.time) - place).length() <= legs[n].slack + 0.0005
   }
 }
+
+// The heading that the shuttle ends up with, if some moves are followed by a turn to a heading
+// of 1.
+fn last_heading(moves: [Move], deceleration: F64, horizon: Duration = 5s) -> F64 {
+  path = Path { moves: moves + [Move { heading: 1.0, speed: 10.0, duration: 5s }] }
+  plan = BrakingPlan { deceleration, delay: 0s }
+  legs = simulate_braking(lay_out(path, 0.0, horizon), plan, horizon)
+  facing = legs[legs.size - 1].facing
+  facing.y.atan2(facing.x).round_to(3)
+}
+
+fn cut_up(speed: F64, duration: Duration, count: Size) -> List<Move> {
+  List.filled(count, Move { heading: 0.0, speed, duration: duration / count })
+}
+
+test "a stop at the very end of a move keeps its heading, and doesn't pivot afterward" {
+  pivot = Move { heading: 2.0, speed: 0.0, duration: each(0s, 1s) }
+  (speed, count) = (each(3.0, 7.0, 10.0), each(1, 2, 5, 25, 125))
+  moves = cut_up(speed, 1250ms, count)
+  expect last_heading(moves + [pivot], speed * 0.4) == 0.0
+  expect last_heading(moves, speed * 0.399999) == 1.0
+}
+
+test "if the cap gets to zero just as a wait ends, the shuttle takes the next move's heading" {
+  // The shuttle is held back until 500 ms, and the cap gets to zero at 2 s.
+  speed = each(0.6, 4.0, 7.0)
+  moves = cut_up(speed, 437_500us, each(1, 7)) + cut_up(0.0, 1500ms, each(1, 3, 15))
+  expect last_heading(moves, speed / 2.0) == 1.0
+  expect last_heading(moves, speed / 1.99999) == 0.0
+}
+
+test "a move that's reached right at the horizon counts, unless it's planned to start there" {
+  // From 10 m/s, brakes of 1 m/s² take it as far by the horizon as it's planned to get by
+  // `planned`.
+  tenths = each(1..=30)
+  (horizon, planned) = (tenths * 100ms, tenths * 100ms - tenths * tenths * 500us)
+  moves = cut_up(10.0, planned, each(1, 5))
+  expect last_heading(moves, 1.0, horizon) == 1.0
+  expect last_heading(moves, 1.0, horizon - 10us) == 0.0
+  expect last_heading(moves, 0.0, planned) == 0.0
+}

@@ -2,7 +2,7 @@ import contact { BrakingPlan, Braking, assess }
 import random
 import ./compare { plan_matches }
 import ./plain { clearance, drive }
-import ./scenes { Scene, any_plan, any_scene }
+import ./scenes { Scene, any_plan, any_scene, round_plan, round_scene }
 
 fn braking_in(scene: Scene, plans: [BrakingPlan]) -> Braking {
   assess(scene.shuttle, scene.tracks, [scene.path], plans, scene.settings).paths[0].braking
@@ -106,4 +106,12 @@ test "it does so too on a path that keeps crossing the cap" (seed: u64) {
   })
 
   expect turns_where_the_plain_version_does(scene, plan)
+}
+
+test "the two versions agree on round numbers, where exact ties are common" (seed: u64) {
+  var rng = random.new(seed)
+  for _ in 0..20 {
+    (scene, plan) = (round_scene(edit rng, 1), round_plan(edit rng))
+    expect plan_matches(scene, plan, braking_in(scene, [plan]) == :clear(0))
+  }
 }

@@ -78,3 +78,42 @@ pub fn any_plan(edit rng: Rng) -> BrakingPlan {
     delay: time_up_to(edit rng, 2s).round_down(1ms),
   }
 }
+
+fn one_of(edit rng: Rng, values: [F64]) -> F64 { values[rng.below(values.size)] }
+
+// Round numbers often stop the shuttle just as a move ends, or bring it to one at the horizon. Each
+// move turns, and the tracks are posts that are close enough for that to matter.
+pub fn round_scene(edit rng: Rng, track_count: Size) -> Scene {
+  horizon = rng.between(1, 8) * 500ms
+  var moves = List<Move>(), total = 0s
+  while total <= horizon {
+    heading = F64(rng.below(4)) * pi / 2.0
+    speed = one_of(edit rng, [0.0, 0.0, 1.0, 2.0, 2.0, -2.0, 4.0])
+    duration = rng.below(5) * 250ms
+    moves.push(Move { heading, speed, duration })
+    total += duration
+  }
+
+  Scene {
+    shuttle: Shuttle { center: Vector.zero(), heading: 0.0, length: 4.0, width: 1.0 },
+    tracks: List.filled_by(track_count, id => Track {
+      id: u64(id),
+      center: vector_within(edit rng, 3.0),
+      heading: 0.0,
+      length: 0.0,
+      width: 0.0,
+      velocity: Vector.zero(),
+      speed_error: 0.0,
+      age: 0s,
+    }),
+    path: Path { moves },
+    settings: Settings { horizon, margin: 0.0, margin_growth: 0.0 },
+  }
+}
+
+pub fn round_plan(edit rng: Rng) -> BrakingPlan {
+  BrakingPlan {
+    deceleration: one_of(edit rng, [0.0, 1.0, 2.0, 4.0, 8.0]),
+    delay: rng.below(4) * 250ms,
+  }
+}
