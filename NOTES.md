@@ -30,4 +30,4 @@ None.
 - A hit's direction and strike speed are those of its reported time, and use the enlarged box with no padding. A box that reaches just to the shuttle's center isn't wholly behind it.
 - A moment between two moves belongs to the later one, and time zero to the first. So a move that takes no time can cause a hit, but gives it no heading or speed.
 - With a horizon of zero no move counts, so a hit is judged for a shuttle that stands still with its own heading.
-- A cap that's down to 2 × 10⁻¹¹ of its first speed counts as zero, so that rounding never gives a stopped shuttle a strike speed.
+- A cap that's down to 10⁻¹⁰ of its first speed counts as zero, so that rounding never gives a stopped shuttle a strike speed.

@@ -94,7 +94,7 @@ const all_but_infinite = 1e280
 
 // One plan's simulation. A pace is a speed as a share of `first_speed`, and times are in
 // microseconds.
-data Motion {
+pub data Motion {
   first_speed: F64,  // The speed when the brakes come on.
   // The square root of 2 / first_speed, which would itself overflow for the smallest speeds.
   per_root: F64,
@@ -107,7 +107,7 @@ data Motion {
   planned: Micros,  // The later of the onset and the latest leg's planned end.
 }
 
-inline fn Motion.new(cap: Cap) -> Motion {
+pub inline fn Motion.new(cap: Cap) -> Motion {
   per_root = 2.0.sqrt() / cap.speed.sqrt()
 
   // A cap that starts at zero gives an infinity or a NaN, both here and for each pace.
@@ -130,7 +130,7 @@ const pace_nudge = 1e-13
 const cap_nudge = 1e-11
 
 // Drives a leg, which is planned to end at `ends`.
-inline fn Motion.through(self, speed: F64, ends: Micros) -> Motion {
+pub inline fn Motion.through(self, speed: F64, ends: Micros) -> Motion {
   planned = max(ends, @planned)
   duration = F64(planned - @planned)
   twice_pace = lesser((speed.abs() * @per_root).mul_add(@per_root, pace_nudge), all_but_infinite)
@@ -146,6 +146,12 @@ inline fn Motion.through(self, speed: F64, ends: Micros) -> Motion {
   twice_area =
     free_time.mul_add(room.mul_add(2.0, -free_fall), twice_pace.mul_add(duration, @twice_area))
   Motion { ..self, cap, twice_area, planned }
+}
+
+// When it leaves the latest leg, in microseconds after the onset, or a NaN if it has stopped. The
+// cap's nudge makes that a hair late, so twice as much is taken off again.
+pub inline fn Motion.braked_for(self) -> F64 {
+  @twice_area / (1.0 + @cap) * (1.0 - 4.0 * cap_nudge)
 }
 
 inline fn onset_time(onset: Micros, horizon: F32) -> F32 { lesser(F32(seconds(onset)), horizon) }

@@ -4,6 +4,8 @@ import vectors { Vec2 }
 
 pub type Vector = Vec2<F64>
 
+pub fn unit_vector(heading: F64) -> Vector { Vector { x: heading.cos(), y: heading.sin() } }
+
 // The vector loops work in F32. Below this limit, no speed over any Duration can overflow one.
 const largest_number = 1e9
 

@@ -1,0 +1,159 @@
+// Says where the shuttle is at any moment under one plan, and how fast it goes from then on.
+//
+// The vector loops' F32 times can be microseconds late, and can't tell a crawl from a stop. So this
+// is in F64, with no padding. Places are measured from where the shuttle stands now.
+
+import ./braking { Motion }
+import ./course { Micros, Stretch, seconds }
+import ./geometry { Vector, unit_vector }
+import ./padding { time_rounding }
+import ./rows { greater, lesser }
+import ./steps { Cap }
+
+// Its times are the planned ones.
+data Leg { from: Vector, facing: Vector, speed: F64, starts: Micros, ends: Micros }
+
+// The greatest speed in each direction. Neither is negative.
+pub data TopSpeeds { forward: F64 = 0.0, reverse: F64 = 0.0 }
+
+fn TopSpeeds.including(self, speed: F64) -> TopSpeeds {
+  TopSpeeds { forward: greater(speed, @forward), reverse: greater(-speed, @reverse) }
+}
+
+// A leg that the shuttle gets to.
+data Visit {
+  leg: Leg,
+  enters: Micros,  // The first whole microsecond that it's there.
+  braked_for: F64,  // The exact time, in seconds after the onset. It's negative before that.
+  later: TopSpeeds = TopSpeeds {},  // Those of the legs after this one.
+}
+
+// This keeps its lists from one plan to the next.
+pub type Journey {
+  own_facing: Vector,
+  horizon: Micros,
+  legs: List<Leg> = [],  // Just those that take some time, since the others own no moment.
+  cap: Cap = Cap { onset: 0, speed: 0.0, deceleration: 0.0 },
+  visits: List<Visit> = [],
+}
+
+pub fn Journey.new(heading: F64, horizon: Micros) -> Journey {
+  Journey { own_facing: unit_vector(heading), horizon }
+}
+
+// Takes a new path, which `brake` then follows.
+pub fn Journey.lay_out(edit self, course: [Stretch]) {
+  @legs.clear()
+  var from = Vector.zero()
+  for stretch in course {
+    for k in 0..stretch.count {
+      (starts, ends) = (stretch.starts(k), stretch.ends[k])
+      if starts == ends { continue }
+
+      (facing, speed) = (unit_vector(stretch.heading[k]), stretch.speed[k])
+      @legs.push(Leg { from, facing, speed, starts, ends })
+      from = from + facing.scale(speed * seconds(ends - starts))
+    }
+  }
+}
+
+// Follows the path under a cap, until the shuttle stops or the horizon comes.
+pub simd fn Journey.brake(edit self, cap: Cap) {
+  @cap = cap
+  @visits.clear()
+
+  // As in the simulation, a leg counts if it's reached only just after the horizon.
+  time_left = F64(@horizon - cap.onset) + F64(@horizon) * F64(time_rounding)
+  var motion = Motion(cap)
+  for leg in @legs {
+    if leg.starts <= cap.onset {
+      @visits.push(Visit { leg, enters: leg.starts, braked_for: seconds(leg.starts - cap.onset) })
+    } else {
+      braked_for = motion.braked_for()
+      if not braked_for <= time_left { break }
+
+      due = cap.onset + braked_for.ceil().to_int_clamped(0, @horizon)
+      enters = min(max(due, leg.starts), @horizon)
+      @visits.push(Visit { leg, enters, braked_for: braked_for * 1e-6 })
+    }
+
+    motion = motion.through(leg.speed, leg.ends)
+  }
+
+  // The shuttle never speeds up within a leg.
+  var top = TopSpeeds {}
+  for n in reverse 0..@visits.size {
+    edit visit = @visits[n]
+    visit.later = top
+    top = top.including(speed_on(visit.leg, cap, visit.braked_for))
+  }
+}
+
+// A cap that's down to this share of its first speed has only been kept from zero by rounding.
+const least_share = 1e-10
+
+// This is negative in reverse.
+inline fn speed_on(leg: Leg, cap: Cap, braked_for: F64) -> F64 {
+  if braked_for <= 0.0 { return leg.speed }
+
+  limit = cap.speed - cap.deceleration * braked_for
+  if limit <= cap.speed * least_share { return 0.0 }
+  lesser(leg.speed.abs(), limit).copysign(leg.speed)
+}
+
+// The shuttle at one moment. Its top speeds are those from then until the horizon.
+pub data Pose { center: Vector, facing: Vector, speed: F64, top: TopSpeeds }
+
+// A moment between two legs belongs to the later one.
+pub fn Journey.at(self, time: Micros) -> Pose {
+  reached = @visits.partition_point(visit => visit.enters <= time)
+
+  // There are no legs if the horizon is zero.
+  if reached == 0 {
+    return Pose { center: Vector.zero(), facing: @own_facing, speed: 0.0, top: TopSpeeds {} }
+  }
+
+  visit = @visits[reached - 1]
+  (leg, now) = (visit.leg, seconds(time - @cap.onset))
+  speed = speed_on(leg, @cap, now)
+  center = leg.from + leg.facing.scale(visit.distance_by(now, @cap))
+  Pose { center, facing: leg.facing, speed, top: visit.later.including(speed) }
+}
+
+// The shuttle drives as planned until the cap holds it back, and then slows until it stands still.
+fn Visit.distance_by(self, now: F64, cap: Cap) -> F64 {
+  spare = cap.speed - @leg.speed.abs()
+  capped_at = if spare > 0.0 { spare / cap.deceleration } else { 0.0 }
+  held_at = min(max(capped_at, @braked_for), now)
+  free_distance = @leg.speed * (held_at - @braked_for)
+
+  (first, last) = (speed_on(@leg, cap, held_at), speed_on(@leg, cap, now))
+  slowing = lesser(first.abs() / cap.deceleration, now - held_at)
+  free_distance + (first + last) / 2.0 * slowing
+}
+
+// When the vector loops find a touch. A leg is known by its planned start.
+pub type Sighting =
+  | as_planned(Micros)
+  | on_entering(Micros)  // The box is there as the shuttle gets to this leg.
+  | on_leg(Micros, F64)  // It's later on this leg, at this many seconds from now.
+
+// The loops' padding keeps a touch within a leg from being late, but not the leg's own times.
+pub fn Journey.time_of(self, sighting: Sighting) -> Micros {
+  match sighting {
+    :as_planned(time) => time
+    :on_entering(leg) => @enters(@position_of(leg))
+    :on_leg(leg, time) => {
+      n = @position_of(leg)
+      min(max((time * 1e6).round().to_int_clamped(0, @horizon), @enters(n)), @enters(n + 1))
+    }
+  }
+}
+
+// A leg that takes no time is reached with the one after it.
+fn Journey.position_of(self, starts: Micros) -> Size {
+  @visits.partition_point(visit => visit.leg.starts < starts)
+}
+
+// A leg that isn't reached gets the horizon.
+fn Journey.enters(self, n: Int) -> Micros { @visits.get(n)?.enters else @horizon }
