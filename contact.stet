@@ -5,11 +5,13 @@
 
 pub module
 
+import ./core/advice { advise_paths }
 import ./core/braking { is_valid_plan }
 import ./core/choice
 import ./core/contacts
 import ./core/geometry
-import ./core/margins { are_valid_settings }
+import ./core/hits
+import ./core/margins { are_valid_settings, enlarge }
 import ./core/paths { is_usable, is_valid_move, is_valid_shuttle, time_of }
 import ./core/scene { Scene, an_overlap_is_listed, is_scene_of, really_overlaps }
 import ./core/survey { an_overlap_is_reported, earliest_is_first, is_report_on, path_reports }
@@ -27,6 +29,9 @@ pub type BrakingPlan = braking.BrakingPlan
 pub type Contact = contacts.Contact
 pub type Braking = choice.Braking
 pub type PathReport = survey.PathReport
+pub type Hit = hits.Hit
+pub type Outcome = hits.Outcome
+pub type PathAdvice = advice.PathAdvice
 
 // A mistake in the caller's own input. A bad track isn't one of these, since the others still
 // matter. Paths, moves and plans are counted from 0.
@@ -115,10 +120,7 @@ pub fn assess(
     }
   }
 
-  if not shuttle.is_valid() { fail :bad_shuttle }
-  if not settings.is_valid() { fail :bad_settings }
-  if plans.find_where(plan => not plan.is_valid()) is some(at) { fail :bad_plan(at) }
-
+  check(shuttle, plans, settings)
   screened = screen(objects)
   around = Scene(shuttle, objects, screened.valid, settings)
   has_invalid_tracks = not screened.invalid.is_empty()
@@ -151,6 +153,40 @@ pub fn assess(
   }
 
   Report { paths: reports, invalid: screened.invalid }
+}
+
+pub data AdviceReport {
+  paths: List<PathAdvice>,      // One for each candidate, in their order.
+  invalid: List<InvalidTrack>,  // The tracks that couldn't be assessed, in their order.
+}
+
+// Does all that `assess` does, and also says what each plan would hit on each path.
+pub fn advise(
+  shuttle: Shuttle,
+  objects: [Track],
+  candidates: [Path],
+  plans: [BrakingPlan],
+  settings: Settings,
+) -> AdviceReport fails Problem {
+  check(shuttle, plans, settings)
+  screened = screen(objects)
+  around = Scene(shuttle, objects, screened.valid, settings)
+  hazards = screened.valid.map(at => enlarge(objects[at], settings, shuttle.center))
+  has_invalid_tracks = not screened.invalid.is_empty()
+  advised = advise_paths(
+    around, hazards, shuttle.heading, candidates, plans, settings.horizon, has_invalid_tracks,
+  ) catch _ {
+    fail first_problem(candidates, settings.horizon)
+  }
+
+  AdviceReport { paths: advised, invalid: screened.invalid }
+}
+
+// The paths are checked later, as they're laid out.
+inline fn check(shuttle: Shuttle, plans: [BrakingPlan], settings: Settings) fails Problem {
+  if not shuttle.is_valid() { fail :bad_shuttle }
+  if not settings.is_valid() { fail :bad_settings }
+  if plans.find_where(plan => not plan.is_valid()) is some(at) { fail :bad_plan(at) }
 }
 
 spec fn has_bad_move(candidates: [Path], p: Int, m: Int) -> Bool {

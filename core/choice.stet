@@ -86,7 +86,7 @@ pub spec fn is_choice(
 
 // Returns the plans' positions, gentlest first: by the least deceleration, then by the longest
 // delay, and then as they were listed.
-fn gentlest_first(plans: [BrakingPlan]) -> List<Int> {
+pub fn gentlest_first(plans: [BrakingPlan]) -> List<Int> {
   claim result.size == plans.size
   claim every at in result { 0 <= at < plans.size }
   claim every at in 0..plans.size { result.has(at) }

@@ -144,6 +144,7 @@ pub type Finder {
   hit_count: Size = 0,
   next_hit: Size = 0,
   touches: List<Touch> = [],
+  touch_count: Size = 0,
   // Where each track's touch is, if it has one. The other entries are left over from earlier paths.
   places: List<Size>,
 }
@@ -282,9 +283,12 @@ pub inline fn Finder.next_path(
     first,
     end,
   )
-  @next_hit = at
+  (@next_hit, @touch_count) = (at, count)
   add_in_order(edit contacts, edit @touches[..count], scene, batch.course(path), first)
 }
+
+// The touches behind the latest path's contacts.
+pub inline fn Finder.latest_touches(self) -> [Touch] { @touches[..@touch_count] }
 
 // Returns the earliest touch. The course and its position are just for the proof.
 inline fn add_in_order(

@@ -30,7 +30,7 @@ const most_steps = 1000
 pub type Steps {
   leg: Lane,
   slowing: Size,
-  starts: F32,
+  pub readonly starts: F32,
   held_at: F32,
   ends: F32,
   free_distance: F32,

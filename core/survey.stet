@@ -88,7 +88,7 @@ spec fn Survey.answers(
 
 // The paths are shared among the cores in parts. Each part has to find its own way around the
 // scene, so a much smaller one wouldn't be worth waking a thread for.
-const most_paths_in_part = 64
+pub const most_paths_in_part = 64
 
 pub fn path_reports(
   scene: Scene,

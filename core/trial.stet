@@ -1,14 +1,19 @@
-// Tries the plans in a group on a path, to see which of them touch something.
+// Tries the plans in a group on a path, to see which of them touch something, and what.
 
 part proofs/trial
 
 import masks
 import ./braking { Group, PlanLane, Simulation, Timetable, arrival, has_plan, lane_cap, plan_lanes }
 import ./course { Area, Batch, HalfSize, Stretch }
+import ./journey { Sighting }
 import ./nearby { Nearby, Pairs }
 import ./padding { shuttle_padding }
-import ./rows { Lane, Row, both, has_lane, lanes, last_lane, row, without_last_lane }
+import ./rows {
+  Lane, Row, both, first_lane, has_lane, lanes, last_lane, row, without_first_lane,
+  without_last_lane,
+}
 import ./scene { Scene }
+import ./sightings { Sightings }
 import ./steps { Cap, Steps }
 import ./sweep { MovingBox, Slides, may_enter, may_touch, overlaps }
 
@@ -35,7 +40,7 @@ pub spec fn is_touched(
     and may_be_touched(scene, track, course, cap, horizon, n)
     and comes_close(box, stretch, leg, enters, leaves, scene.size, horizon)
     and stretch.ends[leg] > cap.onset
-    and touches_on_leg(box, stretch, leg, enters, leaves, cap, scene.size)
+    and touch_on_leg(box, stretch, leg, enters, leaves, cap, scene.size) is not none
 }
 
 // Whether a box touches the core of some leg of the nth stretch while the shuttle is on it.
@@ -140,6 +145,27 @@ pub inline fn surely_blocked(
   blocked
 }
 
+// When one plan does so, if `surely_blocked` finds that it does.
+pub simd fn core_touch(
+  scene: Scene,
+  batch: Batch,
+  simulation: Simulation,
+  plan: PlanLane,
+  track: Size,
+  position: Size,
+) -> Sighting? {
+  (stretch, times) = (batch.all()[position], simulation.timetable(position))
+  cores = core_times(scene.box(track), stretch, scene.size, simulation.horizon)
+  for leg in 0..stretch.count {
+    (enters, leaves) = (times.at(leg, plan), times.at(leg + 1, plan))
+    if share_time(cores.begins[leg], cores.ends[leg], enters, leaves) {
+      return :on_leg(stretch.starts(leg), F64(cores.begins[leg]))
+    }
+  }
+
+  none
+}
+
 // The cores' times are the same for every plan, so each row here has every plan on two legs.
 inline fn CoreTimes.met_in(self, timetable: Timetable) -> u8 {
   claim every p in 0..plan_lanes {
@@ -177,6 +203,10 @@ inline fn either_half(mask: u16) -> u8 {
 
 // When one plan is on each leg of a stretch.
 data Timing { enters: Row = [0.0; lanes], leaves: Row = [0.0; lanes] }
+
+inline fn Timing.new(times: Timetable, plan: PlanLane) -> Timing {
+  Timing { enters: row(k => times.at(k, plan)), leaves: row(k => times.at(k + 1, plan)) }
+}
 
 // This keeps its lists from one trial to the next.
 pub type Trial { pairs: Pairs = Pairs(), timings: List<Timing> = [] }
@@ -270,11 +300,7 @@ inline fn Trial.queue_pairs(
     starts = times.at(0, plan)
     if starts >= horizon { continue }
 
-    @timings[n] = Timing {
-      enters: row(k => times.at(k, plan)),
-      leaves: row(k => times.at(k + 1, plan)),
-    }
-
+    @timings[n] = Timing(times, plan)
     @pairs.add(scene, nearby, stretch, n, starts, times.at(stretch.count, plan))
   }
 }
@@ -369,15 +395,8 @@ simd fn look_closer(
 
     leg = last_lane(legs)
     legs = without_last_lane(legs)
-    if touches_on_leg(
-      box,
-      stretch,
-      leg,
-      timetable.at(leg, plan),
-      timetable.at(leg + 1, plan),
-      cap,
-      scene.size,
-    ) {
+    (enters, leaves) = (timetable.at(leg, plan), timetable.at(leg + 1, plan))
+    if touch_on_leg(box, stretch, leg, enters, leaves, cap, scene.size) is not none {
       prove is_touched(scene, track, course, cap, horizon, n, leg)
       return true
     }
@@ -386,7 +405,7 @@ simd fn look_closer(
   false
 }
 
-inline fn touches_on_leg(
+inline fn touch_on_leg(
   box: MovingBox,
   stretch: Stretch,
   leg: Lane,
@@ -394,11 +413,76 @@ inline fn touches_on_leg(
   leaves: F32,
   cap: Cap,
   size: HalfSize,
-) -> Bool {
+) -> Sighting? {
   steps = Steps(stretch, leg, enters, leaves, cap)
   for first in 0..steps.count() by lanes {
-    if overlaps(box, steps.slides(stretch, first, size)).touching != 0 { return true }
+    slides = steps.slides(stretch, first, size)
+    found = overlaps(box, slides)
+    if found.touching == 0 { continue }
+
+    k = first_lane(found.touching)
+    time = F64(found.begins[k]).mul_add(F64(slides.duration[k]), F64(slides.starts[k]))
+    if time <= F64(steps.starts) { return :on_entering(stretch.starts(leg)) }
+    return :on_leg(stretch.starts(leg), time)
   }
 
-  false
+  none
+}
+
+// Adds the first touch of each box that a plan touches, and that hasn't been sighted yet.
+pub simd fn Trial.sight_touches(
+  edit self,
+  scene: Scene,
+  nearby: Nearby,
+  batch: Batch,
+  simulation: Simulation,
+  path: Size,
+  plan: PlanLane,
+  edit sightings: Sightings,
+) {
+  (first, cap, horizon) = (batch.first_of(path), simulation.cap(path, plan), simulation.horizon)
+  for n, stretch in batch.course(path) {
+    times = simulation.timetable(first + n)
+    starts = times.at(0, plan)
+    if starts >= horizon { continue }
+
+    timing = Timing(times, plan)
+    @pairs.clear()
+    @pairs.add(scene, nearby, stretch, n, starts, times.at(stretch.count, plan))
+    while @pairs.size > 0 {
+      decreases @pairs.size
+
+      track = @pairs.next(scene, nearby).track
+      if sightings.has(track) { continue }
+      if first_touch(scene, track, stretch, timing, cap, horizon) is some(sighting) {
+        sightings.add(track, sighting)
+      }
+    }
+  }
+}
+
+// This makes the same tests as `look_closer`, but from the first leg on.
+inline fn first_touch(
+  scene: Scene,
+  track: Size,
+  stretch: Stretch,
+  timing: Timing,
+  cap: Cap,
+  horizon: F32,
+) -> Sighting? {
+  box = scene.box(track)
+  close = close_legs(box, stretch, timing, scene.size, horizon)
+  if close == 0 or not scene.is_near(track, stretch) { return none }
+
+  var legs = both(close, masks.bitmask_x16(k => stretch.ends[k] > cap.onset))
+  while legs != 0 {
+    decreases legs.count_ones()
+
+    leg = first_lane(legs)
+    legs = without_first_lane(legs)
+    found = touch_on_leg(box, stretch, leg, timing.enters[leg], timing.leaves[leg], cap, scene.size)
+    if found is not none { return found }
+  }
+
+  none
 }
