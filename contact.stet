@@ -5,10 +5,11 @@
 
 pub module
 
-import ./core/advice { advise_paths }
+import ./core/advice
 import ./core/braking { is_valid_plan }
 import ./core/choice
 import ./core/contacts
+import ./core/forecast { advise_paths }
 import ./core/geometry
 import ./core/hits
 import ./core/margins { are_valid_settings, enlarge }
@@ -31,7 +32,8 @@ pub type Braking = choice.Braking
 pub type PathReport = survey.PathReport
 pub type Hit = hits.Hit
 pub type Outcome = hits.Outcome
-pub type PathAdvice = advice.PathAdvice
+pub type Advice = advice.Advice
+pub type PathAdvice = forecast.PathAdvice
 
 // A mistake in the caller's own input. A bad track isn't one of these, since the others still
 // matter. Paths, moves and plans are counted from 0.
@@ -160,7 +162,8 @@ pub data AdviceReport {
   invalid: List<InvalidTrack>,  // The tracks that couldn't be assessed, in their order.
 }
 
-// Does all that `assess` does, and also says what each plan would hit on each path.
+// Does all that `assess` does, and also says what each plan would hit on each path, and
+// which plan to follow even if none is clear.
 pub fn advise(
   shuttle: Shuttle,
   objects: [Track],

@@ -1,86 +1,58 @@
-// Takes the paths through the stages that find each plan's hits.
+// Advises one of the plans, from what each would hit.
 
-import parallel
 import ./braking { BrakingPlan }
-import ./choice { gentlest_first, verdict }
-import ./contacts { Contact, Finder }
-import ./course { BadPath, Batch }
-import ./hits { Forecaster, Outcome }
-import ./margins { Hazard }
-import ./nearby { Nearby }
-import ./paths { Path }
-import ./scene { Scene }
-import ./sizes { even_cuts }
-import ./survey { PathReport, most_paths_in_part }
+import ./hits { Outcome }
 
-pub data PathAdvice {
-  report: PathReport,       // What `assess` says of the path.
-  outcomes: List<Outcome>,  // One for each plan, in their order.
+// It's the first of these that applies. The number is a position in the caller's list of plans.
+pub type Advice =
+  | clear(Int)    // This is the gentlest plan that touches nothing.
+  | struck(Int)   // This is the gentlest plan whose strike speed is zero.
+  | strikes(Int)  // This plan has the lowest strike speed. A tie goes to the hardest braking.
+  // The same three, but there are invalid tracks, which may be anywhere.
+  | clear_of_valid_tracks(Int)
+  | struck_among_valid_tracks(Int)
+  | strikes_among_valid_tracks(Int)
+  | no_plans
+
+// The position of the plan that's advised, whatever the kind of advice.
+pub fn Advice.plan(self) -> Int? {
+  match self {
+    :clear(at) | :struck(at) | :strikes(at) => at
+    :clear_of_valid_tracks(at) | :struck_among_valid_tracks(at) | :strikes_among_valid_tracks(at) =>
+      at
+    :no_plans => none
+  }
 }
 
 // `order` has the plans' positions, gentlest first.
-fn PathAdvice.new(
-  take contacts: List<Contact>,
-  take outcomes: List<Outcome>,
+pub fn gentlest_clear(outcomes: [Outcome], order: [Int]) -> Int? {
+  order.first_where(at => outcomes[at].hits.is_empty())
+}
+
+pub fn advice_on(
+  plans: [BrakingPlan],
+  outcomes: [Outcome],
   order: [Int],
   has_invalid_tracks: Bool,
-) -> PathAdvice {
-  clear: Int? = order.first_where(at => outcomes[at].hits.is_empty())
-  PathAdvice {
-    report: PathReport { contacts, braking: verdict(clear, has_invalid_tracks) },
-    outcomes,
-  }
-}
-
-// `hazards` are the scene's boxes in F64, and `heading` is the shuttle's own.
-pub fn advise_paths(
-  scene: Scene,
-  hazards: [Hazard],
-  heading: F64,
-  paths: [Path],
-  plans: [BrakingPlan],
-  horizon: Duration,
-  has_invalid_tracks: Bool,
-) -> List<PathAdvice> fails BadPath {
-  cuts = even_cuts(paths.size, most_paths_in_part)
-  parts = parallel.filled_by(cuts.size - 1, n => {
-    own = paths[cuts[n]..cuts[n + 1]]
-    advise_part(scene, hazards, heading, own, plans, horizon, has_invalid_tracks)
-  })
-
-  var advised = List<PathAdvice>()
-  advised.reserve_exact(paths.size)
-  for part in take parts { advised.append(part else fail BadPath {}) }
-  advised
-}
-
-// This runs on one thread, a batch at a time. It returns none if some path is bad.
-fn advise_part(
-  scene: Scene,
-  hazards: [Hazard],
-  heading: F64,
-  paths: [Path],
-  plans: [BrakingPlan],
-  horizon: Duration,
-  has_invalid_tracks: Bool,
-) -> List<PathAdvice>? {
-  var batch = Batch(scene.size, horizon), nearby = Nearby(scene), finder = Finder(scene)
-  var forecaster = Forecaster(plans, heading, horizon), advised = List<PathAdvice>()
-  order = gentlest_first(plans)
-  advised.reserve_exact(paths.size)
-  while advised.size < paths.size {
-    decreases paths.size - advised.size
-
-    batch.lay_out(paths[advised.size..]) catch _ { return none }
-    nearby.cover(scene, batch.all())
-    finder.search(scene, nearby, batch)
-    for path in 0..batch.path_count() {
-      var contacts = List<Contact>()
-      _ = finder.next_path(scene, batch, path, edit contacts)
-      outcomes = forecaster.outcomes(scene, hazards, nearby, batch, path, finder.latest_touches())
-      advised.push(PathAdvice(contacts, outcomes, order, has_invalid_tracks))
-    }
+) -> Advice {
+  if gentlest_clear(outcomes, order) is some(at) {
+    return if has_invalid_tracks { :clear_of_valid_tracks(at) } else { :clear(at) }
   }
 
-  advised
+  if order.first_where(at => outcomes[at].strike_speed() == 0.0) is some(at) {
+    return if has_invalid_tracks { :struck_among_valid_tracks(at) } else { :struck(at) }
+  }
+
+  at = slowest_strike(plans, outcomes) else return :no_plans
+  if has_invalid_tracks { :strikes_among_valid_tracks(at) } else { :strikes(at) }
+}
+
+// A tie goes to the greatest deceleration, then the shortest delay, and then the first listed.
+fn slowest_strike(plans: [BrakingPlan], outcomes: [Outcome]) -> Int? {
+  List
+    .filled_by(
+      plans.size,
+      at => (outcomes[at].strike_speed(), -plans[at].deceleration, plans[at].delay),
+    )
+    .find_min_by(key => key)
 }

@@ -70,13 +70,13 @@ const follower = square(2, -20.5, 8.0)
 test "only the gentlest plan hits a walker far ahead" {
   path = advice_for([walker])
   expect_hits(path, [[hit(1, 3.53s, 4.47)], [], []])
-  expect path.report.braking == :clear(1)
+  expect path.report.braking == :clear(1) and path.advice == :clear(1)
 }
 
 test "a car that follows runs into each plan that stops for the walker" {
   path = advice_for([walker, follower])
   expect_hits(path, [[hit(1, 3.53s, 4.47)], [from_behind(2, 4.25s)], [from_behind(2, 3.25s)]])
-  expect path.report.braking == :none_clear
+  expect path.report.braking == :none_clear and path.advice == :struck(1)
 }
 
 test "an invalid track comes back, and has no hits" {
@@ -84,7 +84,14 @@ test "an invalid track comes back, and has no hits" {
   report = advise(shuttle, tracks, [Path { moves: [ahead(8.0)] }], usual_plans, bare)
   expect report.invalid == [InvalidTrack { id: 3, fault: :center }]
   expect report.paths[0].outcomes == advice_for([walker, follower]).outcomes
-  expect advice_for(tracks, []).outcomes.is_empty()
+  expect report.paths[0].advice == :struck_among_valid_tracks(1)
+  expect advice_for(tracks, []).outcomes.is_empty() and advice_for(tracks, []).advice == :no_plans
+}
+
+test "advice of each kind shows that it covers only the valid tracks" {
+  lost = square(3, F64.nan())
+  expect advice_for([lost, walker]).advice == :clear_of_valid_tracks(1)
+  expect advice_for([lost, square(1, 8.5)]).advice == :strikes_among_valid_tracks(2)
 }
 
 test "every plan strikes a walker who's too close, forward or in reverse" {
@@ -96,6 +103,7 @@ test "every plan strikes a walker who's too close, forward or in reverse" {
   })
 
   expect_hits(path, [[hits[0]], [hits[1]], [hits[2]]])
+  expect path.advice == :strikes(2)
 }
 
 test "a contact that begins by the time the brakes come on is a hit at that same time" {
@@ -103,18 +111,125 @@ test "a contact that begins by the time the brakes come on is a hit at that same
   begins = path.report.contacts[0].begins
   expect (begins - 500ms).abs() < 1ms
   expect path.outcomes.all(outcome => outcome.hits == [hit(1, begins, 8.0)])
+  expect path.advice == :strikes(1)
 }
 
 test "a shuttle that's touched as it waits strikes only if it then drives on" {
   crossing = Track { ..square(1, 0.0), center: vec2(2.25, -3.0), velocity: vec2(0.0, 3.0) }
   path = advice_for([crossing], [brake(1.0, 3s), brake(2.0)], [ahead(0.0, 2s), ahead(2.0, 3s)])
   expect_hits(path, [[hit(1, 500ms, 2.0)], [hit(1, 500ms, 0.0)]])
+  expect path.advice == :struck(1)
 }
 
 test "an overlap is a hit at exactly zero, and from behind only if it keeps up" {
   keeps_up = advice_for([square(1, -2.0, each(8.0, 9.0))])
   expect keeps_up.outcomes.map(outcome => outcome.hits[0]) == List.filled(3, from_behind(1, 0s))
+  expect keeps_up.advice == :struck(0)
 
   left_behind = advice_for([square(1, -2.0, each(0.0, 7.99))])
   expect left_behind.outcomes.map(outcome => outcome.hits[0]) == List.filled(3, hit(1, 0s, 8.0))
+  expect left_behind.advice == :strikes(2)
+}
+
+test "a tie between strikes goes to the shortest delay, and then the first listed" {
+  overlap = square(1, 2.0)
+  plans = [brake(1.0), brake(4.0, 2s), brake(4.0, 1s), brake(4.0, 1s), brake(4.0, 3s)]
+  expect advice_for([overlap], plans).advice == :strikes(2)
+  expect advice_for([overlap], [brake(0.0), brake(-0.0)]).advice == :strikes(0)
+  expect advice_for([overlap], [brake(-0.0), brake(0.0)]).advice == :strikes(0)
+}
+
+test "a tie between plans that are struck goes to the longest delay, and then the first listed" {
+  plans = [brake(4.0, 3s), brake(1.0), brake(1.0, 1s), brake(1.0, 1s), brake(1.0, 500ms)]
+  expect advice_for([square(1, -2.0, 9.0)], plans).advice == :struck(2)
+}
+
+test "a clear plan comes before a gentler one that's only struck" {
+  // It crosses behind the gentle plan's stop, and well ahead of the firm one's.
+  crossing = Track { ..square(1, 0.0), center: vec2(16.0, -15.0), velocity: vec2(0.0, 3.0) }
+  path = advice_for([crossing], [brake(2.0), brake(4.0)])
+  expect_hits(path, [[hit(1, 4.5s, 0.0)], []])
+  expect path.advice == :clear(1)
+}
+
+test "the lowest strike speed is advised, even if it isn't the hardest braking" {
+  path = advice_for([square(1, 8.5)], [brake(9.0, 700ms), brake(4.0), brake(1.0)])
+  expect path.advice == :strikes(1) and path.advice.plan() == 1
+}
+
+test "a plan's strike speed is that of its worst hit, which needn't be its first" {
+  path = advice_for([walker, square(2, -2.0, 9.0)], [brake(1.0), brake(2.0)])
+  expect_hits(path, [[from_behind(2, 0s), hit(1, 3.53s, 4.47)], [from_behind(2, 0s)]])
+  expect path.outcomes[0].strike_speed() == path.outcomes[0].hits[1].strike_speed
+  expect path.advice == :struck(1)
+}
+
+test "hits that tie are in the order of their tracks, even with the same identifier" {
+  tracks = [square(5, 8.5), square(9, 7.5), square(4, 8.5), square(5, 8.5)]
+  for outcome in advice_for(tracks).outcomes {
+    expect outcome.hits.map(one => one.id) == [9, 5, 4, 5]
+  }
+}
+
+test "a box is from behind only if all of it is, once it's enlarged and turned" {
+  car = square(1, -0.6, 9.0)
+  expect advice_for([car]).advice == :struck(0)
+
+  reaching = each(
+    square(1, -0.5, 9.0),
+    Track { ..car, heading: pi / 4.0 },
+    Track { ..car, width: 1.3, heading: pi / 2.0 },
+    Track { ..car, center: vec2(-1.5, 0.0), speed_error: 2.0, age: 100ms },
+  )
+  expect advice_for([reaching]).advice == :strikes(2)
+}
+
+test "a moment between two moves belongs to the later one" {
+  // The shuttle turns left in place and drives off, which swings its tail into a box.
+  box = Track { ..square(1, 0.0), center: vec2(0.0, -2.0) }
+  off = Move { heading: pi / 2.0, speed: 3.0, duration: 5s }
+  late = [brake(1.0, 4s)]
+  expect advice_for([box], late, [ahead(0.0, 1s), off]).outcomes[0].hits == [hit(1, 1s, 3.0)]
+
+  // If it waits there first, the box keeps up with it, and is behind it only by its new heading.
+  pause = Move { ..off, speed: 0.0, duration: 1s }
+  expect advice_for([box], late, [ahead(0.0, 1s), pause, off]).outcomes[0].hits
+    == [from_behind(1, 1s)]
+
+  // Time zero belongs to the first move that takes any time.
+  expect advice_for([square(1, -2.0, 9.0)], late, [ahead(99.0, 0s), ahead(8.0)]).advice
+    == :struck(0)
+  expect advice_for([square(1, -2.0, 9.0)], late, [off]).outcomes[0].hits == [hit(1, 0s, 3.0)]
+}
+
+test "a shuttle that has braked to a stop doesn't pivot" {
+  post = Track { ..square(1, 0.0), center: vec2(8.0, 2.0) }
+  moves = [ahead(8.0, 1s), Move { heading: pi / 2.0, speed: 0.0, duration: 4s }]
+  expect_hits(advice_for([post], [brake(4.0), brake(3.0)], moves), [[], [hit(1, 1.33s, 0.0)]])
+}
+
+test "each plan has its own outcome, however many are listed" {
+  plans = List.filled_by(each(7, 8, 9, 17), n => brake(F64(20 - n) / 4.0))
+  outcomes = advice_for([square(1, 8.5), follower], plans).outcomes
+  expect outcomes == plans.flat_map(plan => advice_for([square(1, 8.5), follower], [plan]).outcomes)
+}
+
+test "with a horizon of zero, no move counts" {
+  settings = Settings { ..bare, horizon: 0s }
+  path = Path { moves: [ahead(8.0)] }
+  advised = advise(shuttle, [square(1, 2.0), square(2, -2.0)], [path], [brake(1.0)], settings)
+  expect advised.paths[0].outcomes[0].hits == [hit(1, 0s, 0.0), from_behind(2, 0s)]
+}
+
+test "it refuses the same mistakes as assess" {
+  good = Path { moves: [ahead(8.0)] }
+  expect advise(Shuttle { ..shuttle, width: -1.0 }, [], [], [], bare) fails :bad_shuttle
+  expect advise(shuttle, [], [], [], Settings { ..bare, horizon: -1s }) fails :bad_settings
+  expect advise(shuttle, [], [], [brake(1.0), brake(-1.0)], bare) fails :bad_plan(1)
+
+  var paths = List.filled(70, good)
+  paths[69].moves[0].duration = 4s
+  expect advise(shuttle, [], paths, [], bare) fails :short_path(69)
+  paths[3].moves.push(ahead(F64.nan()))
+  expect advise(shuttle, [], paths, [], bare) fails :bad_move(3, 1)
 }
