@@ -1,8 +1,9 @@
 // Judges the package's answers by the plain version.
 
-import contact { BrakingPlan, Contact, Shuttle }
-import ./plain { Times, contact_times, overlap }
-import ./plain_braking { lay_out, simulate_braking }
+import contact { BrakingPlan, Contact, Hit, Shuttle, Track }
+import ./plain { Times, clearance, contact_times, overlap }
+import ./plain_braking { Leg, lay_out, simulate_braking }
+import ./plain_hits { is_from_behind, shuttle_at, strike_speed }
 import ./scenes { Scene }
 
 // README.md's tolerance. A time alone can't have one, since a graze makes it arbitrarily sensitive.
@@ -45,11 +46,21 @@ pub fn plan_matches(scene: Scene, plan: BrakingPlan, is_clear: Bool) -> Bool {
   plain_touches(wider, plan, 1.0)
 }
 
+pub fn plain_touches(scene: Scene, plan: BrakingPlan, slack_sign: F64) -> Bool {
+  legs = legs_under(scene, plan)
+  scene.tracks.any(track => first_touch(scene, legs, track, slack_sign) is not none)
+}
+
+pub fn legs_under(scene: Scene, plan: BrakingPlan) -> List<Leg> {
+  horizon = scene.settings.horizon
+  simulate_braking(lay_out(scene.path, scene.shuttle.heading, horizon), plan, horizon)
+}
+
 // Each end of the shuttle is moved out by `slack_sign` times its leg's slack, so that a touch is
 // certain if that's -1, and a miss is if it's 1.
-pub fn plain_touches(scene: Scene, plan: BrakingPlan, slack_sign: F64) -> Bool {
-  (shuttle, horizon) = (scene.shuttle, scene.settings.horizon)
-  simulate_braking(lay_out(scene.path, shuttle.heading, horizon), plan, horizon).any(leg => {
+pub fn first_touch(scene: Scene, legs: [Leg], track: Track, slack_sign: F64) -> F64? {
+  shuttle = scene.shuttle
+  for leg in legs {
     from = Shuttle {
       center: shuttle.center + leg.from,
       heading: leg.facing.y.atan2(leg.facing.x),
@@ -57,9 +68,45 @@ pub fn plain_touches(scene: Scene, plan: BrakingPlan, slack_sign: F64) -> Bool {
       width: shuttle.width,
     }
 
+    if from.length < 0.0 { continue }
+
     to = Shuttle { ..from, center: shuttle.center + leg.to() }
     span = Times { begins: leg.starts, ends: leg.ends }
-    from.length >= 0.0
-      and scene.tracks.any(track => overlap(from, to, span, track, scene.settings) is not none)
-  })
+    if overlap(from, to, span, track, scene.settings) is some(times) { return times.begins }
+  }
+
+  none
+}
+
+// Whether a plan's hits are in order, and each track has the one that the plain version gives it.
+// The identifiers have to rise from track to track.
+pub fn hits_match(scene: Scene, plan: BrakingPlan, hits: [Hit]) -> Bool {
+  (legs, by_id) = (legs_under(scene, plan), Map.of(hits, hit => (hit.id, hit)))
+  var wider = scene
+  wider.settings.margin += braking_tolerance + margin_tolerance
+  hits.map(hit => (hit.time, hit.id)).is_sorted()
+    and scene.tracks.count(track => by_id.has(track.id)) == hits.size
+    and scene.tracks.all(track => {
+      latest = first_touch(scene, legs, track, -1.0)
+      hit = by_id.get(track.id) else return latest is none
+      earliest = first_touch(wider, legs, track, 1.0) else return false
+      time = hit.time.float_seconds()
+      earliest - time_tolerance <= time <= (latest else time) + time_tolerance
+        and is_in_time(scene, legs, track, time)
+        and is_described(scene, legs, track, hit)
+    })
+}
+
+// This has no slack, so it's far finer than `first_touch`, but it looks at just one moment.
+fn is_in_time(scene: Scene, legs: [Leg], track: Track, time: F64) -> Bool {
+  before = time - 1.001 * time_tolerance
+  before < 0.0 or clearance(shuttle_at(scene, legs, before), track, scene.settings, before) > 0.0
+}
+
+fn is_described(scene: Scene, legs: [Leg], track: Track, hit: Hit) -> Bool {
+  time = hit.time.float_seconds()
+  speed = strike_speed(legs, time, hit.is_from_behind)
+  hit.is_from_behind == is_from_behind(scene, legs, track, time)
+    and (hit.strike_speed - speed).abs() < 1e-7
+    and (speed > 1e-12 or hit.strike_speed == 0.0)
 }

@@ -11,10 +11,19 @@ pub data Leg {
   speed: F64,
   starts: F64,
   ends: F64,
-  slack: F64 = 0.0,  // How far ahead or behind the shuttle may really be, when it's braking.
+  slack: F64 = 0.0,         // How far ahead or behind the shuttle may really be, when it's braking.
+  acceleration: F64 = 0.0,  // Its real speed then changes at this rate, and `speed` is the mean.
 }
 
 pub fn Leg.place_at(self, time: F64) -> Vector { @from + @facing.scale(@speed * (time - @starts)) }
+
+pub fn Leg.speed_at(self, time: F64) -> F64 {
+  @speed + @acceleration * (time - (@starts + @ends) / 2.0)
+}
+
+pub fn Leg.true_place_at(self, time: F64) -> Vector {
+  @place_at(time) + @facing.scale(@acceleration * (time - @starts) * (time - @ends) / 2.0)
+}
 
 pub fn Leg.to(self) -> Vector { @place_at(@ends) }
 
@@ -98,9 +107,9 @@ pub fn simulate_braking(planned: [Leg], plan: BrakingPlan, horizon: Duration) ->
       add_steps(edit legs, Leg { ..slowing, ends: min(now, until) }, deceleration)
       if not is_by(now, until) { break }
     } else {
-      stops = if speed == 0.0 { free.ends } else { min(capped_at + speed / deceleration, until) }
-
-      add_steps(edit legs, Leg { ..slowing, ends: stops }, deceleration)
+      stops = if speed == 0.0 { free.ends } else { capped_at + speed / deceleration }
+      add_steps(edit legs, Leg { ..slowing, ends: min(stops, until) }, deceleration)
+      if stops > until { break }
 
       // Something can still run into a shuttle that has stopped.
       legs.push(Leg {
@@ -148,6 +157,7 @@ fn add_steps(edit legs: List<Leg>, leg: Leg, deceleration: F64) {
       starts,
       ends,
       slack,
+      acceleration: change,
     })
 
     starts = ends

@@ -1,6 +1,6 @@
-import contact { assess }
+import contact { advise, assess }
 import random
-import ./compare { contacts_match, plan_matches }
+import ./compare { contacts_match, hits_match, plan_matches }
 import ./scenes { Scene }
 
 test "a frame in town matches the plain version on every path" {
@@ -54,4 +54,26 @@ test "paths that are shared among threads come back in order" {
   report = assess(now.shuttle, now.tracks, now.paths, plans, settings)
   expect report.paths
     == now.paths.flat_map(path => assess(now.shuttle, now.tracks, [path], plans, settings).paths)
+}
+
+test "in town, each plan's hits match the plain version" {
+  var rng = random.new(5)
+  now = frame(edit rng, each(0, 110, 330), track_count: 150, path_count: 2)
+  advised = advise(now.shuttle, now.tracks, now.paths, plans, settings)
+  for p, path in now.paths {
+    scene = Scene { shuttle: now.shuttle, tracks: now.tracks, path, settings }
+    for at, plan in plans {
+      expect hits_match(scene, plan, advised.paths[p].outcomes[at].hits)
+    }
+  }
+}
+
+test "advise returns all that assess does, and each path's advice is the same alone" {
+  var rng = random.new(6)
+  now = frame(edit rng, each(0, 110), track_count: 60, path_count: each(40, 131))
+  advised = advise(now.shuttle, now.tracks, now.paths, plans, settings).paths
+  expect advised.map(path => path.report)
+    == assess(now.shuttle, now.tracks, now.paths, plans, settings).paths
+  expect advised
+    == now.paths.flat_map(path => advise(now.shuttle, now.tracks, [path], plans, settings).paths)
 }

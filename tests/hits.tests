@@ -1,0 +1,104 @@
+import contact { BrakingPlan, Hit, Move, PathAdvice, Track, advise, assess }
+import math { pi }
+import random { Rng }
+import vectors { vec2 }
+import ./compare { hits_match }
+import ./plain_hits { advice_for }
+import ./scenes { Scene, any_plan, any_scene, round_plan, round_scene }
+
+fn advice_in(scene: Scene, plans: [BrakingPlan]) -> PathAdvice {
+  advise(scene.shuttle, scene.tracks, [scene.path], plans, scene.settings).paths[0]
+}
+
+// Its tracks start three times as close, so that more of them are hits.
+fn tight_scene(edit rng: Rng, track_count: Size) -> Scene {
+  var scene = any_scene(edit rng, track_count)
+  for edit track in scene.tracks {
+    track.center = scene.shuttle.center.mix(track.center, 1.0 / 3.0)
+  }
+
+  scene
+}
+
+test "each plan's hits match the plain version" (seed: u64) {
+  var rng = random.new(seed)
+  scene = tight_scene(edit rng, rng.below(20))
+  plans = List.filled_by(3, _ => any_plan(edit rng))
+  for at, outcome in advice_in(scene, plans).outcomes {
+    expect hits_match(scene, plans[at], outcome.hits)
+  }
+}
+
+test "they match it on round numbers too, where many are at the moment of a turn" (seed: u64) {
+  var rng = random.new(seed)
+  scene = round_scene(edit rng, 10)
+  plans = List.filled_by(6, _ => round_plan(edit rng))
+  for at, outcome in advice_in(scene, plans).outcomes {
+    expect hits_match(scene, plans[at], outcome.hits)
+  }
+}
+
+test "the comparison notices a hit that's lost, late, early or wrongly described" {
+  var rng = random.new(1)
+  (scene, plan) = (tight_scene(edit rng, 40), BrakingPlan { deceleration: 1.0, delay: 0s })
+  var hits = copy advice_in(scene, [plan]).outcomes[0].hits
+  expect hits_match(scene, plan, hits)
+  expect not hits_match(scene, plan, hits[1..])
+
+  last = hits[hits.size - 1]
+  hits[hits.size - 1] = each(
+    Hit { ..last, time: last.time + 10ms },
+    Hit { ..last, time: last.time - 20ms },
+    Hit { ..last, is_from_behind: not last.is_from_behind },
+    Hit { ..last, strike_speed: last.strike_speed + 0.001 },
+  )
+  expect not hits_match(scene, plan, hits)
+}
+
+test "a plan has no hits just when assess finds it clear, and the reports are equal" (seed: u64) {
+  var rng = random.new(seed)
+  scene = any_scene(edit rng, rng.below(30))
+  plans = List.filled_by(rng.below(20), _ => any_plan(edit rng))
+  path = advice_in(scene, plans)
+  expect [path.report]
+    == assess(scene.shuttle, scene.tracks, [scene.path], plans, scene.settings).paths
+  for at, plan in plans {
+    alone = assess(scene.shuttle, scene.tracks, [scene.path], [plan], scene.settings).paths[0]
+    expect path.outcomes[at].hits.is_empty() == (alone.braking == :clear(0))
+    for contact in alone.contacts.filter(contact => contact.begins <= plan.delay) {
+      expect path.outcomes[at].hits.any(hit => (hit.id, hit.time) == (contact.id, contact.begins))
+    }
+  }
+}
+
+test "the advice is the plain version's, and an invalid track doesn't change the plan" (
+  seed: u64,
+  is_round: Bool,
+) {
+  var rng = random.new(seed)
+  count = rng.between(1, 6)
+  var scene = if is_round { round_scene(edit rng, count) } else { tight_scene(edit rng, count) }
+  plans = List.filled_by(rng.below(12), _ => round_plan(edit rng))
+  path = advice_in(scene, plans)
+  expect path.advice == advice_for(plans, path.outcomes)
+
+  scene.tracks.insert(rng.below(count), Track { ..scene.tracks[0], width: -1.0 })
+  unsure = advice_in(scene, plans)
+  expect unsure.outcomes == path.outcomes and unsure.advice.plan() == path.advice.plan()
+  expect unsure.advice is not (:clear(_) | :struck(_) | :strikes(_))
+}
+
+test "a move that's reached right at the horizon has its speed then, in both versions" {
+  var rng = random.new(1)
+  var scene = round_scene(edit rng, 1)
+  (scene.settings.horizon, scene.tracks[0].center) = (1s, vec2(1.5, 1.5))
+  scene.path.moves = [
+    Move { heading: 0.0, speed: 2.0, duration: 750ms },
+    Move { heading: pi / 2.0, speed: 4.0, duration: 1s },
+  ]
+
+  plan = BrakingPlan { deceleration: 1.0, delay: 0s }
+  hits = advice_in(scene, [plan]).outcomes[0].hits
+  expect hits == [Hit { id: 0, time: 1s, is_from_behind: false, strike_speed: 1.0 }]
+  expect hits_match(scene, plan, hits)
+}
