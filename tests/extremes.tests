@@ -1,8 +1,10 @@
 // Scenes whose numbers are at the edges of what's valid, where an overflow could hide a contact.
 
-import contact { BrakingPlan, Braking, Move, Path, Settings, Shuttle, Track, Vector, assess }
+import contact {
+  BrakingPlan, Braking, Move, Path, Settings, Shuttle, Track, Vector, advise, assess,
+}
 import random { Rng }
-import ./compare { plain_touches }
+import ./compare { first_touch, legs_under, plain_touches }
 import ./plain { contact_times, direction }
 import ./scenes { Scene, any_plan, any_scene, between }
 
@@ -117,6 +119,25 @@ test "no plan is clear of what the plain simulation touches, at the edges of the
   }
 }
 
+test "no hit is lost or out of range, at the edges of the valid range" (seed: u64) {
+  var rng = random.new(seed)
+  scene = extreme_scene(edit rng)
+  plan = BrakingPlan { deceleration: amount(edit rng), delay: time(edit rng) }
+  path = advise(scene.shuttle, scene.tracks, [scene.path], [plan], scene.settings).paths[0]
+  expect [path.report]
+    == assess(scene.shuttle, scene.tracks, [scene.path], [plan], scene.settings).paths
+
+  (hits, legs) = (path.outcomes[0].hits, legs_under(scene, plan))
+  fastest = scene.path.moves.map(move => move.speed.abs()).max() else 0.0
+  expect hits.all(hit => hit.time <= scene.settings.horizon and 0.0 <= hit.strike_speed <= fastest)
+  for track in scene.tracks {
+    latest = first_touch(scene, legs, track, -1.0) else continue
+    expect hits.any(
+      hit => hit.id == track.id and hit.time.float_seconds() <= latest * (1.0 + 1e-15) + 1e-6
+    )
+  }
+}
+
 // Rounds each speed and the deceleration to a whole number of some unit, which is then exact.
 fn braking_in_units(scene: Scene, plan: BrakingPlan, unit: F64) -> Braking {
   moves = scene.path.moves.map(move => Move { ..move, speed: move.speed.round() * unit })
@@ -170,8 +191,10 @@ test "the sign of a zero never changes an answer" (seed: u64, is_extreme: Bool) 
   var scene = if is_extreme { extreme_scene(edit rng) } else { any_scene(edit rng, 8) }
   var plans = List.filled_by(4, _ => any_plan(edit rng))
   before = assess(scene.shuttle, scene.tracks, [scene.path], plans, scene.settings)
+  advised = advise(scene.shuttle, scene.tracks, [scene.path], plans, scene.settings)
 
   flip_zeros(edit scene)
   for edit plan in plans { flip_zero(edit plan.deceleration) }
   expect assess(scene.shuttle, scene.tracks, [scene.path], plans, scene.settings) == before
+  expect advise(scene.shuttle, scene.tracks, [scene.path], plans, scene.settings) == advised
 }

@@ -1,12 +1,14 @@
 // Plans that only just touch something, where the allowances for steps and rounding decide the
 // answer. Random boxes seldom get that close, so each of these is placed by a formula.
 
-import contact { BrakingPlan, Braking, Move, Path, Settings, Shuttle, Track, Vector, assess }
+import contact {
+  BrakingPlan, Braking, Hit, Move, Path, Settings, Shuttle, Track, Vector, advise, assess,
+}
 import math { pi }
 import random
 import ./plain { corners, direction }
 import ./plain_braking { lay_out, simulate_braking }
-import ./scenes { any_plan, any_scene, between }
+import ./scenes { any_plan, any_scene, between, up_to }
 
 // Its front is at x = 2, and its sides are at y = 1 and y = -1.
 const shuttle = Shuttle { center: Vector.zero(), heading: 0.0, length: 4.0, width: 2.0 }
@@ -229,5 +231,69 @@ test "a plan turns from clear to blocked at the same place among others as alone
     expected: Braking = if is_clear { :clear(1) } else { :none_clear }
     expect last_braking([post, walker, car], [path], [gentle, firm]) == expected
     expect last_braking([car, walker, post], [path], [gentle, firm]) == expected
+  }
+}
+
+fn hit_by(track: Track, moves: [Move], plan: BrakingPlan, horizon: Duration) -> Hit? {
+  advise(shuttle, [track], [Path { moves }], [plan], bare(horizon)).paths[0].outcomes[0].hits
+    .first()
+}
+
+fn is_by(hit: Hit?, time: F64) -> Bool {
+  hit is some(found) and found.time.float_seconds() <= time + 1e-6
+}
+
+test "a hit is at most a microsecond late, wherever in a step it is" (seed: u64) {
+  var rng = random.new(seed)
+  scene = any_scene(edit rng, 0)
+  (plan, horizon) = (any_plan(edit rng), scene.settings.horizon)
+  for leg in simulate_braking(lay_out(scene.path, 0.0, horizon), plan, horizon) {
+    time = if rng.chance(0.3) { leg.starts } else { between(edit rng, leg.starts, leg.ends) }
+    outline = corners(leg.true_place_at(time), leg.facing.y.atan2(leg.facing.x), 4.0, 2.0)
+    velocity = direction(between(edit rng, 0.0, 7.0)).scale(up_to(edit rng, 30.0))
+    track = point(outline[rng.below(4)], velocity, time)
+    expect is_by(hit_by(track, scene.path.moves, plan, horizon), time)
+  }
+}
+
+// No padding makes a turn come sooner, and after a minute an F32 time is only good to 4 µs.
+test "a hit that a turn causes is within a microsecond after the turn, however late" (seed: u64) {
+  var rng = random.new(seed)
+  duration = 1us * rng.between(1_000_000, 2_000_000) * 10.pow(rng.below(4))
+  (speed, planned) = (0.001, duration.float_seconds())
+  lost = up_to(edit rng, 0.9)  // The share of its speed squared that the first move costs.
+  plan = BrakingPlan { deceleration: lost * speed / (2.0 * planned), delay: 0s }
+  turns_at = 2.0 * planned / (1.0 + (1.0 - lost).sqrt())
+
+  moves = [Move { heading: 0.0, speed, duration }, Move { heading: pi / 2.0, speed, duration: 9h }]
+  post = point(Vector { x: speed * planned, y: 1.5 })
+  hit = hit_by(post, moves, plan, duration * 3) else panic("the turn swings it into the post")
+  expect turns_at - 1e-10 * planned <= hit.time.float_seconds() <= turns_at + 1e-6
+  expect not hit.is_from_behind and hit.strike_speed.is_near(speed * (1.0 - lost).sqrt(), 1e-9)
+}
+
+// A fast car's own rounding is more than the shuttle's padding, so at the edge the quick test of
+// the threat sometimes blocks a plan that the trial wouldn't.
+test "a plan gets its first hit just where it stops being clear" (seed: u64) {
+  var rng = random.new(seed)
+  var clear = 1.5, blocked = 0.5
+  (heading, speed) = (between(edit rng, -7.0, 7.0), between(edit rng, 20.0, 500.0))
+
+  // The car passes along the shuttle's side, and the brakes keep that from turning into its way.
+  wait = Move { heading, speed: 0.0, duration: 400ms }
+  moves = [wait, wait, Move { ..wait, heading: heading + pi / 2.0, duration: 5s }]
+  plan = BrakingPlan { deceleration: 1.0, delay: 500ms }
+  (passing, time) = (direction(heading), between(edit rng, 1.0, 4.0))
+  for _ in 0..30 {
+    gap = (clear + blocked) / 2.0
+    car = point(passing.perpendicular().scale(gap), passing.scale(speed), time)
+    is_clear = braking_for(car, moves, plan, 5s) == :clear(0)
+    if is_clear { clear = gap } else { blocked = gap }
+
+    hit = hit_by(car, moves, plan, 5s)
+    expect is_clear == (hit is none)
+    if hit is some(found) {
+      expect (found.time.float_seconds() - time).abs() < 2.3 / speed
+    }
   }
 }
