@@ -1,7 +1,8 @@
 // Times the package on a drive through a busy town center, with one call for each frame.
-// Time an optimized build. Its arguments are the numbers of frames, tracks and paths.
+// Time an optimized build. Its arguments are the numbers of frames, tracks and paths, and then
+// `advise` to time that call instead of `assess`.
 
-import contact { Report, assess }
+import contact { AdviceReport, Report, advise, assess }
 import random
 import ../tests/town { frame, plans, settings }
 
@@ -28,21 +29,53 @@ fn Tally.add(edit self, report: Report) {
   }
 }
 
+// The same for what `advise` adds.
+data AdviceTally {
+  hits: Int = 0,
+  hit_time: Duration = 0s,
+  from_behind: Int = 0,
+  strike_speed: F64 = 0.0,
+  advised: List<Int>,  // How often each plan was advised.
+}
+
+fn AdviceTally.add(edit self, report: AdviceReport) {
+  for path in report.paths {
+    if path.advice.plan() is some(at) { @advised[at] += 1 }
+    for outcome in path.outcomes {
+      @hits += outcome.hits.size
+      for hit in outcome.hits {
+        @hit_time += hit.time
+        @from_behind += Int(hit.is_from_behind)
+        @strike_speed += hit.strike_speed
+      }
+    }
+  }
+}
+
 fn argument(at: Int, usual: Int) -> Int { Env.args().get(at)?.to_int() else usual }
 
 fn main() {
   (frames, track_count, path_count) = (argument(0, 10_000), argument(1, 300), argument(2, 200))
   var rng = random.new(1), tally = Tally { chosen: List.filled(plans.size, 0) }
-  var times = List<Duration>()
+  var advice_tally = AdviceTally { advised: List.filled(plans.size, 0) }, times = List<Duration>()
+  wants_advice = Env.args().get(3) is some(call) and call == "advise"
   for number in 0..frames {
     now = frame(edit rng, number, track_count, path_count)
     start = Clock.monotonic()
-    report = assess(now.shuttle, now.tracks, now.paths, plans, settings)
-    times.push(Clock.monotonic() - start)
-    tally.add(report)
+    if wants_advice {
+      report = advise(now.shuttle, now.tracks, now.paths, plans, settings)
+      times.push(Clock.monotonic() - start)
+      tally.add(Report { paths: report.paths.map(path => path.report), invalid: report.invalid })
+      advice_tally.add(report)
+    } else {
+      report = assess(now.shuttle, now.tracks, now.paths, plans, settings)
+      times.push(Clock.monotonic() - start)
+      tally.add(report)
+    }
   }
 
   Console.print("{tally}")
+  if wants_advice { Console.print("{advice_tally}") }
   times.sort()
   mean = F64(times.sum(time => time.micros())) / F64(frames)
   (median, slow) = (times[frames / 2].micros(), times[frames * 99 / 100].micros())

@@ -58,7 +58,7 @@ pub fn Journey.lay_out(edit self, course: [Stretch]) {
 }
 
 // Follows the path under a cap, until the shuttle stops or the horizon comes.
-pub simd fn Journey.brake(edit self, cap: Cap) {
+pub fn Journey.brake(edit self, cap: Cap) {
   @cap = cap
   @visits.clear()
 

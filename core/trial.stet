@@ -156,14 +156,14 @@ pub simd fn core_touch(
 ) -> Sighting? {
   (stretch, times) = (batch.all()[position], simulation.timetable(position))
   cores = core_times(scene.box(track), stretch, scene.size, simulation.horizon)
-  for leg in 0..stretch.count {
-    (enters, leaves) = (times.at(leg, plan), times.at(leg + 1, plan))
-    if share_time(cores.begins[leg], cores.ends[leg], enters, leaves) {
-      return :on_leg(stretch.starts(leg), F64(cores.begins[leg]))
-    }
-  }
+  timing = Timing(times, plan)
+  legs = masks.bitmask_x16(
+    k => share_time(cores.begins[k], cores.ends[k], timing.enters[k], timing.leaves[k])
+  )
+  if legs == 0 { return none }
 
-  none
+  leg = first_lane(legs)
+  :on_leg(stretch.starts(leg), F64(cores.begins[leg]))
 }
 
 // The cores' times are the same for every plan, so each row here has every plan on two legs.
