@@ -9,10 +9,10 @@ import ./core/advice
 import ./core/braking { is_valid_plan }
 import ./core/choice
 import ./core/contacts
-import ./core/forecast { advise_paths }
+import ./core/forecast { advise_paths, an_overlap_is_always_hit, is_forecast_of }
 import ./core/geometry
 import ./core/hits
-import ./core/margins { are_valid_settings, enlarge }
+import ./core/margins { Hazard, are_valid_settings, enlarge }
 import ./core/paths { is_usable, is_valid_move, is_valid_shuttle, time_of }
 import ./core/scene { Scene, an_overlap_is_listed, is_scene_of, really_overlaps }
 import ./core/survey { an_overlap_is_reported, earliest_is_first, is_report_on, path_reports }
@@ -171,15 +171,112 @@ pub fn advise(
   plans: [BrakingPlan],
   settings: Settings,
 ) -> AdviceReport fails Problem {
+  claim never panics
+  claim terminates
+
+  // It refuses the same input as `assess`, and names something that really is wrong.
+  claim succeeds
+    == (is_valid_shuttle(shuttle)
+      and are_valid_settings(settings)
+      and plans.all(plan => is_valid_plan(plan))
+      and candidates.all(path => is_usable(path, settings.horizon.micros())))
+
+  claim if fails :bad_shuttle { not is_valid_shuttle(shuttle) }
+  claim if fails :bad_settings { not are_valid_settings(settings) }
+  claim if fails :bad_plan(at) { plans.get(at) is some(plan) and not is_valid_plan(plan) }
+  claim if fails :bad_move(p, m) { has_bad_move(candidates, p, m) }
+  claim if fails :short_path(p) { has_short_path(candidates, p, settings.horizon) }
+
+  claim if succeeds {
+    result.invalid.map(track => track.id) == invalid_ids(objects)
+      and result.invalid.map(track => track.fault) == faults(objects)
+  }
+
+  claim if succeeds { result.paths.size == candidates.size }
+
+  // Each path has its own report, hits and advice, among just the valid tracks.
+  claim if succeeds {
+    any seen: Scene {
+      is_scene_of(seen, shuttle, objects.filter(track => is_valid(track)), settings)
+        and every p, path in result.paths {
+          is_forecast_of(
+            path,
+            result.invalid.size > 0,
+            seen,
+            candidates[p],
+            plans,
+            settings.horizon,
+          )
+        }
+    }
+  }
+
+  // Whenever a plan is listed, one is advised, and no listed plan has a lower strike speed.
+  claim if succeeds and plans.size > 0 {
+    every path in result.paths {
+      path.advice.plan() is some(at)
+        and 0 <= at < path.outcomes.size
+        and path.outcomes.size == plans.size
+        and every other in path.outcomes {
+          path.outcomes[at].strike_speed() <= other.strike_speed()
+        }
+    }
+  }
+
+  // A plan with a hit is never advised as clear.
+  claim if succeeds {
+    every path in result.paths {
+      if path.advice is :clear(at) | :clear_of_valid_tracks(at) {
+        path.outcomes.get(at) is some(outcome) and outcome.hits.is_empty()
+      }
+    }
+  }
+
+  // No advice seems to cover a track that couldn't be assessed.
+  claim if succeeds
+      and result.paths.any(path => path.advice is :clear(_) | :struck(_) | :strikes(_)) {
+    every track in objects { is_valid(track) }
+  }
+
+  // An object that already overlaps is a hit at exactly zero under every plan.
+  claim if succeeds {
+    every track in objects.filter(track => is_valid(track)) {
+      if really_overlaps(track, shuttle, settings) {
+        every path in result.paths { path.has_overlap(track.id) }
+      }
+    }
+  }
+
   check(shuttle, plans, settings)
   screened = screen(objects)
   around = Scene(shuttle, objects, screened.valid, settings)
-  hazards = screened.valid.map(at => enlarge(objects[at], settings, shuttle.center))
+  var hazards = List<Hazard>()
+  hazards.reserve_exact(screened.valid.size)
+  for at in screened.valid { hazards.push(enlarge(objects[at], settings, shuttle.center)) }
+
   has_invalid_tracks = not screened.invalid.is_empty()
   advised = advise_paths(
     around, hazards, shuttle.heading, candidates, plans, settings.horizon, has_invalid_tracks,
   ) catch _ {
     fail first_problem(candidates, settings.horizon)
+  }
+
+  spec valid = objects.filter(track => is_valid(track))
+  prove every n, track in valid {
+    every p, path in advised {
+      if really_overlaps(track, shuttle, settings) { path.has_overlap(track.id) }
+    }
+  } by {
+    an_overlap_is_listed(around, shuttle, valid, settings, n)
+    an_overlap_is_always_hit(
+      path,
+      has_invalid_tracks,
+      around,
+      candidates[p],
+      plans,
+      settings.horizon,
+      n,
+    )
   }
 
   AdviceReport { paths: advised, invalid: screened.invalid }

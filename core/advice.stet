@@ -1,6 +1,7 @@
 // Advises one of the plans, from what each would hit.
 
-import ./braking { BrakingPlan }
+import ./braking { BrakingPlan, is_valid_plan }
+import ./choice { is_order_of, is_preferred }
 import ./hits { Outcome }
 
 // It's the first of these that applies. The number is a position in the caller's list of plans.
@@ -24,8 +25,66 @@ pub fn Advice.plan(self) -> Int? {
   }
 }
 
-// `order` has the plans' positions, gentlest first.
-pub fn gentlest_clear(outcomes: [Outcome], order: [Int]) -> Int? {
+// Whether it's the first kind of advice that applies, and names the right plan.
+pub spec fn is_advice_on(
+  advice: Advice,
+  plans: [BrakingPlan],
+  outcomes: [Outcome],
+  has_invalid_tracks: Bool,
+) -> Bool {
+  outcomes.size == plans.size and match advice {
+    :clear(at) => not has_invalid_tracks and is_gentlest_clear(at, plans, outcomes)
+    :struck(at) => not has_invalid_tracks and is_gentlest_struck(at, plans, outcomes)
+    :strikes(at) => not has_invalid_tracks and is_slowest_strike(at, plans, outcomes)
+    :clear_of_valid_tracks(at) => has_invalid_tracks and is_gentlest_clear(at, plans, outcomes)
+    :struck_among_valid_tracks(at) => has_invalid_tracks and is_gentlest_struck(at, plans, outcomes)
+    :strikes_among_valid_tracks(at) => has_invalid_tracks and is_slowest_strike(at, plans, outcomes)
+    :no_plans => plans.size == 0
+  }
+}
+
+pub spec fn is_gentlest_clear(best: Int, plans: [BrakingPlan], outcomes: [Outcome]) -> Bool {
+  0 <= best < plans.size == outcomes.size
+    and outcomes[best].hits.size == 0
+    and every at, outcome in outcomes { outcome.hits.size > 0 or not is_preferred(plans, at, best) }
+}
+
+spec fn is_gentlest_struck(best: Int, plans: [BrakingPlan], outcomes: [Outcome]) -> Bool {
+  0 <= best < plans.size == outcomes.size
+    and outcomes[best].strike_speed() == 0.0
+    and every at, outcome in outcomes {
+      outcome.hits.size > 0 and (outcome.strike_speed() > 0.0 or not is_preferred(plans, at, best))
+    }
+}
+
+spec fn is_slowest_strike(best: Int, plans: [BrakingPlan], outcomes: [Outcome]) -> Bool {
+  0 <= best < plans.size == outcomes.size
+    and outcomes[best].strike_speed() > 0.0
+    and every at, outcome in outcomes {
+      outcomes[best].strike_speed() < outcome.strike_speed()
+        or (outcomes[best].strike_speed() == outcome.strike_speed() and wins_tie(plans, best, at))
+    }
+}
+
+spec fn wins_tie(plans: [BrakingPlan], a: Int, b: Int) -> Bool {
+  require 0 <= a < plans.size, 0 <= b < plans.size
+
+  if plans[a].deceleration != plans[b].deceleration {
+    return plans[a].deceleration > plans[b].deceleration
+  }
+
+  if plans[a].delay != plans[b].delay { plans[a].delay < plans[b].delay } else { a <= b }
+}
+
+// `order` has the plans' positions, gentlest first. The plans are just for the proof.
+pub fn gentlest_clear(_plans: [BrakingPlan], outcomes: [Outcome], order: [Int]) -> Int? {
+  proved require is_order_of(order, _plans), outcomes.size == _plans.size
+  claim if result is some(best) {
+    is_gentlest_clear(best, _plans, outcomes)
+  } else {
+    every outcome in outcomes { outcome.hits.size > 0 }
+  }
+
   order.first_where(at => outcomes[at].hits.is_empty())
 }
 
@@ -35,7 +94,10 @@ pub fn advice_on(
   order: [Int],
   has_invalid_tracks: Bool,
 ) -> Advice {
-  if gentlest_clear(outcomes, order) is some(at) {
+  proved require is_order_of(order, plans), outcomes.size == plans.size
+  claim is_advice_on(result, plans, outcomes, has_invalid_tracks)
+
+  if gentlest_clear(plans, outcomes, order) is some(at) {
     return if has_invalid_tracks { :clear_of_valid_tracks(at) } else { :clear(at) }
   }
 
@@ -49,6 +111,14 @@ pub fn advice_on(
 
 // A tie goes to the greatest deceleration, then the shortest delay, and then the first listed.
 fn slowest_strike(plans: [BrakingPlan], outcomes: [Outcome]) -> Int? {
+  proved require outcomes.size == plans.size, every plan in plans { is_valid_plan(plan) }
+  proved require every outcome in outcomes { outcome.strike_speed() > 0.0 }
+  claim if result is some(best) {
+    is_slowest_strike(best, plans, outcomes)
+  } else {
+    plans.size == 0
+  }
+
   List
     .filled_by(
       plans.size,

@@ -39,7 +39,7 @@ pub spec fn is_too_late(plan: BrakingPlan, scene: Scene, course: [Stretch]) -> B
   }
 }
 
-spec fn cap_of(plan: BrakingPlan, course: [Stretch]) -> Cap {
+pub spec fn cap_of(plan: BrakingPlan, course: [Stretch]) -> Cap {
   cap_on(course, max(plan.delay.micros(), 0), plan.deceleration.abs())
 }
 

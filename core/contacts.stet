@@ -270,6 +270,7 @@ pub inline fn Finder.next_path(
   claim (old contacts).is_prefix_of(contacts)
   claim are_contacts_on(contacts[old contacts.size..], scene, batch.course(path))
   claim is_threat_on(result, scene, batch.course(path), batch.first_of(path))
+  claim @has_touches_on(scene, batch.course(path), batch.first_of(path))
 
   (first, end) = (batch.first_of(path), batch.first_of(path + 1))
   make_room(edit @touches, scene.overlapping.size + @hit_count + 1, Touch {})
@@ -290,6 +291,16 @@ pub inline fn Finder.next_path(
 // The touches behind the latest path's contacts.
 pub inline fn Finder.latest_touches(self) -> [Touch] { @touches[..@touch_count] }
 
+pub spec fn Finder.has_touches_on(self, scene: Scene, course: [Stretch], first: Int) -> Bool {
+  @touch_count <= @touches.size and are_listed(@touches[..@touch_count], scene, course, first)
+}
+
+// Whether there's one touch for each contact, and the first is the threat.
+pub spec fn are_listed(touches: [Touch], scene: Scene, course: [Stretch], first: Int) -> Bool {
+  are_touches_on(touches, scene, course, first)
+    and is_threat_on(touches.first(), scene, course, first)
+}
+
 // Returns the earliest touch. The course and its position are just for the proof.
 inline fn add_in_order(
   edit contacts: List<Contact>,
@@ -302,6 +313,7 @@ inline fn add_in_order(
   claim (old contacts).is_prefix_of(contacts)
   claim are_contacts_on(contacts[old contacts.size..], scene, _course)
   claim is_threat_on(result, scene, _course, _first)
+  claim are_listed(touches, scene, _course, _first)
 
   touches.sort_by(touch => (touch.begins, touch.track))
   for n, touch in touches {

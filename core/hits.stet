@@ -1,16 +1,22 @@
 // Finds what each braking plan would hit on a path.
 
-import ./braking { BrakingPlan, Group, PlanLane, Simulation, plan_lanes }
-import ./contacts { Touch }
-import ./course { Batch, Micros, seconds }
+part proofs/hits
+
+import ./braking {
+  BrakingPlan, Group, PlanLane, Simulation, is_valid_plan, lane_cap, plan_lanes, simulated_horizon,
+}
+import ./choice { cap_of, is_blocked }
+import ./contacts { Touch, are_listed, contact_begins, first_meets_on, has_contact, is_earliest }
+import ./course { Batch, Micros, Stretch, runs_forward, seconds }
 import ./geometry { unit_vector }
 import ./journey { Journey, Pose }
 import ./margins { Hazard }
 import ./nearby { Nearby }
 import ./rows { greater }
 import ./scene { Scene }
-import ./sightings { Sightings }
-import ./trial { Trial, core_touch }
+import ./sightings { Sighted, Sightings }
+import ./steps { Cap }
+import ./trial { Trial, core_touch, is_run_into, is_touched_within }
 
 // An object whose enlarged box touches the shuttle as it follows a plan.
 pub data Hit {
@@ -28,9 +34,78 @@ pub data Outcome { hits: List<Hit> }
 
 // The greatest among its hits, or zero.
 pub fn Outcome.strike_speed(self) -> F64 {
+  claim never panics
+  claim result >= 0.0 and every hit in @hits { not hit.strike_speed > result }
+  claim result == 0.0 or any hit in @hits { hit.strike_speed == result }
+
   var speed = 0.0
   for hit in @hits { speed = greater(hit.strike_speed, speed) }
   speed
+}
+
+// Whether a track's contact, on the path as it's planned, begins by the time the brakes come on.
+spec fn is_early(scene: Scene, track: Size, course: [Stretch], cap: Cap) -> Bool {
+  track < scene.ids.size
+    and has_contact(scene, track, course)
+    and contact_begins(scene, track, course) <= cap.onset
+}
+
+// Whether a track blocks a plan, in any of the three ways that `is_blocked` has.
+spec fn blocks(scene: Scene, track: Size, course: [Stretch], cap: Cap, horizon: F32) -> Bool {
+  opaque
+  is_early(scene, track, course, cap)
+    or is_touched_within(scene, track, course, cap, horizon, course.size)
+    or (is_earliest(scene, track, course) and any n in 0..course.size {
+      first_meets_on(scene, track, course, n) and is_run_into(scene, track, course, cap, horizon, n)
+    })
+}
+
+// Whether there's one hit for each track that blocks a plan, and no other.
+pub spec fn is_outcome_of(
+  outcome: Outcome,
+  plan: BrakingPlan,
+  scene: Scene,
+  course: [Stretch],
+  horizon: Duration,
+) -> Bool {
+  opaque
+  any tracks: List<Size> {
+    are_hits_of(
+      outcome.hits,
+      tracks,
+      scene,
+      course,
+      cap_of(plan, course),
+      simulated_horizon(horizon),
+    )
+  }
+}
+
+// The earliest is first, and a tie goes to the earlier track. An early contact keeps its time.
+spec fn are_hits_of(
+  hits: [Hit],
+  tracks: [Size],
+  scene: Scene,
+  course: [Stretch],
+  cap: Cap,
+  horizon: F32,
+) -> Bool {
+  tracks.size == hits.size
+    and (every track in 0..scene.ids.size {
+      if blocks(scene, track, course, cap, horizon) { tracks.has(track) }
+    })
+    and every n, track in tracks {
+      track < scene.ids.size
+        and blocks(scene, track, course, cap, horizon)
+        and hits[n].id == scene.ids[track]
+        and (not is_early(scene, track, course, cap)
+          or hits[n].time.micros() == contact_begins(scene, track, course))
+        and every m in 0..n {
+          tracks[m] != track
+            and (hits[m].time < hits[n].time
+              or (hits[m].time == hits[n].time and tracks[m] < track))
+        }
+    }
 }
 
 // A hit's time, with its track's number in the scene.
@@ -47,12 +122,28 @@ pub type Forecaster {
   timed: List<Timed> = [],
 }
 
+pub spec fn Forecaster.is_for(self, plans: [BrakingPlan], horizon: Duration) -> Bool {
+  @plan_count == plans.size
+    and identical(@simulation.horizon, simulated_horizon(horizon))
+    and are_groups_of(@groups, plans)
+}
+
 pub fn Forecaster.new(plans: [BrakingPlan], heading: F64, horizon: Duration) -> Forecaster {
+  proved require horizon >= 0s, every plan in plans { is_valid_plan(plan) }
+  claim result.is_for(plans, horizon)
+
   positions = List.filled_by(plans.size, at => at)
+  var groups = List<Group>()
+  for g in 0..plans.size.ceil_div(plan_lanes) {
+    invariant groups.size == g and every at in 0..min(g * plan_lanes, plans.size) {
+      groups[at / plan_lanes].has(at % plan_lanes, plans[at])
+    }
+
+    groups.push(Group(plans, positions[g * plan_lanes..].first_items(plan_lanes)))
+  }
+
   Forecaster {
-    groups: List.filled_by(plans.size.ceil_div(plan_lanes), g => {
-      Group(plans, positions[g * plan_lanes..].first_items(plan_lanes))
-    }),
+    groups,
     plan_count: plans.size,
     simulation: Simulation(horizon),
     journey: Journey(heading, horizon.micros()),
@@ -61,6 +152,7 @@ pub fn Forecaster.new(plans: [BrakingPlan], heading: F64, horizon: Duration) -> 
 
 // Returns each plan's outcome on one of a batch's paths. `touches` are those of the path as it's
 // planned, earliest first, and `hazards` are the scene's boxes before they were rounded and padded.
+// The plans and the horizon are those that it was made with, and are just for the proof.
 pub fn Forecaster.outcomes(
   edit self,
   scene: Scene,
@@ -69,17 +161,50 @@ pub fn Forecaster.outcomes(
   batch: Batch,
   path: Size,
   touches: [Touch],
+  _plans: [BrakingPlan],
+  _horizon: Duration,
 ) -> List<Outcome> {
+  proved require @is_for(_plans, _horizon),
+    nearby.is_ready(scene, batch.all()),
+    hazards.size == scene.ids.size
+  proved require path < batch.path_count(),
+    runs_forward(batch.course(path)),
+    are_listed(touches, scene, batch.course(path), batch.first_of(path))
+  claim @is_for(_plans, _horizon) and result.size == _plans.size
+  claim every at, outcome in result {
+    is_outcome_of(outcome, _plans[at], scene, batch.course(path), _horizon)
+  }
+
+  spec course = batch.course(path)
   var outcomes = List<Outcome>()
   outcomes.reserve_exact(@plan_count)
   @journey.lay_out(batch.course(path))
   for at in 0..@plan_count {
+    invariant @is_for(_plans, _horizon) and outcomes.size == at
+    invariant at % plan_lanes == 0
+      or (@simulation.has_timed(batch, path)
+        and identical(@simulation.group, @groups[at / plan_lanes]))
+    invariant every done, outcome in outcomes {
+      is_outcome_of(outcome, _plans[done], scene, course, _horizon)
+    }
+
     plan = at % plan_lanes
     if plan == 0 { @simulation.run(batch, [path], @groups[at / plan_lanes]) }
 
     sight(edit @sightings, edit @trial, scene, nearby, batch, @simulation, path, plan, touches)
     if not @sightings.list.is_empty() { @journey.brake(@simulation.cap(path, plan)) }
-    outcomes.push(Outcome { hits: hits_of(@sightings, edit @timed, @journey, scene, hazards) })
+    hits = hits_of(@sightings, edit @timed, @journey, scene, hazards)
+    prove identical(lane_cap(course, @simulation.group, plan), cap_of(_plans[at], course))
+    proof sightings_make_hits(
+      Outcome { hits },
+      @timed,
+      @sightings,
+      _plans[at],
+      scene,
+      course,
+      _horizon,
+    )
+    outcomes.push(Outcome { hits })
   }
 
   outcomes
@@ -97,8 +222,22 @@ inline fn sight(
   plan: PlanLane,
   touches: [Touch],
 ) {
+  proved require nearby.is_ready(scene, batch.all()), simulation.has_timed(batch, path)
+  proved require are_listed(touches, scene, batch.course(path), batch.first_of(path))
+
+  spec course = batch.course(path)
+  spec cap = lane_cap(course, simulation.group, plan)
+  claim are_sightings_of(sightings, scene, course, cap, simulation.horizon)
+
   sightings.reset(scene.ids.size)
-  for touch in touches {
+  for done, touch in touches {
+    invariant sightings.track_count() == scene.ids.size
+      and keeps_early_times(sightings, scene, course, cap)
+    invariant every track in 0..scene.ids.size {
+      sightings.has(track)
+        == (is_early(scene, track, course, cap) and any n in 0..done { touches[n].track == track })
+    }
+
     if touch.begins <= simulation.group.onset[plan] {
       sightings.add(touch.track, :as_planned(touch.begins))
     }
@@ -109,7 +248,8 @@ inline fn sight(
   // At a graze, rounding can let the quick test of the threat find a touch that the trial doesn't.
   threat = touches.first() else return
   if sightings.has(threat.track) { return }
-  sighting = core_touch(scene, batch, simulation, plan, threat.track, threat.stretch) else return
+  sighting =
+    core_touch(scene, batch, simulation, path, plan, threat.track, threat.stretch) else return
   sightings.add(threat.track, sighting)
 }
 
@@ -120,8 +260,13 @@ inline fn hits_of(
   scene: Scene,
   hazards: [Hazard],
 ) -> List<Hit> {
+  proved require sightings.track_count() == scene.ids.size == hazards.size
+  claim are_timed(timed, sightings) and are_made_from(result, timed, scene)
+
   timed.clear()
-  for found in sightings.list {
+  for done, found in sightings.list {
+    invariant timed.size == done and every n in 0..done { timed[n].is_of(sightings.list[n]) }
+
     timed.push(Timed { time: journey.time_of(found.sighting), track: found.track })
   }
 

@@ -140,6 +140,8 @@ pub type Sighting =
 
 // The loops' padding keeps a touch within a leg from being late, but not the leg's own times.
 pub fn Journey.time_of(self, sighting: Sighting) -> Micros {
+  claim if sighting is :as_planned(time) { result == time }
+
   match sighting {
     :as_planned(time) => time
     :on_entering(leg) => @enters(@position_of(leg))

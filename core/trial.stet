@@ -68,6 +68,20 @@ pub spec fn touches_nothing(scene: Scene, course: [Stretch], cap: Cap, horizon: 
   }
 }
 
+// Whether it finds that a box touches the shuttle on any of the first few stretches.
+pub spec fn is_touched_within(
+  scene: Scene,
+  track: Size,
+  course: [Stretch],
+  cap: Cap,
+  horizon: F32,
+  count: Int,
+) -> Bool {
+  any n in 0..count {
+    any leg in 0..lanes { is_touched(scene, track, course, cap, horizon, n, leg) }
+  }
+}
+
 // When a box touches each leg's core. Wherever the shuttle is on a leg, it covers that core, which
 // is shorter than itself by the leg's length.
 data CoreTimes { begins: Row, ends: Row }
@@ -150,10 +164,19 @@ pub simd fn core_touch(
   scene: Scene,
   batch: Batch,
   simulation: Simulation,
+  path: Size,
   plan: PlanLane,
   track: Size,
   position: Size,
 ) -> Sighting? {
+  proved require simulation.has_timed(batch, path), track < scene.ids.size
+  proved require batch.first_of(path) <= position < batch.first_of(path + 1)
+
+  spec course = batch.course(path)
+  spec n = position - batch.first_of(path)
+  spec cap = lane_cap(course, simulation.group, plan)
+  claim (result is not none) == is_run_into(scene, track, course, cap, simulation.horizon, n)
+
   (stretch, times) = (batch.all()[position], simulation.timetable(position))
   cores = core_times(scene.box(track), stretch, scene.size, simulation.horizon)
   timing = Timing(times, plan)
@@ -440,9 +463,24 @@ pub simd fn Trial.sight_touches(
   plan: PlanLane,
   edit sightings: Sightings,
 ) {
+  proved require nearby.is_ready(scene, batch.all()), simulation.has_timed(batch, path)
+  proved require sightings.track_count() == scene.ids.size
+
+  spec course = batch.course(path)
+  spec own_cap = lane_cap(course, simulation.group, plan)
+  claim has_added(sightings, old sightings, scene, course, own_cap, simulation.horizon, course.size)
+
+  if batch.course(path).is_empty() { return }
   (first, cap, horizon) = (batch.first_of(path), simulation.cap(path, plan), simulation.horizon)
+  prove identical(cap, own_cap)
   for n, stretch in batch.course(path) {
+    invariant has_added(sightings, old sightings, scene, course, cap, horizon, n)
+
     times = simulation.timetable(first + n)
+    prove every leg in 0..stretch.count + 1 {
+      identical(times.at(leg, plan), arrival(course, cap, horizon, n, leg))
+    }
+
     starts = times.at(0, plan)
     if starts >= horizon { continue }
 
@@ -451,13 +489,36 @@ pub simd fn Trial.sight_touches(
     @pairs.add(scene, nearby, stretch, n, starts, times.at(stretch.count, plan))
     while @pairs.size > 0 {
       decreases @pairs.size
+      invariant @pairs.is_from(nearby) and sightings.track_count() == scene.ids.size
+      invariant (old sightings).list.is_prefix_of(sightings.list)
+      invariant every m: Size {
+        every other in 0..scene.ids.size {
+          if @pairs.has(nearby, m, other) {
+            m == n and may_be_touched(scene, other, course, cap, horizon, n)
+          }
+        }
+      }
+
+      invariant every other in 0..scene.ids.size {
+        if sightings.has(other) {
+          (old sightings).has(other) or is_touched_within(scene, other, course, cap, horizon, n + 1)
+        } else {
+          not (old sightings).has(other)
+            and not is_touched_within(scene, other, course, cap, horizon, n)
+            and (@pairs.has(nearby, n, other) or every leg in 0..lanes {
+              not is_touched(scene, other, course, cap, horizon, n, leg)
+            })
+        }
+      }
 
       track = @pairs.next(scene, nearby).track
       if sightings.has(track) { continue }
-      if first_touch(scene, track, stretch, timing, cap, horizon) is some(sighting) {
+      if first_touch(scene, track, batch.course(path), n, timing, cap, horizon) is some(sighting) {
         sightings.add(track, sighting)
       }
     }
+
+    proof @pairs.has_none(nearby)
   }
 }
 
@@ -465,22 +526,36 @@ pub simd fn Trial.sight_touches(
 inline fn first_touch(
   scene: Scene,
   track: Size,
-  stretch: Stretch,
+  course: [Stretch],
+  n: Size,
   timing: Timing,
   cap: Cap,
   horizon: F32,
 ) -> Sighting? {
-  box = scene.box(track)
+  proved require may_be_touched(scene, track, course, cap, horizon, n)
+  proved require timing.is_for(course, cap, horizon, n)
+  claim (result is not none)
+    == any leg in 0..lanes { is_touched(scene, track, course, cap, horizon, n, leg) }
+
+  (box, stretch) = (scene.box(track), course[n])
   close = close_legs(box, stretch, timing, scene.size, horizon)
   if close == 0 or not scene.is_near(track, stretch) { return none }
 
   var legs = both(close, masks.bitmask_x16(k => stretch.ends[k] > cap.onset))
   while legs != 0 {
     decreases legs.count_ones()
+    invariant every k in 0..lanes {
+      if has_lane(legs, k) {
+        has_lane(close, k) and stretch.ends[k] > cap.onset
+      } else {
+        not is_touched(scene, track, course, cap, horizon, n, k)
+      }
+    }
 
     leg = first_lane(legs)
     legs = without_first_lane(legs)
     found = touch_on_leg(box, stretch, leg, timing.enters[leg], timing.leaves[leg], cap, scene.size)
+    prove (found is not none) == is_touched(scene, track, course, cap, horizon, n, leg)
     if found is not none { return found }
   }
 

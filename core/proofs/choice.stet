@@ -2,7 +2,7 @@
 
 part of choice
 
-spec fn is_order_of(order: [Int], plans: [BrakingPlan]) -> Bool {
+pub spec fn is_order_of(order: [Int], plans: [BrakingPlan]) -> Bool {
   order.size == plans.size
     and (every at in order { 0 <= at < plans.size and is_valid_plan(plans[at]) })
     and (every at in 0..plans.size { order.has(at) })

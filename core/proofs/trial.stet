@@ -102,3 +102,21 @@ spec fn are_waiting(
     }
   }
 }
+
+// Whether the tracks that touch within the first few stretches have been added, and no others.
+pub spec fn has_added(
+  sightings: Sightings,
+  before: Sightings,
+  scene: Scene,
+  course: [Stretch],
+  cap: Cap,
+  horizon: F32,
+  count: Int,
+) -> Bool {
+  sightings.track_count() == before.track_count() == scene.ids.size
+    and before.list.is_prefix_of(sightings.list)
+    and every track in 0..scene.ids.size {
+      sightings.has(track)
+        == (before.has(track) or is_touched_within(scene, track, course, cap, horizon, count))
+    }
+}

@@ -1,0 +1,108 @@
+// What the forecaster knows as it goes, and the lemmas that tie its hits to the choice of a plan.
+
+part of hits
+
+spec fn are_groups_of(groups: [Group], plans: [BrakingPlan]) -> Bool {
+  groups.size == (plans.size + plan_lanes - 1) / plan_lanes
+    and every at, plan in plans { groups[at / plan_lanes].has(at % plan_lanes, plan) }
+}
+
+spec fn keeps_early_times(sightings: Sightings, scene: Scene, course: [Stretch], cap: Cap) -> Bool {
+  every found in sightings.list {
+    if is_early(scene, found.track, course, cap) {
+      found.sighting is :as_planned(time) and time == contact_begins(scene, found.track, course)
+    }
+  }
+}
+
+spec fn are_sightings_of(
+  sightings: Sightings,
+  scene: Scene,
+  course: [Stretch],
+  cap: Cap,
+  horizon: F32,
+) -> Bool {
+  sightings.track_count() == scene.ids.size
+    and keeps_early_times(sightings, scene, course, cap)
+    and every track in 0..scene.ids.size {
+      sightings.has(track) == blocks(scene, track, course, cap, horizon)
+    }
+}
+
+spec fn Timed.is_of(self, found: Sighted) -> Bool {
+  @track == found.track and if found.sighting is :as_planned(time) { @time == time } else { true }
+}
+
+// Whether there's one for each sighting, and they're in order.
+spec fn are_timed(timed: [Timed], sightings: Sightings) -> Bool {
+  (every found in sightings.list {
+    any one in timed { one.track == found.track }
+  })
+    and every n, one in timed {
+      (any found in sightings.list { one.is_of(found) }) and every m in 0..n {
+        timed[m].track != one.track and (timed[m].time, timed[m].track) <= (one.time, one.track)
+      }
+    }
+}
+
+spec fn are_made_from(hits: [Hit], timed: [Timed], scene: Scene) -> Bool {
+  hits.size == timed.size and every n, one in timed {
+    one.track < scene.ids.size
+      and hits[n].id == scene.ids[one.track]
+      and hits[n].time.micros() == one.time
+  }
+}
+
+proof fn sightings_make_hits(
+  outcome: Outcome,
+  timed: [Timed],
+  sightings: Sightings,
+  plan: BrakingPlan,
+  scene: Scene,
+  course: [Stretch],
+  horizon: Duration,
+) {
+  spec cap = cap_of(plan, course)
+
+  require are_sightings_of(sightings, scene, course, cap, simulated_horizon(horizon))
+  require are_timed(timed, sightings), are_made_from(outcome.hits, timed, scene)
+
+  claim is_outcome_of(outcome, plan, scene, course, horizon)
+
+  spec tracks = timed.map(one => one.track)
+  prove every n, one in timed { tracks[n] == one.track and tracks.has(one.track) }
+  prove are_hits_of(outcome.hits, tracks, scene, course, cap, simulated_horizon(horizon))
+}
+
+// A plan has no hits exactly when the simulation finds it clear.
+pub proof fn a_hit_blocks(
+  outcome: Outcome,
+  plan: BrakingPlan,
+  scene: Scene,
+  course: [Stretch],
+  horizon: Duration,
+) {
+  require is_valid_plan(plan), is_outcome_of(outcome, plan, scene, course, horizon)
+  claim (outcome.hits.size > 0) == is_blocked(plan, scene, course, horizon)
+
+  spec cap = cap_of(plan, course)
+  prove is_blocked(plan, scene, course, horizon) == any track in 0..scene.ids.size {
+    blocks(scene, track, course, cap, simulated_horizon(horizon))
+  }
+}
+
+pub proof fn an_overlap_is_a_hit(
+  outcome: Outcome,
+  plan: BrakingPlan,
+  scene: Scene,
+  course: [Stretch],
+  horizon: Duration,
+  track: Size,
+) {
+  require is_outcome_of(outcome, plan, scene, course, horizon), scene.overlapping.has(track)
+  claim any hit in outcome.hits { hit.id == scene.ids[track] and hit.time == 0s }
+
+  spec cap = cap_of(plan, course)
+  prove is_early(scene, track, course, cap) and contact_begins(scene, track, course) == 0
+  prove blocks(scene, track, course, cap, simulated_horizon(horizon))
+}
