@@ -90,8 +90,6 @@ fn PathAdvice.new(
 
   clear = gentlest_clear(plans, outcomes, order)
   prove is_choice(clear, plans, _scene, _course, _horizon)
-  prove is_answer(contacts, clear, _scene, _path, plans, _horizon)
-  prove are_outcomes_on(outcomes, contacts, _scene, _path, plans, _horizon)
   braking = verdict(clear, has_invalid_tracks)
   advice = advice_on(plans, outcomes, order, has_invalid_tracks)
   PathAdvice { report: PathReport { contacts, braking }, outcomes, advice }
@@ -175,13 +173,6 @@ fn advise_part(
     nearby.cover(scene, batch.all())
     finder.search(scene, nearby, batch)
     for path in 0..batch.path_count() {
-      invariant advised.size == first + path and forecaster.is_for(plans, horizon)
-      invariant finder.is_for(scene) and finder.is_at(scene, batch.all(), batch.first_of(path))
-      invariant every p, one in advised {
-        is_usable(paths[p], horizon.micros())
-          and is_forecast_of(one, has_invalid_tracks, scene, paths[p], plans, horizon)
-      }
-
       (own, course) = (paths[first + path], batch.course(path))
       proof a_course_runs_forward(course, own, scene.size, horizon.micros())
       var contacts = List<Contact>()

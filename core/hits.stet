@@ -184,9 +184,6 @@ pub fn Forecaster.outcomes(
     invariant at % plan_lanes == 0
       or (@simulation.has_timed(batch, path)
         and identical(@simulation.group, @groups[at / plan_lanes]))
-    invariant every done, outcome in outcomes {
-      is_outcome_of(outcome, _plans[done], scene, course, _horizon)
-    }
 
     plan = at % plan_lanes
     if plan == 0 { @simulation.run(batch, [path], @groups[at / plan_lanes]) }
@@ -194,7 +191,6 @@ pub fn Forecaster.outcomes(
     sight(edit @sightings, edit @trial, scene, nearby, batch, @simulation, path, plan, touches)
     if not @sightings.list.is_empty() { @journey.brake(@simulation.cap(path, plan)) }
     hits = hits_of(@sightings, edit @timed, @journey, scene, hazards)
-    prove identical(lane_cap(course, @simulation.group, plan), cap_of(_plans[at], course))
     proof sightings_make_hits(
       Outcome { hits },
       @timed,

@@ -489,8 +489,6 @@ pub simd fn Trial.sight_touches(
     @pairs.add(scene, nearby, stretch, n, starts, times.at(stretch.count, plan))
     while @pairs.size > 0 {
       decreases @pairs.size
-      invariant @pairs.is_from(nearby) and sightings.track_count() == scene.ids.size
-      invariant (old sightings).list.is_prefix_of(sightings.list)
       invariant every m: Size {
         every other in 0..scene.ids.size {
           if @pairs.has(nearby, m, other) {

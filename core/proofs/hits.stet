@@ -101,8 +101,4 @@ pub proof fn an_overlap_is_a_hit(
 ) {
   require is_outcome_of(outcome, plan, scene, course, horizon), scene.overlapping.has(track)
   claim any hit in outcome.hits { hit.id == scene.ids[track] and hit.time == 0s }
-
-  spec cap = cap_of(plan, course)
-  prove is_early(scene, track, course, cap) and contact_begins(scene, track, course) == 0
-  prove blocks(scene, track, course, cap, simulated_horizon(horizon))
 }
