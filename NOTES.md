@@ -1,7 +1,7 @@
 # Notes
 
 ## Open questions about the spec
-None.
+- **What's the strike speed when the horizon is zero?** A move that's planned to start at the horizon never counts, so the shuttle is taken to stand still with its own heading, and an overlap is advised as struck. The alternative is to use the first move's heading and speed.
 
 ## Rules that must always hold
 1. A plan is called clear only if no enlarged box touches the shuttle within the horizon.
@@ -26,8 +26,7 @@ None.
 - Brakes that come on during a wait hold the shuttle there, even if their deceleration is zero. Any speed but zero counts as moving, however small it is.
 - A move that a braking shuttle gets to at the horizon, or up to about a millionth of it later, still counts, so that rounding errs toward contact. One that's planned to start at the horizon or later never does.
 - A path's answer doesn't depend on the other paths in the call, or on the number of cores. Whether a plan is clear doesn't depend on the other plans.
-- A plan has no hits exactly when the braking simulation finds it clear. So a box that only comes within the simulation's room can be a hit.
-- A hit's direction and strike speed are those of its reported time, and use the enlarged box with no padding. A box that reaches just to the shuttle's center isn't wholly behind it.
-- A moment between two moves belongs to the later one, and time zero to the first. So a move that takes no time can cause a hit, but gives it no heading or speed.
-- With a horizon of zero no move counts, so a hit is judged for a shuttle that stands still with its own heading.
+- A box that only comes within the braking simulation's room can be a hit, just as it can block a plan.
+- A hit's direction and strike speed are those of its reported time, and use the enlarged box with no padding. A box that reaches just to the shuttle's center isn't wholly behind it. Off the axes, rounding can decide such a tie, or one between two velocities.
+- For a hit, time zero belongs to the first move that takes any time. A move that takes none can cause a hit, but gives it no heading or speed.
 - A cap that's down to 10⁻¹⁰ of its first speed counts as zero, so that rounding never gives a stopped shuttle a strike speed.

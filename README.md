@@ -1,6 +1,6 @@
 # Time Until Contact
 
-A Stet package that calculates when each tracked object would touch a shuttle along its candidate paths, allowing for size, heading and uncertain speed. For each path, it returns every contact, the earliest threat, and the gentlest of your braking plans that stays clear in simulation.
+A Stet package that calculates when each tracked object would touch a shuttle along its candidate paths, allowing for size, heading and uncertain speed. For each path, it returns every contact, the earliest threat, and the gentlest of your braking plans that stays clear in simulation. A second call also says what each plan would hit, and which to follow when none is clear.
 
 ## Use it
 Add the package to your project, where `DIR` is this folder:
@@ -50,20 +50,55 @@ The demo weighs three paths at a crossing, and then again with an old track and 
       turn right   no threat          clear at 0.5 m/s²
     …
 
+### When no plan is clear
+A shuttle that stops for a walker can be run into by the car behind, and it must still brake. `advise` takes the same input as `assess`, and refuses the same mistakes. For each path, it returns the same `report`, each plan's hits in `outcomes`, and one piece of `advice`.
+
+```stet
+path = advise(shuttle, [walker, follower], [ahead], plans, settings).paths[0]
+match path.advice {
+  :clear(at) => Console.print("plan {at} touches nothing")
+  :struck(at) => Console.print("plan {at} is struck by track {path.outcomes[at].hits[0].id}")
+  :strikes(at) => Console.print("plan {at} strikes at {path.outcomes[at].strike_speed()} m/s")
+  :clear_of_valid_tracks(at) | :struck_among_valid_tracks(at) | :strikes_among_valid_tracks(at) =>
+    Console.print("plan {at} is best, but some track couldn't be assessed")
+  :no_plans => Console.print("no plans were listed")
+}
+```
+
+`path.advice.plan()` is the plan's position, whatever the kind of advice. The demo ends with two such scenes:
+
+    The walker, and a car close behind
+      0.5 m/s²  track 1 in 3.30 s, strike speed 6.4 m/s
+      2 m/s²    track 3 from behind in 3.66 s, strike speed 0.0 m/s
+      4 m/s²    track 3 from behind in 2.81 s, strike speed 0.0 m/s
+      brake at 2 m/s², which is struck but strikes nothing
+    …
+
+**The advice has limits.** It weighs only the shuttle's own speed, so being struck counts as zero however fast the other object is. It knows nothing of mass, or of which track is a person. It sees nothing past the horizon.
+
 ## What the answers mean
 - **Enlarged boxes.** At `t` seconds from now, a track's box has moved by `velocity × (age + t)`, and each side has moved outward by `margin + margin_growth × age + speed_error × (age + t)`. A track's `sideways_error`, if it has one, replaces `speed_error` across its heading.
 - **Contacts** run from an object's first touch to its last, within the horizon. An object that already overlaps begins at exactly zero.
 - **Braking** is `:clear(i)` for the gentlest plan that touches nothing: the one with the least deceleration, then the longest delay, then the first listed. It's `:clear_of_valid_tracks(i)` instead while any track is invalid, and otherwise `:none_clear`. A shuttle that has stopped can still be hit.
+- **Hits.** A plan has one for each valid track whose enlarged box touches the shuttle within the horizon as it follows that plan. The earliest is first, and a tie goes to the earlier track. A plan has none exactly when the simulation finds it clear. Beside the track's `id`, each has:
+  - `time`, of the first touch. It's never more than 1 µs late, and may be early by the room that the braking simulation keeps (see Tolerance). A contact that begins by the time the brakes come on is a hit at that same time.
+  - `is_from_behind`, if at that time the enlarged box lies wholly behind the shuttle's center, and the track's velocity is at least the shuttle's, both along the shuttle's heading. A moment between two moves belongs to the later one.
+  - `strike_speed`, the greatest speed that the shuttle has, forward or in reverse, from that time to the horizon. So a shuttle that's touched as it waits, and then drives on, strikes. From behind, only speed in reverse counts. A shuttle that has stopped for good has exactly zero. A plan's `strike_speed()` is the greatest among its hits, or zero.
+- **Advice** is the first of these that applies. While any track is invalid, the first three are `:clear_of_valid_tracks(i)`, `:struck_among_valid_tracks(i)` and `:strikes_among_valid_tracks(i)` instead, for the same plan.
+  1. `:clear(i)`, for the plan that `assess` chooses.
+  2. `:struck(i)`, for the gentlest plan whose strike speed is zero.
+  3. `:strikes(i)`, for the plan with the lowest strike speed, compared as reported. A tie goes to the greatest deceleration, then the shortest delay, then the first listed.
+  4. `:no_plans`, if none was listed.
 - **Invalid tracks** come back in `report.invalid`, each with its identifier and its fault. A track is valid if all its lengths, speeds and angles are numbers within ±10⁹, and its sizes, errors and age aren't negative.
 - **Your own mistakes** make the call fail with a `Problem`: a shuttle, move, plan or setting that's out of range in the same way, or a path that ends before the horizon.
 - **Tolerance.** The vector loops use F32, and pad each box so that rounding errs toward contact. To within 1 µs, each contact covers the plain F64 version's, and is covered by the one that it gives with 2 mm more margin. That's for scenes of about 100 m and 5 s. The padding grows by a few micrometers for each meter of distance or travel. The braking simulation keeps up to 1 cm more room, or more on a move that brakes for kilometers or comes many minutes from now.
 
-**A turn sweeps no area.** The heading changes at once between two moves, and the sliver that a corner would cross isn't tested, so your margin has to cover it. On a 4 m by 2 m shuttle, that's up to 2 cm for each degree. In a right-angle turn, its corner would pass 58 cm outside both of its positions. A post there gets no contact, and a plan can be called clear of it.
+**A turn sweeps no area.** The heading changes at once between two moves, and the sliver that a corner would cross isn't tested, so your margin has to cover it. On a 4 m by 2 m shuttle, that's up to 2 cm for each degree. In a right-angle turn, its corner would pass 58 cm outside both of its positions. A post there gets no contact and no hit, and a plan can be called clear of it.
 
 [NOTES.md](NOTES.md) has the finer rules.
 
 ## Speed
-These are the mean times for one call, on an AMD EPYC with AVX-512, with 50 moves in each path. With AVX2 they're about 1.5 times as long. Allow about 6% more in town, where the code has changed since it was timed on that machine.
+These are the mean times for one call of `assess`, on an AMD EPYC with AVX-512, with 50 moves in each path. With AVX2 they're about 1.5 times as long. Allow about 6% more in town, where the code has changed since it was timed on that machine.
 
 | Scene | Tracks | Paths | Plans | One core | Four cores |
 |-|-|-|-|-|-|
@@ -72,11 +107,20 @@ These are the mean times for one call, on an AMD EPYC with AVX-512, with 50 move
 | A street | 2,048 | 64 | 6 | 0.26 ms | the same |
 | A busy town center | 300 | 200 | 8 | 0.28 ms | 0.17 ms |
 
-To time your own machine, build bench/main.stet for the streets, or bench/drive.stet for the town, as in `stet build bench/drive.stet -o tmp/drive && tmp/drive`.
+`advise` follows every plan to the horizon, so it takes longer. These are both calls' mean times in town, with 300 tracks and 8 plans, on a slower machine, an Intel Xeon with AVX-512. One call of `advise` in a hundred takes twice as long.
 
-**Threads.** A call with more than 64 paths shares them among the cores, and the answers are the same on any number. That pays when calls come close together, as they do above. With 5 ms between the town's frames, the threads are slow to wake, so a call takes about a fifth longer than on one core, and the slowest calls take twice as long. Set `STET_CORES=1` to keep a program on one thread. The town's benchmark then peaks at 2.2 MB instead of 4.5 MB.
+| Call | Paths | One core | Four cores |
+|-|-|-|-|
+| `advise` | 1 | 0.022 ms | the same |
+| `advise` | 200 | 1.7 ms | 0.55 ms |
+| `assess` | 1 | 0.012 ms | the same |
+| `assess` | 200 | 0.43 ms | 0.17 ms |
 
-**Memory.** Time and scratch memory grow with a path's moves times the tracks that touch it. With 2,048 tracks that all touch it the whole way, a call on one path of 5,000 moves peaks at 24 MB, and one of 50,000 at 205 MB.
+To time your own machine, build bench/main.stet for the streets, or bench/drive.stet for the town, as in `stet build bench/drive.stet -o tmp/drive && tmp/drive`. For `advise`, give the numbers of frames, tracks and paths too, as in `tmp/drive 4000 300 200 advise`.
+
+**Threads.** A call with more than 64 paths shares them among the cores, and the answers are the same on any number. That pays when calls come close together, as they do above. With 5 ms between the town's frames, the threads are slow to wake, so a call takes about a fifth longer than on one core, and the slowest calls take twice as long. Set `STET_CORES=1` to keep a program on one thread. The town's benchmark then peaks at 2.7 MB instead of 3.9 MB, or with `advise` at 3.5 MB instead of 7 MB.
+
+**Memory** has no limit. Time and scratch memory grow with a path's moves times the tracks that touch it. With 2,048 tracks that all touch it the whole way, a call on one path of 5,000 moves peaks at 24 MB, and one of 50,000 at 205 MB. `advise` also keeps every hit, and 20 million of them take 530 MB.
 
 **How it works.** The vector loops have a leg of a path in each of 16 lanes, or a braking plan in each of 8. core/survey.stet takes a batch of paths through these stages:
 1. core/course.stet lays them out, in stretches of up to 16 legs.
@@ -85,8 +129,10 @@ To time your own machine, build bench/main.stet for the streets, or bench/drive.
 4. core/braking.stet works out when each plan gets to each leg.
 5. core/choice.stet rules out the plans that surely hit the threat, and core/trial.stet tries the rest, gentlest first.
 
+For `advise`, core/forecast.stet runs the first four in the same way. Then core/hits.stet finds every box that each plan touches, core/journey.stet works out the shuttle's place and speeds in F64, and core/advice.stet picks the plan.
+
 ## What's proved, and what's only tested
-The claims are at the top of `assess`, and the lemmas are in core/proofs/. No rule relies on a check at run time.
+The claims are at the top of `assess` and `advise`, and the lemmas are in core/proofs/. No rule relies on a check at run time.
 
 **Proved, for every input:**
 - A call never panics or runs forever, unless memory runs out.
@@ -97,8 +143,15 @@ The claims are at the top of `assess`, and the lemmas are in core/proofs/. No ru
 - The simulation finds each plan either clear or blocked, and never both, whatever the other plans are. The chosen plan is one that it finds clear. It finds each gentler plan blocked, and each equal one that's listed earlier. For `:none_clear`, it finds them all blocked.
 - An older or less certain track never gets a smaller enlarged box, before the padding for rounding is added.
 
+**Proved of `advise`, for every input:**
+- All of the above holds for it too.
+- Each plan's hits are exactly the valid tracks that the simulation finds to touch, each once, with its own identifier. The earliest is first, and a tie goes to the earlier track. A contact that begins by the time the brakes come on is a hit at that same time.
+- A plan has no hits exactly when the simulation finds it clear, and one with a hit is never advised as clear.
+- The advice is the first kind that applies to the hits as they're reported, with its ties broken as above. Whenever a plan is listed, one is advised, and no listed plan has a lower strike speed.
+- Advice that names a plan is of a kind for the valid tracks only exactly when some track is invalid.
+
 **Proved about rounding,** for lengths of up to 100 km, speeds of up to 1 km/s and times of up to 100 s:
-- A track whose enlarged box overlaps the shuttle now, in F64, has a contact at exactly zero on every path, and no plan is clear.
+- A track whose enlarged box overlaps the shuttle now, in F64, has a contact at exactly zero on every path, and no plan is clear. It's a hit at exactly zero under every plan.
 - The loop that times a box on a leg finds every moment at which they touch in F64.
 
 Both take it as given that a heading's F32 cosine and sine are within 2⁻²³. The second also takes it that a leg's length and times are rounded just once, and its place by no more than 24 roundings of the distance driven. Those are only tested, in tests/premises.tests.
@@ -108,7 +161,8 @@ Both take it as given that a heading's F32 cosine and sine are within 2⁻²³. 
 - that the quick tests which pick the boxes to time never drop one that touches. Their padding is counted by hand.
 - the braking simulation's times and steps, and their padding, which is also counted by hand
 - that the quick test which rules a plan out by the threat never rules out one that stays well clear
+- each hit's direction and strike speed, and its time if that's after the brakes come on
 - that no time is earlier or later than the tolerance allows, and all rounding outside the ranges above
-- that a path's answer doesn't depend on the other paths, or on the number of cores. The claims allow just one answer once a path is cut into stretches, but don't say where it's cut.
+- that a path's answer doesn't depend on the other paths, or on the number of cores. The claims allow just one answer once a path is cut into stretches, but don't say where it's cut. For the same reason, it's only tested that `advise` and `assess` give equal reports.
 
-So **it's tested, and not proved, that a clear plan really touches no enlarged box, and that no contact after time zero is missed.** The tests use cases worked out by hand, and plans that only just graze something. They compare random scenes, the town, the faintest touches and the edges of the valid range with independent plain versions, tests/plain.stet and tests/plain_braking.stet.
+So **it's tested, and not proved, that a clear plan really touches no enlarged box, and that no contact or hit after time zero is missed.** The tests use cases worked out by hand, and plans that only just graze something. They compare random scenes, the town, the faintest touches and the edges of the valid range with independent plain versions, tests/plain.stet, tests/plain_braking.stet and tests/plain_hits.stet.
