@@ -1,7 +1,7 @@
 # Notes
 
 ## Open questions about the spec
-- **What's the strike speed when the horizon is zero?** A move that's planned to start at the horizon never counts, so the shuttle is taken to stand still with its own heading, and an overlap is advised as struck. The alternative is to use the first move's heading and speed.
+- **Should a negative age shrink a track's box?** Taken as given, it would take `speed_error × -age` and `margin_growth × -age` off each side. A less certain track would then get a smaller box, against rule 6. And a box could lose its fixed margin or be smaller than its object, hiding an overlap, against rules 2 and 9. So the age as given places the box, but it's enlarged as for an age of zero. The alternative is to let it shrink, but never below the fixed margin. With errors of 0.3 m/s, a growth of 0.5 and an age of -50 ms, that would bring each side in by at most 4 cm.
 
 ## Rules that must always hold
 1. A plan is called clear only if no enlarged box touches the shuttle within the horizon.
@@ -9,14 +9,16 @@
 3. Every invalid track comes back by its identifier, and none is silently dropped.
 4. Times match the plain version within tolerance, and rounding never hides a contact.
 5. The threat on a path is its earliest contact, and the plan is the gentlest listed one that's clear.
-6. A track that's older or less certain never gets a smaller box.
+6. A track that's older or less certain never gets a smaller box, and no box is smaller than its track with the fixed margin.
 7. Whenever a plan is listed, one is advised, and no listed plan has a lower strike speed.
 8. A plan with a hit is never advised as clear, and no touch is left out of a plan's hits.
 9. An object that already overlaps is a hit at exactly zero under every plan.
+10. A track within the clock allowance never comes back as invalid for its age, and one beyond it always comes back as invalid.
+11. The clock allowance changes no answer when every track's age is zero or more.
 
 ## Other rules
 - Boxes that only touch count as overlapping, and so does a touch exactly at the horizon.
-- A track's box is first moved on by its velocity for its age. "Already overlapping" is judged there, after it's enlarged.
+- A track's box is first moved on by its velocity for its age, or back if that's negative. "Already overlapping" is judged there, after it's enlarged.
 - A number that's -0 means the same as 0.
 - Tracks that share an identifier are each assessed, and each reported.
 - If a track has several faults, the one that's reported is that of its earliest field.
@@ -25,6 +27,7 @@
 - A braking shuttle that stops at the very end of a move keeps that move's heading, though after tens of thousands of moves, rounding can decide that. If the cap gets to zero just as a wait ends, it takes the next move's.
 - Brakes that come on during a wait hold the shuttle there, even if their deceleration is zero. Any speed but zero counts as moving, however small it is.
 - A move that a braking shuttle gets to at the horizon, or up to about a millionth of it later, still counts, so that rounding errs toward contact. One that's planned to start at the horizon or later never does.
+- With a horizon of zero no move counts, so the shuttle is taken to stand still with its own heading, and an overlap is advised as struck.
 - A path's answer doesn't depend on the other paths in the call, or on the number of cores. Whether a plan is clear doesn't depend on the other plans.
 - A box that only comes within the braking simulation's room can be a hit, just as it can block a plan.
 - A hit's direction and strike speed are those of its reported time, and use the enlarged box with no padding. A box that reaches just to the shuttle's center isn't wholly behind it. Off the axes, rounding can decide such a tie, or one between two velocities.
