@@ -29,15 +29,17 @@ pub data Hazard {
 
 // The hazard's center is measured from `origin`.
 pub inline fn enlarge(track: Track, settings: Settings, origin: Vector) -> Hazard {
-  age = track.age.float_seconds()
-  margin = settings.margin + settings.margin_growth * age
+  // A negative age moves a box back, but mustn't shrink it. That would eat into the fixed margin,
+  // and the less certain a track was, the smaller its box would be.
+  (age, aged) = (track.age.float_seconds(), max(track.age, 0s).float_seconds())
+  margin = settings.margin + settings.margin_growth * aged
   growth = Vector { x: track.speed_error, y: track.error_across() }
   body = Vector { x: track.length / 2.0 + margin, y: track.width / 2.0 + margin }
   Hazard {
     center: track.center - origin + track.velocity.scale(age),
     heading: track.heading,
     velocity: track.velocity,
-    half_size: body + growth.scale(age),
+    half_size: body + growth.scale(aged),
     growth,
   }
 }
@@ -66,7 +68,7 @@ pub proof fn worse_tracks_get_larger_boxes(
   claim small.growth.x >= track.speed_error
     and small.growth.y >= (track.sideways_error else track.speed_error)
 
-  spec (age, older) = (track.age.float_seconds(), worse.age.float_seconds())
+  spec (age, older) = (max(track.age, 0s).float_seconds(), max(worse.age, 0s).float_seconds())
   sides_keep_order(
     track.length, worse.length, track.speed_error, worse.speed_error, age, older, settings,
   )

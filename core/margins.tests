@@ -25,13 +25,21 @@ test "an old track has moved on, and has grown by its age and its speed error" {
   expect hazard.half_size == vec2(5.25, 2.75) and hazard.growth == vec2(1.0, 0.25)
 }
 
+test "a track that's stamped ahead is short of its center, and as large as a fresh one" {
+  hazard = enlarge(Track { ..car, age: -500ms, sideways_error: 0.25 }, settings, vec2(100.0, 50.0))
+  expect hazard.center == vec2(21.5, -0.5)
+  expect hazard.half_size == vec2(2.25, 1.25) and hazard.growth == vec2(1.0, 0.25)
+}
+
 test "a track that's older or less certain never gets a smaller box" (
   age: u32,
   older_by: u32,
   error: u16,
   worse_by: u16,
+  is_ahead: Bool,
 ) {
-  track = Track { ..car, age: age * 1us, speed_error: F64(error) / 100.0 }
+  stamp = if is_ahead { -(age * 1us % 1s) } else { age * 1us }
+  track = Track { ..car, age: stamp, speed_error: F64(error) / 100.0 }
   worse = Track {
     ..track,
     age: track.age + older_by * 1us,
