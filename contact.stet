@@ -43,7 +43,7 @@ Problem is Shown {
   fn text(self) -> Text {
     match self {
       :bad_shuttle => "the shuttle has a negative size, or a number that's out of range"
-      :bad_settings => "the horizon or a margin is negative or out of range"
+      :bad_settings => "the horizon, a margin or the clock allowance is negative or out of range"
       :bad_move(path, move) => "move {move} of path {path} has a number that's out of range"
       :short_path(path) => "path {path} ends before the horizon: add a move that drives on or waits"
       :bad_plan(plan) => "braking plan {plan} has a number that's negative or out of range"
@@ -83,21 +83,26 @@ pub fn assess(
   claim if fails :short_path(p) { has_short_path(candidates, p, settings.horizon) }
 
   claim if succeeds {
-    result.invalid.map(track => track.id) == invalid_ids(objects)
-      and result.invalid.map(track => track.fault) == faults(objects)
+    result.invalid.map(track => track.id) == invalid_ids(objects, settings.clock_allowance)
+      and result.invalid.map(track => track.fault) == faults(objects, settings.clock_allowance)
   }
 
   claim if succeeds { result.paths.size == candidates.size }
 
   // Nothing is called clear while some track couldn't be assessed.
   claim if succeeds and result.paths.any(path => path.braking is :clear(_)) {
-    every track in objects { is_valid(track) }
+    every track in objects { is_valid(track, settings.clock_allowance) }
   }
 
   // Each report is the answer for its own path, among just the valid tracks.
   claim if succeeds {
     any seen: Scene {
-      is_scene_of(seen, shuttle, objects.filter(track => is_valid(track)), settings)
+      is_scene_of(
+        seen,
+        shuttle,
+        objects.filter(track => is_valid(track, settings.clock_allowance)),
+        settings,
+      )
         and every p, path in result.paths {
           is_report_on(path, result.invalid.size > 0, seen, candidates[p], plans, settings.horizon)
         }
@@ -106,7 +111,7 @@ pub fn assess(
 
   // An object that already overlaps is at exactly zero on every path, and no plan is clear of it.
   claim if succeeds {
-    every track in objects.filter(track => is_valid(track)) {
+    every track in objects.filter(track => is_valid(track, settings.clock_allowance)) {
       if really_overlaps(track, shuttle, settings) {
         every path in result.paths { path.has_overlap(track.id) }
       }
@@ -123,7 +128,7 @@ pub fn assess(
   }
 
   check(shuttle, plans, settings)
-  screened = screen(objects)
+  screened = screen(objects, settings.clock_allowance)
   around = Scene(shuttle, objects, screened.valid, settings)
   has_invalid_tracks = not screened.invalid.is_empty()
   reports = path_reports(around, candidates, plans, settings.horizon, has_invalid_tracks) catch _ {
@@ -136,7 +141,7 @@ pub fn assess(
     earliest_is_first(path, has_invalid_tracks, around, candidates[p], plans, settings.horizon)
   }
 
-  spec valid = objects.filter(track => is_valid(track))
+  spec valid = objects.filter(track => is_valid(track, settings.clock_allowance))
   prove every n, track in valid {
     every p, path in reports {
       if really_overlaps(track, shuttle, settings) { path.has_overlap(track.id) }
@@ -188,8 +193,8 @@ pub fn advise(
   claim if fails :short_path(p) { has_short_path(candidates, p, settings.horizon) }
 
   claim if succeeds {
-    result.invalid.map(track => track.id) == invalid_ids(objects)
-      and result.invalid.map(track => track.fault) == faults(objects)
+    result.invalid.map(track => track.id) == invalid_ids(objects, settings.clock_allowance)
+      and result.invalid.map(track => track.fault) == faults(objects, settings.clock_allowance)
   }
 
   claim if succeeds { result.paths.size == candidates.size }
@@ -197,7 +202,12 @@ pub fn advise(
   // Each path has its own report, hits and advice, among just the valid tracks.
   claim if succeeds {
     any seen: Scene {
-      is_scene_of(seen, shuttle, objects.filter(track => is_valid(track)), settings)
+      is_scene_of(
+        seen,
+        shuttle,
+        objects.filter(track => is_valid(track, settings.clock_allowance)),
+        settings,
+      )
         and every p, path in result.paths {
           is_forecast_of(
             path,
@@ -235,12 +245,12 @@ pub fn advise(
   // No advice seems to cover a track that couldn't be assessed.
   claim if succeeds
       and result.paths.any(path => path.advice is :clear(_) | :struck(_) | :strikes(_)) {
-    every track in objects { is_valid(track) }
+    every track in objects { is_valid(track, settings.clock_allowance) }
   }
 
   // An object that already overlaps is a hit at exactly zero under every plan.
   claim if succeeds {
-    every track in objects.filter(track => is_valid(track)) {
+    every track in objects.filter(track => is_valid(track, settings.clock_allowance)) {
       if really_overlaps(track, shuttle, settings) {
         every path in result.paths { path.has_overlap(track.id) }
       }
@@ -248,7 +258,7 @@ pub fn advise(
   }
 
   check(shuttle, plans, settings)
-  screened = screen(objects)
+  screened = screen(objects, settings.clock_allowance)
   around = Scene(shuttle, objects, screened.valid, settings)
   var hazards = List<Hazard>()
   hazards.reserve_exact(screened.valid.size)
@@ -261,7 +271,7 @@ pub fn advise(
     fail first_problem(candidates, settings.horizon)
   }
 
-  spec valid = objects.filter(track => is_valid(track))
+  spec valid = objects.filter(track => is_valid(track, settings.clock_allowance))
   prove every n, track in valid {
     every p, path in advised {
       if really_overlaps(track, shuttle, settings) { path.has_overlap(track.id) }

@@ -7,14 +7,22 @@ pub data Settings {
   horizon: Duration,   // How far ahead to look.
   margin: F64,         // The meters that are added to every side of every box.
   margin_growth: F64,  // The meters that are added to that for each second of a track's age.
+  // How far in the future a track may be stamped, since a sensor's clock can run ahead. At most 1s.
+  clock_allowance: Duration = 0s,
 }
 
 pub fn Settings.is_valid(self) -> Bool {
-  @horizon >= 0s and is_amount(@margin) and is_amount(@margin_growth)
+  @horizon >= 0s
+    and is_amount(@margin)
+    and is_amount(@margin_growth)
+    and 0s <= @clock_allowance <= 1s
 }
 
 pub spec fn are_valid_settings(settings: Settings) -> Bool {
-  settings.horizon >= 0s and 0.0 <= settings.margin <= 1e9 and 0.0 <= settings.margin_growth <= 1e9
+  settings.horizon >= 0s
+    and 0.0 <= settings.margin <= 1e9
+    and 0.0 <= settings.margin_growth <= 1e9
+    and 0s <= settings.clock_allowance <= 1s
 }
 
 // An enlarged box as it is now. It moves at `velocity`, and each side moves outward at `growth`.
@@ -51,7 +59,8 @@ pub proof fn worse_tracks_get_larger_boxes(
   settings: Settings,
   origin: Vector,
 ) {
-  require is_valid(track), is_valid(worse), are_valid_settings(settings)
+  require is_valid(track, settings.clock_allowance), is_valid(worse, settings.clock_allowance)
+  require are_valid_settings(settings)
   require worse.length >= track.length, worse.width >= track.width, worse.age >= track.age
   require worse.speed_error >= track.speed_error
   require (worse.sideways_error else worse.speed_error)

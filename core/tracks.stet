@@ -2,7 +2,7 @@
 
 import ./geometry { Vector, is_amount, is_number, is_vector }
 
-// An object as it was last seen, `age` ago.
+// An object as it was last seen, `age` ago. That's negative if it's stamped in the future.
 pub data Track {
   id: u64,
   center: Vector,
@@ -16,15 +16,15 @@ pub data Track {
   sideways_error: F64? = none,
 }
 
-// The part of a track that's not a number, too large, or negative where it can't be.
+// The part of a track that's not a number, too large, or more negative than it can be.
 pub type Fault = center | heading | size | velocity | speed_error | age
 
 pub data InvalidTrack { id: u64, fault: Fault }
 
 pub fn Track.error_across(self) -> F64 { @sideways_error else @speed_error }
 
-pub fn Track.fault(self) -> Fault? {
-  claim (result is none) == is_valid(self)
+pub fn Track.fault(self, clock_allowance: Duration = 0s) -> Fault? {
+  claim (result is none) == is_valid(self, clock_allowance)
   claim if result is some(fault) { fault == first_fault(self) }
 
   if not is_vector(@center) { return :center }
@@ -32,12 +32,12 @@ pub fn Track.fault(self) -> Fault? {
   if not (is_amount(@length) and is_amount(@width)) { return :size }
   if not is_vector(@velocity) { return :velocity }
   if not (is_amount(@speed_error) and is_amount(@error_across())) { return :speed_error }
-  if @age < 0s { return :age }
+  if @age < -clock_allowance { return :age }
   none
 }
 
 // README.md's rule, which shares no helper or limit with the code that it judges.
-pub spec fn is_valid(track: Track) -> Bool {
+pub spec fn is_valid(track: Track, clock_allowance: Duration) -> Bool {
   -1e9 <= track.center.x <= 1e9
     and -1e9 <= track.center.y <= 1e9
     and -1e9 <= track.heading <= 1e9
@@ -47,7 +47,7 @@ pub spec fn is_valid(track: Track) -> Bool {
     and -1e9 <= track.velocity.y <= 1e9
     and 0.0 <= track.speed_error <= 1e9
     and 0.0 <= (track.sideways_error else 0.0) <= 1e9
-    and track.age >= 0s
+    and track.age.micros() + clock_allowance.micros() >= 0
 }
 
 // The fault of an invalid track's earliest field.
@@ -61,28 +61,31 @@ spec fn first_fault(track: Track) -> Fault {
   :age
 }
 
-pub spec fn faults(tracks: [Track]) -> [Fault] {
-  tracks.filter(track => not is_valid(track)).map(track => first_fault(track))
+pub spec fn faults(tracks: [Track], clock_allowance: Duration) -> [Fault] {
+  tracks.filter(track => not is_valid(track, clock_allowance)).map(track => first_fault(track))
 }
 
-pub spec fn invalid_ids(tracks: [Track]) -> [u64] {
-  tracks.filter(track => not is_valid(track)).map(track => track.id)
+pub spec fn invalid_ids(tracks: [Track], clock_allowance: Duration) -> [u64] {
+  tracks.filter(track => not is_valid(track, clock_allowance)).map(track => track.id)
 }
 
 // `valid` has positions in the caller's list.
 pub data Screened { valid: List<Size>, invalid: List<InvalidTrack> }
 
 // Puts each track in exactly one of two lists, and keeps their order.
-pub fn screen(tracks: [Track]) -> Screened {
+pub fn screen(tracks: [Track], clock_allowance: Duration) -> Screened {
   claim every at in result.valid { at < tracks.size }
-  claim identical(result.valid.map(at => tracks[at]), tracks.filter(track => is_valid(track)))
-  claim result.invalid.map(track => track.id) == invalid_ids(tracks)
-  claim result.invalid.map(track => track.fault) == faults(tracks)
+  claim identical(
+    result.valid.map(at => tracks[at]),
+    tracks.filter(track => is_valid(track, clock_allowance)),
+  )
+  claim result.invalid.map(track => track.id) == invalid_ids(tracks, clock_allowance)
+  claim result.invalid.map(track => track.fault) == faults(tracks, clock_allowance)
 
   var valid = List<Size>(), invalid = List<InvalidTrack>()
   valid.reserve_exact(tracks.size)
   for at, track in tracks {
-    match track.fault() {
+    match track.fault(clock_allowance) {
       some(fault) => invalid.push(InvalidTrack { id: track.id, fault })
       none => valid.push(at)
     }

@@ -32,9 +32,16 @@ test "sizes, errors and ages may be zero, but not negative" {
   expect Track { ..walker, age: -1us }.fault() == :age
 }
 
+test "an age may be negative by as much as the clock allowance, and no more" {
+  allowance = each(0s, 1us, 50ms, 1s)
+  expect Track { ..walker, age: -allowance }.fault(allowance) is none
+  expect Track { ..walker, age: -allowance - 1us }.fault(allowance) == :age
+  expect Track { ..walker, age: -(1 << 60) * 1us }.fault(allowance) == :age
+}
+
 test "tracks that share an identifier are each kept or returned" {
   broken = Track { ..walker, heading: F64.nan(), age: -1s }
-  screened = screen([walker, broken, walker, broken])
+  screened = screen([walker, broken, walker, broken], 0s)
   expect screened.valid == [0, 2]
   expect screened.invalid == List.filled(2, InvalidTrack { id: 7, fault: :heading })
 }

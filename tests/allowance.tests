@@ -1,0 +1,118 @@
+// Tracks that are stamped a little in the future.
+
+import contact {
+  BrakingPlan, Hit, InvalidTrack, Move, Path, PathAdvice, Settings, Shuttle, Track, advise, assess,
+}
+import vectors { vec2 }
+
+// Its front is at x = 2, and its sides are at y = 1 and y = -1.
+const shuttle = Shuttle { center: vec2(0.0, 0.0), heading: 0.0, length: 4.0, width: 2.0 }
+const ahead: [Path] = [Path { moves: [Move { heading: 0.0, speed: 8.0, duration: 5s }] }]
+
+const plans: List<BrakingPlan> =
+  [1.0, 2.0, 4.0].map(deceleration => BrakingPlan { deceleration, delay: 0s })
+
+const strict = Settings { horizon: 5s, margin: 0.0, margin_growth: 0.0 }
+const lenient = Settings { ..strict, clock_allowance: 50ms }
+
+// A box that's 1 m on each side, and goes along the x axis.
+fn square(id: u64, x: F64, age: Duration, speed: F64 = 0.0) -> Track {
+  Track {
+    id,
+    center: vec2(x, 0.0),
+    heading: 0.0,
+    length: 1.0,
+    width: 1.0,
+    velocity: vec2(speed, 0.0),
+    speed_error: 0.0,
+    age,
+  }
+}
+
+// Makes both calls, which have to agree, and to return just these invalid tracks.
+fn answer(
+  tracks: [Track],
+  settings: Settings = lenient,
+  invalid: [InvalidTrack] = [],
+) -> PathAdvice {
+  report = assess(shuttle, tracks, ahead, plans, settings)
+  advised = advise(shuttle, tracks, ahead, plans, settings)
+  expect report.invalid == invalid and advised.invalid == invalid
+  expect report.paths == [advised.paths[0].report]
+  advised.paths[0]
+}
+
+fn expect_contact(path: PathAdvice, id: u64, begins: Duration, ends: Duration) {
+  expect path.report.contacts.map(found => found.id) == [id]
+  found = path.report.contacts[0]
+  expect (found.begins - begins).abs() <= 2ms and (found.ends - ends).abs() <= 2ms
+}
+
+test "a track within the allowance is assessed" {
+  path = answer([square(1, 24.5, each(-20ms, -50ms))])
+  expect_contact(path, 1, 2.75s, 3.375s)
+  expect path.report.braking == :clear(1) and path.advice == :clear(1)
+}
+
+test "a track beyond the allowance is invalid for its age, and the allowance is usually zero" {
+  (age, settings) = each((-50_001us, lenient), (-1us, strict))
+  path = answer([square(1, 24.5, age)], settings, [InvalidTrack { id: 1, fault: :age }])
+  expect path.report.contacts.is_empty()
+  expect path.report.braking == :clear_of_valid_tracks(0)
+  expect path.advice == :clear_of_valid_tracks(0)
+}
+
+test "a track gets to its reported center only when its stamp comes due" {
+  expect_contact(answer([square(1, 42.0, -50ms, -10.0)]), 1, 2.222s, 2.5s)
+  expect_contact(answer([square(1, 42.0, 0s, -10.0)]), 1, 2.194s, 2.472s)
+}
+
+test "a track that will have left by its stamp can still overlap now" {
+  path = answer([square(1, 2.8, -50ms, 10.0)])
+  expect_contact(path, 1, 0s, 100ms)
+  expect path.report.contacts[0].begins == 0s
+  hit = Hit { id: 1, time: 0s, is_from_behind: false, strike_speed: 8.0 }
+  expect path.outcomes.map(outcome => outcome.hits) == [[hit], [hit], [hit]]
+  expect path.advice == :strikes(2)
+
+  gone = answer([square(1, 2.8, 0s, 10.0)])
+  expect gone.report.contacts.is_empty() and gone.advice == :clear(0)
+}
+
+test "the allowance excuses no other fault, and the earliest field's is still reported" {
+  tracks = [
+    square(1, F64.nan(), -20ms),
+    Track { ..square(2, 30.0, -60ms), width: -1.0 },
+    square(3, 24.5, -20ms),
+  ]
+
+  invalid = [InvalidTrack { id: 1, fault: :center }, InvalidTrack { id: 2, fault: :size }]
+  path = answer(tracks, lenient, invalid)
+  expect_contact(path, 3, 2.75s, 3.375s)
+  expect path.report.braking == :clear_of_valid_tracks(1)
+  expect path.advice == :clear_of_valid_tracks(1)
+}
+
+test "an allowance below zero or above a second is refused" {
+  bad = Settings { ..strict, clock_allowance: each(-1us, 1s + 1us) }
+  expect assess(shuttle, [], ahead, plans, bad) fails :bad_settings
+  expect advise(shuttle, [], ahead, plans, bad) fails :bad_settings
+  expect answer([], Settings { ..strict, clock_allowance: 1s }).advice == :clear(0)
+}
+
+test "the allowance doesn't change an old track's box" {
+  old_track = Track { ..square(1, 24.5, 100ms), speed_error: 0.3 }
+  settings = Settings { ..strict, margin: 0.2, margin_growth: 0.5 }
+  path = answer([old_track], Settings { ..settings, clock_allowance: 50ms })
+  expect_contact(path, 1, 2.617s, 3.543s)
+  expect path == answer([old_track], settings)
+}
+
+test "neither a speed error nor the margin's growth hides an overlap that's stamped ahead" {
+  // Its back is 1 cm inside the shuttle's margin, and it's leaving.
+  margin = each(0.0, 0.2)
+  track = Track { ..square(1, 3.49 + margin, -50ms, 20.0), speed_error: each(0.0, 0.3, 11.0, 1e9) }
+  path = answer([track], Settings { ..lenient, margin, margin_growth: each(0.0, 0.5, 1e9) })
+  expect path.report.threat()?.begins == 0s and path.report.braking == :none_clear
+  expect path.outcomes.map(outcome => outcome.hits[0].time) == [0s, 0s, 0s]
+}
