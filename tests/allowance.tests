@@ -3,7 +3,10 @@
 import contact {
   BrakingPlan, Hit, InvalidTrack, Move, Path, PathAdvice, Settings, Shuttle, Track, advise, assess,
 }
+import random
 import vectors { vec2 }
+import ./compare { contacts_match, hits_match, plan_matches }
+import ./scenes { Scene, any_plan, any_scene, between, stamp_ahead }
 
 // Its front is at x = 2, and its sides are at y = 1 and y = -1.
 const shuttle = Shuttle { center: vec2(0.0, 0.0), heading: 0.0, length: 4.0, width: 2.0 }
@@ -115,4 +118,61 @@ test "neither a speed error nor the margin's growth hides an overlap that's stam
   path = answer([track], Settings { ..lenient, margin, margin_growth: each(0.0, 0.5, 1e9) })
   expect path.report.threat()?.begins == 0s and path.report.braking == :none_clear
   expect path.outcomes.map(outcome => outcome.hits[0].time) == [0s, 0s, 0s]
+}
+
+test "a walker in the lane is a threat in every frame, with ages from -5 to 45 ms" {
+  settings = Settings { horizon: 5s, margin: 0.2, margin_growth: 0.5, clock_allowance: 5ms }
+  walker = Track { ..square(1, 24.5, each(-5..=45) * 1ms), speed_error: 0.3 }
+  expect answer([walker], settings).report.threat()?.id == 1
+}
+
+test "contacts, plans and hits match the plain version when tracks are stamped ahead" (seed: u64) {
+  var rng = random.new(seed)
+  var scene = any_scene(edit rng, rng.below(40))
+  stamp_ahead(edit rng, edit scene)
+  plan = any_plan(edit rng)
+  report = assess(scene.shuttle, scene.tracks, [scene.path], [plan], scene.settings)
+  path = advise(scene.shuttle, scene.tracks, [scene.path], [plan], scene.settings).paths[0]
+  expect report.invalid.is_empty() and report.paths == [path.report]
+  expect contacts_match(scene, path.report.contacts)
+  expect plan_matches(scene, plan, path.report.braking == :clear(0))
+  expect hits_match(scene, plan, path.outcomes[0].hits)
+}
+
+fn contacts_in(scene: Scene) -> List<contact.Contact> {
+  assess(scene.shuttle, scene.tracks, [scene.path], [], scene.settings).paths[0].contacts
+}
+
+// This doesn't use the plain version, which would share a mistake in the formula for a box.
+test "more doubt about a track that's stamped ahead never loses or shortens its contact" (
+  seed: u64,
+) {
+  var rng = random.new(seed)
+  var scene = any_scene(edit rng, 60)
+  stamp_ahead(edit rng, edit scene)
+  before = contacts_in(scene)
+
+  scene.settings.margin_growth += between(edit rng, 0.1, 2.0)
+  for edit track in scene.tracks { track.speed_error += between(edit rng, 0.1, 2.0) }
+  after = contacts_in(scene)
+  for found in before {
+    expect after.any(wider => {
+      wider.id == found.id and wider.begins <= found.begins + 1us and wider.ends >= found.ends - 1us
+    })
+  }
+}
+
+test "the allowance changes no answer when no age is negative" (seed: u64) {
+  var rng = random.new(seed)
+  var scene = any_scene(edit rng, rng.between(1, 40))
+  if rng.chance(0.3) { scene.tracks[0].width = -1.0 }
+  listed = List.filled_by(4, _ => any_plan(edit rng))
+  report = assess(scene.shuttle, scene.tracks, [scene.path], listed, scene.settings)
+  advised = advise(scene.shuttle, scene.tracks, [scene.path], listed, scene.settings)
+
+  for allowance in [1us, rng.below(1_000_000) * 1us, 1s] {
+    scene.settings.clock_allowance = allowance
+    expect assess(scene.shuttle, scene.tracks, [scene.path], listed, scene.settings) == report
+    expect advise(scene.shuttle, scene.tracks, [scene.path], listed, scene.settings) == advised
+  }
 }

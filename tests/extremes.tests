@@ -6,7 +6,7 @@ import contact {
 import random { Rng }
 import ./compare { first_touch, legs_under, plain_touches }
 import ./plain { contact_times, direction }
-import ./scenes { Scene, any_plan, any_scene, between }
+import ./scenes { Scene, any_plan, any_scene, between, stamp_ahead }
 
 const amounts: [F64] = [0.0, -0.0, 5e-324, 1e-40, 1e-9, 1.0, 7.0, 1e9]
 const longest = (1 << 60) * 1us
@@ -58,9 +58,10 @@ fn extreme_scene(edit rng: Rng) -> Scene {
   }
 }
 
-fn finds_every_contact(seed: u64) -> Bool {
+fn finds_every_contact(seed: u64, is_ahead: Bool = false) -> Bool {
   var rng = random.new(seed)
-  scene = extreme_scene(edit rng)
+  var scene = extreme_scene(edit rng)
+  if is_ahead { stamp_ahead(edit rng, edit scene) }
   report = assess(scene.shuttle, scene.tracks, [scene.path], [], scene.settings)
   report.invalid.is_empty() and scene.tracks.all(track => {
     exact = contact_times(scene.shuttle, scene.path, track, scene.settings) else return true
@@ -75,6 +76,10 @@ fn finds_every_contact(seed: u64) -> Bool {
 
 test "no contact is lost at the edges of the valid range" (seed: u64) {
   expect finds_every_contact(seed)
+}
+
+test "nor is one lost there if its track is stamped ahead" (seed: u64) {
+  expect finds_every_contact(seed, is_ahead: true)
 }
 
 test "a touch of 3 microseconds is found in a move of 1000 hours" {

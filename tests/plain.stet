@@ -16,12 +16,15 @@ pub fn corners(center: Vector, heading: F64, length: F64, width: F64) -> Corners
 
 // A track's enlarged box, `time` seconds from now.
 pub fn enlarged(track: Track, settings: Settings, time: F64) -> Corners {
-  age = track.age.float_seconds()
+  since_stamp = track.age.float_seconds() + time
+
+  // A track that's stamped ahead is enlarged as a fresh one is.
+  age = if track.age < 0s { 0.0 } else { track.age.float_seconds() }
   unseen = age + time
   margin = settings.margin + settings.margin_growth * age
   length = track.length + 2.0 * (margin + track.speed_error * unseen)
   width = track.width + 2.0 * (margin + (track.sideways_error else track.speed_error) * unseen)
-  corners(track.center + track.velocity.scale(unseen), track.heading, length, width)
+  corners(track.center + track.velocity.scale(since_stamp), track.heading, length, width)
 }
 
 // The directions that the sides of two boxes face.

@@ -72,6 +72,15 @@ pub fn any_scene(edit rng: Rng, track_count: Size) -> Scene {
   }
 }
 
+// Gives a scene a clock allowance, and stamps about half its tracks ahead by up to all of it.
+pub fn stamp_ahead(edit rng: Rng, edit scene: Scene) {
+  allowance = if rng.chance(0.2) { 1s } else { 1us + time_up_to(edit rng, 1s) }
+  scene.settings.clock_allowance = allowance
+  for edit track in scene.tracks {
+    if rng.chance(0.5) { track.age = time_up_to(edit rng, allowance) - allowance }
+  }
+}
+
 pub fn any_plan(edit rng: Rng) -> BrakingPlan {
   BrakingPlan {
     deceleration: up_to(edit rng, 8.0),
