@@ -1,6 +1,7 @@
 // Turns a track into the enlarged box that the shuttle has to stay out of.
 
 import ./geometry { Vector, is_amount }
+import ./rows { greater }
 import ./tracks { Track, is_valid }
 
 pub data Settings {
@@ -37,9 +38,11 @@ pub data Hazard {
 
 // The hazard's center is measured from `origin`.
 pub inline fn enlarge(track: Track, settings: Settings, origin: Vector) -> Hazard {
+  age = track.age.float_seconds()
+
   // A negative age moves a box back, but mustn't shrink it. That would eat into the fixed margin,
   // and the less certain a track was, the smaller its box would be.
-  (age, aged) = (track.age.float_seconds(), max(track.age, 0s).float_seconds())
+  aged = greater(age, 0.0)
   margin = settings.margin + settings.margin_growth * aged
   growth = Vector { x: track.speed_error, y: track.error_across() }
   body = Vector { x: track.length / 2.0 + margin, y: track.width / 2.0 + margin }
@@ -77,7 +80,8 @@ pub proof fn worse_tracks_get_larger_boxes(
   claim small.growth.x >= track.speed_error
     and small.growth.y >= (track.sideways_error else track.speed_error)
 
-  spec (age, older) = (max(track.age, 0s).float_seconds(), max(worse.age, 0s).float_seconds())
+  spec age = greater(track.age.float_seconds(), 0.0)
+  spec older = greater(worse.age.float_seconds(), 0.0)
   sides_keep_order(
     track.length, worse.length, track.speed_error, worse.speed_error, age, older, settings,
   )
