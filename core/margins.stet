@@ -2,7 +2,7 @@
 
 import ./geometry { Vector, is_amount }
 import ./rows { greater }
-import ./tracks { Track, is_valid }
+import ./tracks { Track, is_valid, screen }
 
 pub data Settings {
   horizon: Duration,   // How far ahead to look.
@@ -52,6 +52,27 @@ pub inline fn enlarge(track: Track, settings: Settings, origin: Vector) -> Hazar
     velocity: track.velocity,
     half_size: body + growth.scale(aged),
     growth,
+  }
+}
+
+// If no age is negative, the clock allowance changes neither which tracks are valid, nor their
+// faults, nor their boxes.
+pub proof fn the_allowance_only_matters_to_negative_ages(
+  tracks: [Track],
+  settings: Settings,
+  origin: Vector,
+) {
+  require are_valid_settings(settings), every track in tracks { track.age >= 0s }
+
+  spec (given, strict) = (screen(tracks, settings.clock_allowance), screen(tracks, 0s))
+  claim identical(given.valid.map(at => tracks[at]), strict.valid.map(at => tracks[at]))
+  claim given.invalid.map(track => track.id) == strict.invalid.map(track => track.id)
+  claim given.invalid.map(track => track.fault) == strict.invalid.map(track => track.fault)
+  claim every track in tracks {
+    identical(
+      enlarge(track, settings, origin),
+      enlarge(track, Settings { ..settings, clock_allowance: 0s }, origin),
+    )
   }
 }
 

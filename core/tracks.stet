@@ -27,6 +27,9 @@ pub fn Track.fault(self, clock_allowance: Duration = 0s) -> Fault? {
   claim (result is none) == is_valid(self, clock_allowance)
   claim if result is some(fault) { fault == first_fault(self) }
 
+  // A track within the allowance is never invalid for its age, and one beyond it is always invalid.
+  claim if @age >= -clock_allowance { result != :age } else { result is not none }
+
   if not is_vector(@center) { return :center }
   if not is_number(@heading) { return :heading }
   if not (is_amount(@length) and is_amount(@width)) { return :size }
