@@ -1,7 +1,7 @@
 # Notes
 
 ## Open questions about the spec
-- **Should a negative age shrink a track's box?** Taken as given, it would take `speed_error × -age` and `margin_growth × -age` off each side. A less certain track would then get a smaller box, against rule 6. And a box could lose its fixed margin or be smaller than its object, hiding an overlap, against rules 2 and 9. So the age as given places the box, but it's enlarged as for an age of zero. The alternative is to let it shrink, but never below the fixed margin. With errors of 0.3 m/s, a growth of 0.5 and an age of -50 ms, that would bring each side in by at most 4 cm.
+- **Should a negative age shrink a track's box?** Taken as given, it would take `speed_error × -age` and `margin_growth × -age` off each side. A less certain track would then get a smaller box, against rule 6. And a box could lose its fixed margin or be smaller than its object, hiding an overlap, against rules 2 and 9. So the age as given places the box, but it's enlarged as for an age of zero. The alternative is to let it shrink, but never below the fixed margin. With errors of 0.3 m/s, a growth of 0.5 and an age of -50 ms, that would bring each side in by at most 4 cm, and the vector loops would have to handle a box that starts to grow late.
 
 ## Rules that must always hold
 1. A plan is called clear only if no enlarged box touches the shuttle within the horizon.

@@ -76,8 +76,19 @@ match path.advice {
 
 **The advice has limits.** It weighs only the shuttle's own speed, so being struck counts as zero however fast the other object is. It knows nothing of mass, or of which track is a person. It sees nothing past the horizon.
 
+### When a sensor's clock runs ahead
+Its freshest tracks then arrive with a negative age, which makes them invalid unless you give a `clock_allowance`. That's zero by default, and can be up to 1 s.
+
+```stet
+settings = Settings { horizon: 5s, margin: 0.2, margin_growth: 0.5, clock_allowance: 50ms }
+```
+
+Both calls then assess a track whose age is -50 ms or more, and one that's stamped further ahead is still invalid for its age. A track gets to its reported center only when its stamp comes due, so at 10 m/s with an age of -50 ms, it's now 0.5 m short of there. All times are still counted from now.
+
+**A negative age never shrinks a box.** It's enlarged as for an age of zero, so its speed error counts from now. Nothing is added for the time until its stamp, or for the clock's own error, so your margin has to cover those.
+
 ## What the answers mean
-- **Enlarged boxes.** At `t` seconds from now, a track's box has moved by `velocity × (age + t)`, and each side has moved outward by `margin + margin_growth × age + speed_error × (age + t)`. A track's `sideways_error`, if it has one, replaces `speed_error` across its heading.
+- **Enlarged boxes.** At `t` seconds from now, a track's box has moved by `velocity × (age + t)`, and each side has moved outward by `margin + margin_growth × age + speed_error × (age + t)`. In that second formula, a negative age counts as zero. A track's `sideways_error`, if it has one, replaces `speed_error` across its heading.
 - **Contacts** run from an object's first touch to its last, within the horizon. An object that already overlaps begins at exactly zero.
 - **Braking** is `:clear(i)` for the gentlest plan that touches nothing: the one with the least deceleration, then the longest delay, then the first listed. It's `:clear_of_valid_tracks(i)` instead while any track is invalid, and otherwise `:none_clear`. A shuttle that has stopped can still be hit.
 - **Hits.** A plan has one for each valid track whose enlarged box touches the shuttle within the horizon as it follows that plan. The earliest is first, and a tie goes to the earlier track. A plan has none exactly when the simulation finds it clear. Beside the track's `id`, each has:
@@ -89,8 +100,8 @@ match path.advice {
   2. `:struck(i)`, for the gentlest plan whose strike speed is zero.
   3. `:strikes(i)`, for the plan with the lowest strike speed, compared as reported. A tie goes to the greatest deceleration, then the shortest delay, then the first listed.
   4. `:no_plans`, if none was listed.
-- **Invalid tracks** come back in `report.invalid`, each with its identifier and its fault. A track is valid if all its lengths, speeds and angles are numbers within ±10⁹, and its sizes, errors and age aren't negative.
-- **Your own mistakes** make the call fail with a `Problem`: a shuttle, move, plan or setting that's out of range in the same way, or a path that ends before the horizon.
+- **Invalid tracks** come back in `report.invalid`, each with its identifier and its fault. A track is valid if all its lengths, speeds and angles are numbers within ±10⁹, its sizes and errors aren't negative, and its age isn't negative by more than the clock allowance.
+- **Your own mistakes** make the call fail with a `Problem`: a shuttle, move, plan or setting that's out of range in the same way, a clock allowance below zero or above 1 s, or a path that ends before the horizon.
 - **Tolerance.** The vector loops use F32, and pad each box so that rounding errs toward contact. To within 1 µs, each contact covers the plain F64 version's, and is covered by the one that it gives with 2 mm more margin. That's for scenes of about 100 m and 5 s. The padding grows by a few micrometers for each meter of distance or travel. The braking simulation keeps up to 1 cm more room, or more on a move that brakes for kilometers or comes many minutes from now.
 
 **A turn sweeps no area.** The heading changes at once between two moves, and the sliver that a corner would cross isn't tested, so your margin has to cover it. On a 4 m by 2 m shuttle, that's up to 2 cm for each degree. In a right-angle turn, its corner would pass 58 cm outside both of its positions. A post there gets no contact and no hit, and a plan can be called clear of it.
@@ -138,10 +149,12 @@ The claims are at the top of `assess` and `advise`, and the lemmas are in core/p
 - A call never panics or runs forever, unless memory runs out.
 - It fails exactly when your own input is wrong, and the `Problem` names something that really is. No track can make it fail.
 - `report.invalid` has exactly the invalid tracks, in order, each with its identifier and the fault of its earliest field. No plan is called `:clear` while there's one.
+- A track within the clock allowance never comes back as invalid for its age, and one beyond it always comes back as invalid.
+- If no age is negative, the allowance doesn't change which tracks are valid, their faults or their enlarged boxes.
 - There's one report for each path, worked out from that path's own moves and all the valid tracks.
 - Its contacts are exactly the tracks that the vector loops find to touch, each once, with its own identifier, from the first touch found to the last. None is lost on the way. The threat is the earliest, and a tie goes to the earlier track.
 - The simulation finds each plan either clear or blocked, and never both, whatever the other plans are. The chosen plan is one that it finds clear. It finds each gentler plan blocked, and each equal one that's listed earlier. For `:none_clear`, it finds them all blocked.
-- An older or less certain track never gets a smaller enlarged box, before the padding for rounding is added.
+- An older or less certain track never gets a smaller enlarged box, before the padding for rounding is added. Nor is any box smaller than its track with the fixed margin, even if its age is negative.
 
 **Proved of `advise`, for every input:**
 - All of the above holds for it too.
@@ -163,6 +176,6 @@ Both take it as given that a heading's F32 cosine and sine are within 2⁻²³. 
 - that the quick test which rules a plan out by the threat never rules out one that stays well clear
 - each hit's direction and strike speed, and its time if that's after the brakes come on
 - that no time is earlier or later than the tolerance allows, and all rounding outside the ranges above
-- that a path's answer doesn't depend on the other paths, or on the number of cores. The claims allow just one answer once a path is cut into stretches, but don't say where it's cut. For the same reason, it's only tested that `advise` and `assess` give equal reports.
+- that a path's answer doesn't depend on the other paths, or on the number of cores. The claims allow just one answer once a path is cut into stretches, but don't say where it's cut. For the same reason, it's only tested that `advise` and `assess` give equal reports, and that their whole answers are the same with any clock allowance if no age is negative.
 
 So **it's tested, and not proved, that a clear plan really touches no enlarged box, and that no contact or hit after time zero is missed.** The tests use cases worked out by hand, and plans that only just graze something. They compare random scenes, the town, the faintest touches and the edges of the valid range with independent plain versions, tests/plain.stet, tests/plain_braking.stet and tests/plain_hits.stet.
