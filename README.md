@@ -143,39 +143,43 @@ To time your own machine, build bench/main.stet for the streets, or bench/drive.
 For `advise`, core/forecast.stet runs the first four in the same way. Then core/hits.stet finds every box that each plan touches, core/journey.stet works out the shuttle's place and speeds in F64, and core/advice.stet picks the plan.
 
 ## What's proved, and what's only tested
-The claims are at the top of `assess` and `advise`, and the lemmas are in core/proofs/. No rule relies on a check at run time.
+**It's tested, and not proved, that a clear plan really touches no enlarged box, and that no contact or hit after time zero is missed.** The package searches for touches on each path as it's planned, and simulates each braking plan. Most of the proofs say that the answers follow from what those two find, and not that they find the truth.
 
-**Proved, for every input:**
+The claims are at the top of `assess` and `advise`, and the lemmas are in core/proofs/ and core/margins.stet. No rule relies on a check at run time.
+
+**Proved of both calls, for every input:**
 - A call never panics or runs forever, unless memory runs out.
 - It fails exactly when your own input is wrong, and the `Problem` names something that really is. No track can make it fail.
 - `report.invalid` has exactly the invalid tracks, in order, each with its identifier and the fault of its earliest field. No plan is called `:clear` while there's one.
 - A track within the clock allowance never comes back as invalid for its age, and one beyond it always comes back as invalid.
 - If no age is negative, the allowance doesn't change which tracks are valid, their faults or their enlarged boxes.
 - There's one report for each path, worked out from that path's own moves and all the valid tracks.
-- Its contacts are exactly the tracks that the vector loops find to touch, each once, with its own identifier, from the first touch found to the last. None is lost on the way. The threat is the earliest, and a tie goes to the earlier track.
-- The simulation finds each plan either clear or blocked, and never both, whatever the other plans are. The chosen plan is one that it finds clear. It finds each gentler plan blocked, and each equal one that's listed earlier. For `:none_clear`, it finds them all blocked.
+- A path has one contact for each track that the search finds to touch, and no other. It has that track's identifier, and runs from the first touch found to the last. The threat is the earliest, and a tie goes to the earlier track.
+- The simulation judges each plan by itself. The chosen plan is the gentlest that it finds clear, and a tie goes to the first listed. `:none_clear` means that it finds none clear.
 - An older or less certain track never gets a smaller enlarged box, before the padding for rounding is added. Nor is any box smaller than its track with the fixed margin, even if its age is negative.
 
-**Proved of `advise`, for every input:**
-- All of the above holds for it too.
-- Each plan's hits are exactly the valid tracks that the simulation finds to touch, each once, with its own identifier. The earliest is first, and a tie goes to the earlier track. A contact that begins by the time the brakes come on is a hit at that same time.
+**Also proved of `advise`, for every input:**
+- A plan has one hit for each valid track that the simulation finds to touch, and no other. It has that track's identifier. The earliest is first, and a tie goes to the earlier track.
+- A contact that begins by the time the brakes come on is a hit at that same time.
 - A plan has no hits exactly when the simulation finds it clear, and one with a hit is never advised as clear.
-- The advice is the first kind that applies to the hits as they're reported, with its ties broken as above. Whenever a plan is listed, one is advised, and no listed plan has a lower strike speed.
-- Advice that names a plan is of a kind for the valid tracks only exactly when some track is invalid.
+- The advice follows from the reported hits, by the rules above. Whenever a plan is listed, one is advised, and no listed plan has a lower reported strike speed.
+- Advice that names a plan says that it covers only the valid tracks if some track is invalid, and never otherwise.
 
-**Proved about rounding,** for lengths of up to 100 km, speeds of up to 1 km/s and times of up to 100 s:
-- A track whose enlarged box overlaps the shuttle now, in F64, has a contact at exactly zero on every path, and no plan is clear. It's a hit at exactly zero under every plan.
-- The loop that times a box on a leg finds every moment at which they touch in F64.
+**Proved about rounding,** for sizes and distances from the shuttle of up to 100 km, speeds of up to 1 km/s and times of up to 100 s:
+- A valid track whose enlarged box overlaps the shuttle now, in F64, has a contact at exactly zero on every path, and no plan is clear. It's a hit at exactly zero under every plan.
+- When the search times a box against a move as it's planned, it finds every moment at which they touch in F64. This doesn't cover a shuttle that's braking.
 
-Both take it as given that a heading's F32 cosine and sine are within 2⁻²³. The second also takes it that a leg's length and times are rounded just once, and its place by no more than 24 roundings of the distance driven. Those are only tested, in tests/premises.tests.
+Both take it as given that a heading's F32 cosine and sine are within 2⁻²³. The second also takes it that a move's length and times are rounded just once, and that its place is off by no more than 24 roundings of the distance driven. Those are only tested, in tests/premises.tests.
 
-**Only tested.** The other proofs take the arithmetic as it is, and don't say that it describes the real world. So these are only tested:
-- the formula for an enlarged box, and where each leg is placed
-- that the quick tests which pick the boxes to time never drop one that touches. Their padding is counted by hand.
-- the braking simulation's times and steps, and their padding, which is also counted by hand
-- that the quick test which rules a plan out by the threat never rules out one that stays well clear
-- each hit's direction and strike speed, and its time if that's after the brakes come on
+**Only tested:**
+- the formula for an enlarged box, and where each move is placed
+- that the quick checks which pick the boxes to time never drop one that touches
+- where the simulation puts a braking shuttle, and that it allows enough for rounding
+- that a plan which stays well clear is never ruled out
+- each hit's direction and strike speed, which the advice depends on, and its time if that's after the brakes come on
 - that no time is earlier or later than the tolerance allows, and all rounding outside the ranges above
-- that a path's answer doesn't depend on the other paths, or on the number of cores. The claims allow just one answer once a path is cut into stretches, but don't say where it's cut. For the same reason, it's only tested that `advise` and `assess` give equal reports, and that their whole answers are the same with any clock allowance if no age is negative.
+- that a path's answer doesn't depend on the other paths, or on the number of cores
+- that `advise` and `assess` give equal reports
+- that the whole answer is the same with any clock allowance, if no age is negative
 
-So **it's tested, and not proved, that a clear plan really touches no enlarged box, and that no contact or hit after time zero is missed.** The tests use cases worked out by hand, and plans that only just graze something. They compare random scenes, the town, the faintest touches and the edges of the valid range with independent plain versions, tests/plain.stet, tests/plain_braking.stet and tests/plain_hits.stet.
+The tests use cases worked out by hand, and plans that only just graze something. They compare random scenes, the town, the faintest touches and the edges of the valid range with independent plain versions, tests/plain.stet, tests/plain_braking.stet and tests/plain_hits.stet.
