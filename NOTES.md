@@ -1,7 +1,7 @@
 # Notes
 
 ## Open questions about the spec
-- **Should a negative age shrink a track's box?** Taken as given, it would take `speed_error × -age` and `margin_growth × -age` off each side. A less certain track would then get a smaller box, against rule 6. And a box could lose its fixed margin or be smaller than its object, hiding an overlap, against rules 2 and 9. So the age as given places the box, but it's enlarged as for an age of zero. The alternative is to let it shrink, but never below the fixed margin. With errors of 0.3 m/s, a growth of 0.5 and an age of -50 ms, that would bring each side in by at most 4 cm, and the vector loops would have to handle a box that starts to grow late.
+None.
 
 ## Rules that must always hold
 1. A plan is called clear only if no enlarged box touches the shuttle within the horizon.
@@ -19,6 +19,7 @@
 ## Other rules
 - Boxes that only touch count as overlapping, and so does a touch exactly at the horizon.
 - A track's box is first moved on by its velocity for its age, or back if that's negative. "Already overlapping" is judged there, after it's enlarged.
+- A negative age moves a box, and neither shrinks nor grows it.
 - A number that's -0 means the same as 0.
 - Tracks that share an identifier are each assessed, and each reported.
 - If a track has several faults, the one that's reported is that of its earliest field.
@@ -31,5 +32,6 @@
 - A path's answer doesn't depend on the other paths in the call, or on the number of cores. Whether a plan is clear doesn't depend on the other plans.
 - A box that only comes within the braking simulation's room can be a hit, just as it can block a plan.
 - A hit's direction and strike speed are those of its reported time, and use the enlarged box with no padding. A box that reaches just to the shuttle's center isn't wholly behind it. Off the axes, rounding can decide such a tie, or one between two velocities.
+- A hit's direction ignores the track's speed error. Turning has no speed, so a shuttle that only pivots into something is struck.
 - For a hit, time zero belongs to the first move that takes any time. A move that takes none can cause a hit, but gives it no heading or speed.
 - A cap that's down to 10⁻¹⁰ of its first speed counts as zero, so that rounding never gives a stopped shuttle a strike speed.
