@@ -96,6 +96,21 @@ test "the allowance excuses no other fault, and the earliest field's is still re
   expect path.advice == :clear_of_valid_tracks(1)
 }
 
+test "a track's age comes after its speed error, and before its sideways error" {
+  tracks = [
+    Track { ..square(1, 30.0, -1us), sideways_error: -1.0 },
+    Track { ..square(2, 30.0, -1us), speed_error: -1.0 },
+    Track { ..square(3, 30.0, 0s), sideways_error: -1.0 },
+  ]
+
+  others = [
+    InvalidTrack { id: 2, fault: :speed_error },
+    InvalidTrack { id: 3, fault: :speed_error },
+  ]
+  _ = answer(tracks, strict, [InvalidTrack { id: 1, fault: :age }, others[0], others[1]])
+  _ = answer(tracks, lenient, [InvalidTrack { id: 1, fault: :speed_error }, others[0], others[1]])
+}
+
 test "an allowance below zero or above a second is refused" {
   bad = Settings { ..strict, clock_allowance: each(-1us, 1s + 1us) }
   expect assess(shuttle, [], ahead, plans, bad) fails :bad_settings
