@@ -25,7 +25,7 @@ pub fn Track.error_across(self) -> F64 { @sideways_error else @speed_error }
 
 pub fn Track.fault(self, clock_allowance: Duration = 0s) -> Fault? {
   claim (result is none) == is_valid(self, clock_allowance)
-  claim if result is some(fault) { fault == first_fault(self) }
+  claim if result is some(fault) { fault == first_fault(self, clock_allowance) }
 
   // A track within the allowance is never invalid for its age, and one beyond it is always invalid.
   claim if @age >= -clock_allowance { result != :age } else { result is not none }
@@ -53,19 +53,22 @@ pub spec fn is_valid(track: Track, clock_allowance: Duration) -> Bool {
     and track.age.micros() + clock_allowance.micros() >= 0
 }
 
-// The fault of an invalid track's earliest field.
-spec fn first_fault(track: Track) -> Fault {
+// The fault of an invalid track's earliest field. There's a line for each field, in Track's order.
+spec fn first_fault(track: Track, clock_allowance: Duration) -> Fault {
   if not (-1e9 <= track.center.x <= 1e9 and -1e9 <= track.center.y <= 1e9) { return :center }
   if not -1e9 <= track.heading <= 1e9 { return :heading }
-  if not (0.0 <= track.length <= 1e9 and 0.0 <= track.width <= 1e9) { return :size }
+  if not 0.0 <= track.length <= 1e9 { return :size }
+  if not 0.0 <= track.width <= 1e9 { return :size }
   if not (-1e9 <= track.velocity.x <= 1e9 and -1e9 <= track.velocity.y <= 1e9) { return :velocity }
   if not 0.0 <= track.speed_error <= 1e9 { return :speed_error }
-  if not 0.0 <= (track.sideways_error else 0.0) <= 1e9 { return :speed_error }
-  :age
+  if track.age.micros() + clock_allowance.micros() < 0 { return :age }
+  :speed_error  // Only the sideways error is left.
 }
 
 pub spec fn faults(tracks: [Track], clock_allowance: Duration) -> [Fault] {
-  tracks.filter(track => not is_valid(track, clock_allowance)).map(track => first_fault(track))
+  tracks
+    .filter(track => not is_valid(track, clock_allowance))
+    .map(track => first_fault(track, clock_allowance))
 }
 
 pub spec fn invalid_ids(tracks: [Track], clock_allowance: Duration) -> [u64] {
