@@ -22,7 +22,7 @@ None.
 - A negative age moves a box, and neither shrinks nor grows it.
 - A number that's -0 means the same as 0.
 - Tracks that share an identifier are each assessed, and each reported.
-- If a track has several faults, the one that's reported is that of its earliest field.
+- If a track has several faults, the one that's reported is that of its earliest field. A bad sideways error is reported as a speed error, but it comes after the age.
 - A braking plan caps the speed, and the cap falls steadily to zero. The shuttle keeps to the path, and goes at the lower of the cap and the planned speed.
 - A shuttle that has braked to a stop doesn't pivot, whatever headings its later moves have.
 - A braking shuttle that stops at the very end of a move keeps that move's heading, though after tens of thousands of moves, rounding can decide that. If the cap gets to zero just as a wait ends, it takes the next move's.

@@ -34,8 +34,9 @@ pub fn Track.fault(self, clock_allowance: Duration = 0s) -> Fault? {
   if not is_number(@heading) { return :heading }
   if not (is_amount(@length) and is_amount(@width)) { return :size }
   if not is_vector(@velocity) { return :velocity }
-  if not (is_amount(@speed_error) and is_amount(@error_across())) { return :speed_error }
+  if not is_amount(@speed_error) { return :speed_error }
   if @age.micros() < -clock_allowance.micros() { return :age }
+  if not is_amount(@error_across()) { return :speed_error }
   none
 }
 
