@@ -36,8 +36,9 @@ fn advice_for(
   tracks: [Track],
   plans: [BrakingPlan] = usual_plans,
   moves: [Move] = [ahead(8.0)],
+  settings: Settings = bare,
 ) -> PathAdvice {
-  advise(shuttle, tracks, [Path { moves }], plans, bare).paths[0]
+  advise(shuttle, tracks, [Path { moves }], plans, settings).paths[0]
 }
 
 fn hit(id: u64, time: Duration, strike_speed: F64) -> Hit {
@@ -129,6 +130,30 @@ test "an overlap is a hit at exactly zero, and from behind only if it keeps up" 
   left_behind = advice_for([square(1, -2.0, each(0.0, 7.99))])
   expect left_behind.outcomes.map(outcome => outcome.hits[0]) == List.filled(3, hit(1, 0s, 8.0))
   expect left_behind.advice == :strikes(2)
+}
+
+// With this margin, the post overlaps now, so every plan strikes it at full speed.
+const roomy = Settings { ..bare, margin: 0.2 }
+const near_post = Track { ..square(3, 0.0), center: vec2(0.0, 1.65) }
+const prompt_and_hard: [BrakingPlan] = [brake(4.0), brake(5.0, 1s)]
+
+test "a hit that no plan can avoid doesn't hide a walker" {
+  post_hit = hit(3, 0s, 8.0)
+  far = advice_for([square(1, 12.5), near_post], prompt_and_hard, settings: roomy)
+  expect_hits(far, [[post_hit], [post_hit, hit(1, 1.24s, 6.78)]])
+  expect far.advice == :strikes(0)
+
+  close = advice_for([square(1, 8.5), near_post], prompt_and_hard, settings: roomy)
+  expect_hits(close, [[post_hit, hit(1, 0.95s, 4.2)], [post_hit, hit(1, 0.725s, 8.0)]])
+  expect close.advice == :strikes(0)
+}
+
+test "the hardest braking wins if all strike speeds tie, and being struck counts as no hit" {
+  expect advice_for([near_post], prompt_and_hard, settings: roomy).advice == :strikes(1)
+
+  path = advice_for([near_post, follower], [brake(1.0), brake(4.0)], settings: roomy)
+  expect_hits(path, [[hit(3, 0s, 8.0)], [hit(3, 0s, 8.0), from_behind(2, 3.23s)]])
+  expect path.advice == :strikes(1)
 }
 
 test "a tie between strikes goes to the shortest delay, and then the first listed" {
