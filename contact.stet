@@ -5,7 +5,7 @@
 
 pub module
 
-import ./core/advice
+import ./core/advice { strikes_slower }
 import ./core/braking { is_valid_plan }
 import ./core/choice
 import ./core/contacts
@@ -221,7 +221,8 @@ pub fn advise(
     }
   }
 
-  // Whenever a plan is listed, one is advised, and no listed plan has a lower strike speed.
+  // Whenever a plan is listed, one is advised, and no listed plan has lower strike speeds, either
+  // at their greatest or compared from there down.
   claim if succeeds and plans.size > 0 {
     every path in result.paths {
       path.advice.plan() is some(at)
@@ -229,6 +230,7 @@ pub fn advise(
         and path.outcomes.size == plans.size
         and every other in path.outcomes {
           path.outcomes[at].strike_speed() <= other.strike_speed()
+            and not strikes_slower(other, path.outcomes[at])
         }
     }
   }

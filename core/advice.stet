@@ -61,9 +61,23 @@ spec fn is_slowest_strike(best: Int, plans: [BrakingPlan], outcomes: [Outcome]) 
   0 <= best < plans.size == outcomes.size
     and outcomes[best].strike_speed() > 0.0
     and every at, outcome in outcomes {
-      outcomes[best].strike_speed() < outcome.strike_speed()
-        or (outcomes[best].strike_speed() == outcome.strike_speed() and wins_tie(plans, best, at))
+      outcomes[best].strike_speed() <= outcome.strike_speed()
+        and not strikes_slower(outcome, outcomes[best])
+        and (strikes_slower(outcomes[best], outcome) or wins_tie(plans, best, at))
     }
+}
+
+// Whether `a` has the lower strike speed where two plans' first differ, from the greatest down. A
+// plan that has run out of hits counts zero.
+pub spec fn strikes_slower(a: Outcome, b: Outcome) -> Bool {
+  (ours, theirs) = (ranked_speeds(a), ranked_speeds(b))
+  any n in 0..theirs.size {
+    (ours.get(n) else 0.0) < theirs[n] and every m in 0..n { (ours.get(m) else 0.0) == theirs[m] }
+  }
+}
+
+spec fn ranked_speeds(outcome: Outcome) -> [F64] {
+  outcome.hits.map(hit => hit.strike_speed).filter(speed => speed > 0.0).sorted_by(speed => -speed)
 }
 
 spec fn wins_tie(plans: [BrakingPlan], a: Int, b: Int) -> Bool {

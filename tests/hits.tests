@@ -88,6 +88,20 @@ test "the advice is the plain version's, and an invalid track doesn't change the
   expect unsure.advice is not (:clear(_) | :struck(_) | :strikes(_))
 }
 
+test "a post that every plan strikes at full speed doesn't change which strikes slowest" (
+  seed: u64,
+) {
+  var rng = random.new(seed)
+  var scene = tight_scene(edit rng, rng.between(1, 12))
+  scene.path.moves.insert(0, Move { heading: scene.shuttle.heading, speed: 14.0, duration: 1ms })
+  plans = List.filled_by(6, _ => any_plan(edit rng))
+  before = advice_in(scene, plans).advice
+
+  post = Track { ..scene.tracks[0], center: scene.shuttle.center, velocity: vec2(0.0, 0.0) }
+  scene.tracks.push(post)
+  if before is :strikes(_) { expect advice_in(scene, plans).advice == before }
+}
+
 test "a move that's reached right at the horizon has its speed then, in both versions" {
   var rng = random.new(1)
   var scene = round_scene(edit rng, 1)

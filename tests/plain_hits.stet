@@ -37,14 +37,15 @@ pub fn strike_speed(legs: [Leg], time: F64, is_from_behind: Bool) -> F64 {
 
 // The advice for some outcomes, if no track is invalid.
 pub fn advice_for(plans: [BrakingPlan], outcomes: [Outcome]) -> Advice {
-  speeds = outcomes.map(outcome => outcome.hits.map(hit => hit.strike_speed).max() else 0.0)
+  most_hits = outcomes.map(outcome => outcome.hits.size).max() else 0
+  speeds = outcomes.map(outcome => greatest_first(outcome, most_hits + 1))
   var clear: Int? = none, struck: Int? = none, strikes: Int? = none
   for at, plan in plans {
     if outcomes[at].hits.is_empty() and (clear is none or is_harder(plans[clear else 0], plan)) {
       clear = at
     }
 
-    if speeds[at] == 0.0 and (struck is none or is_harder(plans[struck else 0], plan)) {
+    if speeds[at][0] == 0.0 and (struck is none or is_harder(plans[struck else 0], plan)) {
       struck = at
     }
 
@@ -56,6 +57,11 @@ pub fn advice_for(plans: [BrakingPlan], outcomes: [Outcome]) -> Advice {
   if clear is some(at) { return :clear(at) }
   if struck is some(at) { return :struck(at) }
   if strikes is some(at) { :strikes(at) } else { :no_plans }
+}
+
+// A plan's strike speeds, with zeros once it has run out of hits.
+fn greatest_first(outcome: Outcome, count: Size) -> List<F64> {
+  List.filled_by(count, n => outcome.hits.get(n)?.strike_speed else 0.0).sorted().reversed()
 }
 
 fn is_harder(a: BrakingPlan, b: BrakingPlan) -> Bool {
