@@ -10,7 +10,7 @@ None.
 4. Times match the plain version within tolerance, and rounding never hides a contact.
 5. The threat on a path is its earliest contact, and the plan is the gentlest listed one that's clear.
 6. A track that's older or less certain never gets a smaller box, and no box is smaller than its track with the fixed margin.
-7. Whenever a plan is listed, one is advised, and no listed plan has a lower strike speed.
+7. Whenever a plan is listed, one is advised, and no listed plan has lower strike speeds, compared from the greatest down.
 8. A plan with a hit is never advised as clear, and no touch is left out of a plan's hits.
 9. An object that already overlaps is a hit at exactly zero under every plan.
 10. A track within the clock allowance never comes back as invalid for its age, and one beyond it always comes back as invalid.

@@ -98,7 +98,7 @@ Both calls then assess a track whose age is -50 ms or more, and one that's stamp
 - **Advice** is the first of these that applies. While any track is invalid, the first three are `:clear_of_valid_tracks(i)`, `:struck_among_valid_tracks(i)` and `:strikes_among_valid_tracks(i)` instead, for the same plan.
   1. `:clear(i)`, for the plan that `assess` chooses.
   2. `:struck(i)`, for the gentlest plan whose strike speed is zero.
-  3. `:strikes(i)`, for the plan with the lowest strike speed, compared as reported. A tie goes to the greatest deceleration, then the shortest delay, then the first listed.
+  3. `:strikes(i)`, for the plan with the lowest strike speed, compared as reported. Plans that tie are compared by their hits' strike speeds from the greatest down: the second greatest, then the third, and so on. The first difference decides, the lower wins, and a plan that has run out of hits counts zero. If all are equal, it's the greatest deceleration, then the shortest delay, then the first listed.
   4. `:no_plans`, if none was listed.
 - **Invalid tracks** come back in `report.invalid`, each with its identifier and its fault. A track is valid if all its lengths, speeds and angles are numbers within ±10⁹, its sizes and errors aren't negative, and its age isn't negative by more than the clock allowance.
 - **Your own mistakes** make the call fail with a `Problem`: a shuttle, move, plan or setting that's out of range in the same way, a clock allowance below zero or above 1 s, or a path that ends before the horizon.
@@ -162,7 +162,7 @@ The claims are at the top of `assess` and `advise`, and the lemmas are in core/p
 - A plan has one hit for each valid track that the simulation finds to touch, and no other. It has that track's identifier. The earliest is first, and a tie goes to the earlier track.
 - A contact that begins by the time the brakes come on is a hit at that same time.
 - A plan has no hits exactly when the simulation finds it clear, and one with a hit is never advised as clear.
-- The advice follows from the reported hits, by the rules above. Whenever a plan is listed, one is advised, and no listed plan has a lower reported strike speed.
+- The advice follows from the reported hits, by the rules above. Whenever a plan is listed, one is advised, and no listed plan has lower reported strike speeds, compared from the greatest down.
 - Advice that names a plan says that it covers only the valid tracks if some track is invalid, and never otherwise.
 
 **Proved about rounding,** for sizes and distances from the shuttle of up to 100 km, speeds of up to 1 km/s and times of up to 100 s:

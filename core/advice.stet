@@ -1,5 +1,7 @@
 // Advises one of the plans, from what each would hit.
 
+part proofs/advice
+
 import ./braking { BrakingPlan, is_valid_plan }
 import ./choice { is_order_of, is_preferred }
 import ./hits { Outcome }
@@ -8,7 +10,7 @@ import ./hits { Outcome }
 pub type Advice =
   | clear(Int)    // This is the gentlest plan that touches nothing.
   | struck(Int)   // This is the gentlest plan whose strike speed is zero.
-  | strikes(Int)  // This plan has the lowest strike speed. A tie goes to the hardest braking.
+  | strikes(Int)  // This plan has the lowest strike speeds, compared from the greatest down.
   // The same three, but there are invalid tracks, which may be anywhere.
   | clear_of_valid_tracks(Int)
   | struck_among_valid_tracks(Int)
@@ -123,7 +125,8 @@ pub fn advice_on(
   if has_invalid_tracks { :strikes_among_valid_tracks(at) } else { :strikes(at) }
 }
 
-// A tie goes to the greatest deceleration, then the shortest delay, and then the first listed.
+// Every hit counts, so that one which no plan can avoid doesn't hide the others. A tie goes to the
+// greatest deceleration, then the shortest delay, and then the first listed.
 fn slowest_strike(plans: [BrakingPlan], outcomes: [Outcome]) -> Int? {
   proved require outcomes.size == plans.size, every plan in plans { is_valid_plan(plan) }
   proved require every outcome in outcomes { outcome.strike_speed() > 0.0 }
@@ -133,10 +136,36 @@ fn slowest_strike(plans: [BrakingPlan], outcomes: [Outcome]) -> Int? {
     plans.size == 0
   }
 
-  List
-    .filled_by(
-      plans.size,
-      at => (outcomes[at].strike_speed(), -plans[at].deceleration, plans[at].delay),
-    )
-    .find_min_by(key => key)
+  keys = List.filled_by(
+    plans.size,
+    at => (strike_speeds(outcomes[at]), -plans[at].deceleration, plans[at].delay),
+  )
+  prove every key in keys {
+    every speed in key.0 { speed > 0.0 }
+  }
+
+  best = try keys.find_min_by(key => key)
+  prove every at in 0..plans.size { not keys[at].0 < keys[best].0 }
+  prove every at in 0..plans.size { keys[best].0 < keys[at].0 or wins_tie(plans, best, at) }
+  prove every at, outcome in outcomes {
+    outcomes[best].strike_speed() <= outcome.strike_speed()
+      and not strikes_slower(outcome, outcomes[best])
+      and (strikes_slower(outcomes[best], outcome) or wins_tie(plans, best, at))
+  } by {
+    lists_compare_as_speeds(outcome, outcomes[best], keys[at].0, keys[best].0)
+    lists_compare_as_speeds(outcomes[best], outcome, keys[best].0, keys[at].0)
+  }
+
+  best
+}
+
+// The greatest is first. Zeros are left out, so that they count as hits that a plan doesn't have.
+fn strike_speeds(outcome: Outcome) -> List<F64> {
+  claim identical(result, ranked_speeds(outcome))
+  claim every speed in result { speed > 0.0 }
+
+  var speeds = outcome.hits.map(hit => hit.strike_speed)
+  speeds.retain(speed => speed > 0.0)
+  speeds.sort_by(speed => -speed)
+  speeds
 }
