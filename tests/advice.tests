@@ -1,7 +1,7 @@
 // Cases of hits and advice that were worked out by hand.
 
 import contact {
-  BrakingPlan, Hit, InvalidTrack, Move, Path, PathAdvice, Settings, Shuttle, Track, advise,
+  BrakingPlan, Hit, InvalidTrack, Move, Path, PathAdvice, Settings, Shuttle, Track, advise, assess,
 }
 import math { pi }
 import vectors { vec2 }
@@ -231,6 +231,37 @@ test "a shuttle that has braked to a stop doesn't pivot" {
   post = Track { ..square(1, 0.0), center: vec2(8.0, 2.0) }
   moves = [ahead(8.0, 1s), Move { heading: pi / 2.0, speed: 0.0, duration: 4s }]
   expect_hits(advice_for([post], [brake(4.0), brake(3.0)], moves), [[], [hit(1, 1.33s, 0.0)]])
+}
+
+const turn_left = Move { heading: pi / 2.0, speed: 8.0, duration: 2s }
+
+// Both calls have to agree.
+fn braking_gently(track: Track, moves: [Move], horizon: Duration) -> PathAdvice {
+  settings = Settings { ..bare, horizon }
+  path = advice_for([track], [brake(2.0)], moves, settings)
+  expect assess(shuttle, [track], [Path { moves }], [brake(2.0)], settings).paths == [path.report]
+  path
+}
+
+test "a walker walks into a shuttle that stops at a move's very end, however a wait is cut up" {
+  count = each(1, 28, 140, 280)
+  wait = List.filled(count, ahead(0.0, 2800ms / count))
+  moves = [ahead(8.0, 195ms)] + wait + [ahead(8.0, 125ms), turn_left]
+  crossing = Track { ..square(1, 0.0), center: vec2(4.7, -6.0), velocity: vec2(0.0, 1.0) }
+  path = braking_gently(crossing, moves, 5s)
+  expect_hits(path, [[hit(1, 4.5s, 0.0)]])
+  expect path.report.braking == :none_clear and path.advice == :struck(0)
+}
+
+test "a shuttle that stops at the very end of a tiny move doesn't swing into a post" {
+  moves = [
+    ahead(10.0, 9990us),
+    ahead(0.0, 4.98s),
+    ahead(10.0, 10us),
+    Move { ..turn_left, speed: 10.0 },
+  ]
+  path = braking_gently(Track { ..square(1, 0.0), center: vec2(0.1, 2.2) }, moves, 6s)
+  expect path.report.braking == :clear(0) and path.advice == :clear(0)
 }
 
 test "each plan has its own outcome, however many are listed" {
