@@ -66,6 +66,9 @@ const most_steps = 1000
 // Rounding mustn't decide an exact tie, so numbers that differ by just this share count as equal.
 const tie = 1e-13
 
+// README.md's limit for a stop at the very end of a leg, as a share of the stopping distance.
+const least_overshoot = 1e-12
+
 fn is_by(time: F64, limit: F64) -> Bool { time <= limit * (1.0 + tie) }
 
 // Returns where the shuttle is at each time up to the horizon, if it follows `planned` and brakes.
@@ -102,7 +105,7 @@ pub fn simulate_braking(planned: [Leg], plan: BrakingPlan, horizon: Duration) ->
     exit_share_squared = 1.0 - 2.0 * (deceleration / speed) * at_steady_speed
 
     // A stop at the very end of a leg is on that leg.
-    if exit_share_squared * (speed / cap.speed).powi(2) > tie {
+    if exit_share_squared * (speed / cap.speed).powi(2) > least_overshoot {
       now = capped_at + 2.0 * at_steady_speed / (1.0 + exit_share_squared.sqrt())
       add_steps(edit legs, Leg { ..slowing, ends: min(now, until) }, deceleration)
       if not is_by(now, until) { break }
