@@ -25,7 +25,7 @@ None.
 - If a track has several faults, the one that's reported is that of its earliest field. A bad sideways error is reported as a speed error, but it comes after the age.
 - A braking plan caps the speed, and the cap falls steadily to zero. The shuttle keeps to the path, and goes at the lower of the cap and the planned speed.
 - A shuttle that has braked to a stop doesn't pivot, whatever headings its later moves have.
-- A braking shuttle that stops at the very end of a move keeps that move's heading, though after tens of thousands of moves, rounding can decide that. If the cap gets to zero just as a wait ends, it takes the next move's.
+- If the cap gets to zero just as a wait ends, the shuttle takes the next move's heading. Rounding can decide that if the wait starts with the cap below a thousandth of its first speed.
 - Brakes that come on during a wait hold the shuttle there, even if their deceleration is zero. Any speed but zero counts as moving, however small it is.
 - A move that a braking shuttle gets to at the horizon, or up to about a millionth of it later, still counts, so that rounding errs toward contact. One that's planned to start at the horizon or later never does.
 - With a horizon of zero no move counts, so the shuttle is taken to stand still with its own heading, and an overlap is advised as struck.

@@ -104,6 +104,8 @@ Both calls then assess a track whose age is -50 ms or more, and one that's stamp
 - **Your own mistakes** make the call fail with a `Problem`: a shuttle, move, plan or setting that's out of range in the same way, a clock allowance below zero or above 1 s, or a path that ends before the horizon.
 - **Tolerance.** The vector loops use F32, and pad each box so that rounding errs toward contact. To within 1 µs, each contact covers the plain F64 version's, and is covered by the one that it gives with 2 mm more margin. That's for scenes of about 100 m and 5 s. The padding grows by a few micrometers for each meter of distance or travel. The braking simulation keeps up to 1 cm more room, or more on a move that brakes for kilometers or comes many minutes from now.
 
+**A shuttle that stops at the very end of a move keeps that move's heading.** So that rounding can't decide this, it also stays on a move that it would overshoot by up to 10⁻¹² of its stopping distance, which is `speed² / (2 × deceleration)` as the brakes come on. That holds however a wait is cut into moves. Rounding can only outgrow that limit over a hundred thousand or so moves on which the brakes hold the shuttle back.
+
 **A turn sweeps no area.** The heading changes at once between two moves, and the sliver that a corner would cross isn't tested, so your margin has to cover it. On a 4 m by 2 m shuttle, that's up to 2 cm for each degree. In a right-angle turn, its corner would pass 58 cm outside both of its positions. A post there gets no contact and no hit, and a plan can be called clear of it.
 
 [NOTES.md](NOTES.md) has the finer rules.
@@ -174,7 +176,7 @@ Both take it as given that a heading's F32 cosine and sine are within 2⁻²³. 
 **Only tested:**
 - the formula for an enlarged box, and where each move is placed
 - that the quick checks which pick the boxes to time never drop one that touches
-- where the simulation puts a braking shuttle, and that it allows enough for rounding
+- where the simulation puts a braking shuttle, the way that it faces once it has stopped, and that it allows enough for rounding
 - that a plan which stays well clear is never ruled out
 - each hit's direction and strike speed, which the advice depends on, and its time if that's after the brakes come on
 - that no time is earlier or later than the tolerance allows, and all rounding outside the ranges above

@@ -92,6 +92,9 @@ pub inline fn Timetable.at(self, leg: Int, plan: PlanLane) -> F32 {
 // and a cap with such a loss is gone at once.
 const all_but_infinite = 1e280
 
+// A cap with such a loss never gets lower, but the time can still be worked out from its fall.
+const all_but_zero = 1e-280
+
 // One plan's simulation. A pace is a speed as a share of `first_speed`, and times are in
 // microseconds.
 pub data Motion {
@@ -102,6 +105,7 @@ pub data Motion {
   per_loss: F64,
   // The cap's pace as the shuttle leaves the latest leg, or a NaN if it has stopped on the way.
   cap: F64,
+  owed: F64,  // What rounding has left out of the cap's fall. The next leg makes that up.
   // The area under the cap so far. The cap falls steadily, so this gives the time.
   twice_area: F64,
   planned: Micros,  // The later of the onset and the latest leg's planned end.
@@ -111,48 +115,52 @@ pub inline fn Motion.new(cap: Cap) -> Motion {
   per_root = 2.0.sqrt() / cap.speed.sqrt()
 
   // A cap that starts at zero gives an infinity or a NaN, both here and for each pace.
-  loss = lesser(cap.deceleration * per_root * per_root * 0.5e-6, all_but_infinite)
+  true_loss = cap.deceleration * per_root * per_root * 0.5e-6
+  loss = greater(lesser(true_loss, all_but_infinite), all_but_zero)
   Motion {
     first_speed: cap.speed,
     per_root,
     loss,
-    per_loss: lesser(1.0 / loss, all_but_infinite),
+    per_loss: 1.0 / loss,
     cap: 1.0,
+    owed: 0.0,
     twice_area: 0.0,
     planned: cap.onset,
   }
 }
 
 // Round numbers often stop the shuttle at the very end of a leg, and rounding mustn't decide the
-// way that it then faces. So each leg is taken to be a hair faster, which keeps the stop on that
-// leg, and the cap a hair higher, which lets a wait run to its end.
-const pace_nudge = 1e-13
+// way that it then faces. So it stays on a leg that it would overshoot by no more than this share
+// of its stopping distance. That's the square of the cap's pace.
+const least_overshoot = 1e-12
+
+// The cap is taken to be a hair higher, which lets a wait run to its end.
 const cap_nudge = 1e-11
 
 // Drives a leg, which is planned to end at `ends`.
 pub inline fn Motion.through(self, speed: F64, ends: Micros) -> Motion {
   planned = max(ends, @planned)
-  duration = F64(planned - @planned)
-  twice_pace = lesser((speed.abs() * @per_root).mul_add(@per_root, pace_nudge), all_but_infinite)
+  twice_pace = lesser(speed.abs() * @per_root * @per_root, all_but_infinite)
 
   // It drives as planned until the cap has fallen to the leg's pace.
   room = greater(@cap - twice_pace.mul_add(0.5, -cap_nudge), 0.0)
-  full_fall = @loss * duration
-  (free_fall, free_time) = (lesser(room, full_fall), lesser(room * @per_loss, duration))
+  full_fall = @loss * F64(planned - @planned)
+  (is_held, free_fall) = (room < full_fall, lesser(room, full_fall))
+
+  // Equal legs would each round the cap in the same direction, so that mustn't be left to add up.
+  held_at = @cap - (free_fall + @owed)
+  owed = if is_held { 0.0 } else { free_fall + @owed - (@cap - held_at) }
 
   // From then on, the square of the cap falls in step with the distance.
-  held_at = @cap - free_fall
-  cap = held_at.mul_add(held_at, (free_fall - full_fall) * twice_pace).sqrt()
-  twice_area =
-    free_time.mul_add(room.mul_add(2.0, -free_fall), twice_pace.mul_add(duration, @twice_area))
-  Motion { ..self, cap, twice_area, planned }
+  square_fall = (full_fall - free_fall) * twice_pace
+  square = held_at.mul_add(held_at, -square_fall)
+  cap = if is_held & (square <= least_overshoot) { F64.nan() } else { square.sqrt() }
+  twice_area = free_fall.mul_add(@cap + held_at, square_fall).mul_add(@per_loss, @twice_area)
+  Motion { ..self, cap, owed, twice_area, planned }
 }
 
-// When it leaves the latest leg, in microseconds after the onset, or a NaN if it has stopped. The
-// cap's nudge makes that a hair late, so twice as much is taken off again.
-pub inline fn Motion.braked_for(self) -> F64 {
-  @twice_area / (1.0 + @cap) * (1.0 - 4.0 * cap_nudge)
-}
+// When it leaves the latest leg, in microseconds after the onset, or a NaN if it has stopped.
+pub inline fn Motion.braked_for(self) -> F64 { @twice_area / (1.0 + @cap) }
 
 inline fn onset_time(onset: Micros, horizon: F32) -> F32 { lesser(F32(seconds(onset)), horizon) }
 
@@ -188,6 +196,7 @@ data Drive {
   loss: [F64; plan_lanes] = [0.0; plan_lanes],
   per_loss: [F64; plan_lanes] = [0.0; plan_lanes],
   cap: [F64; plan_lanes] = [0.0; plan_lanes],
+  owed: [F64; plan_lanes] = [0.0; plan_lanes],
   twice_area: [F64; plan_lanes] = [0.0; plan_lanes],
   planned: [Micros; plan_lanes] = [0; plan_lanes],
   // The cap and the area after each leg of the latest stretch.
@@ -203,6 +212,7 @@ inline fn Drive.motion(self, p: PlanLane) -> Motion {
     loss: @loss[p],
     per_loss: @per_loss[p],
     cap: @cap[p],
+    owed: @owed[p],
     twice_area: @twice_area[p],
     planned: @planned[p],
   }
@@ -268,7 +278,8 @@ inline fn Drive.start(
       Motion(Cap { onset: group.onset[p], speed: speed[p], deceleration: group.deceleration[p] })
     (@first_speed[p], @per_root[p]) = (motion.first_speed, motion.per_root)
     (@loss[p], @per_loss[p], @entered[p]) = (motion.loss, motion.per_loss, onsets[p])
-    (@cap[p], @twice_area[p], @planned[p]) = (motion.cap, motion.twice_area, motion.planned)
+    (@cap[p], @owed[p]) = (motion.cap, motion.owed)
+    (@twice_area[p], @planned[p]) = (motion.twice_area, motion.planned)
   }
 }
 
@@ -281,7 +292,8 @@ inline fn Drive.through(edit self, stretch: Stretch, k: Lane) {
     invariant @is_after(old self, stretch, k, p)
 
     motion = @motion(p).through(speed, ends)
-    (@cap[p], @twice_area[p], @planned[p]) = (motion.cap, motion.twice_area, motion.planned)
+    (@cap[p], @owed[p]) = (motion.cap, motion.owed)
+    (@twice_area[p], @planned[p]) = (motion.twice_area, motion.planned)
     @caps[k * plan_lanes + p] = F32(motion.cap)
     @twice_areas[k * plan_lanes + p] = F32(motion.twice_area)
   }

@@ -57,6 +57,10 @@ pub fn Journey.lay_out(edit self, course: [Stretch]) {
   }
 }
 
+// Round numbers often bring the shuttle to a leg at a whole microsecond. It's taken to be this
+// share of the time early, so that rounding doesn't make that the next one.
+const time_nudge = 2e-11
+
 // Follows the path under a cap, until the shuttle stops or the horizon comes.
 pub fn Journey.brake(edit self, cap: Cap) {
   @cap = cap
@@ -72,7 +76,7 @@ pub fn Journey.brake(edit self, cap: Cap) {
       braked_for = motion.braked_for()
       if not braked_for <= time_left { break }
 
-      due = cap.onset + braked_for.ceil().to_int_clamped(0, @horizon)
+      due = cap.onset + (braked_for * (1.0 - time_nudge)).ceil().to_int_clamped(0, @horizon)
       enters = min(max(due, leg.starts), @horizon)
       @visits.push(Visit { leg, enters, braked_for: braked_for * 1e-6 })
     }
