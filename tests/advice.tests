@@ -209,6 +209,33 @@ test "a box is from behind only if all of it is, once it's enlarged and turned" 
   expect advice_for([reaching]).advice == :strikes(2)
 }
 
+// A box that drifts in toward the shuttle's center line at 1 m/s.
+fn merging(x: F64, y: F64, speed: F64) -> Track {
+  Track { ..square(1, 0.0), center: vec2(x, y), velocity: vec2(speed, 1.0.copysign(-y)) }
+}
+
+test "a box that's exactly level with the shuttle's center isn't behind it, whatever the delay" {
+  delay = each(1s, 2s)
+  path = advice_for([merging(-0.5, 2.0, 8.0)], [brake(1.0, delay), brake(4.0, delay)])
+  expect_hits(path, [[hit(1, 0.5s, 8.0)], [hit(1, 0.5s, 8.0)]])
+  expect path.advice == :strikes(1)
+
+  slow = advice_for([merging(-0.5, -2.0, 1.0)], [brake(1.0, 5s)], [ahead(1.0)])
+  expect_hits(slow, [[hit(1, 0.5s, 1.0)]])
+  expect slow.advice == :strikes(0)
+}
+
+test "half a millimeter decides a hit's direction, even with the longest delay" {
+  plans = [brake(1.0, each(5s, Duration.from_seconds(Int.max_value())))]
+  reaching = advice_for([merging(-0.4995, 1.65, 8.0)], plans)
+  expect_hits(reaching, [[hit(1, 0.15s, 8.0)]])
+  expect reaching.advice == :strikes(0)
+
+  short = advice_for([merging(-0.5005, 2.0, 8.0)], plans)
+  expect_hits(short, [[from_behind(1, 0.5s)]])
+  expect short.advice == :struck(0)
+}
+
 test "a moment between two moves belongs to the later one" {
   // The shuttle turns left in place and drives off, which swings its tail into a box.
   box = Track { ..square(1, 0.0), center: vec2(0.0, -2.0) }
