@@ -16,10 +16,23 @@ pub fn shuttle_at(scene: Scene, legs: [Leg], time: F64) -> Shuttle {
   Shuttle { ..scene.shuttle, center, heading: leg.facing.y.atan2(leg.facing.x) }
 }
 
+// Rounding mustn't decide an exact tie, so places or speeds that are this close count as equal.
+const tie = 1e-9
+
+fn is_wholly_behind(scene: Scene, leg: Leg, track: Track, time: F64) -> Bool {
+  // Map coordinates would be too coarse.
+  local = Track { ..track, center: track.center - scene.shuttle.center }
+  center = leg.true_place_at(time)
+  enlarged(local, scene.settings, time).all(corner => (corner - center).dot(leg.facing) < -tie)
+}
+
+fn is_faster(leg: Leg, track: Track, time: F64) -> Bool {
+  leg.speed_at(time) > track.velocity.dot(leg.facing) + tie
+}
+
 pub fn is_from_behind(scene: Scene, legs: [Leg], track: Track, time: F64) -> Bool {
-  (leg, center) = (legs[leg_at(legs, time)], shuttle_at(scene, legs, time).center)
-  enlarged(track, scene.settings, time).all(corner => (corner - center).dot(leg.facing) < 0.0)
-    and track.velocity.dot(leg.facing) >= leg.speed_at(time)
+  leg = legs[leg_at(legs, time)]
+  is_wholly_behind(scene, leg, track, time) and not is_faster(leg, track, time)
 }
 
 pub fn strike_speed(legs: [Leg], time: F64, is_from_behind: Bool) -> F64 {

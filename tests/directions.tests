@@ -1,0 +1,99 @@
+// Boxes that are placed level with the shuttle's center, or all but level, where rounding could
+// decide whether a hit is from behind.
+
+import contact { BrakingPlan, Hit, Move, Path, Settings, Shuttle, Track, Vector, advise }
+import math { pi }
+import random { Rng }
+import ./plain { direction }
+import ./scenes { between, time_up_to, up_to }
+
+const shuttle = Shuttle { center: Vector.zero(), heading: 0.0, length: 4.0, width: 2.0 }
+const settings = Settings { horizon: 5s, margin: 0.0, margin_growth: 0.0 }
+
+// A box whose front is `front` along a heading now. It moves that way at `speed`, and drifts in to
+// touch the shuttle's side at `time`.
+fn merging(edit rng: Rng, heading: F64, front: F64, speed: F64, time: Duration) -> Track {
+  (ahead, length) = (direction(heading), up_to(edit rng, 5.0))
+  left = ahead.perpendicular()
+  Track {
+    id: 1,
+    center: ahead.scale(front - length / 2.0) + left.scale(1.5 + time.float_seconds()),
+    heading,
+    length,
+    width: 1.0,
+    velocity: ahead.scale(speed) - left,
+    speed_error: 0.0,
+    age: 0s,
+  }
+}
+
+fn any_heading(edit rng: Rng) -> F64 {
+  if rng.chance(0.7) { 0.0 } else { between(edit rng, -7.0, 7.0) }
+}
+
+fn straight(edit rng: Rng, heading: F64, speed: F64) -> List<Move> {
+  count = [1, 2, 50, 1000][rng.below(4)]
+  List.filled(count, Move { heading, speed, duration: 5s / count })
+}
+
+fn hits_on(track: Track, moves: [Move], plans: [BrakingPlan]) -> List<Hit> {
+  facing = Shuttle { ..shuttle, heading: moves[0].heading }
+  path = advise(facing, [track], [Path { moves }], plans, settings).paths[0]
+  path.outcomes.map(outcome => outcome.hits[0])
+}
+
+// How far the box reaches ahead of the shuttle's center.
+fn each_lead() -> F64 { each(0.0, 1e-7, -1e-7) }
+
+test "a box that keeps pace is from behind only if it's short of level, whatever brakes come later" (
+  seed: u64,
+) {
+  var rng = random.new(seed)
+  (heading, speed, lead) = (any_heading(edit rng), between(edit rng, 0.1, 14.0), each_lead())
+  time = 1ms + time_up_to(edit rng, 4s)
+  plans = List.filled_by(8, _ => BrakingPlan {
+    deceleration: up_to(edit rng, 8.0),
+    delay: time + (1 << rng.between(0, 60)) * 1us,
+  })
+
+  track = merging(edit rng, heading, lead, speed, time)
+  for hit in hits_on(track, straight(edit rng, heading, speed), plans) {
+    expect hit.is_from_behind == (lead < 0.0)
+  }
+}
+
+test "the same goes for a box that comes in beside a shuttle that has braked to a stop" (
+  seed: u64,
+) {
+  var rng = random.new(seed)
+  (heading, speed, lead) = (any_heading(edit rng), between(edit rng, 0.1, 8.0), each_lead())
+  plan = BrakingPlan { deceleration: between(edit rng, 3.0, 8.0), delay: time_up_to(edit rng, 1s) }
+  stops_at = speed * plan.delay.float_seconds() + speed * speed / (2.0 * plan.deceleration)
+
+  track = merging(edit rng, heading, stops_at + lead, 0.0, 4s)
+  hit = hits_on(track, straight(edit rng, heading, speed), [plan])[0]
+  expect hit.is_from_behind == (lead < 0.0)
+}
+
+test "a box that's just as fast as a braking shuttle keeps up with it, and a slower one doesn't" (
+  seed: u64,
+) {
+  var rng = random.new(seed)
+  (heading, extra) = (any_heading(edit rng), each(0.0, -1e-7))
+  (first, deceleration) = (between(edit rng, 5.0, 14.0), between(edit rng, 0.1, 2.0))
+  plans = [BrakingPlan { deceleration, delay: 0s }]
+
+  // The shuttle waits sideways on, and then swings its tail into the box as it sets off at the cap.
+  moves = [
+    Move { heading: heading + pi / 2.0, speed: first, duration: 1ms },
+    Move { heading: heading + pi / 2.0, speed: 0.0, duration: time_up_to(edit rng, 2s) },
+    Move { heading, speed: 14.0, duration: 5s },
+  ]
+
+  place = direction(heading).scale(-1.5)
+  post = Track { ..merging(edit rng, heading, 0.0, 0.0, 0s), length: 0.0, velocity: Vector.zero() }
+  time = hits_on(Track { ..post, center: place }, moves, plans)[0].time.float_seconds()
+  velocity = direction(heading).scale(first - deceleration * time + extra)
+  track = Track { ..post, center: place - velocity.scale(time), velocity }
+  expect hits_on(track, moves, plans)[0].is_from_behind == (extra == 0.0)
+}
