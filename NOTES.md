@@ -15,6 +15,7 @@ None.
 9. An object that already overlaps is a hit at exactly zero under every plan.
 10. A track within the clock allowance never comes back as invalid for its age, and one beyond it always comes back as invalid.
 11. The clock allowance changes no answer when every track's age is zero or more.
+12. A hit's direction doesn't depend on brakes that come on after it.
 
 ## Other rules
 - Boxes that only touch count as overlapping, and so does a touch exactly at the horizon.
@@ -31,7 +32,7 @@ None.
 - With a horizon of zero no move counts, so the shuttle is taken to stand still with its own heading, and an overlap is advised as struck.
 - A path's answer doesn't depend on the other paths in the call, or on the number of cores. Whether a plan is clear doesn't depend on the other plans.
 - A box that only comes within the braking simulation's room can be a hit, just as it can block a plan.
-- A hit's direction and strike speed are those of its reported time, and use the enlarged box with no padding. A box that reaches just to the shuttle's center isn't wholly behind it. Off the axes, rounding can decide such a tie, or one between two velocities.
+- A hit's direction and strike speed are those of its reported time, and use the enlarged box with no padding. A box that reaches just to the shuttle's center isn't wholly behind it. So that rounding can't decide that, it may fall short by 10⁻¹¹ of the distances involved. Two speeds along the shuttle's heading count as equal within the same share.
 - A hit's direction ignores the track's speed error. Turning has no speed, so a shuttle that only pivots into something is struck.
 - For a hit, time zero belongs to the first move that takes any time. A move that takes none can cause a hit, but gives it no heading or speed.
 - A cap that's down to 10⁻¹⁰ of its first speed counts as zero, so that rounding never gives a stopped shuttle a strike speed.

@@ -93,7 +93,7 @@ Both calls then assess a track whose age is -50 ms or more, and one that's stamp
 - **Braking** is `:clear(i)` for the gentlest plan that touches nothing: the one with the least deceleration, then the longest delay, then the first listed. It's `:clear_of_valid_tracks(i)` instead while any track is invalid, and otherwise `:none_clear`. A shuttle that has stopped can still be hit.
 - **Hits.** A plan has one for each valid track whose enlarged box touches the shuttle within the horizon as it follows that plan. The earliest is first, and a tie goes to the earlier track. A plan has none exactly when the simulation finds it clear. Beside the track's `id`, each has:
   - `time`, of the first touch. It's never more than 1 µs late, and may be early by the room that the braking simulation keeps (see Tolerance). A contact that begins by the time the brakes come on is a hit at that same time.
-  - `is_from_behind`, if at that time the enlarged box lies wholly behind the shuttle's center, and the track's velocity is at least the shuttle's, both along the shuttle's heading. A moment between two moves belongs to the later one.
+  - `is_from_behind`, if at that time the enlarged box lies wholly behind the shuttle's center, and the track's velocity is at least the shuttle's, both along the shuttle's heading. A box that's level with the center isn't wholly behind it, and a moment between two moves belongs to the later one.
   - `strike_speed`, the greatest speed that the shuttle has, forward or in reverse, from that time to the horizon. So a shuttle that's touched as it waits, and then drives on, strikes. From behind, only speed in reverse counts. A shuttle that has stopped for good has exactly zero. A plan's `strike_speed()` is the greatest among its hits, or zero.
 - **Advice** is the first of these that applies. While any track is invalid, the first three are `:clear_of_valid_tracks(i)`, `:struck_among_valid_tracks(i)` and `:strikes_among_valid_tracks(i)` instead, for the same plan.
   1. `:clear(i)`, for the plan that `assess` chooses.
@@ -179,6 +179,7 @@ Both take it as given that a heading's F32 cosine and sine are within 2⁻²³. 
 - where the simulation puts a braking shuttle, the way that it faces once it has stopped, and that it allows enough for rounding
 - that a plan which stays well clear is never ruled out
 - each hit's direction and strike speed, which the advice depends on, and its time if that's after the brakes come on
+- that a hit's direction doesn't depend on brakes that come on after it
 - that no time is earlier or later than the tolerance allows, and all rounding outside the ranges above
 - that a path's answer doesn't depend on the other paths, or on the number of cores
 - that `advise` and `assess` give equal reports

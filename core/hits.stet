@@ -271,17 +271,26 @@ inline fn hits_of(
 }
 
 fn Hit.new(id: u64, time: Micros, hazard: Hazard, shuttle: Pose) -> Hit {
-  is_from_behind = hazard.velocity.dot(shuttle.facing) >= shuttle.speed
-    and front_of(hazard, shuttle, seconds(time)) < 0.0
+  is_from_behind = not is_faster(shuttle.speed, hazard.velocity.dot(shuttle.facing))
+    and lead_of(hazard, shuttle, seconds(time)) < 0.0
   forward = if is_from_behind { 0.0 } else { shuttle.top.forward }
   Hit { id, time: time * 1us, is_from_behind, strike_speed: max(forward, shuttle.top.reverse) }
 }
 
-// How far a box reaches ahead of the shuttle's center, along the shuttle's heading.
-fn front_of(hazard: Hazard, shuttle: Pose, time: F64) -> F64 {
+// Rounding mustn't decide an exact tie, so speeds or places that differ by just this share are
+// equal.
+const tie = 1e-11
+
+fn is_faster(speed: F64, other: F64) -> Bool { speed - other > tie * other.abs() }
+
+// How far a box reaches ahead of the shuttle's center, along the shuttle's heading. It's exactly
+// zero if they're level.
+fn lead_of(hazard: Hazard, shuttle: Pose, time: F64) -> F64 {
   offset = hazard.center + hazard.velocity.scale(time) - shuttle.center
   (facing, half_size) = (unit_vector(hazard.heading), hazard.half_size + hazard.growth.scale(time))
-  offset.dot(shuttle.facing)
-    + half_size.x * facing.dot(shuttle.facing).abs()
+  reach = half_size.x * facing.dot(shuttle.facing).abs()
     + half_size.y * facing.cross(shuttle.facing).abs()
+  lead = offset.dot(shuttle.facing) + reach
+  distances = hazard.center.length() + shuttle.center.length() + reach
+  if lead.abs() <= tie * distances { 0.0 } else { lead }
 }

@@ -118,22 +118,38 @@ pub fn Journey.at(self, time: Micros) -> Pose {
   }
 
   visit = @visits[reached - 1]
-  (leg, now) = (visit.leg, seconds(time - @cap.onset))
-  speed = speed_on(leg, @cap, now)
-  center = leg.from + leg.facing.scale(visit.distance_by(now, @cap))
+  (leg, elapsed) = (visit.leg, visit.elapsed_by(time, @cap))
+  speed = speed_on(leg, @cap, seconds(time - @cap.onset))
+  center = leg.from + leg.facing.scale(visit.distance_in(elapsed, @cap))
   Pose { center, facing: leg.facing, speed, top: visit.later.including(speed) }
 }
 
-// The shuttle drives as planned until the cap holds it back, and then slows until it stands still.
-fn Visit.distance_by(self, now: F64, cap: Cap) -> F64 {
-  spare = cap.speed - @leg.speed.abs()
-  capped_at = if spare > 0.0 { spare / cap.deceleration } else { 0.0 }
-  held_at = min(max(capped_at, @braked_for), now)
-  free_distance = @leg.speed * (held_at - @braked_for)
+// How long the shuttle has been on the leg, in seconds. One that starts as planned isn't timed from
+// the onset, since brakes that come on later mustn't have a say, even in the rounding.
+fn Visit.elapsed_by(self, time: Micros, cap: Cap) -> F64 {
+  if @leg.starts <= cap.onset {
+    seconds(time - @leg.starts)
+  } else {
+    seconds(time - cap.onset) - @braked_for
+  }
+}
 
-  (first, last) = (speed_on(@leg, cap, held_at), speed_on(@leg, cap, now))
-  slowing = lesser(first.abs() / cap.deceleration, now - held_at)
-  free_distance + (first + last) / 2.0 * slowing
+// When the cap starts to hold the shuttle back, in seconds after the onset, if it's on the leg
+// then.
+fn Visit.held_at(self, cap: Cap) -> F64 {
+  spare = cap.speed - @leg.speed.abs()
+  max(if spare > 0.0 { spare / cap.deceleration } else { 0.0 }, @braked_for)
+}
+
+// The shuttle drives as planned until the cap holds it back, and then slows until it stands still.
+fn Visit.distance_in(self, elapsed: F64, cap: Cap) -> F64 {
+  held_at = @held_at(cap)
+  free_for = held_at - @braked_for
+  if elapsed <= free_for { return @leg.speed * elapsed }
+
+  (first, last) = (speed_on(@leg, cap, held_at), speed_on(@leg, cap, @braked_for + elapsed))
+  slowing = lesser(first.abs() / cap.deceleration, elapsed - free_for)
+  @leg.speed * free_for + (first + last) / 2.0 * slowing
 }
 
 // When the vector loops find a touch. A leg is known by its planned start.
