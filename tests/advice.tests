@@ -236,6 +236,33 @@ test "half a millimeter decides a hit's direction, even with the longest delay" 
   expect short.advice == :struck(0)
 }
 
+test "a plan that runs into a cyclist who has brushed past from behind isn't just struck" {
+  cyclist = Track { ..square(1, 0.0, 4.0), center: vec2(-3.0, 1.4) }
+  moves = [ahead(8.0, 250ms), ahead(1.0, 2750ms), ahead(8.0, 2s)]
+  path = advice_for([cyclist], [brake(0.5), brake(4.0)], moves)
+  expect_hits(path, [[from_behind(1, 0.75s, 6.5)], [from_behind(1, 0.74s)]])
+  expect path.advice == :struck(1)
+}
+
+test "a shuttle that's touched from behind as it waits strikes if the box gets level first" {
+  (track, late) = (square(1, -3.0, 1.0), [brake(1.0, 5s)])
+  prompt = advice_for([track], late, [ahead(0.0, 1s), ahead(4.0, 4s)])
+  expect_hits(prompt, [[from_behind(1, 0.5s)]])
+  expect prompt.advice == :struck(0)
+
+  // The box is just level with the shuttle's center after 2.5 s.
+  slow = advice_for([track], late, [ahead(0.0, each(2.5s, 3s)), ahead(4.0, 4s)])
+  expect_hits(slow, [[from_behind(1, 0.5s, 4.0)]])
+  expect slow.advice == :strikes(0)
+}
+
+test "a shuttle doesn't strike a car that passes through from behind, and stays faster" {
+  path = advice_for([square(1, -6.5, 10.0)])
+  expect path.outcomes.map(outcome => outcome.hits.map(one => one.strike_speed))
+    == [[0.0], [0.0], [0.0]]
+  expect path.advice == :struck(0)
+}
+
 test "a moment between two moves belongs to the later one" {
   // The shuttle turns left in place and drives off, which swings its tail into a box.
   box = Track { ..square(1, 0.0), center: vec2(0.0, -2.0) }
