@@ -263,6 +263,25 @@ test "a shuttle doesn't strike a car that passes through from behind, and stays 
   expect path.advice == :struck(0)
 }
 
+// It touches the shuttle's tail now, and goes at 1 m/s, but its front gains ground at 3 m/s.
+const growing = Track { ..square(1, -2.5, 1.0), speed_error: 2.0 }
+
+test "forward speed counts from when a growing box draws level, if the shuttle is still faster" {
+  plans = [brake(1.0, 2s), brake(1.0, 500ms), brake(2.0, 500ms)]
+  path = advice_for([growing], plans, [ahead(1.0, 500ms), ahead(2.0)])
+  expect_hits(path, [[from_behind(1, 0s, 2.0)], [from_behind(1, 0s, 1.27)], [from_behind(1, 0s)]])
+  expect path.outcomes[0].strike_speed() == 2.0 and path.advice == :struck(2)
+}
+
+test "a box that draws level just as a move ends meets the next one's speed, unless it's the last" {
+  (next, horizon, speed) =
+    each((1.5, 5s, 1.5), (1.0, 5s, 0.0), (1.0, 1.5s, 2.0), (1.0, 1.499s, 0.0))
+  count = each(1, 10, 1000)
+  moves = [ahead(1.0, 500ms)] + List.filled(count, ahead(2.0, 1s / count)) + [ahead(next)]
+  path = advice_for([growing], [brake(1.0, 5s)], moves, Settings { ..bare, horizon })
+  expect path.outcomes[0].hits == [from_behind(1, 0s, speed)]
+}
+
 test "a moment between two moves belongs to the later one" {
   // The shuttle turns left in place and drives off, which swings its tail into a box.
   box = Track { ..square(1, 0.0), center: vec2(0.0, -2.0) }

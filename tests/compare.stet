@@ -105,7 +105,7 @@ fn is_in_time(scene: Scene, legs: [Leg], track: Track, time: F64) -> Bool {
 
 fn is_described(scene: Scene, legs: [Leg], track: Track, hit: Hit) -> Bool {
   time = hit.time.float_seconds()
-  speed = strike_speed(legs, time, hit.is_from_behind)
+  speed = strike_speed(scene, legs, track, time)
   hit.is_from_behind == is_from_behind(scene, legs, track, time)
     and (hit.strike_speed - speed).abs() < 1e-7
     and (speed > 1e-12 or hit.strike_speed == 0.0)

@@ -3,8 +3,9 @@ import math { pi }
 import random { Rng }
 import vectors { vec2 }
 import ./compare { hits_match }
+import ./plain { clearance, direction, drive }
 import ./plain_hits { advice_for }
-import ./scenes { Scene, any_plan, any_scene, round_plan, round_scene }
+import ./scenes { Scene, any_plan, any_scene, overtaking_scene, round_plan, round_scene }
 
 fn advice_in(scene: Scene, plans: [BrakingPlan]) -> PathAdvice {
   advise(scene.shuttle, scene.tracks, [scene.path], plans, scene.settings).paths[0]
@@ -35,6 +36,40 @@ test "they match it on round numbers too, where many are at the moment of a turn
   plans = List.filled_by(6, _ => round_plan(edit rng))
   for at, outcome in advice_in(scene, plans).outcomes {
     expect hits_match(scene, plans[at], outcome.hits)
+  }
+}
+
+test "they match it when tracks come up from behind, and the shuttle then catches them up" (
+  seed: u64,
+) {
+  var rng = random.new(seed)
+  scene = overtaking_scene(edit rng, 8)
+  plans = List.filled_by(3, _ => any_plan(edit rng))
+  for at, outcome in advice_in(scene, plans).outcomes {
+    expect hits_match(scene, plans[at], outcome.hits)
+  }
+}
+
+// This only watches the shuttle move, and knows nothing of which speeds count toward a strike.
+test "a plan that drives into a slower track ahead strikes it at that speed or more" (seed: u64) {
+  var rng = random.new(seed)
+  (scene, plan) = (overtaking_scene(edit rng, 3), any_plan(edit rng))
+  hits = advice_in(scene, [plan]).outcomes[0].hits
+  ticks = drive(scene.shuttle, scene.path, plan, scene.settings.horizon)
+  for n in 1..ticks.size by 20 {
+    (before, after) = (ticks[n - 1], ticks[n])
+    if before.shuttle.heading != after.shuttle.heading { continue }
+
+    // The ticks are good to 0.5 mm, and to 0.01 m/s.
+    ahead = direction(before.shuttle.heading)
+    speed = (after.shuttle.center - before.shuttle.center).dot(ahead) / 0.001 - 0.01
+    for track in scene.tracks.filter(track => 0.0 < track.velocity.dot(ahead) < speed) {
+      place = track.center + track.velocity.scale(before.time) - before.shuttle.center
+      depth = -clearance(before.shuttle, track, scene.settings, before.time)
+      if place.dot(ahead) > 0.02 and depth > 0.001 {
+        expect hits.any(hit => hit.id == track.id and hit.strike_speed >= speed)
+      }
+    }
   }
 }
 

@@ -19,11 +19,16 @@ pub fn shuttle_at(scene: Scene, legs: [Leg], time: F64) -> Shuttle {
 // Rounding mustn't decide an exact tie, so places or speeds that are this close count as equal.
 const tie = 1e-9
 
-fn is_wholly_behind(scene: Scene, leg: Leg, track: Track, time: F64) -> Bool {
+// How far the enlarged box's foremost corner is ahead of the shuttle's center.
+fn lead(scene: Scene, leg: Leg, track: Track, time: F64) -> F64 {
   // Map coordinates would be too coarse.
   local = Track { ..track, center: track.center - scene.shuttle.center }
-  center = leg.true_place_at(time)
-  enlarged(local, scene.settings, time).all(corner => (corner - center).dot(leg.facing) < -tie)
+  var foremost = -F64.infinity()
+  for corner in enlarged(local, scene.settings, time) {
+    foremost = max(foremost, (corner - leg.true_place_at(time)).dot(leg.facing))
+  }
+
+  foremost
 }
 
 fn is_faster(leg: Leg, track: Track, time: F64) -> Bool {
@@ -32,20 +37,40 @@ fn is_faster(leg: Leg, track: Track, time: F64) -> Bool {
 
 pub fn is_from_behind(scene: Scene, legs: [Leg], track: Track, time: F64) -> Bool {
   leg = legs[leg_at(legs, time)]
-  is_wholly_behind(scene, leg, track, time) and not is_faster(leg, track, time)
+  lead(scene, leg, track, time) < -tie and not is_faster(leg, track, time)
 }
 
-pub fn strike_speed(legs: [Leg], time: F64, is_from_behind: Bool) -> F64 {
+pub fn strike_speed(scene: Scene, legs: [Leg], track: Track, time: F64) -> F64 {
   var greatest = 0.0
+  counts_all = not is_from_behind(scene, legs, track, time)
   for n in leg_at(legs, time)..legs.size {
     // A leg that takes no time has no moment of its own, unless it's the last.
-    if legs[n].ends == legs[n].starts and n + 1 < legs.size { continue }
+    (leg, is_last) = (legs[n], n + 1 == legs.size)
+    if leg.ends == leg.starts and not is_last { continue }
 
-    speed = legs[n].speed_at(max(time, legs[n].starts))
-    greatest = max(greatest, if is_from_behind { -speed } else { speed.abs() })
+    // No leg speeds up, so the first moment that counts is its fastest.
+    first = max(time, leg.starts)
+    greatest =
+      max(greatest, if counts_all { leg.speed_at(first).abs() } else { -leg.speed_at(first) })
+    level = first_level(scene, leg, track, first, is_last) else continue
+    if is_faster(leg, track, level) { greatest = max(greatest, leg.speed_at(level)) }
   }
 
   greatest
+}
+
+// A leg's first moment, from `first` on, at which the box isn't wholly behind the shuttle's center.
+fn first_level(scene: Scene, leg: Leg, track: Track, first: F64, owns_end: Bool) -> F64? {
+  if lead(scene, leg, track, first) >= -tie { return first }
+  if lead(scene, leg, track, leg.ends) < if owns_end { -tie } else { tie } { return none }
+
+  var behind = first, level = leg.ends
+  for _ in 0..50 {
+    middle = (behind + level) / 2.0
+    if lead(scene, leg, track, middle) < 0.0 { behind = middle } else { level = middle }
+  }
+
+  level
 }
 
 // The advice for some outcomes, if no track is invalid.

@@ -4,6 +4,7 @@
 import contact { BrakingPlan, Move, Path, Settings, Shuttle, Track, Vector }
 import math { pi }
 import random { Rng }
+import ./plain { direction }
 
 pub data Scene { shuttle: Shuttle, tracks: List<Track>, path: Path, settings: Settings }
 
@@ -70,6 +71,21 @@ pub fn any_scene(edit rng: Rng, track_count: Size) -> Scene {
       margin_growth: up_to(edit rng, 1.0),
     },
   }
+}
+
+// The shuttle stops and starts on a road that bends a little, and every track comes up from behind.
+pub fn overtaking_scene(edit rng: Rng, track_count: Size) -> Scene {
+  var scene = any_scene(edit rng, track_count)
+  (heading, ahead) = (scene.shuttle.heading, direction(scene.shuttle.heading))
+  for edit move in scene.path.moves { move.heading = heading + up_to(edit rng, 0.1) }
+  for edit track in scene.tracks {
+    aside = ahead.perpendicular().scale(between(edit rng, -1.5, 1.5))
+    track.center = scene.shuttle.center - ahead.scale(between(edit rng, 2.0, 12.0)) + aside
+    track.velocity = ahead.scale(between(edit rng, 1.0, 12.0))
+    (track.speed_error, track.age) = (up_to(edit rng, 3.0), 0s)
+  }
+
+  scene
 }
 
 // Gives a scene a clock allowance, and stamps about half its tracks ahead by up to all of it.
