@@ -16,6 +16,7 @@ None.
 10. A track within the clock allowance never comes back as invalid for its age, and one beyond it always comes back as invalid.
 11. The clock allowance changes no answer when every track's age is zero or more.
 12. A hit's direction doesn't depend on brakes that come on after it.
+13. A plan that drives into a slower track ahead never has a strike speed of zero.
 
 ## Other rules
 - Boxes that only touch count as overlapping, and so does a touch exactly at the horizon.

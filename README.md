@@ -94,7 +94,9 @@ Both calls then assess a track whose age is -50 ms or more, and one that's stamp
 - **Hits.** A plan has one for each valid track whose enlarged box touches the shuttle within the horizon as it follows that plan. The earliest is first, and a tie goes to the earlier track. A plan has none exactly when the simulation finds it clear. Beside the track's `id`, each has:
   - `time`, of the first touch. It's never more than 1 µs late, and may be early by the room that the braking simulation keeps (see Tolerance). A contact that begins by the time the brakes come on is a hit at that same time.
   - `is_from_behind`, if at that time the enlarged box lies wholly behind the shuttle's center, and the track's velocity is at least the shuttle's, both along the shuttle's heading. A box that's level with the center isn't wholly behind it, and a moment between two moves belongs to the later one.
-  - `strike_speed`, the greatest speed that the shuttle has, forward or in reverse, from that time to the horizon. So a shuttle that's touched as it waits, and then drives on, strikes. From behind, only speed in reverse counts. A shuttle that has stopped for good has exactly zero. A plan's `strike_speed()` is the greatest among its hits, or zero.
+  - `strike_speed`, the greatest speed that the shuttle has, forward or in reverse, from that time to the horizon. So a shuttle that's touched as it waits, and then drives on, strikes. A shuttle that has stopped for good has exactly zero. A plan's `strike_speed()` is the greatest among its hits, or zero.
+
+    For a hit from behind, speed in reverse always counts. Forward speed counts at just those moments when the shuttle is faster than the track and the enlarged box isn't wholly behind the shuttle's center, both along its heading at that moment. The two needn't be touching then. So a shuttle that speeds up after a cyclist has brushed past it strikes, though the hit keeps its time and is still from behind.
 - **Advice** is the first of these that applies. While any track is invalid, the first three are `:clear_of_valid_tracks(i)`, `:struck_among_valid_tracks(i)` and `:strikes_among_valid_tracks(i)` instead, for the same plan.
   1. `:clear(i)`, for the plan that `assess` chooses.
   2. `:struck(i)`, for the gentlest plan whose strike speed is zero.
@@ -142,7 +144,7 @@ To time your own machine, build bench/main.stet for the streets, or bench/drive.
 4. core/braking.stet works out when each plan gets to each leg.
 5. core/choice.stet rules out the plans that surely hit the threat, and core/trial.stet tries the rest, gentlest first.
 
-For `advise`, core/forecast.stet runs the first four in the same way. Then core/hits.stet finds every box that each plan touches, core/journey.stet works out the shuttle's place and speeds in F64, and core/advice.stet picks the plan.
+For `advise`, core/forecast.stet runs the first four in the same way. Then core/hits.stet finds every box that each plan touches, core/journey.stet works out the shuttle's place and speeds in F64, core/strikes.stet says which of those speeds count, and core/advice.stet picks the plan.
 
 ## What's proved, and what's only tested
 **It's tested, and not proved, that a clear plan really touches no enlarged box, and that no contact or hit after time zero is missed.** The package searches for touches on each path as it's planned, and simulates each braking plan. Most of the proofs say that the answers follow from what those two find, and not that they find the truth.
@@ -180,6 +182,7 @@ Both take it as given that a heading's F32 cosine and sine are within 2⁻²³. 
 - that a plan which stays well clear is never ruled out
 - each hit's direction and strike speed, which the advice depends on, and its time if that's after the brakes come on
 - that a hit's direction doesn't depend on brakes that come on after it
+- that a plan which drives into a slower track ahead never has a strike speed of zero
 - that no time is earlier or later than the tolerance allows, and all rounding outside the ranges above
 - that a path's answer doesn't depend on the other paths, or on the number of cores
 - that `advise` and `assess` give equal reports

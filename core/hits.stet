@@ -7,15 +7,15 @@ import ./braking {
 }
 import ./choice { cap_of, is_blocked }
 import ./contacts { Touch, are_listed, contact_begins, first_meets_on, has_contact, is_earliest }
-import ./course { Batch, Micros, Stretch, runs_forward, seconds }
-import ./geometry { unit_vector }
-import ./journey { Journey, Pose }
+import ./course { Batch, Micros, Stretch, runs_forward }
+import ./journey { Journey }
 import ./margins { Hazard }
 import ./nearby { Nearby }
 import ./rows { greater }
 import ./scene { Scene }
 import ./sightings { Sighted, Sightings }
 import ./steps { Cap }
+import ./strikes { comes_from_behind, speed_toward }
 import ./trial { Trial, core_touch, is_run_into, is_touched_within }
 
 // An object whose enlarged box touches the shuttle as it follows a plan.
@@ -25,7 +25,8 @@ pub data Hit {
   // Whether the box is then wholly behind the shuttle's center, and at least as fast as the
   // shuttle.
   is_from_behind: Bool,
-  // The shuttle's greatest speed from then to the horizon. From behind, only reversing counts.
+  // The shuttle's greatest speed from then to the horizon. From behind, forward speed only counts
+  // while the shuttle is faster than the track, and the box is no longer wholly behind its center.
   strike_speed: F64,
 }
 
@@ -267,30 +268,12 @@ inline fn hits_of(
   }
 
   timed.sort_by(hit => (hit.time, hit.track))
-  timed.map(hit => Hit(scene.ids[hit.track], hit.time, hazards[hit.track], journey.at(hit.time)))
+  timed.map(hit => Hit(scene.ids[hit.track], hit.time, hazards[hit.track], journey))
 }
 
-fn Hit.new(id: u64, time: Micros, hazard: Hazard, shuttle: Pose) -> Hit {
-  is_from_behind = not is_faster(shuttle.speed, hazard.velocity.dot(shuttle.facing))
-    and lead_of(hazard, shuttle, seconds(time)) < 0.0
-  forward = if is_from_behind { 0.0 } else { shuttle.top.forward }
+fn Hit.new(id: u64, time: Micros, hazard: Hazard, journey: Journey) -> Hit {
+  shuttle = journey.at(time)
+  is_from_behind = comes_from_behind(hazard, shuttle)
+  forward = if is_from_behind { speed_toward(hazard, journey, time) } else { shuttle.top.forward }
   Hit { id, time: time * 1us, is_from_behind, strike_speed: max(forward, shuttle.top.reverse) }
-}
-
-// Rounding mustn't decide an exact tie, so speeds or places that differ by just this share are
-// equal.
-const tie = 1e-11
-
-fn is_faster(speed: F64, other: F64) -> Bool { speed - other > tie * other.abs() }
-
-// How far a box reaches ahead of the shuttle's center, along the shuttle's heading. It's exactly
-// zero if they're level.
-fn lead_of(hazard: Hazard, shuttle: Pose, time: F64) -> F64 {
-  offset = hazard.center + hazard.velocity.scale(time) - shuttle.center
-  (facing, half_size) = (unit_vector(hazard.heading), hazard.half_size + hazard.growth.scale(time))
-  reach = half_size.x * facing.dot(shuttle.facing).abs()
-    + half_size.y * facing.cross(shuttle.facing).abs()
-  lead = offset.dot(shuttle.facing) + reach
-  distances = hazard.center.length() + shuttle.center.length() + reach
-  if lead.abs() <= tie * distances { 0.0 } else { lead }
 }

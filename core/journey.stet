@@ -33,7 +33,7 @@ pub type Journey {
   own_facing: Vector,
   horizon: Micros,
   legs: List<Leg> = [],  // Just those that take some time, since the others own no moment.
-  cap: Cap = Cap { onset: 0, speed: 0.0, deceleration: 0.0 },
+  pub readonly cap: Cap = Cap { onset: 0, speed: 0.0, deceleration: 0.0 },
   visits: List<Visit> = [],
 }
 
@@ -105,23 +105,65 @@ inline fn speed_on(leg: Leg, cap: Cap, braked_for: F64) -> F64 {
   lesser(leg.speed.abs(), limit).copysign(leg.speed)
 }
 
-// The shuttle at one moment. Its top speeds are those from then until the horizon.
-pub data Pose { center: Vector, facing: Vector, speed: F64, top: TopSpeeds }
+// The shuttle at one moment, in seconds from now. Its top speeds are from then until the horizon.
+pub data Pose { time: F64, center: Vector, facing: Vector, speed: F64, top: TopSpeeds }
 
-// A moment between two legs belongs to the later one.
+// How many legs the shuttle gets to by some time. A moment between two belongs to the later one.
+pub fn Journey.reached_by(self, time: Micros) -> Size {
+  claim result <= @leg_count()
+
+  @visits.partition_point(visit => visit.enters <= time)
+}
+
+// The same, by the horizon.
+pub fn Journey.leg_count(self) -> Size { @visits.size }
+
 pub fn Journey.at(self, time: Micros) -> Pose {
-  reached = @visits.partition_point(visit => visit.enters <= time)
+  reached = @reached_by(time)
 
   // There are no legs if the horizon is zero.
   if reached == 0 {
-    return Pose { center: Vector.zero(), facing: @own_facing, speed: 0.0, top: TopSpeeds {} }
+    return Pose {
+      time: 0.0,
+      center: Vector.zero(),
+      facing: @own_facing,
+      speed: 0.0,
+      top: TopSpeeds {},
+    }
   }
 
   visit = @visits[reached - 1]
-  (leg, elapsed) = (visit.leg, visit.elapsed_by(time, @cap))
-  speed = speed_on(leg, @cap, seconds(time - @cap.onset))
-  center = leg.from + leg.facing.scale(visit.distance_in(elapsed, @cap))
-  Pose { center, facing: leg.facing, speed, top: visit.later.including(speed) }
+  distance = visit.distance_in(visit.elapsed_by(time, @cap), @cap)
+  visit.pose(seconds(time), distance, speed_on(visit.leg, @cap, seconds(time - @cap.onset)))
+}
+
+// The shuttle as it gets to its nth leg.
+pub inline fn Journey.entering(self, n: Size) -> Pose {
+  visit = @visits[n]
+  visit.pose(visit.starts(@cap), 0.0, speed_on(visit.leg, @cap, visit.braked_for))
+}
+
+// The shuttle as it leaves its nth leg, unless it stops or the horizon comes first.
+pub fn Journey.finishing(self, n: Size) -> Pose {
+  (visit, starts) = (@visits[n], @visits[n].starts(@cap))
+  elapsed = if @visits.get(n + 1) is some(next) {
+    next.starts(@cap) - starts
+  } else {
+    lesser(@cap.speed / @cap.deceleration - visit.braked_for, visit.elapsed_by(@horizon, @cap))
+  }
+
+  speed = speed_on(visit.leg, @cap, visit.braked_for + elapsed)
+  visit.pose(starts + elapsed, visit.distance_in(elapsed, @cap), speed)
+}
+
+inline fn Visit.pose(self, time: F64, distance: F64, speed: F64) -> Pose {
+  center = @leg.from + @leg.facing.scale(distance)
+  Pose { time, center, facing: @leg.facing, speed, top: @later.including(speed) }
+}
+
+// The exact time that the shuttle gets to the leg, in seconds from now.
+fn Visit.starts(self, cap: Cap) -> F64 {
+  if @leg.starts <= cap.onset { seconds(@leg.starts) } else { seconds(cap.onset) + @braked_for }
 }
 
 // How long the shuttle has been on the leg, in seconds. One that starts as planned isn't timed from
@@ -134,16 +176,11 @@ fn Visit.elapsed_by(self, time: Micros, cap: Cap) -> F64 {
   }
 }
 
-// When the cap starts to hold the shuttle back, in seconds after the onset, if it's on the leg
-// then.
-fn Visit.held_at(self, cap: Cap) -> F64 {
-  spare = cap.speed - @leg.speed.abs()
-  max(if spare > 0.0 { spare / cap.deceleration } else { 0.0 }, @braked_for)
-}
-
 // The shuttle drives as planned until the cap holds it back, and then slows until it stands still.
 fn Visit.distance_in(self, elapsed: F64, cap: Cap) -> F64 {
-  held_at = @held_at(cap)
+  spare = cap.speed - @leg.speed.abs()
+  capped_at = if spare > 0.0 { spare / cap.deceleration } else { 0.0 }
+  held_at = max(capped_at, @braked_for)
   free_for = held_at - @braked_for
   if elapsed <= free_for { return @leg.speed * elapsed }
 
