@@ -10,8 +10,9 @@ import ./padding { time_rounding }
 import ./rows { greater, lesser }
 import ./steps { Cap }
 
-// Its times are the planned ones.
-data Leg { from: Vector, facing: Vector, speed: F64, starts: Micros, ends: Micros }
+// Its times are the planned ones. `turned` adds up how far the facing has moved since the first
+// leg.
+data Leg { from: Vector, facing: Vector, turned: F64, speed: F64, starts: Micros, ends: Micros }
 
 // The greatest speed in each direction. Neither is negative.
 pub data TopSpeeds { forward: F64 = 0.0, reverse: F64 = 0.0 }
@@ -51,7 +52,13 @@ pub fn Journey.lay_out(edit self, course: [Stretch]) {
       if starts == ends { continue }
 
       (facing, speed) = (unit_vector(stretch.heading[k]), stretch.speed[k])
-      @legs.push(Leg { from, facing, speed, starts, ends })
+      turned = if @legs.last() is some(last) {
+        last.turned + (facing - last.facing).length()
+      } else {
+        0.0
+      }
+
+      @legs.push(Leg { from, facing, turned, speed, starts, ends })
       from = from + facing.scale(speed * seconds(ends - starts))
     }
   }
@@ -154,6 +161,15 @@ pub fn Journey.finishing(self, n: Size) -> Pose {
 
   speed = speed_on(visit.leg, @cap, visit.braked_for + elapsed)
   visit.pose(starts + elapsed, visit.distance_in(elapsed, @cap), speed)
+}
+
+// The last leg whose start is near enough to the nth's. `is_near` gets the seconds between them,
+// and how far the facing has moved.
+pub inline fn Journey.last_near(self, n: Size, is_near: pure fn(F64, F64) -> Bool) -> Size {
+  (starts, turned) = (@visits[n].starts(@cap), @visits[n].leg.turned)
+  n + @visits[n + 1..].partition_point(
+    visit => is_near(visit.starts(@cap) - starts, visit.leg.turned - turned)
+  )
 }
 
 inline fn Visit.pose(self, time: F64, distance: F64, speed: F64) -> Pose {

@@ -39,18 +39,42 @@ pub fn comes_from_behind(hazard: Hazard, shuttle: Pose) -> Bool {
 // than the box, and the box isn't wholly behind its center.
 pub fn speed_toward(hazard: Hazard, journey: Journey, time: Micros) -> F64 {
   // The shuttle never speeds up within a leg, so the rest of the hit's own leg can't count.
-  var top = 0.0
+  var top = 0.0, n = journey.reached_by(time)
   facing = unit_vector(hazard.heading)
-  for n in journey.reached_by(time)..journey.leg_count() {
+  while n < journey.leg_count() {
+    decreases journey.leg_count() - n
+
     shuttle = journey.entering(n)
     if shuttle.top.forward <= top { break }
-    if shuttle.speed <= top or not is_faster(shuttle, hazard) { continue }
+    if shuttle.speed > top
+        and is_faster(shuttle, hazard)
+        and speed_once_level(hazard, facing, journey, n) is some(speed)
+        and is_faster(Pose { ..shuttle, speed }, hazard) {
+      top = greater(speed, top)
+    }
 
-    speed = speed_once_level(hazard, facing, journey, n) else continue
-    if is_faster(Pose { ..shuttle, speed }, hazard) { top = greater(speed, top) }
+    n = max(n + 1, first_in_doubt(hazard, facing, journey, n))
   }
 
   top
+}
+
+// Passes over the legs, from the nth on, where the box surely stays behind or keeps up. Otherwise
+// each hit would cost the whole of a long path.
+fn first_in_doubt(hazard: Hazard, facing: Vector, journey: Journey, n: Size) -> Size {
+  shuttle = journey.entering(n)
+  speed = hazard.velocity.length()
+  spare_speed = hazard.velocity.dot(shuttle.facing) - shuttle.top.forward
+
+  // The lead can't rise by more than these for each second and each radian. Half of it is kept for
+  // rounding. That allows under half a radian, so driving forward can only leave the box behind.
+  spare_room = -lead_of(hazard, facing, shuttle) / 2.0
+  per_second = speed + hazard.growth.length() + shuttle.top.reverse
+  per_turn = (hazard.center + hazard.velocity.scale(shuttle.time) - shuttle.center).length()
+    + (hazard.half_size + hazard.growth.scale(shuttle.time)).length()
+  journey.last_near(n, (elapsed, turn) => {
+    per_second * elapsed + per_turn * turn < spare_room or speed * turn <= spare_speed
+  })
 }
 
 // The shuttle's speed at the first moment on its nth leg when the box isn't wholly behind its

@@ -282,6 +282,15 @@ test "a box that draws level just as a move ends meets the next one's speed, unl
   expect path.outcomes[0].hits == [from_behind(1, 0s, speed)]
 }
 
+test "one brief move counts among many, once reversing or the box's growth has brought it level" {
+  // The box stands at the shuttle's tail, and its front gets to the shuttle's center after 2 s.
+  (speed, speed_error) = each((-1.0, 0.0), (0.0, 1.0))
+  (track, before) = (Track { ..square(1, -2.5), speed_error }, each(199, 201))
+  moves = List.filled(before, ahead(speed, 10ms)) + [ahead(3.0, 1ms), ahead(0.0)]
+  path = advice_for([track], [brake(1.0, 5s)], moves)
+  expect path.outcomes[0].hits == [from_behind(1, 0s, if before > 200 { 3.0 } else { -speed })]
+}
+
 test "a moment between two moves belongs to the later one" {
   // The shuttle turns left in place and drives off, which swings its tail into a box.
   box = Track { ..square(1, 0.0), center: vec2(0.0, -2.0) }
