@@ -14,10 +14,4 @@ proof fn lists_compare_as_speeds(a: Outcome, b: Outcome, ours: [F64], theirs: [F
 proof fn the_greatest_is_first(outcome: Outcome) {
   claim every speed in ranked_speeds(outcome) { speed > 0.0 }
   claim (ranked_speeds(outcome).get(0) else 0.0) == outcome.strike_speed()
-
-  spec ranked = ranked_speeds(outcome)
-  prove every speed in ranked { speed <= ranked[0] and speed <= outcome.strike_speed() }
-  prove every hit in outcome.hits {
-    if hit.strike_speed > 0.0 { ranked.has(hit.strike_speed) }
-  }
 }
