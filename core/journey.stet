@@ -156,7 +156,9 @@ pub fn Journey.finishing(self, n: Size) -> Pose {
   elapsed = if @visits.get(n + 1) is some(next) {
     next.starts(@cap) - starts
   } else {
-    lesser(@cap.speed / @cap.deceleration - visit.braked_for, visit.elapsed_by(@horizon, @cap))
+    // The last leg may only be reached just after the horizon.
+    time_left = greater(visit.elapsed_by(@horizon, @cap), 0.0)
+    lesser(@cap.speed / @cap.deceleration - visit.braked_for, time_left)
   }
 
   speed = speed_on(visit.leg, @cap, visit.braked_for + elapsed)
