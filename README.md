@@ -113,7 +113,7 @@ Both calls then assess a track whose age is -50 ms or more, and one that's stamp
 [NOTES.md](NOTES.md) has the finer rules.
 
 ## Speed
-These are the mean times for one call of `assess`, on an AMD EPYC with AVX-512, with 50 moves in each path. With AVX2 they're about 1.5 times as long. Allow about 6% more in town, where the code has changed since it was timed on that machine.
+These are the mean times for one call of `assess`, on an AMD EPYC with AVX-512, with 50 moves in each path. With AVX2 they're about 1.5 times as long. Allow about 3% more on a street and 8% more in town, as the code has changed since it was timed on that machine.
 
 | Scene | Tracks | Paths | Plans | One core | Four cores |
 |-|-|-|-|-|-|
@@ -126,16 +126,16 @@ These are the mean times for one call of `assess`, on an AMD EPYC with AVX-512, 
 
 | Call | Paths | One core | Four cores |
 |-|-|-|-|
-| `advise` | 1 | 0.022 ms | the same |
-| `advise` | 200 | 1.7 ms | 0.55 ms |
+| `advise` | 1 | 0.023 ms | the same |
+| `advise` | 200 | 1.8 ms | 0.57 ms |
 | `assess` | 1 | 0.012 ms | the same |
-| `assess` | 200 | 0.43 ms | 0.17 ms |
+| `assess` | 200 | 0.44 ms | 0.17 ms |
 
 To time your own machine, build bench/main.stet for the streets, or bench/drive.stet for the town, as in `stet build bench/drive.stet -o tmp/drive && tmp/drive`. For `advise`, give the numbers of frames, tracks and paths too, as in `tmp/drive 4000 300 200 advise`.
 
 **Threads.** A call with more than 64 paths shares them among the cores, and the answers are the same on any number. That pays when calls come close together, as they do above. With 5 ms between the town's frames, the threads are slow to wake, so a call takes about a fifth longer than on one core, and the slowest calls take twice as long. Set `STET_CORES=1` to keep a program on one thread. The town's benchmark then peaks at 2.7 MB instead of 3.9 MB, or with `advise` at 3.5 MB instead of 7 MB.
 
-**Memory** has no limit. Time and scratch memory grow with a path's moves times the tracks that touch it. With 2,048 tracks that all touch it the whole way, a call on one path of 5,000 moves peaks at 24 MB, and one of 50,000 at 205 MB. `advise` also keeps every hit, and 20 million of them take 530 MB.
+**Memory** has no limit. Time and scratch memory grow with a path's moves times the tracks that touch it. With 2,048 tracks that all touch it the whole way, a call on one path of 5,000 moves peaks at 24 MB, and one of 50,000 at 205 MB. `advise` also keeps every hit, and 20 million of them take 530 MB. It follows each hit from behind along the rest of the path, but passes over the moves where the box surely stays behind or keeps up.
 
 **How it works.** The vector loops have a leg of a path in each of 16 lanes, or a braking plan in each of 8. core/survey.stet takes a batch of paths through these stages:
 1. core/course.stet lays them out, in stretches of up to 16 legs.
@@ -188,4 +188,4 @@ Both take it as given that a heading's F32 cosine and sine are within 2⁻²³. 
 - that `advise` and `assess` give equal reports
 - that the whole answer is the same with any clock allowance, if no age is negative
 
-The tests use cases worked out by hand, and plans that only just graze something. They compare random scenes, the town, the faintest touches and the edges of the valid range with independent plain versions, tests/plain.stet, tests/plain_braking.stet and tests/plain_hits.stet.
+The tests use cases worked out by hand, and plans that only just graze something. Some build exact ties, for a stop at the end of a move and for a box that's level with the shuttle's center. Others compare random scenes, the town, the faintest touches and the edges of the valid range with independent plain versions, tests/plain.stet, tests/plain_braking.stet and tests/plain_hits.stet.
