@@ -34,6 +34,6 @@ None.
 - A path's answer doesn't depend on the other paths in the call, or on the number of cores. Whether a plan is clear doesn't depend on the other plans.
 - A box that only comes within the braking simulation's room can be a hit, just as it can block a plan.
 - A hit's direction and strike speed are those of its reported time, and use the enlarged box with no padding. A box that reaches just to the shuttle's center isn't wholly behind it. So that rounding can't decide that, it may fall short by 10⁻¹¹ of the distances involved. Two speeds along the shuttle's heading count as equal within the same share.
-- A hit's direction ignores the track's speed error. Turning has no speed, so a shuttle that only pivots into something is struck.
+- When a track's speed is compared with the shuttle's, its speed error doesn't count. Turning has no speed, so a shuttle that only pivots into something is struck.
 - For a hit, time zero belongs to the first move that takes any time. A move that takes none can cause a hit, but gives it no heading or speed.
 - A cap that's down to 10⁻¹⁰ of its first speed counts as zero, so that rounding never gives a stopped shuttle a strike speed.
