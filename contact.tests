@@ -2,24 +2,7 @@
 
 import math { pi }
 import vectors { vec2 }
-
-// Its front is at x = 2, and its sides are at y = 1 and y = -1.
-const shuttle = Shuttle { center: vec2(0.0, 0.0), heading: 0.0, length: 4.0, width: 2.0 }
-const bare = Settings { horizon: 5s, margin: 0.0, margin_growth: 0.0 }
-
-// A box that stands still, and is 2 m on each side.
-fn crate(x: F64, y: F64, id: u64 = 1) -> Track {
-  Track {
-    id,
-    center: vec2(x, y),
-    heading: 0.0,
-    length: 2.0,
-    width: 2.0,
-    velocity: vec2(0.0, 0.0),
-    speed_error: 0.0,
-    age: 0s,
-  }
-}
+import ./tests/fixtures { ahead, bare, brake, crate, shuttle, square }
 
 fn straight(speed: F64, heading: F64 = 0.0) -> Path {
   Path { moves: List.filled(10, Move { heading, speed, duration: 500ms }) }
@@ -58,7 +41,7 @@ test "a fast object can't pass through between the ends of a move" {
 
 test "a brief contact early in a very long move keeps its times" {
   dart = Track { ..crate(0.0, -202.0), velocity: vec2(0.0, 1000.0) }
-  wait = Path { moves: [Move { heading: 0.0, speed: 0.0, duration: 1000h }] }
+  wait = Path { moves: [ahead(0.0, 1000h)] }
   expect times(dart, wait, Settings { ..bare, horizon: 1000h }) == (200, 204)
 }
 
@@ -81,7 +64,7 @@ test "a bare touch counts, even at the horizon" {
 }
 
 test "an object that's met twice has one contact, from the first touch to the last" {
-  there = Move { heading: 0.0, speed: 8.0, duration: 2500ms }
+  there = ahead(8.0, 2500ms)
   expect times(crate(7.0, 0.0), Path { moves: [there, Move { ..there, speed: -8.0 }] })
     == (500, 4500)
 }
@@ -153,7 +136,7 @@ fn problem_with(candidates: [Path]) -> Problem? {
 }
 
 test "the first bad move is the one that's refused, wherever it is, even after the horizon" {
-  good = Move { heading: 0.0, speed: 1.0, duration: 125ms }
+  good = ahead(1.0, 125ms)
   var fan = List.filled(70, Path { moves: List.filled(45, good) })
   (p, m) = (each(0, 11, 68), each(0, 14, 15, 39, 40, 44))
   fan[p].moves[m] = each(
@@ -167,10 +150,6 @@ test "the first bad move is the one that's refused, wherever it is, even after t
   expect problem_with(fan) == :bad_move(p, m)
   fan[p].moves[m] = good
   expect problem_with(fan) == :short_path(69)
-}
-
-fn brake(deceleration: F64, delay: Duration = 0s) -> BrakingPlan {
-  BrakingPlan { deceleration, delay }
 }
 
 // The plan for a shuttle that's going at 10 m/s, and so needs 50 / deceleration meters to stop.
@@ -203,8 +182,8 @@ test "harder braking isn't always safer" {
 
 test "a deceleration of minus zero doesn't brake, and ties with zero" {
   van = Shuttle { ..shuttle, length: 4.8, width: 2.1 }
-  post = Track { ..crate(25.0, 0.0), length: 0.6, width: 0.6 }
-  path = Path { moves: [Move { heading: 0.0, speed: 8.0, duration: 5s }] }
+  post = square(25.0, side: 0.6)
+  path = Path { moves: [ahead(8.0)] }
   report = assess(van, [post], [path], [brake(-0.0)], Settings { ..bare, margin: 0.2 })
   expect report.paths[0].braking == :none_clear
   expect braking_for([], [brake(0.0), brake(-0.0)]) == :clear(0)
@@ -225,23 +204,23 @@ fn braking_before_turn(moves: [Move], x: F64, plan: BrakingPlan) -> Braking {
 
 test "a shuttle that stops at the very end of a move doesn't turn for the next" {
   count = each(1, 2, 5, 25, 125)
-  moves = List.filled(count, Move { heading: 0.0, speed: 10.0, duration: 1250ms / count })
+  moves = List.filled(count, ahead(10.0, 1250ms / count))
   expect braking_before_turn(moves, 12.5, brake(4.0)) == :clear(0)
   expect braking_before_turn(moves, 12.5, brake(3.999999)) == :none_clear
 }
 
 test "a wait runs to its end unless the cap gets to zero before then" {
   // The shuttle is held back until 500 ms, and the cap gets to zero at 2 s.
-  drive = Move { heading: 0.0, speed: 4.0, duration: 437_500us }
+  drive = ahead(4.0, 437_500us)
   count = each(1, 3, 15)
-  waits = List.filled(count, Move { heading: 0.0, speed: 0.0, duration: 1500ms / count })
+  waits = List.filled(count, ahead(0.0, 1500ms / count))
   expect braking_before_turn([drive] + waits, 1.75, brake(2.0)) == :none_clear
   expect braking_before_turn([drive] + waits, 1.75, brake(2.00001)) == :clear(0)
 }
 
 test "a shuttle that barely moves, and doesn't brake, still turns for the next move" {
   speed = each(1e-7, 1e-149, 1e-151, 5e-324)
-  creep = Move { heading: 0.0, speed, duration: 1s }
+  creep = ahead(speed, 1s)
   expect braking_before_turn([creep], 0.0, brake(0.0)) == :none_clear
 }
 

@@ -2,6 +2,7 @@ import contact { BrakingPlan, Move, Path }
 import math { pi }
 import random
 import ./course { Batch, HalfSize }
+import ../tests/fixtures { ahead, brake }
 import ../tests/plain_braking
 import ../tests/scenes { any_plan, any_scene }
 
@@ -19,12 +20,6 @@ fn journey_along(moves: [Move], plan: BrakingPlan, horizon: Duration = 5s) -> Jo
   journey.lay_out(batch.course(0))
   journey.brake(Cap { onset: plan.delay.micros(), speed, deceleration: plan.deceleration })
   journey
-}
-
-fn ahead(speed: F64, duration: Duration) -> Move { Move { heading: 0.0, speed, duration } }
-
-fn brake(deceleration: F64, delay: Duration = 0s) -> BrakingPlan {
-  BrakingPlan { deceleration, delay }
 }
 
 test "the shuttle slows down, and then stands at exactly zero, however the path is cut up" {

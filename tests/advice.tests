@@ -5,32 +5,7 @@ import contact {
 }
 import math { pi }
 import vectors { vec2 }
-
-// Its front is at x = 2, and its sides are at y = 1 and y = -1.
-const shuttle = Shuttle { center: vec2(0.0, 0.0), heading: 0.0, length: 4.0, width: 2.0 }
-const bare = Settings { horizon: 5s, margin: 0.0, margin_growth: 0.0 }
-
-fn brake(deceleration: F64, delay: Duration = 0s) -> BrakingPlan {
-  BrakingPlan { deceleration, delay }
-}
-
-const usual_plans: [BrakingPlan] = [brake(1.0), brake(2.0), brake(4.0)]
-
-fn ahead(speed: F64, duration: Duration = 5s) -> Move { Move { heading: 0.0, speed, duration } }
-
-// A box that's 1 m on each side, and goes along the x axis.
-fn square(id: u64, x: F64, speed: F64 = 0.0) -> Track {
-  Track {
-    id,
-    center: vec2(x, 0.0),
-    heading: 0.0,
-    length: 1.0,
-    width: 1.0,
-    velocity: vec2(speed, 0.0),
-    speed_error: 0.0,
-    age: 0s,
-  }
-}
+import ./fixtures { ahead, bare, brake, shuttle, square, usual_plans }
 
 fn advice_for(
   tracks: [Track],
@@ -65,8 +40,8 @@ fn expect_hits(path: PathAdvice, wanted: [[Hit]]) {
   }
 }
 
-const walker = square(1, 24.5)
-const follower = square(2, -20.5, 8.0)
+const walker = square(24.5)
+const follower = square(-20.5, speed: 8.0, id: 2)
 
 test "only the gentlest plan hits a walker far ahead" {
   path = advice_for([walker])
@@ -81,7 +56,7 @@ test "a car that follows runs into each plan that stops for the walker" {
 }
 
 test "an invalid track comes back, and has no hits" {
-  tracks = [walker, follower, square(3, F64.nan())]
+  tracks = [walker, follower, square(F64.nan(), id: 3)]
   report = advise(shuttle, tracks, [Path { moves: [ahead(8.0)] }], usual_plans, bare)
   expect report.invalid == [InvalidTrack { id: 3, fault: :center }]
   expect report.paths[0].outcomes == advice_for([walker, follower]).outcomes
@@ -90,14 +65,14 @@ test "an invalid track comes back, and has no hits" {
 }
 
 test "advice of each kind shows that it covers only the valid tracks" {
-  lost = square(3, F64.nan())
+  lost = square(F64.nan(), id: 3)
   expect advice_for([lost, walker]).advice == :clear_of_valid_tracks(1)
-  expect advice_for([lost, square(1, 8.5)]).advice == :strikes_among_valid_tracks(2)
+  expect advice_for([lost, square(8.5)]).advice == :strikes_among_valid_tracks(2)
 }
 
 test "every plan strikes a walker who's too close, forward or in reverse" {
   way = each(1.0, -1.0)
-  path = advice_for([square(1, way * 8.5)], moves: [ahead(way * 8.0)])
+  path = advice_for([square(way * 8.5)], moves: [ahead(way * 8.0)])
   hits = [hit(1, 0.79s, 7.21), hit(1, 0.84s, 6.32), hit(1, 1s, 4.0)].map(one => Hit {
     ..one,
     is_from_behind: way < 0.0,
@@ -108,7 +83,7 @@ test "every plan strikes a walker who's too close, forward or in reverse" {
 }
 
 test "a contact that begins by the time the brakes come on is a hit at that same time" {
-  path = advice_for([square(1, 6.5)], [brake(1.0, 1s), brake(4.0, 1s), brake(2.0, 1s)])
+  path = advice_for([square(6.5)], [brake(1.0, 1s), brake(4.0, 1s), brake(2.0, 1s)])
   begins = path.report.contacts[0].begins
   expect (begins - 500ms).abs() < 1ms
   expect path.outcomes.all(outcome => outcome.hits == [hit(1, begins, 8.0)])
@@ -116,34 +91,34 @@ test "a contact that begins by the time the brakes come on is a hit at that same
 }
 
 test "a shuttle that's touched as it waits strikes only if it then drives on" {
-  crossing = Track { ..square(1, 0.0), center: vec2(2.25, -3.0), velocity: vec2(0.0, 3.0) }
+  crossing = square(2.25, -3.0, drift: 3.0)
   path = advice_for([crossing], [brake(1.0, 3s), brake(2.0)], [ahead(0.0, 2s), ahead(2.0, 3s)])
   expect_hits(path, [[hit(1, 500ms, 2.0)], [hit(1, 500ms, 0.0)]])
   expect path.advice == :struck(1)
 }
 
 test "an overlap is a hit at exactly zero, and from behind only if it keeps up" {
-  keeps_up = advice_for([square(1, -2.0, each(8.0, 9.0))])
+  keeps_up = advice_for([square(-2.0, speed: each(8.0, 9.0))])
   expect keeps_up.outcomes.map(outcome => outcome.hits[0]) == List.filled(3, from_behind(1, 0s))
   expect keeps_up.advice == :struck(0)
 
-  left_behind = advice_for([square(1, -2.0, each(0.0, 7.99))])
+  left_behind = advice_for([square(-2.0, speed: each(0.0, 7.99))])
   expect left_behind.outcomes.map(outcome => outcome.hits[0]) == List.filled(3, hit(1, 0s, 8.0))
   expect left_behind.advice == :strikes(2)
 }
 
 // With this margin, the post overlaps now, so every plan strikes it at full speed.
 const roomy = Settings { ..bare, margin: 0.2 }
-const near_post = Track { ..square(3, 0.0), center: vec2(0.0, 1.65) }
+const near_post = square(0.0, 1.65, id: 3)
 const prompt_and_hard: [BrakingPlan] = [brake(4.0), brake(5.0, 1s)]
 
 test "a hit that no plan can avoid doesn't hide a walker" {
   post_hit = hit(3, 0s, 8.0)
-  far = advice_for([square(1, 12.5), near_post], prompt_and_hard, settings: roomy)
+  far = advice_for([square(12.5), near_post], prompt_and_hard, settings: roomy)
   expect_hits(far, [[post_hit], [post_hit, hit(1, 1.24s, 6.78)]])
   expect far.advice == :strikes(0)
 
-  close = advice_for([square(1, 8.5), near_post], prompt_and_hard, settings: roomy)
+  close = advice_for([square(8.5), near_post], prompt_and_hard, settings: roomy)
   expect_hits(close, [[post_hit, hit(1, 0.95s, 4.2)], [post_hit, hit(1, 0.725s, 8.0)]])
   expect close.advice == :strikes(0)
 }
@@ -157,7 +132,7 @@ test "the hardest braking wins if all strike speeds tie, and being struck counts
 }
 
 test "a tie between strikes goes to the shortest delay, and then the first listed" {
-  overlap = square(1, 2.0)
+  overlap = square(2.0)
   plans = [brake(1.0), brake(4.0, 2s), brake(4.0, 1s), brake(4.0, 1s), brake(4.0, 3s)]
   expect advice_for([overlap], plans).advice == :strikes(2)
   expect advice_for([overlap], [brake(0.0), brake(-0.0)]).advice == :strikes(0)
@@ -166,42 +141,42 @@ test "a tie between strikes goes to the shortest delay, and then the first liste
 
 test "a tie between plans that are struck goes to the longest delay, and then the first listed" {
   plans = [brake(4.0, 3s), brake(1.0), brake(1.0, 1s), brake(1.0, 1s), brake(1.0, 500ms)]
-  expect advice_for([square(1, -2.0, 9.0)], plans).advice == :struck(2)
+  expect advice_for([square(-2.0, speed: 9.0)], plans).advice == :struck(2)
 }
 
 test "a clear plan comes before a gentler one that's only struck" {
   // It crosses behind the gentle plan's stop, and well ahead of the firm one's.
-  crossing = Track { ..square(1, 0.0), center: vec2(16.0, -15.0), velocity: vec2(0.0, 3.0) }
+  crossing = square(16.0, -15.0, drift: 3.0)
   path = advice_for([crossing], [brake(2.0), brake(4.0)])
   expect_hits(path, [[hit(1, 4.5s, 0.0)], []])
   expect path.advice == :clear(1)
 }
 
 test "the lowest strike speed is advised, even if it isn't the hardest braking" {
-  path = advice_for([square(1, 8.5)], [brake(9.0, 700ms), brake(4.0), brake(1.0)])
+  path = advice_for([square(8.5)], [brake(9.0, 700ms), brake(4.0), brake(1.0)])
   expect path.advice == :strikes(1) and path.advice.plan() == 1
 }
 
 test "a plan's strike speed is that of its worst hit, which needn't be its first" {
-  path = advice_for([walker, square(2, -2.0, 9.0)], [brake(1.0), brake(2.0)])
+  path = advice_for([walker, square(-2.0, speed: 9.0, id: 2)], [brake(1.0), brake(2.0)])
   expect_hits(path, [[from_behind(2, 0s), hit(1, 3.53s, 4.47)], [from_behind(2, 0s)]])
   expect path.outcomes[0].strike_speed() == path.outcomes[0].hits[1].strike_speed
   expect path.advice == :struck(1)
 }
 
 test "hits that tie are in the order of their tracks, even with the same identifier" {
-  tracks = [square(5, 8.5), square(9, 7.5), square(4, 8.5), square(5, 8.5)]
+  tracks = [square(8.5, id: 5), square(7.5, id: 9), square(8.5, id: 4), square(8.5, id: 5)]
   for outcome in advice_for(tracks).outcomes {
     expect outcome.hits.map(one => one.id) == [9, 5, 4, 5]
   }
 }
 
 test "a box is from behind only if all of it is, once it's enlarged and turned" {
-  car = square(1, -0.6, 9.0)
+  car = square(-0.6, speed: 9.0)
   expect advice_for([car]).advice == :struck(0)
 
   reaching = each(
-    square(1, -0.5, 9.0),
+    square(-0.5, speed: 9.0),
     Track { ..car, heading: pi / 4.0 },
     Track { ..car, width: 1.3, heading: pi / 2.0 },
     Track { ..car, center: vec2(-1.5, 0.0), speed_error: 2.0, age: 100ms },
@@ -211,7 +186,7 @@ test "a box is from behind only if all of it is, once it's enlarged and turned" 
 
 // A box that drifts in toward the shuttle's center line at 1 m/s.
 fn merging(x: F64, y: F64, speed: F64) -> Track {
-  Track { ..square(1, 0.0), center: vec2(x, y), velocity: vec2(speed, 1.0.copysign(-y)) }
+  square(x, y, speed: speed, drift: 1.0.copysign(-y))
 }
 
 test "a box that's exactly level with the shuttle's center isn't behind it, whatever the delay" {
@@ -237,7 +212,7 @@ test "half a millimeter decides a hit's direction, even with the longest delay" 
 }
 
 test "a plan that runs into a cyclist who has brushed past from behind isn't just struck" {
-  cyclist = Track { ..square(1, 0.0, 4.0), center: vec2(-3.0, 1.4) }
+  cyclist = square(-3.0, 1.4, speed: 4.0)
   moves = [ahead(8.0, 250ms), ahead(1.0, 2750ms), ahead(8.0, 2s)]
   path = advice_for([cyclist], [brake(0.5), brake(4.0)], moves)
   expect_hits(path, [[from_behind(1, 0.75s, 6.5)], [from_behind(1, 0.74s)]])
@@ -245,7 +220,7 @@ test "a plan that runs into a cyclist who has brushed past from behind isn't jus
 }
 
 test "a shuttle that's touched from behind as it waits strikes if the box gets level first" {
-  (track, late) = (square(1, -3.0, 1.0), [brake(1.0, 5s)])
+  (track, late) = (square(-3.0, speed: 1.0), [brake(1.0, 5s)])
   prompt = advice_for([track], late, [ahead(0.0, 1s), ahead(4.0, 4s)])
   expect_hits(prompt, [[from_behind(1, 0.5s)]])
   expect prompt.advice == :struck(0)
@@ -257,14 +232,14 @@ test "a shuttle that's touched from behind as it waits strikes if the box gets l
 }
 
 test "a shuttle doesn't strike a car that passes through from behind, and stays faster" {
-  path = advice_for([square(1, -6.5, 10.0)])
+  path = advice_for([square(-6.5, speed: 10.0)])
   expect path.outcomes.map(outcome => outcome.hits.map(one => one.strike_speed))
     == [[0.0], [0.0], [0.0]]
   expect path.advice == :struck(0)
 }
 
 // It touches the shuttle's tail now, and goes at 1 m/s, but its front gains ground at 3 m/s.
-const growing = Track { ..square(1, -2.5, 1.0), speed_error: 2.0 }
+const growing = Track { ..square(-2.5, speed: 1.0), speed_error: 2.0 }
 
 test "forward speed counts from when a growing box draws level, if the shuttle is still faster" {
   plans = [brake(1.0, 2s), brake(1.0, 500ms), brake(2.0, 500ms)]
@@ -285,7 +260,7 @@ test "a box that draws level just as a move ends meets the next one's speed, unl
 test "one brief move counts among many, once reversing or the box's growth has brought it level" {
   // The box stands at the shuttle's tail, and its front gets to the shuttle's center after 2 s.
   (speed, speed_error) = each((-1.0, 0.0), (0.0, 1.0))
-  (track, before) = (Track { ..square(1, -2.5), speed_error }, each(199, 201))
+  (track, before) = (Track { ..square(-2.5), speed_error }, each(199, 201))
   moves = List.filled(before, ahead(speed, 10ms)) + [ahead(3.0, 1ms), ahead(0.0)]
   path = advice_for([track], [brake(1.0, 5s)], moves)
   expect path.outcomes[0].hits == [from_behind(1, 0s, if before > 200 { 3.0 } else { -speed })]
@@ -293,7 +268,7 @@ test "one brief move counts among many, once reversing or the box's growth has b
 
 test "a moment between two moves belongs to the later one" {
   // The shuttle turns left in place and drives off, which swings its tail into a box.
-  box = Track { ..square(1, 0.0), center: vec2(0.0, -2.0) }
+  box = square(0.0, -2.0)
   off = Move { heading: pi / 2.0, speed: 3.0, duration: 5s }
   late = [brake(1.0, 4s)]
   expect advice_for([box], late, [ahead(0.0, 1s), off]).outcomes[0].hits == [hit(1, 1s, 3.0)]
@@ -304,13 +279,13 @@ test "a moment between two moves belongs to the later one" {
     == [from_behind(1, 1s)]
 
   // Time zero belongs to the first move that takes any time.
-  expect advice_for([square(1, -2.0, 9.0)], late, [ahead(99.0, 0s), ahead(8.0)]).advice
+  expect advice_for([square(-2.0, speed: 9.0)], late, [ahead(99.0, 0s), ahead(8.0)]).advice
     == :struck(0)
-  expect advice_for([square(1, -2.0, 9.0)], late, [off]).outcomes[0].hits == [hit(1, 0s, 3.0)]
+  expect advice_for([square(-2.0, speed: 9.0)], late, [off]).outcomes[0].hits == [hit(1, 0s, 3.0)]
 }
 
 test "a shuttle that has braked to a stop doesn't pivot" {
-  post = Track { ..square(1, 0.0), center: vec2(8.0, 2.0) }
+  post = square(8.0, 2.0)
   moves = [ahead(8.0, 1s), Move { heading: pi / 2.0, speed: 0.0, duration: 4s }]
   expect_hits(advice_for([post], [brake(4.0), brake(3.0)], moves), [[], [hit(1, 1.33s, 0.0)]])
 }
@@ -329,7 +304,7 @@ test "a walker walks into a shuttle that stops at a move's very end, however a w
   count = each(1, 28, 140, 280)
   wait = List.filled(count, ahead(0.0, 2800ms / count))
   moves = [ahead(8.0, 195ms)] + wait + [ahead(8.0, 125ms), turn_left]
-  crossing = Track { ..square(1, 0.0), center: vec2(4.7, -6.0), velocity: vec2(0.0, 1.0) }
+  crossing = square(4.7, -6.0, drift: 1.0)
   path = braking_gently(crossing, moves, 5s)
   expect_hits(path, [[hit(1, 4.5s, 0.0)]])
   expect path.report.braking == :none_clear and path.advice == :struck(0)
@@ -342,20 +317,20 @@ test "a shuttle that stops at the very end of a tiny move doesn't swing into a p
     ahead(10.0, 10us),
     Move { ..turn_left, speed: 10.0 },
   ]
-  path = braking_gently(Track { ..square(1, 0.0), center: vec2(0.1, 2.2) }, moves, 6s)
+  path = braking_gently(square(0.1, 2.2), moves, 6s)
   expect path.report.braking == :clear(0) and path.advice == :clear(0)
 }
 
 test "each plan has its own outcome, however many are listed" {
   plans = List.filled_by(each(7, 8, 9, 17), n => brake(F64(20 - n) / 4.0))
-  outcomes = advice_for([square(1, 8.5), follower], plans).outcomes
-  expect outcomes == plans.flat_map(plan => advice_for([square(1, 8.5), follower], [plan]).outcomes)
+  outcomes = advice_for([square(8.5), follower], plans).outcomes
+  expect outcomes == plans.flat_map(plan => advice_for([square(8.5), follower], [plan]).outcomes)
 }
 
 test "with a horizon of zero, no move counts" {
   settings = Settings { ..bare, horizon: 0s }
   path = Path { moves: [ahead(8.0)] }
-  advised = advise(shuttle, [square(1, 2.0), square(2, -2.0)], [path], [brake(1.0)], settings)
+  advised = advise(shuttle, [square(2.0), square(-2.0, id: 2)], [path], [brake(1.0)], settings)
   expect advised.paths[0].outcomes[0].hits == [hit(1, 0s, 0.0), from_behind(2, 0s)]
 }
 

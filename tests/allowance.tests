@@ -6,31 +6,11 @@ import contact {
 import random
 import vectors { vec2 }
 import ./compare { contacts_match, hits_match, plan_matches }
+import ./fixtures { ahead, bare, shuttle, square, usual_plans }
 import ./scenes { Scene, any_plan, any_scene, between, stamp_ahead }
 
-// Its front is at x = 2, and its sides are at y = 1 and y = -1.
-const shuttle = Shuttle { center: vec2(0.0, 0.0), heading: 0.0, length: 4.0, width: 2.0 }
-const ahead: [Path] = [Path { moves: [Move { heading: 0.0, speed: 8.0, duration: 5s }] }]
-
-const plans: List<BrakingPlan> =
-  [1.0, 2.0, 4.0].map(deceleration => BrakingPlan { deceleration, delay: 0s })
-
-const strict = Settings { horizon: 5s, margin: 0.0, margin_growth: 0.0 }
-const lenient = Settings { ..strict, clock_allowance: 50ms }
-
-// A box that's 1 m on each side, and goes along the x axis.
-fn square(id: u64, x: F64, age: Duration, speed: F64 = 0.0) -> Track {
-  Track {
-    id,
-    center: vec2(x, 0.0),
-    heading: 0.0,
-    length: 1.0,
-    width: 1.0,
-    velocity: vec2(speed, 0.0),
-    speed_error: 0.0,
-    age,
-  }
-}
+const straight_on: [Path] = [Path { moves: [ahead(8.0)] }]
+const lenient = Settings { ..bare, clock_allowance: 50ms }
 
 // Makes both calls, which have to agree, and to return just these invalid tracks.
 fn answer(
@@ -38,8 +18,8 @@ fn answer(
   settings: Settings = lenient,
   invalid: [InvalidTrack] = [],
 ) -> PathAdvice {
-  report = assess(shuttle, tracks, ahead, plans, settings)
-  advised = advise(shuttle, tracks, ahead, plans, settings)
+  report = assess(shuttle, tracks, straight_on, usual_plans, settings)
+  advised = advise(shuttle, tracks, straight_on, usual_plans, settings)
   expect report.invalid == invalid and advised.invalid == invalid
   expect report.paths == [advised.paths[0].report]
   advised.paths[0]
@@ -52,41 +32,41 @@ fn expect_contact(path: PathAdvice, id: u64, begins: Duration, ends: Duration) {
 }
 
 test "a track within the allowance is assessed" {
-  path = answer([square(1, 24.5, each(-20ms, -50ms))])
+  path = answer([square(24.5, age: each(-20ms, -50ms))])
   expect_contact(path, 1, 2.75s, 3.375s)
   expect path.report.braking == :clear(1) and path.advice == :clear(1)
 }
 
 test "a track beyond the allowance is invalid for its age, and the allowance is usually zero" {
-  (age, settings) = each((-50_001us, lenient), (-1us, strict))
-  path = answer([square(1, 24.5, age)], settings, [InvalidTrack { id: 1, fault: :age }])
+  (age, settings) = each((-50_001us, lenient), (-1us, bare))
+  path = answer([square(24.5, age: age)], settings, [InvalidTrack { id: 1, fault: :age }])
   expect path.report.contacts.is_empty()
   expect path.report.braking == :clear_of_valid_tracks(0)
   expect path.advice == :clear_of_valid_tracks(0)
 }
 
 test "a track gets to its reported center only when its stamp comes due" {
-  expect_contact(answer([square(1, 42.0, -50ms, -10.0)]), 1, 2.222s, 2.5s)
-  expect_contact(answer([square(1, 42.0, 0s, -10.0)]), 1, 2.194s, 2.472s)
+  expect_contact(answer([square(42.0, speed: -10.0, age: -50ms)]), 1, 2.222s, 2.5s)
+  expect_contact(answer([square(42.0, speed: -10.0)]), 1, 2.194s, 2.472s)
 }
 
 test "a track that will have left by its stamp can still overlap now" {
-  path = answer([square(1, 2.8, -50ms, 10.0)])
+  path = answer([square(2.8, speed: 10.0, age: -50ms)])
   expect_contact(path, 1, 0s, 100ms)
   expect path.report.contacts[0].begins == 0s
   hit = Hit { id: 1, time: 0s, is_from_behind: false, strike_speed: 8.0 }
   expect path.outcomes.map(outcome => outcome.hits) == [[hit], [hit], [hit]]
   expect path.advice == :strikes(2)
 
-  gone = answer([square(1, 2.8, 0s, 10.0)])
+  gone = answer([square(2.8, speed: 10.0)])
   expect gone.report.contacts.is_empty() and gone.advice == :clear(0)
 }
 
 test "the allowance excuses no other fault, and the earliest field's is still reported" {
   tracks = [
-    square(1, F64.nan(), -20ms),
-    Track { ..square(2, 30.0, -60ms), width: -1.0 },
-    square(3, 24.5, -20ms),
+    square(F64.nan(), age: -20ms),
+    Track { ..square(30.0, age: -60ms, id: 2), width: -1.0 },
+    square(24.5, age: -20ms, id: 3),
   ]
 
   invalid = [InvalidTrack { id: 1, fault: :center }, InvalidTrack { id: 2, fault: :size }]
@@ -98,29 +78,29 @@ test "the allowance excuses no other fault, and the earliest field's is still re
 
 test "a track's age comes after its speed error, and before its sideways error" {
   tracks = [
-    Track { ..square(1, 30.0, -1us), sideways_error: -1.0 },
-    Track { ..square(2, 30.0, -1us), speed_error: -1.0 },
-    Track { ..square(3, 30.0, 0s), sideways_error: -1.0 },
+    Track { ..square(30.0, age: -1us), sideways_error: -1.0 },
+    Track { ..square(30.0, age: -1us, id: 2), speed_error: -1.0 },
+    Track { ..square(30.0, id: 3), sideways_error: -1.0 },
   ]
 
   others = [
     InvalidTrack { id: 2, fault: :speed_error },
     InvalidTrack { id: 3, fault: :speed_error },
   ]
-  _ = answer(tracks, strict, [InvalidTrack { id: 1, fault: :age }, others[0], others[1]])
+  _ = answer(tracks, bare, [InvalidTrack { id: 1, fault: :age }, others[0], others[1]])
   _ = answer(tracks, lenient, [InvalidTrack { id: 1, fault: :speed_error }, others[0], others[1]])
 }
 
 test "an allowance below zero or above a second is refused" {
-  bad = Settings { ..strict, clock_allowance: each(-1us, 1s + 1us) }
-  expect assess(shuttle, [], ahead, plans, bad) fails :bad_settings
-  expect advise(shuttle, [], ahead, plans, bad) fails :bad_settings
-  expect answer([], Settings { ..strict, clock_allowance: 1s }).advice == :clear(0)
+  bad = Settings { ..bare, clock_allowance: each(-1us, 1s + 1us) }
+  expect assess(shuttle, [], straight_on, usual_plans, bad) fails :bad_settings
+  expect advise(shuttle, [], straight_on, usual_plans, bad) fails :bad_settings
+  expect answer([], Settings { ..bare, clock_allowance: 1s }).advice == :clear(0)
 }
 
 test "the allowance doesn't change an old track's box" {
-  old_track = Track { ..square(1, 24.5, 100ms), speed_error: 0.3 }
-  settings = Settings { ..strict, margin: 0.2, margin_growth: 0.5 }
+  old_track = Track { ..square(24.5, age: 100ms), speed_error: 0.3 }
+  settings = Settings { ..bare, margin: 0.2, margin_growth: 0.5 }
   path = answer([old_track], Settings { ..settings, clock_allowance: 50ms })
   expect_contact(path, 1, 2.617s, 3.543s)
   expect path == answer([old_track], settings)
@@ -129,7 +109,11 @@ test "the allowance doesn't change an old track's box" {
 test "neither a speed error nor the margin's growth hides an overlap that's stamped ahead" {
   // Its back is 1 cm inside the shuttle's margin, and it's leaving.
   margin = each(0.0, 0.2)
-  track = Track { ..square(1, 3.49 + margin, -50ms, 20.0), speed_error: each(0.0, 0.3, 11.0, 1e9) }
+  track = Track {
+    ..square(3.49 + margin, speed: 20.0, age: -50ms),
+    speed_error: each(0.0, 0.3, 11.0, 1e9),
+  }
+
   path = answer([track], Settings { ..lenient, margin, margin_growth: each(0.0, 0.5, 1e9) })
   expect path.report.threat()?.begins == 0s and path.report.braking == :none_clear
   expect path.outcomes.map(outcome => outcome.hits[0].time) == [0s, 0s, 0s]
@@ -137,7 +121,7 @@ test "neither a speed error nor the margin's growth hides an overlap that's stam
 
 test "a walker in the lane is a threat in every frame, with ages from -5 to 45 ms" {
   settings = Settings { horizon: 5s, margin: 0.2, margin_growth: 0.5, clock_allowance: 5ms }
-  walker = Track { ..square(1, 24.5, each(-5..=45) * 1ms), speed_error: 0.3 }
+  walker = Track { ..square(24.5, age: each(-5..=45) * 1ms), speed_error: 0.3 }
   expect answer([walker], settings).report.threat()?.id == 1
 }
 

@@ -4,11 +4,9 @@
 import contact { BrakingPlan, Hit, Move, Path, Settings, Shuttle, Track, Vector, advise }
 import math { pi }
 import random { Rng }
+import ./fixtures { bare, brake, shuttle }
 import ./plain { direction }
 import ./scenes { between, time_up_to, up_to }
-
-const shuttle = Shuttle { center: Vector.zero(), heading: 0.0, length: 4.0, width: 2.0 }
-const settings = Settings { horizon: 5s, margin: 0.0, margin_growth: 0.0 }
 
 // A box whose front is `front` along a heading now. It moves that way at `speed`, and drifts in to
 // touch the shuttle's side at `time`.
@@ -38,7 +36,7 @@ fn straight(edit rng: Rng, heading: F64, speed: F64) -> List<Move> {
 
 fn hits_on(track: Track, moves: [Move], plans: [BrakingPlan]) -> List<Hit> {
   facing = Shuttle { ..shuttle, heading: moves[0].heading }
-  path = advise(facing, [track], [Path { moves }], plans, settings).paths[0]
+  path = advise(facing, [track], [Path { moves }], plans, bare).paths[0]
   path.outcomes.map(outcome => outcome.hits[0])
 }
 
@@ -67,7 +65,7 @@ test "the same goes for a box that comes in beside a shuttle that has braked to 
 ) {
   var rng = random.new(seed)
   (heading, speed, lead) = (any_heading(edit rng), between(edit rng, 0.1, 8.0), each_lead())
-  plan = BrakingPlan { deceleration: between(edit rng, 3.0, 8.0), delay: time_up_to(edit rng, 1s) }
+  plan = brake(between(edit rng, 3.0, 8.0), time_up_to(edit rng, 1s))
   stops_at = speed * plan.delay.float_seconds() + speed * speed / (2.0 * plan.deceleration)
 
   track = merging(edit rng, heading, stops_at + lead, 0.0, 4s)
@@ -81,7 +79,7 @@ test "a box that's just as fast as a braking shuttle keeps up with it, and a slo
   var rng = random.new(seed)
   (heading, extra) = (any_heading(edit rng), each(0.0, -1e-7))
   (first, deceleration) = (between(edit rng, 5.0, 14.0), between(edit rng, 0.1, 2.0))
-  plans = [BrakingPlan { deceleration, delay: 0s }]
+  plans = [brake(deceleration)]
 
   // The shuttle waits sideways on, and then swings its tail into the box as it sets off at the cap.
   moves = [

@@ -6,35 +6,19 @@ import contact {
 }
 import math { pi }
 import random
+import ./fixtures { ahead, bare, brake, point, shuttle }
 import ./plain { corners, direction }
 import ./plain_braking { lay_out, simulate_braking }
 import ./scenes { any_plan, any_scene, between, up_to }
-
-// Its front is at x = 2, and its sides are at y = 1 and y = -1.
-const shuttle = Shuttle { center: Vector.zero(), heading: 0.0, length: 4.0, width: 2.0 }
-
-// An object with no size, which is at `place` at some time.
-fn point(place: Vector, velocity: Vector = Vector.zero(), time: F64 = 0.0) -> Track {
-  Track {
-    id: 1,
-    center: place - velocity.scale(time),
-    heading: 0.0,
-    length: 0.0,
-    width: 0.0,
-    velocity,
-    speed_error: 0.0,
-    age: 0s,
-  }
-}
 
 fn on_x(x: F64) -> Vector { Vector { x, y: 0.0 } }
 
 fn on_y(y: F64) -> Vector { Vector { x: 0.0, y } }
 
-fn bare(horizon: Duration) -> Settings { Settings { horizon, margin: 0.0, margin_growth: 0.0 } }
+fn up_until(horizon: Duration) -> Settings { Settings { ..bare, horizon } }
 
 fn braking_for(track: Track, moves: [Move], plan: BrakingPlan, horizon: Duration) -> Braking {
-  assess(shuttle, [track], [Path { moves }], [plan], bare(horizon)).paths[0].braking
+  assess(shuttle, [track], [Path { moves }], [plan], up_until(horizon)).paths[0].braking
 }
 
 test "a slower car that the shuttle just catches up with blocks it, and 1 cm more is clear" (
@@ -44,8 +28,8 @@ test "a slower car that the shuttle just catches up with blocks it, and 1 cm mor
   (speed, deceleration) = (between(edit rng, 5.0, 14.0), between(edit rng, 3.0, 8.0))
   (slower, way) = (between(edit rng, 0.0, speed), each(1.0, -1.0))
   count = each(1, 50)
-  moves = List.filled(count, Move { heading: 0.0, speed: way * speed, duration: 5s / count })
-  plan = BrakingPlan { deceleration, delay: rng.below(300) * 1ms }
+  moves = List.filled(count, ahead(way * speed, 5s / count))
+  plan = brake(deceleration, rng.below(300) * 1ms)
 
   // The gap closes until their speeds are equal, which is usually in the middle of a step.
   closing = speed - slower
@@ -76,7 +60,7 @@ test "early in a move of any length, an object that touches a corner blocks the 
   horizon = 1s * 10.pow(rng.below(5))
   moves = [Move { heading, speed, duration: horizon }]
   stop_time = horizon.float_seconds() * 10.0.pow(between(edit rng, -6.0, 0.0))
-  plan = BrakingPlan { deceleration: min(speed / stop_time, 1e9), delay: 0s }
+  plan = brake(min(speed / stop_time, 1e9))
   legs = simulate_braking(lay_out(Path { moves }, 0.0, horizon), plan, horizon)
   for leg in legs.filter(leg => leg.ends > leg.starts).first_items(4) {
     time = (leg.starts + leg.ends) / 2.0
@@ -103,13 +87,13 @@ test "a post that a corner just reaches after a long way round blocks the plan" 
 
   last = lay_out(Path { moves }, 0.0, 45s)[4]
   post = point(corners(last.to(), back, shuttle.length, shuttle.width)[each(0..4)])
-  expect braking_for(post, moves, BrakingPlan { deceleration: 0.0, delay: 0s }, 45s) == :none_clear
+  expect braking_for(post, moves, brake(0.0), 45s) == :none_clear
 }
 
 test "a shuttle that only creeps still gets there" {
-  (speed, plan) = (each(1e-2, 1e-4, 1e-6), BrakingPlan { deceleration: 0.0, delay: 0s })
+  (speed, plan) = (each(1e-2, 1e-4, 1e-6), brake(0.0))
   time = Duration.from_float_seconds(1.0 / speed) else panic("it's under 12 days")
-  moves = List.filled(2, Move { heading: 0.0, speed, duration: time })
+  moves = List.filled(2, ahead(speed, time))
   expect braking_for(point(on_x(4.0)), moves, plan, time * 2) == :none_clear
   expect braking_for(point(on_x(4.01)), moves, plan, time * 2) == :clear(0)
 }
@@ -117,11 +101,11 @@ test "a shuttle that only creeps still gets there" {
 // After an hour, an F32 time is only good to a quarter of a millisecond, which is millimeters.
 test "a post that's just reached after a long wait blocks the plan" (seed: u64) {
   var rng = random.new(seed)
-  wait = Move { heading: 0.0, speed: 0.0, duration: 1h + rng.below(1_000_000) * 1us }
-  out = Move { heading: 0.0, speed: 10.0, duration: 100ms + rng.below(900_000) * 1us }
+  wait = ahead(0.0, 1h + rng.below(1_000_000) * 1us)
+  out = ahead(10.0, 100ms + rng.below(900_000) * 1us)
   turn = Move { heading: pi / 2.0, speed: 1.0, duration: 9s }
   moves = [Move { ..out, duration: 100ms }, wait, out, turn]
-  (coast, horizon) = (BrakingPlan { deceleration: 0.0, delay: 0s }, 1h + 5s)
+  (coast, horizon) = (brake(0.0), 1h + 5s)
   reach = 3.0 + 10.0 * out.duration.float_seconds()
   expect braking_for(point(on_x(reach)), moves, coast, horizon) == :none_clear
   expect braking_for(point(on_x(reach + 0.05)), moves, coast, horizon) == :clear(0)
@@ -139,7 +123,7 @@ test "a move that a braking shuttle gets to at the horizon counts, and a later o
   }
 
   turn = Move { heading: pi / 2.0, speed: 10.0, duration: 5s }
-  (post, plan) = (point(Vector { x: distance, y: 1.5 }), BrakingPlan { deceleration, delay: 0s })
+  (post, plan) = (point(Vector { x: distance, y: 1.5 }), brake(deceleration))
   expect braking_for(post, [first, turn], plan, horizon) == :none_clear
   expect braking_for(post, [first, turn], plan, horizon - 10us) == :clear(0)
 }
@@ -151,10 +135,11 @@ fn alone_and_in_company(
   plan: BrakingPlan,
   horizon: Duration,
 ) -> List<Braking> {
-  far = Path { moves: [Move { heading: 0.0, speed: 1000.0, duration: horizon }] }
+  far = Path { moves: [ahead(1000.0, horizon)] }
   calls: [[Path]] = [[path], [path, far], [far, path]]
   calls.map(paths => {
-    assess(shuttle, [track], paths, [plan], bare(horizon)).paths[paths.find(path) else 0].braking
+    assess(shuttle, [track], paths, [plan], up_until(horizon)).paths[paths.find(path)
+      else 0].braking
   })
 }
 
@@ -162,7 +147,7 @@ test "a near miss gets the same answer whatever other paths there are" {
   // The shuttle turns half left, and its front right corner gets to `corner` at `time`. Something
   // crosses just beyond that, where only the simulation's slack can reach it.
   (wait, deceleration) = each((0s, 4.0), (1h, 0.0), (10h, 0.0))
-  ahead = direction(pi / 4.0)
+  facing = direction(pi / 4.0)
   moves = [
     Move { heading: pi / 4.0, speed: 10.0, duration: 100ms },
     Move { heading: pi / 4.0, speed: 0.0, duration: wait },
@@ -170,12 +155,12 @@ test "a near miss gets the same answer whatever other paths there are" {
     Move { heading: pi / 4.0, speed: -1.0, duration: 9s },
   ]
 
-  corner = ahead.scale(10.0) - ahead.perpendicular()
+  corner = facing.scale(10.0) - facing.perpendicular()
   time = wait.float_seconds() + if deceleration == 0.0 { 0.8 } else { 1.0 }
-  beyond = corner + ahead.scale(0.0005 * 1.5.powi(each(0..18)))
+  beyond = corner + facing.scale(0.0005 * 1.5.powi(each(0..18)))
   velocity = Vector { x: 0.0, y: each(-0.5, 0.5, 5.0) }
   track = Track { ..point(beyond, velocity, time), heading: pi / 4.0 }
-  plan = BrakingPlan { deceleration, delay: 0s }
+  plan = brake(deceleration)
   answers = alone_and_in_company(track, Path { moves }, plan, wait + 3s)
   expect answers.all(answer => answer == answers[0])
 }
@@ -185,16 +170,12 @@ test "a near miss gets the same answer whatever other paths there are" {
 // the car is `gap` from its center line at the horizon.
 data Turn { path: Path, post: Track, car: Track, walker: Track }
 
-const gentle = BrakingPlan { deceleration: 4.0, delay: 0s }
-const firm = BrakingPlan { deceleration: 8.0, delay: 0s }
+const gentle = brake(4.0)
+const firm = brake(8.0)
 
 fn turn_before(car_speed: F64, gap: F64) -> Turn {
-  edge = Move { heading: 0.0, speed: 1.0, duration: 100ms }
-  moves: List<Move> = [
-    edge,
-    Move { ..edge, heading: pi / 2.0 },
-    Move { heading: 0.0, speed: 10.0, duration: 5s },
-  ]
+  edge = ahead(1.0, 100ms)
+  moves: List<Move> = [edge, Move { ..edge, heading: pi / 2.0 }, ahead(10.0)]
   Turn {
     path: Path { moves },
     post: point(on_x(20.0)),
@@ -204,7 +185,7 @@ fn turn_before(car_speed: F64, gap: F64) -> Turn {
 }
 
 fn last_braking(tracks: [Track], paths: [Path], plans: [BrakingPlan]) -> Braking {
-  assess(shuttle, tracks, paths, plans, bare(5s)).paths[paths.size - 1].braking
+  assess(shuttle, tracks, paths, plans, bare).paths[paths.size - 1].braking
 }
 
 test "a plan that's only just clear is chosen, whatever else is in the call" {
@@ -235,7 +216,7 @@ test "a plan turns from clear to blocked at the same place among others as alone
 }
 
 fn hit_by(track: Track, moves: [Move], plan: BrakingPlan, horizon: Duration) -> Hit? {
-  advise(shuttle, [track], [Path { moves }], [plan], bare(horizon)).paths[0].outcomes[0].hits
+  advise(shuttle, [track], [Path { moves }], [plan], up_until(horizon)).paths[0].outcomes[0].hits
     .first()
 }
 
@@ -262,10 +243,10 @@ test "a hit that a turn causes is within a microsecond after the turn, however l
   duration = 1us * rng.between(1_000_000, 2_000_000) * 10.pow(rng.below(4))
   (speed, planned) = (0.001, duration.float_seconds())
   lost = up_to(edit rng, 0.9)  // The share of its speed squared that the first move costs.
-  plan = BrakingPlan { deceleration: lost * speed / (2.0 * planned), delay: 0s }
+  plan = brake(lost * speed / (2.0 * planned))
   turns_at = 2.0 * planned / (1.0 + (1.0 - lost).sqrt())
 
-  moves = [Move { heading: 0.0, speed, duration }, Move { heading: pi / 2.0, speed, duration: 9h }]
+  moves = [ahead(speed, duration), Move { heading: pi / 2.0, speed, duration: 9h }]
   post = point(Vector { x: speed * planned, y: 1.5 })
   hit = hit_by(post, moves, plan, duration * 3) else panic("the turn swings it into the post")
   expect turns_at - 1e-10 * planned <= hit.time.float_seconds() <= turns_at + 1e-6
@@ -282,7 +263,7 @@ test "a plan gets its first hit just where it stops being clear" (seed: u64) {
   // The car passes along the shuttle's side, and the brakes keep that from turning into its way.
   wait = Move { heading, speed: 0.0, duration: 400ms }
   moves = [wait, wait, Move { ..wait, heading: heading + pi / 2.0, duration: 5s }]
-  plan = BrakingPlan { deceleration: 1.0, delay: 500ms }
+  plan = brake(1.0, 500ms)
   (passing, time) = (direction(heading), between(edit rng, 1.0, 4.0))
   for _ in 0..30 {
     gap = (clear + blocked) / 2.0

@@ -4,6 +4,7 @@
 import contact { BrakingPlan, Move, Path, Settings, Shuttle, Track, Vector }
 import math { pi }
 import random { Rng }
+import ./fixtures { bare, point, shuttle }
 import ./plain { direction }
 
 pub data Scene { shuttle: Shuttle, tracks: List<Track>, path: Path, settings: Settings }
@@ -120,19 +121,13 @@ pub fn round_scene(edit rng: Rng, track_count: Size) -> Scene {
   }
 
   Scene {
-    shuttle: Shuttle { center: Vector.zero(), heading: 0.0, length: 4.0, width: 1.0 },
+    shuttle: Shuttle { ..shuttle, width: 1.0 },
     tracks: List.filled_by(track_count, id => Track {
+      ..point(vector_within(edit rng, 3.0)),
       id: u64(id),
-      center: vector_within(edit rng, 3.0),
-      heading: 0.0,
-      length: 0.0,
-      width: 0.0,
-      velocity: Vector.zero(),
-      speed_error: 0.0,
-      age: 0s,
     }),
     path: Path { moves },
-    settings: Settings { horizon, margin: 0.0, margin_growth: 0.0 },
+    settings: Settings { ..bare, horizon },
   }
 }
 

@@ -4,9 +4,8 @@
 import contact { BrakingPlan, Hit, Move, Path, Settings, Shuttle, Track, Vector, advise, assess }
 import math { pi }
 import random { Rng }
+import ./fixtures { ahead, bare, brake, point, shuttle }
 import ./scenes { between, time_up_to, up_to }
-
-const shuttle = Shuttle { center: Vector.zero(), heading: 0.0, length: 4.0, width: 2.0 }
 
 // A path along the x axis. The cap takes `whole` microseconds to get to zero, and has `left` to go.
 data Approach { plan: BrakingPlan, whole: Int, left: Int, moves: List<Move> = [], x: F64 = 0.0 }
@@ -15,9 +14,9 @@ fn Approach.cap(self, left: Int) -> F64 { @plan.deceleration * F64(left) / 1e6 }
 
 // Adds one move, cut into some equal ones and what's left over.
 fn Approach.add(edit self, speed: F64, micros: Int, cuts: Size) {
-  (count, piece) = (min(cuts, micros), Move { heading: 0.0, speed, duration: 1us })
-  @moves.grow_by(count, Move { ..piece, duration: micros / count * 1us })
-  @moves.push(Move { ..piece, duration: micros % count * 1us })
+  count = min(cuts, micros)
+  @moves.grow_by(count, ahead(speed, micros / count * 1us))
+  @moves.push(ahead(speed, micros % count * 1us))
   @x += speed * F64(micros) / 1e6
 }
 
@@ -31,7 +30,7 @@ fn Approach.drive(edit self, edit rng: Rng, squared: F64, cuts: Size) {
 
 // It drives, waits and creeps in turn, and leaves the cap at least a thousandth of its first speed.
 fn any_approach(edit rng: Rng, most_cuts: Size) -> Approach {
-  plan = BrakingPlan { deceleration: between(edit rng, 0.5, 8.0), delay: time_up_to(edit rng, 1s) }
+  plan = brake(between(edit rng, 0.5, 8.0), time_up_to(edit rng, 1s))
   whole = rng.between(1_000_000, 5_000_000)
   var approach = Approach { plan, whole, left: whole }
   approach.add(approach.cap(whole), plan.delay.micros() + 1, 1)
@@ -55,18 +54,8 @@ fn any_approach(edit rng: Rng, most_cuts: Size) -> Approach {
 fn Approach.hit_on_turning(self) -> Hit? {
   horizon = @plan.delay + @whole * 1us + 1s
   path = Path { moves: @moves + [Move { heading: pi / 2.0, speed: 9.0, duration: horizon }] }
-  post = Track {
-    id: 1,
-    center: Vector { x: @x, y: 1.5 },
-    heading: 0.0,
-    length: 0.0,
-    width: 0.0,
-    velocity: Vector.zero(),
-    speed_error: 0.0,
-    age: 0s,
-  }
-
-  settings = Settings { horizon, margin: 0.0, margin_growth: 0.0 }
+  post = point(Vector { x: @x, y: 1.5 })
+  settings = Settings { ..bare, horizon }
   advised = advise(shuttle, [post], [path], [@plan], settings).paths[0]
   expect assess(shuttle, [post], [path], [@plan], settings).paths == [advised.report]
   advised.outcomes[0].hits.first()
