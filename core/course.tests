@@ -2,7 +2,7 @@ import contact { Vector }
 import math { pi }
 import random
 import ../tests/plain { corners, direction }
-import ../tests/scenes { any_scene }
+import ../tests/scenarios { any_scenario }
 
 const car = HalfSize { length: 2.0, width: 1.0 }
 
@@ -59,14 +59,15 @@ test "rounding doesn't build up along a path of many moves" {
 
 test "each stretch's area holds the shuttle at both ends of each leg" (seed: u64) {
   var rng = random.new(seed)
-  scene = any_scene(edit rng, 0)
-  (length, width, horizon) = (scene.shuttle.length, scene.shuttle.width, scene.settings.horizon)
+  scenario = any_scenario(edit rng, 0)
+  (length, width, horizon) =
+    (scenario.shuttle.length, scenario.shuttle.width, scenario.settings.horizon)
   size = HalfSize { length: F32(length / 2.0), width: F32(width / 2.0) }
-  course = course_of(scene.path.moves, horizon, size)
+  course = course_of(scenario.path.moves, horizon, size)
 
   areas = course.flat_map(stretch => List.filled(stretch.count, stretch.area))
   var from = Vector.zero(), now = 0s
-  for n, move in scene.path.moves {
+  for n, move in scenario.path.moves {
     if now >= horizon { break }
 
     duration = min(move.duration, horizon - now)

@@ -4,7 +4,7 @@ import random
 import ./course { Batch, HalfSize }
 import ../tests/fixtures { ahead, brake }
 import ../tests/plain_braking
-import ../tests/scenes { any_plan, any_scene }
+import ../tests/scenarios { any_plan, any_scenario }
 
 fn journey_along(moves: [Move], plan: BrakingPlan, horizon: Duration = 5s) -> Journey {
   var batch = Batch(HalfSize { length: 2.0, width: 1.0 }, horizon)
@@ -72,10 +72,10 @@ test "midway through each of the plain simulation's steps, the shuttle is where 
   seed: u64,
 ) {
   var rng = random.new(seed)
-  scene = any_scene(edit rng, 0)
-  (plan, horizon) = (any_plan(edit rng), scene.settings.horizon)
-  journey = journey_along(scene.path.moves, plan, horizon)
-  planned = plain_braking.lay_out(scene.path, 0.0, horizon)
+  scenario = any_scenario(edit rng, 0)
+  (plan, horizon) = (any_plan(edit rng), scenario.settings.horizon)
+  journey = journey_along(scenario.path.moves, plan, horizon)
+  planned = plain_braking.lay_out(scenario.path, 0.0, horizon)
   for leg in plain_braking.simulate_braking(planned, plan, horizon) {
     if leg.ends - leg.starts < 2e-6 { continue }
 

@@ -7,7 +7,7 @@ import random
 import vectors { vec2 }
 import ./compare { contacts_match, hits_match, plan_matches }
 import ./fixtures { ahead, bare, shuttle, square, usual_plans }
-import ./scenes { Scene, any_plan, any_scene, between, stamp_ahead }
+import ./scenarios { Scenario, any_plan, any_scenario, between, stamp_ahead }
 
 const straight_on: [Path] = [Path { moves: [ahead(8.0)] }]
 const lenient = Settings { ..bare, clock_allowance: 50ms }
@@ -127,19 +127,26 @@ test "a walker in the lane is a threat in every frame, with ages from -5 to 45 m
 
 test "contacts, plans and hits match the plain version when tracks are stamped ahead" (seed: u64) {
   var rng = random.new(seed)
-  var scene = any_scene(edit rng, rng.below(40))
-  stamp_ahead(edit rng, edit scene)
+  var scenario = any_scenario(edit rng, rng.below(40))
+  stamp_ahead(edit rng, edit scenario)
   plan = any_plan(edit rng)
-  report = assess(scene.shuttle, scene.tracks, [scene.path], [plan], scene.settings)
-  path = advise(scene.shuttle, scene.tracks, [scene.path], [plan], scene.settings).paths[0]
+  report = assess(scenario.shuttle, scenario.tracks, [scenario.path], [plan], scenario.settings)
+  path =
+    advise(scenario.shuttle, scenario.tracks, [scenario.path], [plan], scenario.settings).paths[0]
   expect report.invalid.is_empty() and report.paths == [path.report]
-  expect contacts_match(scene, path.report.contacts)
-  expect plan_matches(scene, plan, path.report.braking == :clear(0))
-  expect hits_match(scene, plan, path.outcomes[0].hits)
+  expect contacts_match(scenario, path.report.contacts)
+  expect plan_matches(scenario, plan, path.report.braking == :clear(0))
+  expect hits_match(scenario, plan, path.outcomes[0].hits)
 }
 
-fn contacts_in(scene: Scene) -> List<contact.Contact> {
-  assess(scene.shuttle, scene.tracks, [scene.path], [], scene.settings).paths[0].contacts
+fn contacts_in(scenario: Scenario) -> List<contact.Contact> {
+  assess(
+    scenario.shuttle,
+    scenario.tracks,
+    [scenario.path],
+    [],
+    scenario.settings,
+  ).paths[0].contacts
 }
 
 // This doesn't use the plain version, which would share a mistake in the formula for a box.
@@ -147,13 +154,13 @@ test "more doubt about a track that's stamped ahead never loses or shortens its 
   seed: u64,
 ) {
   var rng = random.new(seed)
-  var scene = any_scene(edit rng, 60)
-  stamp_ahead(edit rng, edit scene)
-  before = contacts_in(scene)
+  var scenario = any_scenario(edit rng, 60)
+  stamp_ahead(edit rng, edit scenario)
+  before = contacts_in(scenario)
 
-  scene.settings.margin_growth += between(edit rng, 0.1, 2.0)
-  for edit track in scene.tracks { track.speed_error += between(edit rng, 0.1, 2.0) }
-  after = contacts_in(scene)
+  scenario.settings.margin_growth += between(edit rng, 0.1, 2.0)
+  for edit track in scenario.tracks { track.speed_error += between(edit rng, 0.1, 2.0) }
+  after = contacts_in(scenario)
   for found in before {
     expect after.any(wider => {
       wider.id == found.id and wider.begins <= found.begins + 1us and wider.ends >= found.ends - 1us
@@ -163,15 +170,17 @@ test "more doubt about a track that's stamped ahead never loses or shortens its 
 
 test "the allowance changes no answer when no age is negative" (seed: u64) {
   var rng = random.new(seed)
-  var scene = any_scene(edit rng, rng.between(1, 40))
-  if rng.chance(0.3) { scene.tracks[0].width = -1.0 }
+  var scenario = any_scenario(edit rng, rng.between(1, 40))
+  if rng.chance(0.3) { scenario.tracks[0].width = -1.0 }
   listed = List.filled_by(4, _ => any_plan(edit rng))
-  report = assess(scene.shuttle, scene.tracks, [scene.path], listed, scene.settings)
-  advised = advise(scene.shuttle, scene.tracks, [scene.path], listed, scene.settings)
+  report = assess(scenario.shuttle, scenario.tracks, [scenario.path], listed, scenario.settings)
+  advised = advise(scenario.shuttle, scenario.tracks, [scenario.path], listed, scenario.settings)
 
   for allowance in [1us, rng.below(1_000_000) * 1us, 1s] {
-    scene.settings.clock_allowance = allowance
-    expect assess(scene.shuttle, scene.tracks, [scene.path], listed, scene.settings) == report
-    expect advise(scene.shuttle, scene.tracks, [scene.path], listed, scene.settings) == advised
+    scenario.settings.clock_allowance = allowance
+    expect assess(scenario.shuttle, scenario.tracks, [scenario.path], listed, scenario.settings)
+      == report
+    expect advise(scenario.shuttle, scenario.tracks, [scenario.path], listed, scenario.settings)
+      == advised
   }
 }

@@ -2,49 +2,55 @@ import contact { Contact, Settings, Track, assess }
 import random
 import ./compare { contacts_match }
 import ./plain { Corners, contact_times, corners, direction }
-import ./scenes { Scene, any_scene, between }
+import ./scenarios { Scenario, any_scenario, between }
 
-fn contacts_in(scene: Scene) -> List<Contact> {
-  assess(scene.shuttle, scene.tracks, [scene.path], [], scene.settings).paths[0].contacts
+fn contacts_in(scenario: Scenario) -> List<Contact> {
+  assess(
+    scenario.shuttle,
+    scenario.tracks,
+    [scenario.path],
+    [],
+    scenario.settings,
+  ).paths[0].contacts
 }
 
 test "times match the plain version, and the earliest comes first" (seed: u64) {
   var rng = random.new(seed)
-  scene = any_scene(edit rng, rng.below(70))
-  contacts = contacts_in(scene)
-  expect contacts_match(scene, contacts)
+  scenario = any_scenario(edit rng, rng.below(70))
+  contacts = contacts_in(scenario)
+  expect contacts_match(scenario, contacts)
   expect contacts.map(found => found.begins).is_sorted()
 }
 
 test "the comparison notices a contact that's lost, late or early" {
   var rng = random.new(1)
-  scene = any_scene(edit rng, 200)
-  var contacts = contacts_in(scene)
-  expect contacts_match(scene, contacts)
-  expect not contacts_match(scene, contacts[1..])
+  scenario = any_scenario(edit rng, 200)
+  var contacts = contacts_in(scenario)
+  expect contacts_match(scenario, contacts)
+  expect not contacts_match(scenario, contacts[1..])
 
   contacts[contacts.size / 2].begins += each(-20ms, 1ms)
-  expect not contacts_match(scene, contacts)
+  expect not contacts_match(scenario, contacts)
 }
 
 // Random boxes seldom graze, so this searches for the least margin at which the plain version finds
 // a contact. There, F32 rounding alone would decide the answer if the boxes weren't padded.
 test "rounding never hides the faintest touch" (seed: u64) {
   var rng = random.new(seed)
-  var scene = any_scene(edit rng, 1)
+  var scenario = any_scenario(edit rng, 1)
   var misses = 0.0, touches = 1000.0
   for _ in 0..40 {
     margin = (misses + touches) / 2.0
-    settings = Settings { ..scene.settings, margin }
-    if contact_times(scene.shuttle, scene.path, scene.tracks[0], settings) is none {
+    settings = Settings { ..scenario.settings, margin }
+    if contact_times(scenario.shuttle, scenario.path, scenario.tracks[0], settings) is none {
       misses = margin
     } else {
       touches = margin
     }
   }
 
-  scene.settings.margin = touches
-  expect contacts_in(scene).size == 1
+  scenario.settings.margin = touches
+  expect contacts_in(scenario).size == 1
 }
 
 // Whether any sides cross. This uses no shadows or gaps, so it shares no idea with either version.
@@ -65,15 +71,15 @@ test "a real object, at any speed within its error, never hits the shuttle unann
   seed: u64,
 ) {
   var rng = random.new(seed)
-  scene = any_scene(edit rng, 40)
-  contacts = contacts_in(scene)
-  shuttle = scene.shuttle
-  for track in scene.tracks {
+  scenario = any_scenario(edit rng, 40)
+  contacts = contacts_in(scenario)
+  shuttle = scenario.shuttle
+  for track in scenario.tracks {
     velocity = track.velocity + velocity_error(edit rng, track)
     var center = shuttle.center, now = 0s
-    for move in scene.path.moves {
+    for move in scenario.path.moves {
       now += move.duration
-      if now >= scene.settings.horizon { break }
+      if now >= scenario.settings.horizon { break }
 
       center = center + direction(move.heading).scale(move.speed * move.duration.float_seconds())
       place = track.center + velocity.scale((track.age + now).float_seconds())

@@ -6,7 +6,7 @@ import math { pi }
 import random { Rng }
 import ./fixtures { bare, brake, shuttle }
 import ./plain { direction }
-import ./scenes { between, time_up_to, up_to }
+import ./scenarios { between, time_up_to, up_to }
 
 // A box whose front is `front` along a heading now. It moves that way at `speed`, and drifts in to
 // touch the shuttle's side at `time`.

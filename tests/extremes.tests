@@ -1,4 +1,4 @@
-// Scenes whose numbers are at the edges of what's valid, where an overflow could hide a contact.
+// Scenarios whose numbers are at the edges of what's valid, where an overflow could hide a contact.
 
 import contact {
   BrakingPlan, Braking, Move, Path, Settings, Shuttle, Track, Vector, advise, assess,
@@ -6,7 +6,7 @@ import contact {
 import random { Rng }
 import ./compare { first_touch, legs_under, plain_touches }
 import ./plain { contact_times, direction }
-import ./scenes { Scene, any_plan, any_scene, between, stamp_ahead }
+import ./scenarios { Scenario, any_plan, any_scenario, between, stamp_ahead }
 
 const amounts: [F64] = [0.0, -0.0, 5e-324, 1e-40, 1e-9, 1.0, 7.0, 1e9]
 const longest = (1 << 60) * 1us
@@ -22,7 +22,7 @@ fn vector(edit rng: Rng) -> Vector { Vector { x: number(edit rng), y: number(edi
 
 fn time(edit rng: Rng) -> Duration { times[rng.below(times.size)] }
 
-fn extreme_scene(edit rng: Rng) -> Scene {
+fn extreme_scenario(edit rng: Rng) -> Scenario {
   tracks = List.filled_by(5, id => Track {
     id: u64(id),
     center: vector(edit rng),
@@ -41,7 +41,7 @@ fn extreme_scene(edit rng: Rng) -> Scene {
     duration: if n == 3 { longest } else { time(edit rng) },
   })
 
-  Scene {
+  Scenario {
     shuttle: Shuttle {
       center: vector(edit rng),
       heading: number(edit rng),
@@ -60,16 +60,17 @@ fn extreme_scene(edit rng: Rng) -> Scene {
 
 fn finds_every_contact(seed: u64, is_ahead: Bool = false) -> Bool {
   var rng = random.new(seed)
-  var scene = extreme_scene(edit rng)
-  if is_ahead { stamp_ahead(edit rng, edit scene) }
-  report = assess(scene.shuttle, scene.tracks, [scene.path], [], scene.settings)
-  report.invalid.is_empty() and scene.tracks.all(track => {
-    exact = contact_times(scene.shuttle, scene.path, track, scene.settings) else return true
+  var scenario = extreme_scenario(edit rng)
+  if is_ahead { stamp_ahead(edit rng, edit scenario) }
+  report = assess(scenario.shuttle, scenario.tracks, [scenario.path], [], scenario.settings)
+  report.invalid.is_empty() and scenario.tracks.all(track => {
+    exact =
+      contact_times(scenario.shuttle, scenario.path, track, scenario.settings) else return true
     report.paths[0].contacts.any(found => {
       found.id == track.id
         and found.begins.float_seconds() <= exact.begins * (1.0 + 1e-6) + 1e-6
         and found.ends.float_seconds() >= exact.ends * (1.0 - 1e-6) - 1e-6
-        and found.begins <= found.ends <= scene.settings.horizon
+        and found.begins <= found.ends <= scenario.settings.horizon
     })
   })
 }
@@ -92,22 +93,22 @@ test "a fast move of a microsecond, 1000 hours from now, doesn't shorten a conta
 
 test "no plan is clear of a box that keeps the shuttle inside it" (seed: u64) {
   var rng = random.new(seed)
-  var scene = extreme_scene(edit rng)
+  var scenario = extreme_scenario(edit rng)
   plan = BrakingPlan { deceleration: amount(edit rng), delay: time(edit rng) }
 
   // It starts a kilometer away, and then grows faster than the shuttle can flee.
-  scene.shuttle.center = Vector.zero()
-  scene.settings.horizon = max(scene.settings.horizon, 3s)
-  for edit move in scene.path.moves { move.speed /= 2.0 }
+  scenario.shuttle.center = Vector.zero()
+  scenario.settings.horizon = max(scenario.settings.horizon, 3s)
+  for edit move in scenario.path.moves { move.speed /= 2.0 }
   track = Track {
-    ..scene.tracks[0],
+    ..scenario.tracks[0],
     center: Vector { x: 1000.0, y: 0.0 },
     velocity: Vector.zero(),
     speed_error: 1e9,
     sideways_error: none,
   }
 
-  report = assess(scene.shuttle, [track], [scene.path], [plan], scene.settings)
+  report = assess(scenario.shuttle, [track], [scenario.path], [plan], scenario.settings)
   expect report.paths[0].braking == :none_clear
 }
 
@@ -115,28 +116,31 @@ test "no plan is clear of what the plain simulation touches, at the edges of the
   seed: u64,
 ) {
   var rng = random.new(seed)
-  var scene = extreme_scene(edit rng)
+  var scenario = extreme_scenario(edit rng)
   plan = BrakingPlan { deceleration: amount(edit rng), delay: time(edit rng) }
-  for track in scene.tracks.take() {
-    scene.tracks = [track]
-    report = assess(scene.shuttle, scene.tracks, [scene.path], [plan], scene.settings)
-    expect report.paths[0].braking == :none_clear or not plain_touches(scene, plan, -1.0)
+  for track in scenario.tracks.take() {
+    scenario.tracks = [track]
+    report = assess(scenario.shuttle, scenario.tracks, [scenario.path], [plan], scenario.settings)
+    expect report.paths[0].braking == :none_clear or not plain_touches(scenario, plan, -1.0)
   }
 }
 
 test "no hit is lost or out of range, at the edges of the valid range" (seed: u64) {
   var rng = random.new(seed)
-  scene = extreme_scene(edit rng)
+  scenario = extreme_scenario(edit rng)
   plan = BrakingPlan { deceleration: amount(edit rng), delay: time(edit rng) }
-  path = advise(scene.shuttle, scene.tracks, [scene.path], [plan], scene.settings).paths[0]
+  path =
+    advise(scenario.shuttle, scenario.tracks, [scenario.path], [plan], scenario.settings).paths[0]
   expect [path.report]
-    == assess(scene.shuttle, scene.tracks, [scene.path], [plan], scene.settings).paths
+    == assess(scenario.shuttle, scenario.tracks, [scenario.path], [plan], scenario.settings).paths
 
-  (hits, legs) = (path.outcomes[0].hits, legs_under(scene, plan))
-  fastest = scene.path.moves.map(move => move.speed.abs()).max() else 0.0
-  expect hits.all(hit => hit.time <= scene.settings.horizon and 0.0 <= hit.strike_speed <= fastest)
-  for track in scene.tracks {
-    latest = first_touch(scene, legs, track, -1.0) else continue
+  (hits, legs) = (path.outcomes[0].hits, legs_under(scenario, plan))
+  fastest = scenario.path.moves.map(move => move.speed.abs()).max() else 0.0
+  expect hits.all(
+    hit => hit.time <= scenario.settings.horizon and 0.0 <= hit.strike_speed <= fastest
+  )
+  for track in scenario.tracks {
+    latest = first_touch(scenario, legs, track, -1.0) else continue
     expect hits.any(
       hit => hit.id == track.id and hit.time.float_seconds() <= latest * (1.0 + 1e-15) + 1e-6
     )
@@ -144,24 +148,32 @@ test "no hit is lost or out of range, at the edges of the valid range" (seed: u6
 }
 
 // Rounds each speed and the deceleration to a whole number of some unit, which is then exact.
-fn braking_in_units(scene: Scene, plan: BrakingPlan, unit: F64) -> Braking {
-  moves = scene.path.moves.map(move => Move { ..move, speed: move.speed.round() * unit })
+fn braking_in_units(scenario: Scenario, plan: BrakingPlan, unit: F64) -> Braking {
+  moves = scenario.path.moves.map(move => Move { ..move, speed: move.speed.round() * unit })
   scaled = BrakingPlan { ..plan, deceleration: plan.deceleration.round() * unit }
-  assess(scene.shuttle, scene.tracks, [Path { moves }], [scaled], scene.settings).paths[0].braking
+  assess(
+    scenario.shuttle,
+    scenario.tracks,
+    [Path { moves }],
+    [scaled],
+    scenario.settings,
+  ).paths[0].braking
 }
 
 // At these speeds it gets nowhere, but their ratios still say when it turns.
 test "a braking shuttle turns at the same times however small its speeds are" (seed: u64) {
   var rng = random.new(seed)
-  var scene = any_scene(edit rng, 8)
+  var scenario = any_scenario(edit rng, 8)
   plan = any_plan(edit rng)
-  for track in scene.tracks.take() {
+  for track in scenario.tracks.take() {
     // It passes close by at some time, so that the shuttle's heading then decides the answer.
-    place = direction(between(edit rng, 0.0, 7.0)).scale(scene.shuttle.length / 2.0)
-    center = scene.shuttle.center + place - track.velocity.scale(between(edit rng, 0.0, 3.0))
-    scene.tracks = [Track { ..track, center, length: 0.0, width: 0.0, speed_error: 0.0, age: 0s }]
+    place = direction(between(edit rng, 0.0, 7.0)).scale(scenario.shuttle.length / 2.0)
+    center = scenario.shuttle.center + place - track.velocity.scale(between(edit rng, 0.0, 3.0))
+    scenario.tracks = [
+      Track { ..track, center, length: 0.0, width: 0.0, speed_error: 0.0, age: 0s },
+    ]
     unit = 5e-324 * 2.0.powi(if rng.chance(0.2) { 0 } else { rng.below(1024) })
-    expect braking_in_units(scene, plan, unit) == braking_in_units(scene, plan, 2.0.powi(-40))
+    expect braking_in_units(scenario, plan, unit) == braking_in_units(scenario, plan, 2.0.powi(-40))
   }
 }
 
@@ -169,18 +181,18 @@ fn flip_zero(edit x: F64) {
   if x == 0.0 { x = -x }
 }
 
-fn flip_zeros(edit scene: Scene) {
-  flip_zero(edit scene.shuttle.heading)
-  flip_zero(edit scene.shuttle.length)
-  flip_zero(edit scene.shuttle.width)
-  flip_zero(edit scene.settings.margin)
-  flip_zero(edit scene.settings.margin_growth)
-  for edit move in scene.path.moves {
+fn flip_zeros(edit scenario: Scenario) {
+  flip_zero(edit scenario.shuttle.heading)
+  flip_zero(edit scenario.shuttle.length)
+  flip_zero(edit scenario.shuttle.width)
+  flip_zero(edit scenario.settings.margin)
+  flip_zero(edit scenario.settings.margin_growth)
+  for edit move in scenario.path.moves {
     flip_zero(edit move.heading)
     flip_zero(edit move.speed)
   }
 
-  for edit track in scene.tracks {
+  for edit track in scenario.tracks {
     flip_zero(edit track.heading)
     flip_zero(edit track.length)
     flip_zero(edit track.width)
@@ -193,13 +205,15 @@ fn flip_zeros(edit scene: Scene) {
 
 test "the sign of a zero never changes an answer" (seed: u64, is_extreme: Bool) {
   var rng = random.new(seed)
-  var scene = if is_extreme { extreme_scene(edit rng) } else { any_scene(edit rng, 8) }
+  var scenario = if is_extreme { extreme_scenario(edit rng) } else { any_scenario(edit rng, 8) }
   var plans = List.filled_by(4, _ => any_plan(edit rng))
-  before = assess(scene.shuttle, scene.tracks, [scene.path], plans, scene.settings)
-  advised = advise(scene.shuttle, scene.tracks, [scene.path], plans, scene.settings)
+  before = assess(scenario.shuttle, scenario.tracks, [scenario.path], plans, scenario.settings)
+  advised = advise(scenario.shuttle, scenario.tracks, [scenario.path], plans, scenario.settings)
 
-  flip_zeros(edit scene)
+  flip_zeros(edit scenario)
   for edit plan in plans { flip_zero(edit plan.deceleration) }
-  expect assess(scene.shuttle, scene.tracks, [scene.path], plans, scene.settings) == before
-  expect advise(scene.shuttle, scene.tracks, [scene.path], plans, scene.settings) == advised
+  expect assess(scenario.shuttle, scenario.tracks, [scenario.path], plans, scenario.settings)
+    == before
+  expect advise(scenario.shuttle, scenario.tracks, [scenario.path], plans, scenario.settings)
+    == advised
 }

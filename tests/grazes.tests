@@ -9,7 +9,7 @@ import random
 import ./fixtures { ahead, bare, brake, point, shuttle }
 import ./plain { corners, direction }
 import ./plain_braking { lay_out, simulate_braking }
-import ./scenes { any_plan, any_scene, between, up_to }
+import ./scenarios { any_plan, any_scenario, between, up_to }
 
 fn on_x(x: F64) -> Vector { Vector { x, y: 0.0 } }
 
@@ -17,7 +17,7 @@ fn on_y(y: F64) -> Vector { Vector { x: 0.0, y } }
 
 fn up_until(horizon: Duration) -> Settings { Settings { ..bare, horizon } }
 
-fn braking_for(track: Track, moves: [Move], plan: BrakingPlan, horizon: Duration) -> Braking {
+fn verdict_on(track: Track, moves: [Move], plan: BrakingPlan, horizon: Duration) -> Braking {
   assess(shuttle, [track], [Path { moves }], [plan], up_until(horizon)).paths[0].braking
 }
 
@@ -35,21 +35,21 @@ test "a slower car that the shuttle just catches up with blocks it, and 1 cm mor
   closing = speed - slower
   gap = closing * plan.delay.float_seconds() + closing * closing / (2.0 * deceleration)
   (touched, missed) = (on_x(way * (2.0 + gap)), on_x(way * (2.01 + gap)))
-  expect braking_for(point(touched, on_x(way * slower)), moves, plan, 5s) == :none_clear
-  expect braking_for(point(missed, on_x(way * slower)), moves, plan, 5s) == :clear(0)
+  expect verdict_on(point(touched, on_x(way * slower)), moves, plan, 5s) == :none_clear
+  expect verdict_on(point(missed, on_x(way * slower)), moves, plan, 5s) == :clear(0)
 }
 
 test "on any path, an object that keeps pace with a corner for an instant blocks it" (seed: u64) {
   var rng = random.new(seed)
-  scene = any_scene(edit rng, 0)
-  (plan, horizon) = (any_plan(edit rng), scene.settings.horizon)
-  for leg in simulate_braking(lay_out(scene.path, 0.0, horizon), plan, horizon) {
+  scenario = any_scenario(edit rng, 0)
+  (plan, horizon) = (any_plan(edit rng), scenario.settings.horizon)
+  for leg in simulate_braking(lay_out(scenario.path, 0.0, horizon), plan, horizon) {
     // Midway through a step, the real shuttle has the step's speed, and is ahead by its slack.
     time = (leg.starts + leg.ends) / 2.0
     front = leg.facing.scale((2.0 + leg.slack).copysign(leg.speed))
     corner = leg.place_at(time) + front + leg.facing.perpendicular()
     track = point(corner, leg.facing.scale(leg.speed), time)
-    expect braking_for(track, scene.path.moves, plan, horizon) == :none_clear
+    expect verdict_on(track, scenario.path.moves, plan, horizon) == :none_clear
   }
 }
 
@@ -67,7 +67,7 @@ test "early in a move of any length, an object that touches a corner blocks the 
     side = leg.facing.perpendicular().scale(if rng.chance(0.5) { 1.0 } else { -1.0 })
     corner = leg.place_at(time) + leg.facing.scale(2.0 + leg.slack) + side
     for velocity in [leg.facing.scale(leg.speed), Vector.zero()] {
-      expect braking_for(point(corner, velocity, time), moves, plan, horizon) == :none_clear
+      expect verdict_on(point(corner, velocity, time), moves, plan, horizon) == :none_clear
     }
   }
 }
@@ -87,15 +87,15 @@ test "a post that a corner just reaches after a long way round blocks the plan" 
 
   last = lay_out(Path { moves }, 0.0, 45s)[4]
   post = point(corners(last.to(), back, shuttle.length, shuttle.width)[each(0..4)])
-  expect braking_for(post, moves, brake(0.0), 45s) == :none_clear
+  expect verdict_on(post, moves, brake(0.0), 45s) == :none_clear
 }
 
 test "a shuttle that only creeps still gets there" {
   (speed, plan) = (each(1e-2, 1e-4, 1e-6), brake(0.0))
   time = Duration.from_float_seconds(1.0 / speed) else panic("it's under 12 days")
   moves = List.filled(2, ahead(speed, time))
-  expect braking_for(point(on_x(4.0)), moves, plan, time * 2) == :none_clear
-  expect braking_for(point(on_x(4.01)), moves, plan, time * 2) == :clear(0)
+  expect verdict_on(point(on_x(4.0)), moves, plan, time * 2) == :none_clear
+  expect verdict_on(point(on_x(4.01)), moves, plan, time * 2) == :clear(0)
 }
 
 // After an hour, an F32 time is only good to a quarter of a millisecond, which is millimeters.
@@ -107,8 +107,8 @@ test "a post that's just reached after a long wait blocks the plan" (seed: u64) 
   moves = [Move { ..out, duration: 100ms }, wait, out, turn]
   (coast, horizon) = (brake(0.0), 1h + 5s)
   reach = 3.0 + 10.0 * out.duration.float_seconds()
-  expect braking_for(point(on_x(reach)), moves, coast, horizon) == :none_clear
-  expect braking_for(point(on_x(reach + 0.05)), moves, coast, horizon) == :clear(0)
+  expect verdict_on(point(on_x(reach)), moves, coast, horizon) == :none_clear
+  expect verdict_on(point(on_x(reach + 0.05)), moves, coast, horizon) == :clear(0)
 }
 
 test "a move that a braking shuttle gets to at the horizon counts, and a later one doesn't" {
@@ -124,8 +124,8 @@ test "a move that a braking shuttle gets to at the horizon counts, and a later o
 
   turn = Move { heading: pi / 2.0, speed: 10.0, duration: 5s }
   (post, plan) = (point(Vector { x: distance, y: 1.5 }), brake(deceleration))
-  expect braking_for(post, [first, turn], plan, horizon) == :none_clear
-  expect braking_for(post, [first, turn], plan, horizon - 10us) == :clear(0)
+  expect verdict_on(post, [first, turn], plan, horizon) == :none_clear
+  expect verdict_on(post, [first, turn], plan, horizon - 10us) == :clear(0)
 }
 
 // The plan for a path on its own, and then beside one that makes every box a neighbor.
@@ -138,8 +138,8 @@ fn alone_and_in_company(
   far = Path { moves: [ahead(1000.0, horizon)] }
   calls: [[Path]] = [[path], [path, far], [far, path]]
   calls.map(paths => {
-    assess(shuttle, [track], paths, [plan], up_until(horizon)).paths[paths.find(path)
-      else 0].braking
+    report = assess(shuttle, [track], paths, [plan], up_until(horizon))
+    report.paths[paths.find(path) else 0].braking
   })
 }
 
@@ -226,14 +226,14 @@ fn is_by(hit: Hit?, time: F64) -> Bool {
 
 test "a hit is at most a microsecond late, wherever in a step it is" (seed: u64) {
   var rng = random.new(seed)
-  scene = any_scene(edit rng, 0)
-  (plan, horizon) = (any_plan(edit rng), scene.settings.horizon)
-  for leg in simulate_braking(lay_out(scene.path, 0.0, horizon), plan, horizon) {
+  scenario = any_scenario(edit rng, 0)
+  (plan, horizon) = (any_plan(edit rng), scenario.settings.horizon)
+  for leg in simulate_braking(lay_out(scenario.path, 0.0, horizon), plan, horizon) {
     time = if rng.chance(0.3) { leg.starts } else { between(edit rng, leg.starts, leg.ends) }
     outline = corners(leg.true_place_at(time), leg.facing.y.atan2(leg.facing.x), 4.0, 2.0)
     velocity = direction(between(edit rng, 0.0, 7.0)).scale(up_to(edit rng, 30.0))
     track = point(outline[rng.below(4)], velocity, time)
-    expect is_by(hit_by(track, scene.path.moves, plan, horizon), time)
+    expect is_by(hit_by(track, scenario.path.moves, plan, horizon), time)
   }
 }
 
@@ -268,7 +268,7 @@ test "a plan gets its first hit just where it stops being clear" (seed: u64) {
   for _ in 0..30 {
     gap = (clear + blocked) / 2.0
     car = point(passing.perpendicular().scale(gap), passing.scale(speed), time)
-    is_clear = braking_for(car, moves, plan, 5s) == :clear(0)
+    is_clear = verdict_on(car, moves, plan, 5s) == :clear(0)
     if is_clear { clear = gap } else { blocked = gap }
 
     hit = hit_by(car, moves, plan, 5s)

@@ -1,7 +1,7 @@
 import contact { Move }
 import random
 import ./plain
-import ./scenes { any_plan, any_scene }
+import ./scenarios { any_plan, any_scenario }
 
 // Brakes along moves that are each a speed and a duration, and returns how far the shuttle gets in
 // five seconds, to the nearest millimeter.
@@ -41,9 +41,9 @@ test "extreme plans end in a limited number of steps" {
 
 test "the simulation has no gaps, and follows a plain one that ticks each millisecond" (seed: u64) {
   var rng = random.new(seed)
-  scene = any_scene(edit rng, 0)
-  (plan, horizon) = (any_plan(edit rng), scene.settings.horizon)
-  legs = simulate_braking(lay_out(scene.path, scene.shuttle.heading, horizon), plan, horizon)
+  scenario = any_scenario(edit rng, 0)
+  (plan, horizon) = (any_plan(edit rng), scenario.settings.horizon)
+  legs = simulate_braking(lay_out(scenario.path, scenario.shuttle.heading, horizon), plan, horizon)
 
   expect legs[0].starts == 0.0 and legs[legs.size - 1].ends.is_near(horizon.float_seconds(), 1e-12)
   for n in 1..legs.size {
@@ -53,9 +53,9 @@ test "the simulation has no gaps, and follows a plain one that ticks each millis
   }
 
   var n = 0
-  for snapshot in plain.drive(scene.shuttle, scene.path, plan, horizon) {
+  for snapshot in plain.drive(scenario.shuttle, scenario.path, plan, horizon) {
     while legs[n].ends < snapshot.time - 1e-12 { n += 1 }
-    place = snapshot.shuttle.center - scene.shuttle.center
+    place = snapshot.shuttle.center - scenario.shuttle.center
     expect (legs[n].place_at(snapshot.time) - place).length() <= legs[n].slack + 0.0005
   }
 }

@@ -3,28 +3,28 @@
 import contact { Advice, BrakingPlan, Outcome, Shuttle, Track }
 import ./plain { enlarged }
 import ./plain_braking { Leg }
-import ./scenes { Scene }
+import ./scenarios { Scenario }
 
 // A moment between two legs belongs to the later one, even if rounding has put that a hair later.
 pub fn leg_at(legs: [Leg], time: F64) -> Size {
   legs.find_last_where(leg => leg.starts <= time + 1e-10) else panic("the first leg starts now")
 }
 
-pub fn shuttle_at(scene: Scene, legs: [Leg], time: F64) -> Shuttle {
+pub fn shuttle_at(scenario: Scenario, legs: [Leg], time: F64) -> Shuttle {
   leg = legs[leg_at(legs, time)]
-  center = scene.shuttle.center + leg.true_place_at(time)
-  Shuttle { ..scene.shuttle, center, heading: leg.facing.y.atan2(leg.facing.x) }
+  center = scenario.shuttle.center + leg.true_place_at(time)
+  Shuttle { ..scenario.shuttle, center, heading: leg.facing.y.atan2(leg.facing.x) }
 }
 
 // Rounding mustn't decide an exact tie, so places or speeds that are this close count as equal.
 const tie = 1e-9
 
 // How far the enlarged box's foremost corner is ahead of the shuttle's center.
-fn lead(scene: Scene, leg: Leg, track: Track, time: F64) -> F64 {
+fn lead(scenario: Scenario, leg: Leg, track: Track, time: F64) -> F64 {
   // Map coordinates would be too coarse.
-  local = Track { ..track, center: track.center - scene.shuttle.center }
+  local = Track { ..track, center: track.center - scenario.shuttle.center }
   var foremost = -F64.infinity()
-  for corner in enlarged(local, scene.settings, time) {
+  for corner in enlarged(local, scenario.settings, time) {
     foremost = max(foremost, (corner - leg.true_place_at(time)).dot(leg.facing))
   }
 
@@ -35,14 +35,14 @@ fn is_faster(leg: Leg, track: Track, time: F64) -> Bool {
   leg.speed_at(time) > track.velocity.dot(leg.facing) + tie
 }
 
-pub fn is_from_behind(scene: Scene, legs: [Leg], track: Track, time: F64) -> Bool {
+pub fn is_from_behind(scenario: Scenario, legs: [Leg], track: Track, time: F64) -> Bool {
   leg = legs[leg_at(legs, time)]
-  lead(scene, leg, track, time) < -tie and not is_faster(leg, track, time)
+  lead(scenario, leg, track, time) < -tie and not is_faster(leg, track, time)
 }
 
-pub fn strike_speed(scene: Scene, legs: [Leg], track: Track, time: F64) -> F64 {
+pub fn strike_speed(scenario: Scenario, legs: [Leg], track: Track, time: F64) -> F64 {
   var greatest = 0.0
-  counts_all = not is_from_behind(scene, legs, track, time)
+  counts_all = not is_from_behind(scenario, legs, track, time)
   for n in leg_at(legs, time)..legs.size {
     // A leg that takes no time has no moment of its own, unless it's the last.
     (leg, is_last) = (legs[n], n + 1 == legs.size)
@@ -52,7 +52,7 @@ pub fn strike_speed(scene: Scene, legs: [Leg], track: Track, time: F64) -> F64 {
     first = max(time, leg.starts)
     greatest =
       max(greatest, if counts_all { leg.speed_at(first).abs() } else { -leg.speed_at(first) })
-    level = first_level(scene, leg, track, first, is_last) else continue
+    level = first_level(scenario, leg, track, first, is_last) else continue
     if is_faster(leg, track, level) { greatest = max(greatest, leg.speed_at(level)) }
   }
 
@@ -60,21 +60,21 @@ pub fn strike_speed(scene: Scene, legs: [Leg], track: Track, time: F64) -> F64 {
 }
 
 // A leg's first moment, from `first` on, at which the box isn't wholly behind the shuttle's center.
-fn first_level(scene: Scene, leg: Leg, track: Track, first: F64, owns_end: Bool) -> F64? {
-  if lead(scene, leg, track, first) >= -tie { return first }
-  if lead(scene, leg, track, leg.ends) < if owns_end { -tie } else { tie } { return none }
+fn first_level(scenario: Scenario, leg: Leg, track: Track, first: F64, owns_end: Bool) -> F64? {
+  if lead(scenario, leg, track, first) >= -tie { return first }
+  if lead(scenario, leg, track, leg.ends) < if owns_end { -tie } else { tie } { return none }
 
   var behind = first, level = leg.ends
   for _ in 0..50 {
     middle = (behind + level) / 2.0
-    if lead(scene, leg, track, middle) < 0.0 { behind = middle } else { level = middle }
+    if lead(scenario, leg, track, middle) < 0.0 { behind = middle } else { level = middle }
   }
 
   level
 }
 
 // The advice for some outcomes, if no track is invalid.
-pub fn advice_for(plans: [BrakingPlan], outcomes: [Outcome]) -> Advice {
+pub fn plain_advice(plans: [BrakingPlan], outcomes: [Outcome]) -> Advice {
   most_hits = outcomes.map(outcome => outcome.hits.size).max() else 0
   speeds = outcomes.map(outcome => greatest_first(outcome, most_hits + 1))
   var clear: Int? = none, struck: Int? = none, strikes: Int? = none

@@ -10,7 +10,7 @@ import ../core/scene { half_size_of, really_overlaps, true_box }
 import ../core/sweep { ExactSlide, is_facing, really_touch }
 import ./plain { clearance, direction }
 import ./plain_braking { Leg, lay_out }
-import ./scenes { Scene, any_scene, between }
+import ./scenarios { Scenario, any_scenario, between }
 
 spec fn slide_of(leg: Leg, duration: F64, shuttle: Shuttle) -> ExactSlide {
   ExactSlide {
@@ -24,10 +24,10 @@ spec fn slide_of(leg: Leg, duration: F64, shuttle: Shuttle) -> ExactSlide {
 }
 
 // Hundreds of moves that keep to one way, so that their roundings can add up.
-fn lengthen(edit scene: Scene, edit rng: random.Rng) {
+fn lengthen(edit scenario: Scenario, edit rng: random.Rng) {
   (heading, speed) = (between(edit rng, -7.0, 7.0), between(edit rng, 0.0, 900.0))
-  scene.settings.horizon = 99s
-  scene.path.moves = List.filled_by(400, _ => Move {
+  scenario.settings.horizon = 99s
+  scenario.path.moves = List.filled_by(400, _ => Move {
     heading: heading + between(edit rng, 0.0, 0.01),
     speed,
     duration: 250ms + rng.below(1000) * 1us,
@@ -36,12 +36,12 @@ fn lengthen(edit scene: Scene, edit rng: random.Rng) {
 
 test "each leg is laid out as closely as the proof needs" (seed: u64, is_long: Bool) {
   var rng = random.new(seed)
-  var scene = any_scene(edit rng, 0)
-  if is_long { lengthen(edit scene, edit rng) }
-  (size, horizon) = (half_size_of(scene.shuttle), scene.settings.horizon)
+  var scenario = any_scenario(edit rng, 0)
+  if is_long { lengthen(edit scenario, edit rng) }
+  (size, horizon) = (half_size_of(scenario.shuttle), scenario.settings.horizon)
   var batch = Batch(size, horizon), next = 1
-  batch.lay_out([scene.path])
-  legs = lay_out(scene.path, 0.0, horizon)
+  batch.lay_out([scenario.path])
+  legs = lay_out(scenario.path, 0.0, horizon)
   for stretch in batch.course(0) {
     for k in 0..stretch.count {
       (starts, duration) =
@@ -50,7 +50,7 @@ test "each leg is laid out as closely as the proof needs" (seed: u64, is_long: B
         stretch,
         k,
         size,
-        slide_of(Leg { ..legs[next], starts }, duration, scene.shuttle),
+        slide_of(Leg { ..legs[next], starts }, duration, scenario.shuttle),
       )
       next += 1
     }
@@ -71,29 +71,30 @@ test "any valid heading's facing is as close as the proof needs" (seed: u64) {
 
 test "the claim about an overlap now covers each one that the plain version finds" (seed: u64) {
   var rng = random.new(seed)
-  var scene = any_scene(edit rng, 20)
-  scene.settings.margin = between(edit rng, 0.0, 30.0)
-  for track in scene.tracks {
-    gap = clearance(scene.shuttle, track, scene.settings, 0.0)
-    claim gap.abs() < 1e-6 or really_overlaps(track, scene.shuttle, scene.settings) == (gap < 0.0)
+  var scenario = any_scenario(edit rng, 20)
+  scenario.settings.margin = between(edit rng, 0.0, 30.0)
+  for track in scenario.tracks {
+    gap = clearance(scenario.shuttle, track, scenario.settings, 0.0)
+    claim gap.abs() < 1e-6
+      or really_overlaps(track, scenario.shuttle, scenario.settings) == (gap < 0.0)
   }
 }
 
 test "the proof's touches are the plain version's, at any moment of a leg" (seed: u64) {
   var rng = random.new(seed)
-  var scene = any_scene(edit rng, 4)
-  (shuttle, fraction) = (scene.shuttle, rng.float())
-  scene.settings.margin = between(edit rng, 0.0, 30.0)
-  for leg in lay_out(scene.path, shuttle.heading, scene.settings.horizon) {
+  var scenario = any_scenario(edit rng, 4)
+  (shuttle, fraction) = (scenario.shuttle, rng.float())
+  scenario.settings.margin = between(edit rng, 0.0, 30.0)
+  for leg in lay_out(scenario.path, shuttle.heading, scenario.settings.horizon) {
     duration = leg.ends - leg.starts
     time = leg.starts + fraction * duration
     heading = leg.facing.y.atan2(leg.facing.x)
     moved = Shuttle { ..shuttle, center: shuttle.center + leg.place_at(time), heading }
-    for track in scene.tracks {
-      gap = clearance(moved, track, scene.settings, time)
+    for track in scenario.tracks {
+      gap = clearance(moved, track, scenario.settings, time)
       claim gap.abs() < 1e-6
         or really_touch(
-          true_box(track, shuttle, scene.settings),
+          true_box(track, shuttle, scenario.settings),
           slide_of(leg, duration, shuttle),
           fraction,
         ) == (gap < 0.0)

@@ -5,7 +5,7 @@ import contact { BrakingPlan, Hit, Move, Path, Settings, Shuttle, Track, Vector,
 import math { pi }
 import random { Rng }
 import ./fixtures { ahead, bare, brake, point, shuttle }
-import ./scenes { between, time_up_to, up_to }
+import ./scenarios { between, time_up_to, up_to }
 
 // A path along the x axis. The cap takes `whole` microseconds to get to zero, and has `left` to go.
 data Approach { plan: BrakingPlan, whole: Int, left: Int, moves: List<Move> = [], x: F64 = 0.0 }

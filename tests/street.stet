@@ -4,7 +4,7 @@ import contact { BrakingPlan, Move, Path, Settings, Shuttle, Track, Vector }
 import math { pi }
 import random { Rng }
 import ./plain { direction }
-import ./scenes { between }
+import ./scenarios { between }
 
 pub const shuttle = Shuttle {
   center: Vector { x: 0.0, y: 0.0 },

@@ -1,7 +1,7 @@
 import contact { assess }
 import random
 import ./compare { contacts_match }
-import ./scenes { Scene }
+import ./scenarios { Scenario }
 
 test "a crowded street matches the plain version on every path" {
   var rng = random.new(each(1, 2))
@@ -10,7 +10,7 @@ test "a crowded street matches the plain version on every path" {
   expect report.paths.any(path => path.contacts.size > 16)
   for p, path in candidates {
     expect contacts_match(
-      Scene { shuttle, tracks: objects, path, settings },
+      Scenario { shuttle, tracks: objects, path, settings },
       report.paths[p].contacts,
     )
   }

@@ -8,7 +8,7 @@ import contact { BrakingPlan, Move, Path, Settings, Shuttle, Track, Vector }
 import math { pi }
 import random { Rng }
 import ./plain { direction }
-import ./scenes { between }
+import ./scenarios { between }
 
 pub const settings = Settings { horizon: 5s, margin: 0.2, margin_growth: 0.3 }
 

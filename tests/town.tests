@@ -1,7 +1,7 @@
 import contact { advise, assess }
 import random
 import ./compare { contacts_match, hits_match, plan_matches }
-import ./scenes { Scene }
+import ./scenarios { Scenario }
 
 test "a frame in town matches the plain version on every path" {
   var rng = random.new(1)
@@ -9,8 +9,8 @@ test "a frame in town matches the plain version on every path" {
   report = assess(now.shuttle, now.tracks, now.paths, plans, settings)
   expect report.invalid.is_empty()
   for p, path in now.paths {
-    scene = Scene { shuttle: now.shuttle, tracks: now.tracks, path, settings }
-    expect contacts_match(scene, report.paths[p].contacts)
+    scenario = Scenario { shuttle: now.shuttle, tracks: now.tracks, path, settings }
+    expect contacts_match(scenario, report.paths[p].contacts)
   }
 }
 
@@ -30,10 +30,10 @@ test "in town, the chosen plan is clear in the plain version, and the gentler on
   now = frame(edit rng, each(0, 60, 110, 330), path_count: 5)
   report = assess(now.shuttle, now.tracks, now.paths, plans, settings)
   for p, path in now.paths {
-    scene = Scene { shuttle: now.shuttle, tracks: now.tracks, path, settings }
+    scenario = Scenario { shuttle: now.shuttle, tracks: now.tracks, path, settings }
     for at, plan in plans {
       is_chosen = report.paths[p].braking == :clear(at)
-      expect plan_matches(scene, plan, is_chosen)
+      expect plan_matches(scenario, plan, is_chosen)
       if is_chosen { break }
     }
   }
@@ -61,9 +61,9 @@ test "in town, each plan's hits match the plain version" {
   now = frame(edit rng, each(0, 110, 330), track_count: 150, path_count: 2)
   advised = advise(now.shuttle, now.tracks, now.paths, plans, settings)
   for p, path in now.paths {
-    scene = Scene { shuttle: now.shuttle, tracks: now.tracks, path, settings }
+    scenario = Scenario { shuttle: now.shuttle, tracks: now.tracks, path, settings }
     for at, plan in plans {
-      expect hits_match(scene, plan, advised.paths[p].outcomes[at].hits)
+      expect hits_match(scenario, plan, advised.paths[p].outcomes[at].hits)
     }
   }
 }

@@ -1,5 +1,5 @@
-// Makes awkward scenes from a seed: boxes at any angle, with some that are points, lines or exactly
-// aligned, and paths that turn sharply, wait and reverse.
+// Makes awkward scenarios from a seed: boxes at any angle, with some that are points, lines or
+// exactly aligned, and paths that turn sharply, wait and reverse.
 
 import contact { BrakingPlan, Move, Path, Settings, Shuttle, Track, Vector }
 import math { pi }
@@ -7,7 +7,8 @@ import random { Rng }
 import ./fixtures { bare, point, shuttle }
 import ./plain { direction }
 
-pub data Scene { shuttle: Shuttle, tracks: List<Track>, path: Path, settings: Settings }
+// All that a call on one path is given, apart from the plans.
+pub data Scenario { shuttle: Shuttle, tracks: List<Track>, path: Path, settings: Settings }
 
 pub fn between(edit rng: Rng, low: F64, high: F64) -> F64 { low + (high - low) * rng.float() }
 
@@ -57,12 +58,12 @@ fn any_path(edit rng: Rng, first_heading: F64, horizon: Duration) -> Path {
 }
 
 // A track's identifier is its position in the list.
-pub fn any_scene(edit rng: Rng, track_count: Size) -> Scene {
-  // Half of the scenes are in map coordinates, where an F32 is only good to half a meter.
+pub fn any_scenario(edit rng: Rng, track_count: Size) -> Scenario {
+  // Half of the scenarios are in map coordinates, where an F32 is only good to half a meter.
   center = vector_within(edit rng, if rng.chance(0.5) { 5e6 } else { 10.0 })
   heading = any_heading(edit rng)
   horizon = if rng.chance(0.05) { 0s } else { rng.between(1000, 5000) * 1ms }
-  Scene {
+  Scenario {
     shuttle: Shuttle { center, heading, length: up_to(edit rng, 6.0), width: up_to(edit rng, 2.5) },
     tracks: List.filled_by(track_count, id => any_track(edit rng, u64(id), center)),
     path: any_path(edit rng, heading, horizon),
@@ -75,25 +76,25 @@ pub fn any_scene(edit rng: Rng, track_count: Size) -> Scene {
 }
 
 // The shuttle stops and starts on a road that bends a little, and every track comes up from behind.
-pub fn overtaking_scene(edit rng: Rng, track_count: Size) -> Scene {
-  var scene = any_scene(edit rng, track_count)
-  (heading, ahead) = (scene.shuttle.heading, direction(scene.shuttle.heading))
-  for edit move in scene.path.moves { move.heading = heading + up_to(edit rng, 0.1) }
-  for edit track in scene.tracks {
+pub fn overtaking_scenario(edit rng: Rng, track_count: Size) -> Scenario {
+  var scenario = any_scenario(edit rng, track_count)
+  (heading, ahead) = (scenario.shuttle.heading, direction(scenario.shuttle.heading))
+  for edit move in scenario.path.moves { move.heading = heading + up_to(edit rng, 0.1) }
+  for edit track in scenario.tracks {
     aside = ahead.perpendicular().scale(between(edit rng, -1.5, 1.5))
-    track.center = scene.shuttle.center - ahead.scale(between(edit rng, 2.0, 12.0)) + aside
+    track.center = scenario.shuttle.center - ahead.scale(between(edit rng, 2.0, 12.0)) + aside
     track.velocity = ahead.scale(between(edit rng, 1.0, 12.0))
     (track.speed_error, track.age) = (up_to(edit rng, 3.0), 0s)
   }
 
-  scene
+  scenario
 }
 
-// Gives a scene a clock allowance, and stamps about half its tracks ahead by up to all of it.
-pub fn stamp_ahead(edit rng: Rng, edit scene: Scene) {
+// Gives a scenario a clock allowance, and stamps about half its tracks ahead by up to all of it.
+pub fn stamp_ahead(edit rng: Rng, edit scenario: Scenario) {
   allowance = if rng.chance(0.2) { 1s } else { 1us + time_up_to(edit rng, 1s) }
-  scene.settings.clock_allowance = allowance
-  for edit track in scene.tracks {
+  scenario.settings.clock_allowance = allowance
+  for edit track in scenario.tracks {
     if rng.chance(0.5) { track.age = time_up_to(edit rng, allowance) - allowance }
   }
 }
@@ -109,7 +110,7 @@ fn one_of(edit rng: Rng, values: [F64]) -> F64 { values[rng.below(values.size)] 
 
 // Round numbers often stop the shuttle just as a move ends, or bring it to one at the horizon. Each
 // move turns, and the tracks are posts that are close enough for that to matter.
-pub fn round_scene(edit rng: Rng, track_count: Size) -> Scene {
+pub fn round_scenario(edit rng: Rng, track_count: Size) -> Scenario {
   horizon = rng.between(1, 8) * 500ms
   var moves = List<Move>(), total = 0s
   while total <= horizon {
@@ -120,7 +121,7 @@ pub fn round_scene(edit rng: Rng, track_count: Size) -> Scene {
     total += duration
   }
 
-  Scene {
+  Scenario {
     shuttle: Shuttle { ..shuttle, width: 1.0 },
     tracks: List.filled_by(track_count, id => Track {
       ..point(vector_within(edit rng, 3.0)),
