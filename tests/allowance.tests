@@ -1,13 +1,10 @@
 // Tracks that are stamped a little in the future.
 
-import contact {
-  BrakingPlan, Hit, InvalidTrack, Move, Path, PathAdvice, Settings, Shuttle, Track, advise, assess,
-}
+import contact { Hit, InvalidTrack, Path, PathAdvice, Settings, Track, advise, assess }
 import random
-import vectors { vec2 }
 import ./compare { contacts_match, hits_match, plan_matches }
 import ./fixtures { ahead, bare, shuttle, square, usual_plans }
-import ./scenarios { Scenario, any_plan, any_scenario, between, stamp_ahead }
+import ./scenarios { any_plan, any_plans, any_scenario, between, stamp_ahead }
 
 const straight_on: [Path] = [Path { moves: [ahead(8.0)] }]
 const lenient = Settings { ..bare, clock_allowance: 50ms }
@@ -130,23 +127,12 @@ test "contacts, plans and hits match the plain version when tracks are stamped a
   var scenario = any_scenario(edit rng, rng.below(40))
   stamp_ahead(edit rng, edit scenario)
   plan = any_plan(edit rng)
-  report = assess(scenario.shuttle, scenario.tracks, [scenario.path], [plan], scenario.settings)
-  path =
-    advise(scenario.shuttle, scenario.tracks, [scenario.path], [plan], scenario.settings).paths[0]
+  report = scenario.assessed([plan])
+  path = scenario.path_advice([plan])
   expect report.invalid.is_empty() and report.paths == [path.report]
   expect contacts_match(scenario, path.report.contacts)
   expect plan_matches(scenario, plan, path.report.braking == :clear(0))
   expect hits_match(scenario, plan, path.outcomes[0].hits)
-}
-
-fn contacts_in(scenario: Scenario) -> List<contact.Contact> {
-  assess(
-    scenario.shuttle,
-    scenario.tracks,
-    [scenario.path],
-    [],
-    scenario.settings,
-  ).paths[0].contacts
 }
 
 // This doesn't use the plain version, which would share a mistake in the formula for a box.
@@ -156,11 +142,11 @@ test "more doubt about a track that's stamped ahead never loses or shortens its 
   var rng = random.new(seed)
   var scenario = any_scenario(edit rng, 60)
   stamp_ahead(edit rng, edit scenario)
-  before = contacts_in(scenario)
+  before = scenario.contacts()
 
   scenario.settings.margin_growth += between(edit rng, 0.1, 2.0)
   for edit track in scenario.tracks { track.speed_error += between(edit rng, 0.1, 2.0) }
-  after = contacts_in(scenario)
+  after = scenario.contacts()
   for found in before {
     expect after.any(wider => {
       wider.id == found.id and wider.begins <= found.begins + 1us and wider.ends >= found.ends - 1us
@@ -172,15 +158,13 @@ test "the allowance changes no answer when no age is negative" (seed: u64) {
   var rng = random.new(seed)
   var scenario = any_scenario(edit rng, rng.between(1, 40))
   if rng.chance(0.3) { scenario.tracks[0].width = -1.0 }
-  listed = List.filled_by(4, _ => any_plan(edit rng))
-  report = assess(scenario.shuttle, scenario.tracks, [scenario.path], listed, scenario.settings)
-  advised = advise(scenario.shuttle, scenario.tracks, [scenario.path], listed, scenario.settings)
+  listed = any_plans(edit rng, 4)
+  report = scenario.assessed(listed)
+  advised = scenario.advised(listed)
 
   for allowance in [1us, rng.below(1_000_000) * 1us, 1s] {
     scenario.settings.clock_allowance = allowance
-    expect assess(scenario.shuttle, scenario.tracks, [scenario.path], listed, scenario.settings)
-      == report
-    expect advise(scenario.shuttle, scenario.tracks, [scenario.path], listed, scenario.settings)
-      == advised
+    expect scenario.assessed(listed) == report
+    expect scenario.advised(listed) == advised
   }
 }

@@ -1,23 +1,14 @@
-import contact { Contact, Settings, Track, assess }
+import contact { Settings, Track }
 import random
 import ./compare { contacts_match }
+import ./halving { Graze }
 import ./plain { Corners, contact_times, corners, direction }
-import ./scenarios { Scenario, any_scenario, between }
-
-fn contacts_in(scenario: Scenario) -> List<Contact> {
-  assess(
-    scenario.shuttle,
-    scenario.tracks,
-    [scenario.path],
-    [],
-    scenario.settings,
-  ).paths[0].contacts
-}
+import ./scenarios { any_scenario, between }
 
 test "times match the plain version, and the earliest comes first" (seed: u64) {
   var rng = random.new(seed)
   scenario = any_scenario(edit rng, rng.below(70))
-  contacts = contacts_in(scenario)
+  contacts = scenario.contacts()
   expect contacts_match(scenario, contacts)
   expect contacts.map(found => found.begins).is_sorted()
 }
@@ -25,7 +16,7 @@ test "times match the plain version, and the earliest comes first" (seed: u64) {
 test "the comparison notices a contact that's lost, late or early" {
   var rng = random.new(1)
   scenario = any_scenario(edit rng, 200)
-  var contacts = contacts_in(scenario)
+  var contacts = scenario.contacts()
   expect contacts_match(scenario, contacts)
   expect not contacts_match(scenario, contacts[1..])
 
@@ -37,20 +28,13 @@ test "the comparison notices a contact that's lost, late or early" {
 // a contact. There, F32 rounding alone would decide the answer if the boxes weren't padded.
 test "rounding never hides the faintest touch" (seed: u64) {
   var rng = random.new(seed)
-  var scenario = any_scenario(edit rng, 1)
-  var misses = 0.0, touches = 1000.0
-  for _ in 0..40 {
-    margin = (misses + touches) / 2.0
+  scenario = any_scenario(edit rng, 1)
+  margins = Graze { clear: 0.0, touching: 1000.0 }.narrowed(40, margin => {
     settings = Settings { ..scenario.settings, margin }
-    if contact_times(scenario.shuttle, scenario.path, scenario.tracks[0], settings) is none {
-      misses = margin
-    } else {
-      touches = margin
-    }
-  }
+    contact_times(scenario.shuttle, scenario.path, scenario.tracks[0], settings) is none
+  })
 
-  scenario.settings.margin = touches
-  expect contacts_in(scenario).size == 1
+  expect scenario.with_margin(margins.touching).contacts().size == 1
 }
 
 // Whether any sides cross. This uses no shadows or gaps, so it shares no idea with either version.
@@ -72,7 +56,7 @@ test "a real object, at any speed within its error, never hits the shuttle unann
 ) {
   var rng = random.new(seed)
   scenario = any_scenario(edit rng, 40)
-  contacts = contacts_in(scenario)
+  contacts = scenario.contacts()
   shuttle = scenario.shuttle
   for track in scenario.tracks {
     velocity = track.velocity + velocity_error(edit rng, track)

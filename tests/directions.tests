@@ -1,7 +1,7 @@
 // Boxes that are placed level with the shuttle's center, or all but level, where rounding could
 // decide whether a hit is from behind.
 
-import contact { BrakingPlan, Hit, Move, Path, Settings, Shuttle, Track, Vector, advise }
+import contact { BrakingPlan, Hit, Move, Path, Shuttle, Track, Vector, advise }
 import math { pi }
 import random { Rng }
 import ./fixtures { bare, brake, shuttle }

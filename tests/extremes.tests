@@ -1,12 +1,10 @@
 // Scenarios whose numbers are at the edges of what's valid, where an overflow could hide a contact.
 
-import contact {
-  BrakingPlan, Braking, Move, Path, Settings, Shuttle, Track, Vector, advise, assess,
-}
+import contact { BrakingPlan, Braking, Move, Path, Settings, Shuttle, Track, Vector, assess }
 import random { Rng }
 import ./compare { first_touch, legs_under, plain_touches }
 import ./plain { contact_times, direction }
-import ./scenarios { Scenario, any_plan, any_scenario, between, stamp_ahead }
+import ./scenarios { Scenario, any_plan, any_plans, any_scenario, between, stamp_ahead }
 
 const amounts: [F64] = [0.0, -0.0, 5e-324, 1e-40, 1e-9, 1.0, 7.0, 1e9]
 const longest = (1 << 60) * 1us
@@ -62,7 +60,7 @@ fn finds_every_contact(seed: u64, is_ahead: Bool = false) -> Bool {
   var rng = random.new(seed)
   var scenario = extreme_scenario(edit rng)
   if is_ahead { stamp_ahead(edit rng, edit scenario) }
-  report = assess(scenario.shuttle, scenario.tracks, [scenario.path], [], scenario.settings)
+  report = scenario.assessed([])
   report.invalid.is_empty() and scenario.tracks.all(track => {
     exact =
       contact_times(scenario.shuttle, scenario.path, track, scenario.settings) else return true
@@ -120,7 +118,7 @@ test "no plan is clear of what the plain simulation touches, at the edges of the
   plan = BrakingPlan { deceleration: amount(edit rng), delay: time(edit rng) }
   for track in scenario.tracks.take() {
     scenario.tracks = [track]
-    report = assess(scenario.shuttle, scenario.tracks, [scenario.path], [plan], scenario.settings)
+    report = scenario.assessed([plan])
     expect report.paths[0].braking == :none_clear or not plain_touches(scenario, plan, -1.0)
   }
 }
@@ -129,10 +127,8 @@ test "no hit is lost or out of range, at the edges of the valid range" (seed: u6
   var rng = random.new(seed)
   scenario = extreme_scenario(edit rng)
   plan = BrakingPlan { deceleration: amount(edit rng), delay: time(edit rng) }
-  path =
-    advise(scenario.shuttle, scenario.tracks, [scenario.path], [plan], scenario.settings).paths[0]
-  expect [path.report]
-    == assess(scenario.shuttle, scenario.tracks, [scenario.path], [plan], scenario.settings).paths
+  path = scenario.path_advice([plan])
+  expect [path.report] == scenario.assessed([plan]).paths
 
   (hits, legs) = (path.outcomes[0].hits, legs_under(scenario, plan))
   fastest = scenario.path.moves.map(move => move.speed.abs()).max() else 0.0
@@ -151,13 +147,7 @@ test "no hit is lost or out of range, at the edges of the valid range" (seed: u6
 fn braking_in_units(scenario: Scenario, plan: BrakingPlan, unit: F64) -> Braking {
   moves = scenario.path.moves.map(move => Move { ..move, speed: move.speed.round() * unit })
   scaled = BrakingPlan { ..plan, deceleration: plan.deceleration.round() * unit }
-  assess(
-    scenario.shuttle,
-    scenario.tracks,
-    [Path { moves }],
-    [scaled],
-    scenario.settings,
-  ).paths[0].braking
+  Scenario { ..scenario, path: Path { moves } }.braking([scaled])
 }
 
 // At these speeds it gets nowhere, but their ratios still say when it turns.
@@ -206,14 +196,12 @@ fn flip_zeros(edit scenario: Scenario) {
 test "the sign of a zero never changes an answer" (seed: u64, is_extreme: Bool) {
   var rng = random.new(seed)
   var scenario = if is_extreme { extreme_scenario(edit rng) } else { any_scenario(edit rng, 8) }
-  var plans = List.filled_by(4, _ => any_plan(edit rng))
-  before = assess(scenario.shuttle, scenario.tracks, [scenario.path], plans, scenario.settings)
-  advised = advise(scenario.shuttle, scenario.tracks, [scenario.path], plans, scenario.settings)
+  var plans = any_plans(edit rng, 4)
+  before = scenario.assessed(plans)
+  advised = scenario.advised(plans)
 
   flip_zeros(edit scenario)
   for edit plan in plans { flip_zero(edit plan.deceleration) }
-  expect assess(scenario.shuttle, scenario.tracks, [scenario.path], plans, scenario.settings)
-    == before
-  expect advise(scenario.shuttle, scenario.tracks, [scenario.path], plans, scenario.settings)
-    == advised
+  expect scenario.assessed(plans) == before
+  expect scenario.advised(plans) == advised
 }

@@ -1,12 +1,11 @@
 // Plans that only just touch something, where the allowances for steps and rounding decide the
 // answer. Random boxes seldom get that close, so each of these is placed by a formula.
 
-import contact {
-  BrakingPlan, Braking, Hit, Move, Path, Settings, Shuttle, Track, Vector, advise, assess,
-}
+import contact { BrakingPlan, Braking, Hit, Move, Path, Settings, Track, Vector, advise, assess }
 import math { pi }
 import random
 import ./fixtures { ahead, bare, brake, point, shuttle }
+import ./halving { Graze }
 import ./plain { corners, direction }
 import ./plain_braking { lay_out, simulate_braking }
 import ./scenarios { any_plan, any_scenario, between, up_to }
@@ -201,18 +200,15 @@ test "a plan that's only just clear is chosen, whatever else is in the call" {
 
 test "a plan turns from clear to blocked at the same place among others as alone" (seed: u64) {
   var rng = random.new(seed)
-  var clear = 1.5, blocked = 0.5
   speed = between(edit rng, 5.0, 60.0)
-  for _ in 0..30 {
-    gap = (clear + blocked) / 2.0
+  _ = Graze { clear: 1.5, touching: 0.5 }.narrowed(30, gap => {
     Turn { path, post, car, walker } = turn_before(speed, gap)
     is_clear = last_braking([post, walker, car], [path], [firm]) == :clear(0)
-    if is_clear { clear = gap } else { blocked = gap }
-
     expected: Braking = if is_clear { :clear(1) } else { :none_clear }
     expect last_braking([post, walker, car], [path], [gentle, firm]) == expected
     expect last_braking([car, walker, post], [path], [gentle, firm]) == expected
-  }
+    is_clear
+  })
 }
 
 fn hit_by(track: Track, moves: [Move], plan: BrakingPlan, horizon: Duration) -> Hit? {
@@ -257,7 +253,6 @@ test "a hit that a turn causes is within a microsecond after the turn, however l
 // the threat sometimes blocks a plan that the trial wouldn't.
 test "a plan gets its first hit just where it stops being clear" (seed: u64) {
   var rng = random.new(seed)
-  var clear = 1.5, blocked = 0.5
   (heading, speed) = (between(edit rng, -7.0, 7.0), between(edit rng, 20.0, 500.0))
 
   // The car passes along the shuttle's side, and the brakes keep that from turning into its way.
@@ -265,16 +260,15 @@ test "a plan gets its first hit just where it stops being clear" (seed: u64) {
   moves = [wait, wait, Move { ..wait, heading: heading + pi / 2.0, duration: 5s }]
   plan = brake(1.0, 500ms)
   (passing, time) = (direction(heading), between(edit rng, 1.0, 4.0))
-  for _ in 0..30 {
-    gap = (clear + blocked) / 2.0
+  _ = Graze { clear: 1.5, touching: 0.5 }.narrowed(30, gap => {
     car = point(passing.perpendicular().scale(gap), passing.scale(speed), time)
     is_clear = verdict_on(car, moves, plan, 5s) == :clear(0)
-    if is_clear { clear = gap } else { blocked = gap }
-
     hit = hit_by(car, moves, plan, 5s)
     expect is_clear == (hit is none)
     if hit is some(found) {
       expect (found.time.float_seconds() - time).abs() < 2.3 / speed
     }
-  }
+
+    is_clear
+  })
 }

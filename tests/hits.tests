@@ -1,4 +1,4 @@
-import contact { BrakingPlan, Hit, Move, PathAdvice, Track, advise, assess }
+import contact { BrakingPlan, Hit, Move, Track, assess }
 import math { pi }
 import random { Rng }
 import vectors { vec2 }
@@ -6,11 +6,7 @@ import ./compare { hits_match }
 import ./plain { clearance, direction, drive }
 import ./plain_hits { plain_advice }
 import ./scenarios {
-  Scenario, any_plan, any_scenario, overtaking_scenario, round_plan, round_scenario,
-}
-
-fn advice_in(scenario: Scenario, plans: [BrakingPlan]) -> PathAdvice {
-  advise(scenario.shuttle, scenario.tracks, [scenario.path], plans, scenario.settings).paths[0]
+  Scenario, any_plan, any_plans, any_scenario, overtaking_scenario, round_plan, round_scenario,
 }
 
 // Its tracks start three times as close, so that more of them are hits.
@@ -23,40 +19,32 @@ fn tight_scenario(edit rng: Rng, track_count: Size) -> Scenario {
   scenario
 }
 
+fn expect_plain_hits(scenario: Scenario, plans: [BrakingPlan]) {
+  for at, outcome in scenario.path_advice(plans).outcomes {
+    expect hits_match(scenario, plans[at], outcome.hits)
+  }
+}
+
 test "each plan's hits match the plain version" (seed: u64) {
   var rng = random.new(seed)
-  scenario = tight_scenario(edit rng, rng.below(20))
-  plans = List.filled_by(3, _ => any_plan(edit rng))
-  for at, outcome in advice_in(scenario, plans).outcomes {
-    expect hits_match(scenario, plans[at], outcome.hits)
-  }
+  expect_plain_hits(tight_scenario(edit rng, rng.below(20)), any_plans(edit rng, 3))
 }
 
-test "they match it on round numbers too, where many are at the moment of a turn" (seed: u64) {
+test "hits match the plain version on round numbers, where many are at a turn" (seed: u64) {
   var rng = random.new(seed)
-  scenario = round_scenario(edit rng, 10)
-  plans = List.filled_by(6, _ => round_plan(edit rng))
-  for at, outcome in advice_in(scenario, plans).outcomes {
-    expect hits_match(scenario, plans[at], outcome.hits)
-  }
+  expect_plain_hits(round_scenario(edit rng, 10), List.filled_by(6, _ => round_plan(edit rng)))
 }
 
-test "they match it when tracks come up from behind, and the shuttle then catches them up" (
-  seed: u64,
-) {
+test "hits match the plain version when tracks overtake and are then caught up" (seed: u64) {
   var rng = random.new(seed)
-  scenario = overtaking_scenario(edit rng, 8)
-  plans = List.filled_by(3, _ => any_plan(edit rng))
-  for at, outcome in advice_in(scenario, plans).outcomes {
-    expect hits_match(scenario, plans[at], outcome.hits)
-  }
+  expect_plain_hits(overtaking_scenario(edit rng, 8), any_plans(edit rng, 3))
 }
 
 // This only watches the shuttle move, and knows nothing of which speeds count toward a strike.
 test "a plan that drives into a slower track ahead strikes it at that speed or more" (seed: u64) {
   var rng = random.new(seed)
   (scenario, plan) = (overtaking_scenario(edit rng, 3), any_plan(edit rng))
-  hits = advice_in(scenario, [plan]).outcomes[0].hits
+  hits = scenario.path_advice([plan]).outcomes[0].hits
   ticks = drive(scenario.shuttle, scenario.path, plan, scenario.settings.horizon)
   for n in 1..ticks.size by 20 {
     (before, after) = (ticks[n - 1], ticks[n])
@@ -78,7 +66,7 @@ test "a plan that drives into a slower track ahead strikes it at that speed or m
 test "the comparison notices a hit that's lost, late, early or wrongly described" {
   var rng = random.new(1)
   (scenario, plan) = (tight_scenario(edit rng, 40), BrakingPlan { deceleration: 1.0, delay: 0s })
-  var hits = copy advice_in(scenario, [plan]).outcomes[0].hits
+  var hits = copy scenario.path_advice([plan]).outcomes[0].hits
   expect hits_match(scenario, plan, hits)
   expect not hits_match(scenario, plan, hits[1..])
 
@@ -95,13 +83,11 @@ test "the comparison notices a hit that's lost, late, early or wrongly described
 test "a plan has no hits just when assess finds it clear, and the reports are equal" (seed: u64) {
   var rng = random.new(seed)
   scenario = any_scenario(edit rng, rng.below(30))
-  plans = List.filled_by(rng.below(20), _ => any_plan(edit rng))
-  path = advice_in(scenario, plans)
-  expect [path.report]
-    == assess(scenario.shuttle, scenario.tracks, [scenario.path], plans, scenario.settings).paths
+  plans = any_plans(edit rng, rng.below(20))
+  path = scenario.path_advice(plans)
+  expect [path.report] == scenario.assessed(plans).paths
   for at, plan in plans {
-    alone =
-      assess(scenario.shuttle, scenario.tracks, [scenario.path], [plan], scenario.settings).paths[0]
+    alone = scenario.assessed([plan]).paths[0]
     expect path.outcomes[at].hits.is_empty() == (alone.braking == :clear(0))
     for contact in alone.contacts.filter(contact => contact.begins <= plan.delay) {
       expect path.outcomes[at].hits.any(hit => (hit.id, hit.time) == (contact.id, contact.begins))
@@ -122,11 +108,11 @@ test "the advice is the plain version's, and an invalid track doesn't change the
   }
 
   plans = List.filled_by(rng.below(12), _ => round_plan(edit rng))
-  path = advice_in(scenario, plans)
+  path = scenario.path_advice(plans)
   expect path.advice == plain_advice(plans, path.outcomes)
 
   scenario.tracks.insert(rng.below(count), Track { ..scenario.tracks[0], width: -1.0 })
-  unsure = advice_in(scenario, plans)
+  unsure = scenario.path_advice(plans)
   expect unsure.outcomes == path.outcomes and unsure.advice.plan() == path.advice.plan()
   expect unsure.advice is not (:clear(_) | :struck(_) | :strikes(_))
 }
@@ -142,12 +128,12 @@ test "a post that every plan strikes at full speed doesn't change which strikes 
     duration: 1ms,
   })
 
-  plans = List.filled_by(6, _ => any_plan(edit rng))
-  before = advice_in(scenario, plans).advice
+  plans = any_plans(edit rng, 6)
+  before = scenario.path_advice(plans).advice
 
   post = Track { ..scenario.tracks[0], center: scenario.shuttle.center, velocity: vec2(0.0, 0.0) }
   scenario.tracks.push(post)
-  if before is :strikes(_) { expect advice_in(scenario, plans).advice == before }
+  if before is :strikes(_) { expect scenario.path_advice(plans).advice == before }
 }
 
 test "a move that's reached right at the horizon has its speed then, in both versions" {
@@ -160,7 +146,7 @@ test "a move that's reached right at the horizon has its speed then, in both ver
   ]
 
   plan = BrakingPlan { deceleration: 1.0, delay: 0s }
-  hits = advice_in(scenario, [plan]).outcomes[0].hits
+  hits = scenario.path_advice([plan]).outcomes[0].hits
   expect hits == [Hit { id: 0, time: 1s, is_from_behind: false, strike_speed: 1.0 }]
   expect hits_match(scenario, plan, hits)
 }

@@ -1,18 +1,9 @@
-import contact { BrakingPlan, Braking, assess }
+import contact { BrakingPlan }
 import random
 import ./compare { plan_matches }
+import ./halving { Graze }
 import ./plain { clearance, drive }
-import ./scenarios { Scenario, any_plan, any_scenario, round_plan, round_scenario }
-
-fn braking_in(scenario: Scenario, plans: [BrakingPlan]) -> Braking {
-  assess(
-    scenario.shuttle,
-    scenario.tracks,
-    [scenario.path],
-    plans,
-    scenario.settings,
-  ).paths[0].braking
-}
+import ./scenarios { Scenario, any_plan, any_plans, any_scenario, round_plan, round_scenario }
 
 // The nearest that any enlarged box gets to the shuttle, at the plain simulation's ticks.
 fn least_clearance(scenario: Scenario, plan: BrakingPlan) -> F64 {
@@ -26,24 +17,21 @@ fn least_clearance(scenario: Scenario, plan: BrakingPlan) -> F64 {
   least
 }
 
+// The margins on either side of the least one that blocks a plan.
+fn margins_at_graze(scenario: Scenario, plan: BrakingPlan, halvings: Size) -> Graze {
+  Graze { clear: 0.0, touching: 200.0 }.narrowed(
+    halvings,
+    margin => scenario.with_margin(margin).braking([plan]) == :clear(0),
+  )
+}
+
 test "a clear plan touches nothing in the plain simulation" (seed: u64) {
   var rng = random.new(seed)
-  var scenario = any_scenario(edit rng, 2)
-  plan = any_plan(edit rng)
+  (scenario, plan) = (any_scenario(edit rng, 2), any_plan(edit rng))
 
   // The margin is made as wide as it can be with the plan still clear, so nothing is left to spare.
-  var clear = 0.0, blocked = 200.0
-  for _ in 0..30 {
-    scenario.settings.margin = (clear + blocked) / 2.0
-    if braking_in(scenario, [plan]) == :clear(0) {
-      clear = scenario.settings.margin
-    } else {
-      blocked = scenario.settings.margin
-    }
-  }
-
-  scenario.settings.margin = clear
-  if braking_in(scenario, [plan]) == :clear(0) { expect least_clearance(scenario, plan) > 0.0 }
+  widest = scenario.with_margin(margins_at_graze(scenario, plan, 30).clear)
+  if widest.braking([plan]) == :clear(0) { expect least_clearance(widest, plan) > 0.0 }
 }
 
 test "a plan is refused only if something comes close" (seed: u64) {
@@ -57,7 +45,7 @@ test "a plan is refused only if something comes close" (seed: u64) {
 
   // Boxes here close at under 40 m/s, so 4 cm allows for a tick, and 1 cm is the package's own.
   while least_clearance(scenario, plan) > 0.05 and scenario.settings.margin < 30.0 {
-    expect braking_in(scenario, [plan]) == :clear(0)
+    expect scenario.braking([plan]) == :clear(0)
     scenario.settings.margin += least_clearance(scenario, plan) * 0.7
   }
 }
@@ -65,35 +53,26 @@ test "a plan is refused only if something comes close" (seed: u64) {
 test "the chosen plan is the gentlest of those that are clear on their own" (seed: u64) {
   var rng = random.new(seed)
   scenario = any_scenario(edit rng, rng.below(40))
-  plans = List.filled_by(rng.below(20), _ => any_plan(edit rng))
+  plans = any_plans(edit rng, rng.below(20))
 
   var best: Int? = none
   for at, plan in plans {
-    if braking_in(scenario, [plan]) != :clear(0) { continue }
+    if scenario.braking([plan]) != :clear(0) { continue }
 
     rival = plans[best else at]
     is_later = plan.deceleration == rival.deceleration and plan.delay > rival.delay
     if best is none or plan.deceleration < rival.deceleration or is_later { best = at }
   }
 
-  expect braking_in(scenario, plans) == if best is some(at) { :clear(at) } else { :none_clear }
+  expect scenario.braking(plans) == if best is some(at) { :clear(at) } else { :none_clear }
 }
 
 // The least margin that blocks a plan is where the two versions would disagree first.
-fn turns_where_the_plain_version_does(take scenario: Scenario, plan: BrakingPlan) -> Bool {
-  var clear = 0.0, blocked = 200.0
-  for _ in 0..24 {
-    scenario.settings.margin = (clear + blocked) / 2.0
-    if braking_in(scenario, [plan]) == :clear(0) {
-      clear = scenario.settings.margin
-    } else {
-      blocked = scenario.settings.margin
-    }
-  }
-
-  [clear, blocked].all(margin => {
-    edge = Scenario { ..scenario, settings: contact.Settings { ..scenario.settings, margin } }
-    plan_matches(edge, plan, braking_in(edge, [plan]) == :clear(0))
+fn turns_where_the_plain_version_does(scenario: Scenario, plan: BrakingPlan) -> Bool {
+  margins = margins_at_graze(scenario, plan, 24)
+  [margins.clear, margins.touching].all(margin => {
+    edge = scenario.with_margin(margin)
+    plan_matches(edge, plan, edge.braking([plan]) == :clear(0))
   })
 }
 
@@ -119,6 +98,6 @@ test "the two versions agree on round numbers, where exact ties are common" (see
   var rng = random.new(seed)
   for _ in 0..20 {
     (scenario, plan) = (round_scenario(edit rng, 1), round_plan(edit rng))
-    expect plan_matches(scenario, plan, braking_in(scenario, [plan]) == :clear(0))
+    expect plan_matches(scenario, plan, scenario.braking([plan]) == :clear(0))
   }
 }

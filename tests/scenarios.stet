@@ -1,7 +1,10 @@
 // Makes awkward scenarios from a seed: boxes at any angle, with some that are points, lines or
 // exactly aligned, and paths that turn sharply, wait and reverse.
 
-import contact { BrakingPlan, Move, Path, Settings, Shuttle, Track, Vector }
+import contact {
+  AdviceReport, Braking, BrakingPlan, Contact, Move, Path, PathAdvice, Report, Settings, Shuttle,
+  Track, Vector, advise, assess,
+}
 import math { pi }
 import random { Rng }
 import ./fixtures { bare, point, shuttle }
@@ -9,6 +12,24 @@ import ./plain { direction }
 
 // All that a call on one path is given, apart from the plans.
 pub data Scenario { shuttle: Shuttle, tracks: List<Track>, path: Path, settings: Settings }
+
+pub fn Scenario.assessed(self, plans: [BrakingPlan]) -> Report {
+  assess(@shuttle, @tracks, [@path], plans, @settings)
+}
+
+pub fn Scenario.advised(self, plans: [BrakingPlan]) -> AdviceReport {
+  advise(@shuttle, @tracks, [@path], plans, @settings)
+}
+
+pub fn Scenario.contacts(self) -> List<Contact> { @assessed([]).paths[0].contacts }
+
+pub fn Scenario.braking(self, plans: [BrakingPlan]) -> Braking { @assessed(plans).paths[0].braking }
+
+pub fn Scenario.path_advice(self, plans: [BrakingPlan]) -> PathAdvice { @advised(plans).paths[0] }
+
+pub fn Scenario.with_margin(self, margin: F64) -> Scenario {
+  Scenario { ..self, settings: Settings { ..@settings, margin } }
+}
 
 pub fn between(edit rng: Rng, low: F64, high: F64) -> F64 { low + (high - low) * rng.float() }
 
@@ -104,6 +125,10 @@ pub fn any_plan(edit rng: Rng) -> BrakingPlan {
     deceleration: up_to(edit rng, 8.0),
     delay: time_up_to(edit rng, 2s).round_down(1ms),
   }
+}
+
+pub fn any_plans(edit rng: Rng, count: Size) -> List<BrakingPlan> {
+  List.filled_by(count, _ => any_plan(edit rng))
 }
 
 fn one_of(edit rng: Rng, values: [F64]) -> F64 { values[rng.below(values.size)] }

@@ -1,7 +1,7 @@
 // Paths that are built so that the brakes run out just as a move ends, or only just later. The way
 // that the shuttle then faces is known from how they're built, with no simulation.
 
-import contact { BrakingPlan, Hit, Move, Path, Settings, Shuttle, Track, Vector, advise, assess }
+import contact { BrakingPlan, Hit, Move, Path, Settings, Vector, advise, assess }
 import math { pi }
 import random { Rng }
 import ./fixtures { ahead, bare, brake, point, shuttle }
