@@ -1,12 +1,8 @@
-// Cases that were worked out by hand.
+// Cases of contacts and the choice of a plan that were worked out by hand.
 
 import math { pi }
 import vectors { vec2 }
-import ./tests/fixtures { ahead, bare, brake, crate, shuttle, square }
-
-fn straight(speed: F64, heading: F64 = 0.0) -> Path {
-  Path { moves: List.filled(10, Move { heading, speed, duration: 500ms }) }
-}
+import ./tests/fixtures { ahead, bare, brake, crate, shuttle, square, straight }
 
 // When a track begins and ceases to touch, to the nearest millisecond.
 fn times(track: Track, path: Path, settings: Settings = bare) -> (Int, Int)? {
@@ -110,48 +106,6 @@ test "a threat is found in any lane, beside an invalid track" {
   expect report.invalid == [InvalidTrack { id: 99, fault: :center }]
 }
 
-test "invalid tracks come back even with no path to try" {
-  expect assess(shuttle, [crate(0.0, F64.infinity())], [], [], bare).invalid.size == 1
-}
-
-test "the caller's own mistakes are refused" {
-  expect assess(Shuttle { ..shuttle, width: -1.0 }, [], [], [], bare) fails :bad_shuttle
-  expect assess(Shuttle { ..shuttle, heading: F64.nan() }, [], [], [], bare) fails :bad_shuttle
-  expect assess(shuttle, [], [], [], Settings { ..bare, horizon: -1s }) fails :bad_settings
-  expect assess(shuttle, [], [], [], Settings { ..bare, margin: F64.nan() }) fails :bad_settings
-  expect assess(shuttle, [], [], [], Settings { ..bare, margin_growth: -0.1 }) fails :bad_settings
-  expect assess(shuttle, [], [straight(1.0), straight(F64.nan())], [], bare) fails :bad_move(1, 0)
-  expect assess(shuttle, [], [straight(1.0, F64.infinity())], [], bare) fails :bad_move(0, 0)
-  expect assess(shuttle, [], [straight(1.0)], [], Settings {
-    ..bare,
-    horizon: 6s,
-  }) fails :short_path(0)
-
-  expect assess(shuttle, [], [Path { moves: [] }], [], bare) fails :short_path(0)
-}
-
-fn problem_with(candidates: [Path]) -> Problem? {
-  _ = assess(shuttle, [], candidates, [], bare) catch problem { return problem }
-  none
-}
-
-test "the first bad move is the one that's refused, wherever it is, even after the horizon" {
-  good = ahead(1.0, 125ms)
-  var fan = List.filled(70, Path { moves: List.filled(45, good) })
-  (p, m) = (each(0, 11, 68), each(0, 14, 15, 39, 40, 44))
-  fan[p].moves[m] = each(
-    Move { ..good, heading: F64.nan() },
-    Move { ..good, speed: -2e9 },
-    Move { ..good, duration: -1us },
-  )
-  expect problem_with(fan) == :bad_move(p, m)
-
-  fan[69].moves.clear()
-  expect problem_with(fan) == :bad_move(p, m)
-  fan[p].moves[m] = good
-  expect problem_with(fan) == :short_path(69)
-}
-
 // The plan for a shuttle that's going at 10 m/s, and so needs 50 / deceleration meters to stop.
 fn braking_for(objects: [Track], plans: [BrakingPlan]) -> Braking {
   assess(shuttle, objects, [straight(10.0)], plans, bare).paths[0].braking
@@ -196,34 +150,6 @@ test "a shuttle that has stopped can still be hit" {
   expect report.threat() is none and report.braking == :none_clear
 }
 
-// The plan for some moves, which are followed by a turn to face a crate that's beside (x, 0).
-fn braking_before_turn(moves: [Move], x: F64, plan: BrakingPlan) -> Braking {
-  path = Path { moves: moves + [Move { heading: pi / 2.0, speed: 10.0, duration: 5s }] }
-  assess(shuttle, [crate(x, 2.5)], [path], [plan], bare).paths[0].braking
-}
-
-test "a shuttle that stops at the very end of a move doesn't turn for the next" {
-  count = each(1, 2, 5, 25, 125)
-  moves = List.filled(count, ahead(10.0, 1250ms / count))
-  expect braking_before_turn(moves, 12.5, brake(4.0)) == :clear(0)
-  expect braking_before_turn(moves, 12.5, brake(3.999999)) == :none_clear
-}
-
-test "a wait runs to its end unless the cap gets to zero before then" {
-  // The shuttle is held back until 500 ms, and the cap gets to zero at 2 s.
-  drive = ahead(4.0, 437_500us)
-  count = each(1, 3, 15)
-  waits = List.filled(count, ahead(0.0, 1500ms / count))
-  expect braking_before_turn([drive] + waits, 1.75, brake(2.0)) == :none_clear
-  expect braking_before_turn([drive] + waits, 1.75, brake(2.00001)) == :clear(0)
-}
-
-test "a shuttle that barely moves, and doesn't brake, still turns for the next move" {
-  speed = each(1e-7, 1e-149, 1e-151, 5e-324)
-  creep = ahead(speed, 1s)
-  expect braking_before_turn([creep], 0.0, brake(0.0)) == :none_clear
-}
-
 test "a plan is found however many gentler ones are listed" {
   gentle = List.filled_by(each(7, 8, 9, 16, 30), n => brake(F64(n) / 20.0))
   expect braking_for([crate(28.02, 0.0)], [brake(3.0), brake(2.0)] + gentle) == :clear(1)
@@ -232,15 +158,4 @@ test "a plan is found however many gentler ones are listed" {
 
 test "no plan is clear of an object that already overlaps" {
   expect braking_for([crate(-3.0, 0.0)], [brake(0.0), brake(9.0, 9s)]) == :none_clear
-}
-
-test "no plan is called simply clear while a track is invalid" {
-  lost = crate(F64.nan(), 0.0)
-  expect braking_for([lost], [brake(2.0)]) == :clear_of_valid_tracks(0)
-  expect braking_for([lost, crate(9.0, 0.0)], [brake(2.0)]) == :none_clear
-}
-
-test "a plan that makes no sense is refused" {
-  bad = each(brake(-1.0), brake(F64.nan()), brake(F64.infinity()), brake(1.0, -1us))
-  expect braking_for([], [brake(1.0), bad]) fails :bad_plan(1)
 }

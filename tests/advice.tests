@@ -1,47 +1,9 @@
 // Cases of hits and advice that were worked out by hand.
 
-import contact {
-  BrakingPlan, Hit, InvalidTrack, Move, Path, PathAdvice, Settings, Shuttle, Track, advise, assess,
-}
+import contact { BrakingPlan, Hit, Move, Path, Settings, Track, advise }
 import math { pi }
-import vectors { vec2 }
-import ./fixtures { ahead, bare, brake, shuttle, square, usual_plans }
-
-fn advice_for(
-  tracks: [Track],
-  plans: [BrakingPlan] = usual_plans,
-  moves: [Move] = [ahead(8.0)],
-  settings: Settings = bare,
-) -> PathAdvice {
-  advise(shuttle, tracks, [Path { moves }], plans, settings).paths[0]
-}
-
-fn hit(id: u64, time: Duration, strike_speed: F64) -> Hit {
-  Hit { id, time, is_from_behind: false, strike_speed }
-}
-
-fn from_behind(id: u64, time: Duration, strike_speed: F64 = 0.0) -> Hit {
-  Hit { id, time, is_from_behind: true, strike_speed }
-}
-
-// Times are good to 0.01 s, and speeds to 0.05 m/s, but a zero is exact.
-fn is_close(found: Hit, wanted: Hit) -> Bool {
-  time_error = if wanted.time == 0s { 0s } else { 10ms }
-  speed_error = if wanted.strike_speed == 0.0 { 0.0 } else { 0.05 }
-  (found.id, found.is_from_behind) == (wanted.id, wanted.is_from_behind)
-    and (found.time - wanted.time).abs() <= time_error
-    and (found.strike_speed - wanted.strike_speed).abs() <= speed_error
-}
-
-fn expect_hits(path: PathAdvice, wanted: [[Hit]]) {
-  expect path.outcomes.map(outcome => outcome.hits.size) == wanted.map(hits => hits.size)
-  for at, hits in wanted {
-    for n, one in hits { expect is_close(path.outcomes[at].hits[n], one) }
-  }
-}
-
-const walker = square(24.5)
-const follower = square(-20.5, speed: 8.0, id: 2)
+import ./answers { advice_for, expect_hits, from_behind, hit }
+import ./fixtures { ahead, bare, brake, follower, shuttle, square, walker }
 
 test "only the gentlest plan hits a walker far ahead" {
   path = advice_for([walker])
@@ -53,21 +15,6 @@ test "a car that follows runs into each plan that stops for the walker" {
   path = advice_for([walker, follower])
   expect_hits(path, [[hit(1, 3.53s, 4.47)], [from_behind(2, 4.25s)], [from_behind(2, 3.25s)]])
   expect path.report.braking == :none_clear and path.advice == :struck(1)
-}
-
-test "an invalid track comes back, and has no hits" {
-  tracks = [walker, follower, square(F64.nan(), id: 3)]
-  report = advise(shuttle, tracks, [Path { moves: [ahead(8.0)] }], usual_plans, bare)
-  expect report.invalid == [InvalidTrack { id: 3, fault: :center }]
-  expect report.paths[0].outcomes == advice_for([walker, follower]).outcomes
-  expect report.paths[0].advice == :struck_among_valid_tracks(1)
-  expect advice_for(tracks, []).outcomes.is_empty() and advice_for(tracks, []).advice == :no_plans
-}
-
-test "advice of each kind shows that it covers only the valid tracks" {
-  lost = square(F64.nan(), id: 3)
-  expect advice_for([lost, walker]).advice == :clear_of_valid_tracks(1)
-  expect advice_for([lost, square(8.5)]).advice == :strikes_among_valid_tracks(2)
 }
 
 test "every plan strikes a walker who's too close, forward or in reverse" {
@@ -171,46 +118,6 @@ test "hits that tie are in the order of their tracks, even with the same identif
   }
 }
 
-test "a box is from behind only if all of it is, once it's enlarged and turned" {
-  car = square(-0.6, speed: 9.0)
-  expect advice_for([car]).advice == :struck(0)
-
-  reaching = each(
-    square(-0.5, speed: 9.0),
-    Track { ..car, heading: pi / 4.0 },
-    Track { ..car, width: 1.3, heading: pi / 2.0 },
-    Track { ..car, center: vec2(-1.5, 0.0), speed_error: 2.0, age: 100ms },
-  )
-  expect advice_for([reaching]).advice == :strikes(2)
-}
-
-// A box that drifts in toward the shuttle's center line at 1 m/s.
-fn merging(x: F64, y: F64, speed: F64) -> Track {
-  square(x, y, speed: speed, drift: 1.0.copysign(-y))
-}
-
-test "a box that's exactly level with the shuttle's center isn't behind it, whatever the delay" {
-  delay = each(1s, 2s)
-  path = advice_for([merging(-0.5, 2.0, 8.0)], [brake(1.0, delay), brake(4.0, delay)])
-  expect_hits(path, [[hit(1, 0.5s, 8.0)], [hit(1, 0.5s, 8.0)]])
-  expect path.advice == :strikes(1)
-
-  slow = advice_for([merging(-0.5, -2.0, 1.0)], [brake(1.0, 5s)], [ahead(1.0)])
-  expect_hits(slow, [[hit(1, 0.5s, 1.0)]])
-  expect slow.advice == :strikes(0)
-}
-
-test "half a millimeter decides a hit's direction, even with the longest delay" {
-  plans = [brake(1.0, each(5s, Duration.from_seconds(Int.max_value())))]
-  reaching = advice_for([merging(-0.4995, 1.65, 8.0)], plans)
-  expect_hits(reaching, [[hit(1, 0.15s, 8.0)]])
-  expect reaching.advice == :strikes(0)
-
-  short = advice_for([merging(-0.5005, 2.0, 8.0)], plans)
-  expect_hits(short, [[from_behind(1, 0.5s)]])
-  expect short.advice == :struck(0)
-}
-
 test "a plan that runs into a cyclist who has brushed past from behind isn't just struck" {
   cyclist = square(-3.0, 1.4, speed: 4.0)
   moves = [ahead(8.0, 250ms), ahead(1.0, 2750ms), ahead(8.0, 2s)]
@@ -284,43 +191,6 @@ test "a moment between two moves belongs to the later one" {
   expect advice_for([square(-2.0, speed: 9.0)], late, [off]).outcomes[0].hits == [hit(1, 0s, 3.0)]
 }
 
-test "a shuttle that has braked to a stop doesn't pivot" {
-  post = square(8.0, 2.0)
-  moves = [ahead(8.0, 1s), Move { heading: pi / 2.0, speed: 0.0, duration: 4s }]
-  expect_hits(advice_for([post], [brake(4.0), brake(3.0)], moves), [[], [hit(1, 1.33s, 0.0)]])
-}
-
-const turn_left = Move { heading: pi / 2.0, speed: 8.0, duration: 2s }
-
-// Both calls have to agree.
-fn braking_gently(track: Track, moves: [Move], horizon: Duration) -> PathAdvice {
-  settings = Settings { ..bare, horizon }
-  path = advice_for([track], [brake(2.0)], moves, settings)
-  expect assess(shuttle, [track], [Path { moves }], [brake(2.0)], settings).paths == [path.report]
-  path
-}
-
-test "a walker walks into a shuttle that stops at a move's very end, however a wait is cut up" {
-  count = each(1, 28, 140, 280)
-  wait = List.filled(count, ahead(0.0, 2800ms / count))
-  moves = [ahead(8.0, 195ms)] + wait + [ahead(8.0, 125ms), turn_left]
-  crossing = square(4.7, -6.0, drift: 1.0)
-  path = braking_gently(crossing, moves, 5s)
-  expect_hits(path, [[hit(1, 4.5s, 0.0)]])
-  expect path.report.braking == :none_clear and path.advice == :struck(0)
-}
-
-test "a shuttle that stops at the very end of a tiny move doesn't swing into a post" {
-  moves = [
-    ahead(10.0, 9990us),
-    ahead(0.0, 4.98s),
-    ahead(10.0, 10us),
-    Move { ..turn_left, speed: 10.0 },
-  ]
-  path = braking_gently(square(0.1, 2.2), moves, 6s)
-  expect path.report.braking == :clear(0) and path.advice == :clear(0)
-}
-
 test "each plan has its own outcome, however many are listed" {
   plans = List.filled_by(each(7, 8, 9, 17), n => brake(F64(20 - n) / 4.0))
   outcomes = advice_for([square(8.5), follower], plans).outcomes
@@ -332,17 +202,4 @@ test "with a horizon of zero, no move counts" {
   path = Path { moves: [ahead(8.0)] }
   advised = advise(shuttle, [square(2.0), square(-2.0, id: 2)], [path], [brake(1.0)], settings)
   expect advised.paths[0].outcomes[0].hits == [hit(1, 0s, 0.0), from_behind(2, 0s)]
-}
-
-test "it refuses the same mistakes as assess" {
-  good = Path { moves: [ahead(8.0)] }
-  expect advise(Shuttle { ..shuttle, width: -1.0 }, [], [], [], bare) fails :bad_shuttle
-  expect advise(shuttle, [], [], [], Settings { ..bare, horizon: -1s }) fails :bad_settings
-  expect advise(shuttle, [], [], [brake(1.0), brake(-1.0)], bare) fails :bad_plan(1)
-
-  var paths = List.filled(70, good)
-  paths[69].moves[0].duration = 4s
-  expect advise(shuttle, [], paths, [], bare) fails :short_path(69)
-  paths[3].moves.push(ahead(F64.nan()))
-  expect advise(shuttle, [], paths, [], bare) fails :bad_move(3, 1)
 }

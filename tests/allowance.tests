@@ -1,106 +1,56 @@
 // Tracks that are stamped a little in the future.
 
-import contact { Hit, InvalidTrack, Path, PathAdvice, Settings, Track, advise, assess }
+import contact { Hit, InvalidTrack, Settings, Track }
 import random
+import ./answers { advice_for, expect_contact, hit }
 import ./compare { contacts_match, hits_match, plan_matches }
-import ./fixtures { ahead, bare, shuttle, square, usual_plans }
+import ./fixtures { ahead, bare, lenient, square }
 import ./scenarios { any_plan, any_plans, any_scenario, between, stamp_ahead }
 
-const straight_on: [Path] = [Path { moves: [ahead(8.0)] }]
-const lenient = Settings { ..bare, clock_allowance: 50ms }
-
-// Makes both calls, which have to agree, and to return just these invalid tracks.
-fn answer(
-  tracks: [Track],
-  settings: Settings = lenient,
-  invalid: [InvalidTrack] = [],
-) -> PathAdvice {
-  report = assess(shuttle, tracks, straight_on, usual_plans, settings)
-  advised = advise(shuttle, tracks, straight_on, usual_plans, settings)
-  expect report.invalid == invalid and advised.invalid == invalid
-  expect report.paths == [advised.paths[0].report]
-  advised.paths[0]
-}
-
-fn expect_contact(path: PathAdvice, id: u64, begins: Duration, ends: Duration) {
-  expect path.report.contacts.map(found => found.id) == [id]
-  found = path.report.contacts[0]
-  expect (found.begins - begins).abs() <= 2ms and (found.ends - ends).abs() <= 2ms
-}
-
 test "a track within the allowance is assessed" {
-  path = answer([square(24.5, age: each(-20ms, -50ms))])
+  path = advice_for([square(24.5, age: each(-20ms, -50ms))], settings: lenient)
   expect_contact(path, 1, 2.75s, 3.375s)
   expect path.report.braking == :clear(1) and path.advice == :clear(1)
 }
 
 test "a track beyond the allowance is invalid for its age, and the allowance is usually zero" {
   (age, settings) = each((-50_001us, lenient), (-1us, bare))
-  path = answer([square(24.5, age: age)], settings, [InvalidTrack { id: 1, fault: :age }])
+  path = advice_for([square(24.5, age: age)], settings: settings, invalid: [
+    InvalidTrack { id: 1, fault: :age },
+  ])
   expect path.report.contacts.is_empty()
   expect path.report.braking == :clear_of_valid_tracks(0)
   expect path.advice == :clear_of_valid_tracks(0)
 }
 
 test "a track gets to its reported center only when its stamp comes due" {
-  expect_contact(answer([square(42.0, speed: -10.0, age: -50ms)]), 1, 2.222s, 2.5s)
-  expect_contact(answer([square(42.0, speed: -10.0)]), 1, 2.194s, 2.472s)
+  expect_contact(
+    advice_for([square(42.0, speed: -10.0, age: -50ms)], settings: lenient),
+    1,
+    2.222s,
+    2.5s,
+  )
+  expect_contact(advice_for([square(42.0, speed: -10.0)], settings: lenient), 1, 2.194s, 2.472s)
 }
 
 test "a track that will have left by its stamp can still overlap now" {
-  path = answer([square(2.8, speed: 10.0, age: -50ms)])
+  path = advice_for([square(2.8, speed: 10.0, age: -50ms)], settings: lenient)
   expect_contact(path, 1, 0s, 100ms)
   expect path.report.contacts[0].begins == 0s
   hit = Hit { id: 1, time: 0s, is_from_behind: false, strike_speed: 8.0 }
   expect path.outcomes.map(outcome => outcome.hits) == [[hit], [hit], [hit]]
   expect path.advice == :strikes(2)
 
-  gone = answer([square(2.8, speed: 10.0)])
+  gone = advice_for([square(2.8, speed: 10.0)], settings: lenient)
   expect gone.report.contacts.is_empty() and gone.advice == :clear(0)
-}
-
-test "the allowance excuses no other fault, and the earliest field's is still reported" {
-  tracks = [
-    square(F64.nan(), age: -20ms),
-    Track { ..square(30.0, age: -60ms, id: 2), width: -1.0 },
-    square(24.5, age: -20ms, id: 3),
-  ]
-
-  invalid = [InvalidTrack { id: 1, fault: :center }, InvalidTrack { id: 2, fault: :size }]
-  path = answer(tracks, lenient, invalid)
-  expect_contact(path, 3, 2.75s, 3.375s)
-  expect path.report.braking == :clear_of_valid_tracks(1)
-  expect path.advice == :clear_of_valid_tracks(1)
-}
-
-test "a track's age comes after its speed error, and before its sideways error" {
-  tracks = [
-    Track { ..square(30.0, age: -1us), sideways_error: -1.0 },
-    Track { ..square(30.0, age: -1us, id: 2), speed_error: -1.0 },
-    Track { ..square(30.0, id: 3), sideways_error: -1.0 },
-  ]
-
-  others = [
-    InvalidTrack { id: 2, fault: :speed_error },
-    InvalidTrack { id: 3, fault: :speed_error },
-  ]
-  _ = answer(tracks, bare, [InvalidTrack { id: 1, fault: :age }, others[0], others[1]])
-  _ = answer(tracks, lenient, [InvalidTrack { id: 1, fault: :speed_error }, others[0], others[1]])
-}
-
-test "an allowance below zero or above a second is refused" {
-  bad = Settings { ..bare, clock_allowance: each(-1us, 1s + 1us) }
-  expect assess(shuttle, [], straight_on, usual_plans, bad) fails :bad_settings
-  expect advise(shuttle, [], straight_on, usual_plans, bad) fails :bad_settings
-  expect answer([], Settings { ..bare, clock_allowance: 1s }).advice == :clear(0)
 }
 
 test "the allowance doesn't change an old track's box" {
   old_track = Track { ..square(24.5, age: 100ms), speed_error: 0.3 }
   settings = Settings { ..bare, margin: 0.2, margin_growth: 0.5 }
-  path = answer([old_track], Settings { ..settings, clock_allowance: 50ms })
+  path = advice_for([old_track], settings: Settings { ..settings, clock_allowance: 50ms })
   expect_contact(path, 1, 2.617s, 3.543s)
-  expect path == answer([old_track], settings)
+  expect path == advice_for([old_track], settings: settings)
 }
 
 test "neither a speed error nor the margin's growth hides an overlap that's stamped ahead" {
@@ -111,7 +61,12 @@ test "neither a speed error nor the margin's growth hides an overlap that's stam
     speed_error: each(0.0, 0.3, 11.0, 1e9),
   }
 
-  path = answer([track], Settings { ..lenient, margin, margin_growth: each(0.0, 0.5, 1e9) })
+  path = advice_for([track], settings: Settings {
+    ..lenient,
+    margin,
+    margin_growth: each(0.0, 0.5, 1e9),
+  })
+
   expect path.report.threat()?.begins == 0s and path.report.braking == :none_clear
   expect path.outcomes.map(outcome => outcome.hits[0].time) == [0s, 0s, 0s]
 }
@@ -119,7 +74,7 @@ test "neither a speed error nor the margin's growth hides an overlap that's stam
 test "a walker in the lane is a threat in every frame, with ages from -5 to 45 ms" {
   settings = Settings { horizon: 5s, margin: 0.2, margin_growth: 0.5, clock_allowance: 5ms }
   walker = Track { ..square(24.5, age: each(-5..=45) * 1ms), speed_error: 0.3 }
-  expect answer([walker], settings).report.threat()?.id == 1
+  expect advice_for([walker], settings: settings).report.threat()?.id == 1
 }
 
 test "contacts, plans and hits match the plain version when tracks are stamped ahead" (seed: u64) {

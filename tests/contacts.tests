@@ -13,7 +13,7 @@ test "times match the plain version, and the earliest comes first" (seed: u64) {
   expect contacts.map(found => found.begins).is_sorted()
 }
 
-test "the comparison notices a contact that's lost, late or early" {
+test "the comparison with the plain version notices a contact that's lost, late or early" {
   var rng = random.new(1)
   scenario = any_scenario(edit rng, 200)
   var contacts = scenario.contacts()

@@ -1,25 +1,68 @@
-// Boxes that are placed level with the shuttle's center, or all but level, where rounding could
-// decide whether a hit is from behind.
+// Whether a hit is from behind, when its box is level with the shuttle's center, or all but level.
 
 import contact { BrakingPlan, Hit, Move, Path, Shuttle, Track, Vector, advise }
 import math { pi }
 import random { Rng }
-import ./fixtures { bare, brake, shuttle }
+import vectors { vec2 }
+import ./answers { advice_for, expect_hits, from_behind, hit }
+import ./fixtures { ahead, bare, brake, shuttle, square }
 import ./plain { direction }
 import ./scenarios { between, time_up_to, up_to }
+
+test "a box is from behind only if all of it is, once it's enlarged and turned" {
+  car = square(-0.6, speed: 9.0)
+  expect advice_for([car]).advice == :struck(0)
+
+  reaching = each(
+    square(-0.5, speed: 9.0),
+    Track { ..car, heading: pi / 4.0 },
+    Track { ..car, width: 1.3, heading: pi / 2.0 },
+    Track { ..car, center: vec2(-1.5, 0.0), speed_error: 2.0, age: 100ms },
+  )
+  expect advice_for([reaching]).advice == :strikes(2)
+}
+
+// A box that drifts in toward the shuttle's center line at 1 m/s.
+fn drifting_in(x: F64, y: F64, speed: F64) -> Track {
+  square(x, y, speed: speed, drift: 1.0.copysign(-y))
+}
+
+test "a box that's exactly level with the shuttle's center isn't behind it, whatever the delay" {
+  delay = each(1s, 2s)
+  path = advice_for([drifting_in(-0.5, 2.0, 8.0)], [brake(1.0, delay), brake(4.0, delay)])
+  expect_hits(path, [[hit(1, 0.5s, 8.0)], [hit(1, 0.5s, 8.0)]])
+  expect path.advice == :strikes(1)
+
+  slow = advice_for([drifting_in(-0.5, -2.0, 1.0)], [brake(1.0, 5s)], [ahead(1.0)])
+  expect_hits(slow, [[hit(1, 0.5s, 1.0)]])
+  expect slow.advice == :strikes(0)
+}
+
+test "half a millimeter decides a hit's direction, even with the longest delay" {
+  plans = [brake(1.0, each(5s, Duration.from_seconds(Int.max_value())))]
+  reaching = advice_for([drifting_in(-0.4995, 1.65, 8.0)], plans)
+  expect_hits(reaching, [[hit(1, 0.15s, 8.0)]])
+  expect reaching.advice == :strikes(0)
+
+  short = advice_for([drifting_in(-0.5005, 2.0, 8.0)], plans)
+  expect_hits(short, [[from_behind(1, 0.5s)]])
+  expect short.advice == :struck(0)
+}
+
+// The rest of these boxes are random, and are placed where rounding could decide their direction.
 
 // A box whose front is `front` along a heading now. It moves that way at `speed`, and drifts in to
 // touch the shuttle's side at `time`.
 fn merging(edit rng: Rng, heading: F64, front: F64, speed: F64, time: Duration) -> Track {
-  (ahead, length) = (direction(heading), up_to(edit rng, 5.0))
-  left = ahead.perpendicular()
+  (facing, length) = (direction(heading), up_to(edit rng, 5.0))
+  left = facing.perpendicular()
   Track {
     id: 1,
-    center: ahead.scale(front - length / 2.0) + left.scale(1.5 + time.float_seconds()),
+    center: facing.scale(front - length / 2.0) + left.scale(1.5 + time.float_seconds()),
     heading,
     length,
     width: 1.0,
-    velocity: ahead.scale(speed) - left,
+    velocity: facing.scale(speed) - left,
     speed_error: 0.0,
     age: 0s,
   }
@@ -60,7 +103,7 @@ test "a box that keeps pace is from behind only if it's short of level, whatever
   }
 }
 
-test "the same goes for a box that comes in beside a shuttle that has braked to a stop" (
+test "a box beside a shuttle that has stopped is from behind only if it's short of level" (
   seed: u64,
 ) {
   var rng = random.new(seed)

@@ -77,7 +77,9 @@ test "no contact is lost at the edges of the valid range" (seed: u64) {
   expect finds_every_contact(seed)
 }
 
-test "nor is one lost there if its track is stamped ahead" (seed: u64) {
+test "no contact is lost at the edges of the valid range if its track is stamped ahead" (
+  seed: u64,
+) {
   expect finds_every_contact(seed, is_ahead: true)
 }
 

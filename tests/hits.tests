@@ -63,7 +63,7 @@ test "a plan that drives into a slower track ahead strikes it at that speed or m
   }
 }
 
-test "the comparison notices a hit that's lost, late, early or wrongly described" {
+test "the comparison with the plain version notices a hit that's lost, late, early or wrongly described" {
   var rng = random.new(1)
   (scenario, plan) = (tight_scenario(edit rng, 40), BrakingPlan { deceleration: 1.0, delay: 0s })
   var hits = copy scenario.path_advice([plan]).outcomes[0].hits

@@ -81,7 +81,9 @@ test "a plan stops being clear where the plain version says so" (seed: u64) {
   expect turns_where_the_plain_version_does(any_scenario(edit rng, 2), any_plan(edit rng))
 }
 
-test "it does so too on a path that keeps crossing the cap" (seed: u64) {
+test "on a path that keeps crossing the cap, a plan stops being clear as in the plain version" (
+  seed: u64,
+) {
   var rng = random.new(seed)
   var scenario = any_scenario(edit rng, 2)
   plan = any_plan(edit rng)
@@ -94,7 +96,7 @@ test "it does so too on a path that keeps crossing the cap" (seed: u64) {
   expect turns_where_the_plain_version_does(scenario, plan)
 }
 
-test "the two versions agree on round numbers, where exact ties are common" (seed: u64) {
+test "a plan is clear as in the plain version on round numbers, where ties are common" (seed: u64) {
   var rng = random.new(seed)
   for _ in 0..20 {
     (scenario, plan) = (round_scenario(edit rng, 1), round_plan(edit rng))

@@ -1,11 +1,71 @@
-// Paths that are built so that the brakes run out just as a move ends, or only just later. The way
-// that the shuttle then faces is known from how they're built, with no simulation.
+// The way that the shuttle faces when its brakes run out just as a move ends, or only just later.
 
-import contact { BrakingPlan, Hit, Move, Path, Settings, Vector, advise, assess }
+import contact { Braking, BrakingPlan, Hit, Move, Path, Settings, Vector, assess }
 import math { pi }
 import random { Rng }
-import ./fixtures { ahead, bare, brake, point, shuttle }
+import ./answers { advice_for, expect_hits, hit }
+import ./fixtures { ahead, bare, brake, crate, point, shuttle, square }
 import ./scenarios { between, time_up_to, up_to }
+
+// The plan for some moves, which are followed by a turn to face a crate that's beside (x, 0).
+fn braking_before_turn(moves: [Move], x: F64, plan: BrakingPlan) -> Braking {
+  path = Path { moves: moves + [Move { heading: pi / 2.0, speed: 10.0, duration: 5s }] }
+  assess(shuttle, [crate(x, 2.5)], [path], [plan], bare).paths[0].braking
+}
+
+test "a shuttle that stops at the very end of a move doesn't turn for the next" {
+  count = each(1, 2, 5, 25, 125)
+  moves = List.filled(count, ahead(10.0, 1250ms / count))
+  expect braking_before_turn(moves, 12.5, brake(4.0)) == :clear(0)
+  expect braking_before_turn(moves, 12.5, brake(3.999999)) == :none_clear
+}
+
+test "a wait runs to its end unless the cap gets to zero before then" {
+  // The shuttle is held back until 500 ms, and the cap gets to zero at 2 s.
+  drive = ahead(4.0, 437_500us)
+  count = each(1, 3, 15)
+  waits = List.filled(count, ahead(0.0, 1500ms / count))
+  expect braking_before_turn([drive] + waits, 1.75, brake(2.0)) == :none_clear
+  expect braking_before_turn([drive] + waits, 1.75, brake(2.00001)) == :clear(0)
+}
+
+test "a shuttle that barely moves, and doesn't brake, still turns for the next move" {
+  speed = each(1e-7, 1e-149, 1e-151, 5e-324)
+  creep = ahead(speed, 1s)
+  expect braking_before_turn([creep], 0.0, brake(0.0)) == :none_clear
+}
+
+test "a shuttle that has braked to a stop doesn't pivot" {
+  post = square(8.0, 2.0)
+  moves = [ahead(8.0, 1s), Move { heading: pi / 2.0, speed: 0.0, duration: 4s }]
+  expect_hits(advice_for([post], [brake(4.0), brake(3.0)], moves), [[], [hit(1, 1.33s, 0.0)]])
+}
+
+const turn_left = Move { heading: pi / 2.0, speed: 8.0, duration: 2s }
+
+test "a walker walks into a shuttle that stops at a move's very end, however a wait is cut up" {
+  count = each(1, 28, 140, 280)
+  wait = List.filled(count, ahead(0.0, 2800ms / count))
+  moves = [ahead(8.0, 195ms)] + wait + [ahead(8.0, 125ms), turn_left]
+  crossing = square(4.7, -6.0, drift: 1.0)
+  path = advice_for([crossing], [brake(2.0)], moves)
+  expect_hits(path, [[hit(1, 4.5s, 0.0)]])
+  expect path.report.braking == :none_clear and path.advice == :struck(0)
+}
+
+test "a shuttle that stops at the very end of a tiny move doesn't swing into a post" {
+  moves = [
+    ahead(10.0, 9990us),
+    ahead(0.0, 4.98s),
+    ahead(10.0, 10us),
+    Move { ..turn_left, speed: 10.0 },
+  ]
+  path = advice_for([square(0.1, 2.2)], [brake(2.0)], moves, Settings { ..bare, horizon: 6s })
+  expect path.report.braking == :clear(0) and path.advice == :clear(0)
+}
+
+// The rest of these paths are random. They're built so that the way that the shuttle ends up facing
+// is known with no simulation.
 
 // A path along the x axis. The cap takes `whole` microseconds to get to zero, and has `left` to go.
 data Approach { plan: BrakingPlan, whole: Int, left: Int, moves: List<Move> = [], x: F64 = 0.0 }
@@ -53,12 +113,9 @@ fn any_approach(edit rng: Rng, most_cuts: Size) -> Approach {
 // The hit on a post that the shuttle only touches if it takes the turn that comes next.
 fn Approach.hit_on_turning(self) -> Hit? {
   horizon = @plan.delay + @whole * 1us + 1s
-  path = Path { moves: @moves + [Move { heading: pi / 2.0, speed: 9.0, duration: horizon }] }
+  moves = @moves + [Move { heading: pi / 2.0, speed: 9.0, duration: horizon }]
   post = point(Vector { x: @x, y: 1.5 })
-  settings = Settings { ..bare, horizon }
-  advised = advise(shuttle, [post], [path], [@plan], settings).paths[0]
-  expect assess(shuttle, [post], [path], [@plan], settings).paths == [advised.report]
-  advised.outcomes[0].hits.first()
+  advice_for([post], [@plan], moves, Settings { ..bare, horizon }).outcomes[0].hits.first()
 }
 
 // README.md's limit, as a share of the stopping distance.
@@ -81,11 +138,11 @@ test "a shuttle turns only if it gets past the end of a move, however the path i
   expect_turn_only_beyond_limit(seed, each(1, 500))
 }
 
-test "that holds with tens of thousands of moves too" {
+test "a shuttle turns only if it gets past the end of a move, after tens of thousands of them" {
   expect_turn_only_beyond_limit(each(1, 2), 50_000)
 }
 
-test "it turns, with no speed, if the cap lasts just to the end of a wait, however that's cut up" (
+test "a shuttle turns, with no speed, if the cap lasts just to the end of a cut-up wait" (
   seed: u64,
 ) {
   var rng = random.new(seed)
