@@ -2,7 +2,7 @@
 
 import contact { BrakingPlan, Hit, Move, Path, Settings, Track, advise }
 import math { pi }
-import ./answers { advice_for, expect_hits, from_behind, hit }
+import ./answers { advice_for, expect_contact, expect_hits, from_behind, hit }
 import ./fixtures { ahead, bare, brake, follower, shuttle, square, walker }
 
 test "only the gentlest plan hits a walker far ahead" {
@@ -68,6 +68,15 @@ test "a hit that no plan can avoid doesn't hide a walker" {
   close = advice_for([square(8.5), near_post], prompt_and_hard, settings: roomy)
   expect_hits(close, [[post_hit, hit(1, 0.95s, 4.2)], [post_hit, hit(1, 0.725s, 8.0)]])
   expect close.advice == :strikes(0)
+}
+
+test "the third greatest strike speed decides between plans that tie on two" {
+  posts: List<Track> = [near_post, square(-1.0, -1.65, id: 4)]
+  (plans, on_posts) = ([brake(5.0, 1s), brake(4.0)], [hit(3, 0s, 8.0), hit(4, 0s, 8.0)])
+  path = advice_for(posts + [square(12.5)], plans, settings: roomy)
+  expect_hits(path, [[on_posts[0], on_posts[1], hit(1, 1.24s, 6.78)], on_posts])
+  expect path.advice == :strikes(1)
+  expect advice_for(posts, plans, settings: roomy).advice == :strikes(0)
 }
 
 test "the hardest braking wins if all strike speeds tie, and being struck counts as no hit" {
@@ -189,6 +198,14 @@ test "a moment between two moves belongs to the later one" {
   expect advice_for([square(-2.0, speed: 9.0)], late, [ahead(99.0, 0s), ahead(8.0)]).advice
     == :struck(0)
   expect advice_for([square(-2.0, speed: 9.0)], late, [off]).outcomes[0].hits == [hit(1, 0s, 3.0)]
+}
+
+test "a move that takes no time can cause a hit, but gives it no speed" {
+  moves = [ahead(8.0, 1s), Move { heading: pi / 2.0, speed: 99.0, duration: 0s }, ahead(8.0, 4s)]
+  path = advice_for([square(8.0, 2.2)], [brake(1.0, 2s), brake(4.0)], moves)
+  expect_contact(path, 1, 1s, 1s)
+  expect_hits(path, [[hit(1, 1s, 8.0)], []])
+  expect path.report.braking == :clear(1) and path.advice == :clear(1)
 }
 
 test "each plan has its own outcome, however many are listed" {

@@ -1,6 +1,6 @@
 // Mistakes in the caller's own input, which make a call fail.
 
-import contact { Move, Path, Problem, Settings, Shuttle, advise, assess }
+import contact { BrakingPlan, Move, Path, Problem, Settings, Shuttle, advise, assess }
 import ./answers { advice_for }
 import ./fixtures { ahead, bare, brake, shuttle, straight, usual_plans }
 
@@ -66,4 +66,31 @@ test "advise refuses the same mistakes as assess" {
   expect advise(shuttle, [], paths, [], bare) fails :short_path(69)
   paths[3].moves.push(ahead(F64.nan()))
   expect advise(shuttle, [], paths, [], bare) fails :bad_move(3, 1)
+}
+
+// What the two calls each say as they fail.
+fn messages(vehicle: Shuttle, path: Path, plans: [BrakingPlan], settings: Settings) -> List<Text> {
+  var said = List<Text>()
+  _ = assess(vehicle, [], [path], plans, settings) catch problem { said.push("{problem}") }
+  _ = advise(vehicle, [], [path], plans, settings) catch problem { said.push("{problem}") }
+  said
+}
+
+fn twice(message: Str) -> List<Text> { [message, message] }
+
+test "both calls name the shuttle, the settings, a plan, a move and a short path, in that order" {
+  (narrow, negative) = (Shuttle { ..shuttle, width: -1.0 }, Settings { ..bare, margin: -1.0 })
+  plans = [brake(1.0), brake(-1.0)]
+  broken = Path { moves: [ahead(8.0, 1s), ahead(F64.nan(), 1s)] }
+  short = Path { moves: [ahead(8.0, 1s), ahead(8.0, 1s)] }
+  expect messages(narrow, broken, plans, negative)
+    == twice("the shuttle has a negative size, or a number that's out of range")
+  expect messages(shuttle, broken, plans, negative)
+    == twice("the horizon, a margin or the clock allowance is negative or out of range")
+  expect messages(shuttle, broken, plans, bare)
+    == twice("braking plan 1 has a number that's negative or out of range")
+  expect messages(shuttle, broken, usual_plans, bare)
+    == twice("move 1 of path 0 has a number that's out of range")
+  expect messages(shuttle, short, usual_plans, bare)
+    == twice("path 0 ends before the horizon: add a move that drives on or waits")
 }
