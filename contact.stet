@@ -6,7 +6,6 @@
 pub module
 
 import ./core/advice { strikes_slower }
-import ./core/braking { is_valid_plan }
 import ./core/choice
 import ./core/contacts
 import ./core/forecast { advise_paths, an_overlap_is_always_hit, is_forecast_of }
@@ -14,6 +13,7 @@ import ./core/geometry
 import ./core/hits
 import ./core/margins { Hazard, are_valid_settings, enlarge }
 import ./core/paths { is_usable, is_valid_move, is_valid_shuttle, time_of }
+import ./core/plans { is_valid_plan }
 import ./core/scene { Scene, an_overlap_is_listed, is_scene_of, really_overlaps }
 import ./core/survey { an_overlap_is_reported, earliest_is_first, is_report_on, path_reports }
 import ./core/tracks { faults, invalid_ids, is_valid, screen }
@@ -26,7 +26,7 @@ pub type Shuttle = paths.Shuttle
 pub type Move = paths.Move
 pub type Path = paths.Path
 pub type Settings = margins.Settings
-pub type BrakingPlan = braking.BrakingPlan
+pub type BrakingPlan = plans.BrakingPlan
 pub type Contact = contacts.Contact
 pub type Braking = choice.Braking
 pub type PathReport = survey.PathReport

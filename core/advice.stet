@@ -2,9 +2,8 @@
 
 part proofs/advice
 
-import ./braking { BrakingPlan, is_valid_plan }
-import ./choice { is_order_of, is_preferred }
 import ./hits { Outcome }
+import ./plans { BrakingPlan, is_order_of, is_preferred, is_valid_plan }
 
 // It's the first of these that applies. The number is a position in the caller's list of plans.
 pub type Advice =

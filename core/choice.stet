@@ -2,15 +2,16 @@
 
 part proofs/choice
 
-import ./braking {
-  BrakingPlan, Group, PlanLane, Simulation, cap_on, has_plan, is_valid_plan, lane_cap, plan_lanes,
-  simulated_horizon, with_plans,
-}
+import ./cap { Cap }
 import ./contacts { Touch, contact_begins, first_meets_on, has_contact, is_earliest, is_threat_on }
 import ./course { Batch, Stretch, runs_forward }
 import ./nearby { Nearby }
+import ./plans {
+  BrakingPlan, Group, PlanLane, gentlest_first, has_plan, is_order_of, is_preferred, is_valid_plan,
+  plan_lanes, with_plans,
+}
 import ./scene { Scene }
-import ./steps { Cap }
+import ./simulation { Simulation, cap_on, lane_cap, simulated_horizon }
 import ./trial { Trial, is_run_into, surely_blocked, touches_nothing }
 
 // The number is a position in the caller's list of plans.
@@ -18,17 +19,6 @@ pub type Braking =
   | clear(Int)                  // This is the gentlest plan that touches nothing.
   | clear_of_valid_tracks(Int)  // The same, but there are invalid tracks, which may be anywhere.
   | none_clear                  // Every listed plan touches something, or none was listed.
-
-spec fn is_gentler(a: BrakingPlan, b: BrakingPlan) -> Bool {
-  a.deceleration < b.deceleration or (a.deceleration == b.deceleration and a.delay > b.delay)
-}
-
-// Of two plans that are equally gentle, the first listed is preferred.
-pub spec fn is_preferred(plans: [BrakingPlan], a: Int, b: Int) -> Bool {
-  require 0 <= a < plans.size, 0 <= b < plans.size
-
-  is_gentler(plans[a], plans[b]) or (not is_gentler(plans[b], plans[a]) and a < b)
-}
 
 // Whether the path, as it's planned, has a contact by the time that the brakes come on.
 pub spec fn is_too_late(plan: BrakingPlan, scene: Scene, course: [Stretch]) -> Bool {
@@ -82,23 +72,6 @@ pub spec fn is_choice(
     and every at, plan in plans {
       if is_preferred(plans, at, best) { is_blocked(plan, scene, course, horizon) }
     }
-}
-
-// Returns the plans' positions, gentlest first: by the least deceleration, then by the longest
-// delay, and then as they were listed.
-pub fn gentlest_first(plans: [BrakingPlan]) -> List<Int> {
-  claim result.size == plans.size
-  claim every at in result { 0 <= at < plans.size }
-  claim every at in 0..plans.size { result.has(at) }
-  claim every later in 0..result.size {
-    every earlier in 0..later { not is_gentler(plans[result[later]], plans[result[earlier]]) }
-  }
-
-  claim if every plan in plans { is_valid_plan(plan) } { is_order_of(result, plans) }
-
-  var order = List.filled_by(plans.size, at => at)
-  order.sort_by(at => (plans[at].deceleration, -plans[at].delay))
-  order
 }
 
 // This keeps its lists from one batch to the next.

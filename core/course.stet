@@ -8,10 +8,9 @@ part proofs/course
 import masks
 import ./geometry { is_number }
 import ./padding { shuttle_padding }
-import ./paths { Move, Path, is_usable, is_valid_move, time_of, time_only_passes }
+import ./paths { Move, Path, is_usable, is_valid_move, time_of }
 import ./rows {
-  Lane, Row, WideRow, facings, first_lanes, greater, greatest_of_each, lanes, row, running_totals,
-  shifted,
+  Lane, Row, WideRow, facings, first_lanes, greatest_of_each, lanes, row, running_totals, shifted,
 }
 import ./sizes { even_share }
 

@@ -2,17 +2,17 @@
 
 import parallel
 import ./advice { Advice, advice_on, gentlest_clear, is_advice_on }
-import ./braking { BrakingPlan, is_valid_plan }
-import ./choice { gentlest_first, is_blocked, is_choice, is_order_of, verdict }
+import ./choice { is_blocked, is_choice, verdict }
 import ./contacts { Contact, Finder, are_contacts_on }
-import ./course { BadPath, Batch, Stretch, a_course_runs_forward, is_course_of, runs_forward }
+import ./course { BadPath, Batch, Stretch, a_course_runs_forward, is_course_of }
 import ./hits { Forecaster, Outcome, a_hit_blocks, an_overlap_is_a_hit, is_outcome_of }
 import ./margins { Hazard }
 import ./nearby { Nearby }
 import ./paths { Path, is_usable }
+import ./plans { BrakingPlan, gentlest_first, is_order_of, is_valid_plan }
 import ./scene { Scene }
 import ./sizes { even_cuts }
-import ./survey { PathReport, is_answer, is_report_on, most_paths_in_part }
+import ./survey { PathReport, is_report_on, most_paths_in_part }
 
 pub data PathAdvice {
   report: PathReport,       // What `assess` says of the path.

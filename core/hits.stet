@@ -2,19 +2,18 @@
 
 part proofs/hits
 
-import ./braking {
-  BrakingPlan, Group, PlanLane, Simulation, is_valid_plan, lane_cap, plan_lanes, simulated_horizon,
-}
+import ./cap { Cap }
 import ./choice { cap_of, is_blocked }
 import ./contacts { Touch, are_listed, contact_begins, first_meets_on, has_contact, is_earliest }
 import ./course { Batch, Micros, Stretch, runs_forward }
 import ./journey { Journey }
 import ./margins { Hazard }
 import ./nearby { Nearby }
+import ./plans { BrakingPlan, Group, PlanLane, is_valid_plan, plan_lanes }
 import ./rows { greater }
 import ./scene { Scene }
 import ./sightings { Sighted, Sightings }
-import ./steps { Cap }
+import ./simulation { Simulation, lane_cap, simulated_horizon }
 import ./strikes { comes_from_behind, speed_toward }
 import ./trial { Trial, core_touch, is_run_into, is_touched_within }
 

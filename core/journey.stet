@@ -3,12 +3,12 @@
 // The vector loops' F32 times can be microseconds late, and can't tell a crawl from a stop. So this
 // is in F64, with no padding. Places are measured from where the shuttle stands now.
 
-import ./braking { Motion }
+import ./cap { Cap }
 import ./course { Micros, Stretch, seconds }
 import ./geometry { Vector, unit_vector }
+import ./motion { Motion }
 import ./padding { time_rounding }
 import ./rows { greater, lesser }
-import ./steps { Cap }
 
 // Its times are the planned ones. `turned` adds up how far the facing has moved since the first
 // leg.

@@ -1,22 +1,10 @@
 // Follows the shuttle through one leg as it brakes, in steps that each have a steady speed.
 
-import ./course { HalfSize, Micros, Stretch, seconds }
+import ./cap { Cap }
+import ./course { HalfSize, Stretch, seconds }
 import ./padding { shuttle_padding, time_rounding }
 import ./rows { Lane, Row, greater, lanes, lesser, row }
 import ./sweep { Slides }
-
-// The limit on the shuttle's speed, which is `speed` at `onset`.
-pub data Cap { onset: Micros, speed: F64, deceleration: F64 }
-
-// This goes on falling below zero.
-inline fn Cap.at(self, time: F64) -> F64 {
-  (time - seconds(@onset)).mul_add(-@deceleration, @speed)
-}
-
-// This is infinite if the cap never gets that low.
-inline fn Cap.falls_to(self, speed: F64) -> F64 {
-  if speed >= @speed { seconds(@onset) } else { seconds(@onset) + (@speed - speed) / @deceleration }
-}
 
 // The real shuttle gets a little ahead of a step midway, so its box is made longer. Steps are short
 // enough to keep that under this many meters.

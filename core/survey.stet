@@ -1,14 +1,14 @@
 // Takes the paths through every stage: laying them out, finding their contacts and choosing a plan.
 
 import parallel
-import ./braking { BrakingPlan, is_valid_plan }
-import ./choice { Braking, Chooser, is_choice, is_too_late, verdict }
+import ./choice { Braking, Chooser, is_choice, verdict }
 import ./contacts {
   Contact, Finder, Touch, are_contacts_on, contact_begins, has_contact, is_threat_on,
 }
 import ./course { BadPath, Batch, Stretch, a_course_runs_forward, is_course_of, runs_forward }
 import ./nearby { Nearby }
 import ./paths { Path, is_usable }
+import ./plans { BrakingPlan, is_valid_plan }
 import ./scene { Scene }
 import ./sizes { even_cuts }
 

@@ -3,18 +3,20 @@
 part proofs/trial
 
 import masks
-import ./braking { Group, PlanLane, Simulation, Timetable, arrival, has_plan, lane_cap, plan_lanes }
+import ./cap { Cap }
 import ./course { Area, Batch, HalfSize, Stretch }
 import ./journey { Sighting }
 import ./nearby { Nearby, Pairs }
 import ./padding { shuttle_padding }
+import ./plans { Group, PlanLane, has_plan, plan_lanes }
 import ./rows {
   Lane, Row, both, first_lane, has_lane, lanes, last_lane, row, without_first_lane,
   without_last_lane,
 }
 import ./scene { Scene }
 import ./sightings { Sightings }
-import ./steps { Cap, Steps }
+import ./simulation { Simulation, Timetable, arrival, lane_cap }
+import ./steps { Steps }
 import ./sweep { MovingBox, Slides, may_enter, may_touch, overlaps }
 
 // Whether the simulation finds that a box touches the shuttle on a leg of the nth stretch, as it

@@ -2,15 +2,6 @@
 
 part of choice
 
-pub spec fn is_order_of(order: [Int], plans: [BrakingPlan]) -> Bool {
-  order.size == plans.size
-    and (every at in order { 0 <= at < plans.size and is_valid_plan(plans[at]) })
-    and (every at in 0..plans.size { order.has(at) })
-    and every later in 0..order.size {
-      every earlier in 0..later { is_preferred(plans, order[earlier], order[later]) }
-    }
-}
-
 spec fn is_group_of(group: Group, g: Int, order: [Int], plans: [BrakingPlan]) -> Bool {
   opaque
   0 <= g and every p in 0..plan_lanes {

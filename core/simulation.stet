@@ -1,80 +1,16 @@
 // Simulates the shuttle as it brakes along a path, with a plan in each of eight lanes.
 //
 // Braking doesn't change the legs, but only when the shuttle gets to each, so the result is a
-// timetable. It's worked out in F64, since where the shuttle stops decides the way that it faces.
+// timetable.
 
-part proofs/braking
+part proofs/simulation
 
-import masks
+import ./cap { Cap }
 import ./course { Batch, LegCount, Micros, Stretch, runs_forward, seconds }
-import ./geometry { is_amount }
+import ./motion { Motion }
 import ./padding { time_rounding }
-import ./rows { Lane, Row, greater, lanes, lesser, row }
-import ./steps { Cap }
-
-// After `delay`, the shuttle's speed is capped at what it was then, and the cap falls by
-// `deceleration` each second until the shuttle stands still. It keeps to its path, and goes slower
-// than the cap wherever the path does.
-pub data BrakingPlan { deceleration: F64, delay: Duration }
-
-pub fn BrakingPlan.is_valid(self) -> Bool { is_amount(@deceleration) and @delay >= 0s }
-
-pub spec fn is_valid_plan(plan: BrakingPlan) -> Bool {
-  0.0 <= plan.deceleration <= 1e9 and plan.delay >= 0s
-}
-
-pub const plan_lanes = 8
-
-pub type PlanLane = Int where 0 <= it < plan_lanes
-
-// Up to eight plans, side by side. The lanes after the last plan repeat it.
-pub data Group {
-  onset: [Micros; plan_lanes] = [0; plan_lanes],
-  deceleration: [F64; plan_lanes] = [0.0; plan_lanes],
-  spare: u8 = 0,  // A bit for each of those lanes.
-}
-
-pub inline fn has_plan(mask: u8, plan: PlanLane) -> Bool { (mask >> plan) & 1 == 1 }
-
-pub inline fn with_plans(mask: u8, more: u8) -> u8 {
-  claim every p in 0..plan_lanes {
-    has_plan(result, p) == (has_plan(mask, p) or has_plan(more, p))
-  }
-
-  mask | more
-}
-
-pub spec fn Group.has(self, lane: PlanLane, plan: BrakingPlan) -> Bool {
-  @onset[lane] == plan.delay.micros() and identical(@deceleration[lane], plan.deceleration.abs())
-}
-
-pub fn Group.new(plans: [BrakingPlan], positions: [Int]) -> Group {
-  require 1 <= positions.size <= plan_lanes
-  proved require every at in positions { 0 <= at < plans.size }
-  claim every p in 0..plan_lanes {
-    has_plan(result.spare, p) == (p >= positions.size)
-      and (p >= positions.size or result.has(p, plans[positions[p]]))
-  }
-
-  var group = Group { spare: u8.wrap(0xff << positions.size) }
-  for p in 0..plan_lanes {
-    plan = plans[positions[min(p, positions.size - 1)]]
-
-    // A deceleration of -0 is valid, but dividing by it would put the stop in the endless past.
-    (group.onset[p], group.deceleration[p]) = (plan.delay.micros(), plan.deceleration.abs())
-  }
-
-  group
-}
-
-// Returns a bit for each lane that's spare, or whose plan doesn't brake before a touch begins.
-pub inline fn Group.hopeless(self, touch_begins: Int) -> u8 {
-  claim every p in 0..plan_lanes {
-    has_plan(result, p) == (has_plan(@spare, p) or touch_begins <= @onset[p])
-  }
-
-  @spare | u8.wrap(masks.bitmask_x16(p => touch_begins <= @onset[p % plan_lanes]))
-}
+import ./plans { Group, PlanLane, plan_lanes }
+import ./rows { Lane, Row, lanes, lesser, row }
 
 const entries = (lanes + 1) * plan_lanes
 
@@ -87,80 +23,6 @@ pub inline fn Timetable.at(self, leg: Int, plan: PlanLane) -> F32 {
 
   @times[leg * plan_lanes + plan]
 }
-
-// Unlike infinity, this gives zero when it's multiplied by zero. A leg with such a pace never ends,
-// and a cap with such a loss is gone at once.
-const all_but_infinite = 1e280
-
-// A cap with such a loss never gets lower, but the time can still be worked out from its fall.
-const all_but_zero = 1e-280
-
-// One plan's simulation. A pace is a speed as a share of `first_speed`, and times are in
-// microseconds.
-pub data Motion {
-  first_speed: F64,  // The speed when the brakes come on.
-  // The square root of 2 / first_speed, which would itself overflow for the smallest speeds.
-  per_root: F64,
-  loss: F64,  // How much of its pace the cap loses in a microsecond.
-  per_loss: F64,
-  // The cap's pace as the shuttle leaves the latest leg, or a NaN if it has stopped on the way.
-  cap: F64,
-  owed: F64,  // What rounding has left out of the cap's fall. The next leg makes that up.
-  // The area under the cap so far. The cap falls steadily, so this gives the time.
-  twice_area: F64,
-  planned: Micros,  // The later of the onset and the latest leg's planned end.
-}
-
-pub inline fn Motion.new(cap: Cap) -> Motion {
-  per_root = 2.0.sqrt() / cap.speed.sqrt()
-
-  // A cap that starts at zero gives an infinity or a NaN, both here and for each pace.
-  true_loss = cap.deceleration * per_root * per_root * 0.5e-6
-  loss = greater(lesser(true_loss, all_but_infinite), all_but_zero)
-  Motion {
-    first_speed: cap.speed,
-    per_root,
-    loss,
-    per_loss: 1.0 / loss,
-    cap: 1.0,
-    owed: 0.0,
-    twice_area: 0.0,
-    planned: cap.onset,
-  }
-}
-
-// Round numbers often stop the shuttle at the very end of a leg, and rounding mustn't decide the
-// way that it then faces. So it stays on a leg that it would overshoot by no more than this share
-// of its stopping distance. That's the square of the cap's pace.
-const least_overshoot = 1e-12
-
-// The cap is taken to be a hair higher, which lets a wait run to its end.
-const cap_nudge = 1e-11
-
-// Drives a leg, which is planned to end at `ends`.
-pub inline fn Motion.through(self, speed: F64, ends: Micros) -> Motion {
-  planned = max(ends, @planned)
-  twice_pace = lesser(speed.abs() * @per_root * @per_root, all_but_infinite)
-
-  // It drives as planned until the cap has fallen to the leg's pace.
-  room = greater(@cap - twice_pace.mul_add(0.5, -cap_nudge), 0.0)
-  full_fall = @loss * F64(planned - @planned)
-  (is_held, free_fall) = (room < full_fall, lesser(room, full_fall))
-
-  // Equal legs would each round the cap in the same direction, so that mustn't be left to add up.
-  held_at = @cap - (free_fall + @owed)
-  owed = if is_held { 0.0 } else { free_fall + @owed - (@cap - held_at) }
-
-  // From then on, the square of the cap falls in step with the distance.
-  square_fall = (full_fall - free_fall) * twice_pace
-  square = held_at.mul_add(held_at, -square_fall)
-  cap = if is_held & (square <= least_overshoot) { F64.nan() } else { square.sqrt() }
-  twice_area = free_fall.mul_add(@cap + held_at, square_fall).mul_add(@per_loss, @twice_area)
-  Motion { ..self, cap, owed, twice_area, planned }
-}
-
-// When it leaves the latest leg, in microseconds after the onset, or a NaN if it has stopped.
-pub inline fn Motion.braked_for(self) -> F64 { @twice_area / (1.0 + @cap) }
 
 inline fn onset_time(onset: Micros, horizon: F32) -> F32 { lesser(F32(seconds(onset)), horizon) }
 
@@ -372,7 +234,7 @@ pub spec fn Timetable.is_for(self, course: [Stretch], group: Group, horizon: F32
 
 // Works out the timetables of some of a batch's paths.
 //
-// Each leg has to wait for the square root from the one before, so the paths take turns.
+// Each leg has to wait for the square root from the one before, so the paths are interleaved.
 pub simd fn Simulation.run(edit self, batch: Batch, paths: [Size], group: Group) {
   proved require every at, path in paths {
     path < batch.path_count()
@@ -398,14 +260,15 @@ pub simd fn Simulation.run(edit self, batch: Batch, paths: [Size], group: Group)
   @moving.clear()
   for done, path in paths {
     invariant are_moving(@moving, batch, 0)
-      and every turn in @moving { done > 0 and turn.path <= paths[done - 1] }
-    invariant every turn in @moving {
-      drives[turn.path].is_at(batch.course(turn.path), group, horizon, 0, 0)
+      and every candidate in @moving { done > 0 and candidate.path <= paths[done - 1] }
+    invariant every candidate in @moving {
+      drives[candidate.path].is_at(batch.course(candidate.path), group, horizon, 0, 0)
     }
 
     invariant every at in 0..done {
       batch.course(paths[at]).size <= longest
-        and (batch.course(paths[at]).size == 0 or any turn in @moving { turn.path == paths[at] })
+        and (batch.course(paths[at]).size == 0
+          or any candidate in @moving { candidate.path == paths[at] })
     }
 
     if batch.course(path).is_empty() { continue }
@@ -417,12 +280,12 @@ pub simd fn Simulation.run(edit self, batch: Batch, paths: [Size], group: Group)
 
   for n in 0..longest {
     invariant are_moving(@moving, batch, n)
-    invariant every turn in @moving {
-      drives[turn.path].is_at(batch.course(turn.path), group, horizon, n, 0)
+    invariant every candidate in @moving {
+      drives[candidate.path].is_at(batch.course(candidate.path), group, horizon, n, 0)
     }
 
     invariant every path in paths {
-      batch.course(path).size <= n or any turn in @moving { turn.path == path }
+      batch.course(path).size <= n or any candidate in @moving { candidate.path == path }
     }
 
     invariant every path in paths {
@@ -431,7 +294,7 @@ pub simd fn Simulation.run(edit self, batch: Batch, paths: [Size], group: Group)
 
     drive_stretch(edit drives, batch, @moving, n, group, horizon)
     write_stretch(edit drives, edit timetables, batch, @moving, n, onsets, group, horizon)
-    @moving.retain(turn => turn.first + n + 1 < batch.first_of(turn.path + 1))
+    @moving.retain(candidate => candidate.first + n + 1 < batch.first_of(candidate.path + 1))
   }
 }
 
@@ -445,31 +308,31 @@ inline fn drive_stretch(
   _horizon: F32,
 ) {
   proved require are_moving(moving, batch, n), batch.path_count() <= drives.size
-  proved require every turn in moving {
-    drives[turn.path].is_at(batch.course(turn.path), _group, _horizon, n, 0)
+  proved require every candidate in moving {
+    drives[candidate.path].is_at(batch.course(candidate.path), _group, _horizon, n, 0)
   }
 
   claim every path, drive in drives { identical(drive.first_speed, (old drives)[path].first_speed) }
-  claim every turn in moving {
-    drives[turn.path].is_at(
-      batch.course(turn.path),
+  claim every candidate in moving {
+    drives[candidate.path].is_at(
+      batch.course(candidate.path),
       _group,
       _horizon,
       n,
-      batch.course(turn.path)[n].count,
+      batch.course(candidate.path)[n].count,
     )
   }
 
   stretches = batch.all()
   var legs: LegCount = 1
-  for turn in moving { legs = max(legs, stretches[turn.first + n].count) }
-  prove every turn in moving {
-    identical(stretches[turn.first + n], batch.course(turn.path)[n])
-      and stretches[turn.first + n].count <= legs
+  for candidate in moving { legs = max(legs, stretches[candidate.first + n].count) }
+  prove every candidate in moving {
+    identical(stretches[candidate.first + n], batch.course(candidate.path)[n])
+      and stretches[candidate.first + n].count <= legs
   }
 
   for k in 0..legs {
-    for done, turn in moving {
+    for done, candidate in moving {
       invariant every at, other in moving {
         drives[other.path].is_at(
           batch.course(other.path),
@@ -480,12 +343,20 @@ inline fn drive_stretch(
         )
       }
 
-      stretch = stretches[turn.first + n]
+      stretch = stretches[candidate.first + n]
       if k >= stretch.count { continue }
 
-      spec before = drives[turn.path]
-      drives[turn.path].through(stretch, k)
-      proof one_leg_on(before, drives[turn.path], batch.course(turn.path), _group, _horizon, n, k)
+      spec before = drives[candidate.path]
+      drives[candidate.path].through(stretch, k)
+      proof one_leg_on(
+        before,
+        drives[candidate.path],
+        batch.course(candidate.path),
+        _group,
+        _horizon,
+        n,
+        k,
+      )
     }
   }
 }
@@ -505,25 +376,26 @@ inline fn write_stretch(
     batch.path_count() <= drives.size,
     batch.all().size <= timetables.size,
     are_onsets(onsets, _group, horizon)
-  proved require every turn in moving {
-    drives[turn.path].is_at(
-      batch.course(turn.path),
+  proved require every candidate in moving {
+    drives[candidate.path].is_at(
+      batch.course(candidate.path),
       _group,
       horizon,
       n,
-      batch.course(turn.path)[n].count,
+      batch.course(candidate.path)[n].count,
     )
   }
 
   claim every path, drive in drives { identical(drive.first_speed, (old drives)[path].first_speed) }
   claim every at, timetable in timetables {
-    identical(timetable, (old timetables)[at]) or any turn in moving { at == turn.first + n }
+    identical(timetable, (old timetables)[at])
+      or any candidate in moving { at == candidate.first + n }
   }
 
-  claim every turn in moving {
-    drives[turn.path].has_finished(
-      timetables[turn.first + n],
-      batch.course(turn.path),
+  claim every candidate in moving {
+    drives[candidate.path].has_finished(
+      timetables[candidate.first + n],
+      batch.course(candidate.path),
       _group,
       horizon,
       n,
@@ -531,7 +403,7 @@ inline fn write_stretch(
   }
 
   stretches = batch.all()
-  for done, turn in moving {
+  for done, candidate in moving {
     invariant every at, other in moving {
       if at < done {
         drives[other.path].has_finished(
@@ -546,18 +418,18 @@ inline fn write_stretch(
       }
     }
 
-    spec before = drives[turn.path]
-    drives[turn.path].write_times(
-      stretches[turn.first + n].count,
+    spec before = drives[candidate.path]
+    drives[candidate.path].write_times(
+      stretches[candidate.first + n].count,
       onsets,
       horizon,
-      edit timetables[turn.first + n],
+      edit timetables[candidate.first + n],
     )
     proof one_stretch_on(
       before,
-      drives[turn.path],
-      timetables[turn.first + n],
-      batch.course(turn.path),
+      drives[candidate.path],
+      timetables[candidate.first + n],
+      batch.course(candidate.path),
       _group,
       onsets,
       horizon,

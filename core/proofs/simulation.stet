@@ -1,6 +1,6 @@
 // One plan's simulation, a leg at a time, and the lemmas that show that each lane follows it.
 
-part of braking
+part of simulation
 
 // The speed of the last lane that starts by the onset, of those before a lane of the nth stretch.
 spec fn speed_by(course: [Stretch], onset: Int, n: Int, lane: Int) -> F64 {
@@ -190,11 +190,11 @@ proof fn one_stretch_on(
 
 // Whether they're different paths, which each have an nth stretch.
 spec fn are_moving(moving: [Moving], batch: Batch, n: Int) -> Bool {
-  every at, turn in moving {
-    turn.path < batch.path_count()
-      and turn.first == batch.first_of(turn.path)
-      and n < batch.course(turn.path).size
-      and every before in 0..at { moving[before].path < turn.path }
+  every at, candidate in moving {
+    candidate.path < batch.path_count()
+      and candidate.first == batch.first_of(candidate.path)
+      and n < batch.course(candidate.path).size
+      and every before in 0..at { moving[before].path < candidate.path }
   }
 }
 

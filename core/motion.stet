@@ -1,0 +1,81 @@
+// One plan's arithmetic: when a braking shuttle gets to the end of each leg, and where it stops.
+//
+// It's in F64, since where the shuttle stops decides the way that it faces.
+
+import ./cap { Cap }
+import ./course { Micros }
+import ./rows { greater, lesser }
+
+// Unlike infinity, this gives zero when it's multiplied by zero. A leg with such a pace never ends,
+// and a cap with such a loss is gone at once.
+const all_but_infinite = 1e280
+
+// A cap with such a loss never gets lower, but the time can still be worked out from its fall.
+const all_but_zero = 1e-280
+
+// One plan's simulation. A pace is a speed as a share of `first_speed`, and times are in
+// microseconds.
+pub data Motion {
+  first_speed: F64,  // The speed when the brakes come on.
+  // The square root of 2 / first_speed, which would itself overflow for the smallest speeds.
+  per_root: F64,
+  loss: F64,  // How much of its pace the cap loses in a microsecond.
+  per_loss: F64,
+  // The cap's pace as the shuttle leaves the latest leg, or a NaN if it has stopped on the way.
+  cap: F64,
+  owed: F64,  // What rounding has left out of the cap's fall. The next leg makes that up.
+  // The area under the cap so far. The cap falls steadily, so this gives the time.
+  twice_area: F64,
+  planned: Micros,  // The later of the onset and the latest leg's planned end.
+}
+
+pub inline fn Motion.new(cap: Cap) -> Motion {
+  per_root = 2.0.sqrt() / cap.speed.sqrt()
+
+  // A cap that starts at zero gives an infinity or a NaN, both here and for each pace.
+  true_loss = cap.deceleration * per_root * per_root * 0.5e-6
+  loss = greater(lesser(true_loss, all_but_infinite), all_but_zero)
+  Motion {
+    first_speed: cap.speed,
+    per_root,
+    loss,
+    per_loss: 1.0 / loss,
+    cap: 1.0,
+    owed: 0.0,
+    twice_area: 0.0,
+    planned: cap.onset,
+  }
+}
+
+// Round numbers often stop the shuttle at the very end of a leg, and rounding mustn't decide the
+// way that it then faces. So it stays on a leg that it would overshoot by no more than this share
+// of its stopping distance. That's the square of the cap's pace.
+const least_overshoot = 1e-12
+
+// The cap is taken to be a hair higher, which lets a wait run to its end.
+const cap_nudge = 1e-11
+
+// Drives a leg, which is planned to end at `ends`.
+pub inline fn Motion.through(self, speed: F64, ends: Micros) -> Motion {
+  planned = max(ends, @planned)
+  twice_pace = lesser(speed.abs() * @per_root * @per_root, all_but_infinite)
+
+  // It drives as planned until the cap has fallen to the leg's pace.
+  room = greater(@cap - twice_pace.mul_add(0.5, -cap_nudge), 0.0)
+  full_fall = @loss * F64(planned - @planned)
+  (is_held, free_fall) = (room < full_fall, lesser(room, full_fall))
+
+  // Equal legs would each round the cap in the same direction, so that mustn't be left to add up.
+  held_at = @cap - (free_fall + @owed)
+  owed = if is_held { 0.0 } else { free_fall + @owed - (@cap - held_at) }
+
+  // From then on, the square of the cap falls in step with the distance.
+  square_fall = (full_fall - free_fall) * twice_pace
+  square = held_at.mul_add(held_at, -square_fall)
+  cap = if is_held & (square <= least_overshoot) { F64.nan() } else { square.sqrt() }
+  twice_area = free_fall.mul_add(@cap + held_at, square_fall).mul_add(@per_loss, @twice_area)
+  Motion { ..self, cap, owed, twice_area, planned }
+}
+
+// When it leaves the latest leg, in microseconds after the onset, or a NaN if it has stopped.
+pub inline fn Motion.braked_for(self) -> F64 { @twice_area / (1.0 + @cap) }
