@@ -9,6 +9,7 @@ import ./geometry { Vector, unit_vector }
 import ./motion { Motion }
 import ./padding { time_rounding }
 import ./rows { greater, lesser }
+import ./ties { least_share, time_nudge }
 
 // Its times are the planned ones. `turned` adds up how far the facing has moved since the first
 // leg.
@@ -64,10 +65,6 @@ pub fn Journey.lay_out(edit self, course: [Stretch]) {
   }
 }
 
-// Round numbers often bring the shuttle to a leg at a whole microsecond. It's taken to be this
-// share of the time early, so that rounding doesn't make that the next one.
-const time_nudge = 2e-11
-
 // Follows the path under a cap, until the shuttle stops or the horizon comes.
 pub fn Journey.brake(edit self, cap: Cap) {
   @cap = cap
@@ -99,9 +96,6 @@ pub fn Journey.brake(edit self, cap: Cap) {
     top = top.including(speed_on(visit.leg, cap, visit.braked_for))
   }
 }
-
-// A cap that's down to this share of its first speed has only been kept from zero by rounding.
-const least_share = 1e-10
 
 // This is negative in reverse.
 inline fn speed_on(leg: Leg, cap: Cap, braked_for: F64) -> F64 {

@@ -5,6 +5,7 @@
 import ./cap { Cap }
 import ./course { Micros }
 import ./rows { greater, lesser }
+import ./ties { cap_nudge, least_overshoot }
 
 // Unlike infinity, this gives zero when it's multiplied by zero. A leg with such a pace never ends,
 // and a cap with such a loss is gone at once.
@@ -46,14 +47,6 @@ pub inline fn Motion.new(cap: Cap) -> Motion {
     planned: cap.onset,
   }
 }
-
-// Round numbers often stop the shuttle at the very end of a leg, and rounding mustn't decide the
-// way that it then faces. So it stays on a leg that it would overshoot by no more than this share
-// of its stopping distance. That's the square of the cap's pace.
-const least_overshoot = 1e-12
-
-// The cap is taken to be a hair higher, which lets a wait run to its end.
-const cap_nudge = 1e-11
 
 // Drives a leg, which is planned to end at `ends`.
 pub inline fn Motion.through(self, speed: F64, ends: Micros) -> Motion {

@@ -7,10 +7,7 @@ import ./geometry { Vector, unit_vector }
 import ./journey { Journey, Pose }
 import ./margins { Hazard }
 import ./rows { greater, lesser }
-
-// Rounding mustn't decide an exact tie, so speeds or places that differ by just this share are
-// equal.
-const tie = 1e-11
+import ./ties { tie }
 
 fn is_faster(shuttle: Pose, hazard: Hazard) -> Bool {
   speed = hazard.velocity.dot(shuttle.facing)
