@@ -1,16 +1,25 @@
-// The limit that a braking plan puts on the shuttle's speed.
+// The limit that a braking plan puts on the shuttle's speed, and how it falls.
 
-import ./course { Micros, seconds }
+import ./course { Micros }
+import ./rows { greater }
+import ./ties { least_share }
 
-// The limit on the shuttle's speed, which is `speed` at `onset`.
+// It's `speed` at `onset`, when the brakes come on.
 pub data Cap { onset: Micros, speed: F64, deceleration: F64 }
 
-// This goes on falling below zero.
-pub inline fn Cap.at(self, time: F64) -> F64 {
-  (time - seconds(@onset)).mul_add(-@deceleration, @speed)
+// How many seconds after the onset it's down to some speed. That's infinite if it never is.
+pub inline fn Cap.time_to(self, speed: F64) -> F64 {
+  if speed >= @speed { 0.0 } else { (@speed - speed) / @deceleration }
 }
 
-// This is infinite if the cap never gets that low.
-pub inline fn Cap.falls_to(self, speed: F64) -> F64 {
-  if speed >= @speed { seconds(@onset) } else { seconds(@onset) + (@speed - speed) / @deceleration }
+// What it is some seconds after the onset. A strike speed goes by this.
+pub inline fn Cap.after(self, braked_for: F64) -> F64 {
+  left = @speed - @deceleration * braked_for
+  if left <= @speed * least_share { 0.0 } else { left }
+}
+
+// The same for `Steps`, with one rounding and no tolerance. The two can't be joined without
+// changing answers, since the last bit can decide how many steps a leg gets, and so a hit's time.
+pub inline fn Cap.after_for_steps(self, braked_for: F64) -> F64 {
+  greater(braked_for.mul_add(-@deceleration, @speed), 0.0)
 }

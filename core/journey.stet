@@ -9,7 +9,7 @@ import ./geometry { Vector, unit_vector }
 import ./motion { Motion }
 import ./padding { time_rounding }
 import ./rows { greater, lesser }
-import ./ties { least_share, time_nudge }
+import ./ties { time_nudge }
 
 // Its times are the planned ones. `turned` adds up how far the facing has moved since the first
 // leg.
@@ -22,13 +22,28 @@ fn TopSpeeds.including(self, speed: F64) -> TopSpeeds {
   TopSpeeds { forward: greater(speed, @forward), reverse: greater(-speed, @reverse) }
 }
 
+// An exact time, which is some seconds after a whole microsecond. The two parts are only added once
+// the other time has been taken off, so that a distant one costs no precision.
+data Instant { base: Micros, extra: F64 = 0.0 }
+
+// These two are in seconds.
+inline fn Instant.since(self, time: Micros) -> F64 { seconds(@base - time) + @extra }
+
+inline fn Instant.until(self, time: Micros) -> F64 { seconds(time - @base) - @extra }
+
 // A leg that the shuttle gets to.
 data Visit {
   leg: Leg,
-  enters: Micros,  // The first whole microsecond that it's there.
-  braked_for: F64,  // The exact time, in seconds after the onset. It's negative before that.
+  arrives: Instant,
+  enters: Micros,                   // The first whole microsecond that it's there.
   later: TopSpeeds = TopSpeeds {},  // Those of the legs after this one.
 }
+
+// When the shuttle gets to the leg, in seconds from now.
+inline fn Visit.starts(self) -> F64 { @arrives.since(0) }
+
+// The same, in seconds after the onset. It's negative before that.
+inline fn Visit.braked_for(self, cap: Cap) -> F64 { @arrives.since(cap.onset) }
 
 // This keeps its lists from one plan to the next.
 pub type Journey {
@@ -75,14 +90,15 @@ pub fn Journey.brake(edit self, cap: Cap) {
   var motion = Motion(cap)
   for leg in @legs {
     if leg.starts <= cap.onset {
-      @visits.push(Visit { leg, enters: leg.starts, braked_for: seconds(leg.starts - cap.onset) })
+      // It isn't timed from the onset, since later brakes mustn't have a say, even in the rounding.
+      @visits.push(Visit { leg, arrives: Instant { base: leg.starts }, enters: leg.starts })
     } else {
       braked_for = motion.braked_for()
       if not braked_for <= time_left { break }
 
       due = cap.onset + (braked_for * (1.0 - time_nudge)).ceil().to_int_clamped(0, @horizon)
-      enters = min(max(due, leg.starts), @horizon)
-      @visits.push(Visit { leg, enters, braked_for: braked_for * 1e-6 })
+      arrives = Instant { base: cap.onset, extra: braked_for * 1e-6 }
+      @visits.push(Visit { leg, arrives, enters: min(max(due, leg.starts), @horizon) })
     }
 
     motion = motion.through(leg.speed, leg.ends)
@@ -93,7 +109,7 @@ pub fn Journey.brake(edit self, cap: Cap) {
   for n in reverse 0..@visits.size {
     edit visit = @visits[n]
     visit.later = top
-    top = top.including(speed_on(visit.leg, cap, visit.braked_for))
+    top = top.including(speed_on(visit.leg, cap, visit.braked_for(cap)))
   }
 }
 
@@ -101,9 +117,8 @@ pub fn Journey.brake(edit self, cap: Cap) {
 inline fn speed_on(leg: Leg, cap: Cap, braked_for: F64) -> F64 {
   if braked_for <= 0.0 { return leg.speed }
 
-  limit = cap.speed - cap.deceleration * braked_for
-  if limit <= cap.speed * least_share { return 0.0 }
-  lesser(leg.speed.abs(), limit).copysign(leg.speed)
+  limit = cap.after(braked_for)
+  if limit == 0.0 { 0.0 } else { lesser(leg.speed.abs(), limit).copysign(leg.speed) }
 }
 
 // The shuttle at one moment, in seconds from now. Its top speeds are from then until the horizon.
@@ -134,37 +149,38 @@ pub fn Journey.at(self, time: Micros) -> Pose {
   }
 
   visit = @visits[reached - 1]
-  distance = visit.distance_in(visit.elapsed_by(time, @cap), @cap)
+  distance = visit.distance_in(visit.arrives.until(time), @cap)
   visit.pose(seconds(time), distance, speed_on(visit.leg, @cap, seconds(time - @cap.onset)))
 }
 
 // The shuttle as it gets to its nth leg.
 pub inline fn Journey.entering(self, n: Size) -> Pose {
   visit = @visits[n]
-  visit.pose(visit.starts(@cap), 0.0, speed_on(visit.leg, @cap, visit.braked_for))
+  visit.pose(visit.starts(), 0.0, speed_on(visit.leg, @cap, visit.braked_for(@cap)))
 }
 
 // The shuttle as it leaves its nth leg, unless it stops or the horizon comes first.
 pub fn Journey.finishing(self, n: Size) -> Pose {
-  (visit, starts) = (@visits[n], @visits[n].starts(@cap))
+  visit = @visits[n]
+  (starts, braked_for) = (visit.starts(), visit.braked_for(@cap))
   elapsed = if @visits.get(n + 1) is some(next) {
-    next.starts(@cap) - starts
+    next.starts() - starts
   } else {
     // The last leg may only be reached just after the horizon.
-    time_left = greater(visit.elapsed_by(@horizon, @cap), 0.0)
-    lesser(@cap.speed / @cap.deceleration - visit.braked_for, time_left)
+    time_left = greater(visit.arrives.until(@horizon), 0.0)
+    lesser(@cap.time_to(0.0) - braked_for, time_left)
   }
 
-  speed = speed_on(visit.leg, @cap, visit.braked_for + elapsed)
+  speed = speed_on(visit.leg, @cap, braked_for + elapsed)
   visit.pose(starts + elapsed, visit.distance_in(elapsed, @cap), speed)
 }
 
 // The last leg whose start is near enough to the nth's. `is_near` gets the seconds between them,
 // and how far the facing has moved.
 pub inline fn Journey.last_near(self, n: Size, is_near: pure fn(F64, F64) -> Bool) -> Size {
-  (starts, turned) = (@visits[n].starts(@cap), @visits[n].leg.turned)
+  (starts, turned) = (@visits[n].starts(), @visits[n].leg.turned)
   n + @visits[n + 1..].partition_point(
-    visit => is_near(visit.starts(@cap) - starts, visit.leg.turned - turned)
+    visit => is_near(visit.starts() - starts, visit.leg.turned - turned)
   )
 }
 
@@ -173,30 +189,14 @@ inline fn Visit.pose(self, time: F64, distance: F64, speed: F64) -> Pose {
   Pose { time, center, facing: @leg.facing, speed, top: @later.including(speed) }
 }
 
-// The exact time that the shuttle gets to the leg, in seconds from now.
-fn Visit.starts(self, cap: Cap) -> F64 {
-  if @leg.starts <= cap.onset { seconds(@leg.starts) } else { seconds(cap.onset) + @braked_for }
-}
-
-// How long the shuttle has been on the leg, in seconds. One that starts as planned isn't timed from
-// the onset, since brakes that come on later mustn't have a say, even in the rounding.
-fn Visit.elapsed_by(self, time: Micros, cap: Cap) -> F64 {
-  if @leg.starts <= cap.onset {
-    seconds(time - @leg.starts)
-  } else {
-    seconds(time - cap.onset) - @braked_for
-  }
-}
-
 // The shuttle drives as planned until the cap holds it back, and then slows until it stands still.
 fn Visit.distance_in(self, elapsed: F64, cap: Cap) -> F64 {
-  spare = cap.speed - @leg.speed.abs()
-  capped_at = if spare > 0.0 { spare / cap.deceleration } else { 0.0 }
-  held_at = max(capped_at, @braked_for)
-  free_for = held_at - @braked_for
+  braked_for = @braked_for(cap)
+  held_at = max(cap.time_to(@leg.speed.abs()), braked_for)
+  free_for = held_at - braked_for
   if elapsed <= free_for { return @leg.speed * elapsed }
 
-  (first, last) = (speed_on(@leg, cap, held_at), speed_on(@leg, cap, @braked_for + elapsed))
+  (first, last) = (speed_on(@leg, cap, held_at), speed_on(@leg, cap, braked_for + elapsed))
   slowing = lesser(first.abs() / cap.deceleration, elapsed - free_for)
   @leg.speed * free_for + (first + last) / 2.0 * slowing
 }

@@ -33,8 +33,9 @@ pub inline fn Steps.new(stretch: Stretch, leg: Lane, enters: F32, leaves: F32, c
   starts = if stretch.starts(leg) < cap.onset { seconds(stretch.starts(leg)) } else { F64(enters) }
   ends = greater(F64(leaves), starts)
   planned_speed = lesser(stretch.speed[leg].abs(), cap.speed)
-  held_at = lesser(greater(starts, cap.falls_to(planned_speed)), ends)
-  speed = lesser(planned_speed, greater(cap.at(held_at), 0.0))
+  onset = seconds(cap.onset)
+  held_at = lesser(greater(starts, onset + cap.time_to(planned_speed)), ends)
+  speed = lesser(planned_speed, cap.after_for_steps(held_at - onset))
   duration = lesser(speed / cap.deceleration, if speed == 0.0 { 0.0 } else { ends - held_at })
   needed = duration * (cap.deceleration / (8.0 * wanted_slack)).sqrt()
   slowing = needed.ceil().to_int_clamped(1, most_steps)
