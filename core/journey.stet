@@ -93,8 +93,8 @@ pub fn Journey.brake(edit self, cap: Cap) {
       // It isn't timed from the onset, since later brakes mustn't have a say, even in the rounding.
       @visits.push(Visit { leg, arrives: Instant { base: leg.starts }, enters: leg.starts })
     } else {
-      braked_for = motion.braked_for()
-      if not braked_for <= time_left { break }
+      braked_for = motion.braked_for() else break
+      if braked_for > time_left { break }
 
       due = cap.onset + (braked_for * (1.0 - time_nudge)).ceil().to_int_clamped(0, @horizon)
       arrives = Instant { base: cap.onset, extra: braked_for * 1e-6 }

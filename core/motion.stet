@@ -1,9 +1,14 @@
 // One plan's arithmetic: when a braking shuttle gets to the end of each leg, and where it stops.
 //
 // It's in F64, since where the shuttle stops decides the way that it faces.
+//
+// A shuttle that has stopped has a NaN for its cap, which carries through the later legs at no cost
+// to the vector loop. That stays in this module: `braked_for` gives none, and `time_at` the
+// horizon.
 
 import ./cap { Cap }
 import ./course { Micros }
+import ./plans { PlanLane, plan_lanes }
 import ./rows { greater, lesser }
 import ./ties { cap_nudge, least_overshoot }
 
@@ -16,8 +21,8 @@ const all_but_zero = 1e-280
 
 // One plan's simulation. A pace is a speed as a share of `first_speed`, and times are in
 // microseconds.
-pub data Motion {
-  first_speed: F64,  // The speed when the brakes come on.
+pub type Motion {
+  pub readonly first_speed: F64,  // The speed when the brakes come on.
   // The square root of 2 / first_speed, which would itself overflow for the smallest speeds.
   per_root: F64,
   loss: F64,  // How much of its pace the cap loses in a microsecond.
@@ -70,5 +75,62 @@ pub inline fn Motion.through(self, speed: F64, ends: Micros) -> Motion {
   Motion { ..self, cap, owed, twice_area, planned }
 }
 
-// When it leaves the latest leg, in microseconds after the onset, or a NaN if it has stopped.
-pub inline fn Motion.braked_for(self) -> F64 { @twice_area / (1.0 + @cap) }
+// When it leaves the latest leg, in microseconds after the onset, or none if it has stopped.
+pub inline fn Motion.braked_for(self) -> F64? {
+  if @cap.is_nan() { none } else { @twice_area / (1.0 + @cap) }
+}
+
+// The two numbers that give that time. They're in F32, so that sixteen can be divided at once.
+pub data Mark { cap: F32, twice_area: F32 }
+
+pub inline fn Motion.mark(self) -> Mark { Mark { cap: F32(@cap), twice_area: F32(@twice_area) } }
+
+// When it leaves the leg, in seconds from now. That's the horizon if it hasn't left by then.
+pub inline fn time_at(mark: Mark, onset: F32, horizon: F32) -> F32 {
+  lesser((mark.twice_area / (1.0 + mark.cap)).mul_add(1e-6, onset), horizon)
+}
+
+// The motions of a group's plans, side by side.
+pub type Motions {
+  pub readonly first_speed: [F64; plan_lanes] = [0.0; plan_lanes],
+  per_root: [F64; plan_lanes] = [0.0; plan_lanes],
+  loss: [F64; plan_lanes] = [0.0; plan_lanes],
+  per_loss: [F64; plan_lanes] = [0.0; plan_lanes],
+  cap: [F64; plan_lanes] = [0.0; plan_lanes],
+  owed: [F64; plan_lanes] = [0.0; plan_lanes],
+  twice_area: [F64; plan_lanes] = [0.0; plan_lanes],
+  planned: [Micros; plan_lanes] = [0; plan_lanes],
+}
+
+pub inline fn Motions.new() -> Motions { Motions {} }
+
+pub inline fn Motions.at(self, p: PlanLane) -> Motion {
+  Motion {
+    first_speed: @first_speed[p],
+    per_root: @per_root[p],
+    loss: @loss[p],
+    per_loss: @per_loss[p],
+    cap: @cap[p],
+    owed: @owed[p],
+    twice_area: @twice_area[p],
+    planned: @planned[p],
+  }
+}
+
+pub inline fn Motions.start(edit self, p: PlanLane, cap: Cap) {
+  motion = Motion(cap)
+  (@first_speed[p], @per_root[p]) = (motion.first_speed, motion.per_root)
+  (@loss[p], @per_loss[p]) = (motion.loss, motion.per_loss)
+  @put_progress(p, motion)
+}
+
+// Drives one lane through a leg.
+pub inline fn Motions.drive(edit self, p: PlanLane, speed: F64, ends: Micros) {
+  @put_progress(p, @at(p).through(speed, ends))
+}
+
+// These are the fields that a leg changes.
+inline fn Motions.put_progress(edit self, p: PlanLane, motion: Motion) {
+  (@cap[p], @owed[p]) = (motion.cap, motion.owed)
+  (@twice_area[p], @planned[p]) = (motion.twice_area, motion.planned)
+}

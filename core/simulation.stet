@@ -7,7 +7,7 @@ part proofs/simulation
 
 import ./cap { Cap }
 import ./course { Batch, LegCount, Micros, Stretch, runs_forward, seconds }
-import ./motion { Motion }
+import ./motion { Mark, Motion, Motions, time_at }
 import ./padding { time_rounding }
 import ./plans { Group, PlanLane, plan_lanes }
 import ./rows { Lane, Row, lanes, lesser, row }
@@ -26,58 +26,35 @@ pub inline fn Timetable.at(self, leg: Int, plan: PlanLane) -> F32 {
 
 inline fn onset_time(onset: Micros, horizon: F32) -> F32 { lesser(F32(seconds(onset)), horizon) }
 
-// When the cap has fallen to some pace. A NaN becomes the horizon.
-inline fn time_at(cap: F32, twice_area: F32, onset: F32, horizon: F32) -> F32 {
-  lesser((twice_area / (1.0 + cap)).mul_add(1e-6, onset), horizon)
-}
-
 // A plan's cap starts at the speed of the last leg that starts by its onset.
 pub spec fn cap_on(course: [Stretch], onset: Micros, deceleration: F64) -> Cap {
   Cap { onset, speed: speed_by(course, onset, course.size, 0), deceleration }
 }
 
 // When the shuttle gets to a leg of a course's nth stretch, if it's held under a cap. This takes
-// the arithmetic above as it is, and that's only tested.
+// motion.stet's arithmetic as it is, and that's only tested.
 pub spec fn arrival(course: [Stretch], cap: Cap, horizon: F32, n: Int, leg: Int) -> F32 {
   opaque
 
   require 0 <= n < course.size, 0 <= leg <= course[n].count
 
   (onset, motion) = (onset_time(cap.onset, horizon), motion_before(course, cap, n, leg))
-  if n == 0 and leg == 0 {
-    onset
-  } else {
-    time_at(F32(motion.cap), F32(motion.twice_area), onset, horizon)
-  }
+  if n == 0 and leg == 0 { onset } else { time_at(motion.mark(), onset, horizon) }
 }
 
-// One path's motions, side by side.
+// How far each plan has got on one path.
 data Drive {
-  first_speed: [F64; plan_lanes] = [0.0; plan_lanes],
-  per_root: [F64; plan_lanes] = [0.0; plan_lanes],
-  loss: [F64; plan_lanes] = [0.0; plan_lanes],
-  per_loss: [F64; plan_lanes] = [0.0; plan_lanes],
-  cap: [F64; plan_lanes] = [0.0; plan_lanes],
-  owed: [F64; plan_lanes] = [0.0; plan_lanes],
-  twice_area: [F64; plan_lanes] = [0.0; plan_lanes],
-  planned: [Micros; plan_lanes] = [0; plan_lanes],
-  // The cap and the area after each leg of the latest stretch.
+  motions: Motions = Motions(),
+  // Each plan's mark after each leg of the latest stretch.
   caps: [F32; lanes * plan_lanes] = [0.0; lanes * plan_lanes],
   twice_areas: [F32; lanes * plan_lanes] = [0.0; lanes * plan_lanes],
   entered: [F32; plan_lanes] = [0.0; plan_lanes],  // When each plan got to that stretch.
 }
 
-inline fn Drive.motion(self, p: PlanLane) -> Motion {
-  Motion {
-    first_speed: @first_speed[p],
-    per_root: @per_root[p],
-    loss: @loss[p],
-    per_loss: @per_loss[p],
-    cap: @cap[p],
-    owed: @owed[p],
-    twice_area: @twice_area[p],
-    planned: @planned[p],
-  }
+inline fn Drive.mark(self, at: Int) -> Mark {
+  require 0 <= at < lanes * plan_lanes
+
+  Mark { cap: @caps[at], twice_area: @twice_areas[at] }
 }
 
 inline fn speeds_at_onset(
@@ -136,16 +113,17 @@ inline fn Drive.start(
 
   speed = speeds_at_onset(course, group, last_onset)
   for p in 0..plan_lanes {
-    motion =
-      Motion(Cap { onset: group.onset[p], speed: speed[p], deceleration: group.deceleration[p] })
-    (@first_speed[p], @per_root[p]) = (motion.first_speed, motion.per_root)
-    (@loss[p], @per_loss[p], @entered[p]) = (motion.loss, motion.per_loss, onsets[p])
-    (@cap[p], @owed[p]) = (motion.cap, motion.owed)
-    (@twice_area[p], @planned[p]) = (motion.twice_area, motion.planned)
+    @motions.start(p, Cap {
+      onset: group.onset[p],
+      speed: speed[p],
+      deceleration: group.deceleration[p],
+    })
+
+    @entered[p] = onsets[p]
   }
 }
 
-// Drives one leg, and writes down the cap and the area after it.
+// Drives one leg, and writes down the marks after it.
 inline fn Drive.through(edit self, stretch: Stretch, k: Lane) {
   claim @is_after(old self, stretch, k, plan_lanes)
 
@@ -153,11 +131,9 @@ inline fn Drive.through(edit self, stretch: Stretch, k: Lane) {
   for p in 0..plan_lanes {
     invariant @is_after(old self, stretch, k, p)
 
-    motion = @motion(p).through(speed, ends)
-    (@cap[p], @owed[p]) = (motion.cap, motion.owed)
-    (@twice_area[p], @planned[p]) = (motion.twice_area, motion.planned)
-    @caps[k * plan_lanes + p] = F32(motion.cap)
-    @twice_areas[k * plan_lanes + p] = F32(motion.twice_area)
+    @motions.drive(p, speed, ends)
+    (at, mark) = (k * plan_lanes + p, @motions.at(p).mark())
+    (@caps[at], @twice_areas[at]) = (mark.cap, mark.twice_area)
   }
 }
 
@@ -175,7 +151,7 @@ inline fn Drive.write_times(
   for pair in 0..lanes / 2 {
     for k in 0..lanes {
       at = pair * lanes + k
-      timetable.times[plan_lanes + at] = time_at(@caps[at], @twice_areas[at], onsets[k], horizon)
+      timetable.times[plan_lanes + at] = time_at(@mark(at), onsets[k], horizon)
     }
   }
 
@@ -312,7 +288,10 @@ inline fn drive_stretch(
     drives[candidate.path].is_at(batch.course(candidate.path), _group, _horizon, n, 0)
   }
 
-  claim every path, drive in drives { identical(drive.first_speed, (old drives)[path].first_speed) }
+  claim every path, drive in drives {
+    identical(drive.motions.first_speed, (old drives)[path].motions.first_speed)
+  }
+
   claim every candidate in moving {
     drives[candidate.path].is_at(
       batch.course(candidate.path),
@@ -386,7 +365,10 @@ inline fn write_stretch(
     )
   }
 
-  claim every path, drive in drives { identical(drive.first_speed, (old drives)[path].first_speed) }
+  claim every path, drive in drives {
+    identical(drive.motions.first_speed, (old drives)[path].motions.first_speed)
+  }
+
   claim every at, timetable in timetables {
     identical(timetable, (old timetables)[at])
       or any candidate in moving { at == candidate.first + n }
@@ -443,7 +425,7 @@ pub inline fn Simulation.timetable(self, stretch: Size) -> read Timetable { @tim
 pub inline fn Simulation.cap(self, path: Size, plan: PlanLane) -> Cap {
   Cap {
     onset: @group.onset[plan],
-    speed: @drives[path].first_speed[plan],
+    speed: @drives[path].motions.first_speed[plan],
     deceleration: @group.deceleration[plan],
   }
 }

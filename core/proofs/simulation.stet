@@ -70,7 +70,7 @@ spec fn are_onsets(onsets: Row, group: Group, horizon: F32) -> Bool {
 spec fn Drive.is_at(self, course: [Stretch], group: Group, horizon: F32, n: Int, leg: Int) -> Bool {
   opaque
   0 <= n < course.size and 0 <= leg <= course[n].count and every p in 0..plan_lanes {
-    identical(@motion(p), motion_before(course, lane_cap(course, group, p), n, leg))
+    identical(@motions.at(p), motion_before(course, lane_cap(course, group, p), n, leg))
       and identical(@entered[p], arrival(course, lane_cap(course, group, p), horizon, n, 0))
       and every k in 0..leg {
         @has_noted(k, p, motion_before(course, lane_cap(course, group, p), n, k + 1))
@@ -79,23 +79,22 @@ spec fn Drive.is_at(self, course: [Stretch], group: Group, horizon: F32, n: Int,
 }
 
 spec fn Drive.has_noted(self, k: Lane, p: PlanLane, motion: Motion) -> Bool {
-  identical(@caps[k * plan_lanes + p], F32(motion.cap))
-    and identical(@twice_areas[k * plan_lanes + p], F32(motion.twice_area))
+  identical(@mark(k * plan_lanes + p), motion.mark())
 }
 
 // Whether the first few plans have driven one more leg than they had before.
 spec fn Drive.is_after(self, before: Drive, stretch: Stretch, k: Lane, plans: Int) -> Bool {
   identical(@entered, before.entered)
-    and identical(@first_speed, before.first_speed)
+    and identical(@motions.first_speed, before.motions.first_speed)
     and (every at in 0..k * plan_lanes {
       identical(@caps[at], before.caps[at]) and identical(@twice_areas[at], before.twice_areas[at])
     })
     and every p in 0..plan_lanes {
       if p < plans {
-        identical(@motion(p), before.motion(p).through(stretch.speed[k], stretch.ends[k]))
-          and @has_noted(k, p, @motion(p))
+        identical(@motions.at(p), before.motions.at(p).through(stretch.speed[k], stretch.ends[k]))
+          and @has_noted(k, p, @motions.at(p))
       } else {
-        identical(@motion(p), before.motion(p))
+        identical(@motions.at(p), before.motions.at(p))
       }
     }
 }
@@ -128,15 +127,14 @@ spec fn Drive.has_written(
         and identical(@entered[p], timetable.at(count, p))
     })
     and every at in 0..lanes * plan_lanes {
-      identical(
-        timetable.times[plan_lanes + at],
-        time_at(@caps[at], @twice_areas[at], onsets[at % lanes], horizon),
-      )
+      identical(timetable.times[plan_lanes + at], time_at(@mark(at), onsets[at % lanes], horizon))
     }
 }
 
 spec fn Drive.has_speeds(self, course: [Stretch], group: Group) -> Bool {
-  every p in 0..plan_lanes { identical(@first_speed[p], lane_cap(course, group, p).speed) }
+  every p in 0..plan_lanes {
+    identical(@motions.first_speed[p], lane_cap(course, group, p).speed)
+  }
 }
 
 spec fn Drive.has_finished(
@@ -179,7 +177,7 @@ proof fn one_stretch_on(
 
   if n + 1 < course.size {
     prove every p in 0..plan_lanes {
-      identical(after.motion(p), motion_before(course, lane_cap(course, group, p), n + 1, 0))
+      identical(after.motions.at(p), motion_before(course, lane_cap(course, group, p), n + 1, 0))
         and identical(
           after.entered[p],
           arrival(course, lane_cap(course, group, p), horizon, n + 1, 0),
