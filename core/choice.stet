@@ -3,7 +3,9 @@
 part proofs/choice
 
 import ./cap { Cap }
-import ./contacts { Touch, contact_begins, first_meets_on, has_contact, is_earliest, is_threat_on }
+import ./contacts {
+  FoundContact, contact_begins, first_meets_on, has_contact, is_earliest, is_threat_on,
+}
 import ./course { Batch, Stretch, runs_forward }
 import ./nearby { Nearby }
 import ./plans {
@@ -110,14 +112,14 @@ pub fn Chooser.new(plans: [BrakingPlan], horizon: Duration) -> Chooser {
 
 const all_plans: u8 = 0xff
 
-// `threats` has the earliest touch on each of the batch's paths, as they're planned. The plans and
-// the horizon are those that it was made with, and are just for the proof.
+// `threats` has the earliest contact on each of the batch's paths, as they're planned. The plans
+// and the horizon are those that it was made with, and are just for the proof.
 pub simd fn Chooser.choose(
   edit self,
   scene: Scene,
   nearby: Nearby,
   batch: Batch,
-  threats: [Touch?],
+  threats: [FoundContact?],
   _plans: [BrakingPlan],
   _horizon: Duration,
 ) {
@@ -218,7 +220,7 @@ pub simd fn Chooser.choose(
   }
 }
 
-pub spec fn are_threats(threats: [Touch?], scene: Scene, batch: Batch) -> Bool {
+pub spec fn are_threats(threats: [FoundContact?], scene: Scene, batch: Batch) -> Bool {
   threats.size == batch.path_count() and every path, threat in threats {
     runs_forward(batch.course(path))
       and is_threat_on(threat, scene, batch.course(path), batch.first_of(path))
@@ -227,7 +229,7 @@ pub spec fn are_threats(threats: [Touch?], scene: Scene, batch: Batch) -> Bool {
 
 inline fn hopeless_on(
   group: Group,
-  threat: Touch?,
+  threat: FoundContact?,
   _scene: Scene,
   _batch: Batch,
   _path: Size,
@@ -242,7 +244,7 @@ inline fn hopeless_on(
 
 // Returns a bit for each plan that runs into a path's threat.
 inline fn blocked_by(
-  threat: Touch?,
+  threat: FoundContact?,
   scene: Scene,
   batch: Batch,
   simulation: Simulation,
@@ -259,10 +261,10 @@ inline fn blocked_by(
         == runs_into_threat(scene, course, lane_cap(course, group, p), simulation.horizon)
   }
 
-  touch = threat else return 0
-  if touch.begins == 0 { return 0 }  // An overlap now isn't on any stretch.
+  found = threat else return 0
+  if found.begins == 0 { return 0 }  // An overlap now isn't on any stretch.
 
-  surely_blocked(scene, batch, simulation, path, touch.track, touch.stretch)
+  surely_blocked(scene, batch, simulation, path, found.track, found.stretch)
 }
 
 // Tries the plans that aren't ruled out, in order.

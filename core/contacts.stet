@@ -18,15 +18,22 @@ import ./sweep {
 pub data Contact { id: u64, begins: Duration, ends: Duration }
 
 // The same, with the track's number in the scene, and the stretch of the batch where it begins.
-pub data Touch { track: Size = 0, begins: Micros = 0, ends: Micros = 0, stretch: Size = 0 }
+pub data FoundContact { track: Size = 0, begins: Micros = 0, ends: Micros = 0, stretch: Size = 0 }
 
-// A touch within one stretch, from a fraction of the way along one leg to a fraction of another.
-data Hit { stretch: Size = 0, track: Size = 0, legs: u16 = 0, begins: F32 = 0.0, ends: F32 = 0.0 }
+// A box's touches on one stretch, from a fraction of the way along one leg to a fraction of
+// another.
+data Meeting {
+  stretch: Size = 0,
+  track: Size = 0,
+  legs: u16 = 0,
+  begins: F32 = 0.0,
+  ends: F32 = 0.0,
+}
 
 // Whether the vector loops find a touch between one box and the shuttle on one stretch.
 pub spec fn meets(scene: Scene, track: Size, stretch: Stretch) -> Bool {
   opaque
-  track < scene.ids.size and scene.is_near(track, stretch) and is_hit(scene, track, stretch)
+  track < scene.ids.size and scene.is_near(track, stretch) and sweep_finds(scene, track, stretch)
 }
 
 pub spec fn first_meeting(scene: Scene, track: Size, stretch: Stretch) -> Int {
@@ -34,8 +41,8 @@ pub spec fn first_meeting(scene: Scene, track: Size, stretch: Stretch) -> Int {
 
   require track < scene.ids.size
 
-  hit = Hit(0, track, scene.box(track), stretch, scene.size)
-  time_at(stretch, first_lane(hit.legs), hit.begins)
+  meeting = Meeting(0, track, scene.box(track), stretch, scene.size)
+  time_at(stretch, first_lane(meeting.legs), meeting.begins)
 }
 
 pub spec fn last_meeting(scene: Scene, track: Size, stretch: Stretch) -> Int {
@@ -43,8 +50,8 @@ pub spec fn last_meeting(scene: Scene, track: Size, stretch: Stretch) -> Int {
 
   require track < scene.ids.size
 
-  hit = Hit(0, track, scene.box(track), stretch, scene.size)
-  time_at(stretch, last_lane(hit.legs), hit.ends)
+  meeting = Meeting(0, track, scene.box(track), stretch, scene.size)
+  time_at(stretch, last_lane(meeting.legs), meeting.ends)
 }
 
 // A track has a contact if it overlaps now, or meets the shuttle on any stretch of the path.
@@ -121,14 +128,19 @@ pub spec fn first_meets_on(scene: Scene, track: Size, course: [Stretch], n: Int)
   course.find_where(stretch => meets(scene, track, stretch)) is some(first) and first == n
 }
 
-// Whether it's the earliest touch on a course, whose position in its batch is `first`.
-pub spec fn is_threat_on(threat: Touch?, scene: Scene, course: [Stretch], first: Int) -> Bool {
-  touch = threat
+// Whether it's the earliest contact on a course, whose position in its batch is `first`.
+pub spec fn is_threat_on(
+  threat: FoundContact?,
+  scene: Scene,
+  course: [Stretch],
+  first: Int,
+) -> Bool {
+  found = threat
     else return every track in 0..scene.ids.size { not has_contact(scene, track, course) }
-  touch.is_on(scene, course, first) and is_earliest(scene, touch.track, course)
+  found.is_on(scene, course, first) and is_earliest(scene, found.track, course)
 }
 
-pub spec fn Touch.is_on(self, scene: Scene, course: [Stretch], first: Int) -> Bool {
+pub spec fn FoundContact.is_on(self, scene: Scene, course: [Stretch], first: Int) -> Bool {
   @track < scene.ids.size
     and has_contact(scene, @track, course)
     and @begins == contact_begins(scene, @track, course)
@@ -138,51 +150,54 @@ pub spec fn Touch.is_on(self, scene: Scene, course: [Stretch], first: Int) -> Bo
 }
 
 // This keeps its lists from one batch to the next, and only the first part of each is in use.
-pub type Finder {
+pub type ContactFinder {
   pairs: Pairs = Pairs(),
-  hits: List<Hit> = [],
-  hit_count: Size = 0,
-  next_hit: Size = 0,
-  touches: List<Touch> = [],
-  touch_count: Size = 0,
-  // Where each track's touch is, if it has one. The other entries are left over from earlier paths.
+  meetings: List<Meeting> = [],
+  meeting_count: Size = 0,
+  next_meeting: Size = 0,
+  found: List<FoundContact> = [],
+  found_count: Size = 0,
+  // Where each track's contact is, if it has one. The other entries are left over from earlier
+  // paths.
   places: List<Size>,
 }
 
-pub fn Finder.new(scene: Scene) -> Finder { Finder { places: List.filled(scene.ids.size, 0) } }
+pub fn ContactFinder.new(scene: Scene) -> ContactFinder {
+  ContactFinder { places: List.filled(scene.ids.size, 0) }
+}
 
-pub spec fn Finder.is_for(self, scene: Scene) -> Bool { @places.size == scene.ids.size }
+pub spec fn ContactFinder.is_for(self, scene: Scene) -> Bool { @places.size == scene.ids.size }
 
-// Whether it has all the hits in a batch, and has used up just those before some stretch.
-pub spec fn Finder.is_at(self, scene: Scene, stretches: [Stretch], position: Int) -> Bool {
+// Whether it has all the meetings in a batch, and has used up just those before some stretch.
+pub spec fn ContactFinder.is_at(self, scene: Scene, stretches: [Stretch], position: Int) -> Bool {
   opaque
-  @next_hit <= @hit_count <= @hits.size
-    and are_hits_on(@hits[..@hit_count], scene, stretches)
-    and every at in 0..@hit_count { (at < @next_hit) == (@hits[at].stretch < position) }
+  @next_meeting <= @meeting_count <= @meetings.size
+    and are_meetings_on(@meetings[..@meeting_count], scene, stretches)
+    and every at in 0..@meeting_count { (at < @next_meeting) == (@meetings[at].stretch < position) }
 }
 
 // Searches each path in a batch.
-pub simd fn Finder.search(edit self, scene: Scene, nearby: Nearby, batch: Batch) {
+pub simd fn ContactFinder.search(edit self, scene: Scene, nearby: Nearby, batch: Batch) {
   proved require nearby.is_ready(scene, batch.all())
   claim @is_at(scene, batch.all(), 0)
 
   stretches = batch.all()
   queue_pairs(edit @pairs, scene, nearby, stretches)
 
-  // Whether a pair touches can't be predicted, so each is written, and only a hit is counted.
-  make_room(edit @hits, @pairs.size, Hit {})
-  edit hits = @hits[..]
+  // Whether a pair touches can't be predicted, so each is written, and only a meeting is counted.
+  make_room(edit @meetings, @pairs.size, Meeting {})
+  edit meetings = @meetings[..]
   var count = 0
   size = scene.size
   while @pairs.size > 0 {
     decreases @pairs.size
     invariant are_waiting(@pairs, scene, nearby, stretches)
     invariant every at in 0..count {
-      hits[at].is_on(scene, stretches)
-        and every before in 0..at { hits[before].stretch <= hits[at].stretch }
+      meetings[at].is_on(scene, stretches)
+        and every before in 0..at { meetings[before].stretch <= meetings[at].stretch }
     }
 
-    invariant count == 0 or every n in 0..hits[count - 1].stretch {
+    invariant count == 0 or every n in 0..meetings[count - 1].stretch {
       every track in 0..scene.ids.size { not @pairs.has(nearby, n, track) }
     }
 
@@ -190,19 +205,19 @@ pub simd fn Finder.search(edit self, scene: Scene, nearby: Nearby, batch: Batch)
       every track in 0..scene.ids.size {
         if meets(scene, track, stretches[n]) {
           @pairs.has(nearby, n, track)
-            or any at in 0..count { hits[at].stretch == n and hits[at].track == track }
+            or any at in 0..count { meetings[at].stretch == n and meetings[at].track == track }
         }
       }
     }
 
     pair = @pairs.next(scene, nearby)
-    hit = Hit(pair.stretch, pair.track, pair.box, stretches[pair.stretch], size)
-    hits[count] = hit
-    count += Int(hit.legs != 0)
+    meeting = Meeting(pair.stretch, pair.track, pair.box, stretches[pair.stretch], size)
+    meetings[count] = meeting
+    count += Int(meeting.legs != 0)
   }
 
   proof @pairs.has_none(nearby)
-  (@hit_count, @next_hit) = (count, 0)
+  (@meeting_count, @next_meeting) = (count, 0)
 }
 
 inline fn queue_pairs(edit pairs: Pairs, scene: Scene, nearby: Nearby, stretches: [Stretch]) {
@@ -233,18 +248,18 @@ inline fn end_time(stretch: Stretch) -> F32 {
 }
 
 // It has no legs if the box misses.
-inline fn Hit.new(
+inline fn Meeting.new(
   position: Size,
   track: Size,
   box: MovingBox,
   stretch: Stretch,
   size: HalfSize,
-) -> Hit {
+) -> Meeting {
   claim result.legs == 0 or (0.0 <= result.begins <= 1.0 and 0.0 <= result.ends <= 1.0)
 
   found = overlaps(box, as_planned(stretch, size))
   legs = both(found.touching, stretch.used())
-  Hit {
+  Meeting {
     stretch: position,
     track,
     legs,
@@ -254,13 +269,13 @@ inline fn Hit.new(
 }
 
 // Adds the contacts on each path in turn to a list, and returns the earliest.
-pub inline fn Finder.next_path(
+pub inline fn ContactFinder.next_path(
   edit self,
   scene: Scene,
   batch: Batch,
   path: Size,
   edit contacts: List<Contact>,
-) -> Touch? {
+) -> FoundContact? {
   require path < batch.path_count()
   proved require @is_for(scene),
     @is_at(scene, batch.all(), batch.first_of(path)),
@@ -270,144 +285,149 @@ pub inline fn Finder.next_path(
   claim (old contacts).is_prefix_of(contacts)
   claim are_contacts_on(contacts[old contacts.size..], scene, batch.course(path))
   claim is_threat_on(result, scene, batch.course(path), batch.first_of(path))
-  claim @has_touches_on(scene, batch.course(path), batch.first_of(path))
+  claim @has_found_on(scene, batch.course(path), batch.first_of(path))
 
   (first, end) = (batch.first_of(path), batch.first_of(path + 1))
-  make_room(edit @touches, scene.overlapping.size + @hit_count + 1, Touch {})
+  make_room(edit @found, scene.overlapping.size + @meeting_count + 1, FoundContact {})
   (count, at) = gather(
-    edit @touches,
+    edit @found,
     edit @places,
-    @hits[..@hit_count],
-    @next_hit,
+    @meetings[..@meeting_count],
+    @next_meeting,
     scene,
     batch.all(),
     first,
     end,
   )
-  (@next_hit, @touch_count) = (at, count)
-  add_in_order(edit contacts, edit @touches[..count], scene, batch.course(path), first)
+  (@next_meeting, @found_count) = (at, count)
+  add_in_order(edit contacts, edit @found[..count], scene, batch.course(path), first)
 }
 
-// The touches behind the latest path's contacts.
-pub inline fn Finder.latest_touches(self) -> [Touch] { @touches[..@touch_count] }
+// The latest path's contacts, as they were found.
+pub inline fn ContactFinder.latest_found(self) -> [FoundContact] { @found[..@found_count] }
 
-pub spec fn Finder.has_touches_on(self, scene: Scene, course: [Stretch], first: Int) -> Bool {
-  @touch_count <= @touches.size and are_listed(@touches[..@touch_count], scene, course, first)
+pub spec fn ContactFinder.has_found_on(self, scene: Scene, course: [Stretch], first: Int) -> Bool {
+  @found_count <= @found.size and are_listed(@found[..@found_count], scene, course, first)
 }
 
-// Whether there's one touch for each contact, and the first is the threat.
-pub spec fn are_listed(touches: [Touch], scene: Scene, course: [Stretch], first: Int) -> Bool {
-  are_touches_on(touches, scene, course, first)
-    and is_threat_on(touches.first(), scene, course, first)
+// Whether each contact is there once, and the first is the threat.
+pub spec fn are_listed(found: [FoundContact], scene: Scene, course: [Stretch], first: Int) -> Bool {
+  are_found_on(found, scene, course, first) and is_threat_on(found.first(), scene, course, first)
 }
 
-// Returns the earliest touch. The course and its position are just for the proof.
+// Returns the earliest contact. The course and its position are just for the proof.
 inline fn add_in_order(
   edit contacts: List<Contact>,
-  edit touches: [Touch],
+  edit found: [FoundContact],
   scene: Scene,
   _course: [Stretch],
   _first: Size,
-) -> Touch? {
-  proved require are_touches_on(touches, scene, _course, _first)
+) -> FoundContact? {
+  proved require are_found_on(found, scene, _course, _first)
   claim (old contacts).is_prefix_of(contacts)
   claim are_contacts_on(contacts[old contacts.size..], scene, _course)
   claim is_threat_on(result, scene, _course, _first)
-  claim are_listed(touches, scene, _course, _first)
+  claim are_listed(found, scene, _course, _first)
 
-  touches.sort_by(touch => (touch.begins, touch.track))
-  for n, touch in touches {
+  found.sort_by(one => (one.begins, one.track))
+  for n, one in found {
     invariant contacts.size == old contacts.size + n and (old contacts).is_prefix_of(contacts)
 
-    contacts.push(touch.contact(scene))
+    contacts.push(one.contact(scene))
   }
 
-  proof touches_make_contacts(contacts[old contacts.size..], touches, scene, _course, _first)
-  touches.first()
+  proof what_is_found_makes_the_contacts(
+    contacts[old contacts.size..],
+    found,
+    scene,
+    _course,
+    _first,
+  )
+  found.first()
 }
 
-// Turns the hits on the stretches from `first` to `end` into touches. Returns how many there are,
-// and where the next path's hits start.
+// Turns the meetings on the stretches from `first` to `end` into contacts. Returns how many there
+// are, and where the next path's meetings start.
 inline fn gather(
-  edit touches: [Touch],
+  edit found: [FoundContact],
   edit places: [Size],
-  hits: [Hit],
-  first_hit: Size,
+  meetings: [Meeting],
+  from: Size,
   scene: Scene,
   stretches: [Stretch],
   first: Size,
   end: Size,
 ) -> (Size, Size) {
   proved require first <= end <= stretches.size,
-    first_hit <= hits.size,
-    are_hits_on(hits, scene, stretches)
-  proved require scene.overlapping.size + hits.size < touches.size
+    from <= meetings.size,
+    are_meetings_on(meetings, scene, stretches)
+  proved require scene.overlapping.size + meetings.size < found.size
   proved require places.size == scene.ids.size, runs_forward(stretches[first..end])
-  proved require every at in 0..hits.size { (at < first_hit) == (hits[at].stretch < first) }
-  claim result.1 <= hits.size
-    and every at in 0..hits.size { (at < result.1) == (hits[at].stretch < end) }
-  claim result.0 <= touches.size
-    and are_touches_on(touches[..result.0], scene, stretches[first..end], first)
+  proved require every at in 0..meetings.size { (at < from) == (meetings[at].stretch < first) }
+  claim result.1 <= meetings.size
+    and every at in 0..meetings.size { (at < result.1) == (meetings[at].stretch < end) }
+  claim result.0 <= found.size
+    and are_found_on(found[..result.0], scene, stretches[first..end], first)
 
   spec course = stretches[first..end]
   for n, track in scene.overlapping {
     invariant every m in 0..n {
-      touches[m] == Touch { track: scene.overlapping[m] }
+      found[m] == FoundContact { track: scene.overlapping[m] }
         and scene.overlapping[m] < places.size
         and places[scene.overlapping[m]] == m
     }
 
-    (places[track], touches[n]) = (n, Touch { track })
+    (places[track], found[n]) = (n, FoundContact { track })
   }
 
-  var count = scene.overlapping.size, at = first_hit
-  while at < hits.size and hits[at].stretch < end {
-    decreases hits.size - at
-    invariant first_hit <= at <= hits.size and count <= scene.overlapping.size + at
-    invariant every done in 0..at { hits[done].stretch < end }
+  var count = scene.overlapping.size, at = from
+  while at < meetings.size and meetings[at].stretch < end {
+    decreases meetings.size - at
+    invariant from <= at <= meetings.size and count <= scene.overlapping.size + at
+    invariant every done in 0..at { meetings[done].stretch < end }
     invariant every n in 0..count {
-      touches[n].is_on(scene, course, first)
-        and touches[n].track < places.size
-        and places[touches[n].track] == n
+      found[n].is_on(scene, course, first)
+        and found[n].track < places.size
+        and places[found[n].track] == n
     }
 
     invariant every n in 0..count {
-      touches[n].ends == contact_ends(scene, touches[n].track, course)
-        or is_to_come(hits, at, end, touches[n].track, scene, stretches)
+      found[n].ends == contact_ends(scene, found[n].track, course)
+        or is_to_come(meetings, at, end, found[n].track, scene, stretches)
     }
 
-    invariant every track in scene.overlapping { has_touch(touches, places, count, track) }
-    invariant every done in first_hit..at {
-      if meets(scene, hits[done].track, stretches[hits[done].stretch]) {
-        has_touch(touches, places, count, hits[done].track)
+    invariant every track in scene.overlapping { has_found(found, places, count, track) }
+    invariant every done in from..at {
+      if meets(scene, meetings[done].track, stretches[meetings[done].stretch]) {
+        has_found(found, places, count, meetings[done].track)
       }
     }
 
-    hit = hits[at]
-    stretch = stretches[hit.stretch]
-    proof hit_is_meeting(hits, at, scene, stretches, first, end)
+    meeting = meetings[at]
+    stretch = stretches[meeting.stretch]
+    proof a_meeting_bounds_its_contact(meetings, at, scene, stretches, first, end)
     at += 1
-    if not scene.is_near(hit.track, stretch) { continue }
+    if not scene.is_near(meeting.track, stretch) { continue }
 
-    // A track's hits are in order of time, so the first has its beginning and the last has its end.
-    // Each is written as a new touch, which is only counted if the track has none yet.
-    touches[count] = Touch {
-      track: hit.track,
-      stretch: hit.stretch,
-      begins: time_in(stretch, first_lane(hit.legs), hit.begins),
+    // A track's meetings are in order of time, so the first has its beginning and the last has its
+    // end. Each is written as a new contact, which is only counted if the track has none yet.
+    found[count] = FoundContact {
+      track: meeting.track,
+      stretch: meeting.stretch,
+      begins: time_in(stretch, first_lane(meeting.legs), meeting.begins),
     }
 
-    earlier = min(places[hit.track], count)
-    place = if touches[earlier].track == hit.track { earlier } else { count }
-    places[hit.track] = place
-    touches[place].ends = time_in(stretch, last_lane(hit.legs), hit.ends)
+    earlier = min(places[meeting.track], count)
+    place = if found[earlier].track == meeting.track { earlier } else { count }
+    places[meeting.track] = place
+    found[place].ends = time_in(stretch, last_lane(meeting.legs), meeting.ends)
     count += Int(place == count)
   }
 
   (count, at)
 }
 
-inline fn Touch.contact(self, scene: Scene) -> Contact {
+inline fn FoundContact.contact(self, scene: Scene) -> Contact {
   Contact { id: scene.ids[@track], begins: @begins * 1us, ends: @ends * 1us }
 }
 

@@ -3,9 +3,9 @@
 import parallel
 import ./advice { Advice, advice_on, gentlest_clear, is_advice_on }
 import ./choice { is_blocked, is_choice, verdict }
-import ./contacts { Contact, Finder, are_contacts_on }
+import ./contacts { Contact, ContactFinder, are_contacts_on }
 import ./course { BadPath, Batch, Stretch, a_course_runs_forward, is_course_of }
-import ./hits { Forecaster, Outcome, a_hit_blocks, an_overlap_is_a_hit, is_outcome_of }
+import ./hits { HitFinder, Outcome, a_hit_blocks, an_overlap_is_a_hit, is_outcome_of }
 import ./margins { Hazard }
 import ./nearby { Nearby }
 import ./paths { Path, is_usable }
@@ -156,13 +156,13 @@ fn advise_part(
     }
   }
 
-  var batch = Batch(scene.size, horizon), nearby = Nearby(scene), finder = Finder(scene)
-  var forecaster = Forecaster(plans, heading, horizon), advised = List<PathAdvice>()
+  var batch = Batch(scene.size, horizon), nearby = Nearby(scene), finder = ContactFinder(scene)
+  var hit_finder = HitFinder(plans, heading, horizon), advised = List<PathAdvice>()
   order = gentlest_first(plans)
   advised.reserve_exact(paths.size)
   while advised.size < paths.size {
     decreases paths.size - advised.size
-    invariant finder.is_for(scene) and nearby.is_for(scene) and forecaster.is_for(plans, horizon)
+    invariant finder.is_for(scene) and nearby.is_for(scene) and hit_finder.is_for(plans, horizon)
     invariant advised.size <= paths.size and every p, one in advised {
       is_usable(paths[p], horizon.micros())
         and is_forecast_of(one, has_invalid_tracks, scene, paths[p], plans, horizon)
@@ -177,13 +177,13 @@ fn advise_part(
       proof a_course_runs_forward(course, own, scene.size, horizon.micros())
       var contacts = List<Contact>()
       _ = finder.next_path(scene, batch, path, edit contacts)
-      outcomes = forecaster.outcomes(
+      outcomes = hit_finder.outcomes(
         scene,
         hazards,
         nearby,
         batch,
         path,
-        finder.latest_touches(),
+        finder.latest_found(),
         plans,
         horizon,
       )

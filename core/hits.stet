@@ -4,7 +4,9 @@ part proofs/hits
 
 import ./cap { Cap }
 import ./choice { cap_of, is_blocked }
-import ./contacts { Touch, are_listed, contact_begins, first_meets_on, has_contact, is_earliest }
+import ./contacts {
+  FoundContact, are_listed, contact_begins, first_meets_on, has_contact, is_earliest,
+}
 import ./course { Batch, Micros, Stretch, runs_forward }
 import ./journey { Journey }
 import ./margins { Hazard }
@@ -12,7 +14,7 @@ import ./nearby { Nearby }
 import ./plans { BrakingPlan, Group, PlanLane, is_valid_plan, plan_lanes }
 import ./rows { greater }
 import ./scene { Scene }
-import ./sightings { Sighted, Sightings }
+import ./sightings { Sighting, Sightings, TimedSighting }
 import ./simulation { Simulation, lane_cap, simulated_horizon }
 import ./strikes { comes_from_behind, speed_toward }
 import ./trial { Trial, core_touch, is_run_into, is_touched_within }
@@ -20,7 +22,7 @@ import ./trial { Trial, core_touch, is_run_into, is_touched_within }
 // An object whose enlarged box touches the shuttle as it follows a plan.
 pub data Hit {
   id: u64,
-  time: Duration,  // When it first touches, counted from now.
+  time: Duration,  // When it first contacts, counted from now.
   // Whether the box is then wholly behind the shuttle's center, and at least as fast as the
   // shuttle.
   is_from_behind: Bool,
@@ -108,27 +110,24 @@ spec fn are_hits_of(
     }
 }
 
-// A hit's time, with its track's number in the scene.
-data Timed { time: Micros, track: Size }
-
 // This keeps its lists from one path to the next.
-pub type Forecaster {
+pub type HitFinder {
   groups: List<Group>,  // The plans as they're listed, eight at a time.
   plan_count: Size,
   simulation: Simulation,
   journey: Journey,
   trial: Trial = Trial(),
   sightings: Sightings = Sightings(),
-  timed: List<Timed> = [],
+  timed: List<TimedSighting> = [],
 }
 
-pub spec fn Forecaster.is_for(self, plans: [BrakingPlan], horizon: Duration) -> Bool {
+pub spec fn HitFinder.is_for(self, plans: [BrakingPlan], horizon: Duration) -> Bool {
   @plan_count == plans.size
     and identical(@simulation.horizon, simulated_horizon(horizon))
     and are_groups_of(@groups, plans)
 }
 
-pub fn Forecaster.new(plans: [BrakingPlan], heading: F64, horizon: Duration) -> Forecaster {
+pub fn HitFinder.new(plans: [BrakingPlan], heading: F64, horizon: Duration) -> HitFinder {
   proved require horizon >= 0s, every plan in plans { is_valid_plan(plan) }
   claim result.is_for(plans, horizon)
 
@@ -142,7 +141,7 @@ pub fn Forecaster.new(plans: [BrakingPlan], heading: F64, horizon: Duration) -> 
     groups.push(Group(plans, positions[g * plan_lanes..].first_items(plan_lanes)))
   }
 
-  Forecaster {
+  HitFinder {
     groups,
     plan_count: plans.size,
     simulation: Simulation(horizon),
@@ -150,17 +149,17 @@ pub fn Forecaster.new(plans: [BrakingPlan], heading: F64, horizon: Duration) -> 
   }
 }
 
-// Returns each plan's outcome on one of a batch's paths. `touches` are those of the path as it's
+// Returns each plan's outcome on one of a batch's paths. `contacts` are those of the path as it's
 // planned, earliest first, and `hazards` are the scene's boxes before they were rounded and padded.
 // The plans and the horizon are those that it was made with, and are just for the proof.
-pub fn Forecaster.outcomes(
+pub fn HitFinder.outcomes(
   edit self,
   scene: Scene,
   hazards: [Hazard],
   nearby: Nearby,
   batch: Batch,
   path: Size,
-  touches: [Touch],
+  contacts: [FoundContact],
   _plans: [BrakingPlan],
   _horizon: Duration,
 ) -> List<Outcome> {
@@ -169,7 +168,7 @@ pub fn Forecaster.outcomes(
     hazards.size == scene.ids.size
   proved require path < batch.path_count(),
     runs_forward(batch.course(path)),
-    are_listed(touches, scene, batch.course(path), batch.first_of(path))
+    are_listed(contacts, scene, batch.course(path), batch.first_of(path))
   claim @is_for(_plans, _horizon) and result.size == _plans.size
   claim every at, outcome in result {
     is_outcome_of(outcome, _plans[at], scene, batch.course(path), _horizon)
@@ -188,7 +187,7 @@ pub fn Forecaster.outcomes(
     plan = at % plan_lanes
     if plan == 0 { @simulation.run(batch, [path], @groups[at / plan_lanes]) }
 
-    sight(edit @sightings, edit @trial, scene, nearby, batch, @simulation, path, plan, touches)
+    sight(edit @sightings, edit @trial, scene, nearby, batch, @simulation, path, plan, contacts)
     if not @sightings.list.is_empty() { @journey.brake(@simulation.cap(path, plan)) }
     hits = hits_of(@sightings, edit @timed, @journey, scene, hazards)
     proof sightings_make_hits(
@@ -216,42 +215,41 @@ inline fn sight(
   simulation: Simulation,
   path: Size,
   plan: PlanLane,
-  touches: [Touch],
+  contacts: [FoundContact],
 ) {
   proved require nearby.is_ready(scene, batch.all()), simulation.has_timed(batch, path)
-  proved require are_listed(touches, scene, batch.course(path), batch.first_of(path))
+  proved require are_listed(contacts, scene, batch.course(path), batch.first_of(path))
 
   spec course = batch.course(path)
   spec cap = lane_cap(course, simulation.group, plan)
   claim are_sightings_of(sightings, scene, course, cap, simulation.horizon)
 
   sightings.reset(scene.ids.size)
-  for done, touch in touches {
+  for done, contact in contacts {
     invariant sightings.track_count() == scene.ids.size
       and keeps_early_times(sightings, scene, course, cap)
     invariant every track in 0..scene.ids.size {
       sightings.has(track)
-        == (is_early(scene, track, course, cap) and any n in 0..done { touches[n].track == track })
+        == (is_early(scene, track, course, cap) and any n in 0..done { contacts[n].track == track })
     }
 
-    if touch.begins <= simulation.group.onset[plan] {
-      sightings.add(touch.track, :as_planned(touch.begins))
+    if contact.begins <= simulation.group.onset[plan] {
+      sightings.add(contact.track, :as_planned(contact.begins))
     }
   }
 
   trial.sight_touches(scene, nearby, batch, simulation, path, plan, edit sightings)
 
   // At a graze, rounding can let the quick test of the threat find a touch that the trial doesn't.
-  threat = touches.first() else return
+  threat = contacts.first() else return
   if sightings.has(threat.track) { return }
-  sighting =
-    core_touch(scene, batch, simulation, path, plan, threat.track, threat.stretch) else return
-  sightings.add(threat.track, sighting)
+  when = core_touch(scene, batch, simulation, path, plan, threat.track, threat.stretch) else return
+  sightings.add(threat.track, when)
 }
 
 inline fn hits_of(
   sightings: Sightings,
-  edit timed: List<Timed>,
+  edit timed: List<TimedSighting>,
   journey: Journey,
   scene: Scene,
   hazards: [Hazard],
@@ -261,9 +259,10 @@ inline fn hits_of(
 
   timed.clear()
   for done, found in sightings.list {
-    invariant timed.size == done and every n in 0..done { timed[n].is_of(sightings.list[n]) }
+    invariant timed.size == done
+      and every n in 0..done { is_timed_from(timed[n], sightings.list[n]) }
 
-    timed.push(Timed { time: journey.time_of(found.sighting), track: found.track })
+    timed.push(TimedSighting { time: journey.time_of(found.when), track: found.track })
   }
 
   timed.sort_by(hit => (hit.time, hit.track))

@@ -9,6 +9,7 @@ import ./geometry { Vector, unit_vector }
 import ./motion { Motion }
 import ./padding { time_rounding }
 import ./rows { greater, lesser }
+import ./sightings { RoughTime }
 import ./ties { time_nudge }
 
 // Its times are the planned ones. `turned` adds up how far the facing has moved since the first
@@ -201,17 +202,11 @@ fn Visit.distance_in(self, elapsed: F64, cap: Cap) -> F64 {
   @leg.speed * free_for + (first + last) / 2.0 * slowing
 }
 
-// When the vector loops find a touch. A leg is known by its planned start.
-pub type Sighting =
-  | as_planned(Micros)
-  | on_entering(Micros)  // The box is there as the shuttle gets to this leg.
-  | on_leg(Micros, F64)  // It's later on this leg, at this many seconds from now.
-
 // The loops' padding keeps a touch within a leg from being late, but not the leg's own times.
-pub fn Journey.time_of(self, sighting: Sighting) -> Micros {
-  claim if sighting is :as_planned(time) { result == time }
+pub fn Journey.time_of(self, when: RoughTime) -> Micros {
+  claim if when is :as_planned(time) { result == time }
 
-  match sighting {
+  match when {
     :as_planned(time) => time
     :on_entering(leg) => @enters(@position_of(leg))
     :on_leg(leg, time) => {

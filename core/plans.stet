@@ -96,11 +96,11 @@ pub fn Group.new(plans: [BrakingPlan], positions: [Int]) -> Group {
   group
 }
 
-// Returns a bit for each lane that's spare, or whose plan doesn't brake before a touch begins.
-pub inline fn Group.hopeless(self, touch_begins: Int) -> u8 {
+// Returns a bit for each lane that's spare, or whose plan doesn't brake before a contact begins.
+pub inline fn Group.hopeless(self, contact_begins: Int) -> u8 {
   claim every p in 0..plan_lanes {
-    has_plan(result, p) == (has_plan(@spare, p) or touch_begins <= @onset[p])
+    has_plan(result, p) == (has_plan(@spare, p) or contact_begins <= @onset[p])
   }
 
-  @spare | u8.wrap(masks.bitmask_x16(p => touch_begins <= @onset[p % plan_lanes]))
+  @spare | u8.wrap(masks.bitmask_x16(p => contact_begins <= @onset[p % plan_lanes]))
 }

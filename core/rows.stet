@@ -27,7 +27,7 @@ pub inline fn first_lanes(count: Int) -> u16 {
   u16((1 << count) - 1)
 }
 
-// This gives some lane even if there's none, so that a miss can be written like a hit.
+// This gives some lane even if there's none, so that a miss can be written like a touch.
 pub inline fn first_lane(mask: u16) -> Lane {
   claim (mask == 0 or has_lane(mask, result)) and every k in 0..result { not has_lane(mask, k) }
 

@@ -3,7 +3,7 @@
 import parallel
 import ./choice { Braking, Chooser, is_choice, verdict }
 import ./contacts {
-  Contact, Finder, Touch, are_contacts_on, contact_begins, has_contact, is_threat_on,
+  Contact, ContactFinder, FoundContact, are_contacts_on, contact_begins, has_contact, is_threat_on,
 }
 import ./course { BadPath, Batch, Stretch, a_course_runs_forward, is_course_of, runs_forward }
 import ./nearby { Nearby }
@@ -152,8 +152,8 @@ fn survey(scene: Scene, paths: [Path], plans: [BrakingPlan], horizon: Duration) 
     found.paths.size == paths.size and found.answers(paths.size, scene, paths, plans, horizon)
   }
 
-  var batch = Batch(scene.size, horizon), nearby = Nearby(scene), finder = Finder(scene)
-  var chooser = Chooser(plans, horizon), threats = List<Touch?>(), found = Survey {}
+  var batch = Batch(scene.size, horizon), nearby = Nearby(scene), finder = ContactFinder(scene)
+  var chooser = Chooser(plans, horizon), threats = List<FoundContact?>(), found = Survey {}
   found.paths.reserve_exact(paths.size)
   found.contacts.reserve_exact(usual_contacts * paths.size)
   while found.paths.size < paths.size {
@@ -179,10 +179,10 @@ fn survey(scene: Scene, paths: [Path], plans: [BrakingPlan], horizon: Duration) 
 // Adds a finding for each path in a batch that has been searched, and lists their threats.
 inline fn Survey.add_contacts(
   edit self,
-  edit finder: Finder,
+  edit finder: ContactFinder,
   scene: Scene,
   batch: Batch,
-  edit threats: List<Touch?>,
+  edit threats: List<FoundContact?>,
 ) {
   proved require finder.is_for(scene), finder.is_at(scene, batch.all(), 0)
   proved require every p in 0..batch.path_count() { runs_forward(batch.course(p)) }

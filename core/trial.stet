@@ -5,7 +5,6 @@ part proofs/trial
 import masks
 import ./cap { Cap }
 import ./course { Area, Batch, HalfSize, Stretch }
-import ./journey { Sighting }
 import ./nearby { Nearby, Pairs }
 import ./padding { shuttle_padding }
 import ./plans { Group, PlanLane, has_plan, plan_lanes }
@@ -14,7 +13,7 @@ import ./rows {
   without_last_lane,
 }
 import ./scene { Scene }
-import ./sightings { Sightings }
+import ./sightings { RoughTime, Sightings }
 import ./simulation { Simulation, Timetable, arrival, lane_cap }
 import ./steps { Steps }
 import ./sweep { MovingBox, Slides, may_enter, may_touch, overlaps }
@@ -170,7 +169,7 @@ pub simd fn core_touch(
   plan: PlanLane,
   track: Size,
   position: Size,
-) -> Sighting? {
+) -> RoughTime? {
   proved require simulation.has_timed(batch, path), track < scene.ids.size
   proved require batch.first_of(path) <= position < batch.first_of(path + 1)
 
@@ -438,7 +437,7 @@ inline fn touch_on_leg(
   leaves: F32,
   cap: Cap,
   size: HalfSize,
-) -> Sighting? {
+) -> RoughTime? {
   steps = Steps(stretch, leg, enters, leaves, cap)
   for first in 0..steps.count() by lanes {
     slides = steps.slides(stretch, first, size)
@@ -513,8 +512,8 @@ pub simd fn Trial.sight_touches(
 
       track = @pairs.next(scene, nearby).track
       if sightings.has(track) { continue }
-      if first_touch(scene, track, batch.course(path), n, timing, cap, horizon) is some(sighting) {
-        sightings.add(track, sighting)
+      if first_touch(scene, track, batch.course(path), n, timing, cap, horizon) is some(when) {
+        sightings.add(track, when)
       }
     }
 
@@ -531,7 +530,7 @@ inline fn first_touch(
   timing: Timing,
   cap: Cap,
   horizon: F32,
-) -> Sighting? {
+) -> RoughTime? {
   proved require may_be_touched(scene, track, course, cap, horizon, n)
   proved require timing.is_for(course, cap, horizon, n)
   claim (result is not none)

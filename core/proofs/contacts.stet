@@ -1,142 +1,144 @@
-// What the finder knows as it goes, and the lemmas that turn its hits into contacts.
+// What the finder knows as it goes, and the lemmas that turn its meetings into contacts.
 
 part of contacts
 
-spec fn may_be_hit(scene: Scene, track: Size, stretch: Stretch) -> Bool {
+spec fn may_meet(scene: Scene, track: Size, stretch: Stretch) -> Bool {
   track < scene.ids.size
     and may_enter(scene.box(track), stretch.area, stretch.start_time[0], end_time(stretch))
 }
 
-spec fn is_hit(scene: Scene, track: Size, stretch: Stretch) -> Bool {
-  may_be_hit(scene, track, stretch)
-    and Hit(0, track, scene.box(track), stretch, scene.size).legs != 0
+spec fn sweep_finds(scene: Scene, track: Size, stretch: Stretch) -> Bool {
+  may_meet(scene, track, stretch)
+    and Meeting(0, track, scene.box(track), stretch, scene.size).legs != 0
 }
 
 spec fn are_waiting(pairs: Pairs, scene: Scene, nearby: Nearby, stretches: [Stretch]) -> Bool {
   pairs.is_from(nearby) and pairs.is_in_order(stretches.size) and every n: Size {
     every track in 0..scene.ids.size {
-      if pairs.has(nearby, n, track) {
-        n < stretches.size and may_be_hit(scene, track, stretches[n])
-      }
+      if pairs.has(nearby, n, track) { n < stretches.size and may_meet(scene, track, stretches[n]) }
     }
   }
 }
 
-spec fn Hit.is_on(self, scene: Scene, stretches: [Stretch]) -> Bool {
+spec fn Meeting.is_on(self, scene: Scene, stretches: [Stretch]) -> Bool {
   opaque
   @stretch < stretches.size
     and @track < scene.ids.size
-    and is_hit(scene, @track, stretches[@stretch])
-    and identical(self, Hit(@stretch, @track, scene.box(@track), stretches[@stretch], scene.size))
+    and sweep_finds(scene, @track, stretches[@stretch])
+    and identical(
+      self,
+      Meeting(@stretch, @track, scene.box(@track), stretches[@stretch], scene.size),
+    )
 }
 
-// Whether they're all real, and in order, and there's one for each meeting.
-spec fn are_hits_on(hits: [Hit], scene: Scene, stretches: [Stretch]) -> Bool {
-  (every at, hit in hits {
-    hit.is_on(scene, stretches) and every before in 0..at { hits[before].stretch <= hit.stretch }
+// Whether they're all real, and in order, and none is missing.
+spec fn are_meetings_on(meetings: [Meeting], scene: Scene, stretches: [Stretch]) -> Bool {
+  (every at, meeting in meetings {
+    meeting.is_on(scene, stretches)
+      and every before in 0..at { meetings[before].stretch <= meeting.stretch }
   })
     and every n in 0..stretches.size {
       every track in 0..scene.ids.size {
         if meets(scene, track, stretches[n]) {
-          any hit in hits { hit.stretch == n and hit.track == track }
+          any meeting in meetings { meeting.stretch == n and meeting.track == track }
         }
       }
     }
 }
 
-spec fn has_touch(touches: [Touch], places: [Size], count: Int, track: Size) -> Bool {
+spec fn has_found(found: [FoundContact], places: [Size], count: Int, track: Size) -> Bool {
   track < places.size
-    and places[track] < count <= touches.size
-    and touches[places[track]].track == track
+    and places[track] < count <= found.size
+    and found[places[track]].track == track
 }
 
 spec fn is_to_come(
-  hits: [Hit],
+  meetings: [Meeting],
   from: Int,
   end: Int,
   track: Size,
   scene: Scene,
   stretches: [Stretch],
 ) -> Bool {
-  any at in max(from, 0)..hits.size {
-    hits[at].track == track
-      and hits[at].stretch < min(end, stretches.size)
-      and meets(scene, track, stretches[hits[at].stretch])
+  any at in max(from, 0)..meetings.size {
+    meetings[at].track == track
+      and meetings[at].stretch < min(end, stretches.size)
+      and meets(scene, track, stretches[meetings[at].stretch])
   }
 }
 
-// A track's first hit on a path has its contact's beginning, and its last has the end.
-proof fn hit_is_meeting(
-  hits: [Hit],
+// A track's first meeting on a path has its contact's beginning, and its last has the end.
+proof fn a_meeting_bounds_its_contact(
+  meetings: [Meeting],
   at: Int,
   scene: Scene,
   stretches: [Stretch],
   first: Int,
   end: Int,
 ) {
-  require are_hits_on(hits, scene, stretches), 0 <= at < hits.size
-  require 0 <= first <= hits[at].stretch < end <= stretches.size
+  require are_meetings_on(meetings, scene, stretches), 0 <= at < meetings.size
+  require 0 <= first <= meetings[at].stretch < end <= stretches.size
 
-  spec (hit, course) = (hits[at], stretches[first..end])
-  spec stretch = stretches[hit.stretch]
-  claim hit.track < scene.ids.size
-    and meets(scene, hit.track, stretch) == scene.is_near(hit.track, stretch)
-  claim if meets(scene, hit.track, stretch) { has_contact(scene, hit.track, course) }
-  claim if meets(scene, hit.track, stretch) {
-    (contact_begins(scene, hit.track, course) == time_at(stretch, first_lane(hit.legs), hit.begins)
-        and first_meets_on(scene, hit.track, course, hit.stretch - first))
-      or scene.overlapping.has(hit.track)
+  spec (meeting, course) = (meetings[at], stretches[first..end])
+  spec stretch = stretches[meeting.stretch]
+  claim meeting.track < scene.ids.size
+    and meets(scene, meeting.track, stretch) == scene.is_near(meeting.track, stretch)
+  claim if meets(scene, meeting.track, stretch) { has_contact(scene, meeting.track, course) }
+  claim if meets(scene, meeting.track, stretch) {
+    (contact_begins(scene, meeting.track, course)
+          == time_at(stretch, first_lane(meeting.legs), meeting.begins)
+        and first_meets_on(scene, meeting.track, course, meeting.stretch - first))
+      or scene.overlapping.has(meeting.track)
       or any done in 0..at {
-        hits[done].track == hit.track
-          and first <= hits[done].stretch < end
-          and meets(scene, hit.track, stretches[hits[done].stretch])
+        meetings[done].track == meeting.track
+          and first <= meetings[done].stretch < end
+          and meets(scene, meeting.track, stretches[meetings[done].stretch])
       }
   }
 
-  claim if meets(scene, hit.track, stretch) {
-    contact_ends(scene, hit.track, course) == time_at(stretch, last_lane(hit.legs), hit.ends)
-      or is_to_come(hits, at + 1, end, hit.track, scene, stretches)
+  claim if meets(scene, meeting.track, stretch) {
+    contact_ends(scene, meeting.track, course)
+        == time_at(stretch, last_lane(meeting.legs), meeting.ends)
+      or is_to_come(meetings, at + 1, end, meeting.track, scene, stretches)
   }
 
-  prove hit.is_on(scene, stretches)
-  prove identical(course[hit.stretch - first], stretch)
+  prove meeting.is_on(scene, stretches)
+  prove identical(course[meeting.stretch - first], stretch)
 }
 
-// Whether there's one touch for each track that has a contact, and no other.
-spec fn are_touches_on(touches: [Touch], scene: Scene, course: [Stretch], first: Int) -> Bool {
-  (every n, touch in touches {
-    touch.is_on(scene, course, first)
-      and touch.ends == contact_ends(scene, touch.track, course)
-      and every m in 0..n { touches[m].track != touch.track }
+// Whether there's one for each track that has a contact, and no other.
+spec fn are_found_on(found: [FoundContact], scene: Scene, course: [Stretch], first: Int) -> Bool {
+  (every n, one in found {
+    one.is_on(scene, course, first)
+      and one.ends == contact_ends(scene, one.track, course)
+      and every m in 0..n { found[m].track != one.track }
   })
     and every track in 0..scene.ids.size {
       if has_contact(scene, track, course) {
-        any touch in touches { touch.track == track }
+        any one in found { one.track == track }
       }
     }
 }
 
-proof fn touches_make_contacts(
+proof fn what_is_found_makes_the_contacts(
   contacts: [Contact],
-  touches: [Touch],
+  found: [FoundContact],
   scene: Scene,
   course: [Stretch],
   first: Int,
 ) {
-  require are_touches_on(touches, scene, course, first), contacts.size == touches.size
-  require every n, touch in touches {
-    contacts[n].id == scene.ids[touch.track]
-      and contacts[n].begins.micros() == touch.begins
-      and contacts[n].ends.micros() == touch.ends
-      and every m in 0..n {
-        (touches[m].begins, touches[m].track) <= (touch.begins, touch.track)
-      }
+  require are_found_on(found, scene, course, first), contacts.size == found.size
+  require every n, one in found {
+    contacts[n].id == scene.ids[one.track]
+      and contacts[n].begins.micros() == one.begins
+      and contacts[n].ends.micros() == one.ends
+      and every m in 0..n { (found[m].begins, found[m].track) <= (one.begins, one.track) }
   }
 
   claim are_contacts_on(contacts, scene, course)
 
-  spec tracks = touches.map(touch => touch.track)
-  prove every n, touch in touches { tracks[n] == touch.track and tracks.has(touch.track) }
+  spec tracks = found.map(one => one.track)
+  prove every n, one in found { tracks[n] == one.track and tracks.has(one.track) }
   prove are_contacts_of(contacts, tracks, scene, course)
 }
 
@@ -163,10 +165,10 @@ proof fn a_meeting_is_on_its_stretch(scene: Scene, track: Size, course: [Stretch
   claim course[n].begins <= last_meeting(scene, track, course[n]) <= course[n].ends[lanes - 1]
 
   spec stretch = course[n]
-  spec hit = Hit(0, track, scene.box(track), stretch, scene.size)
-  spec (first, last) = (first_lane(hit.legs), last_lane(hit.legs))
-  a_part_is_within(hit.begins, stretch.ends[first] - stretch.starts(first))
-  a_part_is_within(hit.ends, stretch.ends[last] - stretch.starts(last))
+  spec meeting = Meeting(0, track, scene.box(track), stretch, scene.size)
+  spec (first, last) = (first_lane(meeting.legs), last_lane(meeting.legs))
+  a_part_is_within(meeting.begins, stretch.ends[first] - stretch.starts(first))
+  a_part_is_within(meeting.ends, stretch.ends[last] - stretch.starts(last))
 }
 
 // A contact takes in every meeting on its path, so none is earlier than the threat.
@@ -202,8 +204,9 @@ pub spec fn is_leg(stretch: Stretch, k: Lane, size: HalfSize, slide: ExactSlide)
     and identical(size.width, F32(slide.half_size.y))
 }
 
-// A box that really touches the shuttle on a leg is a hit there, whose times take in that moment.
-pub proof fn a_touch_is_a_hit(
+// A box that really touches the shuttle on a leg is a meeting there, whose times take in that
+// moment.
+pub proof fn a_touch_is_a_meeting(
   found: MovingBox,
   box: ExactBox,
   stretch: Stretch,
@@ -214,10 +217,12 @@ pub proof fn a_touch_is_a_hit(
 ) {
   require found.pads(box), is_leg(stretch, k, size, slide), really_touch(box, slide, fraction)
 
-  spec hit = Hit(0, 0, found, stretch, size)
-  claim hit.legs != 0
-  claim first_lane(hit.legs) < k or (first_lane(hit.legs) == k and F64(hit.begins) <= fraction)
-  claim k < last_lane(hit.legs) or (last_lane(hit.legs) == k and fraction <= F64(hit.ends))
+  spec meeting = Meeting(0, 0, found, stretch, size)
+  claim meeting.legs != 0
+  claim first_lane(meeting.legs) < k
+    or (first_lane(meeting.legs) == k and F64(meeting.begins) <= fraction)
+  claim k < last_lane(meeting.legs)
+    or (last_lane(meeting.legs) == k and fraction <= F64(meeting.ends))
 
   spec travel = F64(stretch.travel[k])
   travel_adds_up(stretch.travel[k], slide.length)
@@ -228,7 +233,7 @@ pub proof fn a_touch_is_a_hit(
     travel + slide.length.abs(),
   )
   overlaps_finds_every_touch(found, box, as_planned(stretch, size), k, slide, travel, fraction)
-  prove has_lane(hit.legs, k)
+  prove has_lane(meeting.legs, k)
 }
 
 proof fn travel_adds_up(travel: F32, length: F64) {

@@ -1,4 +1,4 @@
-// What the forecaster knows as it goes, and the lemmas that tie its hits to the choice of a plan.
+// What the hit finder knows as it goes, and the lemmas that tie its hits to the choice of a plan.
 
 part of hits
 
@@ -10,7 +10,7 @@ spec fn are_groups_of(groups: [Group], plans: [BrakingPlan]) -> Bool {
 spec fn keeps_early_times(sightings: Sightings, scene: Scene, course: [Stretch], cap: Cap) -> Bool {
   every found in sightings.list {
     if is_early(scene, found.track, course, cap) {
-      found.sighting is :as_planned(time) and time == contact_begins(scene, found.track, course)
+      found.when is :as_planned(time) and time == contact_begins(scene, found.track, course)
     }
   }
 }
@@ -29,23 +29,24 @@ spec fn are_sightings_of(
     }
 }
 
-spec fn Timed.is_of(self, found: Sighted) -> Bool {
-  @track == found.track and if found.sighting is :as_planned(time) { @time == time } else { true }
+spec fn is_timed_from(timed: TimedSighting, found: Sighting) -> Bool {
+  timed.track == found.track
+    and if found.when is :as_planned(time) { timed.time == time } else { true }
 }
 
 // Whether there's one for each sighting, and they're in order.
-spec fn are_timed(timed: [Timed], sightings: Sightings) -> Bool {
+spec fn are_timed(timed: [TimedSighting], sightings: Sightings) -> Bool {
   (every found in sightings.list {
     any one in timed { one.track == found.track }
   })
     and every n, one in timed {
-      (any found in sightings.list { one.is_of(found) }) and every m in 0..n {
+      (any found in sightings.list { is_timed_from(one, found) }) and every m in 0..n {
         timed[m].track != one.track and (timed[m].time, timed[m].track) <= (one.time, one.track)
       }
     }
 }
 
-spec fn are_made_from(hits: [Hit], timed: [Timed], scene: Scene) -> Bool {
+spec fn are_made_from(hits: [Hit], timed: [TimedSighting], scene: Scene) -> Bool {
   hits.size == timed.size and every n, one in timed {
     one.track < scene.ids.size
       and hits[n].id == scene.ids[one.track]
@@ -55,7 +56,7 @@ spec fn are_made_from(hits: [Hit], timed: [Timed], scene: Scene) -> Bool {
 
 proof fn sightings_make_hits(
   outcome: Outcome,
-  timed: [Timed],
+  timed: [TimedSighting],
   sightings: Sightings,
   plan: BrakingPlan,
   scene: Scene,
