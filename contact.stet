@@ -10,13 +10,14 @@ import ./core/choice
 import ./core/contacts
 import ./core/forecast { advise_paths, an_overlap_is_always_hit, is_forecast_of }
 import ./core/geometry
-import ./core/hits
-import ./core/margins { Hazard, are_valid_settings, enlarge }
+import ./core/hits { ExactScene }
+import ./core/margins { are_valid_settings }
 import ./core/paths { is_usable, is_valid_move, is_valid_shuttle, time_of }
 import ./core/plans { is_valid_plan }
-import ./core/scene { Scene, an_overlap_is_listed, is_scene_of, really_overlaps }
+import ./core/scene { Scene, an_overlap_is_listed, really_overlaps }
+import ./core/setup { Setup }
 import ./core/survey { an_overlap_is_reported, earliest_is_first, is_report_on, path_reports }
-import ./core/tracks { faults, invalid_ids, is_valid, screen }
+import ./core/tracks { Screened, are_invalid_tracks_of, is_valid, screen, valid_tracks }
 
 pub type Vector = geometry.Vector
 pub type Track = tracks.Track
@@ -69,22 +70,11 @@ pub fn assess(
   claim terminates
 
   // The tracks have no say in this, so no bad track can cost the caller the others' answers.
-  claim succeeds
-    == (is_valid_shuttle(shuttle)
-      and are_valid_settings(settings)
-      and plans.all(plan => is_valid_plan(plan))
-      and candidates.all(path => is_usable(path, settings.horizon.micros())))
-
-  // A refusal names something that really is wrong.
-  claim if fails :bad_shuttle { not is_valid_shuttle(shuttle) }
-  claim if fails :bad_settings { not are_valid_settings(settings) }
-  claim if fails :bad_plan(at) { plans.get(at) is some(plan) and not is_valid_plan(plan) }
-  claim if fails :bad_move(p, m) { has_bad_move(candidates, p, m) }
-  claim if fails :short_path(p) { has_short_path(candidates, p, settings.horizon) }
+  claim succeeds == is_acceptable(shuttle, candidates, plans, settings)
+  claim if fails Problem(problem) { problem.is_real(shuttle, candidates, plans, settings) }
 
   claim if succeeds {
-    result.invalid.map(track => track.id) == invalid_ids(objects, settings.clock_allowance)
-      and result.invalid.map(track => track.fault) == faults(objects, settings.clock_allowance)
+    are_invalid_tracks_of(result.invalid, objects, settings.clock_allowance)
   }
 
   claim if succeeds { result.paths.size == candidates.size }
@@ -96,22 +86,15 @@ pub fn assess(
 
   // Each report is the answer for its own path, among just the valid tracks.
   claim if succeeds {
-    any seen: Scene {
-      is_scene_of(
-        seen,
-        shuttle,
-        objects.filter(track => is_valid(track, settings.clock_allowance)),
-        settings,
-      )
-        and every p, path in result.paths {
-          is_report_on(path, result.invalid.size > 0, seen, candidates[p], plans, settings.horizon)
-        }
+    any seen: Setup {
+      seen.is_of(shuttle, objects, plans, settings)
+        and every p, path in result.paths { is_report_on(path, seen, candidates[p]) }
     }
   }
 
   // An object that already overlaps is at exactly zero on every path, and no plan is clear of it.
   claim if succeeds {
-    every track in objects.filter(track => is_valid(track, settings.clock_allowance)) {
+    every track in valid_tracks(objects, settings.clock_allowance) {
       if really_overlaps(track, shuttle, settings) {
         every path in result.paths { path.has_overlap(track.id) }
       }
@@ -127,36 +110,25 @@ pub fn assess(
     }
   }
 
-  check(shuttle, plans, settings)
-  screened = screen(objects, settings.clock_allowance)
-  around = Scene(shuttle, objects, screened.valid, settings)
-  has_invalid_tracks = not screened.invalid.is_empty()
-  reports = path_reports(around, candidates, plans, settings.horizon, has_invalid_tracks) catch _ {
+  (setup, screened) = prepare(shuttle, objects, plans, settings)
+  reports = path_reports(setup, candidates) catch _ {
     fail first_problem(candidates, settings.horizon)
   }
 
   prove every p, path in reports {
     every contact in path.contacts { path.contacts[0].begins <= contact.begins }
   } by {
-    earliest_is_first(path, has_invalid_tracks, around, candidates[p], plans, settings.horizon)
+    earliest_is_first(path, setup, candidates[p])
   }
 
-  spec valid = objects.filter(track => is_valid(track, settings.clock_allowance))
+  spec valid = valid_tracks(objects, settings.clock_allowance)
   prove every n, track in valid {
     every p, path in reports {
       if really_overlaps(track, shuttle, settings) { path.has_overlap(track.id) }
     }
   } by {
-    an_overlap_is_listed(around, shuttle, valid, settings, n)
-    an_overlap_is_reported(
-      path,
-      has_invalid_tracks,
-      around,
-      candidates[p],
-      plans,
-      settings.horizon,
-      n,
-    )
+    an_overlap_is_listed(setup.scene, shuttle, valid, settings, n)
+    an_overlap_is_reported(path, setup, candidates[p], n)
   }
 
   Report { paths: reports, invalid: screened.invalid }
@@ -179,45 +151,20 @@ pub fn advise(
   claim never panics
   claim terminates
 
-  // It refuses the same input as `assess`, and names something that really is wrong.
-  claim succeeds
-    == (is_valid_shuttle(shuttle)
-      and are_valid_settings(settings)
-      and plans.all(plan => is_valid_plan(plan))
-      and candidates.all(path => is_usable(path, settings.horizon.micros())))
-
-  claim if fails :bad_shuttle { not is_valid_shuttle(shuttle) }
-  claim if fails :bad_settings { not are_valid_settings(settings) }
-  claim if fails :bad_plan(at) { plans.get(at) is some(plan) and not is_valid_plan(plan) }
-  claim if fails :bad_move(p, m) { has_bad_move(candidates, p, m) }
-  claim if fails :short_path(p) { has_short_path(candidates, p, settings.horizon) }
+  claim succeeds == is_acceptable(shuttle, candidates, plans, settings)
+  claim if fails Problem(problem) { problem.is_real(shuttle, candidates, plans, settings) }
 
   claim if succeeds {
-    result.invalid.map(track => track.id) == invalid_ids(objects, settings.clock_allowance)
-      and result.invalid.map(track => track.fault) == faults(objects, settings.clock_allowance)
+    are_invalid_tracks_of(result.invalid, objects, settings.clock_allowance)
   }
 
   claim if succeeds { result.paths.size == candidates.size }
 
   // Each path has its own report, hits and advice, among just the valid tracks.
   claim if succeeds {
-    any seen: Scene {
-      is_scene_of(
-        seen,
-        shuttle,
-        objects.filter(track => is_valid(track, settings.clock_allowance)),
-        settings,
-      )
-        and every p, path in result.paths {
-          is_forecast_of(
-            path,
-            result.invalid.size > 0,
-            seen,
-            candidates[p],
-            plans,
-            settings.horizon,
-          )
-        }
+    any seen: Setup {
+      seen.is_of(shuttle, objects, plans, settings)
+        and every p, path in result.paths { is_forecast_of(path, seen, candidates[p]) }
     }
   }
 
@@ -252,53 +199,76 @@ pub fn advise(
 
   // An object that already overlaps is a hit at exactly zero under every plan.
   claim if succeeds {
-    every track in objects.filter(track => is_valid(track, settings.clock_allowance)) {
+    every track in valid_tracks(objects, settings.clock_allowance) {
       if really_overlaps(track, shuttle, settings) {
         every path in result.paths { path.has_overlap(track.id) }
       }
     }
   }
 
-  check(shuttle, plans, settings)
-  screened = screen(objects, settings.clock_allowance)
-  around = Scene(shuttle, objects, screened.valid, settings)
-  var hazards = List<Hazard>()
-  hazards.reserve_exact(screened.valid.size)
-  for at in screened.valid { hazards.push(enlarge(objects[at], settings, shuttle.center)) }
-
-  has_invalid_tracks = not screened.invalid.is_empty()
-  advised = advise_paths(
-    around, hazards, shuttle.heading, candidates, plans, settings.horizon, has_invalid_tracks,
-  ) catch _ {
+  (setup, screened) = prepare(shuttle, objects, plans, settings)
+  exact = ExactScene(shuttle, objects, screened.valid, settings)
+  advised = advise_paths(setup, exact, candidates) catch _ {
     fail first_problem(candidates, settings.horizon)
   }
 
-  spec valid = objects.filter(track => is_valid(track, settings.clock_allowance))
+  spec valid = valid_tracks(objects, settings.clock_allowance)
   prove every n, track in valid {
     every p, path in advised {
       if really_overlaps(track, shuttle, settings) { path.has_overlap(track.id) }
     }
   } by {
-    an_overlap_is_listed(around, shuttle, valid, settings, n)
-    an_overlap_is_always_hit(
-      path,
-      has_invalid_tracks,
-      around,
-      candidates[p],
-      plans,
-      settings.horizon,
-      n,
-    )
+    an_overlap_is_listed(setup.scene, shuttle, valid, settings, n)
+    an_overlap_is_always_hit(path, setup, candidates[p], n)
   }
 
   AdviceReport { paths: advised, invalid: screened.invalid }
 }
 
-// The paths are checked later, as they're laid out.
-inline fn check(shuttle: Shuttle, plans: [BrakingPlan], settings: Settings) fails Problem {
+// Both calls start with this. The paths are checked later, as they're laid out.
+inline fn prepare(
+  shuttle: Shuttle,
+  objects: [Track],
+  plans: [BrakingPlan],
+  settings: Settings,
+) -> (Setup, Screened) fails Problem {
   if not shuttle.is_valid() { fail :bad_shuttle }
   if not settings.is_valid() { fail :bad_settings }
   if plans.find_where(plan => not plan.is_valid()) is some(at) { fail :bad_plan(at) }
+
+  screened = screen(objects, settings.clock_allowance)
+  scene = Scene(shuttle, objects, screened.valid, settings)
+  (Setup(scene, not screened.invalid.is_empty(), settings.horizon, plans), screened)
+}
+
+// Whether the caller's own input has no mistake.
+spec fn is_acceptable(
+  shuttle: Shuttle,
+  candidates: [Path],
+  plans: [BrakingPlan],
+  settings: Settings,
+) -> Bool {
+  is_valid_shuttle(shuttle)
+    and are_valid_settings(settings)
+    and plans.all(plan => is_valid_plan(plan))
+    and candidates.all(path => is_usable(path, settings.horizon.micros()))
+}
+
+// Whether it names something that really is wrong.
+spec fn Problem.is_real(
+  self,
+  shuttle: Shuttle,
+  candidates: [Path],
+  plans: [BrakingPlan],
+  settings: Settings,
+) -> Bool {
+  match self {
+    :bad_shuttle => not is_valid_shuttle(shuttle)
+    :bad_settings => not are_valid_settings(settings)
+    :bad_plan(at) => plans.get(at) is some(plan) and not is_valid_plan(plan)
+    :bad_move(p, m) => has_bad_move(candidates, p, m)
+    :short_path(p) => has_short_path(candidates, p, settings.horizon)
+  }
 }
 
 spec fn has_bad_move(candidates: [Path], p: Int, m: Int) -> Bool {

@@ -2,8 +2,10 @@
 
 part proofs/advice
 
+import ./choice { Braking }
 import ./hits { Outcome }
-import ./plans { BrakingPlan, is_order_of, is_preferred, is_valid_plan }
+import ./plans { BrakingPlan, is_preferred, is_valid_plan }
+import ./setup { Setup }
 
 // It's the first of these that applies. The number is a position in the caller's list of plans.
 pub type Advice =
@@ -26,6 +28,16 @@ pub fn Advice.plan(self) -> Int? {
   }
 }
 
+// What `assess` says, where this is the advice.
+pub fn braking_under(advice: Advice) -> Braking {
+  match advice {
+    :clear(at) => :clear(at)
+    :clear_of_valid_tracks(at) => :clear_of_valid_tracks(at)
+    :struck(_) | :struck_among_valid_tracks(_) => :none_clear
+    :strikes(_) | :strikes_among_valid_tracks(_) | :no_plans => :none_clear
+  }
+}
+
 // Whether it's the first kind of advice that applies, and names the right plan.
 pub spec fn is_advice_on(
   advice: Advice,
@@ -44,7 +56,7 @@ pub spec fn is_advice_on(
   }
 }
 
-pub spec fn is_gentlest_clear(best: Int, plans: [BrakingPlan], outcomes: [Outcome]) -> Bool {
+spec fn is_gentlest_clear(best: Int, plans: [BrakingPlan], outcomes: [Outcome]) -> Bool {
   0 <= best < plans.size == outcomes.size
     and outcomes[best].hits.size == 0
     and every at, outcome in outcomes { outcome.hits.size > 0 or not is_preferred(plans, at, best) }
@@ -91,36 +103,20 @@ spec fn wins_tie(plans: [BrakingPlan], a: Int, b: Int) -> Bool {
   if plans[a].delay != plans[b].delay { plans[a].delay < plans[b].delay } else { a <= b }
 }
 
-// `order` has the plans' positions, gentlest first. The plans are just for the proof.
-pub fn gentlest_clear(_plans: [BrakingPlan], outcomes: [Outcome], order: [Int]) -> Int? {
-  proved require is_order_of(order, _plans), outcomes.size == _plans.size
-  claim if result is some(best) {
-    is_gentlest_clear(best, _plans, outcomes)
-  } else {
-    every outcome in outcomes { outcome.hits.size > 0 }
-  }
+pub fn advice_on(outcomes: [Outcome], setup: Setup) -> Advice {
+  proved require outcomes.size == setup.plans.size
+  claim is_advice_on(result, setup.plans, outcomes, setup.has_invalid_tracks)
 
-  order.first_where(at => outcomes[at].hits.is_empty())
-}
-
-pub fn advice_on(
-  plans: [BrakingPlan],
-  outcomes: [Outcome],
-  order: [Int],
-  has_invalid_tracks: Bool,
-) -> Advice {
-  proved require is_order_of(order, plans), outcomes.size == plans.size
-  claim is_advice_on(result, plans, outcomes, has_invalid_tracks)
-
-  if gentlest_clear(plans, outcomes, order) is some(at) {
+  has_invalid_tracks = setup.has_invalid_tracks
+  if setup.order.first_where(at => outcomes[at].hits.is_empty()) is some(at) {
     return if has_invalid_tracks { :clear_of_valid_tracks(at) } else { :clear(at) }
   }
 
-  if order.first_where(at => outcomes[at].strike_speed() == 0.0) is some(at) {
+  if setup.order.first_where(at => outcomes[at].strike_speed() == 0.0) is some(at) {
     return if has_invalid_tracks { :struck_among_valid_tracks(at) } else { :struck(at) }
   }
 
-  at = slowest_strike(plans, outcomes) else return :no_plans
+  at = slowest_strike(setup.plans, outcomes) else return :no_plans
   if has_invalid_tracks { :strikes_among_valid_tracks(at) } else { :strikes(at) }
 }
 

@@ -8,11 +8,9 @@ import ./contacts {
 }
 import ./course { Batch, Stretch, runs_forward }
 import ./nearby { Nearby }
-import ./plans {
-  BrakingPlan, Group, PlanLane, gentlest_first, has_plan, is_order_of, is_preferred, is_valid_plan,
-  plan_lanes, with_plans,
-}
+import ./plans { BrakingPlan, Group, PlanLane, has_plan, is_preferred, plan_lanes, with_plans }
 import ./scene { Scene }
+import ./setup { Setup }
 import ./simulation { Simulation, cap_on, lane_cap, simulated_horizon }
 import ./trial { Trial, is_run_into, surely_blocked, touches_nothing }
 
@@ -48,38 +46,27 @@ spec fn runs_into_threat(scene: Scene, course: [Stretch], cap: Cap, horizon: F32
 }
 
 // A plan is either blocked or clear, and neither the other plans nor the other paths have a say.
-pub spec fn is_blocked(
-  plan: BrakingPlan,
-  scene: Scene,
-  course: [Stretch],
-  horizon: Duration,
-) -> Bool {
-  is_too_late(plan, scene, course)
-    or runs_into_threat(scene, course, cap_of(plan, course), simulated_horizon(horizon))
-    or not touches_nothing(scene, course, cap_of(plan, course), simulated_horizon(horizon))
+pub spec fn is_blocked(plan: BrakingPlan, setup: Setup, course: [Stretch]) -> Bool {
+  (cap, horizon) = (cap_of(plan, course), simulated_horizon(setup.horizon))
+  is_too_late(plan, setup.scene, course)
+    or runs_into_threat(setup.scene, course, cap, horizon)
+    or not touches_nothing(setup.scene, course, cap, horizon)
 }
 
 // Whether the chosen plan is clear, and each that would be preferred to it is blocked.
-pub spec fn is_choice(
-  chosen: Int?,
-  plans: [BrakingPlan],
-  scene: Scene,
-  course: [Stretch],
-  horizon: Duration,
-) -> Bool {
+pub spec fn is_choice(chosen: Int?, setup: Setup, course: [Stretch]) -> Bool {
   opaque
-  best = chosen else return every plan in plans { is_blocked(plan, scene, course, horizon) }
+  plans = setup.plans
+  best = chosen else return every plan in plans { is_blocked(plan, setup, course) }
   0 <= best < plans.size
-    and not is_blocked(plans[best], scene, course, horizon)
+    and not is_blocked(plans[best], setup, course)
     and every at, plan in plans {
-      if is_preferred(plans, at, best) { is_blocked(plan, scene, course, horizon) }
+      if is_preferred(plans, at, best) { is_blocked(plan, setup, course) }
     }
 }
 
 // This keeps its lists from one batch to the next.
 pub type Chooser {
-  order: List<Int>,
-  groups: List<Group>,  // The plans in that order, eight at a time.
   simulation: Simulation,
   trial: Trial = Trial(),
   undecided: List<Size> = [],  // The paths on which a plan in the current group may be chosen.
@@ -88,54 +75,38 @@ pub type Chooser {
   pub readonly chosen: List<Int?> = [],
 }
 
-pub spec fn Chooser.is_for(self, plans: [BrakingPlan], horizon: Duration) -> Bool {
-  is_order_of(@order, plans)
-    and identical(@simulation.horizon, simulated_horizon(horizon))
-    and @groups.size == (plans.size + plan_lanes - 1) / plan_lanes
-    and every g, group in @groups { is_group_of(group, g, @order, plans) }
+pub spec fn Chooser.is_for(self, setup: Setup) -> Bool {
+  identical(@simulation.horizon, simulated_horizon(setup.horizon))
 }
 
-pub fn Chooser.new(plans: [BrakingPlan], horizon: Duration) -> Chooser {
-  proved require every plan in plans { is_valid_plan(plan) }
-  claim result.is_for(plans, horizon)
+pub fn Chooser.new(setup: Setup) -> Chooser {
+  claim result.is_for(setup)
 
-  order = gentlest_first(plans)
-  var groups = List<Group>()
-  for g in 0..order.size.ceil_div(plan_lanes) {
-    invariant groups.size == g and every h, group in groups { is_group_of(group, h, order, plans) }
-
-    groups.push(Group(plans, order[g * plan_lanes..].first_items(plan_lanes)))
-  }
-
-  Chooser { order, groups, simulation: Simulation(horizon) }
+  Chooser { simulation: Simulation(setup.horizon) }
 }
 
 const all_plans: u8 = 0xff
 
-// `threats` has the earliest contact on each of the batch's paths, as they're planned. The plans
-// and the horizon are those that it was made with, and are just for the proof.
+// `threats` has the earliest contact on each of the batch's paths, as they're planned.
 pub simd fn Chooser.choose(
   edit self,
-  scene: Scene,
+  setup: Setup,
   nearby: Nearby,
   batch: Batch,
   threats: [FoundContact?],
-  _plans: [BrakingPlan],
-  _horizon: Duration,
 ) {
-  proved require @is_for(_plans, _horizon), nearby.is_ready(scene, batch.all())
-  proved require are_threats(threats, scene, batch)
-  claim @is_for(_plans, _horizon) and @chosen.size == batch.path_count()
-  claim every path, plan in @chosen { is_choice(plan, _plans, scene, batch.course(path), _horizon) }
+  proved require @is_for(setup), nearby.is_ready(setup.scene, batch.all())
+  proved require are_threats(threats, setup.scene, batch)
+  claim @is_for(setup) and @chosen.size == batch.path_count()
+  claim every path, plan in @chosen { is_choice(plan, setup, batch.course(path)) }
 
+  scene = setup.scene
   @chosen.clear()
   @chosen.grow_to(batch.path_count(), none)
   @ruled_out.grow_to(batch.path_count(), 0)
-  for g, group in @groups {
-    invariant identical(@simulation.horizon, simulated_horizon(_horizon))
-    invariant every path, plan in @chosen {
-      is_choice_so_far(plan, g * plan_lanes, @order, _plans, scene, batch.course(path), _horizon)
-    }
+  for g, group in setup.groups {
+    invariant @is_for(setup)
+    invariant every path, plan in @chosen { is_choice_so_far(plan, g, setup, batch.course(path)) }
 
     @undecided.clear()
     for path, threat in threats {
@@ -183,38 +154,22 @@ pub simd fn Chooser.choose(
     for done, path in @undecided {
       invariant every other, plan in @chosen {
         if any at in 0..done { @undecided[at] == other } {
-          is_choice_so_far(
-            plan,
-            (g + 1) * plan_lanes,
-            @order,
-            _plans,
-            scene,
-            batch.course(other),
-            _horizon,
-          )
+          is_choice_so_far(plan, g + 1, setup, batch.course(other))
         } else {
           plan == before[other]
         }
       }
 
       lane = first_clear(edit @trial, @ruled_out[path], scene, nearby, batch, @simulation, path)
-      proof one_group_on(lane, group, g, @order, _plans, scene, batch.course(path), _horizon)
-      @chosen[path] = if lane is some(p) { @order[g * plan_lanes + p] } else { none }
+      proof one_group_on(lane, g, setup, batch.course(path))
+      @chosen[path] = if lane is some(p) { setup.order[g * plan_lanes + p] } else { none }
     }
 
     prove every path, plan in @chosen {
-      is_choice_so_far(
-        plan,
-        (g + 1) * plan_lanes,
-        @order,
-        _plans,
-        scene,
-        batch.course(path),
-        _horizon,
-      )
+      is_choice_so_far(plan, g + 1, setup, batch.course(path))
     } by {
       if before[path] is none and not @undecided.has(path) {
-        one_group_on(none, group, g, @order, _plans, scene, batch.course(path), _horizon)
+        one_group_on(none, g, setup, batch.course(path))
       }
     }
   }

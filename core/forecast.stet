@@ -1,16 +1,14 @@
 // Takes the paths through the stages that find each plan's hits, and advise one.
 
 import parallel
-import ./advice { Advice, advice_on, gentlest_clear, is_advice_on }
-import ./choice { is_blocked, is_choice, verdict }
+import ./advice { Advice, advice_on, braking_under, is_advice_on }
+import ./choice { is_blocked, is_choice }
 import ./contacts { Contact, ContactFinder, are_contacts_on }
 import ./course { BadPath, Batch, Stretch, a_course_runs_forward, is_course_of }
-import ./hits { HitFinder, Outcome, a_hit_blocks, an_overlap_is_a_hit, is_outcome_of }
-import ./margins { Hazard }
+import ./hits { ExactScene, HitFinder, Outcome, a_hit_blocks, an_overlap_is_a_hit, is_outcome_of }
 import ./nearby { Nearby }
 import ./paths { Path, is_usable }
-import ./plans { BrakingPlan, gentlest_first, is_order_of, is_valid_plan }
-import ./scene { Scene }
+import ./setup { Setup }
 import ./sizes { even_cuts }
 import ./survey { PathReport, is_report_on, most_paths_in_part }
 
@@ -20,22 +18,32 @@ pub data PathAdvice {
   advice: Advice,
 }
 
+fn PathAdvice.new(
+  take contacts: List<Contact>,
+  take outcomes: List<Outcome>,
+  setup: Setup,
+) -> PathAdvice {
+  proved require outcomes.size == setup.plans.size
+  claim identical(result.report.contacts, contacts) and identical(result.outcomes, outcomes)
+  claim result.follows_from_outcomes(setup)
+
+  advice = advice_on(outcomes, setup)
+  PathAdvice { report: PathReport { contacts, braking: braking_under(advice) }, outcomes, advice }
+}
+
 // Whether it has a path's report, each plan's hits, and the advice that follows from those.
-pub spec fn is_forecast_of(
-  advised: PathAdvice,
-  has_invalid_tracks: Bool,
-  scene: Scene,
-  path: Path,
-  plans: [BrakingPlan],
-  horizon: Duration,
-) -> Bool {
-  is_report_on(advised.report, has_invalid_tracks, scene, path, plans, horizon)
-    and are_outcomes_on(advised.outcomes, advised.report.contacts, scene, path, plans, horizon)
-    and is_advice_on(advised.advice, plans, advised.outcomes, has_invalid_tracks)
-    and match advised.report.braking {
-      :clear(at) => advised.advice == :clear(at)
-      :clear_of_valid_tracks(at) => advised.advice == :clear_of_valid_tracks(at)
-      :none_clear => every outcome in advised.outcomes { outcome.hits.size > 0 }
+pub spec fn is_forecast_of(advised: PathAdvice, setup: Setup, path: Path) -> Bool {
+  is_report_on(advised.report, setup, path)
+    and are_outcomes_on(advised.outcomes, advised.report.contacts, setup, path)
+    and advised.follows_from_outcomes(setup)
+}
+
+spec fn PathAdvice.follows_from_outcomes(self, setup: Setup) -> Bool {
+  is_advice_on(@advice, setup.plans, @outcomes, setup.has_invalid_tracks)
+    and match @report.braking {
+      :clear(at) => @advice == :clear(at)
+      :clear_of_valid_tracks(at) => @advice == :clear_of_valid_tracks(at)
+      :none_clear => every outcome in @outcomes { outcome.hits.size > 0 }
     }
 }
 
@@ -43,92 +51,43 @@ pub spec fn is_forecast_of(
 spec fn are_outcomes_on(
   outcomes: [Outcome],
   contacts: [Contact],
-  scene: Scene,
+  setup: Setup,
   path: Path,
-  plans: [BrakingPlan],
-  horizon: Duration,
 ) -> Bool {
   opaque
   any course: List<Stretch> {
-    is_course_of(course, path, scene.size, horizon.micros())
-      and are_contacts_on(contacts, scene, course)
-      and are_outcomes_of(outcomes, plans, scene, course, horizon)
+    is_course_of(course, path, setup.scene.size, setup.horizon.micros())
+      and are_contacts_on(contacts, setup.scene, course)
+      and are_outcomes_of(outcomes, setup, course)
   }
 }
 
 // A plan has no hits exactly when the simulation finds it clear.
-spec fn are_outcomes_of(
-  outcomes: [Outcome],
-  plans: [BrakingPlan],
-  scene: Scene,
-  course: [Stretch],
-  horizon: Duration,
-) -> Bool {
-  outcomes.size == plans.size and every at, outcome in outcomes {
-    is_outcome_of(outcome, plans[at], scene, course, horizon)
-      and (outcome.hits.size > 0) == is_blocked(plans[at], scene, course, horizon)
+spec fn are_outcomes_of(outcomes: [Outcome], setup: Setup, course: [Stretch]) -> Bool {
+  outcomes.size == setup.plans.size and every at, outcome in outcomes {
+    is_outcome_of(outcome, setup.plans[at], setup, course)
+      and (outcome.hits.size > 0) == is_blocked(setup.plans[at], setup, course)
   }
 }
 
-// `order` has the plans' positions, gentlest first. The last four are just for the proof.
-fn PathAdvice.new(
-  take contacts: List<Contact>,
-  take outcomes: List<Outcome>,
-  plans: [BrakingPlan],
-  order: [Int],
-  has_invalid_tracks: Bool,
-  _scene: Scene,
-  _path: Path,
-  _course: [Stretch],
-  _horizon: Duration,
-) -> PathAdvice {
-  proved require is_order_of(order, plans),
-    is_course_of(_course, _path, _scene.size, _horizon.micros())
-  proved require are_contacts_on(contacts, _scene, _course),
-    are_outcomes_of(outcomes, plans, _scene, _course, _horizon)
-  claim is_forecast_of(result, has_invalid_tracks, _scene, _path, plans, _horizon)
-
-  clear = gentlest_clear(plans, outcomes, order)
-  prove is_choice(clear, plans, _scene, _course, _horizon)
-  braking = verdict(clear, has_invalid_tracks)
-  advice = advice_on(plans, outcomes, order, has_invalid_tracks)
-  PathAdvice { report: PathReport { contacts, braking }, outcomes, advice }
-}
-
-// `hazards` are the scene's boxes in F64, and `heading` is the shuttle's own.
-pub fn advise_paths(
-  scene: Scene,
-  hazards: [Hazard],
-  heading: F64,
-  paths: [Path],
-  plans: [BrakingPlan],
-  horizon: Duration,
-  has_invalid_tracks: Bool,
-) -> List<PathAdvice> fails BadPath {
-  proved require horizon >= 0s,
-    hazards.size == scene.ids.size,
-    every plan in plans { is_valid_plan(plan) }
-  claim succeeds == every path in paths { is_usable(path, horizon.micros()) }
+pub fn advise_paths(setup: Setup, exact: ExactScene, paths: [Path]) -> List<PathAdvice>
+    fails BadPath {
+  proved require exact.hazards.size == setup.scene.ids.size
+  claim succeeds == every path in paths { is_usable(path, setup.horizon.micros()) }
   claim if succeeds { result.size == paths.size }
   claim if succeeds {
-    every p, advised in result {
-      is_forecast_of(advised, has_invalid_tracks, scene, paths[p], plans, horizon)
-    }
+    every p, advised in result { is_forecast_of(advised, setup, paths[p]) }
   }
 
   cuts = even_cuts(paths.size, most_paths_in_part)
-  parts = parallel.filled_by(cuts.size - 1, n => {
-    own = paths[cuts[n]..cuts[n + 1]]
-    advise_part(scene, hazards, heading, own, plans, horizon, has_invalid_tracks)
-  })
+  parts =
+    parallel.filled_by(cuts.size - 1, n => advise_part(setup, exact, paths[cuts[n]..cuts[n + 1]]))
 
   var advised = List<PathAdvice>()
   advised.reserve_exact(paths.size)
   for n, part in take parts {
     invariant advised.size == cuts[n]
-    invariant every p, one in advised {
-      is_forecast_of(one, has_invalid_tracks, scene, paths[p], plans, horizon)
-    }
+    invariant every p, one in advised { is_forecast_of(one, setup, paths[p]) }
 
     advised.append(part else fail BadPath {})
   }
@@ -137,35 +96,24 @@ pub fn advise_paths(
 }
 
 // This runs on one thread, a batch at a time. It returns none if some path is bad.
-fn advise_part(
-  scene: Scene,
-  hazards: [Hazard],
-  heading: F64,
-  paths: [Path],
-  plans: [BrakingPlan],
-  horizon: Duration,
-  has_invalid_tracks: Bool,
-) -> List<PathAdvice>? {
-  proved require horizon >= 0s,
-    hazards.size == scene.ids.size,
-    every plan in plans { is_valid_plan(plan) }
-  claim (result is not none) == every path in paths { is_usable(path, horizon.micros()) }
+fn advise_part(setup: Setup, exact: ExactScene, paths: [Path]) -> List<PathAdvice>? {
+  proved require exact.hazards.size == setup.scene.ids.size
+  claim (result is not none) == every path in paths { is_usable(path, setup.horizon.micros()) }
   claim if result is some(found) {
-    found.size == paths.size and every p, one in found {
-      is_forecast_of(one, has_invalid_tracks, scene, paths[p], plans, horizon)
-    }
+    found.size == paths.size and every p, one in found { is_forecast_of(one, setup, paths[p]) }
   }
 
-  var batch = Batch(scene.size, horizon), nearby = Nearby(scene), finder = ContactFinder(scene)
-  var hit_finder = HitFinder(plans, heading, horizon), advised = List<PathAdvice>()
-  order = gentlest_first(plans)
+  scene = setup.scene
+  var batch = Batch(scene.size, setup.horizon)
+  var nearby = Nearby(scene)
+  var finder = ContactFinder(scene)
+  var hit_finder = HitFinder(setup, exact), advised = List<PathAdvice>()
   advised.reserve_exact(paths.size)
   while advised.size < paths.size {
     decreases paths.size - advised.size
-    invariant finder.is_for(scene) and nearby.is_for(scene) and hit_finder.is_for(plans, horizon)
+    invariant finder.is_for(scene) and nearby.is_for(scene) and hit_finder.is_for(setup)
     invariant advised.size <= paths.size and every p, one in advised {
-      is_usable(paths[p], horizon.micros())
-        and is_forecast_of(one, has_invalid_tracks, scene, paths[p], plans, horizon)
+      is_usable(paths[p], setup.horizon.micros()) and is_forecast_of(one, setup, paths[p])
     }
 
     first = advised.size
@@ -173,35 +121,50 @@ fn advise_part(
     nearby.cover(scene, batch.all())
     finder.search(scene, nearby, batch)
     for path in 0..batch.path_count() {
-      (own, course) = (paths[first + path], batch.course(path))
-      proof a_course_runs_forward(course, own, scene.size, horizon.micros())
+      proof a_course_runs_forward(
+        batch.course(path),
+        paths[first + path],
+        scene.size,
+        setup.horizon.micros(),
+      )
       var contacts = List<Contact>()
       _ = finder.next_path(scene, batch, path, edit contacts)
-      outcomes = hit_finder.outcomes(
-        scene,
-        hazards,
-        nearby,
-        batch,
-        path,
-        finder.latest_found(),
-        plans,
-        horizon,
-      )
-      prove every at, outcome in outcomes {
-        (outcome.hits.size > 0) == is_blocked(plans[at], scene, course, horizon)
-      } by {
-        a_hit_blocks(outcome, plans[at], scene, course, horizon)
-      }
-
-      advised.push(
-        PathAdvice(
-          contacts, outcomes, plans, order, has_invalid_tracks, scene, own, course, horizon,
-        )
-      )
+      outcomes = hit_finder.outcomes(setup, nearby, batch, path, finder.latest_found())
+      one = PathAdvice(contacts, outcomes, setup)
+      proof outcomes_make_a_forecast(one, setup, paths[first + path], batch.course(path))
+      advised.push(one)
     }
   }
 
   advised
+}
+
+// The plan that the hits show to be the gentlest clear one is the one that `assess` would choose.
+proof fn outcomes_make_a_forecast(
+  advised: PathAdvice,
+  setup: Setup,
+  path: Path,
+  course: [Stretch],
+) {
+  require is_course_of(course, path, setup.scene.size, setup.horizon.micros())
+  require are_contacts_on(advised.report.contacts, setup.scene, course)
+  require advised.follows_from_outcomes(setup)
+  require every at, outcome in advised.outcomes {
+    is_outcome_of(outcome, setup.plans[at], setup, course)
+  }
+
+  claim is_forecast_of(advised, setup, path)
+
+  prove every at, outcome in advised.outcomes {
+    (outcome.hits.size > 0) == is_blocked(setup.plans[at], setup, course)
+  } by {
+    a_hit_blocks(outcome, setup.plans[at], setup, course)
+  }
+
+  match advised.report.braking {
+    :clear(at) | :clear_of_valid_tracks(at) => { prove is_choice(at, setup, course) }
+    :none_clear => { prove is_choice(none, setup, course) }
+  }
 }
 
 // Whether every plan has a hit at exactly zero with some identifier.
@@ -211,26 +174,17 @@ pub spec fn PathAdvice.has_overlap(self, id: u64) -> Bool {
   }
 }
 
-pub proof fn an_overlap_is_always_hit(
-  advised: PathAdvice,
-  has_invalid_tracks: Bool,
-  scene: Scene,
-  path: Path,
-  plans: [BrakingPlan],
-  horizon: Duration,
-  track: Size,
-) {
-  require is_forecast_of(advised, has_invalid_tracks, scene, path, plans, horizon),
-    scene.overlapping.has(track)
-  claim advised.has_overlap(scene.ids[track])
+pub proof fn an_overlap_is_always_hit(advised: PathAdvice, setup: Setup, path: Path, track: Size) {
+  require is_forecast_of(advised, setup, path), setup.scene.overlapping.has(track)
+  claim advised.has_overlap(setup.scene.ids[track])
 
   prove every course: List<Stretch> {
     every at, outcome in advised.outcomes {
-      if is_outcome_of(outcome, plans[at], scene, course, horizon) {
-        any hit in outcome.hits { hit.id == scene.ids[track] and hit.time == 0s }
+      if is_outcome_of(outcome, setup.plans[at], setup, course) {
+        any hit in outcome.hits { hit.id == setup.scene.ids[track] and hit.time == 0s }
       }
     }
   } by {
-    an_overlap_is_a_hit(outcome, plans[at], scene, course, horizon, track)
+    an_overlap_is_a_hit(outcome, setup.plans[at], setup, course, track)
   }
 }

@@ -9,14 +9,17 @@ import ./contacts {
 }
 import ./course { Batch, Micros, Stretch, runs_forward }
 import ./journey { Journey }
-import ./margins { Hazard }
+import ./margins { Hazard, Settings, enlarge }
 import ./nearby { Nearby }
-import ./plans { BrakingPlan, Group, PlanLane, is_valid_plan, plan_lanes }
+import ./paths { Shuttle }
+import ./plans { BrakingPlan, PlanLane, is_valid_plan, plan_lanes }
 import ./rows { greater }
 import ./scene { Scene }
+import ./setup { Setup }
 import ./sightings { Sighting, Sightings, TimedSighting }
 import ./simulation { Simulation, lane_cap, simulated_horizon }
 import ./strikes { comes_from_behind, speed_toward }
+import ./tracks { Track }
 import ./trial { Trial, core_touch, is_run_into, is_touched_within }
 
 // An object whose enlarged box touches the shuttle as it follows a plan.
@@ -66,20 +69,13 @@ spec fn blocks(scene: Scene, track: Size, course: [Stretch], cap: Cap, horizon: 
 pub spec fn is_outcome_of(
   outcome: Outcome,
   plan: BrakingPlan,
-  scene: Scene,
+  setup: Setup,
   course: [Stretch],
-  horizon: Duration,
 ) -> Bool {
   opaque
+  (cap, horizon) = (cap_of(plan, course), simulated_horizon(setup.horizon))
   any tracks: List<Size> {
-    are_hits_of(
-      outcome.hits,
-      tracks,
-      scene,
-      course,
-      cap_of(plan, course),
-      simulated_horizon(horizon),
-    )
+    are_hits_of(outcome.hits, tracks, setup.scene, course, cap, horizon)
   }
 }
 
@@ -110,10 +106,29 @@ spec fn are_hits_of(
     }
 }
 
+// What a hit's direction and speed need of the scene, in F64 and with no padding: the shuttle's own
+// heading, and each valid track's enlarged box.
+pub data ExactScene { heading: F64, hazards: List<Hazard> }
+
+// `valid` has the positions of the valid tracks.
+pub fn ExactScene.new(
+  shuttle: Shuttle,
+  tracks: [Track],
+  valid: [Size],
+  settings: Settings,
+) -> ExactScene {
+  proved require every at in valid { at < tracks.size }
+  claim result.hazards.size == valid.size
+
+  var hazards = List<Hazard>()
+  hazards.reserve_exact(valid.size)
+  for at in valid { hazards.push(enlarge(tracks[at], settings, shuttle.center)) }
+  ExactScene { heading: shuttle.heading, hazards }
+}
+
 // This keeps its lists from one path to the next.
 pub type HitFinder {
-  groups: List<Group>,  // The plans as they're listed, eight at a time.
-  plan_count: Size,
+  hazards: [Hazard],
   simulation: Simulation,
   journey: Journey,
   trial: Trial = Trial(),
@@ -121,85 +136,63 @@ pub type HitFinder {
   timed: List<TimedSighting> = [],
 }
 
-pub spec fn HitFinder.is_for(self, plans: [BrakingPlan], horizon: Duration) -> Bool {
-  @plan_count == plans.size
-    and identical(@simulation.horizon, simulated_horizon(horizon))
-    and are_groups_of(@groups, plans)
+pub spec fn HitFinder.is_for(self, setup: Setup) -> Bool {
+  @hazards.size == setup.scene.ids.size
+    and identical(@simulation.horizon, simulated_horizon(setup.horizon))
 }
 
-pub fn HitFinder.new(plans: [BrakingPlan], heading: F64, horizon: Duration) -> HitFinder {
-  proved require horizon >= 0s, every plan in plans { is_valid_plan(plan) }
-  claim result.is_for(plans, horizon)
-
-  positions = List.filled_by(plans.size, at => at)
-  var groups = List<Group>()
-  for g in 0..plans.size.ceil_div(plan_lanes) {
-    invariant groups.size == g and every at in 0..min(g * plan_lanes, plans.size) {
-      groups[at / plan_lanes].has(at % plan_lanes, plans[at])
-    }
-
-    groups.push(Group(plans, positions[g * plan_lanes..].first_items(plan_lanes)))
-  }
+pub fn HitFinder.new(setup: Setup, exact: ExactScene) -> HitFinder {
+  proved require exact.hazards.size == setup.scene.ids.size
+  claim result.is_for(setup)
 
   HitFinder {
-    groups,
-    plan_count: plans.size,
-    simulation: Simulation(horizon),
-    journey: Journey(heading, horizon.micros()),
+    hazards: exact.hazards,
+    simulation: Simulation(setup.horizon),
+    journey: Journey(exact.heading, setup.horizon.micros()),
   }
 }
 
-// Returns each plan's outcome on one of a batch's paths. `contacts` are those of the path as it's
-// planned, earliest first, and `hazards` are the scene's boxes before they were rounded and padded.
-// The plans and the horizon are those that it was made with, and are just for the proof.
+// Returns each plan's outcome on one of a batch's paths, in the caller's order. `contacts` are
+// those of the path as it's planned, earliest first.
 pub fn HitFinder.outcomes(
   edit self,
-  scene: Scene,
-  hazards: [Hazard],
+  setup: Setup,
   nearby: Nearby,
   batch: Batch,
   path: Size,
   contacts: [FoundContact],
-  _plans: [BrakingPlan],
-  _horizon: Duration,
 ) -> List<Outcome> {
-  proved require @is_for(_plans, _horizon),
-    nearby.is_ready(scene, batch.all()),
-    hazards.size == scene.ids.size
+  proved require @is_for(setup), nearby.is_ready(setup.scene, batch.all())
   proved require path < batch.path_count(),
     runs_forward(batch.course(path)),
-    are_listed(contacts, scene, batch.course(path), batch.first_of(path))
-  claim @is_for(_plans, _horizon) and result.size == _plans.size
+    are_listed(contacts, setup.scene, batch.course(path), batch.first_of(path))
+  claim @is_for(setup) and result.size == setup.plans.size
   claim every at, outcome in result {
-    is_outcome_of(outcome, _plans[at], scene, batch.course(path), _horizon)
+    is_outcome_of(outcome, setup.plans[at], setup, batch.course(path))
   }
 
   spec course = batch.course(path)
-  var outcomes = List<Outcome>()
-  outcomes.reserve_exact(@plan_count)
+  scene = setup.scene
+  var outcomes = List.filled_by(setup.plans.size, _ => Outcome { hits: [] })
   @journey.lay_out(batch.course(path))
-  for at in 0..@plan_count {
-    invariant @is_for(_plans, _horizon) and outcomes.size == at
-    invariant at % plan_lanes == 0
-      or (@simulation.has_timed(batch, path)
-        and identical(@simulation.group, @groups[at / plan_lanes]))
+  for n, at in setup.order {
+    invariant @is_for(setup) and outcomes.size == setup.plans.size
+    invariant every m in 0..n {
+      is_outcome_of(outcomes[setup.order[m]], setup.plans[setup.order[m]], setup, course)
+    }
 
-    plan = at % plan_lanes
-    if plan == 0 { @simulation.run(batch, [path], @groups[at / plan_lanes]) }
+    invariant n % plan_lanes == 0
+      or (@simulation.has_timed(batch, path)
+        and identical(@simulation.group, setup.groups[n / plan_lanes]))
+
+    plan = n % plan_lanes
+    if plan == 0 { @simulation.run(batch, [path], setup.groups[n / plan_lanes]) }
 
     sight(edit @sightings, edit @trial, scene, nearby, batch, @simulation, path, plan, contacts)
     if not @sightings.list.is_empty() { @journey.brake(@simulation.cap(path, plan)) }
-    hits = hits_of(@sightings, edit @timed, @journey, scene, hazards)
-    proof sightings_make_hits(
-      Outcome { hits },
-      @timed,
-      @sightings,
-      _plans[at],
-      scene,
-      course,
-      _horizon,
-    )
-    outcomes.push(Outcome { hits })
+    hits = hits_of(@sightings, edit @timed, @journey, scene, @hazards)
+    proof sightings_make_hits(Outcome { hits }, @timed, @sightings, setup.plans[at], setup, course)
+    outcomes[at] = Outcome { hits }
   }
 
   outcomes

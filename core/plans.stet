@@ -77,7 +77,7 @@ pub spec fn Group.has(self, lane: PlanLane, plan: BrakingPlan) -> Bool {
   @onset[lane] == plan.delay.micros() and identical(@deceleration[lane], plan.deceleration.abs())
 }
 
-pub fn Group.new(plans: [BrakingPlan], positions: [Int]) -> Group {
+fn Group.new(plans: [BrakingPlan], positions: [Int]) -> Group {
   require 1 <= positions.size <= plan_lanes
   proved require every at in positions { 0 <= at < plans.size }
   claim every p in 0..plan_lanes {
@@ -94,6 +94,37 @@ pub fn Group.new(plans: [BrakingPlan], positions: [Int]) -> Group {
   }
 
   group
+}
+
+pub spec fn is_group_of(group: Group, g: Int, order: [Int], plans: [BrakingPlan]) -> Bool {
+  opaque
+  0 <= g and every p in 0..plan_lanes {
+    if order.get(g * plan_lanes + p) is some(at) {
+      not has_plan(group.spare, p) and 0 <= at < plans.size and group.has(p, plans[at])
+    } else {
+      has_plan(group.spare, p)
+    }
+  }
+}
+
+pub spec fn are_groups_of(groups: [Group], order: [Int], plans: [BrakingPlan]) -> Bool {
+  groups.size == (order.size + plan_lanes - 1) / plan_lanes
+    and every g, group in groups { is_group_of(group, g, order, plans) }
+}
+
+// Puts the plans in lanes, in some order.
+pub fn groups_of(plans: [BrakingPlan], order: [Int]) -> List<Group> {
+  proved require every at in order { 0 <= at < plans.size }
+  claim are_groups_of(result, order, plans)
+
+  var groups = List<Group>()
+  for g in 0..order.size.ceil_div(plan_lanes) {
+    invariant groups.size == g and every h, group in groups { is_group_of(group, h, order, plans) }
+
+    groups.push(Group(plans, order[g * plan_lanes..].first_items(plan_lanes)))
+  }
+
+  groups
 }
 
 // Returns a bit for each lane that's spare, or whose plan doesn't brake before a contact begins.

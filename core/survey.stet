@@ -8,8 +8,8 @@ import ./contacts {
 import ./course { BadPath, Batch, Stretch, a_course_runs_forward, is_course_of, runs_forward }
 import ./nearby { Nearby }
 import ./paths { Path, is_usable }
-import ./plans { BrakingPlan, is_valid_plan }
 import ./scene { Scene }
+import ./setup { Setup }
 import ./sizes { even_cuts }
 
 pub data PathReport {
@@ -27,36 +27,21 @@ pub fn PathReport.threat(self) -> Contact? { @contacts.first() }
 data Finding { from: Size, to: Size, plan: Int? = none }
 
 // Whether a report has a path's contacts and its gentlest clear plan.
-pub spec fn is_report_on(
-  report: PathReport,
-  has_invalid_tracks: Bool,
-  scene: Scene,
-  path: Path,
-  plans: [BrakingPlan],
-  horizon: Duration,
-) -> Bool {
+pub spec fn is_report_on(report: PathReport, setup: Setup, path: Path) -> Bool {
   match report.braking {
-    :clear(at) =>
-      not has_invalid_tracks and is_answer(report.contacts, at, scene, path, plans, horizon)
+    :clear(at) => not setup.has_invalid_tracks and is_answer(report.contacts, at, setup, path)
     :clear_of_valid_tracks(at) =>
-      has_invalid_tracks and is_answer(report.contacts, at, scene, path, plans, horizon)
-    :none_clear => is_answer(report.contacts, none, scene, path, plans, horizon)
+      setup.has_invalid_tracks and is_answer(report.contacts, at, setup, path)
+    :none_clear => is_answer(report.contacts, none, setup, path)
   }
 }
 
-pub spec fn is_answer(
-  contacts: [Contact],
-  plan: Int?,
-  scene: Scene,
-  path: Path,
-  plans: [BrakingPlan],
-  horizon: Duration,
-) -> Bool {
+pub spec fn is_answer(contacts: [Contact], plan: Int?, setup: Setup, path: Path) -> Bool {
   opaque
   any course: List<Stretch> {
-    is_course_of(course, path, scene.size, horizon.micros())
-      and are_contacts_on(contacts, scene, course)
-      and is_choice(plan, plans, scene, course, horizon)
+    is_course_of(course, path, setup.scene.size, setup.horizon.micros())
+      and are_contacts_on(contacts, setup.scene, course)
+      and is_choice(plan, setup, course)
   }
 }
 
@@ -65,24 +50,10 @@ pub spec fn is_answer(
 data Survey { paths: List<Finding> = [], contacts: List<Contact> = [] }
 
 // Whether its first few findings are the answers for as many paths.
-spec fn Survey.answers(
-  self,
-  count: Int,
-  scene: Scene,
-  paths: [Path],
-  plans: [BrakingPlan],
-  horizon: Duration,
-) -> Bool {
+spec fn Survey.answers(self, count: Int, setup: Setup, paths: [Path]) -> Bool {
   count <= min(@paths.size, paths.size) and every p in 0..count {
     @paths[p].from <= @paths[p].to <= @contacts.size
-      and is_answer(
-        @contacts[@paths[p].from..@paths[p].to],
-        @paths[p].plan,
-        scene,
-        paths[p],
-        plans,
-        horizon,
-      )
+      and is_answer(@contacts[@paths[p].from..@paths[p].to], @paths[p].plan, setup, paths[p])
   }
 }
 
@@ -90,50 +61,32 @@ spec fn Survey.answers(
 // scene, so a much smaller one wouldn't be worth waking a thread for.
 pub const most_paths_in_part = 64
 
-pub fn path_reports(
-  scene: Scene,
-  paths: [Path],
-  plans: [BrakingPlan],
-  horizon: Duration,
-  has_invalid_tracks: Bool,
-) -> List<PathReport> fails BadPath {
-  proved require horizon >= 0s, every plan in plans { is_valid_plan(plan) }
-  claim succeeds == every path in paths { is_usable(path, horizon.micros()) }
+pub fn path_reports(setup: Setup, paths: [Path]) -> List<PathReport> fails BadPath {
+  claim succeeds == every path in paths { is_usable(path, setup.horizon.micros()) }
   claim if succeeds { result.size == paths.size }
   claim if succeeds {
-    every p, report in result {
-      is_report_on(report, has_invalid_tracks, scene, paths[p], plans, horizon)
-    }
-  }
-
-  claim if succeeds and has_invalid_tracks {
-    every path in result { path.braking is not :clear(_) }
+    every p, report in result { is_report_on(report, setup, paths[p]) }
   }
 
   cuts = even_cuts(paths.size, most_paths_in_part)
-  surveys = parallel.filled_by(
-    cuts.size - 1,
-    n => survey(scene, paths[cuts[n]..cuts[n + 1]], plans, horizon),
-  )
+  surveys = parallel.filled_by(cuts.size - 1, n => survey(setup, paths[cuts[n]..cuts[n + 1]]))
 
   // Each part is freed as soon as it's copied.
   var reports = List<PathReport>()
   reports.reserve_exact(paths.size)
   for n, found in take surveys {
     invariant reports.size == cuts[n]
-    invariant every p, report in reports {
-      is_report_on(report, has_invalid_tracks, scene, paths[p], plans, horizon)
-    }
+    invariant every p, report in reports { is_report_on(report, setup, paths[p]) }
 
     spec own = paths[cuts[n]..cuts[n + 1]]
     part = found else fail BadPath {}
-    prove part.answers(part.paths.size, scene, own, plans, horizon)
+    prove part.answers(part.paths.size, setup, own)
     for p, finding in part.paths {
       invariant reports.size == cuts[n] + p
 
       reports.push(PathReport {
         contacts: part.contacts[finding.from..finding.to],
-        braking: verdict(finding.plan, has_invalid_tracks),
+        braking: verdict(finding.plan, setup.has_invalid_tracks),
       })
     }
   }
@@ -145,31 +98,37 @@ pub fn path_reports(
 const usual_contacts = 8
 
 // This runs on one thread, a batch at a time. It returns none if some path is bad.
-fn survey(scene: Scene, paths: [Path], plans: [BrakingPlan], horizon: Duration) -> Survey? {
-  proved require horizon >= 0s, every plan in plans { is_valid_plan(plan) }
-  claim (result is not none) == every path in paths { is_usable(path, horizon.micros()) }
+fn survey(setup: Setup, paths: [Path]) -> Survey? {
+  claim (result is not none) == every path in paths { is_usable(path, setup.horizon.micros()) }
   claim if result is some(found) {
-    found.paths.size == paths.size and found.answers(paths.size, scene, paths, plans, horizon)
+    found.paths.size == paths.size and found.answers(paths.size, setup, paths)
   }
 
-  var batch = Batch(scene.size, horizon), nearby = Nearby(scene), finder = ContactFinder(scene)
-  var chooser = Chooser(plans, horizon), threats = List<FoundContact?>(), found = Survey {}
+  var batch = Batch(setup.scene.size, setup.horizon)
+  var nearby = Nearby(setup.scene)
+  var finder = ContactFinder(setup.scene)
+  var chooser = Chooser(setup), threats = List<FoundContact?>(), found = Survey {}
   found.paths.reserve_exact(paths.size)
   found.contacts.reserve_exact(usual_contacts * paths.size)
   while found.paths.size < paths.size {
     decreases paths.size - found.paths.size
-    invariant finder.is_for(scene) and nearby.is_for(scene) and chooser.is_for(plans, horizon)
+    invariant finder.is_for(setup.scene) and nearby.is_for(setup.scene) and chooser.is_for(setup)
 
     first = found.paths.size
     batch.lay_out(paths[first..]) catch _ { return none }
-    nearby.cover(scene, batch.all())
+    nearby.cover(setup.scene, batch.all())
     prove every p in 0..batch.path_count() { runs_forward(batch.course(p)) } by {
-      a_course_runs_forward(batch.course(p), paths[first + p], scene.size, horizon.micros())
+      a_course_runs_forward(
+        batch.course(p),
+        paths[first + p],
+        setup.scene.size,
+        setup.horizon.micros(),
+      )
     }
 
-    finder.search(scene, nearby, batch)
-    found.add_contacts(edit finder, scene, batch, edit threats)
-    chooser.choose(scene, nearby, batch, threats, plans, horizon)
+    finder.search(setup.scene, nearby, batch)
+    found.add_contacts(edit finder, setup.scene, batch, edit threats)
+    chooser.choose(setup, nearby, batch, threats)
     found.set_plans(first, chooser.chosen)
   }
 
@@ -228,15 +187,8 @@ inline fn Survey.set_plans(edit self, first: Size, chosen: [Int?]) {
   for path, plan in chosen { @paths[first + path].plan = plan }
 }
 
-pub proof fn earliest_is_first(
-  report: PathReport,
-  has_invalid_tracks: Bool,
-  scene: Scene,
-  path: Path,
-  plans: [BrakingPlan],
-  horizon: Duration,
-) {
-  require is_report_on(report, has_invalid_tracks, scene, path, plans, horizon)
+pub proof fn earliest_is_first(report: PathReport, setup: Setup, path: Path) {
+  require is_report_on(report, setup, path)
   claim every contact in report.contacts { report.contacts[0].begins <= contact.begins }
 }
 
@@ -245,20 +197,11 @@ pub spec fn PathReport.has_overlap(self, id: u64) -> Bool {
   @braking == :none_clear and any contact in @contacts { contact.id == id and contact.begins == 0s }
 }
 
-pub proof fn an_overlap_is_reported(
-  report: PathReport,
-  has_invalid_tracks: Bool,
-  scene: Scene,
-  path: Path,
-  plans: [BrakingPlan],
-  horizon: Duration,
-  track: Size,
-) {
-  require is_report_on(report, has_invalid_tracks, scene, path, plans, horizon)
-  require scene.overlapping.has(track), every plan in plans { is_valid_plan(plan) }
-  claim report.has_overlap(scene.ids[track])
+pub proof fn an_overlap_is_reported(report: PathReport, setup: Setup, path: Path, track: Size) {
+  require is_report_on(report, setup, path), setup.scene.overlapping.has(track)
+  claim report.has_overlap(setup.scene.ids[track])
 
   prove every course: List<Stretch> {
-    has_contact(scene, track, course) and contact_begins(scene, track, course) == 0
+    has_contact(setup.scene, track, course) and contact_begins(setup.scene, track, course) == 0
   }
 }

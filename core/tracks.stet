@@ -66,7 +66,11 @@ spec fn first_fault(track: Track, clock_allowance: Duration) -> Fault {
   :speed_error  // Only the sideways error is left.
 }
 
-pub spec fn faults(tracks: [Track], clock_allowance: Duration) -> [Fault] {
+pub spec fn valid_tracks(tracks: [Track], clock_allowance: Duration) -> [Track] {
+  tracks.filter(track => is_valid(track, clock_allowance))
+}
+
+spec fn faults(tracks: [Track], clock_allowance: Duration) -> [Fault] {
   tracks
     .filter(track => not is_valid(track, clock_allowance))
     .map(track => first_fault(track, clock_allowance))
@@ -76,18 +80,24 @@ pub spec fn invalid_ids(tracks: [Track], clock_allowance: Duration) -> [u64] {
   tracks.filter(track => not is_valid(track, clock_allowance)).map(track => track.id)
 }
 
+// Whether they're just the invalid tracks, in order, each with its identifier and its first fault.
+pub spec fn are_invalid_tracks_of(
+  invalid: [InvalidTrack],
+  tracks: [Track],
+  clock_allowance: Duration,
+) -> Bool {
+  invalid.map(track => track.id) == invalid_ids(tracks, clock_allowance)
+    and invalid.map(track => track.fault) == faults(tracks, clock_allowance)
+}
+
 // `valid` has positions in the caller's list.
 pub data Screened { valid: List<Size>, invalid: List<InvalidTrack> }
 
 // Puts each track in exactly one of two lists, and keeps their order.
 pub fn screen(tracks: [Track], clock_allowance: Duration) -> Screened {
   claim every at in result.valid { at < tracks.size }
-  claim identical(
-    result.valid.map(at => tracks[at]),
-    tracks.filter(track => is_valid(track, clock_allowance)),
-  )
-  claim result.invalid.map(track => track.id) == invalid_ids(tracks, clock_allowance)
-  claim result.invalid.map(track => track.fault) == faults(tracks, clock_allowance)
+  claim identical(result.valid.map(at => tracks[at]), valid_tracks(tracks, clock_allowance))
+  claim are_invalid_tracks_of(result.invalid, tracks, clock_allowance)
 
   var valid = List<Size>(), invalid = List<InvalidTrack>()
   valid.reserve_exact(tracks.size)

@@ -2,17 +2,6 @@
 
 part of choice
 
-spec fn is_group_of(group: Group, g: Int, order: [Int], plans: [BrakingPlan]) -> Bool {
-  opaque
-  0 <= g and every p in 0..plan_lanes {
-    if order.get(g * plan_lanes + p) is some(at) {
-      not has_plan(group.spare, p) and 0 <= at < plans.size and group.has(p, plans[at])
-    } else {
-      has_plan(group.spare, p)
-    }
-  }
-}
-
 // Whether a lane has no plan, or one that doesn't brake before a contact.
 spec fn is_hopeless(group: Group, p: PlanLane, scene: Scene, course: [Stretch]) -> Bool {
   has_plan(group.spare, p) or any track in 0..scene.ids.size {
@@ -68,50 +57,35 @@ spec fn is_first_clear(
     and if lane is some(p) { not is_out(group, p, scene, course, horizon) } else { true }
 }
 
-// Whether a plan is chosen, or else the first few in the order are all blocked.
-spec fn is_choice_so_far(
-  chosen: Int?,
-  tried: Int,
-  order: [Int],
-  plans: [BrakingPlan],
-  scene: Scene,
-  course: [Stretch],
-  horizon: Duration,
-) -> Bool {
-  if chosen is not none { return is_choice(chosen, plans, scene, course, horizon) }
-  every n in 0..min(tried, order.size) {
-    0 <= order[n] < plans.size and is_blocked(plans[order[n]], scene, course, horizon)
+// Whether a plan is chosen, or else those in the first few groups are all blocked.
+spec fn is_choice_so_far(chosen: Int?, groups: Int, setup: Setup, course: [Stretch]) -> Bool {
+  if chosen is not none { return is_choice(chosen, setup, course) }
+  every n in 0..min(groups * plan_lanes, setup.order.size) {
+    0 <= setup.order[n] < setup.plans.size
+      and is_blocked(setup.plans[setup.order[n]], setup, course)
   }
 }
 
-proof fn one_group_on(
-  lane: PlanLane?,
-  group: Group,
-  g: Int,
-  order: [Int],
-  plans: [BrakingPlan],
-  scene: Scene,
-  course: [Stretch],
-  horizon: Duration,
-) {
-  require is_order_of(order, plans), is_group_of(group, g, order, plans), 0 <= g
-  require is_choice_so_far(none, g * plan_lanes, order, plans, scene, course, horizon)
-  require is_first_clear(lane, group, scene, course, simulated_horizon(horizon))
+proof fn one_group_on(lane: PlanLane?, g: Int, setup: Setup, course: [Stretch]) {
+  require 0 <= g < setup.groups.size, is_choice_so_far(none, g, setup, course)
+
+  spec (group, order, plans, first) = (setup.groups[g], setup.order, setup.plans, g * plan_lanes)
+
+  require is_first_clear(lane, group, setup.scene, course, simulated_horizon(setup.horizon))
+
   claim if lane is some(p) {
-    g * plan_lanes + p < order.size
-      and is_choice(order[g * plan_lanes + p], plans, scene, course, horizon)
+    first + p < order.size and is_choice(order[first + p], setup, course)
   } else {
-    is_choice_so_far(none, (g + 1) * plan_lanes, order, plans, scene, course, horizon)
+    is_choice_so_far(none, g + 1, setup, course)
   }
 
-  spec first = g * plan_lanes
   prove every n in first..min(first + plan_lanes, order.size) {
     identical(lane_cap(course, group, n - first), cap_of(plans[order[n]], course))
-      and is_hopeless(group, n - first, scene, course)
-        == is_too_late(plans[order[n]], scene, course)
+      and is_hopeless(group, n - first, setup.scene, course)
+        == is_too_late(plans[order[n]], setup.scene, course)
   }
 
   prove every n in 0..min(first + (lane else plan_lanes), order.size) {
-    is_blocked(plans[order[n]], scene, course, horizon)
+    is_blocked(plans[order[n]], setup, course)
   }
 }

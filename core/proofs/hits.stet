@@ -2,11 +2,6 @@
 
 part of hits
 
-spec fn are_groups_of(groups: [Group], plans: [BrakingPlan]) -> Bool {
-  groups.size == (plans.size + plan_lanes - 1) / plan_lanes
-    and every at, plan in plans { groups[at / plan_lanes].has(at % plan_lanes, plan) }
-}
-
 spec fn keeps_early_times(sightings: Sightings, scene: Scene, course: [Stretch], cap: Cap) -> Bool {
   every found in sightings.list {
     if is_early(scene, found.track, course, cap) {
@@ -59,47 +54,46 @@ proof fn sightings_make_hits(
   timed: [TimedSighting],
   sightings: Sightings,
   plan: BrakingPlan,
-  scene: Scene,
+  setup: Setup,
   course: [Stretch],
-  horizon: Duration,
 ) {
   spec cap = cap_of(plan, course)
 
-  require are_sightings_of(sightings, scene, course, cap, simulated_horizon(horizon))
-  require are_timed(timed, sightings), are_made_from(outcome.hits, timed, scene)
+  require are_sightings_of(sightings, setup.scene, course, cap, simulated_horizon(setup.horizon))
+  require are_timed(timed, sightings), are_made_from(outcome.hits, timed, setup.scene)
 
-  claim is_outcome_of(outcome, plan, scene, course, horizon)
+  claim is_outcome_of(outcome, plan, setup, course)
 
   spec tracks = timed.map(one => one.track)
   prove every n, one in timed { tracks[n] == one.track and tracks.has(one.track) }
-  prove are_hits_of(outcome.hits, tracks, scene, course, cap, simulated_horizon(horizon))
+  prove are_hits_of(
+    outcome.hits,
+    tracks,
+    setup.scene,
+    course,
+    cap,
+    simulated_horizon(setup.horizon),
+  )
 }
 
 // A plan has no hits exactly when the simulation finds it clear.
-pub proof fn a_hit_blocks(
-  outcome: Outcome,
-  plan: BrakingPlan,
-  scene: Scene,
-  course: [Stretch],
-  horizon: Duration,
-) {
-  require is_valid_plan(plan), is_outcome_of(outcome, plan, scene, course, horizon)
-  claim (outcome.hits.size > 0) == is_blocked(plan, scene, course, horizon)
+pub proof fn a_hit_blocks(outcome: Outcome, plan: BrakingPlan, setup: Setup, course: [Stretch]) {
+  require is_valid_plan(plan), is_outcome_of(outcome, plan, setup, course)
+  claim (outcome.hits.size > 0) == is_blocked(plan, setup, course)
 
   spec cap = cap_of(plan, course)
-  prove is_blocked(plan, scene, course, horizon) == any track in 0..scene.ids.size {
-    blocks(scene, track, course, cap, simulated_horizon(horizon))
+  prove is_blocked(plan, setup, course) == any track in 0..setup.scene.ids.size {
+    blocks(setup.scene, track, course, cap, simulated_horizon(setup.horizon))
   }
 }
 
 pub proof fn an_overlap_is_a_hit(
   outcome: Outcome,
   plan: BrakingPlan,
-  scene: Scene,
+  setup: Setup,
   course: [Stretch],
-  horizon: Duration,
   track: Size,
 ) {
-  require is_outcome_of(outcome, plan, scene, course, horizon), scene.overlapping.has(track)
-  claim any hit in outcome.hits { hit.id == scene.ids[track] and hit.time == 0s }
+  require is_outcome_of(outcome, plan, setup, course), setup.scene.overlapping.has(track)
+  claim any hit in outcome.hits { hit.id == setup.scene.ids[track] and hit.time == 0s }
 }
