@@ -6,10 +6,11 @@ import ./cap { Cap }
 import ./contacts {
   FoundContact, contact_begins, first_meets_on, has_contact, is_earliest, is_threat_on,
 }
-import ./course { Batch, Stretch, runs_forward }
+import ./course { Batch, Stretch }
 import ./nearby { Nearby }
 import ./plans { BrakingPlan, Group, PlanLane, has_plan, is_preferred, plan_lanes, with_plans }
 import ./scene { Scene }
+import ./search { Search }
 import ./setup { Setup }
 import ./simulation { Simulation, cap_on, lane_cap, simulated_horizon }
 import ./trial { Trial, is_run_into, surely_blocked, touches_nothing }
@@ -88,19 +89,16 @@ pub fn Chooser.new(setup: Setup) -> Chooser {
 const all_plans: u8 = 0xff
 
 // `threats` has the earliest contact on each of the batch's paths, as they're planned.
-pub simd fn Chooser.choose(
-  edit self,
-  setup: Setup,
-  nearby: Nearby,
-  batch: Batch,
-  threats: [FoundContact?],
-) {
-  proved require @is_for(setup), nearby.is_ready(setup.scene, batch.all())
-  proved require are_threats(threats, setup.scene, batch)
-  claim @is_for(setup) and @chosen.size == batch.path_count()
-  claim every path, plan in @chosen { is_choice(plan, setup, batch.course(path)) }
+pub simd fn Chooser.choose(edit self, setup: Setup, search: Search, threats: [FoundContact?]) {
+  proved require @is_for(setup),
+    search.is_ready(setup),
+    are_threats(threats, setup.scene, search.batch)
+  claim @is_for(setup) and @chosen.size == search.batch.path_count()
+  claim every path, plan in @chosen { is_choice(plan, setup, search.batch.course(path)) }
 
   scene = setup.scene
+  nearby = search.nearby
+  batch = search.batch
   @chosen.clear()
   @chosen.grow_to(batch.path_count(), none)
   @ruled_out.grow_to(batch.path_count(), 0)
@@ -177,8 +175,7 @@ pub simd fn Chooser.choose(
 
 pub spec fn are_threats(threats: [FoundContact?], scene: Scene, batch: Batch) -> Bool {
   threats.size == batch.path_count() and every path, threat in threats {
-    runs_forward(batch.course(path))
-      and is_threat_on(threat, scene, batch.course(path), batch.first_of(path))
+    is_threat_on(threat, scene, batch.course(path), batch.first_of(path))
   }
 }
 

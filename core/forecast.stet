@@ -3,11 +3,11 @@
 import parallel
 import ./advice { Advice, advice_on, braking_under, is_advice_on }
 import ./choice { is_blocked, is_choice }
-import ./contacts { Contact, ContactFinder, are_contacts_on }
-import ./course { BadPath, Batch, Stretch, a_course_runs_forward, is_course_of }
+import ./contacts { Contact, are_contacts_on }
+import ./course { BadPath, Stretch, is_course_of }
 import ./hits { ExactScene, HitFinder, Outcome, a_hit_blocks, an_overlap_is_a_hit, is_outcome_of }
-import ./nearby { Nearby }
 import ./paths { Path, is_usable }
+import ./search { Search }
 import ./setup { Setup }
 import ./sizes { even_cuts }
 import ./survey { PathReport, is_report_on, most_paths_in_part }
@@ -103,34 +103,24 @@ fn advise_part(setup: Setup, exact: ExactScene, paths: [Path]) -> List<PathAdvic
     found.size == paths.size and every p, one in found { is_forecast_of(one, setup, paths[p]) }
   }
 
-  scene = setup.scene
-  var batch = Batch(scene.size, setup.horizon)
-  var nearby = Nearby(scene)
-  var finder = ContactFinder(scene)
-  var hit_finder = HitFinder(setup, exact), advised = List<PathAdvice>()
+  var search = Search(setup), hit_finder = HitFinder(setup, exact), advised = List<PathAdvice>()
   advised.reserve_exact(paths.size)
   while advised.size < paths.size {
     decreases paths.size - advised.size
-    invariant finder.is_for(scene) and nearby.is_for(scene) and hit_finder.is_for(setup)
+    invariant search.is_for(setup) and hit_finder.is_for(setup)
     invariant advised.size <= paths.size and every p, one in advised {
       is_usable(paths[p], setup.horizon.micros()) and is_forecast_of(one, setup, paths[p])
     }
 
     first = advised.size
-    batch.lay_out(paths[first..]) catch _ { return none }
-    nearby.cover(scene, batch.all())
-    finder.search(scene, nearby, batch)
-    for path in 0..batch.path_count() {
-      proof a_course_runs_forward(
-        batch.course(path),
-        paths[first + path],
-        scene.size,
-        setup.horizon.micros(),
-      )
+    search.next_batch(setup, paths[first..]) catch _ { return none }
+    spec batch = search.batch
+    for path in 0..search.batch.path_count() {
+      invariant search.is_at(setup, path) and identical(search.batch, batch)
+
       var contacts = List<Contact>()
-      _ = finder.next_path(scene, batch, path, edit contacts)
-      outcomes = hit_finder.outcomes(setup, nearby, batch, path, finder.latest_found())
-      one = PathAdvice(contacts, outcomes, setup)
+      _ = search.next_path(setup, path, edit contacts)
+      one = PathAdvice(contacts, hit_finder.outcomes(setup, search, path), setup)
       proof outcomes_make_a_forecast(one, setup, paths[first + path], batch.course(path))
       advised.push(one)
     }

@@ -7,7 +7,7 @@ import ./choice { cap_of, is_blocked }
 import ./contacts {
   FoundContact, are_listed, contact_begins, first_meets_on, has_contact, is_earliest,
 }
-import ./course { Batch, Micros, Stretch, runs_forward }
+import ./course { Batch, Micros, Stretch }
 import ./journey { Journey }
 import ./margins { Hazard, Settings, enlarge }
 import ./nearby { Nearby }
@@ -15,6 +15,7 @@ import ./paths { Shuttle }
 import ./plans { BrakingPlan, PlanLane, is_valid_plan, plan_lanes }
 import ./rows { greater }
 import ./scene { Scene }
+import ./search { Search }
 import ./setup { Setup }
 import ./sightings { Sighting, Sightings, TimedSighting }
 import ./simulation { Simulation, lane_cap, simulated_horizon }
@@ -152,27 +153,18 @@ pub fn HitFinder.new(setup: Setup, exact: ExactScene) -> HitFinder {
   }
 }
 
-// Returns each plan's outcome on one of a batch's paths, in the caller's order. `contacts` are
-// those of the path as it's planned, earliest first.
-pub fn HitFinder.outcomes(
-  edit self,
-  setup: Setup,
-  nearby: Nearby,
-  batch: Batch,
-  path: Size,
-  contacts: [FoundContact],
-) -> List<Outcome> {
-  proved require @is_for(setup), nearby.is_ready(setup.scene, batch.all())
-  proved require path < batch.path_count(),
-    runs_forward(batch.course(path)),
-    are_listed(contacts, setup.scene, batch.course(path), batch.first_of(path))
-  claim @is_for(setup) and result.size == setup.plans.size
-  claim every at, outcome in result {
-    is_outcome_of(outcome, setup.plans[at], setup, batch.course(path))
-  }
+// Returns each plan's outcome on the search's latest path, in the caller's order.
+pub fn HitFinder.outcomes(edit self, setup: Setup, search: Search, path: Size) -> List<Outcome> {
+  proved require @is_for(setup), search.is_ready(setup), search.has_found_on(setup, path)
 
-  spec course = batch.course(path)
+  spec course = search.batch.course(path)
+  claim @is_for(setup) and result.size == setup.plans.size
+  claim every at, outcome in result { is_outcome_of(outcome, setup.plans[at], setup, course) }
+
   scene = setup.scene
+  nearby = search.nearby
+  batch = search.batch
+  contacts = search.latest_found()
   var outcomes = List.filled_by(setup.plans.size, _ => Outcome { hits: [] })
   @journey.lay_out(batch.course(path))
   for n, at in setup.order {

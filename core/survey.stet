@@ -1,14 +1,12 @@
 // Takes the paths through every stage: laying them out, finding their contacts and choosing a plan.
 
 import parallel
-import ./choice { Braking, Chooser, is_choice, verdict }
-import ./contacts {
-  Contact, ContactFinder, FoundContact, are_contacts_on, contact_begins, has_contact, is_threat_on,
-}
-import ./course { BadPath, Batch, Stretch, a_course_runs_forward, is_course_of, runs_forward }
-import ./nearby { Nearby }
+import ./choice { Braking, Chooser, are_threats, is_choice, verdict }
+import ./contacts { Contact, FoundContact, are_contacts_on, contact_begins, has_contact }
+import ./course { BadPath, Stretch, is_course_of }
 import ./paths { Path, is_usable }
 import ./scene { Scene }
+import ./search { Search }
 import ./setup { Setup }
 import ./sizes { even_cuts }
 
@@ -104,31 +102,20 @@ fn survey(setup: Setup, paths: [Path]) -> Survey? {
     found.paths.size == paths.size and found.answers(paths.size, setup, paths)
   }
 
-  var batch = Batch(setup.scene.size, setup.horizon)
-  var nearby = Nearby(setup.scene)
-  var finder = ContactFinder(setup.scene)
-  var chooser = Chooser(setup), threats = List<FoundContact?>(), found = Survey {}
+  var search = Search(setup)
+  var chooser = Chooser(setup)
+  var threats = List<FoundContact?>()
+  var found = Survey {}
   found.paths.reserve_exact(paths.size)
   found.contacts.reserve_exact(usual_contacts * paths.size)
   while found.paths.size < paths.size {
     decreases paths.size - found.paths.size
-    invariant finder.is_for(setup.scene) and nearby.is_for(setup.scene) and chooser.is_for(setup)
+    invariant search.is_for(setup) and chooser.is_for(setup)
 
     first = found.paths.size
-    batch.lay_out(paths[first..]) catch _ { return none }
-    nearby.cover(setup.scene, batch.all())
-    prove every p in 0..batch.path_count() { runs_forward(batch.course(p)) } by {
-      a_course_runs_forward(
-        batch.course(p),
-        paths[first + p],
-        setup.scene.size,
-        setup.horizon.micros(),
-      )
-    }
-
-    finder.search(setup.scene, nearby, batch)
-    found.add_contacts(edit finder, setup.scene, batch, edit threats)
-    chooser.choose(setup, nearby, batch, threats)
+    search.next_batch(setup, paths[first..]) catch _ { return none }
+    found.add_contacts(setup, edit search, edit threats)
+    chooser.choose(setup, search, threats)
     found.set_plans(first, chooser.chosen)
   }
 
@@ -138,30 +125,26 @@ fn survey(setup: Setup, paths: [Path]) -> Survey? {
 // Adds a finding for each path in a batch that has been searched, and lists their threats.
 inline fn Survey.add_contacts(
   edit self,
-  edit finder: ContactFinder,
-  scene: Scene,
-  batch: Batch,
+  setup: Setup,
+  edit search: Search,
   edit threats: List<FoundContact?>,
 ) {
-  proved require finder.is_for(scene), finder.is_at(scene, batch.all(), 0)
-  proved require every p in 0..batch.path_count() { runs_forward(batch.course(p)) }
-  claim finder.is_for(scene)
+  proved require search.is_at(setup, 0)
 
   spec first = old @paths.size
-  claim @paths.size == first + batch.path_count() and threats.size == batch.path_count()
+  spec batch = old search.batch
+  claim search.is_ready(setup) and identical(search.batch, batch)
+  claim @paths.size == first + batch.path_count() and are_threats(threats, setup.scene, batch)
   claim (old @paths).is_prefix_of(@paths) and (old @contacts).is_prefix_of(@contacts)
-  claim every p in 0..batch.path_count() { @has_contacts(first + p, scene, batch.course(p)) }
-
-  claim every p, threat in threats {
-    is_threat_on(threat, scene, batch.course(p), batch.first_of(p))
-  }
+  claim every p in 0..batch.path_count() { @has_contacts(first + p, setup.scene, batch.course(p)) }
 
   threats.clear()
-  for path in 0..batch.path_count() {
+  for path in 0..search.batch.path_count() {
     invariant @paths.size == first + path and threats.size == path
+    invariant search.is_at(setup, path) and identical(search.batch, batch)
 
     from = @contacts.size
-    threats.push(finder.next_path(scene, batch, path, edit @contacts))
+    threats.push(search.next_path(setup, path, edit @contacts))
     @paths.push(Finding { from, to: @contacts.size })
   }
 }
