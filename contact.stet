@@ -8,15 +8,16 @@ pub module
 import ./core/advice { strikes_slower }
 import ./core/choice
 import ./core/contacts
-import ./core/forecast { advise_paths, an_overlap_is_always_hit, is_forecast_of }
+import ./core/forecast { Forecaster, an_overlap_is_always_hit, is_forecast_of }
 import ./core/geometry
 import ./core/hits { ExactScene }
 import ./core/margins { are_valid_settings }
+import ./core/parts { answers_for }
 import ./core/paths { is_usable, is_valid_move, is_valid_shuttle, time_of }
 import ./core/plans { is_valid_plan }
 import ./core/scene { Scene, an_overlap_is_listed, really_overlaps }
 import ./core/setup { Setup }
-import ./core/survey { an_overlap_is_reported, earliest_is_first, is_report_on, path_reports }
+import ./core/survey { Surveyor, an_overlap_is_reported, earliest_is_first, is_report_on }
 import ./core/tracks { Screened, are_invalid_tracks_of, is_valid, screen, valid_tracks }
 
 pub type Vector = geometry.Vector
@@ -111,7 +112,7 @@ pub fn assess(
   }
 
   (setup, screened) = prepare(shuttle, objects, plans, settings)
-  reports = path_reports(setup, candidates) catch _ {
+  reports = answers_for(Surveyor { setup }, candidates) catch _ {
     fail first_problem(candidates, settings.horizon)
   }
 
@@ -208,7 +209,7 @@ pub fn advise(
 
   (setup, screened) = prepare(shuttle, objects, plans, settings)
   exact = ExactScene(shuttle, objects, screened.valid, settings)
-  advised = advise_paths(setup, exact, candidates) catch _ {
+  advised = answers_for(Forecaster(setup, exact), candidates) catch _ {
     fail first_problem(candidates, settings.horizon)
   }
 

@@ -1,16 +1,15 @@
-// Takes the paths through the stages that find each plan's hits, and advise one.
+// The job of `advise`: finding each path's contacts and each plan's hits, and advising a plan.
 
-import parallel
 import ./advice { Advice, advice_on, braking_under, is_advice_on }
 import ./choice { is_blocked, is_choice }
 import ./contacts { Contact, are_contacts_on }
-import ./course { BadPath, Stretch, is_course_of }
+import ./course { Stretch, is_course_of }
 import ./hits { ExactScene, HitFinder, Outcome, a_hit_blocks, an_overlap_is_a_hit, is_outcome_of }
+import ./parts { Job }
 import ./paths { Path, is_usable }
 import ./search { Search }
 import ./setup { Setup }
-import ./sizes { even_cuts }
-import ./survey { PathReport, is_report_on, most_paths_in_part }
+import ./survey { PathReport, is_answer, is_report_on }
 
 pub data PathAdvice {
   report: PathReport,       // What `assess` says of the path.
@@ -70,33 +69,32 @@ spec fn are_outcomes_of(outcomes: [Outcome], setup: Setup, course: [Stretch]) ->
   }
 }
 
-pub fn advise_paths(setup: Setup, exact: ExactScene, paths: [Path]) -> List<PathAdvice>
-    fails BadPath {
+pub type Forecaster { pub readonly setup: read Setup, exact: ExactScene }
+  claim @exact.hazards.size == @setup.scene.ids.size
+
+pub fn Forecaster.new(setup: Setup, take exact: ExactScene) -> Forecaster {
   proved require exact.hazards.size == setup.scene.ids.size
-  claim succeeds == every path in paths { is_usable(path, setup.horizon.micros()) }
-  claim if succeeds { result.size == paths.size }
-  claim if succeeds {
-    every p, advised in result { is_forecast_of(advised, setup, paths[p]) }
+  claim identical(result.setup, setup)
+
+  Forecaster { setup, exact }
+}
+
+pub Forecaster is Job {
+  fn work_on(self, paths: [Path]) -> List<PathAdvice>? { forecast(@setup, @exact, paths) }
+
+  fn collect(self, take part: List<PathAdvice>, edit advised: List<PathAdvice>) {
+    advised.append(part)
   }
 
-  cuts = even_cuts(paths.size, most_paths_in_part)
-  parts =
-    parallel.filled_by(cuts.size - 1, n => advise_part(setup, exact, paths[cuts[n]..cuts[n + 1]]))
+  spec fn accepts(self, path: Path) -> Bool { is_usable(path, @setup.horizon.micros()) }
 
-  var advised = List<PathAdvice>()
-  advised.reserve_exact(paths.size)
-  for n, part in take parts {
-    invariant advised.size == cuts[n]
-    invariant every p, one in advised { is_forecast_of(one, setup, paths[p]) }
-
-    advised.append(part else fail BadPath {})
+  spec fn is_answer(self, advised: PathAdvice, path: Path) -> Bool {
+    is_forecast_of(advised, @setup, path)
   }
-
-  advised
 }
 
 // This runs on one thread, a batch at a time. It returns none if some path is bad.
-fn advise_part(setup: Setup, exact: ExactScene, paths: [Path]) -> List<PathAdvice>? {
+fn forecast(setup: Setup, exact: ExactScene, paths: [Path]) -> List<PathAdvice>? {
   proved require exact.hazards.size == setup.scene.ids.size
   claim (result is not none) == every path in paths { is_usable(path, setup.horizon.micros()) }
   claim if result is some(found) {

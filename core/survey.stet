@@ -1,14 +1,13 @@
-// Takes the paths through every stage: laying them out, finding their contacts and choosing a plan.
+// The job of `assess`: finding each path's contacts, and choosing a plan.
 
-import parallel
 import ./choice { Braking, Chooser, are_threats, is_choice, verdict }
 import ./contacts { Contact, FoundContact, are_contacts_on, contact_begins, has_contact }
-import ./course { BadPath, Stretch, is_course_of }
+import ./course { Stretch, is_course_of }
+import ./parts { Job }
 import ./paths { Path, is_usable }
 import ./scene { Scene }
 import ./search { Search }
 import ./setup { Setup }
-import ./sizes { even_cuts }
 
 pub data PathReport {
   // One for each object that touches the shuttle if it drives the path as planned. The earliest is
@@ -45,51 +44,47 @@ pub spec fn is_answer(contacts: [Contact], plan: Int?, setup: Setup, path: Path)
 
 // The contacts are all in one list, for the caller's thread to copy. Small lists that one thread
 // makes and another frees would leave megabytes in the allocator's caches.
-data Survey { paths: List<Finding> = [], contacts: List<Contact> = [] }
+pub type Survey { paths: List<Finding> = [], contacts: List<Contact> = [] }
+  claim every finding in @paths { finding.from <= finding.to <= @contacts.size }
 
 // Whether its first few findings are the answers for as many paths.
 spec fn Survey.answers(self, count: Int, setup: Setup, paths: [Path]) -> Bool {
   count <= min(@paths.size, paths.size) and every p in 0..count {
-    @paths[p].from <= @paths[p].to <= @contacts.size
-      and is_answer(@contacts[@paths[p].from..@paths[p].to], @paths[p].plan, setup, paths[p])
+    is_answer(@contacts[@paths[p].from..@paths[p].to], @paths[p].plan, setup, paths[p])
   }
 }
 
-// The paths are shared among the cores in parts. Each part has to find its own way around the
-// scene, so a much smaller one wouldn't be worth waking a thread for.
-pub const most_paths_in_part = 64
+pub data Surveyor { setup: read Setup }
 
-pub fn path_reports(setup: Setup, paths: [Path]) -> List<PathReport> fails BadPath {
-  claim succeeds == every path in paths { is_usable(path, setup.horizon.micros()) }
-  claim if succeeds { result.size == paths.size }
-  claim if succeeds {
-    every p, report in result { is_report_on(report, setup, paths[p]) }
+pub Surveyor is Job {
+  Answer = PathReport
+
+  fn work_on(self, paths: [Path]) -> Survey? { survey(@setup, paths) }
+
+  fn collect(self, take found: Survey, edit reports: List<PathReport>) {
+    found.add_reports(@setup, edit reports)
   }
 
-  cuts = even_cuts(paths.size, most_paths_in_part)
-  surveys = parallel.filled_by(cuts.size - 1, n => survey(setup, paths[cuts[n]..cuts[n + 1]]))
+  spec fn accepts(self, path: Path) -> Bool { is_usable(path, @setup.horizon.micros()) }
 
-  // Each part is freed as soon as it's copied.
-  var reports = List<PathReport>()
-  reports.reserve_exact(paths.size)
-  for n, found in take surveys {
-    invariant reports.size == cuts[n]
-    invariant every p, report in reports { is_report_on(report, setup, paths[p]) }
+  spec fn is_answer(self, report: PathReport, path: Path) -> Bool {
+    is_report_on(report, @setup, path)
+  }
+}
 
-    spec own = paths[cuts[n]..cuts[n + 1]]
-    part = found else fail BadPath {}
-    prove part.answers(part.paths.size, setup, own)
-    for p, finding in part.paths {
-      invariant reports.size == cuts[n] + p
-
-      reports.push(PathReport {
-        contacts: part.contacts[finding.from..finding.to],
-        braking: verdict(finding.plan, setup.has_invalid_tracks),
-      })
-    }
+inline fn Survey.add_reports(self, setup: Setup, edit reports: List<PathReport>) {
+  claim reports.size == old reports.size + @paths.size and (old reports).is_prefix_of(reports)
+  claim every p, finding in @paths {
+    reports[old reports.size + p].contacts == @contacts[finding.from..finding.to]
+      and reports[old reports.size + p].braking == verdict(finding.plan, setup.has_invalid_tracks)
   }
 
-  reports
+  for finding in @paths {
+    reports.push(PathReport {
+      contacts: @contacts[finding.from..finding.to],
+      braking: verdict(finding.plan, setup.has_invalid_tracks),
+    })
+  }
 }
 
 // Room is made for this many on each path at first.
