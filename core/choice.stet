@@ -13,7 +13,8 @@ import ./scene { Scene }
 import ./search { Search }
 import ./setup { Setup }
 import ./simulation { Simulation, cap_on, lane_cap, simulated_horizon }
-import ./trial { Trial, is_run_into, surely_blocked, touches_nothing }
+import ./threat { RunIns, is_run_into }
+import ./trial { Trial, touches_nothing }
 
 // The number is a position in the caller's list of plans.
 pub type Braking =
@@ -213,10 +214,7 @@ inline fn blocked_by(
         == runs_into_threat(scene, course, lane_cap(course, group, p), simulation.horizon)
   }
 
-  found = threat else return 0
-  if found.begins == 0 { return 0 }  // An overlap now isn't on any stretch.
-
-  surely_blocked(scene, batch, simulation, path, found.track, found.stretch)
+  RunIns(threat, scene, batch, simulation, path).plans
 }
 
 // Tries the plans that aren't ruled out, in order.

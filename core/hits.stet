@@ -12,7 +12,7 @@ import ./journey { Journey }
 import ./margins { Hazard, Settings, enlarge }
 import ./nearby { Nearby }
 import ./paths { Shuttle }
-import ./plans { BrakingPlan, PlanLane, is_valid_plan, plan_lanes }
+import ./plans { BrakingPlan, PlanLane, has_plan, is_valid_plan, plan_lanes }
 import ./rows { greater }
 import ./scene { Scene }
 import ./search { Search }
@@ -20,8 +20,9 @@ import ./setup { Setup }
 import ./sightings { Sighting, Sightings, TimedSighting }
 import ./simulation { Simulation, lane_cap, simulated_horizon }
 import ./strikes { comes_from_behind, speed_toward }
+import ./threat { RunIns, is_run_into }
 import ./tracks { Track }
-import ./trial { Trial, core_touch, is_run_into, is_touched_within }
+import ./trial { Trial, is_touched_within }
 
 // An object whose enlarged box touches the shuttle as it follows a plan.
 pub data Hit {
@@ -154,7 +155,12 @@ pub fn HitFinder.new(setup: Setup, exact: ExactScene) -> HitFinder {
 }
 
 // Returns each plan's outcome on the search's latest path, in the caller's order.
-pub fn HitFinder.outcomes(edit self, setup: Setup, search: Search, path: Size) -> List<Outcome> {
+pub simd fn HitFinder.outcomes(
+  edit self,
+  setup: Setup,
+  search: Search,
+  path: Size,
+) -> List<Outcome> {
   proved require @is_for(setup), search.is_ready(setup), search.has_found_on(setup, path)
 
   spec course = search.batch.course(path)
@@ -167,24 +173,39 @@ pub fn HitFinder.outcomes(edit self, setup: Setup, search: Search, path: Size) -
   contacts = search.latest_found()
   var outcomes = List.filled_by(setup.plans.size, _ => Outcome { hits: [] })
   @journey.lay_out(batch.course(path))
-  for n, at in setup.order {
-    invariant @is_for(setup) and outcomes.size == setup.plans.size
-    invariant every m in 0..n {
-      is_outcome_of(outcomes[setup.order[m]], setup.plans[setup.order[m]], setup, course)
+  for g, group in setup.groups {
+    invariant @is_for(setup) and are_outcomes_so_far(outcomes, g * plan_lanes, setup, course)
+
+    @simulation.run(batch, [path], group)
+    run_ins = RunIns(contacts.first(), scene, batch, @simulation, path)
+    for plan, at in setup.order[g * plan_lanes..].first_items(plan_lanes) {
+      invariant @is_for(setup)
+        and are_outcomes_so_far(outcomes, g * plan_lanes + plan, setup, course)
+
+      sight(
+        edit @sightings,
+        edit @trial,
+        scene,
+        nearby,
+        batch,
+        @simulation,
+        path,
+        plan,
+        contacts,
+        run_ins,
+      )
+      if not @sightings.list.is_empty() { @journey.brake(@simulation.cap(path, plan)) }
+      hits = hits_of(@sightings, edit @timed, @journey, scene, @hazards)
+      proof sightings_make_hits(
+        Outcome { hits },
+        @timed,
+        @sightings,
+        setup.plans[at],
+        setup,
+        course,
+      )
+      outcomes[at] = Outcome { hits }
     }
-
-    invariant n % plan_lanes == 0
-      or (@simulation.has_timed(batch, path)
-        and identical(@simulation.group, setup.groups[n / plan_lanes]))
-
-    plan = n % plan_lanes
-    if plan == 0 { @simulation.run(batch, [path], setup.groups[n / plan_lanes]) }
-
-    sight(edit @sightings, edit @trial, scene, nearby, batch, @simulation, path, plan, contacts)
-    if not @sightings.list.is_empty() { @journey.brake(@simulation.cap(path, plan)) }
-    hits = hits_of(@sightings, edit @timed, @journey, scene, @hazards)
-    proof sightings_make_hits(Outcome { hits }, @timed, @sightings, setup.plans[at], setup, course)
-    outcomes[at] = Outcome { hits }
   }
 
   outcomes
@@ -201,7 +222,9 @@ inline fn sight(
   path: Size,
   plan: PlanLane,
   contacts: [FoundContact],
+  run_ins: RunIns,
 ) {
+  proved require run_ins.are_of(contacts.first(), scene, batch, simulation, path)
   proved require nearby.is_ready(scene, batch.all()), simulation.has_timed(batch, path)
   proved require are_listed(contacts, scene, batch.course(path), batch.first_of(path))
 
@@ -227,9 +250,9 @@ inline fn sight(
 
   // At a graze, rounding can let the quick test of the threat find a touch that the trial doesn't.
   threat = contacts.first() else return
-  if sightings.has(threat.track) { return }
-  when = core_touch(scene, batch, simulation, path, plan, threat.track, threat.stretch) else return
-  sightings.add(threat.track, when)
+  if has_plan(run_ins.plans, plan) and not sightings.has(threat.track) {
+    sightings.add(threat.track, run_ins.time_under(plan, batch))
+  }
 }
 
 inline fn hits_of(

@@ -1,4 +1,4 @@
-// Tries the plans in a group on a path, to see which of them touch something, and what.
+// Tries one plan on one path, to see whether it touches anything, or what it touches.
 
 part proofs/trial
 
@@ -7,7 +7,7 @@ import ./cap { Cap }
 import ./course { Area, Batch, HalfSize, Stretch }
 import ./nearby { Nearby, Pairs }
 import ./padding { shuttle_padding }
-import ./plans { Group, PlanLane, has_plan, plan_lanes }
+import ./plans { PlanLane }
 import ./rows {
   Lane, Row, both, first_lane, has_lane, lanes, last_lane, row, without_first_lane,
   without_last_lane,
@@ -16,7 +16,7 @@ import ./scene { Scene }
 import ./sightings { RoughTime, Sightings }
 import ./simulation { Simulation, Timetable, arrival, lane_cap }
 import ./steps { Steps }
-import ./sweep { MovingBox, Slides, may_enter, may_touch, overlaps }
+import ./sweep { MovingBox, may_enter, may_touch, overlaps }
 
 // Whether the simulation finds that a box touches the shuttle on a leg of the nth stretch, as it
 // brakes under a cap. Each of these tests is a finer one than the last.
@@ -44,22 +44,6 @@ pub spec fn is_touched(
     and touch_on_leg(box, stretch, leg, enters, leaves, cap, scene.size) is not none
 }
 
-// Whether a box touches the core of some leg of the nth stretch while the shuttle is on it.
-pub spec fn is_run_into(
-  scene: Scene,
-  track: Size,
-  course: [Stretch],
-  cap: Cap,
-  horizon: F32,
-  n: Int,
-) -> Bool {
-  opaque
-  track < scene.ids.size and 0 <= n < course.size and any leg in 0..course[n].count {
-    core_times(scene.box(track), course[n], scene.size, horizon)
-      .meet(leg, arrival(course, cap, horizon, n, leg), arrival(course, cap, horizon, n, leg + 1))
-  }
-}
-
 pub spec fn touches_nothing(scene: Scene, course: [Stretch], cap: Cap, horizon: F32) -> Bool {
   opaque
   every n in 0..course.size {
@@ -81,148 +65,6 @@ pub spec fn is_touched_within(
   any n in 0..count {
     any leg in 0..lanes { is_touched(scene, track, course, cap, horizon, n, leg) }
   }
-}
-
-// When a box touches each leg's core. Wherever the shuttle is on a leg, it covers that core, which
-// is shorter than itself by the leg's length.
-data CoreTimes { begins: Row, ends: Row }
-
-inline fn core_times(box: MovingBox, stretch: Stretch, size: HalfSize, horizon: F32) -> CoreTimes {
-  claim every k in stretch.count..lanes { result.ends[k] == -F32.infinity() }
-
-  half = row(k => stretch.length[k] * 0.5)
-  cores = Slides {
-    x: row(k => half[k].mul_add(stretch.facing_x[k], stretch.x[k])),
-    y: row(k => half[k].mul_add(stretch.facing_y[k], stretch.y[k])),
-    facing_x: stretch.facing_x,
-    facing_y: stretch.facing_y,
-    length: [0.0; lanes],
-    starts: [0.0; lanes],
-    duration: [horizon; lanes],
-    half_length: row(k => size.length - half[k].abs()),
-    half_width: [size.width; lanes],
-  }
-
-  found = overlaps(box, cores)
-  count = u32(stretch.count)
-  ends = row(k => {
-    exists = (found.begins[k] <= found.ends[k]) & (cores.half_length[k] >= 0.0) & (u32(k) < count)
-    if exists { found.ends[k] * horizon } else { -F32.infinity() }
-  })
-
-  CoreTimes { begins: row(k => found.begins[k] * horizon), ends }
-}
-
-// A leg that's over by the onset, or isn't reached by the horizon, takes no time in a timetable,
-// and doesn't count.
-inline fn share_time(begins: F32, ends: F32, enters: F32, leaves: F32) -> Bool {
-  (enters < leaves) & (enters < ends) & (begins <= leaves)
-}
-
-// Returns a bit for each plan that's sure to touch a box on one of a path's stretches. It misses a
-// shallow touch.
-pub inline fn surely_blocked(
-  scene: Scene,
-  batch: Batch,
-  simulation: Simulation,
-  path: Size,
-  track: Size,
-  position: Size,
-) -> u8 {
-  proved require simulation.has_timed(batch, path), track < scene.ids.size
-  proved require batch.first_of(path) <= position < batch.first_of(path + 1)
-
-  spec course = batch.course(path)
-  spec n = position - batch.first_of(path)
-  claim every p in 0..plan_lanes {
-    has_plan(result, p) == is_run_into(
-      scene,
-      track,
-      course,
-      lane_cap(course, simulation.group, p),
-      simulation.horizon,
-      n,
-    )
-  }
-
-  cores = core_times(scene.box(track), batch.all()[position], scene.size, simulation.horizon)
-  blocked = cores.met_in(simulation.timetable(position))
-  proof meeting_a_core_is_running_into(
-    blocked,
-    scene,
-    track,
-    course,
-    n,
-    simulation.timetable(position),
-    simulation.group,
-    simulation.horizon,
-  )
-  blocked
-}
-
-// When one plan does so, if `surely_blocked` finds that it does.
-pub simd fn core_touch(
-  scene: Scene,
-  batch: Batch,
-  simulation: Simulation,
-  path: Size,
-  plan: PlanLane,
-  track: Size,
-  position: Size,
-) -> RoughTime? {
-  proved require simulation.has_timed(batch, path), track < scene.ids.size
-  proved require batch.first_of(path) <= position < batch.first_of(path + 1)
-
-  spec course = batch.course(path)
-  spec n = position - batch.first_of(path)
-  spec cap = lane_cap(course, simulation.group, plan)
-  claim (result is not none) == is_run_into(scene, track, course, cap, simulation.horizon, n)
-
-  (stretch, times) = (batch.all()[position], simulation.timetable(position))
-  cores = core_times(scene.box(track), stretch, scene.size, simulation.horizon)
-  timing = Timing(times, plan)
-  legs = masks.bitmask_x16(
-    k => share_time(cores.begins[k], cores.ends[k], timing.enters[k], timing.leaves[k])
-  )
-  if legs == 0 { return none }
-
-  leg = first_lane(legs)
-  :on_leg(stretch.starts(leg), F64(cores.begins[leg]))
-}
-
-// The cores' times are the same for every plan, so each row here has every plan on two legs.
-inline fn CoreTimes.met_in(self, timetable: Timetable) -> u8 {
-  claim every p in 0..plan_lanes {
-    has_plan(result, p)
-      == any leg in 0..lanes { @meet(leg, timetable.at(leg, p), timetable.at(leg + 1, p)) }
-  }
-
-  var blocked: u16 = 0
-  for pair in 0..lanes / 2 {
-    invariant every p in 0..plan_lanes {
-      (has_lane(blocked, p) or has_lane(blocked, p + plan_lanes))
-        == any leg in 0..2 * pair { @meet(leg, timetable.at(leg, p), timetable.at(leg + 1, p)) }
-    }
-
-    (from, until) =
-      (row(k => @begins[2 * pair + k / plan_lanes]), row(k => @ends[2 * pair + k / plan_lanes]))
-    more = masks.bitmask_x16(k => {
-      at = pair * lanes + k
-      share_time(from[k], until[k], timetable.times[at], timetable.times[at + plan_lanes])
-    })
-
-    blocked |= more
-  }
-
-  either_half(blocked)
-}
-
-inline fn either_half(mask: u16) -> u8 {
-  claim every p in 0..plan_lanes {
-    has_plan(result, p) == (has_lane(mask, p) or has_lane(mask, p + plan_lanes))
-  }
-
-  u8.wrap(mask | (mask >> 8))
 }
 
 // When one plan is on each leg of a stretch.

@@ -2,6 +2,18 @@
 
 part of hits
 
+// Whether the first few plans in the order have their outcomes.
+spec fn are_outcomes_so_far(
+  outcomes: [Outcome],
+  count: Int,
+  setup: Setup,
+  course: [Stretch],
+) -> Bool {
+  outcomes.size == setup.plans.size and every n in 0..min(count, setup.order.size) {
+    is_outcome_of(outcomes[setup.order[n]], setup.plans[setup.order[n]], setup, course)
+  }
+}
+
 spec fn keeps_early_times(sightings: Sightings, scene: Scene, course: [Stretch], cap: Cap) -> Bool {
   every found in sightings.list {
     if is_early(scene, found.track, course, cap) {

@@ -21,35 +21,6 @@ spec fn may_be_touched(
     )
 }
 
-spec fn CoreTimes.meet(self, leg: Lane, enters: F32, leaves: F32) -> Bool {
-  share_time(@begins[leg], @ends[leg], enters, leaves)
-}
-
-proof fn meeting_a_core_is_running_into(
-  plans: u8,
-  scene: Scene,
-  track: Size,
-  course: [Stretch],
-  n: Int,
-  timetable: Timetable,
-  group: Group,
-  horizon: F32,
-) {
-  require track < scene.ids.size, 0 <= n < course.size, timetable.is_for(course, group, horizon, n)
-
-  spec cores = core_times(scene.box(track), course[n], scene.size, horizon)
-
-  require every p in 0..plan_lanes {
-    has_plan(plans, p) == any leg in 0..lanes {
-      cores.meet(leg, timetable.at(leg, p), timetable.at(leg + 1, p))
-    }
-  }
-
-  claim every p in 0..plan_lanes {
-    has_plan(plans, p) == is_run_into(scene, track, course, lane_cap(course, group, p), horizon, n)
-  }
-}
-
 spec fn Timing.is_for(self, course: [Stretch], cap: Cap, horizon: F32, n: Int) -> Bool {
   0 <= n < course.size and every k in 0..course[n].count {
     identical(@enters[k], arrival(course, cap, horizon, n, k))
