@@ -14,7 +14,7 @@ import ./search { Search }
 import ./setup { Setup }
 import ./simulation { Simulation, cap_on, lane_cap, simulated_horizon }
 import ./threat { RunIns, is_run_into }
-import ./trial { Trial, touches_nothing }
+import ./trial { Attempt, Trial, touches_nothing }
 
 // The number is a position in the caller's list of plans.
 pub type Braking =
@@ -246,7 +246,7 @@ inline fn first_clear(
 
   for plan in 0..plan_lanes {
     if has_plan(ruled_out, plan) { continue }
-    if trial.is_clear(scene, nearby, batch, simulation, path, plan) { return plan }
+    if trial.is_clear(Attempt { scene, nearby, batch, simulation, path, plan }) { return plan }
   }
 
   none

@@ -7,22 +7,21 @@ import ./choice { cap_of, is_blocked }
 import ./contacts {
   FoundContact, are_listed, contact_begins, first_meets_on, has_contact, is_earliest,
 }
-import ./course { Batch, Micros, Stretch }
+import ./course { Micros, Stretch }
 import ./journey { Journey }
 import ./margins { Hazard, Settings, enlarge }
-import ./nearby { Nearby }
 import ./paths { Shuttle }
-import ./plans { BrakingPlan, PlanLane, has_plan, is_valid_plan, plan_lanes }
+import ./plans { BrakingPlan, has_plan, is_valid_plan, plan_lanes }
 import ./rows { greater }
 import ./scene { Scene }
 import ./search { Search }
 import ./setup { Setup }
 import ./sightings { Sighting, Sightings, TimedSighting }
-import ./simulation { Simulation, lane_cap, simulated_horizon }
+import ./simulation { Simulation, simulated_horizon }
 import ./strikes { comes_from_behind, speed_toward }
 import ./threat { RunIns, is_run_into }
 import ./tracks { Track }
-import ./trial { Trial, is_touched_within }
+import ./trial { Attempt, Trial, is_touched_within }
 
 // An object whose enlarged box touches the shuttle as it follows a plan.
 pub data Hit {
@@ -155,12 +154,7 @@ pub fn HitFinder.new(setup: Setup, exact: ExactScene) -> HitFinder {
 }
 
 // Returns each plan's outcome on the search's latest path, in the caller's order.
-pub simd fn HitFinder.outcomes(
-  edit self,
-  setup: Setup,
-  search: Search,
-  path: Size,
-) -> List<Outcome> {
+pub fn HitFinder.outcomes(edit self, setup: Setup, search: Search, path: Size) -> List<Outcome> {
   proved require @is_for(setup), search.is_ready(setup), search.has_found_on(setup, path)
 
   spec course = search.batch.course(path)
@@ -182,18 +176,8 @@ pub simd fn HitFinder.outcomes(
       invariant @is_for(setup)
         and are_outcomes_so_far(outcomes, g * plan_lanes + plan, setup, course)
 
-      sight(
-        edit @sightings,
-        edit @trial,
-        scene,
-        nearby,
-        batch,
-        @simulation,
-        path,
-        plan,
-        contacts,
-        run_ins,
-      )
+      attempt = Attempt { scene, nearby, batch, simulation: @simulation, path, plan }
+      sight(edit @sightings, edit @trial, attempt, contacts, run_ins)
       if not @sightings.list.is_empty() { @journey.brake(@simulation.cap(path, plan)) }
       hits = hits_of(@sightings, edit @timed, @journey, scene, @hazards)
       proof sightings_make_hits(
@@ -215,24 +199,26 @@ pub simd fn HitFinder.outcomes(
 inline fn sight(
   edit sightings: Sightings,
   edit trial: Trial,
-  scene: Scene,
-  nearby: Nearby,
-  batch: Batch,
-  simulation: Simulation,
-  path: Size,
-  plan: PlanLane,
+  attempt: Attempt,
   contacts: [FoundContact],
   run_ins: RunIns,
 ) {
-  proved require run_ins.are_of(contacts.first(), scene, batch, simulation, path)
-  proved require nearby.is_ready(scene, batch.all()), simulation.has_timed(batch, path)
-  proved require are_listed(contacts, scene, batch.course(path), batch.first_of(path))
+  proved require attempt.is_ready()
 
-  spec course = batch.course(path)
-  spec cap = lane_cap(course, simulation.group, plan)
-  claim are_sightings_of(sightings, scene, course, cap, simulation.horizon)
+  spec scene = attempt.scene
+  spec course = attempt.course()
+  spec cap = attempt.cap()
+  proved require are_listed(contacts, scene, course, attempt.batch.first_of(attempt.path))
+  proved require run_ins.are_of(
+    contacts.first(),
+    scene,
+    attempt.batch,
+    attempt.simulation,
+    attempt.path,
+  )
+  claim are_sightings_of(sightings, scene, course, cap, attempt.simulation.horizon)
 
-  sightings.reset(scene.ids.size)
+  sightings.reset(attempt.scene.ids.size)
   for done, contact in contacts {
     invariant sightings.track_count() == scene.ids.size
       and keeps_early_times(sightings, scene, course, cap)
@@ -241,17 +227,17 @@ inline fn sight(
         == (is_early(scene, track, course, cap) and any n in 0..done { contacts[n].track == track })
     }
 
-    if contact.begins <= simulation.group.onset[plan] {
+    if contact.begins <= attempt.simulation.group.onset[attempt.plan] {
       sightings.add(contact.track, :as_planned(contact.begins))
     }
   }
 
-  trial.sight_touches(scene, nearby, batch, simulation, path, plan, edit sightings)
+  trial.sight_touches(attempt, edit sightings)
 
   // At a graze, rounding can let the quick test of the threat find a touch that the trial doesn't.
   threat = contacts.first() else return
-  if has_plan(run_ins.plans, plan) and not sightings.has(threat.track) {
-    sightings.add(threat.track, run_ins.time_under(plan, batch))
+  if has_plan(run_ins.plans, attempt.plan) and not sightings.has(threat.track) {
+    sightings.add(threat.track, run_ins.time_under(attempt.plan, attempt.batch))
   }
 }
 

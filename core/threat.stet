@@ -105,7 +105,7 @@ pub spec fn RunIns.are_of(
   }
 }
 
-pub inline fn RunIns.new(
+pub simd fn RunIns.new(
   threat: FoundContact?,
   scene: Scene,
   batch: Batch,

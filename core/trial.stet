@@ -5,7 +5,7 @@ part proofs/trial
 import masks
 import ./cap { Cap }
 import ./course { Area, Batch, HalfSize, Stretch }
-import ./nearby { Nearby, Pairs }
+import ./nearby { Nearby, Pair, Pairs }
 import ./padding { shuttle_padding }
 import ./plans { PlanLane }
 import ./rows {
@@ -67,6 +67,29 @@ pub spec fn is_touched_within(
   }
 }
 
+// One of a group's plans on one of a batch's paths.
+pub data Attempt {
+  scene: read Scene,
+  nearby: read Nearby,
+  batch: read Batch,
+  simulation: read Simulation,
+  path: Size,
+  plan: PlanLane,
+}
+
+pub spec fn Attempt.is_ready(self) -> Bool {
+  @nearby.is_ready(@scene, @batch.all()) and @simulation.has_timed(@batch, @path)
+}
+
+pub spec fn Attempt.cap(self) -> Cap {
+  require @path < @batch.path_count()
+
+  lane_cap(@course(), @simulation.group, @plan)
+}
+
+// A stretch is known here by its position in this.
+pub inline fn Attempt.course(self) -> [Stretch] { @batch.course(@path) }
+
 // When one plan is on each leg of a stretch.
 data Timing { enters: Row = [0.0; lanes], leaves: Row = [0.0; lanes] }
 
@@ -79,96 +102,199 @@ pub type Trial { pairs: Pairs = Pairs(), timings: List<Timing> = [] }
 
 pub fn Trial.new() -> Trial { Trial {} }
 
+// The two loops below make the same tests, by `queue_stretch` and `find_touch`, but in opposite
+// orders. `is_clear` stops at any touch, and a plan is usually blocked late in its path, so that
+// starts from the end. `sight_touches` needs each box's first touch, so it starts from now.
+type Order = latest_first | earliest_first
+
 // Whether a plan touches nothing. The path has to be clear until the plan's onset.
-pub simd fn Trial.is_clear(
-  edit self,
-  scene: Scene,
-  nearby: Nearby,
-  batch: Batch,
-  simulation: Simulation,
-  path: Size,
-  plan: PlanLane,
-) -> Bool {
-  proved require nearby.is_ready(scene, batch.all()), simulation.has_timed(batch, path)
+pub simd fn Trial.is_clear(edit self, attempt: Attempt) -> Bool {
+  proved require attempt.is_ready()
 
-  spec cap = lane_cap(batch.course(path), simulation.group, plan)
-  claim result == touches_nothing(scene, batch.course(path), cap, simulation.horizon)
+  spec horizon = attempt.simulation.horizon
+  claim result == touches_nothing(attempt.scene, attempt.course(), attempt.cap(), horizon)
 
-  @queue_pairs(scene, nearby, batch, simulation, path, plan)
-  (course, size, horizon) = (batch.course(path), scene.size, simulation.horizon)
+  @queue_all(attempt)
   timings = @timings[..]
   while @pairs.size > 0 {
     decreases @pairs.size
-    invariant are_waiting(@pairs, timings, scene, nearby, course, cap, horizon)
+    invariant are_waiting(@pairs, timings, attempt)
 
-    pair = @pairs.next(scene, nearby)
-    close = close_legs(pair.box, course[pair.stretch], timings[pair.stretch], size, horizon)
-    if close != 0
-        and look_closer(scene, batch, simulation, path, plan, pair.track, pair.stretch, close) {
-      return false
-    }
-
-    prove every leg in 0..lanes {
-      not is_touched(scene, pair.track, course, cap, horizon, pair.stretch, leg)
-    }
+    pair = @pairs.next(attempt.scene, attempt.nearby)
+    if find_touch(attempt, pair, timings[pair.stretch], :latest_first) is not none { return false }
   }
 
-  proof @pairs.has_none(nearby)
+  proof @pairs.has_none(attempt.nearby)
   true
 }
 
-// A stretch is known here by its position in the path.
-inline fn Trial.queue_pairs(
-  edit self,
-  scene: Scene,
-  nearby: Nearby,
-  batch: Batch,
-  simulation: Simulation,
-  path: Size,
-  plan: PlanLane,
-) {
-  proved require nearby.is_ready(scene, batch.all()), simulation.has_timed(batch, path)
+inline fn Trial.queue_all(edit self, attempt: Attempt) {
+  proved require attempt.is_ready()
+  claim are_waiting(@pairs, @timings, attempt)
 
-  spec cap = lane_cap(batch.course(path), simulation.group, plan)
-  claim are_waiting(@pairs, @timings, scene, nearby, batch.course(path), cap, simulation.horizon)
-
-  (course, first, horizon) = (batch.course(path), batch.first_of(path), simulation.horizon)
+  course = attempt.course()
   @timings.grow_to(course.size, Timing {})
   @pairs.clear()
-
-  // The later stretches go first, since that's where a plan is usually blocked.
-  for n, stretch in reverse course {
-    invariant @pairs.is_from(nearby) and @timings.size >= course.size
+  for n in reverse 0..course.size {
+    invariant @pairs.is_from(attempt.nearby) and @timings.size >= course.size
     invariant every m: Size {
-      every track in 0..scene.ids.size {
-        if @pairs.has(nearby, m, track) {
-          n <= m < course.size
-            and may_be_touched(scene, track, course, cap, horizon, m)
-            and @timings[m].is_for(course, cap, horizon, m)
+      every track in 0..attempt.scene.ids.size {
+        if @pairs.has(attempt.nearby, m, track) {
+          n <= m and attempt.may_be_touched(track, m) and @timings[m].is_for(attempt, m)
+        } else {
+          m < n or not attempt.touches(track, m)
         }
       }
     }
 
-    invariant every m in n..course.size {
-      every track in 0..scene.ids.size {
-        if scene.is_near(track, course[m])
-            and may_be_touched(scene, track, course, cap, horizon, m) {
-          @pairs.has(nearby, m, track)
-        }
-      }
-    }
-
-    times = simulation.timetable(first + n)
-    prove every leg in 0..stretch.count + 1 {
-      identical(times.at(leg, plan), arrival(course, cap, horizon, n, leg))
-    }
-
-    starts = times.at(0, plan)
-    if starts >= horizon { continue }
-
-    @timings[n] = Timing(times, plan)
-    @pairs.add(scene, nearby, stretch, n, starts, times.at(stretch.count, plan))
+    queue_stretch(edit @pairs, edit @timings[n], attempt, n)
   }
+}
+
+// Adds the first touch of each box that a plan touches, and that hasn't been sighted yet.
+pub simd fn Trial.sight_touches(edit self, attempt: Attempt, edit sightings: Sightings) {
+  proved require attempt.is_ready(), sightings.track_count() == attempt.scene.ids.size
+  claim has_added(sightings, old sightings, attempt, attempt.course().size)
+
+  var timing = Timing {}
+  for n in 0..attempt.course().size {
+    invariant has_added(sightings, old sightings, attempt, n)
+
+    @pairs.clear()
+    proof @pairs.has_none(attempt.nearby)
+    queue_stretch(edit @pairs, edit timing, attempt, n)
+    while @pairs.size > 0 {
+      decreases @pairs.size
+      invariant every m: Size {
+        every other in 0..attempt.scene.ids.size {
+          if @pairs.has(attempt.nearby, m, other) {
+            m == n and attempt.may_be_touched(other, n) and timing.is_for(attempt, n)
+          }
+        }
+      }
+
+      invariant every other in 0..attempt.scene.ids.size {
+        if sightings.has(other) {
+          (old sightings).has(other) or attempt.touches_within(other, n + 1)
+        } else {
+          not (old sightings).has(other)
+            and not attempt.touches_within(other, n)
+            and (@pairs.has(attempt.nearby, n, other) or not attempt.touches(other, n))
+        }
+      }
+
+      pair = @pairs.next(attempt.scene, attempt.nearby)
+      if sightings.has(pair.track) { continue }
+      if find_touch(attempt, pair, timing, :earliest_first) is some(when) {
+        sightings.add(pair.track, when)
+      }
+    }
+
+    proof @pairs.has_none(attempt.nearby)
+  }
+}
+
+// Queues each box that may touch the shuttle on the nth stretch, and notes the plan's times there.
+inline fn queue_stretch(edit pairs: Pairs, edit timing: Timing, attempt: Attempt, n: Size) {
+  proved require attempt.is_ready(), n < attempt.course().size, pairs.is_from(attempt.nearby)
+  claim pairs.is_from(attempt.nearby)
+  claim every m: Size {
+    every track in 0..attempt.scene.ids.size {
+      if pairs.has(attempt.nearby, m, track) {
+        (old pairs).has(attempt.nearby, m, track)
+          or (m == n and attempt.may_be_touched(track, n) and timing.is_for(attempt, n))
+      } else {
+        not (old pairs).has(attempt.nearby, m, track) and (m != n or not attempt.touches(track, n))
+      }
+    }
+  }
+
+  (stretch, plan, horizon) = (attempt.course()[n], attempt.plan, attempt.simulation.horizon)
+  times = attempt.simulation.timetable(attempt.batch.first_of(attempt.path) + n)
+  prove every leg in 0..stretch.count + 1 {
+    identical(times.at(leg, plan), attempt.arrival(n, leg))
+  }
+
+  starts = times.at(0, plan)
+  if starts >= horizon { return }
+
+  timing = Timing(times, plan)
+  pairs.add(attempt.scene, attempt.nearby, stretch, n, starts, times.at(stretch.count, plan))
+}
+
+// When a queued box touches the shuttle on its stretch, on the first leg that's found in some
+// order.
+inline fn find_touch(attempt: Attempt, pair: Pair, timing: Timing, order: Order) -> RoughTime? {
+  proved require attempt.is_ready(), attempt.may_be_touched(pair.track, pair.stretch)
+  proved require timing.is_for(attempt, pair.stretch),
+    identical(pair.box, attempt.scene.box(pair.track))
+  claim (result is not none) == attempt.touches(pair.track, pair.stretch)
+
+  stretch = attempt.course()[pair.stretch]
+  close = close_legs(pair.box, stretch, timing, attempt.scene.size, attempt.simulation.horizon)
+  if close == 0 { return none }
+  look_closer(attempt, pair.track, pair.stretch, timing, close, order)
+}
+
+// The finer tests, for a box that comes close on some legs.
+inline fn look_closer(
+  attempt: Attempt,
+  track: Size,
+  n: Size,
+  timing: Timing,
+  close: u16,
+  order: Order,
+) -> RoughTime? {
+  proved require attempt.is_ready(), attempt.may_be_touched(track, n), timing.is_for(attempt, n)
+  proved require are_close(close, attempt, track, n)
+  claim (result is not none) == attempt.touches(track, n)
+
+  spec course = attempt.course()
+  spec horizon = attempt.simulation.horizon
+  scene = attempt.scene
+  stretch = attempt.course()[n]
+  if not scene.is_near(track, stretch) { return none }
+
+  (box, cap) = (scene.box(track), attempt.simulation.cap(attempt.path, attempt.plan))
+  prove identical(cap, attempt.cap())
+  prove every k in 0..stretch.count {
+    identical(timing.enters[k], arrival(course, cap, horizon, n, k))
+      and identical(timing.leaves[k], arrival(course, cap, horizon, n, k + 1))
+  }
+
+  // Until the brakes come on, the shuttle drives as planned, and the contacts cover that.
+  var legs = both(close, masks.bitmask_x16(k => stretch.ends[k] > cap.onset))
+  while legs != 0 {
+    decreases legs.count_ones()
+    invariant every k in 0..lanes {
+      if has_lane(legs, k) {
+        has_lane(close, k) and stretch.ends[k] > cap.onset
+      } else {
+        not is_touched(scene, track, course, cap, horizon, n, k)
+      }
+    }
+
+    leg = take_leg(edit legs, order)
+    found = touch_on_leg(box, stretch, leg, timing.enters[leg], timing.leaves[leg], cap, scene.size)
+    prove (found is not none) == is_touched(scene, track, course, cap, horizon, n, leg)
+    if found is not none { return found }
+  }
+
+  none
+}
+
+inline fn take_leg(edit legs: u16, order: Order) -> Lane {
+  require legs != 0
+  claim has_lane(old legs, result) and legs.count_ones() == (old legs).count_ones() - 1
+  claim every k in 0..lanes { has_lane(legs, k) == (has_lane(old legs, k) and k != result) }
+
+  (leg, rest) = match order {
+    :earliest_first => (first_lane(legs), without_first_lane(legs))
+    :latest_first => (last_lane(legs), without_last_lane(legs))
+  }
+
+  legs = rest
+  leg
 }
 
 inline fn close_legs(
@@ -215,62 +341,6 @@ inline fn swept_area(stretch: Stretch, k: Lane, size: HalfSize) -> Area {
   }
 }
 
-// Whether a plan touches one box, which comes close on some legs of the nth stretch.
-simd fn look_closer(
-  scene: Scene,
-  batch: Batch,
-  simulation: Simulation,
-  path: Size,
-  plan: PlanLane,
-  track: Size,
-  n: Size,
-  close: u16,
-) -> Bool {
-  proved require simulation.has_timed(batch, path)
-
-  spec course = batch.course(path)
-  spec horizon = simulation.horizon
-  spec own_cap = lane_cap(course, simulation.group, plan)
-  proved require may_be_touched(scene, track, course, own_cap, horizon, n)
-  proved require are_close(close, scene, track, course, own_cap, horizon, n)
-  claim result == any leg in 0..lanes { is_touched(scene, track, course, own_cap, horizon, n, leg) }
-
-  position = batch.first_of(path) + n
-  stretch = batch.all()[position]
-  prove identical(stretch, course[n])
-  if not scene.is_near(track, stretch) { return false }
-
-  (box, timetable, cap) =
-    (scene.box(track), simulation.timetable(position), simulation.cap(path, plan))
-  prove identical(cap, own_cap) and timetable.is_for(course, simulation.group, horizon, n)
-  prove every leg in 0..stretch.count + 1 {
-    identical(timetable.at(leg, plan), arrival(course, cap, horizon, n, leg))
-  }
-
-  // Until the brakes come on, the shuttle drives as planned, and that's known to be clear.
-  var legs = both(close, masks.bitmask_x16(k => stretch.ends[k] > cap.onset))
-  for left in reverse 0..legs.count_ones() {
-    invariant legs.count_ones() == left
-    invariant every k in 0..lanes {
-      if has_lane(legs, k) {
-        has_lane(close, k) and stretch.ends[k] > cap.onset
-      } else {
-        not is_touched(scene, track, course, cap, horizon, n, k)
-      }
-    }
-
-    leg = last_lane(legs)
-    legs = without_last_lane(legs)
-    (enters, leaves) = (timetable.at(leg, plan), timetable.at(leg + 1, plan))
-    if touch_on_leg(box, stretch, leg, enters, leaves, cap, scene.size) is not none {
-      prove is_touched(scene, track, course, cap, horizon, n, leg)
-      return true
-    }
-  }
-
-  false
-}
-
 inline fn touch_on_leg(
   box: MovingBox,
   stretch: Stretch,
@@ -290,114 +360,6 @@ inline fn touch_on_leg(
     time = F64(found.begins[k]).mul_add(F64(slides.duration[k]), F64(slides.starts[k]))
     if time <= F64(steps.starts) { return :on_entering(stretch.starts(leg)) }
     return :on_leg(stretch.starts(leg), time)
-  }
-
-  none
-}
-
-// Adds the first touch of each box that a plan touches, and that hasn't been sighted yet.
-pub simd fn Trial.sight_touches(
-  edit self,
-  scene: Scene,
-  nearby: Nearby,
-  batch: Batch,
-  simulation: Simulation,
-  path: Size,
-  plan: PlanLane,
-  edit sightings: Sightings,
-) {
-  proved require nearby.is_ready(scene, batch.all()), simulation.has_timed(batch, path)
-  proved require sightings.track_count() == scene.ids.size
-
-  spec course = batch.course(path)
-  spec own_cap = lane_cap(course, simulation.group, plan)
-  claim has_added(sightings, old sightings, scene, course, own_cap, simulation.horizon, course.size)
-
-  if batch.course(path).is_empty() { return }
-  (first, cap, horizon) = (batch.first_of(path), simulation.cap(path, plan), simulation.horizon)
-  prove identical(cap, own_cap)
-  for n, stretch in batch.course(path) {
-    invariant has_added(sightings, old sightings, scene, course, cap, horizon, n)
-
-    times = simulation.timetable(first + n)
-    prove every leg in 0..stretch.count + 1 {
-      identical(times.at(leg, plan), arrival(course, cap, horizon, n, leg))
-    }
-
-    starts = times.at(0, plan)
-    if starts >= horizon { continue }
-
-    timing = Timing(times, plan)
-    @pairs.clear()
-    @pairs.add(scene, nearby, stretch, n, starts, times.at(stretch.count, plan))
-    while @pairs.size > 0 {
-      decreases @pairs.size
-      invariant every m: Size {
-        every other in 0..scene.ids.size {
-          if @pairs.has(nearby, m, other) {
-            m == n and may_be_touched(scene, other, course, cap, horizon, n)
-          }
-        }
-      }
-
-      invariant every other in 0..scene.ids.size {
-        if sightings.has(other) {
-          (old sightings).has(other) or is_touched_within(scene, other, course, cap, horizon, n + 1)
-        } else {
-          not (old sightings).has(other)
-            and not is_touched_within(scene, other, course, cap, horizon, n)
-            and (@pairs.has(nearby, n, other) or every leg in 0..lanes {
-              not is_touched(scene, other, course, cap, horizon, n, leg)
-            })
-        }
-      }
-
-      track = @pairs.next(scene, nearby).track
-      if sightings.has(track) { continue }
-      if first_touch(scene, track, batch.course(path), n, timing, cap, horizon) is some(when) {
-        sightings.add(track, when)
-      }
-    }
-
-    proof @pairs.has_none(nearby)
-  }
-}
-
-// This makes the same tests as `look_closer`, but from the first leg on.
-inline fn first_touch(
-  scene: Scene,
-  track: Size,
-  course: [Stretch],
-  n: Size,
-  timing: Timing,
-  cap: Cap,
-  horizon: F32,
-) -> RoughTime? {
-  proved require may_be_touched(scene, track, course, cap, horizon, n)
-  proved require timing.is_for(course, cap, horizon, n)
-  claim (result is not none)
-    == any leg in 0..lanes { is_touched(scene, track, course, cap, horizon, n, leg) }
-
-  (box, stretch) = (scene.box(track), course[n])
-  close = close_legs(box, stretch, timing, scene.size, horizon)
-  if close == 0 or not scene.is_near(track, stretch) { return none }
-
-  var legs = both(close, masks.bitmask_x16(k => stretch.ends[k] > cap.onset))
-  while legs != 0 {
-    decreases legs.count_ones()
-    invariant every k in 0..lanes {
-      if has_lane(legs, k) {
-        has_lane(close, k) and stretch.ends[k] > cap.onset
-      } else {
-        not is_touched(scene, track, course, cap, horizon, n, k)
-      }
-    }
-
-    leg = first_lane(legs)
-    legs = without_first_lane(legs)
-    found = touch_on_leg(box, stretch, leg, timing.enters[leg], timing.leaves[leg], cap, scene.size)
-    prove (found is not none) == is_touched(scene, track, course, cap, horizon, n, leg)
-    if found is not none { return found }
   }
 
   none
