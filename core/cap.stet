@@ -12,10 +12,10 @@ pub inline fn Cap.time_to(self, speed: F64) -> F64 {
   if speed >= @speed { 0.0 } else { (@speed - speed) / @deceleration }
 }
 
-// What it is some seconds after the onset. A strike speed goes by this.
-pub inline fn Cap.after(self, braked_for: F64) -> F64 {
+// What it is some seconds after the onset, or none if it has run out. A strike speed goes by this.
+pub inline fn Cap.after(self, braked_for: F64) -> F64? {
   left = @speed - @deceleration * braked_for
-  if left <= @speed * least_share { 0.0 } else { left }
+  if left <= @speed * least_share { none } else { left }
 }
 
 // The same for `Steps`, with one rounding and no tolerance. The two can't be joined without

@@ -246,7 +246,7 @@ inline fn first_clear(
 
   for plan in 0..plan_lanes {
     if has_plan(ruled_out, plan) { continue }
-    if trial.is_clear(Attempt { scene, nearby, batch, simulation, path, plan }) { return plan }
+    if trial.is_clear(scene, nearby, Attempt(batch, simulation, path, plan)) { return plan }
   }
 
   none

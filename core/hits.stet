@@ -5,11 +5,12 @@ part proofs/hits
 import ./cap { Cap }
 import ./choice { cap_of, is_blocked }
 import ./contacts {
-  FoundContact, are_listed, contact_begins, first_meets_on, has_contact, is_earliest,
+  FoundContact, are_listed, contact_begins, first_meets_on, has_contact, is_earliest, is_threat_on,
 }
-import ./course { Micros, Stretch }
+import ./course { Batch, Micros, Stretch }
 import ./journey { Journey }
 import ./margins { Hazard, Settings, enlarge }
+import ./nearby { Nearby }
 import ./paths { Shuttle }
 import ./plans { BrakingPlan, has_plan, is_valid_plan, plan_lanes }
 import ./rows { greater }
@@ -166,19 +167,24 @@ pub fn HitFinder.outcomes(edit self, setup: Setup, search: Search, path: Size) -
   batch = search.batch
   contacts = search.latest_found()
   var outcomes = List.filled_by(setup.plans.size, _ => Outcome { hits: [] })
-  @journey.lay_out(batch.course(path))
+  var is_laid_out = false
   for g, group in setup.groups {
     invariant @is_for(setup) and are_outcomes_so_far(outcomes, g * plan_lanes, setup, course)
 
     @simulation.run(batch, [path], group)
-    run_ins = RunIns(contacts.first(), scene, batch, @simulation, path)
+    run_ins = test_threat(contacts.first(), scene, batch, @simulation, path)
     for plan, at in setup.order[g * plan_lanes..].first_items(plan_lanes) {
       invariant @is_for(setup)
         and are_outcomes_so_far(outcomes, g * plan_lanes + plan, setup, course)
 
-      attempt = Attempt { scene, nearby, batch, simulation: @simulation, path, plan }
-      sight(edit @sightings, edit @trial, attempt, contacts, run_ins)
-      if not @sightings.list.is_empty() { @journey.brake(@simulation.cap(path, plan)) }
+      attempt = Attempt(batch, @simulation, path, plan)
+      sight(edit @sightings, edit @trial, scene, nearby, attempt, contacts, run_ins)
+      if not @sightings.list.is_empty() {
+        if not is_laid_out { @journey.lay_out(attempt.course) }
+        is_laid_out = true
+        @journey.brake(attempt.cap)
+      }
+
       hits = hits_of(@sightings, edit @timed, @journey, scene, @hazards)
       proof sightings_make_hits(
         Outcome { hits },
@@ -195,30 +201,42 @@ pub fn HitFinder.outcomes(edit self, setup: Setup, search: Search, path: Size) -
   outcomes
 }
 
+// This is just so that the test uses the widest vectors.
+simd fn test_threat(
+  threat: FoundContact?,
+  scene: Scene,
+  batch: Batch,
+  simulation: Simulation,
+  path: Size,
+) -> RunIns {
+  proved require simulation.has_timed(batch, path),
+    is_threat_on(threat, scene, batch.course(path), batch.first_of(path))
+
+  RunIns(threat, scene, batch, simulation, path)
+}
+
 // There's a step here for each of the three ways in which a plan can be blocked.
 inline fn sight(
   edit sightings: Sightings,
   edit trial: Trial,
+  scene: Scene,
+  nearby: Nearby,
   attempt: Attempt,
   contacts: [FoundContact],
   run_ins: RunIns,
 ) {
-  proved require attempt.is_ready()
+  proved require attempt.is_ready(scene, nearby)
 
-  spec scene = attempt.scene
-  spec course = attempt.course()
-  spec cap = attempt.cap()
-  proved require are_listed(contacts, scene, course, attempt.batch.first_of(attempt.path))
-  proved require run_ins.are_of(
-    contacts.first(),
-    scene,
-    attempt.batch,
-    attempt.simulation,
-    attempt.path,
-  )
-  claim are_sightings_of(sightings, scene, course, cap, attempt.simulation.horizon)
+  spec course = attempt.course
+  spec cap = attempt.cap
+  proved require any first: Size {
+    are_listed(contacts, scene, course, first)
+      and run_ins.are_of(contacts.first(), scene, course, first, attempt.plan, cap, attempt.horizon)
+  }
 
-  sightings.reset(attempt.scene.ids.size)
+  claim are_sightings_of(sightings, scene, course, cap, attempt.horizon)
+
+  sightings.reset(scene.ids.size)
   for done, contact in contacts {
     invariant sightings.track_count() == scene.ids.size
       and keeps_early_times(sightings, scene, course, cap)
@@ -227,17 +245,17 @@ inline fn sight(
         == (is_early(scene, track, course, cap) and any n in 0..done { contacts[n].track == track })
     }
 
-    if contact.begins <= attempt.simulation.group.onset[attempt.plan] {
+    if contact.begins <= attempt.cap.onset {
       sightings.add(contact.track, :as_planned(contact.begins))
     }
   }
 
-  trial.sight_touches(attempt, edit sightings)
+  trial.sight_touches(scene, nearby, attempt, edit sightings)
 
   // At a graze, rounding can let the quick test of the threat find a touch that the trial doesn't.
   threat = contacts.first() else return
   if has_plan(run_ins.plans, attempt.plan) and not sightings.has(threat.track) {
-    sightings.add(threat.track, run_ins.time_under(attempt.plan, attempt.batch))
+    sightings.add(threat.track, run_ins.time_under(attempt.plan))
   }
 }
 

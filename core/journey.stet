@@ -32,11 +32,11 @@ inline fn Instant.since(self, time: Micros) -> F64 { seconds(@base - time) + @ex
 
 inline fn Instant.until(self, time: Micros) -> F64 { seconds(time - @base) - @extra }
 
-// A leg that the shuttle gets to.
+// A leg, and when the shuttle gets to it under the latest plan.
 data Visit {
   leg: Leg,
-  arrives: Instant,
-  enters: Micros,                   // The first whole microsecond that it's there.
+  arrives: Instant = Instant { base: 0 },
+  enters: Micros = 0,               // The first whole microsecond that it's there.
   later: TopSpeeds = TopSpeeds {},  // Those of the legs after this one.
 }
 
@@ -46,14 +46,18 @@ inline fn Visit.starts(self) -> F64 { @arrives.since(0) }
 // The same, in seconds after the onset. It's negative before that.
 inline fn Visit.braked_for(self, cap: Cap) -> F64 { @arrives.since(cap.onset) }
 
-// This keeps its lists from one plan to the next.
+// A path is laid out once, and each plan then only writes its own times.
 pub type Journey {
   own_facing: Vector,
   horizon: Micros,
-  legs: List<Leg> = [],  // Just those that take some time, since the others own no moment.
   pub readonly cap: Cap = Cap { onset: 0, speed: 0.0, deceleration: 0.0 },
+  // Just for the legs that take some time, since the others own no moment.
   visits: List<Visit> = [],
+  pub readonly leg_count: Size = 0,  // How many of those the shuttle gets to by the horizon.
 }
+  claim @leg_count <= @visits.size
+
+inline fn Journey.reached(self) -> [Visit] { @visits[..@leg_count] }
 
 pub fn Journey.new(heading: F64, horizon: Micros) -> Journey {
   Journey { own_facing: unit_vector(heading), horizon }
@@ -61,7 +65,8 @@ pub fn Journey.new(heading: F64, horizon: Micros) -> Journey {
 
 // Takes a new path, which `brake` then follows.
 pub fn Journey.lay_out(edit self, course: [Stretch]) {
-  @legs.clear()
+  @visits.clear()
+  @leg_count = 0
   var from = Vector.zero()
   for stretch in course {
     for k in 0..stretch.count {
@@ -69,13 +74,13 @@ pub fn Journey.lay_out(edit self, course: [Stretch]) {
       if starts == ends { continue }
 
       (facing, speed) = (unit_vector(stretch.heading[k]), stretch.speed[k])
-      turned = if @legs.last() is some(last) {
-        last.turned + (facing - last.facing).length()
+      turned = if @visits.last() is some(last) {
+        last.leg.turned + (facing - last.leg.facing).length()
       } else {
         0.0
       }
 
-      @legs.push(Leg { from, facing, turned, speed, starts, ends })
+      @visits.push(Visit { leg: Leg { from, facing, turned, speed, starts, ends } })
       from = from + facing.scale(speed * seconds(ends - starts))
     }
   }
@@ -84,30 +89,33 @@ pub fn Journey.lay_out(edit self, course: [Stretch]) {
 // Follows the path under a cap, until the shuttle stops or the horizon comes.
 pub fn Journey.brake(edit self, cap: Cap) {
   @cap = cap
-  @visits.clear()
 
   // As in the simulation, a leg counts if it's reached only just after the horizon.
   time_left = F64(@horizon - cap.onset) + F64(@horizon) * F64(time_rounding)
-  var motion = Motion(cap)
-  for leg in @legs {
+  var motion = Motion(cap), count: Size = 0
+  for edit visit in @visits {
+    leg = visit.leg
     if leg.starts <= cap.onset {
       // It isn't timed from the onset, since later brakes mustn't have a say, even in the rounding.
-      @visits.push(Visit { leg, arrives: Instant { base: leg.starts }, enters: leg.starts })
+      (visit.arrives, visit.enters) = (Instant { base: leg.starts }, leg.starts)
     } else {
       braked_for = motion.braked_for() else break
       if braked_for > time_left { break }
 
       due = cap.onset + (braked_for * (1.0 - time_nudge)).ceil().to_int_clamped(0, @horizon)
-      arrives = Instant { base: cap.onset, extra: braked_for * 1e-6 }
-      @visits.push(Visit { leg, arrives, enters: min(max(due, leg.starts), @horizon) })
+      visit.arrives = Instant { base: cap.onset, extra: braked_for * 1e-6 }
+      visit.enters = min(max(due, leg.starts), @horizon)
     }
 
     motion = motion.through(leg.speed, leg.ends)
+    count += 1
   }
+
+  @leg_count = count
 
   // The shuttle never speeds up within a leg.
   var top = TopSpeeds {}
-  for n in reverse 0..@visits.size {
+  for n in reverse 0..count {
     edit visit = @visits[n]
     visit.later = top
     top = top.including(speed_on(visit.leg, cap, visit.braked_for(cap)))
@@ -118,28 +126,25 @@ pub fn Journey.brake(edit self, cap: Cap) {
 inline fn speed_on(leg: Leg, cap: Cap, braked_for: F64) -> F64 {
   if braked_for <= 0.0 { return leg.speed }
 
-  limit = cap.after(braked_for)
-  if limit == 0.0 { 0.0 } else { lesser(leg.speed.abs(), limit).copysign(leg.speed) }
+  limit = cap.after(braked_for) else return 0.0
+  lesser(leg.speed.abs(), limit).copysign(leg.speed)
 }
 
 // The shuttle at one moment, in seconds from now. Its top speeds are from then until the horizon.
 pub data Pose { time: F64, center: Vector, facing: Vector, speed: F64, top: TopSpeeds }
 
 // How many legs the shuttle gets to by some time. A moment between two belongs to the later one.
-pub fn Journey.reached_by(self, time: Micros) -> Size {
-  claim result <= @leg_count()
+pub inline fn Journey.reached_by(self, time: Micros) -> Size {
+  claim result <= @leg_count
 
-  @visits.partition_point(visit => visit.enters <= time)
+  @reached().partition_point(visit => visit.enters <= time)
 }
 
-// The same, by the horizon.
-pub fn Journey.leg_count(self) -> Size { @visits.size }
-
 pub fn Journey.at(self, time: Micros) -> Pose {
-  reached = @reached_by(time)
+  count = @reached_by(time)
 
   // There are no legs if the horizon is zero.
-  if reached == 0 {
+  if count == 0 {
     return Pose {
       time: 0.0,
       center: Vector.zero(),
@@ -149,22 +154,22 @@ pub fn Journey.at(self, time: Micros) -> Pose {
     }
   }
 
-  visit = @visits[reached - 1]
+  visit = @reached()[count - 1]
   distance = visit.distance_in(visit.arrives.until(time), @cap)
   visit.pose(seconds(time), distance, speed_on(visit.leg, @cap, seconds(time - @cap.onset)))
 }
 
 // The shuttle as it gets to its nth leg.
 pub inline fn Journey.entering(self, n: Size) -> Pose {
-  visit = @visits[n]
+  visit = @reached()[n]
   visit.pose(visit.starts(), 0.0, speed_on(visit.leg, @cap, visit.braked_for(@cap)))
 }
 
 // The shuttle as it leaves its nth leg, unless it stops or the horizon comes first.
 pub fn Journey.finishing(self, n: Size) -> Pose {
-  visit = @visits[n]
+  visit = @reached()[n]
   (starts, braked_for) = (visit.starts(), visit.braked_for(@cap))
-  elapsed = if @visits.get(n + 1) is some(next) {
+  elapsed = if @reached().get(n + 1) is some(next) {
     next.starts() - starts
   } else {
     // The last leg may only be reached just after the horizon.
@@ -179,10 +184,9 @@ pub fn Journey.finishing(self, n: Size) -> Pose {
 // The last leg whose start is near enough to the nth's. `is_near` gets the seconds between them,
 // and how far the facing has moved.
 pub inline fn Journey.last_near(self, n: Size, is_near: pure fn(F64, F64) -> Bool) -> Size {
-  (starts, turned) = (@visits[n].starts(), @visits[n].leg.turned)
-  n + @visits[n + 1..].partition_point(
-    visit => is_near(visit.starts() - starts, visit.leg.turned - turned)
-  )
+  (starts, turned) = (@reached()[n].starts(), @reached()[n].leg.turned)
+  n + @reached()[n + 1..]
+    .partition_point(visit => is_near(visit.starts() - starts, visit.leg.turned - turned))
 }
 
 inline fn Visit.pose(self, time: F64, distance: F64, speed: F64) -> Pose {
@@ -218,8 +222,8 @@ pub fn Journey.time_of(self, when: RoughTime) -> Micros {
 
 // A leg that takes no time is reached with the one after it.
 fn Journey.position_of(self, starts: Micros) -> Size {
-  @visits.partition_point(visit => visit.leg.starts < starts)
+  @reached().partition_point(visit => visit.leg.starts < starts)
 }
 
 // A leg that isn't reached gets the horizon.
-fn Journey.enters(self, n: Int) -> Micros { @visits.get(n)?.enters else @horizon }
+fn Journey.enters(self, n: Int) -> Micros { @reached().get(n)?.enters else @horizon }

@@ -422,6 +422,10 @@ inline fn write_stretch(
 
 pub inline fn Simulation.timetable(self, stretch: Size) -> read Timetable { @timetables[stretch] }
 
+pub inline fn Simulation.timetables_of(self, batch: Batch, path: Size) -> [Timetable] {
+  @timetables[batch.first_of(path)..batch.first_of(path + 1)]
+}
+
 pub inline fn Simulation.cap(self, path: Size, plan: PlanLane) -> Cap {
   Cap {
     onset: @group.onset[plan],

@@ -38,8 +38,8 @@ pub fn speed_toward(hazard: Hazard, journey: Journey, time: Micros) -> F64 {
   // The shuttle never speeds up within a leg, so the rest of the hit's own leg can't count.
   var top = 0.0, n = journey.reached_by(time)
   facing = unit_vector(hazard.heading)
-  while n < journey.leg_count() {
-    decreases journey.leg_count() - n
+  while n < journey.leg_count {
+    decreases journey.leg_count - n
 
     shuttle = journey.entering(n)
     if shuttle.top.forward <= top { break }
@@ -83,7 +83,7 @@ fn speed_once_level(hazard: Hazard, facing: Vector, journey: Journey, n: Size) -
   // The leg's last moment belongs to the next leg, if there is one.
   last = journey.finishing(n)
   lead = lead_of(hazard, facing, last)
-  if lead < 0.0 or (lead == 0.0 and n + 1 < journey.leg_count()) { return none }
+  if lead < 0.0 or (lead == 0.0 and n + 1 < journey.leg_count) { return none }
 
   // While the shuttle slows, the square of the rate at which the front gains on it rises in step
   // with the lead. If that gives more than the first speed, they were level before it slowed.

@@ -9,9 +9,9 @@ part proofs/threat
 import masks
 import ./cap { Cap }
 import ./contacts { FoundContact, is_threat_on }
-import ./course { Batch, HalfSize, Stretch }
+import ./course { Batch, HalfSize, Micros, Stretch }
 import ./plans { Group, PlanLane, has_plan, plan_lanes }
-import ./rows { Lane, Row, first_lane, has_lane, lanes, row }
+import ./rows { Lane, Row, first_lane, has_lane, lanes, row, shifted }
 import ./scene { Scene }
 import ./sightings { RoughTime }
 import ./simulation { Simulation, Timetable, arrival, lane_cap }
@@ -74,38 +74,32 @@ inline fn share_time(begins: F32, ends: F32, enters: F32, leaves: F32) -> Bool {
 
 // Where each plan runs into the threat.
 pub type RunIns {
-  pub readonly plans: u8 = 0,      // A bit for each plan that does so anywhere.
-  pub readonly stretch: Size = 0,  // Its position in the batch.
+  pub readonly plans: u8 = 0,  // A bit for each plan that does so anywhere.
   // The cores' times are the same for every plan, so each of these has every plan on two legs.
   pairs: [u16; lanes / 2] = [0; lanes / 2],
-  begins: Row = [0.0; lanes],  // When the threat first touches each leg's core.
+  begins: Row = [0.0; lanes],            // When the threat first touches each leg's core.
+  starts: [Micros; lanes] = [0; lanes],  // When each leg is planned to start.
 }
 
-// Whether just the plans that run into the threat have a bit. An overlap now isn't on any stretch.
+// Whether a plan has a bit just if it runs into the threat, on a course whose position in its batch
+// is `first`. An overlap now isn't on any stretch.
 pub spec fn RunIns.are_of(
   self,
   threat: FoundContact?,
   scene: Scene,
-  batch: Batch,
-  simulation: Simulation,
-  path: Size,
+  course: [Stretch],
+  first: Int,
+  plan: PlanLane,
+  cap: Cap,
+  horizon: F32,
 ) -> Bool {
-  found = threat else return @plans == 0
-  if found.begins == 0 { return @plans == 0 }
-
-  @stretch == found.stretch and path < batch.path_count() and every p in 0..plan_lanes {
-    has_plan(@plans, p) == is_run_into(
-      scene,
-      found.track,
-      batch.course(path),
-      lane_cap(batch.course(path), simulation.group, p),
-      simulation.horizon,
-      found.stretch - batch.first_of(path),
-    )
-  }
+  has_plan(@plans, plan)
+    == (threat is some(found)
+      and found.begins > 0
+      and is_run_into(scene, found.track, course, cap, horizon, found.stretch - first))
 }
 
-pub simd fn RunIns.new(
+pub inline fn RunIns.new(
   threat: FoundContact?,
   scene: Scene,
   batch: Batch,
@@ -114,20 +108,31 @@ pub simd fn RunIns.new(
 ) -> RunIns {
   proved require simulation.has_timed(batch, path),
     is_threat_on(threat, scene, batch.course(path), batch.first_of(path))
-  claim result.are_of(threat, scene, batch, simulation, path)
+
+  spec course = batch.course(path)
+  claim every p in 0..plan_lanes {
+    result.are_of(
+      threat,
+      scene,
+      course,
+      batch.first_of(path),
+      p,
+      lane_cap(course, simulation.group, p),
+      simulation.horizon,
+    )
+  }
 
   found = threat else return RunIns {}
   if found.begins == 0 { return RunIns {} }
 
-  timetable = simulation.timetable(found.stretch)
-  cores =
-    core_times(scene.box(found.track), batch.all()[found.stretch], scene.size, simulation.horizon)
-  run_ins = cores.run_ins(timetable, found.stretch)
+  (stretch, timetable) = (batch.all()[found.stretch], simulation.timetable(found.stretch))
+  cores = core_times(scene.box(found.track), stretch, scene.size, simulation.horizon)
+  run_ins = cores.run_ins(timetable, stretch)
   proof touching_a_core_is_running_into(
     run_ins.plans,
     scene,
     found.track,
-    batch.course(path),
+    course,
     found.stretch - batch.first_of(path),
     timetable,
     simulation.group,
@@ -137,15 +142,15 @@ pub simd fn RunIns.new(
 }
 
 // When one of those plans first does so.
-pub fn RunIns.time_under(self, plan: PlanLane, batch: Batch) -> RoughTime {
-  proved require has_plan(@plans, plan), @stretch < batch.all().size
+pub fn RunIns.time_under(self, plan: PlanLane) -> RoughTime {
+  proved require has_plan(@plans, plan)
 
   leg = first_lane(masks.bitmask_x16(k => has_lane(@pairs[k / 2], k % 2 * plan_lanes + plan)))
-  :on_leg(batch.all()[@stretch].starts(leg), F64(@begins[leg]))
+  :on_leg(@starts[leg], F64(@begins[leg]))
 }
 
-inline fn CoreTimes.run_ins(self, timetable: Timetable, stretch: Size) -> RunIns {
-  claim result.stretch == stretch and every p in 0..plan_lanes {
+inline fn CoreTimes.run_ins(self, timetable: Timetable, stretch: Stretch) -> RunIns {
+  claim every p in 0..plan_lanes {
     has_plan(result.plans, p) == any leg in 0..lanes {
       @is_touched(leg, timetable.at(leg, p), timetable.at(leg + 1, p))
     }
@@ -170,7 +175,12 @@ inline fn CoreTimes.run_ins(self, timetable: Timetable, stretch: Size) -> RunIns
     anywhere |= touching
   }
 
-  RunIns { plans: either_half(anywhere), stretch, pairs, begins: @begins }
+  RunIns {
+    plans: either_half(anywhere),
+    pairs,
+    begins: @begins,
+    starts: shifted(stretch.ends, stretch.begins),
+  }
 }
 
 inline fn either_half(mask: u16) -> u8 {

@@ -67,28 +67,41 @@ pub spec fn is_touched_within(
   }
 }
 
-// One of a group's plans on one of a batch's paths.
+// One plan on one path. A stretch is known here by its position in that path.
 pub data Attempt {
-  scene: read Scene,
-  nearby: read Nearby,
-  batch: read Batch,
-  simulation: read Simulation,
+  course: [Stretch],
+  timetables: [Timetable],
+  plan: PlanLane,
+  cap: Cap,
+  horizon: F32,
+}
+
+pub inline fn Attempt.new(
+  batch: Batch,
+  simulation: Simulation,
   path: Size,
   plan: PlanLane,
+) -> Attempt {
+  proved require simulation.has_timed(batch, path)
+  claim result.is_timed() and result.plan == plan
+  claim identical(result.course, batch.course(path))
+    and identical(result.horizon, simulation.horizon)
+  claim result.cap.onset == simulation.group.onset[plan]
+  claim result.course.size == 0
+    or identical(result.cap, lane_cap(result.course, simulation.group, plan))
+
+  Attempt {
+    course: batch.course(path),
+    timetables: simulation.timetables_of(batch, path),
+    plan,
+    cap: simulation.cap(path, plan),
+    horizon: simulation.horizon,
+  }
 }
 
-pub spec fn Attempt.is_ready(self) -> Bool {
-  @nearby.is_ready(@scene, @batch.all()) and @simulation.has_timed(@batch, @path)
+pub spec fn Attempt.is_ready(self, scene: Scene, nearby: Nearby) -> Bool {
+  @is_timed() and nearby.is_ready(scene, @course)
 }
-
-pub spec fn Attempt.cap(self) -> Cap {
-  require @path < @batch.path_count()
-
-  lane_cap(@course(), @simulation.group, @plan)
-}
-
-// A stretch is known here by its position in this.
-pub inline fn Attempt.course(self) -> [Stretch] { @batch.course(@path) }
 
 // When one plan is on each leg of a stretch.
 data Timing { enters: Row = [0.0; lanes], leaves: Row = [0.0; lanes] }
@@ -107,110 +120,127 @@ pub fn Trial.new() -> Trial { Trial {} }
 // starts from the end. `sight_touches` needs each box's first touch, so it starts from now.
 type Order = latest_first | earliest_first
 
-// Whether a plan touches nothing. The path has to be clear until the plan's onset.
-pub simd fn Trial.is_clear(edit self, attempt: Attempt) -> Bool {
-  proved require attempt.is_ready()
+// Whether a plan touches nothing. The path has to be clear until the plan's onset. Call it from a
+// `simd fn`.
+pub inline fn Trial.is_clear(edit self, scene: Scene, nearby: Nearby, attempt: Attempt) -> Bool {
+  proved require attempt.is_ready(scene, nearby)
+  claim result == touches_nothing(scene, attempt.course, attempt.cap, attempt.horizon)
 
-  spec horizon = attempt.simulation.horizon
-  claim result == touches_nothing(attempt.scene, attempt.course(), attempt.cap(), horizon)
-
-  @queue_all(attempt)
+  @queue_all(scene, nearby, attempt)
   timings = @timings[..]
   while @pairs.size > 0 {
     decreases @pairs.size
-    invariant are_waiting(@pairs, timings, attempt)
+    invariant are_waiting(@pairs, timings, scene, nearby, attempt)
 
-    pair = @pairs.next(attempt.scene, attempt.nearby)
-    if find_touch(attempt, pair, timings[pair.stretch], :latest_first) is not none { return false }
+    pair = @pairs.next(scene, nearby)
+    if find_touch(scene, attempt, pair, timings[pair.stretch], :latest_first) is not none {
+      return false
+    }
   }
 
-  proof @pairs.has_none(attempt.nearby)
+  proof @pairs.has_none(nearby)
   true
 }
 
-inline fn Trial.queue_all(edit self, attempt: Attempt) {
-  proved require attempt.is_ready()
-  claim are_waiting(@pairs, @timings, attempt)
+inline fn Trial.queue_all(edit self, scene: Scene, nearby: Nearby, attempt: Attempt) {
+  proved require attempt.is_ready(scene, nearby)
+  claim are_waiting(@pairs, @timings, scene, nearby, attempt)
 
-  course = attempt.course()
+  course = attempt.course
   @timings.grow_to(course.size, Timing {})
   @pairs.clear()
   for n in reverse 0..course.size {
-    invariant @pairs.is_from(attempt.nearby) and @timings.size >= course.size
+    invariant @pairs.is_from(nearby) and @timings.size >= course.size
     invariant every m: Size {
-      every track in 0..attempt.scene.ids.size {
-        if @pairs.has(attempt.nearby, m, track) {
-          n <= m and attempt.may_be_touched(track, m) and @timings[m].is_for(attempt, m)
+      every track in 0..scene.ids.size {
+        if @pairs.has(nearby, m, track) {
+          n <= m and attempt.may_be_touched(scene, track, m) and @timings[m].is_for(attempt, m)
         } else {
-          m < n or not attempt.touches(track, m)
+          m < n or not attempt.touches(scene, track, m)
         }
       }
     }
 
-    queue_stretch(edit @pairs, edit @timings[n], attempt, n)
+    queue_stretch(edit @pairs, edit @timings[n], scene, nearby, attempt, n)
   }
 }
 
 // Adds the first touch of each box that a plan touches, and that hasn't been sighted yet.
-pub simd fn Trial.sight_touches(edit self, attempt: Attempt, edit sightings: Sightings) {
-  proved require attempt.is_ready(), sightings.track_count() == attempt.scene.ids.size
-  claim has_added(sightings, old sightings, attempt, attempt.course().size)
+pub simd fn Trial.sight_touches(
+  edit self,
+  scene: Scene,
+  nearby: Nearby,
+  attempt: Attempt,
+  edit sightings: Sightings,
+) {
+  proved require attempt.is_ready(scene, nearby), sightings.track_count() == scene.ids.size
+  claim has_added(sightings, old sightings, scene, attempt, attempt.course.size)
 
   var timing = Timing {}
-  for n in 0..attempt.course().size {
-    invariant has_added(sightings, old sightings, attempt, n)
+  for n in 0..attempt.course.size {
+    invariant has_added(sightings, old sightings, scene, attempt, n)
 
     @pairs.clear()
-    proof @pairs.has_none(attempt.nearby)
-    queue_stretch(edit @pairs, edit timing, attempt, n)
+    proof @pairs.has_none(nearby)
+    queue_stretch(edit @pairs, edit timing, scene, nearby, attempt, n)
     while @pairs.size > 0 {
       decreases @pairs.size
       invariant every m: Size {
-        every other in 0..attempt.scene.ids.size {
-          if @pairs.has(attempt.nearby, m, other) {
-            m == n and attempt.may_be_touched(other, n) and timing.is_for(attempt, n)
+        every other in 0..scene.ids.size {
+          if @pairs.has(nearby, m, other) {
+            m == n and attempt.may_be_touched(scene, other, n) and timing.is_for(attempt, n)
           }
         }
       }
 
-      invariant every other in 0..attempt.scene.ids.size {
+      invariant every other in 0..scene.ids.size {
         if sightings.has(other) {
-          (old sightings).has(other) or attempt.touches_within(other, n + 1)
+          (old sightings).has(other) or attempt.touches_within(scene, other, n + 1)
         } else {
           not (old sightings).has(other)
-            and not attempt.touches_within(other, n)
-            and (@pairs.has(attempt.nearby, n, other) or not attempt.touches(other, n))
+            and not attempt.touches_within(scene, other, n)
+            and (@pairs.has(nearby, n, other) or not attempt.touches(scene, other, n))
         }
       }
 
-      pair = @pairs.next(attempt.scene, attempt.nearby)
-      if sightings.has(pair.track) { continue }
-      if find_touch(attempt, pair, timing, :earliest_first) is some(when) {
-        sightings.add(pair.track, when)
+      track = @pairs.next(scene, nearby).track
+      if sightings.has(track) { continue }
+
+      // The compiler can only reuse its work on the stretch if it sees that that's always the nth.
+      pair = Pair { stretch: n, track, box: scene.box(track) }
+      if find_touch(scene, attempt, pair, timing, :earliest_first) is some(when) {
+        sightings.add(track, when)
       }
     }
 
-    proof @pairs.has_none(attempt.nearby)
+    proof @pairs.has_none(nearby)
   }
 }
 
 // Queues each box that may touch the shuttle on the nth stretch, and notes the plan's times there.
-inline fn queue_stretch(edit pairs: Pairs, edit timing: Timing, attempt: Attempt, n: Size) {
-  proved require attempt.is_ready(), n < attempt.course().size, pairs.is_from(attempt.nearby)
-  claim pairs.is_from(attempt.nearby)
+inline fn queue_stretch(
+  edit pairs: Pairs,
+  edit timing: Timing,
+  scene: Scene,
+  nearby: Nearby,
+  attempt: Attempt,
+  n: Size,
+) {
+  proved require attempt.is_ready(scene, nearby), n < attempt.course.size, pairs.is_from(nearby)
+  claim pairs.is_from(nearby)
   claim every m: Size {
-    every track in 0..attempt.scene.ids.size {
-      if pairs.has(attempt.nearby, m, track) {
-        (old pairs).has(attempt.nearby, m, track)
-          or (m == n and attempt.may_be_touched(track, n) and timing.is_for(attempt, n))
+    every track in 0..scene.ids.size {
+      if pairs.has(nearby, m, track) {
+        (old pairs).has(nearby, m, track)
+          or (m == n and attempt.may_be_touched(scene, track, n) and timing.is_for(attempt, n))
       } else {
-        not (old pairs).has(attempt.nearby, m, track) and (m != n or not attempt.touches(track, n))
+        not (old pairs).has(nearby, m, track) and (m != n or not attempt.touches(scene, track, n))
       }
     }
   }
 
-  (stretch, plan, horizon) = (attempt.course()[n], attempt.plan, attempt.simulation.horizon)
-  times = attempt.simulation.timetable(attempt.batch.first_of(attempt.path) + n)
+  (stretch, plan, horizon) = (attempt.course[n], attempt.plan, attempt.horizon)
+  times = attempt.timetables[n]
   prove every leg in 0..stretch.count + 1 {
     identical(times.at(leg, plan), attempt.arrival(n, leg))
   }
@@ -219,25 +249,32 @@ inline fn queue_stretch(edit pairs: Pairs, edit timing: Timing, attempt: Attempt
   if starts >= horizon { return }
 
   timing = Timing(times, plan)
-  pairs.add(attempt.scene, attempt.nearby, stretch, n, starts, times.at(stretch.count, plan))
+  pairs.add(scene, nearby, stretch, n, starts, times.at(stretch.count, plan))
 }
 
 // When a queued box touches the shuttle on its stretch, on the first leg that's found in some
 // order.
-inline fn find_touch(attempt: Attempt, pair: Pair, timing: Timing, order: Order) -> RoughTime? {
-  proved require attempt.is_ready(), attempt.may_be_touched(pair.track, pair.stretch)
-  proved require timing.is_for(attempt, pair.stretch),
-    identical(pair.box, attempt.scene.box(pair.track))
-  claim (result is not none) == attempt.touches(pair.track, pair.stretch)
+inline fn find_touch(
+  scene: Scene,
+  attempt: Attempt,
+  pair: Pair,
+  timing: Timing,
+  order: Order,
+) -> RoughTime? {
+  proved require attempt.may_be_touched(scene, pair.track, pair.stretch)
+  proved require timing.is_for(attempt, pair.stretch), identical(pair.box, scene.box(pair.track))
+  claim (result is not none) == attempt.touches(scene, pair.track, pair.stretch)
 
-  stretch = attempt.course()[pair.stretch]
-  close = close_legs(pair.box, stretch, timing, attempt.scene.size, attempt.simulation.horizon)
+  stretch = attempt.course[pair.stretch]
+  close = close_legs(pair.box, stretch, timing, scene.size, attempt.horizon)
   if close == 0 { return none }
-  look_closer(attempt, pair.track, pair.stretch, timing, close, order)
+  look_closer(scene, attempt, pair.track, pair.stretch, timing, close, order)
 }
 
-// The finer tests, for a box that comes close on some legs.
-inline fn look_closer(
+// The finer tests, for a box that comes close on some legs. Few do, and this slows the loops over
+// all of them if it's inline.
+simd fn look_closer(
+  scene: Scene,
   attempt: Attempt,
   track: Size,
   n: Size,
@@ -245,18 +282,16 @@ inline fn look_closer(
   close: u16,
   order: Order,
 ) -> RoughTime? {
-  proved require attempt.is_ready(), attempt.may_be_touched(track, n), timing.is_for(attempt, n)
-  proved require are_close(close, attempt, track, n)
-  claim (result is not none) == attempt.touches(track, n)
+  proved require attempt.may_be_touched(scene, track, n), timing.is_for(attempt, n)
+  proved require are_close(close, scene, attempt, track, n)
+  claim (result is not none) == attempt.touches(scene, track, n)
 
-  spec course = attempt.course()
-  spec horizon = attempt.simulation.horizon
-  scene = attempt.scene
-  stretch = attempt.course()[n]
+  spec course = attempt.course
+  spec horizon = attempt.horizon
+  stretch = attempt.course[n]
   if not scene.is_near(track, stretch) { return none }
 
-  (box, cap) = (scene.box(track), attempt.simulation.cap(attempt.path, attempt.plan))
-  prove identical(cap, attempt.cap())
+  (box, cap) = (scene.box(track), attempt.cap)
   prove every k in 0..stretch.count {
     identical(timing.enters[k], arrival(course, cap, horizon, n, k))
       and identical(timing.leaves[k], arrival(course, cap, horizon, n, k + 1))

@@ -22,61 +22,70 @@ spec fn may_be_touched(
 }
 
 // These four say the same of one attempt as the functions that they call.
-spec fn Attempt.may_be_touched(self, track: Size, n: Int) -> Bool {
-  @path < @batch.path_count()
-    and may_be_touched(@scene, track, @course(), @cap(), @simulation.horizon, n)
+spec fn Attempt.may_be_touched(self, scene: Scene, track: Size, n: Int) -> Bool {
+  may_be_touched(scene, track, @course, @cap, @horizon, n)
 }
 
-spec fn Attempt.touches(self, track: Size, n: Int) -> Bool {
-  @path < @batch.path_count() and any leg in 0..lanes {
-    is_touched(@scene, track, @course(), @cap(), @simulation.horizon, n, leg)
-  }
+spec fn Attempt.touches(self, scene: Scene, track: Size, n: Int) -> Bool {
+  any leg in 0..lanes { is_touched(scene, track, @course, @cap, @horizon, n, leg) }
 }
 
-spec fn Attempt.touches_within(self, track: Size, count: Int) -> Bool {
-  @path < @batch.path_count()
-    and is_touched_within(@scene, track, @course(), @cap(), @simulation.horizon, count)
+spec fn Attempt.touches_within(self, scene: Scene, track: Size, count: Int) -> Bool {
+  is_touched_within(scene, track, @course, @cap, @horizon, count)
 }
 
 spec fn Attempt.arrival(self, n: Int, leg: Int) -> F32 {
-  require @path < @batch.path_count(), 0 <= n < @course().size, 0 <= leg <= @course()[n].count
+  require 0 <= n < @course.size, 0 <= leg <= @course[n].count
 
-  arrival(@course(), @cap(), @simulation.horizon, n, leg)
+  arrival(@course, @cap, @horizon, n, leg)
+}
+
+// Whether its timetables have the plan's arrival at each leg.
+pub spec fn Attempt.is_timed(self) -> Bool {
+  @timetables.size == @course.size and every n, stretch in @course {
+    every leg in 0..stretch.count + 1 { identical(@timetables[n].at(leg, @plan), @arrival(n, leg)) }
+  }
 }
 
 spec fn Timing.is_for(self, attempt: Attempt, n: Int) -> Bool {
-  attempt.path < attempt.batch.path_count()
-    and 0 <= n < attempt.course().size
-    and every k in 0..attempt.course()[n].count {
-      identical(@enters[k], attempt.arrival(n, k))
-        and identical(@leaves[k], attempt.arrival(n, k + 1))
-    }
+  0 <= n < attempt.course.size and every k in 0..attempt.course[n].count {
+    identical(@enters[k], attempt.arrival(n, k))
+      and identical(@leaves[k], attempt.arrival(n, k + 1))
+  }
 }
 
-spec fn are_close(legs: u16, attempt: Attempt, track: Size, n: Int) -> Bool {
-  attempt.may_be_touched(track, n) and every k in 0..lanes {
+spec fn are_close(legs: u16, scene: Scene, attempt: Attempt, track: Size, n: Int) -> Bool {
+  attempt.may_be_touched(scene, track, n) and every k in 0..lanes {
     has_lane(legs, k)
-      == (k < attempt.course()[n].count
+      == (k < attempt.course[n].count
         and comes_close(
-          attempt.scene.box(track),
-          attempt.course()[n],
+          scene.box(track),
+          attempt.course[n],
           k,
           attempt.arrival(n, k),
           attempt.arrival(n, k + 1),
-          attempt.scene.size,
-          attempt.simulation.horizon,
+          scene.size,
+          attempt.horizon,
         ))
   }
 }
 
 // Whether every touch is still in the queue, and each pair there has its stretch's timing.
-spec fn are_waiting(pairs: Pairs, timings: [Timing], attempt: Attempt) -> Bool {
-  pairs.is_from(attempt.nearby) and every n: Size {
-    every track in 0..attempt.scene.ids.size {
-      if pairs.has(attempt.nearby, n, track) {
-        attempt.may_be_touched(track, n) and n < timings.size and timings[n].is_for(attempt, n)
+spec fn are_waiting(
+  pairs: Pairs,
+  timings: [Timing],
+  scene: Scene,
+  nearby: Nearby,
+  attempt: Attempt,
+) -> Bool {
+  pairs.is_from(nearby) and every n: Size {
+    every track in 0..scene.ids.size {
+      if pairs.has(nearby, n, track) {
+        attempt.may_be_touched(scene, track, n)
+          and n < timings.size
+          and timings[n].is_for(attempt, n)
       } else {
-        not attempt.touches(track, n)
+        not attempt.touches(scene, track, n)
       }
     }
   }
@@ -86,12 +95,13 @@ spec fn are_waiting(pairs: Pairs, timings: [Timing], attempt: Attempt) -> Bool {
 pub spec fn has_added(
   sightings: Sightings,
   before: Sightings,
+  scene: Scene,
   attempt: Attempt,
   count: Int,
 ) -> Bool {
-  sightings.track_count() == before.track_count() == attempt.scene.ids.size
+  sightings.track_count() == before.track_count() == scene.ids.size
     and before.list.is_prefix_of(sightings.list)
-    and every track in 0..attempt.scene.ids.size {
-      sightings.has(track) == (before.has(track) or attempt.touches_within(track, count))
+    and every track in 0..scene.ids.size {
+      sightings.has(track) == (before.has(track) or attempt.touches_within(scene, track, count))
     }
 }
