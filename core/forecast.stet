@@ -69,6 +69,7 @@ spec fn are_outcomes_of(outcomes: [Outcome], setup: Setup, course: [Stretch]) ->
   }
 }
 
+// The job that `advise` gives to `answers_for`.
 pub type Forecaster { pub readonly setup: read Setup, exact: ExactScene }
   claim @exact.hazards.size == @setup.scene.ids.size
 
@@ -93,7 +94,8 @@ pub Forecaster is Job {
   }
 }
 
-// This runs on one thread, a batch at a time. It returns none if some path is bad.
+// This runs on one thread, a batch at a time. It returns none if some path is bad. Unlike `survey`,
+// it follows every plan, on one path at a time.
 fn forecast(setup: Setup, exact: ExactScene, paths: [Path]) -> List<PathAdvice>? {
   proved require exact.hazards.size == setup.scene.ids.size
   claim (result is not none) == every path in paths { is_usable(path, setup.horizon.micros()) }

@@ -54,6 +54,7 @@ spec fn Survey.answers(self, count: Int, setup: Setup, paths: [Path]) -> Bool {
   }
 }
 
+// The job that `assess` gives to `answers_for`.
 pub data Surveyor { setup: read Setup }
 
 pub Surveyor is Job {
@@ -91,6 +92,10 @@ inline fn Survey.add_reports(self, setup: Setup, edit reports: List<PathReport>)
 const usual_contacts = 8
 
 // This runs on one thread, a batch at a time. It returns none if some path is bad.
+//
+// `forecast` has a loop like this one. They stay apart because this tries the plans on a whole
+// batch at once and stops at the first clear one, which is much faster than finding every plan's
+// hits.
 fn survey(setup: Setup, paths: [Path]) -> Survey? {
   claim (result is not none) == every path in paths { is_usable(path, setup.horizon.micros()) }
   claim if result is some(found) {

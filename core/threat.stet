@@ -1,8 +1,7 @@
-// A quick test of which plans in a group still run into a path's threat, as most plans that fail
-// do.
+// A quick test of which plans in a group still run into a path's threat. Most that fail do.
 //
-// It tries all eight at once, on just the stretch where the threat begins, and misses a shallow
-// touch.
+// It tries all eight at once, on just the stretch where the threat begins, and it misses a touch
+// that's shallow. The trial finds those.
 
 part proofs/threat
 
