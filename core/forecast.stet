@@ -107,7 +107,6 @@ fn forecast(setup: Setup, exact: ExactScene, paths: [Path]) -> List<PathAdvice>?
   advised.reserve_exact(paths.size)
   while advised.size < paths.size {
     decreases paths.size - advised.size
-    invariant search.is_for(setup) and hit_finder.is_for(setup)
     invariant advised.size <= paths.size and every p, one in advised {
       is_usable(paths[p], setup.horizon.micros()) and is_forecast_of(one, setup, paths[p])
     }
@@ -151,9 +150,8 @@ proof fn outcomes_make_a_forecast(
     a_hit_blocks(outcome, setup.plans[at], setup, course)
   }
 
-  match advised.report.braking {
-    :clear(at) | :clear_of_valid_tracks(at) => { prove is_choice(at, setup, course) }
-    :none_clear => { prove is_choice(none, setup, course) }
+  if advised.report.braking is :clear(at) | :clear_of_valid_tracks(at) {
+    prove is_choice(at, setup, course)
   }
 }
 

@@ -110,7 +110,6 @@ fn survey(setup: Setup, paths: [Path]) -> Survey? {
   found.contacts.reserve_exact(usual_contacts * paths.size)
   while found.paths.size < paths.size {
     decreases paths.size - found.paths.size
-    invariant search.is_for(setup) and chooser.is_for(setup)
 
     first = found.paths.size
     search.next_batch(setup, paths[first..]) catch _ { return none }

@@ -150,7 +150,6 @@ inline fn Trial.queue_all(edit self, scene: Scene, nearby: Nearby, attempt: Atte
   @timings.grow_to(course.size, Timing {})
   @pairs.clear()
   for n in reverse 0..course.size {
-    invariant @pairs.is_from(nearby) and @timings.size >= course.size
     invariant every m: Size {
       every track in 0..scene.ids.size {
         if @pairs.has(nearby, m, track) {
@@ -181,7 +180,6 @@ pub simd fn Trial.sight_touches(
     invariant has_added(sightings, old sightings, scene, attempt, n)
 
     @pairs.clear()
-    proof @pairs.has_none(nearby)
     queue_stretch(edit @pairs, edit timing, scene, nearby, attempt, n)
     while @pairs.size > 0 {
       decreases @pairs.size

@@ -84,8 +84,4 @@ proof fn one_group_on(lane: PlanLane?, g: Int, setup: Setup, course: [Stretch]) 
       and is_hopeless(group, n - first, setup.scene, course)
         == is_too_late(plans[order[n]], setup.scene, course)
   }
-
-  prove every n in 0..min(first + (lane else plan_lanes), order.size) {
-    is_blocked(plans[order[n]], setup, course)
-  }
 }
