@@ -20,13 +20,11 @@ None.
 - A number that's -0 means the same as 0.
 - Tracks that share an identifier are each assessed, and each reported.
 - A bad sideways error is reported as a speed error, but a bad age is reported before it.
-- A braking plan caps the speed, and the cap falls steadily to zero. The shuttle keeps to the path, and goes at the lower of the cap and the planned speed.
-- A shuttle takes the next move's heading only if it gets past the end of its move. It has to be still moving to get past the end of a drive, so one that stops at the very end keeps that move's heading, and never pivots afterward. A wait only takes time, so a shuttle gets past its end if the cap lasts that long. If the cap runs out just as a wait ends, the shuttle therefore takes the next move's heading, with no speed. Both hold however the moves are cut up, though rounding can decide the second if the wait starts with the cap below a thousandth of its first speed.
+- A shuttle takes the next move's heading only if it gets past the end of its move. It has to be still moving to get past the end of a drive, so one that stops at the very end keeps that move's heading, and never pivots afterward. A wait only takes time, so a shuttle gets past its end if the cap lasts that long. If the cap runs out just as a wait ends, the shuttle therefore takes the next move's heading, with no speed. Both hold however the moves are cut up, within README.md's limits on rounding.
 - Brakes that come on during a wait hold the shuttle there, even if their deceleration is zero. Any speed but zero counts as moving, however small it is.
 - A move that a braking shuttle gets to at the horizon, or up to about a millionth of it later, still counts, so that rounding errs toward contact. One that's planned to start at the horizon or later never does.
 - With a horizon of zero no move counts, so the shuttle is taken to stand still with its own heading, and an overlap is advised as struck.
 - A box that only comes within the braking simulation's room can be a hit, just as it can block a plan.
 - A hit's direction and strike speed are those of its reported time, and use the enlarged box with no padding. A box counts as level with the shuttle's center if it falls short by up to 10⁻¹¹ of the distances involved. Two speeds along the shuttle's heading count as equal within the same share.
-- When a track's speed is compared with the shuttle's, its speed error doesn't count. Turning has no speed, so a shuttle that only pivots into something is struck.
 - For a hit, time zero belongs to the first move that takes any time. A move that takes none can cause a hit, but gives it no heading or speed.
 - A cap that's down to 10⁻¹⁰ of its first speed counts as zero, so that rounding never gives a stopped shuttle a strike speed.

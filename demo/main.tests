@@ -6,7 +6,7 @@ test "the first scene is as README.md shows it" {
   ]
 }
 
-test "the advice for a car close behind is as README.md shows it" {
+test "the demo advises the plan that's only struck by a car close behind" {
   expect describe_advice([walker, follower]) == [
     "0.5 m/s²  track 1 in 3.30 s, strike speed 6.4 m/s",
     "2 m/s²    track 3 from behind in 3.66 s, strike speed 0.0 m/s",
