@@ -72,7 +72,7 @@ fn any_heading(edit rng: Rng) -> F64 {
   if rng.chance(0.7) { 0.0 } else { between(edit rng, -7.0, 7.0) }
 }
 
-fn straight(edit rng: Rng, heading: F64, speed: F64) -> List<Move> {
+fn any_straight_run(edit rng: Rng, heading: F64, speed: F64) -> List<Move> {
   count = [1, 2, 50, 1000][rng.below(4)]
   List.filled(count, Move { heading, speed, duration: 5s / count })
 }
@@ -98,7 +98,7 @@ test "a box that keeps pace is from behind only if it's short of level, whatever
   })
 
   track = merging(edit rng, heading, lead, speed, time)
-  for hit in hits_on(track, straight(edit rng, heading, speed), plans) {
+  for hit in hits_on(track, any_straight_run(edit rng, heading, speed), plans) {
     expect hit.is_from_behind == (lead < 0.0)
   }
 }
@@ -112,7 +112,7 @@ test "a box beside a shuttle that has stopped is from behind only if it's short 
   stops_at = speed * plan.delay.float_seconds() + speed * speed / (2.0 * plan.deceleration)
 
   track = merging(edit rng, heading, stops_at + lead, 0.0, 4s)
-  hit = hits_on(track, straight(edit rng, heading, speed), [plan])[0]
+  hit = hits_on(track, any_straight_run(edit rng, heading, speed), [plan])[0]
   expect hit.is_from_behind == (lead < 0.0)
 }
 

@@ -95,15 +95,15 @@ fn any_approach(edit rng: Rng, most_cuts: Size) -> Approach {
   var approach = Approach { plan, whole, left: whole }
   approach.add(approach.cap(whole), plan.delay.micros() + 1, 1)
 
-  var square = whole * (whole - 2)
+  var left_squared = whole * (whole - 2)
   for _ in 0..rng.between(1, 3) {
     left = approach.left - rng.between(10, approach.left / 2)
-    approach.drive(edit rng, F64(square - left * left), rng.between(1, most_cuts))
+    approach.drive(edit rng, F64(left_squared - left * left), rng.between(1, most_cuts))
 
     approach.left = (F64(left) * 0.002.pow(rng.float())).to_int_clamped(whole / 1000, whole)
     creep = if rng.chance(0.7) { 0.0 } else { up_to(edit rng, approach.cap(approach.left)) }
     approach.add(creep, left - approach.left, rng.between(1, most_cuts))
-    square = approach.left * approach.left
+    left_squared = approach.left * approach.left
     if approach.left < whole / 100 { break }
   }
 
