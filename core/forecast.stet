@@ -150,8 +150,11 @@ proof fn outcomes_make_a_forecast(
     a_hit_blocks(outcome, setup.plans[at], setup, course)
   }
 
+  // Whether or not a plan is clear, the report's verdict is the one that the chooser would reach.
   if advised.report.braking is :clear(at) | :clear_of_valid_tracks(at) {
     prove is_choice(at, setup, course)
+  } else {
+    prove is_choice(none, setup, course)
   }
 }
 
